@@ -1,0 +1,68 @@
+// The mixing model. A dye is a filter that holds back some of the red, green and blue light, and
+// each bath lays one more filter over those that are there. So yellow over blue makes green, and
+// nothing ever makes a color lighter.
+import colors { Color }
+import json { Json }
+
+// How much of one kind of light is held back, on a logarithmic scale. Adding densities multiplies
+// the colors, and since they're whole numbers, no rounding builds up from bath to bath.
+const density_scale = 4096.0
+pub const black_density = 26_000
+
+type Density = Int where 0 <= it <= black_density
+
+pub data Shade { red: Density, green: Density, blue: Density }
+
+pub fn Shade.new(color: Color) -> Shade {
+  Shade { red: density(color.red()), green: density(color.green()), blue: density(color.blue()) }
+}
+
+pub fn Shade.color(self) -> Color { colors.rgb(level(@red), level(@green), level(@blue)) }
+
+fn density(channel: u8) -> Density {
+  if channel == 0 { return black_density }
+  ((255.0 / F64(channel)).ln() * density_scale).round().to_int_clamped(0, black_density)
+}
+
+fn level(held_back: Density) -> u8 {
+  u8((255.0 * (-F64(held_back) / density_scale).exp()).round().to_int_clamped(0, 255))
+}
+
+pub fn Shade.is_as_dark_as(self, other: Shade) -> Bool {
+  @red >= other.red and @green >= other.green and @blue >= other.blue
+}
+
+pub fn Shade.plus(self, layer: Shade) -> Shade {
+  claim result.is_as_dark_as(self) and result.is_as_dark_as(layer)
+
+  Shade {
+    red: min(@red + layer.red, black_density),
+    green: min(@green + layer.green, black_density),
+    blue: min(@blue + layer.blue, black_density),
+  }
+}
+
+// The planner relies on this when it reorders a region's baths.
+pub proof fn order_does_not_matter(cloth: Shade, first: Shade, second: Shade) {
+  claim cloth.plus(first).plus(second) == cloth.plus(second).plus(first)
+}
+
+// A dye's color is what one bath at full strength gives on white cloth.
+pub data Dye is Json { name: Text, color: Color }
+
+pub const full_strength = 4
+
+// A bath's strength, in quarters of the dye that a full bath takes.
+pub type Strength = Int where 1 <= it <= full_strength
+
+pub data Bath is Json { dye: Dye, strength: Strength }
+
+// A quarter is rounded before it's multiplied, so two half baths add exactly what a full one does.
+pub fn Bath.layer(self) -> Shade {
+  full = Shade(@dye.color)
+  Shade {
+    red: full.red / full_strength * @strength,
+    green: full.green / full_strength * @strength,
+    blue: full.blue / full_strength * @strength,
+  }
+}
