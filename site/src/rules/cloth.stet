@@ -1,0 +1,87 @@
+// The cloth, and what each step in the workshop does to it. Every picture and every prediction on
+// the page comes from playing steps through this file.
+import colors { Color }
+import json { Json }
+import ./dye { Bath, Shade }
+
+// A region is known by its position in the motif's list.
+pub type Step = wax(regions: List<Int>) | dip(bath: Bath) | dry | boil_out
+pub Step is Json
+
+pub fn Step.waxes(self, region: Int) -> Bool { self is :wax(regions) and regions.has(region) }
+
+// One region of the cloth.
+pub data Patch { shade: Shade, is_waxed: Bool }
+
+// Only a step can change a cloth, since no other file can write these fields.
+pub type Cloth { pub readonly patches: List<Patch>, pub readonly is_wet: Bool }
+
+pub fn Cloth.new(color: Color, region_count: Size) -> Cloth {
+  claim result.patches.size == region_count
+
+  patch = Patch { shade: Shade(color), is_waxed: false }
+  Cloth { patches: List.filled(region_count, patch), is_wet: false }
+}
+
+pub fn Cloth.color_of(self, region: Int) -> Color { @patches[region].shade.color() }
+
+pub fn Cloth.colors(self) -> List<Color> { @patches.map(patch => patch.shade.color()) }
+
+pub fn Cloth.has_wax(self) -> Bool { @patches.any(patch => patch.is_waxed) }
+
+fn Patch.after(self, step: Step, region: Int) -> Patch {
+  match step {
+    :wax(regions) if regions.has(region) => Patch { ..self, is_waxed: true }
+    :dip(bath) if not @is_waxed => Patch { ..self, shade: @shade.plus(bath.layer()) }
+    :boil_out => Patch { ..self, is_waxed: false }
+    else => self
+  }
+}
+
+pub fn Cloth.after(self, step: Step) -> Cloth {
+  claim result.patches.size == @patches.size
+
+  // A waxed region never changes color, and nothing but a bath changes a bare one.
+  claim every region, patch in @patches {
+    if patch.is_waxed or step is not :dip(_) { result.color_of(region) == @color_of(region) }
+  }
+
+  // A bath adds its dye to what's beneath, in every bare region.
+  claim every region, patch in @patches {
+    result.patches[region].shade == match step {
+      :dip(bath) if not patch.is_waxed => patch.shade.plus(bath.layer())
+      else => patch.shade
+    }
+  }
+
+  // A boil-out clears all the wax. After any other step, there's wax where it was or has been put.
+  claim if step is :boil_out { not result.has_wax() }
+  claim every region, patch in @patches {
+    step is :boil_out or result.patches[region].is_waxed == (patch.is_waxed or step.waxes(region))
+  }
+
+  Cloth {
+    patches: List.filled_by(@patches.size, region => @patches[region].after(step, region)),
+    is_wet: match step {
+      :wax(_) => @is_wet
+      :dip(_) | :boil_out => true
+      :dry => false
+    },
+  }
+}
+
+pub fn Cloth.after_all(self, steps: [Step]) -> Cloth {
+  claim result.patches.size == @patches.size
+
+  // However many baths follow, wax holds its region's color until there's a boil-out.
+  claim every region, patch in @patches {
+    if patch.is_waxed and not steps.has(:boil_out) { result.patches[region] == patch }
+  }
+
+  // No sequence takes dye out, so the page can't promise to undo a stain.
+  claim every region, patch in @patches { result.patches[region].shade.is_as_dark_as(patch.shade) }
+
+  var cloth = self
+  for step in steps { cloth = cloth.after(step) }
+  cloth
+}
