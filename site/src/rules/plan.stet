@@ -1,0 +1,57 @@
+// A sequence of steps, together with the truth about where it leads.
+import colors { Color }
+import ./cloth { Cloth, Step }
+import ./color { Tolerance }
+
+pub data Goal { targets: List<Color>, tolerance: Tolerance }
+
+pub fn Goal.gap_at(self, dyed: Cloth, region: Int) -> Int {
+  color.gap(@targets[region], dyed.color_of(region))
+}
+
+pub fn Goal.is_met_at(self, dyed: Cloth, region: Int) -> Bool {
+  @gap_at(dyed, region) <= @tolerance.widest_gap
+}
+
+// The planner only proposes steps. What's flagged comes from playing them on the cloth, so no
+// mistake in the search can hide a color that will come out wrong.
+pub type Plan {
+  pub readonly goal: Goal,
+  pub readonly start: Cloth,
+  pub readonly steps: List<Step>,
+  pub readonly finished: Cloth,
+  pub readonly flagged: List<Int>,
+}
+  claim @start.patches.size == @goal.targets.size
+  claim @finished == @start.after_all(@steps)
+  claim every region in @flagged { 0 <= region < @goal.targets.size }
+  claim every region, target in @goal.targets {
+    @flagged.has(region)
+      == (color.gap(target, @finished.color_of(region)) > @goal.tolerance.widest_gap)
+  }
+
+pub fn Plan.new(goal: Goal, start: Cloth, steps: [Step]) -> Plan {
+  require start.patches.size == goal.targets.size
+  claim result.goal == goal and result.start == start and result.steps == steps
+
+  finished = start.after_all(steps)
+  var flagged = List<Int>()
+  for region in 0..goal.targets.size {
+    if not goal.is_met_at(finished, region) { flagged.push(region) }
+  }
+
+  Plan { goal, start, steps, finished, flagged }
+}
+
+pub fn Plan.gap_at(self, region: Int) -> Int { @goal.gap_at(@finished, region) }
+
+pub fn Plan.bath_count(self) -> Int { @steps.count(step => step is :dip(_)) }
+
+pub fn Plan.waxing_count(self) -> Int { @steps.count(step => step is :wax(_)) }
+
+pub fn Plan.boil_out_count(self) -> Int { @steps.count(step => step is :boil_out) }
+
+// The cloth as each step leaves it.
+pub fn Plan.stages(self) -> List<Cloth> {
+  List.filled_by(@steps.size, at => @start.after_all(@steps[..at + 1]))
+}
