@@ -2,7 +2,7 @@
 import colors { Color }
 import json { Json }
 
-// A gap is in tenths of ΔE*94, the CIE's measure of a difference in color. A gap of 20 is about the
+// A gap is in tenths of ΔE, the CIE's measure of a difference in color. A gap of 20 is about the
 // least that anyone notices on cloth.
 pub table Tolerance | label: Str | widest_gap: Int {
   strict            | "Strict"   | 30
@@ -36,13 +36,16 @@ fn Lab.chroma(self) -> F64 { (squared(@a) + squared(@b)).sqrt() }
 
 fn squared(x: F64) -> F64 { x * x }
 
-// The eye forgives more in a vivid target, so it matters which of the two colors is the target.
+// This is the CIE's formula of 1994, in which the eye forgives more between vivid colors. It goes
+// by the mean chroma of the two, as their later formula does. Going by the target's alone would
+// count a muddy gray as nearer to white than a clear yellow is.
 pub fn Lab.gap_to(self, actual: Lab) -> Int {
+  mean_chroma = (@chroma() + actual.chroma()) / 2.0
   chroma_change = @chroma() - actual.chroma()
   hue_change_squared = squared(@a - actual.a) + squared(@b - actual.b) - squared(chroma_change)
   total = squared(@lightness - actual.lightness)
-    + squared(chroma_change / (1.0 + 0.045 * @chroma()))
-    + max(hue_change_squared, 0.0) / squared(1.0 + 0.015 * @chroma())
+    + squared(chroma_change / (1.0 + 0.045 * mean_chroma))
+    + max(hue_change_squared, 0.0) / squared(1.0 + 0.015 * mean_chroma)
   (total.sqrt() * 10.0).round().to_int_clamped(0, 9999)
 }
 

@@ -7,7 +7,7 @@ test "a color has no gap to itself" (rgb: u32) { expect gap(from_hex(rgb), from_
 test "gaps agree with the CIE's formula" {
   expect gap(from_hex(0xffffff), from_hex(0x000000)) == 1000
   expect gap(from_hex(0xffffff), from_hex(0x808080)) == 464
-  expect gap(from_hex(0xff0000), from_hex(0x0000ff)) == 706
-  expect gap(from_hex(0xff0000), from_hex(0x808080)) == 183
-  expect gap(from_hex(0x808080), from_hex(0xff0000)) == 1046
+  expect gap(from_hex(0xff0000), from_hex(0x0000ff)) == 655
+  expect gap(from_hex(0xff0000), from_hex(0x808080)) == 312
+  expect gap(from_hex(0x808080), from_hex(0xff0000)) == 312
 }
