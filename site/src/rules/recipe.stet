@@ -1,0 +1,64 @@
+// A recipe says how much of each dye one region takes. It leaves open the order of the baths and
+// how a dose is divided among them, since neither changes the color.
+import colors { Color }
+import ./color { Lab, Tolerance }
+import ./dye { Bath, Dye, Shade, full_strength }
+
+// More baths than this on one region mostly make mud, and each one multiplies the search.
+pub const most_baths = 3
+
+// If a target is out of reach, a recipe within this gap of the nearest one is as good as that.
+const unnoticed_gap = 10
+
+// Each dose is in quarters of a full bath, and they're in the order of the dyes.
+pub data Recipe { doses: List<Int>, layer: Shade }
+
+pub fn baths_for(doses: [Int]) -> Int { doses.sum(dose => dose.ceil_div(full_strength)) }
+
+// Every recipe that fits in `most_baths` baths, including the one that uses no dye.
+pub fn all(dyes: [Dye]) -> List<Recipe> {
+  var recipes: List<Recipe> = [Recipe { doses: [], layer: Shade { red: 0, green: 0, blue: 0 } }]
+  for next in dyes {
+    recipes = recipes.flat_map(recipe => recipe.with_each_dose_of(next))
+  }
+
+  recipes
+}
+
+fn Recipe.with_each_dose_of(self, next: Dye) -> List<Recipe> {
+  quarter = Bath { dye: next, strength: 1 }.layer()
+  var recipes = List<Recipe>(), layer = @layer
+  for dose in 0..=(most_baths - baths_for(@doses)) * full_strength {
+    recipes.push(Recipe { doses: @doses + [dose], layer })
+    layer = layer.plus(quarter)
+  }
+
+  recipes
+}
+
+pub data Candidate { doses: List<Int>, gap: Int }
+
+// The recipes that bring a shade within the tolerance of its target, or else those that come
+// nearest.
+pub fn candidates(
+  recipes: [Recipe],
+  from: Shade,
+  target: Color,
+  tolerance: Tolerance,
+) -> List<Candidate> {
+  wanted = Lab(target)
+  gaps = recipes.map(recipe => wanted.gap_to(Lab(from.plus(recipe.layer).color())))
+  nearest = gaps.min() else return []
+  limit = if nearest <= tolerance.widest_gap {
+    tolerance.widest_gap
+  } else {
+    nearest + unnoticed_gap
+  }
+
+  var found = List<Candidate>()
+  for at, gap in gaps {
+    if gap <= limit { found.push(Candidate { doses: recipes[at].doses, gap }) }
+  }
+
+  found
+}

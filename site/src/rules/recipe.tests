@@ -1,0 +1,23 @@
+import ./color { from_hex }
+import ./samples { blue, white, yellow }
+
+fn doses_for(from: Color, target: Color) -> List<List<Int>> {
+  found = candidates(all([yellow, blue]), Shade(from), target, :strict)
+  found.sorted_by(candidate => candidate.gap).map(candidate => candidate.doses)
+}
+
+// Two dyes make one empty recipe, 12 doses of each alone, and 16 pairs for each of the three ways
+// to share the baths: one and one, one and two, or two and one.
+test "every recipe of up to three baths is listed" {
+  expect all([]).size == 1
+  expect all([yellow, blue]).size == 1 + 2 * 12 + 3 * 16
+}
+
+test "a green needs both dyes on white cloth, but only blue on yellow" {
+  expect doses_for(white, from_hex(0x337a29))[0] == [4, 4]
+  expect doses_for(yellow.color, from_hex(0x337a29))[0] == [0, 4]
+}
+
+test "the best that can be done for a lighter target is to add nothing" {
+  expect doses_for(blue.color, white) == [[0, 0]]
+}
