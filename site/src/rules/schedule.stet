@@ -1,0 +1,100 @@
+// A schedule shares baths among regions. Its baths are in rounds, with a boil-out between one round
+// and the next. Wax only accumulates within a round, so a region takes the first few baths of each
+// round, and is then waxed for the rest of it.
+import ./dye { Strength, full_strength }
+
+// `dye` is a position in the list of dyes.
+pub data Dip { dye: Int, strength: Strength }
+
+pub data Schedule {
+  rounds: List<List<Dip>> = [[]],
+  // For each region that has been placed, how many baths of each round it takes.
+  stops: Map<Int, List<Int>> = Map(),
+}
+
+pub fn Schedule.bath_count(self) -> Int { @rounds.sum(round => round.size) }
+
+// A region sits out any round that was added after it was placed.
+pub fn Schedule.stop(self, region: Int, round: Int) -> Int {
+  stops = @stops.get(region) else panic("the region hasn't been placed")
+  stops.get(round) else 0
+}
+
+// A way for a region to go through a schedule, and the doses that it would still lack.
+pub data Route { stops: List<Int>, lacking: List<Int> }
+
+pub fn Route.is_complete(self) -> Bool { @lacking.all(dose => dose == 0) }
+
+// Every route that takes no more of any dye than `doses`. A region that's waxed already can't take
+// a bath until the first round has been boiled out.
+pub fn Schedule.routes(self, doses: [Int], is_waxed: Bool) -> List<Route> {
+  var routes: List<Route> = [Route { stops: [], lacking: doses }]
+  for number, round in @rounds {
+    open = if is_waxed and number == 0 { 0 } else { round.size }
+    routes = routes.flat_map(route => route.ways_through(round[..open]))
+  }
+
+  routes
+}
+
+fn Route.ways_through(self, round: [Dip]) -> List<Route> {
+  var lacking = copy @lacking
+  var ways: List<Route> = [Route { stops: @stops + [0], lacking }]
+  for at, dip in round {
+    lacking[dip.dye] -= dip.strength
+    if lacking[dip.dye] < 0 { break }
+    ways.push(Route { stops: @stops + [at + 1], lacking })
+  }
+
+  ways
+}
+
+// A round that the route stays bare to the end of, so that baths can be added to it with no
+// boil-out.
+pub fn Schedule.open_round(self, route: Route, is_waxed: Bool) -> Int? {
+  for number, round in reverse @rounds {
+    if route.stops[number] == round.size and not (is_waxed and number == 0) { return number }
+  }
+
+  none
+}
+
+// Places a region on a route, and adds the baths that it lacks. There's a schedule for each order
+// of those baths, since the order decides which later regions can share them.
+pub fn Schedule.placements(self, region: Int, route: Route, is_waxed: Bool) -> List<Schedule> {
+  orderings(dips_for(route.lacking)).map(dips => {
+    var next = copy self, stops = copy route.stops
+    if @open_round(route, is_waxed) is some(number) {
+      next.rounds[number].extend(dips)
+      stops[number] += dips.size
+    } else if not dips.is_empty() {
+      next.rounds.push(dips)
+      stops.push(dips.size)
+    }
+
+    next.stops[region] = stops
+    next
+  })
+}
+
+fn dips_for(doses: [Int]) -> List<Dip> {
+  var dips = List<Dip>()
+  for position, dose in doses {
+    for given in 0..dose by full_strength {
+      dips.push(Dip { dye: position, strength: min(dose - given, full_strength) })
+    }
+  }
+
+  dips
+}
+
+fn orderings(dips: [Dip]) -> List<List<Dip>> {
+  if dips.size <= 1 { return [dips.list()] }
+
+  var found = Set<List<Dip>>()
+  for at, last in dips {
+    for others in orderings(dips[..at] + dips[at + 1..]) { found.add(others + [last]) }
+  }
+
+  found.into_list()
+}

@@ -1,0 +1,26 @@
+const half_yellow = Dip { dye: 0, strength: 2 }
+const full_blue = Dip { dye: 1, strength: 4 }
+const yellow_then_blue = Schedule { rounds: [[half_yellow, full_blue]] }
+
+test "a route can't skip a bath, or take more of a dye than its recipe has" {
+  expect yellow_then_blue.routes([0, 4], false) == [Route { stops: [0], lacking: [0, 4] }]
+  expect yellow_then_blue.routes([3, 3], false).map(route => route.lacking) == [[3, 3], [1, 3]]
+}
+
+test "a waxed region sits out the first round" {
+  expect yellow_then_blue.routes([2, 4], true) == [Route { stops: [0], lacking: [2, 4] }]
+  placed = Schedule {}.placements(7, Route { stops: [0], lacking: [2, 0] }, true)
+  expect placed.map(schedule => schedule.rounds) == [[[], [half_yellow]]]
+}
+
+test "baths go on the end of a round that the region has taken all of, in either order" {
+  placed = Schedule {}.placements(7, Route { stops: [0], lacking: [2, 4] }, false)
+  expect placed.map(schedule => schedule.rounds)
+    == [[[full_blue, half_yellow]], [[half_yellow, full_blue]]]
+}
+
+test "a region that has to stop early gets its baths in a new round" {
+  placed = yellow_then_blue.placements(7, Route { stops: [0], lacking: [0, 4] }, false)[0]
+  expect placed.rounds == [[half_yellow, full_blue], [full_blue]]
+  expect (placed.stop(7, 0), placed.stop(7, 1), placed.bath_count()) == (0, 1, 3)
+}
