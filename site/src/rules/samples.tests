@@ -1,12 +1,39 @@
 // Dyes whose mixes are easy to work out by hand, for the tests of the rules to share.
+import colors { Color }
 import ./cloth { Cloth, Step }
 import ./color { from_hex, to_hex }
 import ./dye { Bath, Dye, Strength }
 
 pub const white = from_hex(0xffffff)
+pub const green = from_hex(0x337a29)  // This is the yellow times the blue.
 pub const yellow = Dye { name: "Yellow", color: from_hex(0xffcc33) }
 pub const blue = Dye { name: "Blue", color: from_hex(0x3399cc) }
 
 pub fn dip(chosen: Dye, strength: Strength = 4) -> Step { :dip(Bath { dye: chosen, strength }) }
 
 pub fn hexes(dyed: Cloth) -> List<Text> { dyed.colors().map(to_hex) }
+
+// Whether steps can be followed to a finished cloth. Only drying is done to a wet one, no step is
+// idle, and it ends dry and clean.
+pub fn is_workable(start: Cloth, steps: [Step]) -> Bool {
+  var now = copy start
+  for step in steps {
+    is_useful = match step {
+      :wax(regions) =>
+        not regions.is_empty() and regions.all(region => not now.patches[region].is_waxed)
+      :dip(_) => now.patches.any(patch => not patch.is_waxed)
+      :boil_out => now.has_wax()
+      :dry => true
+    }
+
+    if not is_useful or now.is_wet != (step is :dry) { return false }
+    now = now.after(step)
+  }
+
+  not now.is_wet and not now.has_wax()
+}
+
+// Generated numbers lean toward zero, which is black, so this spreads them over all colors.
+pub fn scattered(seed: u32) -> Color { from_hex(((seed +% 1) *% 2_654_435_761) >> 8) }
+
+pub fn scattered_dye(seed: u32) -> Dye { Dye { name: "Dye {seed}", color: scattered(seed) } }

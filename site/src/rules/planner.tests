@@ -1,0 +1,74 @@
+import colors { Color }
+import ./color { Tolerance, from_hex }
+import ./samples { blue, dip, green, hexes, is_workable, scattered, scattered_dye, white, yellow }
+
+fn plan_for(targets: [Color], dyes: [Dye]) -> Plan {
+  find(Goal { targets, tolerance: :strict }, Cloth(white, targets.size), dyes)
+}
+
+test "colors that build on each other need only the last boil-out" {
+  expect plan_for([green, white, yellow.color], [blue, yellow]).steps
+    == [:wax([1]), dip(yellow), :dry, :wax([2]), dip(blue), :dry, :boil_out, :dry]
+}
+
+test "pure yellow beside pure blue takes a boil-out between them, and green comes free" {
+  found = plan_for([white, yellow.color, blue.color, green], [yellow, blue])
+  expect hexes(found.finished) == ["#ffffff", "#ffcc33", "#3399cc", "#337a29"]
+  expect (found.bath_count(), found.boil_out_count()) == (2, 2)
+}
+
+test "a deep shade is built on the bath for a pale one" {
+  expect plan_for([blue.color, from_hex(0x72c6e4)], [blue]).steps
+    == [dip(blue, 2), :dry, :wax([1]), dip(blue, 2), :dry, :boil_out, :dry]
+}
+
+test "a cloth of one color takes no wax, and one that stays white takes nothing" {
+  expect plan_for([blue.color, blue.color], [yellow, blue]).steps == [dip(blue), :dry]
+  expect plan_for([white, white], [yellow, blue]).steps.is_empty()
+}
+
+test "a color that no dye makes is flagged, and the others are still met" {
+  expect plan_for([yellow.color, from_hex(0xff00ff), green], [yellow, blue]).flagged == [1]
+  expect plan_for([white, green], []).flagged == [1]
+}
+
+// The slow way to find what dyes can reach, by dipping a scrap in every series of baths.
+fn can_reach(scrap: Cloth, goal: Goal, dyes: [Dye], baths_left: Int) -> Bool {
+  if goal.is_met_at(scrap, 0) { return true }
+  if baths_left == 0 { return false }
+  for next in dyes {
+    for strength in 1..=4 {
+      if can_reach(scrap.after(dip(next, strength)), goal, dyes, baths_left - 1) { return true }
+    }
+  }
+
+  false
+}
+
+test "any plan can be followed, and flags only what no three baths reach" (
+  target_seeds: [u32; 5],
+  dye_seeds: [u32; 3],
+  tolerance: Tolerance,
+) {
+  (targets, dyes) = (target_seeds.map(scattered), dye_seeds.map(scattered_dye))
+  found = find(Goal { targets, tolerance }, Cloth(white, 5), dyes)
+  expect is_workable(found.start, found.steps)
+  for region, target in targets {
+    expect found.flagged.has(region)
+      != can_reach(Cloth(white, 1), Goal { targets: [target], tolerance }, dyes, 3)
+  }
+}
+
+test "targets that were mixed from the dyes are all met" (
+  mixes: [[(u8, dye.Strength); 3]; 6],
+  dye_seeds: [u32; 3],
+) {
+  dyes = dye_seeds.map(scattered_dye)
+  targets = mixes.map(mix => {
+    Cloth(white, 1)
+      .after_all(mix.map(((pick, strength)) => dip(dyes[pick % 3], strength)))
+      .color_of(0)
+  })
+
+  expect plan_for(targets, dyes).flagged.is_empty()
+}
