@@ -32,6 +32,8 @@ fn perceived(light: F64) -> F64 {
   if light > 0.008856 { light.cbrt() } else { 7.787 * light + 16.0 / 116.0 }
 }
 
+pub fn Lab.percent_light(self) -> Int { @lightness.to_int_clamped(0, 100) }
+
 fn Lab.chroma(self) -> F64 { (squared(@a) + squared(@b)).sqrt() }
 
 fn squared(x: F64) -> F64 { x * x }

@@ -2,6 +2,7 @@
 import colors { Color }
 import ./cloth { Cloth, Step }
 import ./color { Tolerance }
+import ./dye { Bath }
 
 pub data Goal { targets: List<Color>, tolerance: Tolerance }
 
@@ -54,4 +55,15 @@ pub fn Plan.boil_out_count(self) -> Int { @steps.count(step => step is :boil_out
 // The cloth as each step leaves it.
 pub fn Plan.stages(self) -> List<Cloth> {
   List.filled_by(@steps.size, at => @start.after_all(@steps[..at + 1]))
+}
+
+// The baths that reach a region, because it's bare when they come.
+pub fn Plan.baths_on(self, region: Int) -> List<Bath> {
+  var now = copy @start, baths = List<Bath>()
+  for step in @steps {
+    if step is :dip(bath) and not now.patches[region].is_waxed { baths.push(bath) }
+    now = now.after(step)
+  }
+
+  baths
 }

@@ -54,8 +54,11 @@ test "any plan can be followed, and flags only what no three baths reach" (
   found = find(Goal { targets, tolerance }, Cloth(white, 5), dyes)
   expect is_workable(found.start, found.steps)
   for region, target in targets {
-    expect found.flagged.has(region)
-      != can_reach(Cloth(white, 1), Goal { targets: [target], tolerance }, dyes, 3)
+    if can_reach(Cloth(white, 1), Goal { targets: [target], tolerance }, dyes, 3) {
+      expect not found.flagged.has(region)
+    } else {
+      expect found.flagged.has(region) or found.baths_on(region).size > 3
+    }
   }
 }
 

@@ -4,7 +4,8 @@ import colors { Color }
 import ./color { Lab, Tolerance }
 import ./dye { Bath, Dye, Shade, full_strength }
 
-// More baths than this on one region mostly make mud, and each one multiplies the search.
+// The most baths that are added for one region's sake. More would mostly make mud, and each one
+// multiplies the search.
 pub const most_baths = 3
 
 // If a target is out of reach, a recipe within this gap of the nearest one is as good as that.
@@ -15,18 +16,35 @@ pub data Recipe { doses: List<Int>, layer: Shade }
 
 pub fn baths_for(doses: [Int]) -> Int { doses.sum(dose => dose.ceil_div(full_strength)) }
 
+const no_dye = Shade { red: 0, green: 0, blue: 0 }
+
+// What a quarter of a bath of each dye adds.
+pub fn quarters(dyes: [Dye]) -> List<Shade> {
+  dyes.map(one => Bath { dye: one, strength: 1 }.layer())
+}
+
+pub fn Recipe.new(doses: [Int], quarter_of_dye: [Shade]) -> Recipe {
+  var layer = no_dye
+  for at, dose in doses {
+    for _ in 0..dose { layer = layer.plus(quarter_of_dye[at]) }
+  }
+
+  Recipe { doses, layer }
+}
+
+pub fn Recipe.color_on(self, beneath: Shade) -> Color { beneath.plus(@layer).color() }
+
 // Every recipe that fits in `most_baths` baths, including the one that uses no dye.
 pub fn all(dyes: [Dye]) -> List<Recipe> {
-  var recipes: List<Recipe> = [Recipe { doses: [], layer: Shade { red: 0, green: 0, blue: 0 } }]
-  for next in dyes {
-    recipes = recipes.flat_map(recipe => recipe.with_each_dose_of(next))
+  var recipes: List<Recipe> = [Recipe { doses: [], layer: no_dye }]
+  for quarter in quarters(dyes) {
+    recipes = recipes.flat_map(recipe => recipe.with_each_dose(quarter))
   }
 
   recipes
 }
 
-fn Recipe.with_each_dose_of(self, next: Dye) -> List<Recipe> {
-  quarter = Bath { dye: next, strength: 1 }.layer()
+fn Recipe.with_each_dose(self, quarter: Shade) -> List<Recipe> {
   var recipes = List<Recipe>(), layer = @layer
   for dose in 0..=(most_baths - baths_for(@doses)) * full_strength {
     recipes.push(Recipe { doses: @doses + [dose], layer })
@@ -47,7 +65,7 @@ pub fn candidates(
   tolerance: Tolerance,
 ) -> List<Candidate> {
   wanted = Lab(target)
-  gaps = recipes.map(recipe => wanted.gap_to(Lab(from.plus(recipe.layer).color())))
+  gaps = recipes.map(recipe => wanted.gap_to(Lab(recipe.color_on(from))))
   nearest = gaps.min() else return []
   limit = if nearest <= tolerance.widest_gap {
     tolerance.widest_gap

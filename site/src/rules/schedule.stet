@@ -49,25 +49,44 @@ fn Route.ways_through(self, round: [Dip]) -> List<Route> {
   ways
 }
 
-// A round that the route stays bare to the end of, so that baths can be added to it with no
-// boil-out.
-pub fn Schedule.open_round(self, route: Route, is_waxed: Bool) -> Int? {
-  for number, round in reverse @rounds {
-    if route.stops[number] == round.size and not (is_waxed and number == 0) { return number }
+// Doses that a region could pick up from these baths, with none added. Their number multiplies with
+// each round, so only the first `limit` are found.
+pub fn Schedule.mixes(self, dye_count: Size, limit: Size) -> List<List<Int>> {
+  var found: List<List<Int>> = [List.filled(dye_count, 0)]
+  for round in @rounds {
+    for earlier in copy found {
+      var doses = copy earlier
+      for dip in round {
+        if found.size >= limit { return found }
+        doses[dip.dye] += dip.strength
+        found.push(doses)
+      }
+    }
   }
 
-  none
+  found
 }
 
-// Places a region on a route, and adds the baths that it lacks. There's a schedule for each order
-// of those baths, since the order decides which later regions can share them.
-pub fn Schedule.placements(self, region: Int, route: Route, is_waxed: Bool) -> List<Schedule> {
+// The rounds that could take the baths that a route lacks. They're those that it stays bare to the
+// end of, and a new one after the last.
+pub fn Schedule.open_rounds(self, route: Route, is_waxed: Bool) -> List<Int> {
+  var open = List<Int>()
+  for number, round in @rounds {
+    if route.stops[number] == round.size and not (is_waxed and number == 0) { open.push(number) }
+  }
+
+  open + [@rounds.size]
+}
+
+// Places a region on a route, and adds the baths that it lacks to an open round. There's a schedule
+// for each order of those baths, since the order decides which later regions can share them.
+pub fn Schedule.placements(self, region: Int, route: Route, round: Int) -> List<Schedule> {
   orderings(dips_for(route.lacking)).map(dips => {
     var next = copy self, stops = copy route.stops
-    if @open_round(route, is_waxed) is some(number) {
-      next.rounds[number].extend(dips)
-      stops[number] += dips.size
-    } else if not dips.is_empty() {
+    if round < @rounds.size {
+      next.rounds[round].extend(dips)
+      stops[round] += dips.size
+    } else {
       next.rounds.push(dips)
       stops.push(dips.size)
     }

@@ -8,19 +8,28 @@ test "a route can't skip a bath, or take more of a dye than its recipe has" {
 }
 
 test "a waxed region sits out the first round" {
-  expect yellow_then_blue.routes([2, 4], true) == [Route { stops: [0], lacking: [2, 4] }]
-  placed = Schedule {}.placements(7, Route { stops: [0], lacking: [2, 0] }, true)
-  expect placed.map(schedule => schedule.rounds) == [[[], [half_yellow]]]
+  route = Route { stops: [0], lacking: [2, 4] }
+  expect yellow_then_blue.routes([2, 4], true) == [route]
+  expect Schedule {}.open_rounds(route, true) == [1]
 }
 
 test "baths go on the end of a round that the region has taken all of, in either order" {
-  placed = Schedule {}.placements(7, Route { stops: [0], lacking: [2, 4] }, false)
-  expect placed.map(schedule => schedule.rounds)
+  route = Route { stops: [0], lacking: [2, 4] }
+  expect Schedule {}.open_rounds(route, false) == [0, 1]
+  expect Schedule {}.placements(7, route, 0).map(schedule => schedule.rounds)
     == [[[full_blue, half_yellow]], [[half_yellow, full_blue]]]
 }
 
 test "a region that has to stop early gets its baths in a new round" {
-  placed = yellow_then_blue.placements(7, Route { stops: [0], lacking: [0, 4] }, false)[0]
+  route = Route { stops: [0], lacking: [0, 4] }
+  expect yellow_then_blue.open_rounds(route, false) == [1]
+  placed = yellow_then_blue.placements(7, route, 1)[0]
   expect placed.rounds == [[half_yellow, full_blue], [full_blue]]
   expect (placed.stop(7, 0), placed.stop(7, 1), placed.bath_count()) == (0, 1, 3)
+}
+
+test "the mixes on offer take the start of each round" {
+  both = Schedule { rounds: [[half_yellow, full_blue], [full_blue]] }
+  expect both.mixes(2, 99) == [[0, 0], [2, 0], [2, 4], [0, 4], [2, 4], [2, 8]]
+  expect both.mixes(2, 4).size == 4
 }
