@@ -43,3 +43,7 @@ pub fn Design.goal(self) -> Goal { Goal { targets: @motif().targets(), tolerance
 pub fn Design.blank_cloth(self) -> Cloth { Cloth(@cloth_color, @motif().regions.size) }
 
 pub fn Design.plan(self) -> Plan { planner.find(@goal(), @blank_cloth(), @dyes) }
+
+pub fn Design.set_target(edit self, region: Int, target: Color) {
+  @motifs[@chosen].regions[region].target = target
+}

@@ -1,0 +1,22 @@
+// Ways for the page's tests to read back what it draws.
+import colors
+import test_tabs { BrowserTab, css }
+import ./rules/color
+
+pub fn texts(tab: BrowserTab, selector: Str) -> List<Text> { tab.texts(css(selector)) }
+
+// The fill of the first shape that matches, as a hex color.
+pub fn fill(tab: BrowserTab, selector: Str) -> Text {
+  written = tab.attribute(css(selector), "fill") else return "no fill"
+  color.to_hex(colors.parse(written) else return "no color")
+}
+
+pub fn region_fill(tab: BrowserTab, picture: Str, region: Int) -> Text {
+  fill(tab, "{picture} .cloth [data-region='{region}']")
+}
+
+// Fills in a field and leaves it, which is when the page hears of the change.
+pub fn enter(tab: BrowserTab, label: Str, text: Str) {
+  tab.type(label, text)
+  tab.press("tab")
+}

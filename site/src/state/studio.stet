@@ -1,0 +1,37 @@
+// The design that's being worked on, which is saved in the browser, and the plan that follows from
+// it.
+import storage
+import extra/undo
+import ../design { Design }
+
+var history = undo.History<Design>.new(max_steps: 100)
+
+// Undo would erase another tab's work, so it starts over when one saves.
+live saved = storage.slot("design", design.example(), on.outside_change: @history.clear())
+
+pub live current = @saved.value
+pub live motif = @current.motif()
+pub live plan = @current.plan()
+pub live can_undo = @history.can_undo()
+pub live can_redo = @history.can_redo()
+
+// This is apart from the motif so that a new color doesn't redraw the shapes.
+live art = @motif.art
+pub live layers = @art.layers()
+
+// Makes a change as one step that can be undone.
+pub fn change(make_change: pure fn(edit Design)) {
+  before = copy @current
+  @saved.change(make_change)
+  if @current != before { @history.record(before) }
+}
+
+pub fn undo_change() {
+  var restored = copy @current
+  if @history.undo(edit restored) { @saved.set(restored) }
+}
+
+pub fn redo_change() {
+  var restored = copy @current
+  if @history.redo(edit restored) { @saved.set(restored) }
+}

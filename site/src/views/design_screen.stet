@@ -1,0 +1,75 @@
+// The screen on which a motif is chosen and colored.
+import ../art/motif { Motif }
+import ../state/studio
+import ../wording
+import ./picture { Picture }
+import ./regions { Regions }
+import ./verdict { Verdict }
+
+pub view DesignScreen() {
+  var picked = 0
+
+  // Another motif may have fewer regions.
+  live selected = if @picked < studio.motif.regions.size { @picked } else { 0 }
+
+  <div class="toolbar">
+    <Motifs/>
+    <div class="outlook">
+      <Verdict shown={studio.motif} planned={studio.plan}/>
+      <small class="workload muted">{wording.workload(studio.plan)}</small>
+    </div>
+  </div>
+  <div class="bench">
+    <section class="panel">
+      <Preview on.pick={@picked = value}/>
+    </section>
+    <Regions selected={@selected} on.select={@picked = value}/>
+  </div>
+}
+
+view Motifs() {
+  <div class="motifs" role="group" aria-label="Motifs">
+    for at, choice in studio.current.motifs key at { <MotifButton at={at} choice={choice}/> }
+  </div>
+}
+
+view MotifButton(at: Int, choice: Motif) {
+  live art = choice.art
+  live layers = @art.layers()
+
+  <button
+    class="plain"
+    aria-label="Use {choice.name}"
+    aria-pressed={at == studio.current.chosen}
+    on.click={studio.change(it => it.chosen = at)}
+  >
+    <Picture layers={@layers} fills={choice.targets()} label={choice.name}/>
+    <small>{choice.name}</small>
+  </button>
+}
+
+view Preview(on.pick: Int) {
+  var shows_dyed = false
+
+  <header>
+    <h2>{studio.motif.name}</h2>
+    <div class="segmented" role="group" aria-label="Colors to show">
+      <button class="small" aria-pressed={not @shows_dyed} on.click={@shows_dyed = false}>
+        "Target"
+      </button>
+      <button class="small" aria-pressed={@shows_dyed} on.click={@shows_dyed = true}>
+        "As dyed"
+      </button>
+    </div>
+  </header>
+  <div class="preview">
+    <Picture
+      layers={studio.layers}
+      fills={if @shows_dyed { studio.plan.finished.colors() } else { studio.motif.targets() }}
+      label={
+        if @shows_dyed { "The cloth as it will be dyed" } else { "The cloth in its target colors" }
+      }
+      on.pick={on.pick(value)}
+    />
+  </div>
+}

@@ -1,0 +1,49 @@
+import test_tabs { css, open_tab }
+import ../reading { enter, fill, region_fill, texts }
+
+with test_tabs
+
+test "the first visit shows a motif, and how each of its colors is mixed" {
+  tab = open_tab("/")
+  expect region_fill(tab, ".preview", 0) == "#0f4077"
+  expect texts(tab, ".verdict") == ["Every color is on target"]
+  expect texts(tab, ".workload") == ["5 baths, 5 waxings, 2 boil-outs"]
+  expect texts(tab, ".regions .mix")[3] == "Gold + Camwood red ½"
+  tab.click("Use Adinkrahene")
+  expect texts(tab, ".workload") == ["4 baths, 4 waxings, 1 boil-out"]
+  expect texts(tab, ".regions .mix") == ["Indigo 1½", "Indigo", "Indigo ½", "Indigo ¼", "Undyed"]
+}
+
+test "a target out of reach is flagged, and the preview shows what would come of it" {
+  tab = open_tab("/")
+  enter(tab, "Target for Ground", "#f0f0ff")
+  expect texts(tab, ".verdict") == ["Off target: Ground"]
+  expect texts(tab, "li.flagged strong") == ["Ground"]
+  expect fill(tab, "li.flagged .outcome rect") == "#faf5e8"
+  expect region_fill(tab, ".preview", 0) == "#f0f0ff"
+  tab.click("As dyed")
+  expect region_fill(tab, ".preview", 0) == "#faf5e8"
+}
+
+test "each motif keeps its colors, even after a reload" {
+  tab = open_tab("/")
+  enter(tab, "Target for Sun", "#aa2200")
+  tab.click("Select Egg and dots")
+  tab.click("Use Adinkrahene")
+  expect texts(tab, "li.selected strong") == ["Ground"]
+  tab.reload()
+  expect tab.is_visible("Rings")
+  tab.click("Use Sankofa")
+  expect tab.value("Target for Sun") == "#aa2200"
+}
+
+test "a change can be undone and redone, but not over another tab's work" {
+  tab = open_tab("/")
+  enter(tab, "Target for Ground", "#aa2200")
+  tab.click("Undo")
+  expect tab.value("Target for Ground") == "#0f4077"
+  tab.click("Redo")
+  expect tab.value("Target for Ground") == "#aa2200" and not tab.is_disabled("Undo")
+  enter(open_tab("/"), "Target for Sun", "#112233")
+  expect tab.value("Target for Sun") == "#112233" and tab.is_disabled("Undo")
+}

@@ -1,0 +1,38 @@
+// How the page puts baths, steps and plans into words.
+import ./art/motif { Motif }
+import ./rules/dye { Bath, Dye, full_strength }
+import ./rules/plan { Plan }
+
+const fractions: List<Text> = ["", "¼", "½", "¾"]
+
+// Writes quarters of a full bath as "¾" or "1½".
+pub fn amount(quarters: Int) -> Text {
+  fraction = fractions[quarters % full_strength]
+  if quarters < full_strength { fraction } else { "{quarters / full_strength}{fraction}" }
+}
+
+// Totals the baths of each dye. A dye's name by itself stands for one full bath.
+pub fn mix_name(baths: [Bath]) -> Text {
+  if baths.is_empty() { return "Undyed" }
+
+  var totals = Map<Dye, Int>()
+  for bath in baths { totals.get_or_insert(bath.dye, 0) += bath.strength }
+  names = totals.map((used, quarters) => {
+    if quarters == full_strength { used.name } else { "{used.name} {amount(quarters)}" }
+  })
+
+  names.join(" + ")
+}
+
+// A region's own name may have "and" in it, so only commas go between them.
+pub fn region_names(shown: Motif, regions: [Int]) -> Text {
+  regions.map(region => shown.regions[region].name).join(", ")
+}
+
+pub fn workload(planned: Plan) -> Text {
+  baths = planned.bath_count().with_noun("bath")
+  waxings = planned.waxing_count().with_noun("waxing")
+  "{baths}, {waxings}, {planned.boil_out_count().with_noun("boil-out")}"
+}
+
+pub fn gap_text(gap: Int) -> Text { "ΔE {gap / 10}.{gap % 10}" }
