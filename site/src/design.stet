@@ -1,10 +1,11 @@
 // Everything that the designer decides before she begins.
 import colors { Color }
 import json { Json }
+import unicode
 import ./art/motif { Motif }
-import ./rules/cloth { Cloth }
+import ./rules/cloth { Cloth, Step }
 import ./rules/color { Tolerance, from_hex }
-import ./rules/dye { Dye }
+import ./rules/dye { Bath, Dye }
 import ./rules/plan { Goal, Plan }
 import ./rules/planner
 
@@ -46,4 +47,31 @@ pub fn Design.plan(self) -> Plan { planner.find(@goal(), @blank_cloth(), @dyes) 
 
 pub fn Design.set_target(edit self, region: Int, target: Color) {
   @motifs[@chosen].regions[region].target = target
+}
+
+// Why a name can't be given to another dye, if it can't. The steps call for a dye by its name, so
+// two mustn't share one.
+pub fn Design.name_problem(self, name: Str) -> Text? {
+  if unicode.trim(name).is_empty() { return "Give the dye a name." }
+  taken = try @dyes.first_where(one => unicode.name_key(one.name) == unicode.name_key(name))
+  "You already have a dye called {taken.name}."
+}
+
+pub fn Design.has_room_for_dye(self) -> Bool { @dyes.size < most_dyes }
+
+pub fn Design.add_dye(edit self, name: Str, full_color: Color) {
+  if @has_room_for_dye() and @name_problem(name) is none {
+    @dyes.push(Dye { name: unicode.trim(name), color: full_color })
+  }
+}
+
+pub fn Design.recolor_dye(edit self, name: Str, full_color: Color) {
+  if edit @dyes.first_where(one => one.name == name) is some(found) { found.color = full_color }
+}
+
+pub fn Design.remove_dye(edit self, name: Str) { @dyes.retain(one => one.name != name) }
+
+// The color that a scrap of the cloth would be after these baths.
+pub fn Design.sample(self, baths: [Bath]) -> Color {
+  Cloth(@cloth_color, 1).after_all(baths.map(bath => Step.dip(bath))).color_of(0)
 }

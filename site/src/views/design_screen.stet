@@ -4,6 +4,7 @@ import ../state/studio
 import ../wording
 import ./picture { Picture }
 import ./regions { Regions }
+import ./shelf { Settings, Shelf }
 import ./verdict { Verdict }
 
 pub view DesignScreen() {
@@ -24,6 +25,10 @@ pub view DesignScreen() {
       <Preview on.pick={@picked = value}/>
     </section>
     <Regions selected={@selected} on.select={@picked = value}/>
+    <div class="stack">
+      <Shelf/>
+      <Settings/>
+    </div>
   </div>
 }
 

@@ -1,0 +1,106 @@
+// The dyes that the designer has, and the cloth that she starts from.
+import icons { Icon }
+import ../design
+import ../rules/color { Tolerance }
+import ../rules/dye { Bath, Dye, full_strength }
+import ../state/studio
+import ../wording
+import ./picture { ColorField, Swatch }
+
+pub view Shelf() {
+  <section class="panel" aria-labelledby="dyes-title">
+    <header><h2 id="dyes-title">"Your dyes"</h2></header>
+    <p class="muted">"Enter each as it looks on white cloth after one full-strength bath."</p>
+    if studio.current.dyes.is_empty() {
+      <p class="alert">"Add a dye, or the cloth will stay as it is."</p>
+    }
+    <ul class="dyes" tabindex="-1">
+      for at, jar in studio.current.dyes key (at, jar.name) { <DyeRow jar={jar}/> }
+    </ul>
+    if studio.current.has_room_for_dye() {
+      <NewDye/>
+    } else {
+      <p class="muted">"The shelf holds {design.most_dyes} dyes. Remove one to add another."</p>
+    }
+  </section>
+}
+
+view DyeRow(jar: Dye) {
+  <li>
+    <ColorField
+      label="Color of {jar.name}"
+      shown={jar.color}
+      on.choose={studio.change(it => it.recolor_dye(jar.name, value))}
+    />
+    <div>
+      <strong>{jar.name}</strong>
+      <span class="ramp" data-tip="On your cloth at ¼, ½, ¾ and full strength">
+        for strength in 1..=full_strength {
+          <Swatch shown={studio.current.sample([Bath { dye: jar, strength }])}/>
+        }
+      </span>
+    </div>
+    <button
+      class="ghost icon small"
+      aria-label="Remove {jar.name}"
+      on.click={studio.change(it => it.remove_dye(jar.name))}
+    >
+      <Icon name={icons.x}/>
+    </button>
+  </li>
+}
+
+view NewDye() {
+  var name = ""
+  var full_color = color.from_hex(0x7a4a26)
+  var problem: Text? = none
+
+  fn add() {
+    (typed, chosen) = (@name, @full_color)
+    @problem = studio.current.name_problem(typed)
+    if @problem is not none { return }
+    studio.change(it => it.add_dye(typed, chosen))
+    @name = ""
+  }
+
+  <form on.submit={add()}>
+    <ColorField label="Color of the new dye" shown={@full_color} on.choose={@full_color = value}/>
+    <input
+      aria-label="Name of the new dye"
+      placeholder="Name a new dye"
+      maxlength="30"
+      value={edit @name}
+    />
+    <button aria-label="Add dye">"Add"</button>
+  </form>
+  if @problem is some(message) { <p class="danger" role="alert">{message}</p> }
+}
+
+pub view Settings() {
+  <section class="panel" aria-label="Cloth and matching">
+    <div class="setting">
+      <strong>"Undyed cloth"</strong>
+      <ColorField
+        label="Color of the undyed cloth"
+        shown={studio.current.cloth_color}
+        on.choose={studio.change(it => it.cloth_color = value)}
+      />
+    </div>
+    <div class="setting">
+      <strong>"Match"</strong>
+      <div class="segmented" role="group" aria-label="How closely to match">
+        for choice in Tolerance.all {
+          <button
+            class="small"
+            aria-pressed={choice == studio.current.tolerance}
+            data-tip="Within {wording.gap_text(choice.widest_gap)}"
+            on.click={studio.change(it => it.tolerance = choice)}
+          >
+            {choice.label}
+          </button>
+        }
+      </div>
+    </div>
+    <small class="muted">"A looser match flags fewer colors, and can save baths."</small>
+  </section>
+}
