@@ -34,6 +34,10 @@ fn perceived(light: F64) -> F64 {
 
 pub fn Lab.percent_light(self) -> Int { @lightness.to_int_clamped(0, 100) }
 
+pub fn Lab.hue_degrees(self) -> Int {
+  @b.atan2(@a).to_degrees().floor_mod(360.0).to_int_clamped(0, 360)
+}
+
 fn Lab.chroma(self) -> F64 { (squared(@a) + squared(@b)).sqrt() }
 
 fn squared(x: F64) -> F64 { x * x }

@@ -42,6 +42,17 @@ pub fn Shade.plus(self, layer: Shade) -> Shade {
   }
 }
 
+// The layer that brings this shade as near to another as adding can.
+pub fn Shade.layer_toward(self, wanted: Shade) -> Shade {
+  claim if wanted.is_as_dark_as(self) { @plus(result) == wanted }
+
+  Shade {
+    red: max(wanted.red - @red, 0),
+    green: max(wanted.green - @green, 0),
+    blue: max(wanted.blue - @blue, 0),
+  }
+}
+
 // The planner relies on this when it reorders a region's baths.
 pub proof fn order_does_not_matter(cloth: Shade, first: Shade, second: Shade) {
   claim cloth.plus(first).plus(second) == cloth.plus(second).plus(first)

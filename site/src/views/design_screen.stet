@@ -2,6 +2,7 @@
 import ../art/motif { Motif }
 import ../state/studio
 import ../wording
+import ./palette { Palette }
 import ./picture { Picture }
 import ./regions { Regions }
 import ./shelf { Settings, Shelf }
@@ -23,6 +24,7 @@ pub view DesignScreen() {
   <div class="bench">
     <section class="panel">
       <Preview on.pick={@picked = value}/>
+      <Palette region={@selected}/>
     </section>
     <Regions selected={@selected} on.select={@picked = value}/>
     <div class="stack">

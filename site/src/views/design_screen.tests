@@ -47,3 +47,36 @@ test "a change can be undone and redone, but not over another tab's work" {
   enter(open_tab("/"), "Target for Sun", "#112233")
   expect tab.value("Target for Sun") == "#112233" and tab.is_disabled("Undo")
 }
+
+test "a part that's tapped on the cloth takes a color from the palette" {
+  tab = open_tab("/")
+  tab.click("Use Jamestown")
+  tab.click(css(".preview svg"))  // There's a dot of foam in the very middle.
+  expect texts(tab, "li.selected strong") == ["Foam"]
+  tab.click("Color it Gold")
+  expect tab.value("Target for Foam") == "#f0b51c"
+
+  // The fish's bath is near enough to share, unless the match is strict.
+  expect texts(tab, "li.selected .mix") == ["Gold ¾"]
+  tab.click("Strict")
+  expect texts(tab, "li.selected .mix") == ["Gold"]
+}
+
+test "a flagged target can be given a dye of its own" {
+  tab = open_tab("/")
+  enter(tab, "Target for Rays", "#d020c0")
+  expect texts(tab, ".remedies p") == ["Your dyes don't come close to this in 3 baths."]
+  tab.click("Add a dye for Rays")
+  expect texts(tab, ".verdict") == ["Every color is on target"]
+  expect texts(tab, ".regions .mix")[3] == "Rays dye"
+}
+
+test "a target that's too light can only be settled for" {
+  tab = open_tab("/")
+  enter(tab, "Target for Ground", "#f0f0ff")
+  expect texts(tab, ".remedies p") == ["This is too light for your cloth, since dye only darkens."]
+  expect texts(tab, ".remedies button") == ["Accept the dyed color"]
+  tab.click("Accept the dyed color for Ground")
+  expect tab.value("Target for Ground") == "#faf5e8"
+  expect texts(tab, ".verdict") == ["Every color is on target"]
+}

@@ -18,3 +18,6 @@ li.flagged { background: var(--flag-tint); color: var(--flag-ink) }
 .plain strong { overflow-wrap: anywhere }
 .mix { display: block; color: var(--muted-foreground); line-height: 1.3 }
 .outcome { --swatch-radius: 50% }
+
+.remedies { grid-column: 1 / -1; display: flex; flex-wrap: wrap; gap: 0.4rem }
+.remedies p { flex-basis: 100%; font-weight: 500 }

@@ -1,6 +1,8 @@
 // The list of a motif's regions, each with its target and what the plan makes of it.
 import icons { Icon }
+import ../advice
 import ../art/motif { Region }
+import ../rules/recipe
 import ../state/studio
 import ../wording
 import ./picture { ColorField, Stencil, Swatch }
@@ -44,5 +46,38 @@ view Row(at: Int, region: Region, is_selected: Bool, on.select) {
     <span class="outcome" data-tip="{wording.gap_text(studio.plan.gap_at(at))} from the target">
       <Swatch shown={studio.plan.finished.color_of(at)}/>
     </span>
+    if @is_flagged { <Remedies at={at} region={region}/> }
   </li>
+}
+
+view Remedies(at: Int, region: Region) {
+  live missing = advice.dye_for(studio.current, region)
+
+  outcome = studio.plan.finished.color_of(at)
+
+  <div class="remedies">
+    <p>
+      if @missing is none {
+        "This is too light for your cloth, since dye only darkens."
+      } else {
+        "Your dyes don't come close to this in {recipe.most_baths} baths."
+      }
+    </p>
+    <button
+      class="small"
+      aria-label="Accept the dyed color for {region.name}"
+      on.click={studio.change(it => it.set_target(at, outcome))}
+    >
+      "Accept the dyed color"
+    </button>
+    if @missing is some(jar) and studio.current.has_room_for_dye() {
+      <button
+        class="small"
+        aria-label="Add a dye for {region.name}"
+        on.click={studio.change(it => it.add_dye(jar.name, jar.color))}
+      >
+        "Add a dye"
+      </button>
+    }
+  </div>
 }

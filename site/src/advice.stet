@@ -1,0 +1,67 @@
+// Suggestions that help a designer to choose targets that she can reach.
+import colors { Color }
+import ./art/motif { Region }
+import ./design { Design }
+import ./rules/color { Lab }
+import ./rules/dye { Bath, Dye, Shade, full_strength }
+
+// A new dye that would give a region its target in one full bath. There's none for a target that's
+// too light for the cloth.
+pub fn dye_for(current: Design, region: Region) -> Dye? {
+  layer = Shade(current.cloth_color).layer_toward(Shade(region.target))
+  jar = Dye { name: unused_name(current, "{region.name} dye"), color: layer.color() }
+  outcome = current.sample([Bath { dye: jar, strength: full_strength }])
+  if color.gap(region.target, outcome) <= current.tolerance.widest_gap { jar } else { none }
+}
+
+fn unused_name(current: Design, wanted: Str) -> Text {
+  var name: Text = wanted, number = 1
+  while current.name_problem(name) is not none {
+    number += 1
+    name = "{wanted} {number}"
+  }
+
+  name
+}
+
+pub data Mix { baths: List<Bath>, color: Color }
+
+// Up to `count` colors that two baths or fewer can make, in order of hue. They include the cloth's
+// own color and each dye's, and the rest are as unlike one another as they can be.
+pub fn palette(current: Design, count: Size) -> List<Mix> {
+  mixes = short_recipes(current.dyes).map(baths => Mix { baths, color: current.sample(baths) })
+  labs = mixes.map(mix => Lab(mix.color))
+
+  // How far each mix is from the nearest one that has been chosen.
+  var distances = mixes.map(_ => Int.max_value()), chosen = List<Mix>()
+  while chosen.size < count {
+    at = if chosen.size <= current.dyes.size { chosen.size } else { farthest(distances) else break }
+    chosen.push(mixes[at])
+    for other, lab in labs {
+      distances[other] = min(distances[other], labs[at].gap_to(lab))
+    }
+  }
+
+  chosen.sorted_by(mix => (not mix.baths.is_empty(), Lab(mix.color).hue_degrees()))
+}
+
+fn farthest(distances: [Int]) -> Int? {
+  at = try distances.find_max_by(distance => distance)
+  if distances[at] > color.Tolerance.strict.widest_gap { at } else { none }
+}
+
+// The undyed cloth comes first, and then each dye at full strength.
+fn short_recipes(dyes: [Dye]) -> List<List<Bath>> {
+  var baths = List<Bath>()
+  for strength in reverse 1..=full_strength {
+    for jar in dyes { baths.push(Bath { dye: copy jar, strength }) }
+  }
+
+  var recipes: List<List<Bath>> = [[]]
+  for bath in baths { recipes.push([bath]) }
+  for at, first in baths {
+    for second in baths[at..] { recipes.push([copy first, second]) }
+  }
+
+  recipes
+}
