@@ -1,19 +1,53 @@
 // A guide for a batik workshop, which works out what to wax before each dye bath.
 import icons { Icon }
+import widgets/tabs
 import widgets/tooltips
 import ./state/studio
 import ./views/design_screen { DesignScreen }
+import ./views/picture { WaxPatterns }
+import ./views/sequence_screen { SequenceScreen }
+
+table Screen | label: Str {
+  design     | "Design"
+  sequence   | "Sequence"
+}
+
+var screen = Screen.design
+
+// The button that was pressed goes with its screen, so the focus moves to the new one.
+fn go_to(next: Screen) {
+  @screen = next
+  Window.focus("screen")
+  Window.scroll_to("top")
+}
 
 view Page() {
   <div>
-    <header class="masthead">
+    <header id="top" class="masthead">
       <hgroup>
         <h1>"Wax and Dye"</h1>
         <p>"What to wax before each bath"</p>
       </hgroup>
-      <UndoButtons/>
+      <tabs.Tabs
+        id="screens"
+        aria-label="Screens"
+        items={Screen.all}
+        selected={@screen}
+        on.select={@screen = value}
+      >
+        view label(item) { {item.label} }
+      </tabs.Tabs>
+      if @screen == :design { <UndoButtons/> }
     </header>
-    <main><DesignScreen/></main>
+    <main id="screen" tabindex="-1">
+      <tabs.Panel id="screens">
+        match @screen {
+          :design => <DesignScreen on.next={go_to(:sequence)}/>
+          :sequence => <SequenceScreen/>
+        }
+      </tabs.Panel>
+    </main>
+    <WaxPatterns/>
     <tooltips.Tooltips/>
   </div>
 }

@@ -12,11 +12,22 @@ pub fn fill(tab: BrowserTab, selector: Str) -> Text {
 }
 
 pub fn region_fill(tab: BrowserTab, picture: Str, region: Int) -> Text {
-  fill(tab, "{picture} .cloth [data-region='{region}']")
+  fill(tab, "{picture} .cloth :nth-child(1 of [data-region='{region}'])")
 }
 
 // Fills in a field and leaves it, which is when the page hears of the change.
 pub fn enter(tab: BrowserTab, label: Str, text: Str) {
   tab.type(label, text)
   tab.press("tab")
+}
+
+// The regions that a picture shows with this coat, which is "fresh" or "waxed".
+pub fn coated(tab: BrowserTab, picture: Str, coat: Str) -> List<Int> {
+  List
+    .filled_by(8, region => region)
+    .filter(region => tab.count(css("{picture} .{coat}[data-covers='{region}']")) > 0)
+}
+
+pub fn region_fills(tab: BrowserTab, picture: Str, count: Size) -> List<Text> {
+  List.filled_by(count, region => region_fill(tab, picture, region))
 }

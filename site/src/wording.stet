@@ -1,5 +1,6 @@
 // How the page puts baths, steps and plans into words.
 import ./art/motif { Motif }
+import ./rules/cloth { Step }
 import ./rules/dye { Bath, Dye, full_strength }
 import ./rules/plan { Plan }
 
@@ -36,3 +37,27 @@ pub fn workload(planned: Plan) -> Text {
 }
 
 pub fn gap_text(gap: Int) -> Text { "ΔE {gap / 10}.{gap % 10}" }
+
+pub fn bath_name(bath: Bath) -> Text {
+  strength = if bath.strength == full_strength { "full" } else { amount(bath.strength) }
+  "{bath.dye.name} at {strength} strength"
+}
+
+// The words for the step at a position in a list.
+pub fn step_title(steps: [Step], at: Int) -> Text {
+  match steps[at] {
+    :wax(_) => "Wax"
+    :dip(_) => "Bath {steps[..at].count(step => step is :dip(_)) + 1}"
+    :dry => "Dry"
+    :boil_out => "Boil out"
+  }
+}
+
+pub fn step_detail(shown: Motif, step: Step) -> Text {
+  match step {
+    :wax(regions) => region_names(shown, regions)
+    :dip(bath) => bath_name(bath)
+    :dry => "Until there's no damp left"
+    :boil_out => "All the wax comes off"
+  }
+}

@@ -1,4 +1,5 @@
 // The screen on which a motif is chosen and colored.
+import icons { Icon }
 import ../art/motif { Motif }
 import ../state/studio
 import ../wording
@@ -8,7 +9,7 @@ import ./regions { Regions }
 import ./shelf { Settings, Shelf }
 import ./verdict { Verdict }
 
-pub view DesignScreen() {
+pub view DesignScreen(on.next) {
   var picked = 0
 
   // Another motif may have fewer regions.
@@ -20,6 +21,9 @@ pub view DesignScreen() {
       <Verdict shown={studio.motif} planned={studio.plan}/>
       <small class="workload muted">{wording.workload(studio.plan)}</small>
     </div>
+    <button class="primary" on.click={on.next()}>
+      "See the sequence" <Icon name={icons.arrow_right}/>
+    </button>
   </div>
   <div class="bench">
     <section class="panel">

@@ -2,7 +2,7 @@
 import ../advice
 import ../state/studio
 import ../wording
-import ./picture { Swatch }
+import ./swatch { Swatch }
 
 const color_count = 36
 

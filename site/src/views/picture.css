@@ -18,17 +18,14 @@
 
 .stencil { flex: none; width: var(--stencil-size, 2.75rem); height: var(--stencil-size, 2.75rem); border-radius: 4px }
 
-.swatch, input {
-  display: block;
-  flex: none;
-  width: var(--swatch-width, 2.25rem);
-  height: var(--swatch-height, 2.25rem);
-  min-height: 0;
-  border-radius: var(--swatch-radius, 6px);
-  box-shadow: 0 0 0 1px light-dark(#0002, #fff3);
-}
+.outline { stroke: #3a302866 }
+.outline.fresh { stroke: #4a2c08 }
+.wax.waxed.area { fill: url(#waxed) }
+.wax.waxed.line { stroke: url(#waxed) }
+.wax.fresh.area { fill: url(#fresh) }
+.wax.fresh.line { stroke: url(#fresh) }
+.patterns { position: absolute; width: 0; height: 0 }
 
-input { padding: 0; border: 0; cursor: pointer; overflow: hidden }
-input::-webkit-color-swatch-wrapper { padding: 0 }
-input::-webkit-color-swatch { border: 0; border-radius: 0 }
-input::-moz-color-swatch { border: 0; border-radius: 0 }
+.key, .key span { display: flex; flex-wrap: wrap; align-items: center; gap: 0.25rem 1rem }
+.key span { gap: 0.4rem }
+.key svg { width: 1.25rem; height: 1.25rem; border-radius: 3px; background: #d9b877 }

@@ -1,16 +1,106 @@
-// Pictures of the cloth, and of single colors.
+// Pictures of the cloth.
 import colors { Color }
 import ../art/shape { Layer }
-import ../rules/color { from_hex, to_hex }
+import ../rules/cloth { Cloth, Step }
+import ../rules/color { from_hex }
 
-pub view Picture(layers: List<Layer>, fills: List<Color>, label: Str, on.pick: Int) {
+// Wax is `fresh` in the step that puts it on.
+type Coat = bare | waxed | fresh
+
+// If it's given each region's coat, it also draws the wax and the pencil lines of the motif.
+pub view Picture(
+  layers: List<Layer>,
+  fills: List<Color>,
+  label: Str,
+  coats: List<Coat> = [],
+  on.pick: Int,
+) {
   <span class="cloth">
     <svg viewBox="-200 -200 400 400" role="img" aria-label={label}>
       for at, layer in layers key at {
+        coat = coats.get(layer.region)
+        if coat is some(known) { <Outline layer={layer} coat={known}/> }
         <Part layer={layer} fill={fills[layer.region]} on.pick={on.pick(layer.region)}/>
+        if coat is some(known) and known != :bare { <Wax layer={layer} coat={known}/> }
       }
     </svg>
   </span>
+}
+
+// The cloth as a step leaves it.
+pub view Stage(layers: List<Layer>, after: Cloth, step: Step, label: Str) {
+  live coats = List.filled_by(after.patches.size, region => {
+    if step.waxes(region) {
+      Coat.fresh
+    } else if after.patches[region].is_waxed {
+      :waxed
+    } else {
+      :bare
+    }
+  })
+
+  <Picture layers={layers} fills={after.colors()} coats={@coats} label={label}/>
+}
+
+// It's drawn beneath its layer, so that only its outer edge shows.
+view Outline(layer: Layer, coat: Coat) {
+  edge = if coat == :fresh { 3.2 } else { 1.2 }
+
+  <path
+    d={layer.path}
+    class="line outline {coat.name}"
+    stroke-width={(layer.line_width else 0.0) + edge}
+  />
+}
+
+view Wax(layer: Layer, coat: Coat) {
+  <path
+    d={layer.path}
+    class="wax {coat.name} {if layer.line_width is none { "area" } else { "line" }}"
+    stroke-width={layer.line_width}
+    data-covers={layer.region}
+  />
+}
+
+// The hatching that stands for wax, which the page draws once for all its pictures to share. Each
+// has a light and a dark line, so that it shows on any color.
+pub view WaxPatterns() {
+  <svg class="patterns" aria-hidden="true">
+    <pattern
+      id="waxed"
+      width="8"
+      height="8"
+      patternUnits="userSpaceOnUse"
+      patternTransform="rotate(45)"
+    >
+      <rect width="1.1" height="8" fill="#fff6d8" opacity="0.75"/>
+      <rect x="1.1" width="0.7" height="8" fill="#4a2c08" opacity="0.55"/>
+    </pattern>
+    <pattern
+      id="fresh"
+      width="8"
+      height="8"
+      patternUnits="userSpaceOnUse"
+      patternTransform="rotate(-45)"
+    >
+      <rect width="8" height="8" fill="#5c3408"/>
+      <rect width="1.8" height="8" fill="#ffd977"/>
+    </pattern>
+  </svg>
+}
+
+pub view WaxKey() {
+  <p class="key muted">
+    for (coat, meaning) in [(Coat.fresh, "Wax to put on"), (Coat.waxed, "Wax already there")]
+        key coat {
+      <span>
+        <svg viewBox="0 0 20 20" aria-hidden="true">
+          <rect class="wax area {coat.name}" width="20" height="20"/>
+        </svg>
+        {meaning}
+      </span>
+    }
+  </p>
 }
 
 // Shows where one region is, in ink on paper.
@@ -38,21 +128,5 @@ view Part(layer: Layer, fill: Color, on.pick) {
     data-region={layer.region}
     role="presentation"
     on.click={on.pick()}
-  />
-}
-
-pub view Swatch(shown: Color) {
-  <svg class="swatch" viewBox="0 0 1 1" preserveAspectRatio="none" aria-hidden="true">
-    <rect width="1" height="1" fill="rgb({shown.red()} {shown.green()} {shown.blue()})"/>
-  </svg>
-}
-
-// It reports a color once it has been settled on, since each one starts a new search.
-pub view ColorField(label: Str, shown: Color, on.choose: Color) {
-  <input
-    type="color"
-    aria-label={label}
-    value={to_hex(shown)}
-    on.change={if colors.parse(value) is some(chosen) { on.choose(chosen) }}
   />
 }

@@ -5,7 +5,8 @@ import ../art/motif { Region }
 import ../rules/recipe
 import ../state/studio
 import ../wording
-import ./picture { ColorField, Stencil, Swatch }
+import ./picture { Stencil }
+import ./swatch { ColorField, Swatch }
 
 pub view Regions(selected: Int, on.select: Int) {
   <section class="panel" aria-labelledby="regions-title">

@@ -5,7 +5,7 @@ import ../rules/color { Tolerance }
 import ../rules/dye { Bath, Dye, full_strength }
 import ../state/studio
 import ../wording
-import ./picture { ColorField, Swatch }
+import ./swatch { ColorField, Swatch }
 
 pub view Shelf() {
   <section class="panel" aria-labelledby="dyes-title">

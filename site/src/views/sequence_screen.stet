@@ -1,0 +1,34 @@
+// The screen that lays out the plan for the design, to check or to print.
+import icons { Icon }
+import ../state/studio
+import ../wording
+import ./bath_chart { BathChart }
+import ./picture { WaxKey }
+import ./storyboard { Storyboard }
+import ./verdict { Verdict }
+
+pub view SequenceScreen() {
+  <div class="toolbar">
+    <div>
+      <Verdict shown={studio.motif} planned={studio.plan}/>
+      <small class="workload muted">{wording.workload(studio.plan)}</small>
+    </div>
+    if not studio.plan.steps.is_empty() {
+      <button class="end" on.click={Window.print()}><Icon name={icons.printer}/>"Print"</button>
+    }
+  </div>
+  if studio.plan.steps.is_empty() {
+    <p class="panel">"There's nothing to dye yet. Choose a color that your dyes can make."</p>
+  } else {
+    <div class="stack">
+      <section class="panel">
+        <header><h2>"{studio.motif.name}, stage by stage"</h2><WaxKey/></header>
+        <Storyboard shown={studio.motif} layers={studio.layers} planned={studio.plan}/>
+      </section>
+      <section class="panel">
+        <h2>"Each region in each bath"</h2>
+        <BathChart shown={studio.motif} planned={studio.plan}/>
+      </section>
+    </div>
+  }
+}

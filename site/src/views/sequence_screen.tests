@@ -1,0 +1,63 @@
+import test_tabs { open_tab }
+import ../reading { coated, enter, fill, region_fills, texts }
+
+with test_tabs
+
+test "the storyboard names each step" {
+  tab = open_tab("/")
+  tab.click("See the sequence")
+  expect texts(tab, ".storyboard .title")[..8]
+    == ["Wax", "Bath 1", "Wax", "Bath 2", "Wax", "Bath 3", "Boil out", "Wax"]
+  expect texts(tab, ".storyboard small")[..3] == ["Step 1", "Steps 2–3", "Step 4"]
+  expect texts(tab, ".storyboard p") == [
+    "Ground, Border, Egg and dots",
+    "Gold at full strength, then dry",
+    "Sun, Leaves",
+    "Camwood red at ½ strength, then dry",
+    "Rays",
+    "Camwood red at ½ strength, then dry",
+    "All the wax comes off, then dry",
+    "Sun, Rays, Feathers, Egg and dots",
+    "Turquoise at ¾ strength, then dry",
+    "Border, Leaves",
+    "Indigo at ¾ strength, then dry",
+    "All the wax comes off, then dry",
+  ]
+}
+
+test "each picture has the colors and the wax that its step leaves" {
+  tab = open_tab("/")
+  tab.click("Sequence")
+  (waxing, bath, boiled) =
+    (".storyboard li:nth-child(3)", ".storyboard li:nth-child(4)", ".storyboard li:nth-child(7)")
+  expect (coated(tab, waxing, "fresh"), coated(tab, waxing, "waxed")) == ([2, 4], [0, 1, 7])
+  expect region_fills(tab, waxing, 4) == ["#faf5e8", "#faf5e8", "#f0b51c", "#f0b51c"]
+  expect region_fills(tab, bath, 4) == ["#faf5e8", "#faf5e8", "#f0b51c", "#d74e0d"]
+  expect coated(tab, bath, "waxed") == [0, 1, 2, 4, 7]
+  expect coated(tab, boiled, "waxed").is_empty()
+}
+
+test "the chart follows each region through the baths, and flags a miss" {
+  tab = open_tab("/")
+  enter(tab, "Target for Egg and dots", "#f0f0ff")
+  tab.click("Sequence")
+  expect texts(tab, "thead th") == [
+    "Region", "1. Gold", "2. Camwood red ½", "3. Camwood red ½", "4. Turquoise ¾", "5. Indigo ¾",
+    "Target",
+  ]
+  expect texts(tab, "tbody tr:nth-child(5) .cell")
+    == ["Leaves", "Dyed", "Waxed", "Waxed", "Dyed", "Waxed", "Met"]
+  expect fill(tab, "tbody tr:nth-child(5) > :nth-child(2) rect") == "#f0b51c"
+  expect fill(tab, "tbody tr:nth-child(5) > :nth-child(5) rect") == "#388816"
+  expect texts(tab, "tbody tr:nth-child(8) .cell").last() == "Off target"
+  expect texts(tab, ".verdict") == ["Off target: Egg and dots"]
+}
+
+test "the screen follows another tab's changes, down to having nothing to dye" {
+  (tab, other) = (open_tab("/"), open_tab("/"))
+  tab.click("Sequence")
+  other.click("Use Adinkrahene")
+  expect texts(tab, "thead th").size == 6
+  for name in texts(other, ".dyes strong") { other.click("Remove {name}") }
+  expect tab.is_visible("There's nothing to dye yet. Choose a color that your dyes can make.")
+}

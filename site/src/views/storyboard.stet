@@ -1,0 +1,50 @@
+// A whole sequence at a glance, with a picture of the cloth after each step.
+import icons { Icon }
+import ../art/motif { Motif }
+import ../art/shape { Layer }
+import ../rules/cloth { Step }
+import ../rules/plan { Plan }
+import ../wording
+import ./picture { Stage }
+import ./swatch { Swatch }
+
+// Drying changes nothing that can be seen, so it shares a card with the step before it.
+pub view Storyboard(shown: Motif, layers: List<Layer>, planned: Plan) {
+  live stages = planned.stages()
+
+  <ol class="storyboard">
+    for at, step in planned.steps key at {
+      if step is :dry { continue }
+      then_dries = planned.steps.get(at + 1) is some(:dry)
+      <li>
+        <Stage
+          layers={layers}
+          after={@stages[at]}
+          step={step}
+          label="The cloth after step {at + 1}"
+        />
+        <h3>
+          <StepIcon step={step}/>
+          <span class="title">{wording.step_title(planned.steps, at)}</span>
+          <small class="muted">
+            if then_dries { "Steps {at + 1}–{at + 2}" } else { "Step {at + 1}" }
+          </small>
+        </h3>
+        <p>
+          {wording.step_detail(shown, step)} if then_dries { ", then dry" }
+        </p>
+      </li>
+    }
+  </ol>
+}
+
+pub view StepIcon(step: Step) {
+  <span class="step-icon">
+    match step {
+      :wax(_) => <Icon name={icons.brush}/>
+      :dip(bath) => <Swatch shown={bath.layer().color()}/>
+      :dry => <Icon name={icons.wind}/>
+      :boil_out => <Icon name={icons.flame}/>
+    }
+  </span>
+}
