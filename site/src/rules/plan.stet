@@ -1,10 +1,11 @@
 // A sequence of steps, together with the truth about where it leads.
 import colors { Color }
+import json { Json }
 import ./cloth { Cloth, Step }
 import ./color { Tolerance }
 import ./dye { Bath }
 
-pub data Goal { targets: List<Color>, tolerance: Tolerance }
+pub data Goal is Json { targets: List<Color>, tolerance: Tolerance }
 
 pub fn Goal.gap_at(self, dyed: Cloth, region: Int) -> Int {
   color.gap(@targets[region], dyed.color_of(region))

@@ -66,7 +66,7 @@ fn needs(goal: Goal, start: Cloth, dyes: [Dye]) -> List<Need> {
 fn place(need: Need, drafts: [Draft], quarters: [Shade]) -> List<Draft> {
   var moves = List<Move>()
   for at, draft in drafts {
-    for candidate in free_rides(need, draft.schedule, quarters) + need.candidates {
+    for candidate in free_rides(need, draft.schedule, quarters) + copy need.candidates {
       moves.append(draft.moves(at, candidate, need.patch.is_waxed))
     }
   }

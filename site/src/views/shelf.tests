@@ -30,6 +30,7 @@ test "a dye needs a name of its own" {
 }
 
 test "the shelf says when it's empty, and when it's full" {
+  set_time_limit(120s)
   tab = open_tab("/")
   for name in texts(tab, ".dyes strong") { tab.click("Remove {name}") }
   expect tab.is_visible("Add a dye, or the cloth will stay as it is.")

@@ -1,0 +1,58 @@
+// A cloth that's being dyed, and how far along it is.
+import colors { Color }
+import json { Json }
+import ./cloth { Cloth, Step }
+import ./color
+import ./plan { Goal, Plan }
+
+// `accepted` has the regions that the designer was warned of, and chose to dye all the same.
+pub type Job {
+  pub readonly goal: Goal,
+  pub readonly cloth_color: Color,
+  pub readonly steps: List<Step>,
+  pub readonly done: Int,
+  pub readonly accepted: List<Int>,
+}
+  claim 0 <= @done <= @steps.size
+  // No region comes out off its target without her having accepted that.
+  // allow(slow-guard): A motif has only a few regions.
+  claim every region, target in @goal.targets {
+    finished = Cloth(@cloth_color, @goal.targets.size).after_all(@steps)
+    color.gap(target, finished.color_of(region)) <= @goal.tolerance.widest_gap
+      or @accepted.has(region)
+  }
+
+pub Job is Json
+
+// Returns none if the steps would miss a target that hasn't been accepted.
+pub fn Job.start(goal: Goal, cloth_color: Color, steps: [Step], accepted: [Int]) -> Job? {
+  spec flagged = Plan(goal, Cloth(cloth_color, goal.targets.size), steps).flagged
+  claim (result is none) == any region in flagged { not accepted.has(region) }
+  claim if result is some(job) {
+    job.goal == goal and job.steps == steps and job.done == 0 and job.accepted == accepted
+  }
+
+  planned = Plan(goal, Cloth(cloth_color, goal.targets.size), steps)
+  if planned.flagged.any(region => not accepted.has(region)) { return none }
+  Job { goal, cloth_color, steps, done: 0, accepted }
+}
+
+pub fn Job.plan(self) -> Plan { Plan(@goal, @blank_cloth(), @steps) }
+
+pub fn Job.blank_cloth(self) -> Cloth { Cloth(@cloth_color, @goal.targets.size) }
+
+pub fn Job.next_step(self) -> Step? { @steps.get(@done) }
+
+pub fn Job.is_under_way(self) -> Bool { 0 < @done < @steps.size }
+
+// The caller says which step it means, so that a press that arrives twice can't skip the one after.
+pub fn Job.finish_step(edit self, at: Int) {
+  claim identical(self, old self)
+    or (at == old @done and identical(self, Job { ..old self, done: at + 1 }))
+
+  if at == @done and at < @steps.size { @done += 1 }
+}
+
+pub fn Job.go_back(edit self) {
+  if @done > 0 { @done -= 1 }
+}
