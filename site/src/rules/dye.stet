@@ -6,8 +6,8 @@ import json { Json }
 
 // How much of one kind of light is held back, on a logarithmic scale. Adding densities multiplies
 // the colors, and since they're whole numbers, no rounding builds up from bath to bath.
-const density_scale = 4096.0
-pub const black_density = 26_000
+const density_scale = 1_000_000.0
+const black_density = 6_400_000
 
 type Density = Int where 0 <= it <= black_density
 
