@@ -3,16 +3,20 @@ import icons { Icon }
 import widgets/tabs
 import widgets/tooltips
 import ./state/studio
+import ./state/workshop
 import ./views/design_screen { DesignScreen }
 import ./views/picture { WaxPatterns }
 import ./views/sequence_screen { SequenceScreen }
+import ./views/workshop_screen { WorkshopScreen }
 
 table Screen | label: Str {
   design     | "Design"
   sequence   | "Sequence"
+  workshop   | "Workshop"
 }
 
-var screen = Screen.design
+// Someone who comes back to a cloth on the bench goes straight to it.
+var screen = if workshop.work is none { Screen.design } else { Screen.workshop }
 
 // The button that was pressed goes with its screen, so the focus moves to the new one.
 fn go_to(next: Screen) {
@@ -43,7 +47,8 @@ view Page() {
       <tabs.Panel id="screens">
         match @screen {
           :design => <DesignScreen on.next={go_to(:sequence)}/>
-          :sequence => <SequenceScreen/>
+          :sequence => <SequenceScreen on.start={go_to(:workshop)}/>
+          :workshop => <WorkshopScreen/>
         }
       </tabs.Panel>
     </main>

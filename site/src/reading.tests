@@ -1,6 +1,6 @@
-// Ways for the page's tests to read back what it draws.
+// Ways for the page's tests to work it, and to read back what it draws.
 import colors
-import test_tabs { BrowserTab, css }
+import test_tabs { BrowserTab, css, open_tab }
 import ./rules/color
 
 pub fn texts(tab: BrowserTab, selector: Str) -> List<Text> { tab.texts(css(selector)) }
@@ -30,4 +30,16 @@ pub fn coated(tab: BrowserTab, picture: Str, coat: Str) -> List<Int> {
 
 pub fn region_fills(tab: BrowserTab, picture: Str, count: Size) -> List<Text> {
   List.filled_by(count, region => region_fill(tab, picture, region))
+}
+
+pub fn open_workshop(motif_name: Str) -> BrowserTab {
+  tab = open_tab("/")
+  tab.click("Use {motif_name}")
+  tab.click("Workshop")
+  tab.click("Start dyeing")
+  tab
+}
+
+pub fn finish_steps(tab: BrowserTab, count: Int) {
+  for _ in 0..count { tab.click("Done") }
 }

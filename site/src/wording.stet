@@ -61,3 +61,22 @@ pub fn step_detail(shown: Motif, step: Step) -> Text {
     :boil_out => "All the wax comes off"
   }
 }
+
+pub fn command(step: Step) -> Text {
+  match step {
+    :wax(regions) => "Wax {regions.size.with_noun("region")}"
+    :dip(bath) => "Dip in {bath_name(bath)}"
+    :dry => "Dry the cloth"
+    :boil_out => "Boil out the wax"
+  }
+}
+
+pub fn guidance(step: Step) -> Text {
+  match step {
+    :wax(_) => "Cover the parts that are striped brown and gold. Then turn the cloth over, and check that the wax has gone right through."
+    :dip(bath) if bath.strength < full_strength => "Mix a cold bath with {amount(bath.strength)} of the dye that you'd use for a full one. Dip the whole cloth, and rinse it."
+    :dip(_) => "Mix a cold bath at full strength. Dip the whole cloth, and rinse it."
+    :dry => "Hang it in the shade until there's no damp left. The colors look darker than the picture until then."
+    :boil_out => "Simmer the cloth and skim the pot until no wax is left on it, and then rinse it."
+  }
+}

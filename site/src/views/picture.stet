@@ -16,7 +16,7 @@ pub view Picture(
   on.pick: Int,
 ) {
   <span class="cloth">
-    <svg viewBox="-200 -200 400 400" role="img" aria-label={label}>
+    <svg viewBox="-200 -200 400 400" width="800" role="img" aria-label={label}>
       for at, layer in layers key at {
         coat = coats.get(layer.region)
         if coat is some(known) { <Outline layer={layer} coat={known}/> }

@@ -4,10 +4,11 @@ import ../state/studio
 import ../wording
 import ./bath_chart { BathChart }
 import ./picture { WaxKey }
+import ./start { StartButton }
 import ./storyboard { Storyboard }
 import ./verdict { Verdict }
 
-pub view SequenceScreen() {
+pub view SequenceScreen(on.start) {
   <div class="toolbar">
     <div>
       <Verdict shown={studio.motif} planned={studio.plan}/>
@@ -15,6 +16,7 @@ pub view SequenceScreen() {
     </div>
     if not studio.plan.steps.is_empty() {
       <button class="end" on.click={Window.print()}><Icon name={icons.printer}/>"Print"</button>
+      <StartButton on.start={on.start()}/>
     }
   </div>
   if studio.plan.steps.is_empty() {

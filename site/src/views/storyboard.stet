@@ -9,14 +9,15 @@ import ./picture { Stage }
 import ./swatch { Swatch }
 
 // Drying changes nothing that can be seen, so it shares a card with the step before it.
-pub view Storyboard(shown: Motif, layers: List<Layer>, planned: Plan) {
+pub view Storyboard(shown: Motif, layers: List<Layer>, planned: Plan, current: Int? = none) {
   live stages = planned.stages()
 
   <ol class="storyboard">
     for at, step in planned.steps key at {
       if step is :dry { continue }
       then_dries = planned.steps.get(at + 1) is some(:dry)
-      <li>
+      is_current = current == at or (then_dries and current == at + 1)
+      <li aria-current={if is_current { "step" }}>
         <Stage
           layers={layers}
           after={@stages[at]}

@@ -3,6 +3,7 @@ import icons { Icon }
 import ../art/motif { Motif }
 import ../rules/plan { Plan }
 import ../wording
+import ./swatch { Swatch }
 
 pub view Verdict(shown: Motif, planned: Plan) {
   <p class="verdict" class.flagged={not planned.flagged.is_empty()} role="status">
@@ -14,4 +15,19 @@ pub view Verdict(shown: Motif, planned: Plan) {
       "Off target: {wording.region_names(shown, planned.flagged)}"
     }
   </p>
+}
+
+// Each target that a plan misses, beside the color that it gives.
+pub view Shortfalls(shown: Motif, planned: Plan) {
+  <ul class="shortfalls">
+    for region in planned.flagged {
+      <li>
+        <Swatch shown={planned.goal.targets[region]}/>
+        <Icon name={icons.arrow_right}/>
+        <Swatch shown={planned.finished.color_of(region)}/>
+        <strong>{shown.regions[region].name}</strong>
+        <small class="muted">{wording.gap_text(planned.gap_at(region))}</small>
+      </li>
+    }
+  </ul>
 }
