@@ -56,3 +56,31 @@ pub fn Job.finish_step(edit self, at: Int) {
 pub fn Job.go_back(edit self) {
   if @done > 0 { @done -= 1 }
 }
+
+// A region that was left out of the waxing at this position in the steps.
+pub data Miss { step: Int, region: Int }
+
+// The steps that have been done, as they really went.
+pub fn Job.history(self, misses: [Miss]) -> List<Step> {
+  claim result.size == @done
+  claim every at, step in result { @steps[at] is :wax(_) or step == @steps[at] }
+
+  List.filled_by(@done, at => match @steps[at] {
+    :wax(regions) => Step.wax(regions.filter(region => not misses.has(Miss { step: at, region })))
+    else => @steps[at]
+  })
+}
+
+// Records the misses, and replaces the steps that are still to come. Returns none if the cloth
+// would then miss a target that hasn't been accepted.
+pub fn Job.revised(self, misses: [Miss], remaining: [Step], accepted: [Int]) -> Job? {
+  claim if result is some(next) {
+    next.goal == @goal
+      and next.done == @done
+      and next.accepted == accepted
+      and next.steps == @history(misses) + remaining
+  }
+
+  restarted = try Job.start(@goal, @cloth_color, @history(misses) + remaining, accepted)
+  Job { ..restarted, done: @done }
+}

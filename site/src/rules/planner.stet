@@ -112,18 +112,18 @@ fn Draft.moves(self, position: Int, candidate: Candidate, is_waxed: Bool) -> Lis
 }
 
 fn steps_for(chosen: Schedule, start: Cloth, dyes: [Dye]) -> List<Step> {
-  var writer = sequence.Writer(start)
+  var steps = List<Step>()
   regions = List.filled_by(start.patches.size, region => region)
   for round in round_order(chosen, start, dyes) {
     for taken, dip in chosen.rounds[round] {
-      writer.add(:wax(regions.filter(region => chosen.stop(region, round) == taken)))
-      writer.add(:dip(Bath { dye: dyes[dip.dye], strength: dip.strength }))
+      steps.push(:wax(regions.filter(region => chosen.stop(region, round) == taken)))
+      steps.push(:dip(Bath { dye: dyes[dip.dye], strength: dip.strength }))
     }
 
-    writer.add(:boil_out)
+    steps.push(:boil_out)
   }
 
-  writer.steps
+  sequence.tidy(start, steps)
 }
 
 // Rounds give the same colors in any order, so they go from light to dark, as dyers prefer. But if
