@@ -69,6 +69,7 @@ h2 { font-family: var(--font-heading); font-size: 1.35rem; overflow-wrap: anywhe
 .panel > header h2 { flex: 1 0 auto; max-width: 100% }
 .panel :is(h2, h3, p, figure) { margin: 0 }
 
+dialog.roomy { width: min(54rem, 100vw - 1rem); max-width: none }
 dialog footer { display: flex; flex-wrap: wrap; justify-content: end; gap: 0.5rem }
 
 .comparison { display: grid; grid-auto-flow: column; grid-auto-columns: minmax(0, 1fr); gap: 1rem }

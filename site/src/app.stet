@@ -1,6 +1,7 @@
 // A guide for a batik workshop, which works out what to wax before each dye bath.
 import icons { Icon }
 import widgets/tabs
+import widgets/toasts
 import widgets/tooltips
 import ./state/studio
 import ./state/workshop
@@ -53,6 +54,7 @@ view Page() {
       </tabs.Panel>
     </main>
     <WaxPatterns/>
+    <toasts.ToastList/>
     <tooltips.Tooltips/>
   </div>
 }

@@ -55,6 +55,7 @@ pub fn step_title(steps: [Step], at: Int) -> Text {
 
 pub fn step_detail(shown: Motif, step: Step) -> Text {
   match step {
+    :wax([]) => "This waxing was missed"
     :wax(regions) => region_names(shown, regions)
     :dip(bath) => bath_name(bath)
     :dry => "Until there's no damp left"
@@ -64,6 +65,7 @@ pub fn step_detail(shown: Motif, step: Step) -> Text {
 
 pub fn command(step: Step) -> Text {
   match step {
+    :wax([]) => "This waxing was missed"
     :wax(regions) => "Wax {regions.size.with_noun("region")}"
     :dip(bath) => "Dip in {bath_name(bath)}"
     :dry => "Dry the cloth"
@@ -73,6 +75,7 @@ pub fn command(step: Step) -> Text {
 
 pub fn guidance(step: Step) -> Text {
   match step {
+    :wax([]) => "The steps that follow allow for that."
     :wax(_) => "Cover the parts that are striped brown and gold. Then turn the cloth over, and check that the wax has gone right through."
     :dip(bath) if bath.strength < full_strength => "Mix a cold bath with {amount(bath.strength)} of the dye that you'd use for a full one. Dip the whole cloth, and rinse it."
     :dip(_) => "Mix a cold bath at full strength. Dip the whole cloth, and rinse it."

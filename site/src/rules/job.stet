@@ -45,6 +45,8 @@ pub fn Job.next_step(self) -> Step? { @steps.get(@done) }
 
 pub fn Job.is_under_way(self) -> Bool { 0 < @done < @steps.size }
 
+pub fn Job.has_waxed(self) -> Bool { @steps[..@done].any(step => step is :wax([_, ..])) }
+
 // The caller says which step it means, so that a press that arrives twice can't skip the one after.
 pub fn Job.finish_step(edit self, at: Int) {
   claim identical(self, old self)

@@ -2,6 +2,7 @@
 // go on changing without disturbing it.
 import json { Json }
 import storage
+import widgets/toasts
 import ../art/motif { Motif }
 import ../rules/job { Job }
 
@@ -30,4 +31,20 @@ fn change_job(make_change: pure fn(edit Job)) {
     make_change(edit changed)
     bench.work = Work { motif: before.motif, job: changed }
   })
+}
+
+// Takes up a revised job. Undo is only for a slip of the hand, so it's refused once the job has
+// moved on.
+pub action adopt(revised: Job) {
+  overlap if running
+
+  before = @work?.job else return
+  change_job(current => current = copy revised)
+  if not await toasts.show_with_button("The miss is recorded.", "Take it back") { return }
+
+  if @work?.job == revised {
+    change_job(current => current = copy before)
+  } else {
+    toasts.show("The cloth has moved on since then, so the miss still stands.")
+  }
 }

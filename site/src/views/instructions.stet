@@ -6,12 +6,15 @@ import ../rules/cloth { Cloth, Step }
 import ../rules/plan { Plan }
 import ../state/workshop { Work }
 import ../wording
+import ./miss_dialog { MissDialog }
 import ./picture { Stencil }
 import ./storyboard { StepIcon }
 import ./swatch { Swatch }
 import ./verdict { Shortfalls }
 
 pub view Instructions(work: Work, layers: List<Layer>, planned: Plan) {
+  var is_reporting = false
+
   (done, steps) = (work.job.done, work.job.steps)
 
   <section class="panel instructions" tabindex="-1">
@@ -41,6 +44,9 @@ pub view Instructions(work: Work, layers: List<Layer>, planned: Plan) {
       <button disabled={done == 0} on.click={workshop.go_back()}>
         <Icon name={icons.arrow_left}/>"Back"
       </button>
+      <button disabled={not work.job.has_waxed()} on.click={@is_reporting = true}>
+        <Icon name={icons.life_buoy}/>"I missed a region"
+      </button>
       // A double click would pass over a step unseen, and a waxing that's skipped ruins the cloth.
       if done < steps.size {
         <button class="primary" on.click={if event.click_count < 2 { workshop.finish_step(done) }}>
@@ -53,6 +59,11 @@ pub view Instructions(work: Work, layers: List<Layer>, planned: Plan) {
       }
     </footer>
   </section>
+
+  // The key clears the ticks if another tab changes the job that they were about.
+  if @is_reporting {
+    <MissDialog key={work.job} work={work} layers={layers} on.close={@is_reporting = false}/>
+  }
 }
 
 view ToWax(shown: Motif, layers: List<Layer>, regions: List<Int>) {

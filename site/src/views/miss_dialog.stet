@@ -1,0 +1,156 @@
+// Asks which waxing was missed, shows what comes of that, and offers a revised sequence.
+import widgets/dialog
+import ../art/motif { Motif }
+import ../art/shape { Layer }
+import ../rules/job { Job, Miss }
+import ../rules/plan { Plan }
+import ../rules/rescue { Rescue }
+import ../state/studio
+import ../state/workshop { Work }
+import ../wording
+import ./picture { Picture, Stage, Stencil }
+import ./storyboard { StepIcon }
+import ./verdict { Shortfalls, Verdict }
+
+pub view MissDialog(work: Work, layers: List<Layer>, on.close) {
+  var misses = List<Miss>()
+  var has_dipped = false
+
+  // A miss is often first seen as the cloth comes out of a bath, before Done has been pressed.
+  live actual = if @has_dipped { one_step_on(work.job) } else { work.job }
+
+  // It plans with the dyes that she has now, since she may have bought one for the purpose.
+  live offer = if @misses.is_empty() {
+    none
+  } else {
+    some(rescue.offer(@actual, @misses, studio.current.dyes))
+  }
+
+  fn follow(chosen: Plan) {
+    revised = @actual.revised(@misses, chosen.steps, chosen.flagged)
+    workshop.adopt(revised else panic("the preview hid a miss"))
+    on.close()
+  }
+
+  <dialog.Dialog class="roomy" aria-labelledby="miss-title" on.close={on.close()}>
+    <div class="stack">
+      <h2 id="miss-title">"What didn't get waxed?"</h2>
+      <Waxings work={work} layers={layers} misses={edit @misses}/>
+      if work.job.next_step() is some(:dip(bath)) {
+        <label class="alert">
+          <input type="checkbox" checked={edit @has_dipped}/>
+          "The cloth has already been in this {bath.dye.name} bath"
+        </label>
+      }
+      if @offer is some(found) {
+        <Outcomes shown={work.motif} layers={layers} found={found}/>
+      }
+      <footer>
+        <button class="ghost" on.click={on.close()}>"Cancel"</button>
+        if @offer is some(found) {
+          if found.revised.steps != found.carry_on.steps {
+            <button on.click={follow(found.carry_on)}>"Carry on as before"</button>
+            <button class="primary" on.click={follow(found.revised)}>
+              "Use the revised sequence"
+            </button>
+          } else {
+            <button class="primary" on.click={follow(found.carry_on)}>"Carry on as before"</button>
+          }
+        }
+      </footer>
+    </div>
+  </dialog.Dialog>
+}
+
+fn one_step_on(take current: Job) -> Job {
+  current.finish_step(current.done)
+  current
+}
+
+// The regions of each waxing so far, the latest first.
+view Waxings(work: Work, layers: List<Layer>, edit misses: List<Miss>) {
+  <div class="waxings">
+    for at, step in reverse work.job.steps[..work.job.done] key at {
+      :wax(regions) = step else continue
+      for region in regions {
+        (miss, name) = (Miss { step: at, region }, work.motif.regions[region].name)
+        <label>
+          <input
+            type="checkbox"
+            aria-label="{name} in step {at + 1}"
+            checked={@misses.has(miss)}
+            on.change={
+              if checked { @misses.push(miss) } else { @misses.retain(other => other != miss) }
+            }
+          />
+          <Stencil layers={layers} region={region}/>
+          <span>{name}<small>"in step {at + 1}"</small></span>
+        </label>
+      }
+    }
+  </div>
+}
+
+view Outcomes(shown: Motif, layers: List<Layer>, found: Rescue) {
+  <p class="damage" role="status">
+    if found.stained.is_empty() {
+      "No harm has been done so far."
+    } else {
+      "Unplanned dye has reached: {wording.region_names(shown, found.stained)}. It can't be taken out."
+    }
+  </p>
+  <div class="comparison">
+    <figure class="as-is">
+      <Stage layers={layers} after={found.revised.start} step={:dry} label="The cloth now"/>
+      <figcaption><h3>"Now"</h3></figcaption>
+    </figure>
+    <Outcome
+      class="carry-on"
+      title="If you carry on"
+      shown={shown}
+      layers={layers}
+      planned={found.carry_on}
+    />
+    if found.revised.steps != found.carry_on.steps {
+      <Outcome
+        class="revised"
+        title="If you revise"
+        shown={shown}
+        layers={layers}
+        planned={found.revised}
+      />
+    } else {
+      <p class="muted">"No better sequence was found with the dyes that you have."</p>
+    }
+  </div>
+  if found.revised.steps != found.carry_on.steps {
+    <RevisedSteps shown={shown} planned={found.revised}/>
+  }
+}
+
+view Outcome(title: Str, shown: Motif, layers: List<Layer>, planned: Plan, ...figure) {
+  <figure ...>
+    <Picture layers={layers} fills={planned.finished.colors()} label="The finished cloth"/>
+    <figcaption>
+      <h3>{title}</h3>
+      <Verdict shown={shown} planned={planned}/>
+      <Shortfalls shown={shown} planned={planned}/>
+    </figcaption>
+  </figure>
+}
+
+view RevisedSteps(shown: Motif, planned: Plan) {
+  <h3>"The revised sequence: {wording.workload(planned)}"</h3>
+  <ol class="revised-steps">
+    for at, step in planned.steps key at {
+      <li>
+        <StepIcon step={step}/>
+        match step {
+          :wax(regions) => "Wax {wording.region_names(shown, regions)}"
+          :dip(bath) => "{wording.mix_name([bath])}"
+          else => "{wording.step_title(planned.steps, at)}"
+        }
+      </li>
+    }
+  </ol>
+}

@@ -1,0 +1,85 @@
+import test_tabs { BrowserTab, open_tab }
+import ../reading { coated, finish_steps, open_workshop, region_fill, texts }
+
+with test_tabs
+
+const sun = 2
+
+// The sun is waxed in step 4, to keep it gold through the red baths of steps 5 and 8.
+fn miss_the_sun(steps_done: Int) -> BrowserTab {
+  tab = open_workshop("Sankofa")
+  finish_steps(tab, steps_done)
+  tab.click("I missed a region")
+  tab.click("Sun in step 4")
+  tab
+}
+
+test "there's nothing to miss before the first waxing is done" {
+  expect open_workshop("Sankofa").is_disabled("I missed a region")
+}
+
+test "a miss that's caught before the bath costs only a waxing" {
+  tab = miss_the_sun(4)
+  expect texts(tab, ".damage") == ["No harm has been done so far."]
+  expect texts(tab, "dialog .verdict") == ["Off target: Sun", "Every color is on target"]
+  expect texts(tab, ".revised-steps li")[..3] == ["Wax Sun", "Camwood red ½", "Dry"]
+  tab.click("Use the revised sequence")
+  expect tab.is_visible("Step 5 of 20") and texts(tab, ".to-wax li") == ["Sun"]
+}
+
+test "a miss that's seen as the cloth leaves the bath is previewed with its stain" {
+  tab = miss_the_sun(4)
+  tab.click("The cloth has already been in this Camwood red bath")
+  expect texts(tab, ".damage") == ["Unplanned dye has reached: Sun. It can't be taken out."]
+  expect region_fill(tab, ".as-is", sun) == "#d74e0d"
+  expect coated(tab, ".as-is", "waxed") == [0, 1, 4, 7]
+  expect region_fill(tab, ".carry-on", sun) == "#c02106"
+  expect region_fill(tab, ".revised", sun) == "#d74e0d"
+
+  tab.click("Use the revised sequence")
+  tab.reload()
+  expect texts(tab, ".words > *")[..2] == ["Step 6 of 19", "Dry the cloth"]
+  expect region_fill(tab, ".storyboard li:last-child", sun) == "#d74e0d"
+  expect texts(tab, ".verdict") == ["Off target: Sun"]
+  tab.click("Done")
+  expect texts(tab, ".to-wax li") == ["Sun", "Rays"]
+}
+
+test "carrying on keeps the steps but shows the stain, and can be taken back" {
+  tab = miss_the_sun(5)
+  tab.click("Carry on as before")
+  expect tab.is_visible("Step 6 of 19")
+  expect region_fill(tab, ".storyboard li:last-child", sun) == "#c02106"
+  tab.click("Take it back")
+  expect region_fill(tab, ".storyboard li:last-child", sun) == "#f0b51c"
+}
+
+test "a miss can't be taken back once another step is done" {
+  tab = miss_the_sun(5)
+  tab.click("Use the revised sequence")
+  tab.click("Done")
+  tab.click("Take it back")
+  expect tab.is_visible("Step 7 of 19") and texts(tab, ".verdict") == ["Off target: Sun"]
+}
+
+test "a report that's canceled, or overtaken by another tab, is forgotten" {
+  tab = miss_the_sun(4)
+  tab.click("Cancel")
+  expect tab.is_visible("Step 5 of 19") and texts(tab, ".verdict") == ["Every color is on target"]
+  tab.click("I missed a region")
+  expect not tab.is_checked("Sun in step 4")
+  tab.click("Sun in step 4")
+  open_tab("/").click("Done")
+  expect not tab.is_checked("Sun in step 4")
+}
+
+test "a miss that's found at the very end may be past helping" {
+  tab = open_workshop("Adinkrahene")
+  finish_steps(tab, 14)
+  tab.click("I missed a region")
+  tab.click("Rings in step 1")
+  expect tab.is_visible("No better sequence was found with the dyes that you have.")
+  tab.click("Carry on as before")
+  expect texts(tab, ".shortfalls strong") == ["Rings"]
+  expect texts(tab, ".storyboard p")[0] == "This waxing was missed"
+}
