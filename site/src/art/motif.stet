@@ -7,10 +7,11 @@ import ./hibiscus
 import ./sankofa
 import ./shape { Layer }
 import ./shoal
+import ./sketch { Stroke }
 
 pub data Region { name: Text, target: Color }
 
-pub type Art = sankofa | adinkrahene | shoal | hibiscus
+pub type Art = sankofa | adinkrahene | shoal | hibiscus | drawn(strokes: List<Stroke>)
 
 pub fn Art.layers(self) -> List<Layer> {
   match self {
@@ -18,33 +19,50 @@ pub fn Art.layers(self) -> List<Layer> {
     :adinkrahene => adinkrahene.layers()
     :shoal => shoal.layers()
     :hibiscus => hibiscus.layers()
+    :drawn(strokes) =>
+      [shape.filled(0, [shape.square(shape.half_width)])] + strokes.map(stroke => stroke.layer())
   }
 }
 
-// The regions as they are before anyone has recolored them.
-fn Art.regions(self) -> List<Region> {
+fn Art.region_count(self) -> Int {
   match self {
-    :sankofa => sankofa.Part.all.map(part => region(part.label, part.target))
-    :adinkrahene => adinkrahene.Part.all.map(part => region(part.label, part.target))
-    :shoal => shoal.Part.all.map(part => region(part.label, part.target))
-    :hibiscus => hibiscus.Part.all.map(part => region(part.label, part.target))
+    :sankofa => sankofa.Part.all.size
+    :adinkrahene => adinkrahene.Part.all.size
+    :shoal => shoal.Part.all.size
+    :hibiscus => hibiscus.Part.all.size
+    :drawn(strokes) => (strokes.map(stroke => Int(stroke.region)).max() else 0) + 1
   }
 }
-
-fn region(name: Str, rgb: u32) -> Region { Region { name, target: from_hex(rgb) } }
 
 pub data Motif { name: Text, art: Art, regions: List<Region> }
-  where regions.size == art.regions().size
+  where regions.size == art.region_count()
 
 pub Motif is Json
 
-pub fn Motif.new(name: Str, art: Art) -> Motif { Motif { name, art, regions: art.regions() } }
-
 pub fn Motif.targets(self) -> List<Color> { @regions.map(one => one.target) }
+
+// The first region is the ground. Any other that has no strokes is dropped, so that no baths are
+// planned for it.
+pub fn Motif.drawn(name: Str, regions: [Region], strokes: [Stroke]) -> Motif {
+  used = Set.of([0] + strokes.map(stroke => Int(stroke.region))).into_list().sorted()
+  renumbered =
+    strokes.map(stroke => Stroke { ..stroke, region: used.count(at => at < stroke.region) })
+  Motif { name, art: :drawn(renumbered), regions: used.map(at => regions[at]) }
+}
 
 pub fn ready_made() -> List<Motif> {
   [
-    Motif("Sankofa", :sankofa), Motif("Adinkrahene", :adinkrahene), Motif("Jamestown", :shoal),
-    Motif("Hibiscus", :hibiscus),
+    made("Sankofa", :sankofa, sankofa.Part.all.map(part => (part.label, part.target))),
+    made("Adinkrahene", :adinkrahene, adinkrahene.Part.all.map(part => (part.label, part.target))),
+    made("Jamestown", :shoal, shoal.Part.all.map(part => (part.label, part.target))),
+    made("Hibiscus", :hibiscus, hibiscus.Part.all.map(part => (part.label, part.target))),
   ]
+}
+
+fn made(name: Str, art: Art, parts: [(Str, u32)]) -> Motif {
+  Motif {
+    name,
+    art,
+    regions: parts.map(((label, rgb)) => Region { name: label, target: from_hex(rgb) }),
+  }
 }

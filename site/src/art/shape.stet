@@ -26,6 +26,25 @@ pub fn straight(corners: [Point]) -> Shape {
   Shape { points }
 }
 
+// A line that passes through each point without a corner.
+pub fn smooth(through: [Point]) -> Shape {
+  if through is [dot] { return straight([dot, dot]) }
+
+  var points = through.first_items(1).list()
+  for at in 1..through.size {
+    (from, to) = (through[at - 1], through[at])
+    (before, beyond) = (through.get(at - 2) else from, through.get(at + 1) else to)
+    points.extend([handle(from, before, to), handle(to, beyond, from), to])
+  }
+
+  Shape { points }
+}
+
+// A curve leaves a point in the direction that its two neighbors make.
+fn handle(at: Point, behind: Point, ahead: Point) -> Point {
+  (at.0 + (ahead.0 - behind.0) / 6.0, at.1 + (ahead.1 - behind.1) / 6.0)
+}
+
 pub fn circle(radius: F64) -> Shape {
   curve("1,0 1,.552 .552,1 0,1 -.552,1 -1,.552 -1,0 -1,-.552 -.552,-1 0,-1 .552,-1 1,-.552 1,0")
     .scaled(radius)
@@ -54,6 +73,9 @@ pub fn Shape.turned(self, degrees: F64) -> Shape {
   (sin, cos) = (degrees.to_radians().sin(), degrees.to_radians().cos())
   Shape { points: @points.map(((x, y)) => (x * cos - y * sin, x * sin + y * cos)) }
 }
+
+// It's traced backward as well, or it would cut a hole where it overlaps the original.
+pub fn Shape.mirrored(self) -> Shape { Shape { points: @stretched(-1.0, 1.0).points.reversed() } }
 
 // Copies of the shape, spaced evenly round the middle of the cloth.
 pub fn Shape.ring(self, count: Size) -> List<Shape> {
