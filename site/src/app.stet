@@ -1,5 +1,6 @@
 // A guide for a batik workshop, which works out what to wax before each dye bath.
 import icons { Icon }
+import widgets/dialog
 import widgets/tabs
 import widgets/toasts
 import widgets/tooltips
@@ -54,6 +55,7 @@ view Page() {
       </tabs.Panel>
     </main>
     <WaxPatterns/>
+    <dialog.ConfirmDialog/>
     <toasts.ToastList/>
     <tooltips.Tooltips/>
   </div>

@@ -75,3 +75,21 @@ pub fn Design.remove_dye(edit self, name: Str) { @dyes.retain(one => one.name !=
 pub fn Design.sample(self, baths: [Bath]) -> Color {
   Cloth(@cloth_color, 1).after_all(baths.map(bath => Step.dip(bath))).color_of(0)
 }
+
+// Puts a motif in the place of the one that it was made from, or else at the end, and chooses it.
+pub fn Design.keep_motif(edit self, kept: Motif, original: Motif?) {
+  if @motifs.find_where(one => one == original) is some(at) {
+    @motifs[at] = kept
+    @chosen = at
+  } else {
+    @motifs.push(kept)
+    @chosen = @motifs.size - 1
+  }
+}
+
+pub fn Design.remove_motif(edit self, unwanted: Motif) {
+  at = @motifs.find(unwanted) else return
+  if @motifs.size > 1 {
+    self = Design { ..self, motifs: @motifs[..at] + @motifs[at + 1..], chosen: 0 }
+  }
+}

@@ -1,8 +1,8 @@
 // The screen on which a motif is chosen and colored.
 import icons { Icon }
-import ../art/motif { Motif }
 import ../state/studio
 import ../wording
+import ./motifs { Motifs, OwnMotifButtons }
 import ./palette { Palette }
 import ./picture { Picture }
 import ./regions { Regions }
@@ -38,32 +38,12 @@ pub view DesignScreen(on.next) {
   </div>
 }
 
-view Motifs() {
-  <div class="motifs" role="group" aria-label="Motifs">
-    for at, choice in studio.current.motifs key at { <MotifButton at={at} choice={choice}/> }
-  </div>
-}
-
-view MotifButton(at: Int, choice: Motif) {
-  live art = choice.art
-  live layers = @art.layers()
-
-  <button
-    class="plain"
-    aria-label="Use {choice.name}"
-    aria-pressed={at == studio.current.chosen}
-    on.click={studio.change(it => it.chosen = at)}
-  >
-    <Picture layers={@layers} fills={choice.targets()} label={choice.name}/>
-    <small>{choice.name}</small>
-  </button>
-}
-
 view Preview(on.pick: Int) {
   var shows_dyed = false
 
   <header>
     <h2>{studio.motif.name}</h2>
+    <OwnMotifButtons/>
     <div class="segmented" role="group" aria-label="Colors to show">
       <button class="small" aria-pressed={not @shows_dyed} on.click={@shows_dyed = false}>
         "Target"

@@ -1,0 +1,151 @@
+// The dialog in which the designer draws a motif of her own, or changes one.
+import icons { Icon }
+import unicode
+import widgets/dialog
+import ../art/motif { Motif, Region }
+import ../art/sketch { Brush, Repeat, Stroke }
+import ../rules/color { from_hex }
+import ../state/studio
+import ./drawing_pad { DrawingPad }
+import ./swatch { Swatch }
+
+// These are the targets that new regions start with, and the example's dyes can make them all.
+const inks: List<u32> = [
+  0x0f4077, 0xfaf5e8, 0xf0b51c, 0xc02106, 0x3bb8b8, 0x388816, 0xd74e0d, 0x2d1905,
+]
+
+// A motif's own regions, and then a spare one in each ink that it has room for.
+fn regions_to_draw(original: Motif?) -> List<Region> {
+  var regions: List<Region> = original?.regions else []
+  for ink in inks.map(from_hex) {
+    if regions.size >= inks.size or regions.any(region => region.target == ink) { continue }
+    var number = regions.size
+    while regions.any(region => region.name == "Region {number}") { number += 1 }
+    regions.push(Region {
+      name: if number == 0 { "Ground" } else { "Region {number}" },
+      target: ink,
+    })
+  }
+
+  regions
+}
+
+fn strokes_of(original: Motif?) -> List<Stroke> {
+  if original?.art is some(:drawn(strokes)) { strokes } else { [] }
+}
+
+pub view SketchDialog(original: Motif?, on.close) {
+  var name: Text = original?.name else "My motif"
+  var regions = regions_to_draw(original)
+  var strokes = strokes_of(original)
+  var pen = Stroke { region: 1, brush: :bold, repeat: :eight, spots: [] }
+
+  live drawn = Motif.drawn(@name.trim(), @regions, @strokes)
+  live problem = problem_with(@drawn)
+
+  fn save() {
+    (kept, replaced) = (@drawn, original)
+    studio.change(it => it.keep_motif(kept, replaced))
+    on.close()
+  }
+
+  action leave() {
+    skip if running
+
+    is_unchanged = @strokes == strokes_of(original)
+    if is_unchanged
+        or await dialog.confirm(
+          "Discard what you've drawn?",
+          accept: "Discard",
+          decline: "Keep drawing",
+          is_destructive: true,
+        ) {
+      await on.close()
+    }
+  }
+
+  <dialog.AlertDialog class="roomy" aria-labelledby="sketch-title" on.close={leave()}>
+    <div class="stack">
+      <h2 id="sketch-title">"Draw a motif"</h2>
+      <div class="easel">
+        <DrawingPad
+          strokes={@strokes}
+          fills={@regions.map(region => region.target)}
+          pen={@pen}
+          on.stroke={@strokes.push(value)}
+        />
+        <div class="tools">
+          <label>"Motif name" <input maxlength="30" value={edit @name}/></label>
+          <Inks regions={edit @regions} pen={edit @pen}/>
+          <PenChoices pen={edit @pen}/>
+          <button disabled={@strokes.is_empty()} on.click={_ = @strokes.pop()}>
+            <Icon name={icons.undo_2}/>"Undo a stroke"
+          </button>
+        </div>
+      </div>
+      <footer>
+        <p class="muted" role="status">{@problem else "You'll choose its colors next."}</p>
+        <button on.click={leave()}>"Cancel"</button>
+        <button class="primary" disabled={@problem is not none} on.click={save()}>
+          "Save motif"
+        </button>
+      </footer>
+    </div>
+  </dialog.AlertDialog>
+}
+
+// The steps call for a region by its name, so each needs one of its own.
+fn problem_with(drawn: Motif) -> Text? {
+  names = drawn.regions.map(region => unicode.name_key(region.name))
+  if drawn.regions.size < 2 { return "Drag on the cloth to draw." }
+  if drawn.name.is_blank() { return "Give the motif a name." }
+  if names.has("") or Set.of(names).size < names.size {
+    return "Give each region a name of its own."
+  }
+
+  none
+}
+
+view Inks(edit regions: List<Region>, edit pen: Stroke) {
+  <div role="group" aria-label="Region to draw">
+    <strong>"Region to draw"</strong>
+    <div class="inks">
+      for at, region in @regions key at {
+        <button
+          class="plain"
+          aria-label="Draw {region.name}"
+          aria-pressed={at == @pen.region}
+          on.click={@pen.region = at}
+        >
+          <Swatch shown={region.target}/>
+        </button>
+      }
+    </div>
+  </div>
+  <label>
+    "Region name" <input key={@pen.region} maxlength="24" value={edit @regions[@pen.region].name}/>
+  </label>
+}
+
+view PenChoices(edit pen: Stroke) {
+  <div role="group" aria-label="Brush">
+    <strong>"Brush"</strong>
+    <div class="segmented">
+      for brush in Brush.all {
+        <button class="small" aria-pressed={brush == @pen.brush} on.click={@pen.brush = brush}>
+          {brush.label}
+        </button>
+      }
+    </div>
+  </div>
+  <div role="group" aria-label="Repeat">
+    <strong>"Repeat"</strong>
+    <div class="segmented">
+      for repeat in Repeat.all {
+        <button class="small" aria-pressed={repeat == @pen.repeat} on.click={@pen.repeat = repeat}>
+          {repeat.label}
+        </button>
+      }
+    </div>
+  </div>
+}

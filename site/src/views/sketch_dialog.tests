@@ -1,0 +1,91 @@
+import test_tabs { BrowserTab, css, open_tab }
+import ../reading { enter, texts }
+
+with test_tabs
+
+fn open_pad() -> BrowserTab {
+  tab = open_tab("/")
+  tab.click("Draw one")
+  tab
+}
+
+fn draw_line(tab: BrowserTab) {
+  tab.point_at(css(".pad"), 40.0, 40.0)
+  tab.pointer_down()
+  tab.point_at(css(".pad"), 120.0, 60.0)
+  tab.pointer_up()
+}
+
+// The ground is one of the shapes.
+fn stroke_count(tab: BrowserTab) -> Int { tab.count(css(".pad [data-region]")) - 1 }
+
+test "a motif is drawn, named and planned" {
+  tab = open_pad()
+  expect tab.is_disabled("Save motif")
+  tab.click("Draw Region 4")
+  draw_line(tab)
+  tab.type("Region name", "ground")
+  expect tab.is_visible("Give each region a name of its own.") and tab.is_disabled("Save motif")
+  tab.type("Region name", "Waves")
+  tab.type("Motif name", "Labadi")
+  tab.click("Save motif")
+  tab.reload()
+  expect texts(tab, ".regions strong") == ["Ground", "Waves"]
+  tab.click("Sequence")
+  expect tab.is_visible("Labadi, stage by stage")
+  expect texts(tab, ".storyboard p")[..3]
+    == ["Turquoise at ¾ strength, then dry", "Waves", "Indigo at ¾ strength, then dry"]
+}
+
+test "a tap lands where it's made" {
+  tab = open_pad()
+  tab.click("Once")
+  side = tab.bounding_box(css(".pad")).width
+  tab.point_at(css(".pad"), side * 0.75, side * 0.25)
+  tab.pointer_down()
+  tab.pointer_up()
+  path = tab.attribute(css(".pad [data-region='1']"), "d") else ""
+  expect path.starts_with("M100.0,-100.0C")
+}
+
+test "redrawing a motif keeps its colors, and removing it can be undone" {
+  tab = open_pad()
+  draw_line(tab)
+  tab.click("Save motif")
+  enter(tab, "Target for Region 1", "#aa2200")
+  tab.click("Redraw")
+  tab.click("Draw Region 2")
+  draw_line(tab)
+  tab.click("Save motif")
+  expect texts(tab, ".regions strong") == ["Ground", "Region 1", "Region 2"]
+  expect tab.value("Target for Region 1") == "#aa2200" and tab.count("Use My motif") == 1
+  tab.click("Remove motif")
+  tab.click("Remove")
+  expect tab.count("Use My motif") == 0
+  tab.click("Undo")
+  expect tab.count("Use My motif") == 1
+}
+
+test "Escape doesn't lose a drawing without asking" {
+  tab = open_pad()
+  draw_line(tab)
+  draw_line(tab)
+  tab.click("Undo a stroke")
+  tab.press("escape")
+  tab.click("Keep drawing")
+  expect stroke_count(tab) == 1
+  tab.click("Cancel")
+  tab.click("Discard")
+  expect not tab.is_visible("Save motif") and tab.count("Use My motif") == 0
+}
+
+test "a second finger doesn't end a stroke, and an interrupted one is dropped" {
+  tab = open_pad()
+  tab.finger_down(css(".pad"), 40.0, 40.0)
+  tab.finger_down(css(".pad"), 200.0, 200.0, finger: 2)
+  tab.finger_up(finger: 2)
+  tab.finger_move(css(".pad"), 90.0, 60.0)
+  expect stroke_count(tab) == 1 and tab.is_disabled("Undo a stroke")
+  tab.cancel_touch()
+  expect stroke_count(tab) == 0
+}
