@@ -6,7 +6,8 @@ import ./plan { Plan }
 import ./planner
 import ./sequence
 
-// Both plans start from the cloth as it really is now.
+// Both plans start from the cloth as it really is now. They're the same if there's nothing else
+// worth offering.
 pub data Rescue { carry_on: Plan, revised: Plan, stained: List<Int> }
 
 pub fn offer(current: Job, misses: [Miss], dyes: [Dye]) -> Rescue {
@@ -28,11 +29,21 @@ pub fn offer(current: Job, misses: [Miss], dyes: [Dye]) -> Rescue {
   mended = Plan(current.goal, now, sequence.tidy(now, [mending] + remaining))
   afresh = planner.find(current.goal, now, dyes)
 
-  // A tie goes to the plan that's most like the one that she set out with.
-  safe = [mended, copy carry_on, afresh].filter(
-    option => option.flagged.all(region => carry_on.flagged.has(region))
-  )
-  revised = safe.min_by(option => (option.flagged.size, planner.cost(option))) else carry_on
+  // A tie goes to the mended plan, since it's the one that she knows.
+  revised = [mended, afresh].filter(option => is_worth_offering(option, carry_on)).min_by(rank)
   stained = regions.filter(region => now.color_of(region) != intended.color_of(region))
-  Rescue { carry_on, revised, stained }
+  Rescue { revised: revised else copy carry_on, carry_on, stained }
 }
+
+// Between two wrong colors, taste matters more than the gap does. So a plan that ends differently
+// is offered even if it doesn't rank better.
+fn is_worth_offering(option: Plan, carry_on: Plan) -> Bool {
+  loses_nothing = option.flagged.all(region => carry_on.flagged.has(region))
+  loses_nothing and (rank(option) < rank(carry_on) or option.finished != carry_on.finished)
+}
+
+fn rank(option: Plan) -> (Int, Int) { (option.flagged.size, planner.cost(option)) }
+
+pub fn Rescue.has_revision(self) -> Bool { @revised.steps != @carry_on.steps }
+
+pub fn Rescue.favors_revision(self) -> Bool { rank(@revised) < rank(@carry_on) }

@@ -48,13 +48,13 @@ pub view MissDialog(work: Work, layers: List<Layer>, on.close) {
       <footer>
         <button class="ghost" on.click={on.close()}>"Cancel"</button>
         if @offer is some(found) {
-          if found.revised.steps != found.carry_on.steps {
-            <button on.click={follow(found.carry_on)}>"Carry on as before"</button>
-            <button class="primary" on.click={follow(found.revised)}>
+          <button class.primary={not found.favors_revision()} on.click={follow(found.carry_on)}>
+            "Carry on as before"
+          </button>
+          if found.has_revision() {
+            <button class.primary={found.favors_revision()} on.click={follow(found.revised)}>
               "Use the revised sequence"
             </button>
-          } else {
-            <button class="primary" on.click={follow(found.carry_on)}>"Carry on as before"</button>
           }
         }
       </footer>
@@ -111,7 +111,7 @@ view Outcomes(shown: Motif, layers: List<Layer>, found: Rescue) {
       layers={layers}
       planned={found.carry_on}
     />
-    if found.revised.steps != found.carry_on.steps {
+    if found.has_revision() {
       <Outcome
         class="revised"
         title="If you revise"
@@ -123,7 +123,7 @@ view Outcomes(shown: Motif, layers: List<Layer>, found: Rescue) {
       <p class="muted">"No better sequence was found with the dyes that you have."</p>
     }
   </div>
-  if found.revised.steps != found.carry_on.steps {
+  if found.has_revision() {
     <RevisedSteps shown={shown} planned={found.revised}/>
   }
 }

@@ -83,3 +83,13 @@ test "a miss that's found at the very end may be past helping" {
   expect texts(tab, ".shortfalls strong") == ["Rings"]
   expect texts(tab, ".storyboard p")[0] == "This waxing was missed"
 }
+
+test "when a stain puts a target out of reach, there's still a choice of outcomes" {
+  tab = open_workshop("Sankofa")
+  finish_steps(tab, 3)
+  tab.click("I missed a region")
+  tab.click("Ground in step 1")
+  expect region_fill(tab, ".carry-on", 0) == "#0c0903"
+  expect region_fill(tab, ".revised", 0) == "#0f300e"
+  expect texts(tab, "dialog .verdict") == ["Off target: Ground", "Off target: Ground"]
+}
