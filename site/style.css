@@ -52,7 +52,7 @@ h2 { font-family: var(--font-heading); font-size: 1.35rem; overflow-wrap: anywhe
   .masthead { grid-template: "name history" "tabs tabs" / 1fr auto }
 }
 
-.toolbar { display: flex; flex-wrap: wrap; align-items: center; gap: 0.75rem 1rem; margin-bottom: 1rem }
+.toolbar { display: flex; flex-wrap: wrap; justify-content: space-between; align-items: center; gap: 0.75rem 1rem; margin-bottom: 1rem }
 
 .panel {
   display: grid;
@@ -69,8 +69,12 @@ h2 { font-family: var(--font-heading); font-size: 1.35rem; overflow-wrap: anywhe
 .panel > header h2 { flex: 1 0 auto; max-width: 100% }
 .panel :is(h2, h3, p, figure) { margin: 0 }
 
+dialog { text-align: start }
 dialog.roomy { width: min(54rem, 100vw - 1rem); max-width: none }
 dialog footer { display: flex; flex-wrap: wrap; justify-content: end; gap: 0.5rem }
+
+/* A toast is kept clear of the workshop's buttons. */
+.toasts { --toasts-inset: 0.5rem 1rem auto auto }
 
 .comparison { display: grid; grid-auto-flow: column; grid-auto-columns: minmax(0, 1fr); gap: 1rem }
 .comparison figure { margin: 0 }

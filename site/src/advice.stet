@@ -26,7 +26,7 @@ fn unused_name(current: Design, wanted: Str) -> Text {
 
 pub data Mix { baths: List<Bath>, color: Color }
 
-// Up to `count` colors that two baths or fewer can make, in order of hue. They include the cloth's
+// Up to `count` colors that two baths or fewer can make. They include the cloth's
 // own color and each dye's, and the rest are as unlike one another as they can be.
 pub fn palette(current: Design, count: Size) -> List<Mix> {
   mixes = short_recipes(current.dyes).map(baths => Mix { baths, color: current.sample(baths) })
@@ -42,7 +42,18 @@ pub fn palette(current: Design, count: Size) -> List<Mix> {
     }
   }
 
-  chosen.sorted_by(mix => (not mix.baths.is_empty(), Lab(mix.color).hue_degrees()))
+  in_columns(chosen)
+}
+
+// The palette is drawn in columns of three, which go by hue, and each goes from light to dark.
+fn in_columns(mixes: [Mix]) -> List<Mix> {
+  by_hue = mixes.sorted_by(mix => (not mix.baths.is_empty(), Lab(mix.color).hue_degrees()))
+  var arranged = List<Mix>()
+  for column in by_hue.chunks(3) {
+    arranged.append(column.sorted_by(mix => -Lab(mix.color).percent_light()))
+  }
+
+  arranged
 }
 
 fn farthest(distances: [Int]) -> Int? {

@@ -18,11 +18,12 @@ pub fn mix_name(baths: [Bath]) -> Text {
 
   var totals = Map<Dye, Int>()
   for bath in baths { totals.get_or_insert(bath.dye, 0) += bath.strength }
-  names = totals.map((used, quarters) => {
-    if quarters == full_strength { used.name } else { "{used.name} {amount(quarters)}" }
-  })
+  totals.map((used, quarters) => dose_name(used, quarters)).join(" + ")
+}
 
-  names.join(" + ")
+fn dose_name(used: Dye, quarters: Int) -> Text {
+  if quarters == full_strength { return used.name }
+  "{used.name} {if quarters > full_strength { "×" } else { "" }}{amount(quarters)}"
 }
 
 // A region's own name may have "and" in it, so only commas go between them.

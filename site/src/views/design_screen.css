@@ -3,8 +3,9 @@
 
 .bench { display: grid; grid-template-columns: minmax(0, 1fr); gap: 1rem; align-items: start }
 
-@media (min-width: 46rem) {
+@media (46rem <= width < 72rem) {
   .bench { grid-template-columns: repeat(2, minmax(0, 1fr)) }
+  .bench > .stack { display: contents }
 }
 
 @media (min-width: 72rem) {

@@ -11,7 +11,7 @@ test "the first visit shows a motif, and how each of its colors is mixed" {
   expect texts(tab, ".regions .mix")[3] == "Gold + Camwood red ½"
   tab.click("Use Adinkrahene")
   expect texts(tab, ".workload") == ["4 baths, 4 waxings, 1 boil-out"]
-  expect texts(tab, ".regions .mix") == ["Indigo 1½", "Indigo", "Indigo ½", "Indigo ¼", "Undyed"]
+  expect texts(tab, ".regions .mix") == ["Indigo ×1½", "Indigo", "Indigo ½", "Indigo ¼", "Undyed"]
 }
 
 test "a target out of reach is flagged, and the preview shows what would come of it" {

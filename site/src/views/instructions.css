@@ -22,9 +22,16 @@ footer { display: flex; flex-wrap: wrap; gap: 0.5rem }
 footer button { min-height: 3.25rem; padding-inline: 1rem; font-size: 1rem }
 footer .primary { flex: 1 0 9rem; font-size: 1.15rem }
 
-/* On a phone, the buttons stay under the thumb. */
-@media (max-width: 46rem) {
-  footer { position: sticky; bottom: 0; margin-block: -0.5rem; padding-block: 0.5rem; background: var(--card) }
+/* On a phone, the words go above the picture, and the buttons stay under the thumb. */
+@media (width < 46rem) {
+  .panel.instructions { display: contents }
+  progress, .words { order: -1 }
+  .words p { font-size: 1rem }
+
+  footer { position: fixed; inset: auto 0 0; z-index: 1; padding: 0.5rem; border-top: 1px solid var(--border); background: var(--card) }
+  footer button { padding-inline: 0.75rem; font-size: 0.9rem }
+  footer button:not(.primary) :global(svg) { display: none }
+  footer .primary { flex-basis: auto; font-size: 1rem }
 }
 
 @media print {

@@ -11,3 +11,9 @@ figcaption { display: grid; gap: 0.25rem; margin-top: 0.4rem; color: inherit }
 
 .revised-steps { display: flex; flex-wrap: wrap; gap: 0.3rem; margin: -0.5rem 0 0; padding: 0 }
 .revised-steps li { display: flex; align-items: center; gap: 0.35rem; margin: 0; padding: 0.15rem 0.6rem; border-radius: 1rem; background: var(--muted) }
+
+@media (width < 36rem) {
+  .stack > .comparison { grid-auto-flow: row }
+  figure { display: grid; grid-template-columns: 2fr 3fr; align-items: start; gap: 0.75rem }
+  figcaption { margin: 0 }
+}

@@ -17,3 +17,9 @@
 .motifs small { max-width: 5.5rem; overflow: hidden; text-overflow: ellipsis; white-space: nowrap }
 
 .blank { display: grid; place-items: center; width: 100%; aspect-ratio: 1; border: 1.5px dashed var(--muted-foreground); border-radius: 3px }
+
+@media (width < 32rem) {
+  .motifs { justify-content: space-between; gap: 0 }
+  .motifs button { width: 4.4rem }
+  .motifs small { max-width: 4.3rem; font-size: 0.7rem }
+}

@@ -18,7 +18,7 @@
 
 .stencil { flex: none; width: var(--stencil-size, 2.75rem); height: var(--stencil-size, 2.75rem); border-radius: 4px }
 
-.outline { stroke: #3a302866 }
+.outline { stroke: #2a2420a0 }
 .outline.fresh { stroke: #4a2c08 }
 .wax.waxed.area { fill: url(#waxed) }
 .wax.waxed.line { stroke: url(#waxed) }

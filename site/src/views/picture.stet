@@ -44,7 +44,7 @@ pub view Stage(layers: List<Layer>, after: Cloth, step: Step, label: Str) {
 
 // It's drawn beneath its layer, so that only its outer edge shows.
 view Outline(layer: Layer, coat: Coat) {
-  edge = if coat == :fresh { 3.2 } else { 1.2 }
+  edge = if coat == :fresh { 2.0 } else { 1.4 }
 
   <path
     d={layer.path}
@@ -68,13 +68,13 @@ pub view WaxPatterns() {
   <svg class="patterns" aria-hidden="true">
     <pattern
       id="waxed"
-      width="8"
+      width="4.5"
       height="8"
       patternUnits="userSpaceOnUse"
       patternTransform="rotate(45)"
     >
-      <rect width="1.1" height="8" fill="#fff6d8" opacity="0.75"/>
-      <rect x="1.1" width="0.7" height="8" fill="#4a2c08" opacity="0.55"/>
+      <rect width="0.8" height="8" fill="#fff6d8" opacity="0.7"/>
+      <rect x="0.8" width="0.7" height="8" fill="#8a5a12" opacity="0.45"/>
     </pattern>
     <pattern
       id="fresh"

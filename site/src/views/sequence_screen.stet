@@ -15,8 +15,10 @@ pub view SequenceScreen(on.start) {
       <small class="workload muted">{wording.workload(studio.plan)}</small>
     </div>
     if not studio.plan.steps.is_empty() {
-      <button class="end" on.click={Window.print()}><Icon name={icons.printer}/>"Print"</button>
-      <StartButton on.start={on.start()}/>
+      <div class="row">
+        <button on.click={Window.print()}><Icon name={icons.printer}/>"Print"</button>
+        <StartButton on.start={on.start()}/>
+      </div>
     }
   </div>
   if studio.plan.steps.is_empty() {

@@ -101,6 +101,8 @@ pub view Settings() {
         }
       </div>
     </div>
-    <small class="muted">"A looser match flags fewer colors, and can save baths."</small>
+    <small class="muted">
+      "A looser match flags fewer colors, and can save baths. Real dyes vary, so try a scrap first."
+    </small>
   </section>
 }

@@ -35,7 +35,7 @@ view Bench(work: Work) {
 
   <div class="bench">
     <section class="panel now">
-      <Zoomable label="The cloth">
+      <Zoomable class="zoom" label="The cloth">
         if work.job.next_step() is some(step) {
           <Stage
             layers={@layers}
@@ -47,9 +47,14 @@ view Bench(work: Work) {
           <Picture layers={@layers} fills={@planned.finished.colors()} label="The finished cloth"/>
         }
       </Zoomable>
-      if work.job.next_step() is not none {
-        <footer><strong>"How it should look after this step"</strong><WaxKey/></footer>
-      }
+      <footer>
+        if work.job.next_step() is none {
+          <strong>"How it should look now"</strong>
+        } else {
+          <strong>"How it should look after this step"</strong>
+          <WaxKey/>
+        }
+      </footer>
     </section>
     <Instructions work={work} layers={@layers} planned={@planned}/>
     <section class="panel whole">
