@@ -96,10 +96,11 @@ fn Shape.path(self) -> Text {
 // Later layers cover earlier ones.
 pub data Layer { region: Int, path: Text, line_width: F64? }
 
+// Each shape is closed, so that its pencil line goes all the way round.
 pub fn filled(region: Int, shapes: [Shape]) -> Layer {
-  Layer { region, path: shapes.map(shape => shape.path()).join(""), line_width: none }
+  Layer { region, path: shapes.map(shape => "{shape.path()}Z").join(""), line_width: none }
 }
 
 pub fn lined(region: Int, width: F64, shapes: [Shape]) -> Layer {
-  Layer { ..filled(region, shapes), line_width: width }
+  Layer { region, path: shapes.map(shape => shape.path()).join(""), line_width: width }
 }

@@ -45,7 +45,10 @@ pub fn Stroke.shows(self) -> Bool {
 
 pub fn Stroke.layer(self) -> Layer {
   line = shape.smooth(@spots.map(((x, y)) => (F64(x), F64(y))))
-  Layer { ..shape.filled(@region, repeated(line, @repeat)), line_width: @brush.width }
+  match @brush.width {
+    some(width) => shape.lined(@region, width, repeated(line, @repeat))
+    none => shape.filled(@region, repeated(line, @repeat))
+  }
 }
 
 fn repeated(line: Shape, repeat: Repeat) -> List<Shape> {
