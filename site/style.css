@@ -15,6 +15,7 @@
 
 html, body { background: light-dark(#f5eedf, #171513) }
 main { padding: 1.5rem var(--gutter) 3rem; outline: none }
+main > .alert { margin-bottom: 1rem }
 main > [role="tabpanel"] { margin: 0; padding: 0 }
 h2 { font-family: var(--font-heading); font-size: 1.35rem; overflow-wrap: anywhere }
 

@@ -1,6 +1,7 @@
 // A guide for a batik workshop, which works out what to wax before each dye bath.
 import icons { Icon }
 import widgets/dialog
+import widgets/shortcuts
 import widgets/tabs
 import widgets/toasts
 import widgets/tooltips
@@ -27,8 +28,25 @@ fn go_to(next: Screen) {
   Window.scroll_to("top")
 }
 
+type Shortcut = undo | redo
+
+const commands = [
+  shortcuts.Command { id: Shortcut.undo, label: "Undo", keys: "mod+z" },
+  shortcuts.Command { id: Shortcut.redo, label: "Redo", keys: "mod+shift+z" },
+]
+
+var listener = shortcuts.Listener()
+
+fn run_shortcut(event: KeyEvent) {
+  match @listener.press(event, commands) {
+    some(:undo) => studio.undo_change()
+    some(:redo) => studio.redo_change()
+    none => {}
+  }
+}
+
 view Page() {
-  <div>
+  <div on.keydown={if @screen == :design { run_shortcut(event) }}>
     <header id="top" class="masthead">
       <hgroup>
         <h1>"Wax and Dye"</h1>
@@ -46,6 +64,14 @@ view Page() {
       if @screen == :design { <UndoButtons/> }
     </header>
     <main id="screen" tabindex="-1">
+      if studio.is_unreadable {
+        <p class="alert warning" role="alert">
+          "Your saved design couldn't be read, so this is the example."
+        </p>
+      }
+      if workshop.is_unreadable {
+        <p class="alert warning" role="alert">"The saved steps for your cloth couldn't be read."</p>
+      }
       <tabs.Panel id="screens">
         match @screen {
           :design => <DesignScreen on.next={go_to(:sequence)}/>

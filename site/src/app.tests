@@ -1,4 +1,5 @@
 import test_tabs { css, open_tab }
+import ./reading { finish_steps, open_workshop }
 
 with test_tabs
 
@@ -13,4 +14,34 @@ test "every screen fits a phone, and a step's words and button are both in view"
   (words, button) = (tab.bounding_box(css(".words")), tab.bounding_box("Done"))
   expect not tab.overflows_horizontally(css("html"))
   expect 0.0 < words.y and words.y + words.height < button.y and button.y + button.height < 700.0
+}
+
+test "the keys for Undo and Redo work only where the design can be seen" {
+  tab = open_tab("/")
+  tab.click("Use Hibiscus")
+  tab.press("ctrl+z")
+  expect tab.is_visible("Bird")
+  tab.press("ctrl+shift+z")
+  tab.click("Sequence")
+  tab.press("ctrl+z")
+  expect tab.is_visible("Hibiscus, stage by stage")
+}
+
+test "damaged saves are reported, and the page still works" {
+  tab = open_tab("/")
+  tab.store(:local, "design", "damaged")
+  tab.store(:unsent, "bench", "damaged")
+  expect tab.texts(css("main > .alert")) == [
+    "Your saved design couldn't be read, so this is the example.",
+    "The saved steps for your cloth couldn't be read.",
+  ]
+  expect tab.is_visible("Every color is on target")
+}
+
+test "nothing that's pressed or typed at random makes the page panic" {
+  set_time_limit(180s)
+  tab = open_workshop("Sankofa")
+  finish_steps(tab, 4)
+  tab.click(each("Design", "I missed a region"))
+  tab.run_random_steps(60)
 }

@@ -10,6 +10,7 @@ var history = undo.History<Design>.new(max_steps: 100)
 live saved = storage.slot("design", design.example(), on.outside_change: @history.clear())
 
 pub live current = @saved.value
+pub live is_unreadable = @saved.is_unreadable
 pub live motif = @current.motif()
 pub live plan = @current.plan()
 pub live can_undo = @history.can_undo()

@@ -15,6 +15,7 @@ Bench is Json
 live saved = storage.slot("bench", Bench {}, area: :unsent)
 
 pub live work = @saved.value.work
+pub live is_unreadable = @saved.is_unreadable
 
 pub fn put_on_bench(next: Work) { @saved.set(Bench { work: next }) }
 
