@@ -18,6 +18,7 @@ pub type Cloth { pub readonly patches: List<Patch>, pub readonly is_wet: Bool }
 
 pub fn Cloth.new(color: Color, region_count: Size) -> Cloth {
   claim result.patches.size == region_count
+  claim every one in result.patches { one.shade == Shade(color) and not one.is_waxed }
 
   patch = Patch { shade: Shade(color), is_waxed: false }
   Cloth { patches: List.filled(region_count, patch), is_wet: false }

@@ -29,7 +29,11 @@ pub fn Job.start(goal: Goal, cloth_color: Color, steps: [Step], accepted: [Int])
   spec flagged = Plan(goal, Cloth(cloth_color, goal.targets.size), steps).flagged
   claim (result is none) == any region in flagged { not accepted.has(region) }
   claim if result is some(job) {
-    job.goal == goal and job.steps == steps and job.done == 0 and job.accepted == accepted
+    job.goal == goal
+      and job.cloth_color == cloth_color
+      and job.steps == steps
+      and job.done == 0
+      and job.accepted == accepted
   }
 
   planned = Plan(goal, Cloth(cloth_color, goal.targets.size), steps)
@@ -66,6 +70,12 @@ pub data Miss { step: Int, region: Int }
 pub fn Job.history(self, misses: [Miss]) -> List<Step> {
   claim result.size == @done
   claim every at, step in result { @steps[at] is :wax(_) or step == @steps[at] }
+  claim every at, step in result { (step is :wax(_)) == (@steps[at] is :wax(_)) }
+  claim every at, step in result {
+    every region: Int {
+      step.waxes(region) == (@steps[at].waxes(region) and not misses.has(Miss { step: at, region }))
+    }
+  }
 
   List.filled_by(@done, at => match @steps[at] {
     :wax(regions) => Step.wax(regions.filter(region => not misses.has(Miss { step: at, region })))
@@ -78,6 +88,7 @@ pub fn Job.history(self, misses: [Miss]) -> List<Step> {
 pub fn Job.revised(self, misses: [Miss], remaining: [Step], accepted: [Int]) -> Job? {
   claim if result is some(next) {
     next.goal == @goal
+      and next.cloth_color == @cloth_color
       and next.done == @done
       and next.accepted == accepted
       and next.steps == @history(misses) + remaining

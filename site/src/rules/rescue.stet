@@ -30,7 +30,7 @@ pub fn offer(current: Job, misses: [Miss], dyes: [Dye]) -> Rescue {
   afresh = planner.find(current.goal, now, dyes)
 
   // A tie goes to the mended plan, since it's the one that she knows.
-  revised = [mended, afresh].filter(option => is_worth_offering(option, carry_on)).min_by(rank)
+  revised = copy [mended, afresh].filter(option => is_worth_offering(option, carry_on)).min_by(rank)
   stained = regions.filter(region => now.color_of(region) != intended.color_of(region))
   Rescue { revised: revised else copy carry_on, carry_on, stained }
 }

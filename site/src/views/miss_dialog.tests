@@ -93,3 +93,17 @@ test "when a stain puts a target out of reach, there's still a choice of outcome
   expect region_fill(tab, ".revised", 0) == "#0f300e"
   expect texts(tab, "dialog .verdict") == ["Off target: Ground", "Off target: Ground"]
 }
+
+test "a revision can use a dye that was added after the cloth was started" {
+  tab = open_tab("/")
+  for target in [
+    "Remove Camwood red", "Workshop", "Start dyeing", "Start anyway", "Done", "Design", "Undo",
+    "Workshop",
+  ] {
+    tab.click(target)
+  }
+
+  tab.click("I missed a region")
+  tab.click("Egg and dots in step 1")
+  expect texts(tab, ".revised .verdict") == ["Every color is on target"]
+}

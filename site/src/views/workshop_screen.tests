@@ -76,3 +76,11 @@ test "two tabs share one cloth" {
   other.click("Done")
   expect tab.is_visible("Step 3 of 14") and other.is_visible("Step 3 of 14")
 }
+
+test "the cloth on the bench starts in the color that was entered for it" {
+  tab = open_tab("/")
+  enter(tab, "Color of the undyed cloth", "#fff8ea")
+  tab.click("Workshop")
+  tab.click("Start dyeing")
+  expect region_fill(tab, ".now", 2) == "#fff8ea"
+}
