@@ -45,15 +45,44 @@ h2 { font-family: var(--font-heading); font-size: 1.35rem; overflow-wrap: anywhe
 .history { grid-area: history; justify-self: end; display: flex }
 .history button { color: var(--cotton) }
 
-.masthead [role="tablist"] { grid-area: tabs; gap: 0; padding: 3px; border: 0; border-radius: 2rem; background: #0d163d; box-shadow: none }
-.masthead [role="tab"] { flex: 1; justify-content: center; padding: 0 1.25rem; border: 0; border-radius: 2rem; color: var(--cotton); box-shadow: none }
-.masthead [role="tab"][aria-selected="true"] { background: var(--gold); color: var(--indigo); font-weight: 600 }
+.masthead [role="tablist"] {
+  grid-area: tabs;
+  gap: 0;
+  padding: 3px;
+  border: 0;
+  border-radius: 2rem;
+  background: #0d163d;
+  box-shadow: none;
+}
+
+.masthead [role="tab"] {
+  flex: 1;
+  justify-content: center;
+  padding: 0 1.25rem;
+  border: 0;
+  border-radius: 2rem;
+  color: var(--cotton);
+  box-shadow: none;
+}
+
+.masthead [role="tab"][aria-selected="true"] {
+  background: var(--gold);
+  color: var(--indigo);
+  font-weight: 600;
+}
 
 @media (max-width: 46rem) {
   .masthead { grid-template: "name history" "tabs tabs" / 1fr auto }
 }
 
-.toolbar { display: flex; flex-wrap: wrap; justify-content: space-between; align-items: center; gap: 0.75rem 1rem; margin-bottom: 1rem }
+.toolbar {
+  display: flex;
+  flex-wrap: wrap;
+  justify-content: space-between;
+  align-items: center;
+  gap: 0.75rem 1rem;
+  margin-bottom: 1rem;
+}
 
 .panel {
   display: grid;
@@ -66,7 +95,14 @@ h2 { font-family: var(--font-heading); font-size: 1.35rem; overflow-wrap: anywhe
   background: var(--card);
 }
 
-.panel > header { display: flex; flex-wrap: wrap; align-items: center; gap: 0.25rem 0.5rem; min-height: 2rem }
+.panel > header {
+  display: flex;
+  flex-wrap: wrap;
+  align-items: center;
+  gap: 0.25rem 0.5rem;
+  min-height: 2rem;
+}
+
 .panel > header h2 { flex: 1 0 auto; max-width: 100% }
 .panel :is(h2, h3, p, figure) { margin: 0 }
 

@@ -1,4 +1,13 @@
-.cell { display: flex; align-items: center; gap: 0.5rem; white-space: nowrap; --swatch-width: 1.4rem; --swatch-height: 1.4rem; --swatch-radius: 50% }
+.cell {
+  display: flex;
+  align-items: center;
+  gap: 0.5rem;
+  white-space: nowrap;
+  --swatch-width: 1.4rem;
+  --swatch-height: 1.4rem;
+  --swatch-radius: 50%;
+}
+
 .flagged { color: var(--flag-ink) }
 
 .waxed {

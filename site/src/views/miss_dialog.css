@@ -5,12 +5,31 @@ figcaption { display: grid; gap: 0.25rem; margin-top: 0.4rem; color: inherit }
 .waxings { display: flex; flex-wrap: wrap; gap: 0.4rem; --stencil-size: 2.25rem }
 .waxings small { display: block; color: var(--muted-foreground); line-height: 1.1 }
 
-.waxings label { display: flex; align-items: center; gap: 0.5rem; margin: 0; padding: 0.35rem 0.7rem; border: 1px solid var(--border); border-radius: var(--radius); cursor: pointer }
+.waxings label {
+  display: flex;
+  align-items: center;
+  gap: 0.5rem;
+  margin: 0;
+  padding: 0.35rem 0.7rem;
+  border: 1px solid var(--border);
+  border-radius: var(--radius);
+  cursor: pointer;
+}
+
 .waxings input { margin: 0; align-self: center }
 .waxings label:has(:checked) { border-color: var(--flag-ink); background: var(--flag-tint) }
 
 .revised-steps { display: flex; flex-wrap: wrap; gap: 0.3rem; margin: -0.5rem 0 0; padding: 0 }
-.revised-steps li { display: flex; align-items: center; gap: 0.35rem; margin: 0; padding: 0.15rem 0.6rem; border-radius: 1rem; background: var(--muted) }
+
+.revised-steps li {
+  display: flex;
+  align-items: center;
+  gap: 0.35rem;
+  margin: 0;
+  padding: 0.15rem 0.6rem;
+  border-radius: 1rem;
+  background: var(--muted);
+}
 
 @media (width < 36rem) {
   .stack > .comparison { grid-auto-flow: row }

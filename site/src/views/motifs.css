@@ -13,10 +13,22 @@
 }
 
 .motifs button:hover { background: var(--card) }
-.motifs button[aria-pressed="true"] { background: var(--card); box-shadow: 0 0 0 1.5px var(--primary-text) }
+
+.motifs button[aria-pressed="true"] {
+  background: var(--card);
+  box-shadow: 0 0 0 1.5px var(--primary-text);
+}
+
 .motifs small { max-width: 5.5rem; overflow: hidden; text-overflow: ellipsis; white-space: nowrap }
 
-.blank { display: grid; place-items: center; width: 100%; aspect-ratio: 1; border: 1.5px dashed var(--muted-foreground); border-radius: 3px }
+.blank {
+  display: grid;
+  place-items: center;
+  width: 100%;
+  aspect-ratio: 1;
+  border: 1.5px dashed var(--muted-foreground);
+  border-radius: 3px;
+}
 
 @media (width < 32rem) {
   .motifs { justify-content: space-between; gap: 0 }

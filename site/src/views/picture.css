@@ -16,7 +16,12 @@
 .area { stroke: none }
 .line { fill: none; stroke-linecap: round; stroke-linejoin: round }
 
-.stencil { flex: none; width: var(--stencil-size, 2.75rem); height: var(--stencil-size, 2.75rem); border-radius: 4px }
+.stencil {
+  flex: none;
+  width: var(--stencil-size, 2.75rem);
+  height: var(--stencil-size, 2.75rem);
+  border-radius: 4px;
+}
 
 .outline { stroke: #2a2420a0 }
 .outline.fresh { stroke: #4a2c08 }

@@ -14,7 +14,15 @@ li {
 li.selected { background: var(--muted); box-shadow: inset 0 0 0 1.5px var(--primary-text) }
 li.flagged { background: var(--flag-tint); color: var(--flag-ink) }
 
-.plain { display: flex; align-items: center; justify-content: start; gap: 0.75rem; color: var(--foreground); text-align: start }
+.plain {
+  display: flex;
+  align-items: center;
+  justify-content: start;
+  gap: 0.75rem;
+  color: var(--foreground);
+  text-align: start;
+}
+
 .plain strong { overflow-wrap: anywhere }
 .mix { display: block; color: var(--muted-foreground); line-height: 1.3 }
 .outcome { --swatch-radius: 50% }

@@ -5,7 +5,14 @@
 .segmented { display: flex; width: 100% }
 .segmented button { flex: 1 1 auto; padding-inline: 0.35rem }
 
-.inks { display: grid; grid-template-columns: repeat(8, minmax(0, 1fr)); gap: 6px; --swatch-width: 100%; --swatch-height: 2rem }
+.inks {
+  display: grid;
+  grid-template-columns: repeat(8, minmax(0, 1fr));
+  gap: 6px;
+  --swatch-width: 100%;
+  --swatch-height: 2rem;
+}
+
 .inks button { display: block; min-height: 0; border-radius: 6px }
 .inks [aria-pressed="true"] { box-shadow: 0 0 0 2px var(--card), 0 0 0 4px var(--foreground) }
 

@@ -9,7 +9,16 @@
 
 li { margin: 0; break-inside: avoid; overflow-wrap: anywhere }
 li[aria-current] { border-radius: 3px; outline: 2px solid var(--primary-text); outline-offset: 5px }
-.storyboard li h3 { display: flex; flex-wrap: wrap; align-items: center; gap: 0 0.4rem; margin-top: 0.5rem; font-size: 1rem }
+
+.storyboard li h3 {
+  display: flex;
+  flex-wrap: wrap;
+  align-items: center;
+  gap: 0 0.4rem;
+  margin-top: 0.5rem;
+  font-size: 1rem;
+}
+
 .title { flex: 1 0 auto }
 h3 small { font-size: 0.75rem; font-weight: 400 }
 
