@@ -32,6 +32,12 @@ test "a color that no dye makes is flagged, and the others are still met" {
   expect plan_for([white, green], []).flagged == [1]
 }
 
+test "wax that's on the cloth is used before it's boiled out, even for the darker dye" {
+  goal = Goal { targets: [yellow.color, blue.color], tolerance: :strict }
+  expect find(goal, Cloth(white, 2).after(:wax([0])), [yellow, blue]).steps
+    == [dip(blue), :dry, :boil_out, :dry, :wax([1]), dip(yellow), :dry, :boil_out, :dry]
+}
+
 // The slow way to find what dyes can reach, by dipping a scrap in every series of baths.
 fn can_reach(scrap: Cloth, goal: Goal, dyes: [Dye], baths_left: Int) -> Bool {
   if goal.is_met_at(scrap, 0) { return true }

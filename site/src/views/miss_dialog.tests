@@ -1,5 +1,5 @@
 import test_tabs { BrowserTab, open_tab }
-import ../reading { coated, finish_steps, open_workshop, region_fill, texts }
+import ../reading { coated, fill, finish_steps, open_workshop, region_fill, texts }
 
 with test_tabs
 
@@ -35,6 +35,9 @@ test "a miss that's seen as the cloth leaves the bath is previewed with its stai
   expect coated(tab, ".as-is", "waxed") == [0, 1, 4, 7]
   expect region_fill(tab, ".carry-on", sun) == "#c02106"
   expect region_fill(tab, ".revised", sun) == "#d74e0d"
+  expect fill(tab, ".revised .shortfalls li > :nth-child(1) rect") == "#f0b51c"
+  expect fill(tab, ".carry-on .shortfalls li > :nth-child(3) rect") == "#c02106"
+  expect texts(tab, ".revised .shortfalls small") == ["ΔE 32.8"]
 
   tab.click("Use the revised sequence")
   tab.reload()

@@ -10,10 +10,13 @@ test "a cloth is led from its first waxing to its last drying" {
   tab = open_workshop("Sankofa")
   expect texts(tab, ".words > *")[..2] == ["Step 1 of 19", "Wax 3 regions"]
   expect texts(tab, ".to-wax li") == ["Ground", "Border", "Egg and dots"]
+  expect fill(tab, ".to-wax li:nth-child(2) [data-region='1']") == "#2b1d12"
+  expect fill(tab, ".to-wax li:nth-child(2) [data-region='0']") == "#f1e7d2"
   expect coated(tab, ".now", "fresh") == [0, 1, 7] and tab.is_disabled("Back")
 
   finish_steps(tab, 4)
   expect texts(tab, ".words h2") == ["Dip in Camwood red at ½ strength"]
+  expect tab.has_text(css(".words p"), "with ½ of the dye")
   expect texts(tab, ".effects small")[2..4] == ["under wax", "takes the dye"]
   expect fill(tab, ".effects li:nth-child(4) > :nth-child(1) rect") == "#f0b51c"
   expect fill(tab, ".effects li:nth-child(4) > :nth-child(3) rect") == "#d74e0d"
