@@ -68,6 +68,69 @@ test "any plan can be followed, and flags only what no three baths reach" (
   }
 }
 
+// The baths that one region of a half-finished cloth has had, and those that would finish it. The
+// past may include a dye that's no longer on the shelf.
+data Story { past: [(u8, dye.Strength)?; 2], future: [(u8, dye.Strength)?; 4], is_waxed: Bool }
+
+fn dips(picks: [(u8, dye.Strength)?], dyes: [Dye]) -> List<Step> {
+  picks.filter_map(pick => pick.map(((at, strength)) => dip(dyes[Int(at) % dyes.size], strength)))
+}
+
+fn half_finished(undyed: Color, stories: [Story], dyes: [Dye], is_wet: Bool) -> Cloth {
+  regions = List.filled_by(stories.size, region => region)
+  var now = Cloth(undyed, stories.size)
+  for region, story in stories {
+    now = now.after(:wax(regions.filter(other => other != region)))
+    now = now.after_all(dips(story.past, dyes)).after(:boil_out)
+  }
+
+  now = now.after(:wax(regions.filter(region => stories[region].is_waxed)))
+  if is_wet { now } else { now.after(:dry) }
+}
+
+test "from a tinted, dyed, waxed or wet cloth too, only what no three baths reach is flagged" (
+  stories: [Story; 5],
+  dye_seeds: [u32; 4],
+  tint: u32,
+  is_wet: Bool,
+  tolerance: Tolerance,
+) {
+  all_dyes = dye_seeds.map(scattered_dye)
+  undyed = from_hex((scattered(tint).rgba >> 8) | 0xc0c0c0)
+  scraps = stories.map(story => Cloth(undyed, 1).after_all(dips(story.past, all_dyes)))
+  targets =
+    List.filled_by(5, at => scraps[at].after_all(dips(stories[at].future, all_dyes)).color_of(0))
+
+  (start, dyes) = (half_finished(undyed, stories, all_dyes, is_wet), all_dyes[..3])
+  found = find(Goal { targets, tolerance }, start, dyes)
+  expect is_workable(start, found.steps)
+  for region, target in targets {
+    if can_reach(scraps[region], Goal { targets: [target], tolerance }, dyes, 3) {
+      expect not found.flagged.has(region)
+    } else {
+      expect found.flagged.has(region) or found.baths_on(region).size > 3
+    }
+  }
+}
+
+// Each region is white or yellow, bare or waxed, and is wanted in one of four colors. Only a yellow
+// region that's wanted white or blue is past helping.
+test "every small cloth is finished as well as it can be" {
+  wanted: List<Color> = [white, blue.color, yellow.color, green]
+  subsets: List<List<Int>> = [[], [0], [1], [0, 1]]
+  (kept_white, waxed) = (subsets[each(0..4)], subsets[each(0..4)])
+  wet = Cloth(white, 2).after_all([:wax(kept_white), dip(yellow), :boil_out, :wax(waxed)])
+  start = each(wet, wet.after(:dry))
+  for pair in 0..16 {
+    picks = [pair / 4, pair % 4]
+    goal = Goal { targets: picks.map(pick => wanted[pick]), tolerance: :strict }
+    found = find(goal, start, [yellow, blue])
+    expect is_workable(start, found.steps)
+    expect found.flagged
+      == [0, 1].filter(region => picks[region] < 2 and not kept_white.has(region))
+  }
+}
+
 test "targets that were mixed from the dyes are all met" (
   mixes: [[(u8, dye.Strength); 3]; 6],
   dye_seeds: [u32; 3],
