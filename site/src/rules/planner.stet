@@ -41,7 +41,8 @@ pub fn cost(proposed: Plan) -> Int {
   proposed.bath_count() * bath_cost + proposed.boil_out_count() * boil_out_cost + gaps.sum()
 }
 
-// The regions that take the least dye come first, so that darker ones can build on their baths.
+// The regions that have least darkening to do come first, so that the others can build on their
+// baths. Going by doses would put a black region first, as soon as there was a black dye.
 fn needs(goal: Goal, start: Cloth, dyes: [Dye]) -> List<Need> {
   recipes = recipe.all(dyes)
   var found = List<Need>()
@@ -59,7 +60,9 @@ fn needs(goal: Goal, start: Cloth, dyes: [Dye]) -> List<Need> {
     })
   }
 
-  found.sorted_by(need => need.candidates[0].doses.sum())
+  found.sorted_by(
+    need => Lab(need.patch.shade.color()).percent_light() - need.target.percent_light()
+  )
 }
 
 // Returns the cheapest drafts that include this region, the best of them first.
