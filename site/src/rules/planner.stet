@@ -1,12 +1,13 @@
 // Finds a short sequence. It's a beam search, which places one region at a time and keeps the
 // cheapest schedules so far. A region can always have a new round to itself, so narrowing the
 // search may make a sequence longer, but never puts a target out of reach.
+import ./beam { Beam, Draft }
 import ./cloth { Cloth, Patch, Step }
 import ./color { Lab }
 import ./dye { Bath, Dye, Shade }
 import ./plan { Goal, Plan }
 import ./recipe { Candidate, Recipe }
-import ./schedule { Route, Schedule }
+import ./schedule { Schedule }
 import ./sequence
 
 // Work is priced in the same units as a gap, so an extra bath has to gain 10 ΔE over the whole
@@ -20,26 +21,27 @@ const most_mixes = 100
 
 data Need { region: Int, patch: Patch, target: Lab, widest_gap: Int, candidates: List<Candidate> }
 
-// `gap` is the total over the regions that have been placed.
-data Draft { schedule: Schedule = Schedule {}, gap: Int = 0 }
-
-// A way to place the next region in one of the drafts, and what the result would cost.
-data Move { draft: Int, route: Route, round: Int, gap: Int, cost: Int }
-
 // Plans from any state of the cloth, which may already be dyed, waxed or wet.
 pub fn find(goal: Goal, start: Cloth, dyes: [Dye]) -> Plan {
   claim result.goal == goal and result.start == start
 
-  var drafts: List<Draft> = [Draft {}]
-  for need in needs(goal, start, dyes) { drafts = place(need, drafts, recipe.quarters(dyes)) }
+  var drafts: List<Draft> = [Draft { schedule: Schedule {}, gap: 0, cost: work(0, 1) }]
+  for at, need in needs(goal, start, dyes) {
+    // Nothing is built on the last region's drafts, so only the best of them is wanted.
+    width = if at + 1 < start.patches.size { beam_width } else { 1 }
+    drafts = place(need, drafts, recipe.quarters(dyes), width)
+  }
+
   Plan(goal, start, steps_for(drafts[0].schedule, start, dyes))
 }
 
 // The search's measure of a finished plan, by which the lower of two is the better.
 pub fn cost(proposed: Plan) -> Int {
   gaps = List.filled_by(proposed.goal.targets.size, region => proposed.gap_at(region))
-  proposed.bath_count() * bath_cost + proposed.boil_out_count() * boil_out_cost + gaps.sum()
+  work(proposed.bath_count(), proposed.boil_out_count()) + gaps.sum()
 }
+
+fn work(baths: Int, boil_outs: Int) -> Int { baths * bath_cost + boil_outs * boil_out_cost }
 
 // The regions that have least darkening to do come first, so that the others can build on their
 // baths. Going by doses would put a black region first, as soon as there was a black dye.
@@ -66,26 +68,22 @@ fn needs(goal: Goal, start: Cloth, dyes: [Dye]) -> List<Need> {
 }
 
 // Returns the cheapest drafts that include this region, the best of them first.
-fn place(need: Need, drafts: [Draft], quarters: [Shade]) -> List<Draft> {
-  var moves = List<Move>()
-  for at, draft in drafts {
-    for candidate in free_rides(need, draft.schedule, quarters) + copy need.candidates {
-      moves.append(draft.moves(at, candidate, need.patch.is_waxed))
+fn place(need: Need, drafts: [Draft], quarters: [Shade], width: Size) -> List<Draft> {
+  var kept = Beam(width)
+  for draft in drafts {
+    if not kept.would_keep(draft.cost) { break }
+    for candidate in free_rides(need, draft.schedule, quarters) {
+      if kept.would_keep(draft.cost + candidate.gap) { extend(draft, need, candidate, edit kept) }
+    }
+
+    supply = draft.schedule.doses(quarters.size)
+    for candidate in need.candidates {
+      least_added = candidate.gap + recipe.baths_beyond(candidate.doses, supply) * bath_cost
+      if kept.would_keep(draft.cost + least_added) { extend(draft, need, candidate, edit kept) }
     }
   }
 
-  moves.sort_by(move => move.cost)
-  var kept = List<Draft>()
-  for move in moves {
-    if kept.size >= beam_width { break }
-    for next in drafts[move.draft].schedule.placements(need.region, move.route, move.round) {
-      if kept.all(draft => draft.schedule.rounds != next.rounds) {
-        kept.push(Draft { schedule: next, gap: move.gap })
-      }
-    }
-  }
-
-  kept
+  kept.drafts
 }
 
 // A dark target can often be met by staying bare through many baths that are there for other
@@ -97,21 +95,24 @@ fn free_rides(need: Need, so_far: Schedule, quarters: [Shade]) -> List<Candidate
   })
 }
 
-fn Draft.moves(self, position: Int, candidate: Candidate, is_waxed: Bool) -> List<Move> {
-  gap = @gap + candidate.gap
-  var found = List<Move>()
-  for route in @schedule.routes(candidate.doses, is_waxed) {
-    baths = @schedule.bath_count() + recipe.baths_for(route.lacking)
+// Offers the beam every way to give a region these doses, starting from this draft.
+fn extend(draft: Draft, need: Need, candidate: Candidate, edit kept: Beam) {
+  so_far = draft.schedule
+  (gap, is_waxed) = (draft.gap + candidate.gap, need.patch.is_waxed)
+  for route in so_far.routes(candidate.doses, is_waxed) {
+    baths = so_far.bath_count() + recipe.baths_for(route.lacking)
+    if not kept.would_keep(gap + work(baths, so_far.rounds.size)) { continue }
 
     // A complete route adds no baths, so any round will do.
-    open: List<Int> = if route.is_complete() { [0] } else { @schedule.open_rounds(route, is_waxed) }
+    open: List<Int> = if route.is_complete() { [0] } else { so_far.open_rounds(route, is_waxed) }
     for round in open {
-      work = baths * bath_cost + max(@schedule.rounds.size, round + 1) * boil_out_cost
-      found.push(Move { draft: position, route, round, gap, cost: gap + work })
+      total = gap + work(baths, max(so_far.rounds.size, round + 1))
+      if not kept.would_keep(total) { continue }
+      for next in take so_far.placements(need.region, route, round) {
+        kept.add(Draft { schedule: next, gap, cost: total })
+      }
     }
   }
-
-  found
 }
 
 fn steps_for(chosen: Schedule, start: Cloth, dyes: [Dye]) -> List<Step> {

@@ -16,6 +16,16 @@ pub data Recipe { doses: List<Int>, layer: Shade }
 
 pub fn baths_for(doses: [Int]) -> Int { doses.sum(dose => dose.ceil_div(full_strength)) }
 
+// The baths that these doses would still need, after taking all that they could of a supply.
+pub fn baths_beyond(doses: [Int], supply: [Int]) -> Int {
+  var baths = 0
+  for at, dose in doses {
+    if dose > supply[at] { baths += (dose - supply[at]).ceil_div(full_strength) }
+  }
+
+  baths
+}
+
 const no_dye = Shade { red: 0, green: 0, blue: 0 }
 
 // What a quarter of a bath of each dye adds.

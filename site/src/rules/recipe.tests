@@ -21,3 +21,7 @@ test "a green needs both dyes on white cloth, but only blue on yellow" {
 test "the best that can be done for a lighter target is to add nothing" {
   expect doses_for(blue.color, white) == [[0, 0]]
 }
+
+test "a surplus of one dye doesn't make up for a lack of another" {
+  expect baths_beyond([9, 1, 2], [4, 12, 2]) == 2
+}

@@ -14,6 +14,16 @@ pub data Schedule {
 
 pub fn Schedule.bath_count(self) -> Int { @rounds.sum(round => round.size) }
 
+// What a region would take if it stayed bare through every bath.
+pub fn Schedule.doses(self, dye_count: Size) -> List<Int> {
+  var totals = List.filled(dye_count, 0)
+  for round in @rounds {
+    for dip in round { totals[dip.dye] += dip.strength }
+  }
+
+  totals
+}
+
 // A region sits out any round that was added after it was placed.
 pub fn Schedule.stop(self, region: Int, round: Int) -> Int {
   stops = @stops.get(region) else panic("the region hasn't been placed")

@@ -33,3 +33,7 @@ test "the mixes on offer take the start of each round" {
   expect both.mixes(2, 99) == [[0, 0], [2, 0], [2, 4], [0, 4], [2, 4], [2, 8]]
   expect both.mixes(2, 4).size == 4
 }
+
+test "a schedule's doses are totaled over its rounds" {
+  expect Schedule { rounds: [[half_yellow, full_blue], [full_blue]] }.doses(3) == [2, 8, 0]
+}
