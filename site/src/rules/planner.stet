@@ -6,7 +6,7 @@ import ./cloth { Cloth, Patch, Step }
 import ./color { Lab }
 import ./dye { Bath, Dye, Shade }
 import ./plan { Goal, Plan }
-import ./recipe { Candidate, Recipe }
+import ./recipe { Candidate, Reach, Recipe }
 import ./schedule { Schedule }
 import ./sequence
 
@@ -29,7 +29,7 @@ pub fn find(goal: Goal, start: Cloth, dyes: [Dye]) -> Plan {
   for at, need in needs(goal, start, dyes) {
     // Nothing is built on the last region's drafts, so only the best of them is wanted.
     width = if at + 1 < start.patches.size { beam_width } else { 1 }
-    drafts = place(need, drafts, recipe.quarters(dyes), width)
+    drafts = place(need, drafts, dyes.map(recipe.quarter_of), width)
   }
 
   Plan(goal, start, steps_for(drafts[0].schedule, start, dyes))
@@ -46,11 +46,14 @@ fn work(baths: Int, boil_outs: Int) -> Int { baths * bath_cost + boil_outs * boi
 // The regions that have least darkening to do come first, so that the others can build on their
 // baths. Going by doses would put a black region first, as soon as there was a black dye.
 fn needs(goal: Goal, start: Cloth, dyes: [Dye]) -> List<Need> {
-  recipes = recipe.all(dyes)
+  regions = List.filled_by(start.patches.size, at => (start.patches[at].shade, goal.targets[at]))
+  var reach = Reach(regions, goal.tolerance)
+  for jar in dyes { reach.add(jar) }
+
   var found = List<Need>()
   for region, patch in start.patches {
     target = goal.targets[region]
-    var candidates = recipe.candidates(recipes, patch.shade, target, goal.tolerance)
+    var candidates = copy reach.regions[region].candidates
     candidates.sort_by(candidate => recipe.baths_for(candidate.doses) * bath_cost + candidate.gap)
     candidates.truncate(most_candidates)
     found.push(Need {

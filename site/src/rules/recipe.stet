@@ -28,10 +28,8 @@ pub fn baths_beyond(doses: [Int], supply: [Int]) -> Int {
 
 const no_dye = Shade { red: 0, green: 0, blue: 0 }
 
-// What a quarter of a bath of each dye adds.
-pub fn quarters(dyes: [Dye]) -> List<Shade> {
-  dyes.map(one => Bath { dye: one, strength: 1 }.layer())
-}
+// What a quarter of a bath of a dye adds.
+pub fn quarter_of(jar: Dye) -> Shade { Bath { dye: jar, strength: 1 }.layer() }
 
 pub fn Recipe.new(doses: [Int], quarter_of_dye: [Shade]) -> Recipe {
   var layer = no_dye
@@ -43,16 +41,6 @@ pub fn Recipe.new(doses: [Int], quarter_of_dye: [Shade]) -> Recipe {
 }
 
 pub fn Recipe.color_on(self, beneath: Shade) -> Color { beneath.plus(@layer).color() }
-
-// Every recipe that fits in `most_baths` baths, including the one that uses no dye.
-pub fn all(dyes: [Dye]) -> List<Recipe> {
-  var recipes: List<Recipe> = [Recipe { doses: [], layer: no_dye }]
-  for quarter in quarters(dyes) {
-    recipes = recipes.flat_map(recipe => recipe.with_each_dose(quarter))
-  }
-
-  recipes
-}
 
 fn Recipe.with_each_dose(self, quarter: Shade) -> List<Recipe> {
   var recipes = List<Recipe>(), layer = @layer
@@ -68,25 +56,51 @@ pub data Candidate { doses: List<Int>, gap: Int }
 
 // The recipes that bring a shade within the tolerance of its target, or else those that come
 // nearest.
-pub fn candidates(
-  recipes: [Recipe],
-  from: Shade,
-  target: Color,
-  tolerance: Tolerance,
-) -> List<Candidate> {
-  wanted = Lab(target)
-  gaps = recipes.map(recipe => wanted.gap_to(Lab(recipe.color_on(from))))
-  nearest = gaps.min() else return []
-  limit = if nearest <= tolerance.widest_gap {
-    tolerance.widest_gap
-  } else {
-    nearest + unnoticed_gap
+pub data Shortlist { from: Shade, target: Lab, candidates: List<Candidate> }
+
+// What the dyes so far can do for each region. `open` has the recipes with room for another bath.
+pub type Reach { tolerance: Tolerance, open: List<Recipe>, pub readonly regions: List<Shortlist> }
+
+// Starts with no dyes, from each region's shade and target.
+pub fn Reach.new(regions: [(Shade, Color)], tolerance: Tolerance) -> Reach {
+  Reach {
+    tolerance,
+    open: [Recipe { doses: [], layer: no_dye }],
+    regions: regions.map(((from, target)) => Shortlist {
+      from,
+      target: Lab(target),
+      candidates: [Candidate { doses: [], gap: color.gap(target, from.color()) }],
+    }),
+  }
+}
+
+// Tries every recipe that uses this dye and fits in `most_baths` baths.
+pub fn Reach.add(edit self, jar: Dye) {
+  quarter = quarter_of(jar)
+  recipes = @open.flat_map(recipe => recipe.with_each_dose(quarter))
+  untried = recipes.filter(recipe => recipe.doses.last() != 0)
+
+  // Working out colors is the slow part, so regions of the same shade share it.
+  for from in Set.of(@regions.map(region => region.from)) {
+    outcomes = untried.map(recipe => Lab(recipe.color_on(from)))
+    for edit region in @regions {
+      if region.from == from { region.add(untried, outcomes, @tolerance.widest_gap) }
+    }
   }
 
-  var found = List<Candidate>()
+  @open = recipes.filter(recipe => baths_for(recipe.doses) < most_baths)
+}
+
+fn Shortlist.add(edit self, untried: [Recipe], outcomes: [Lab], widest_gap: Int) {
+  gaps = outcomes.map(outcome => @target.gap_to(outcome))
+  nearest = (@candidates.map(candidate => candidate.gap) + gaps).min() else return
+  limit = if nearest <= widest_gap { widest_gap } else { nearest + unnoticed_gap }
+
+  @candidates.retain(candidate => candidate.gap <= limit)
+  for edit candidate in @candidates { candidate.doses.push(0) }
   for at, gap in gaps {
-    if gap <= limit { found.push(Candidate { doses: recipes[at].doses, gap }) }
+    if gap <= limit {
+      @candidates.push(Candidate { doses: untried[at].doses, gap })
+    }
   }
-
-  found
 }

@@ -1,16 +1,23 @@
 import ./color { from_hex }
 import ./samples { blue, white, yellow }
 
+fn candidates(dyes: [Dye], from: Color, target: Color) -> List<Candidate> {
+  var reach = Reach([(Shade(from), target)], :strict)
+  for jar in dyes { reach.add(jar) }
+  reach.regions[0].candidates
+}
+
 fn doses_for(from: Color, target: Color) -> List<List<Int>> {
-  found = candidates(all([yellow, blue]), Shade(from), target, :strict)
+  found = candidates([yellow, blue], from, target)
   found.sorted_by(candidate => candidate.gap).map(candidate => candidate.doses)
 }
 
 // Two dyes make one empty recipe, 12 doses of each alone, and 16 pairs for each of the three ways
 // to share the baths: one and one, one and two, or two and one.
 test "every recipe of up to three baths is listed" {
-  expect all([]).size == 1
-  expect all([yellow, blue]).size == 1 + 2 * 12 + 3 * 16
+  clear = Dye { name: "Clear", color: white }  // Any amount of this leaves white on target.
+  expect candidates([], white, white).size == 1
+  expect candidates([clear, clear], white, white).size == 1 + 2 * 12 + 3 * 16
 }
 
 test "a green needs both dyes on white cloth, but only blue on yellow" {
