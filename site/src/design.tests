@@ -29,3 +29,22 @@ test "nor does a dark dye that comes first on the shelf" {
   found = Design { ..example(), chosen: each(0, 3), dyes: [dark] + example().dyes }.plan()
   expect (found.flagged.size, found.bath_count(), found.boil_out_count()) == (0, 5, 2)
 }
+
+// A dye is added to the example's, for targets that each take one more bath than the last.
+fn before_and_after(targets: [u32], added: u32) -> (Plan, Plan) {
+  goal = Goal { targets: targets.map(from_hex), tolerance: :strict }
+  (start, dyes) = (Cloth(example().cloth_color, targets.size), example().dyes)
+  more = dyes + [Dye { name: "New", color: from_hex(added) }]
+  (planner.find(goal, start, dyes), planner.find(goal, start, more))
+}
+
+test "a dye that's nearly one of the targets doesn't lead the search astray" {
+  (before, after) = before_and_after([0xeca19d, 0xc82d31, 0xc42711, 0xaf1108, 0x8c0302], 0xf29389)
+  expect before.bath_count() == 4 and after.steps == before.steps
+}
+
+test "a color that takes more than three baths is still met once there's another dye" {
+  (before, after) = before_and_after([0xf8e389, 0xeea711, 0x387e0d, 0x355209, 0x334202], 0xb394c7)
+  expect before.flagged.is_empty() and before.baths_on(4).size > 3
+  expect after.flagged.is_empty()
+}

@@ -1,12 +1,15 @@
 // Finds a short sequence. It's a beam search, which places one region at a time and keeps the
 // cheapest schedules so far. A region can always have a new round to itself, so narrowing the
 // search may make a sequence longer, but never puts a target out of reach.
+//
+// More dyes can crowd a good schedule out of the beam. So the search takes up the dyes one at a
+// time, and holds on to the plan that it has until a dye improves on it.
 import ./beam { Beam, Draft }
 import ./cloth { Cloth, Patch, Step }
 import ./color { Lab }
 import ./dye { Bath, Dye, Shade }
 import ./plan { Goal, Plan }
-import ./recipe { Candidate, Reach, Recipe }
+import ./recipe { Candidate, Reach, Recipe, unnoticed_gap }
 import ./schedule { Schedule }
 import ./sequence
 
@@ -15,7 +18,7 @@ import ./sequence
 const bath_cost = 100
 const boil_out_cost = 150
 
-const beam_width = 60
+const beam_width = 30
 const most_candidates = 40
 const most_mixes = 100
 
@@ -25,14 +28,52 @@ data Need { region: Int, patch: Patch, target: Lab, widest_gap: Int, candidates:
 pub fn find(goal: Goal, start: Cloth, dyes: [Dye]) -> Plan {
   claim result.goal == goal and result.start == start
 
+  search(goal, start, dyes).best
+}
+
+data Search { reach: Reach, best: Plan }
+
+fn search(goal: Goal, start: Cloth, dyes: [Dye]) -> Search {
+  claim result.best.goal == goal and result.best.start == start
+
+  if dyes.is_empty() { return without_dyes(goal, start) }
+  with_last_dye(search(goal, start, dyes[..dyes.size - 1]), dyes)
+}
+
+fn without_dyes(goal: Goal, start: Cloth) -> Search {
+  regions = List.filled_by(start.patches.size, at => (start.patches[at].shade, goal.targets[at]))
+  Search {
+    reach: Reach(regions, goal.tolerance),
+    best: Plan(goal, start, sequence.tidy(start, [:boil_out])),
+  }
+}
+
+fn with_last_dye(take earlier: Search, dyes: [Dye]) -> Search {
+  earlier.reach.add(dyes[dyes.size - 1])
+  (goal, start) = (earlier.best.goal, earlier.best.start)
+  next = Plan(goal, start, steps_for(cheapest_schedule(needs(earlier, dyes), dyes), start, dyes))
+  if improves(next, earlier.best) { earlier.best = next }
+  earlier
+}
+
+// A flagged color that comes nearer is worth any amount of work.
+fn improves(next: Plan, best: Plan) -> Bool {
+  if next.flagged.any(region => not best.flagged.has(region)) { return false }
+  cost(next) < cost(best) or best.flagged.any(region => {
+    not next.flagged.has(region) or next.gap_at(region) + unnoticed_gap < best.gap_at(region)
+  })
+}
+
+fn cheapest_schedule(all_needs: [Need], dyes: [Dye]) -> Schedule {
+  quarters = dyes.map(recipe.quarter_of)
   var drafts: List<Draft> = [Draft { schedule: Schedule {}, gap: 0, cost: work(0, 1) }]
-  for at, need in needs(goal, start, dyes) {
+  for at, need in all_needs {
     // Nothing is built on the last region's drafts, so only the best of them is wanted.
-    width = if at + 1 < start.patches.size { beam_width } else { 1 }
-    drafts = place(need, drafts, dyes.map(recipe.quarter_of), width)
+    width = if at + 1 < all_needs.size { beam_width } else { 1 }
+    drafts = place(need, drafts, quarters, width)
   }
 
-  Plan(goal, start, steps_for(drafts[0].schedule, start, dyes))
+  drafts[0].schedule
 }
 
 // The search's measure of a finished plan, by which the lower of two is the better.
@@ -45,15 +86,18 @@ fn work(baths: Int, boil_outs: Int) -> Int { baths * bath_cost + boil_outs * boi
 
 // The regions that have least darkening to do come first, so that the others can build on their
 // baths. Going by doses would put a black region first, as soon as there was a black dye.
-fn needs(goal: Goal, start: Cloth, dyes: [Dye]) -> List<Need> {
-  regions = List.filled_by(start.patches.size, at => (start.patches[at].shade, goal.targets[at]))
-  var reach = Reach(regions, goal.tolerance)
-  for jar in dyes { reach.add(jar) }
-
+fn needs(so_far: Search, dyes: [Dye]) -> List<Need> {
+  (best, goal) = (so_far.best, so_far.best.goal)
   var found = List<Need>()
-  for region, patch in start.patches {
+  for region, patch in best.start.patches {
     target = goal.targets[region]
-    var candidates = copy reach.regions[region].candidates
+    var candidates = copy so_far.reach.regions[region].candidates
+
+    // A free ride may have met a target that no recipe does, and that mustn't be given up.
+    if candidates[0].gap > goal.tolerance.widest_gap and not best.flagged.has(region) {
+      candidates = [as_planned(best, region, dyes)]
+    }
+
     candidates.sort_by(candidate => recipe.baths_for(candidate.doses) * bath_cost + candidate.gap)
     candidates.truncate(most_candidates)
     found.push(Need {
@@ -68,6 +112,15 @@ fn needs(goal: Goal, start: Cloth, dyes: [Dye]) -> List<Need> {
   found.sorted_by(
     need => Lab(need.patch.shade.color()).percent_light() - need.target.percent_light()
   )
+}
+
+fn as_planned(planned: Plan, region: Int, dyes: [Dye]) -> Candidate {
+  var doses = List.filled(dyes.size, 0)
+  for bath in planned.baths_on(region) {
+    doses[dyes.find(bath.dye) else panic("the plan used another dye")] += bath.strength
+  }
+
+  Candidate { doses, gap: planned.gap_at(region) }
 }
 
 // Returns the cheapest drafts that include this region, the best of them first.

@@ -144,3 +144,53 @@ test "targets that were mixed from the dyes are all met" (
 
   expect plan_for(targets, dyes).flagged.is_empty()
 }
+
+test "another dye never costs a color, and takes more work only for a nearer one" (
+  mixes: [[(u8, dye.Strength)?; 4]; 6],
+  dye_seeds: [u32; 4],
+  tolerance: Tolerance,
+) {
+  dyes = dye_seeds.map(scattered_dye)
+  targets = mixes.map(mix => Cloth(white, 1).after_all(dips(mix, dyes[..3])).color_of(0))
+  before = find(Goal { targets, tolerance }, Cloth(white, 6), dyes[..3])
+  after = find(Goal { targets, tolerance }, Cloth(white, 6), dyes)
+  expect after.flagged.all(region => before.flagged.has(region))
+  if not [0, 1, 2, 3, 4, 5].any(region => after.gap_at(region) < before.gap_at(region)) {
+    expect 2 * after.bath_count() + 3 * after.boil_out_count()
+      <= 2 * before.bath_count() + 3 * before.boil_out_count()
+  }
+}
+
+test "a new dye can meet its target, and keep one that's only met by riding through four baths" {
+  pale = Dye { name: "Pale", color: from_hex(0xc0c0c0) }
+  grays = [0xc0c0c0, 0x919191, 0x6d6d6d].map(rgb => from_hex(u32(rgb)))
+  deep = Cloth(white, 1).after_all([dip(pale), dip(pale), dip(pale), dip(yellow)]).color_of(0)
+  targets = grays + [yellow.color, deep, blue.color]
+  expect plan_for(targets, [pale, yellow]).flagged == [5]
+  expect plan_for(targets, [pale, yellow, blue]).flagged.is_empty()
+}
+
+fn nearest_gap(scrap: Cloth, target: Color, dyes: [Dye], baths_left: Int) -> Int {
+  var nearest = color.gap(target, scrap.color_of(0))
+  if baths_left == 0 { return nearest }
+  for next in dyes {
+    for strength in 1..=4 {
+      dipped = scrap.after(dip(next, strength))
+      nearest = min(nearest, nearest_gap(dipped, target, dyes, baths_left - 1))
+    }
+  }
+
+  nearest
+}
+
+test "a lone region gets three baths at most, and if it's flagged, nearly the best color" (
+  target_seed: u32,
+  dye_seeds: [u32; 3],
+) {
+  (target, dyes) = (scattered(target_seed), dye_seeds.map(scattered_dye))
+  found = plan_for([target], dyes)
+  expect found.bath_count() <= 3
+  if found.flagged.has(0) {
+    expect found.gap_at(0) <= nearest_gap(Cloth(white, 1), target, dyes, 3) + 20
+  }
+}

@@ -9,7 +9,7 @@ import ./dye { Bath, Dye, Shade, full_strength }
 pub const most_baths = 3
 
 // If a target is out of reach, a recipe within this gap of the nearest one is as good as that.
-const unnoticed_gap = 10
+pub const unnoticed_gap = 10
 
 // Each dose is in quarters of a full bath, and they're in the order of the dyes.
 pub data Recipe { doses: List<Int>, layer: Shade }
