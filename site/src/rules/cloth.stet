@@ -17,7 +17,7 @@ pub data Patch { shade: Shade, is_waxed: Bool }
 pub type Cloth { pub readonly patches: List<Patch>, pub readonly is_wet: Bool }
 
 pub fn Cloth.new(color: Color, region_count: Size) -> Cloth {
-  claim result.patches.size == region_count
+  claim result.patches.size == region_count and not result.is_wet
   claim every one in result.patches { one.shade == Shade(color) and not one.is_waxed }
 
   patch = Patch { shade: Shade(color), is_waxed: false }
@@ -61,6 +61,9 @@ pub fn Cloth.after(self, step: Step) -> Cloth {
     step is :boil_out or result.patches[region].is_waxed == (patch.is_waxed or step.waxes(region))
   }
 
+  // A bath or a boil-out wets the cloth, and only drying dries it.
+  claim result.is_wet == (step is :dip(_) | :boil_out or (@is_wet and step is not :dry))
+
   Cloth {
     patches: List.filled_by(@patches.size, region => @patches[region].after(step, region)),
     is_wet: match step {
@@ -71,8 +74,21 @@ pub fn Cloth.after(self, step: Step) -> Cloth {
   }
 }
 
+// These two say what a list of steps leaves, in a form that a proof can take apart.
+pub spec fn Patch.after_all(self, steps: [Step], region: Size) -> Patch {
+  last = steps.last() else return self
+  @after_all(steps[..steps.size - 1], region).after(last, region)
+}
+
+pub spec fn Cloth.is_wet_after(self, steps: [Step]) -> Bool {
+  last = steps.last() else return @is_wet
+  if last is :wax(_) { @is_wet_after(steps[..steps.size - 1]) } else { last is not :dry }
+}
+
 pub fn Cloth.after_all(self, steps: [Step]) -> Cloth {
   claim result.patches.size == @patches.size
+  claim every region, patch in @patches { result.patches[region] == patch.after_all(steps, region) }
+  claim result.is_wet == @is_wet_after(steps)
 
   // However many baths follow, wax holds its region's color until there's a boil-out.
   claim every region, patch in @patches {
@@ -85,4 +101,30 @@ pub fn Cloth.after_all(self, steps: [Step]) -> Cloth {
   var cloth = self
   for step in steps { cloth = cloth.after(step) }
   cloth
+}
+
+// No step waxes or dips the cloth while it's wet, or waxes a region that it doesn't have.
+pub spec fn Cloth.can_take(self, steps: [Step]) -> Bool {
+  every at, step in steps {
+    (step is :dry | :boil_out or not @is_wet_after(steps[..at]))
+      and if step is :wax(regions) {
+        every region in regions { 0 <= region < @patches.size }
+      }
+  }
+}
+
+// The cloth can take the steps, and they leave it dry and free of wax.
+pub spec fn Cloth.is_finished_by(self, steps: [Step]) -> Bool {
+  @can_take(steps)
+    and not @is_wet_after(steps)
+    and every region, patch in @patches { not patch.after_all(steps, region).is_waxed }
+}
+
+pub proof fn takes_one_more(start: Cloth, steps: [Step], step: Step) {
+  claim start.can_take(steps + [step])
+    == (start.can_take(steps)
+      and (step is :dry | :boil_out or not start.is_wet_after(steps))
+      and if step is :wax(regions) {
+        every region in regions { 0 <= region < start.patches.size }
+      })
 }

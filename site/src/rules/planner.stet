@@ -27,6 +27,7 @@ data Need { region: Int, patch: Patch, target: Lab, widest_gap: Int, candidates:
 // Plans from any state of the cloth, which may already be dyed, waxed or wet.
 pub fn find(goal: Goal, start: Cloth, dyes: [Dye]) -> Plan {
   claim result.goal == goal and result.start == start
+  claim start.is_finished_by(result.steps)
 
   search(goal, start, dyes).best
 }
@@ -35,6 +36,7 @@ data Search { reach: Reach, best: Plan }
 
 fn search(goal: Goal, start: Cloth, dyes: [Dye]) -> Search {
   claim result.best.goal == goal and result.best.start == start
+  claim start.is_finished_by(result.best.steps)
 
   if dyes.is_empty() { return without_dyes(goal, start) }
   with_last_dye(search(goal, start, dyes[..dyes.size - 1]), dyes)
@@ -44,7 +46,7 @@ fn without_dyes(goal: Goal, start: Cloth) -> Search {
   regions = List.filled_by(start.patches.size, at => (start.patches[at].shade, goal.targets[at]))
   Search {
     reach: Reach(regions, goal.tolerance),
-    best: Plan(goal, start, sequence.tidy(start, [:boil_out])),
+    best: Plan(goal, start, sequence.tidy(start, [])),
   }
 }
 

@@ -1,19 +1,40 @@
 // Puts steps in a form that can be followed at the bench.
 import ./cloth { Cloth, Step }
 
-// Leaves out work that would do nothing, and dries the cloth whenever it's wet, since hot wax
-// doesn't take on wet cloth.
+// Leaves out work that would do nothing, dries the cloth whenever it's wet, and boils out any wax
+// that's left at the end.
 pub fn tidy(start: Cloth, rough: [Step]) -> List<Step> {
+  claim start.is_finished_by(result)
+
   var steps: List<Step> = if start.is_wet { [:dry] } else { [] }
   var now = start.after(:dry)
   for proposed in rough {
+    invariant start.can_take(steps) and not start.is_wet_after(steps)
+    invariant now.patches.size == start.patches.size and not now.is_wet
+
     step = useful_part(proposed, now) else continue
     next = now.after(step)
+    spec before = steps
     add(edit steps, step)
+    proof cloth.takes_one_more(start, steps[..steps.size - 1], steps[steps.size - 1])
+    prove if before.size > 0 {
+      before == before[..before.size - 1] + [before[before.size - 1]]
+    }
+
+    prove start.can_take(steps) by {
+      if before.size > 0 {
+        cloth.takes_one_more(start, before[..before.size - 1], before[before.size - 1])
+      }
+    }
+
+    proof cloth.takes_one_more(start, steps, :dry)
     if next.is_wet { steps.push(:dry) }
     now = next.after(:dry)
   }
 
+  proof cloth.takes_one_more(start, steps, :boil_out)
+  proof cloth.takes_one_more(start, steps + [Step.boil_out], :dry)
+  if start.after_all(steps).has_wax() { steps += [:boil_out, :dry] }
   steps
 }
 
@@ -27,6 +48,10 @@ fn add(edit steps: List<Step>, step: Step) {
 }
 
 fn useful_part(step: Step, now: Cloth) -> Step? {
+  claim if result is some(:wax(bare)) {
+    every region in bare { 0 <= region < now.patches.size }
+  }
+
   match step {
     :wax(regions) => {
       bare = regions.filter(region => not now.patches[region].is_waxed)
