@@ -22,10 +22,15 @@ pub type Plan {
   pub readonly start: Cloth,
   pub readonly steps: List<Step>,
   pub readonly finished: Cloth,
+  pub readonly gaps: List<Int>,
   pub readonly flagged: List<Int>,
 }
   claim @start.patches.size == @goal.targets.size
   claim @finished == @start.after_all(@steps)
+  claim @gaps.size == @goal.targets.size
+  claim every region, target in @goal.targets {
+    @gaps[region] == color.gap(target, @finished.color_of(region))
+  }
   claim every region in @flagged { 0 <= region < @goal.targets.size }
   claim every region, target in @goal.targets {
     @flagged.has(region)
@@ -37,15 +42,16 @@ pub fn Plan.new(goal: Goal, start: Cloth, steps: [Step]) -> Plan {
   claim result.goal == goal and result.start == start and result.steps == steps
 
   finished = start.after_all(steps)
-  var flagged = List<Int>()
+  var gaps = List<Int>(), flagged = List<Int>()
   for region in 0..goal.targets.size {
+    gaps.push(goal.gap_at(finished, region))
     if not goal.is_met_at(finished, region) { flagged.push(region) }
   }
 
-  Plan { goal, start, steps, finished, flagged }
+  Plan { goal, start, steps, finished, gaps, flagged }
 }
 
-pub fn Plan.gap_at(self, region: Int) -> Int { @goal.gap_at(@finished, region) }
+pub fn Plan.gap_at(self, region: Int) -> Int { @gaps[region] }
 
 pub fn Plan.bath_count(self) -> Int { @steps.count(step => step is :dip(_)) }
 

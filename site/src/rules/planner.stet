@@ -32,6 +32,24 @@ pub fn find(goal: Goal, start: Cloth, dyes: [Dye]) -> Plan {
   search(goal, start, dyes).best
 }
 
+// No color that was on target is lost. And unless some color comes nearer, there's no more work,
+// counting two boil-outs as three baths.
+pub spec fn is_no_worse(after: Plan, before: Plan) -> Bool {
+  opaque
+  (every region in after.flagged { before.flagged.has(region) })
+    and ((any region, gap in before.gaps { after.gaps.get(region) is some(now) and now < gap })
+      or 2 * after.bath_count() + 3 * after.boil_out_count()
+        <= 2 * before.bath_count() + 3 * before.boil_out_count())
+}
+
+// A new dye goes at the end of the shelf.
+pub proof fn another_dye_does_no_harm(goal: Goal, start: Cloth, dyes: [Dye]) {
+  require dyes.size > 0
+  claim if find(goal, start, dyes[..dyes.size - 1]) returns before {
+    if find(goal, start, dyes) returns after { is_no_worse(after, before) }
+  }
+}
+
 data Search { reach: Reach, best: Plan }
 
 fn search(goal: Goal, start: Cloth, dyes: [Dye]) -> Search {
@@ -60,10 +78,25 @@ fn with_last_dye(take earlier: Search, dyes: [Dye]) -> Search {
 
 // A flagged color that comes nearer is worth any amount of work.
 fn improves(next: Plan, best: Plan) -> Bool {
+  proved require next.goal == best.goal
+  claim if result { is_no_worse(next, best) }
+
+  proof smaller_sum_has_smaller_item(next.gaps, best.gaps)
   if next.flagged.any(region => not best.flagged.has(region)) { return false }
   cost(next) < cost(best) or best.flagged.any(region => {
     not next.flagged.has(region) or next.gap_at(region) + unnoticed_gap < best.gap_at(region)
   })
+}
+
+proof fn smaller_sum_has_smaller_item(these: [Int], those: [Int]) {
+  require these.size == those.size
+  claim if these.sum() < those.sum() {
+    any at, that in those { these[at] < that }
+  }
+
+  if these.size > 0 {
+    smaller_sum_has_smaller_item(these[..these.size - 1], those[..those.size - 1])
+  }
 }
 
 fn cheapest_schedule(all_needs: [Need], dyes: [Dye]) -> Schedule {
@@ -80,8 +113,7 @@ fn cheapest_schedule(all_needs: [Need], dyes: [Dye]) -> Schedule {
 
 // The search's measure of a finished plan, by which the lower of two is the better.
 pub fn cost(proposed: Plan) -> Int {
-  gaps = List.filled_by(proposed.goal.targets.size, region => proposed.gap_at(region))
-  work(proposed.bath_count(), proposed.boil_out_count()) + gaps.sum()
+  work(proposed.bath_count(), proposed.boil_out_count()) + proposed.gaps.sum()
 }
 
 fn work(baths: Int, boil_outs: Int) -> Int { baths * bath_cost + boil_outs * boil_out_cost }
