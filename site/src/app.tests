@@ -38,6 +38,16 @@ test "damaged saves are reported, and the page still works" {
   expect tab.is_visible("Every color is on target")
 }
 
+test "a saved cloth that waxes a region that its motif lacks is reported" {
+  tab = open_workshop("Sankofa")
+  saved = tab.stored(:unsent, "bench") else panic("nothing was saved")
+  tab.store(:unsent, "bench", saved.replace("[0,1,7]", "[0,1,7,8]"))
+  expect tab.texts(css("main > .alert")) == ["The saved steps for your cloth couldn't be read."]
+
+  // An open tab goes on showing the last job that it could read.
+  expect tab.texts(css(".to-wax li")) == ["Ground", "Border", "Egg and dots"]
+}
+
 test "nothing that's pressed or typed at random makes the page panic" {
   set_time_limit(180s)
   tab = open_workshop("Sankofa")

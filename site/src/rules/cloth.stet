@@ -120,6 +120,28 @@ pub spec fn Cloth.is_finished_by(self, steps: [Step]) -> Bool {
     and every region, patch in @patches { not patch.after_all(steps, region).is_waxed }
 }
 
+// Tests steps that come from outside, such as those of a saved job.
+pub fn Cloth.check_steps(self, steps: [Step]) -> Bool {
+  claim result == @is_finished_by(steps)
+
+  var now = copy self
+  for at, step in steps {
+    invariant now.is_wet == @is_wet_after(steps[..at]) and now.patches.size == @patches.size
+    invariant every region, patch in @patches {
+      now.patches[region] == patch.after_all(steps[..at], region)
+    }
+
+    if now.is_wet and step is :wax(_) | :dip(_) { return false }
+    if step is :wax(regions) and regions.any(region => region < 0 or region >= @patches.size) {
+      return false
+    }
+
+    now = now.after(step)
+  }
+
+  not now.is_wet and not now.has_wax()
+}
+
 pub proof fn takes_one_more(start: Cloth, steps: [Step], step: Step) {
   claim start.can_take(steps + [step])
     == (start.can_take(steps)

@@ -14,6 +14,9 @@ pub type Job {
   pub readonly accepted: List<Int>,
 }
   claim 0 <= @done <= @steps.size
+  // No step waxes or dips wet cloth, or waxes a region that isn't there, and the cloth ends dry and
+  // free of wax. A saved job is tested for this as it's read.
+  claim Cloth(@cloth_color, @goal.targets.size).check_steps(@steps)
   // No region comes out off its target without her having accepted that.
   // allow(slow-guard): A motif has only a few regions.
   claim every region, target in @goal.targets {
@@ -24,10 +27,12 @@ pub type Job {
 
 pub Job is Json
 
-// Returns none if the steps would miss a target that hasn't been accepted.
+// Returns none if the steps wouldn't finish the cloth, or would miss a target that hasn't been
+// accepted.
 pub fn Job.start(goal: Goal, cloth_color: Color, steps: [Step], accepted: [Int]) -> Job? {
   spec flagged = Plan(goal, Cloth(cloth_color, goal.targets.size), steps).flagged
-  claim (result is none) == any region in flagged { not accepted.has(region) }
+  spec is_finished = Cloth(cloth_color, goal.targets.size).is_finished_by(steps)
+  claim (result is none) == (not is_finished or any region in flagged { not accepted.has(region) })
   claim if result is some(job) {
     job.goal == goal
       and job.cloth_color == cloth_color
@@ -37,6 +42,7 @@ pub fn Job.start(goal: Goal, cloth_color: Color, steps: [Step], accepted: [Int])
   }
 
   planned = Plan(goal, Cloth(cloth_color, goal.targets.size), steps)
+  if not planned.start.check_steps(steps) { return none }
   if planned.flagged.any(region => not accepted.has(region)) { return none }
   Job { goal, cloth_color, steps, done: 0, accepted }
 }

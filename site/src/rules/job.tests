@@ -29,3 +29,34 @@ test "a saved job reads back, unless its warnings have been tampered with" {
   expect json.try_decode<Job>(saved) == started()
   expect json.try_decode<Job>(saved.replace("[0,2]", "[0]")) is none
 }
+
+// Every region is accepted here, so only the steps can be at fault.
+fn reads_and_starts(tried: List<Step>) -> (Bool, Bool) {
+  saved = json.encode(started()).replace("[0,2]", "[0,1,2]")
+  read = json.try_decode<Job>(saved.replace(json.encode(steps), json.encode(tried)))
+  (read is not none, Job.start(goal, white, tried, [0, 1, 2]) is not none)
+}
+
+test "steps that can't be followed to a finished cloth are neither read nor started" {
+  expect reads_and_starts([:wax([2]), dip(blue), :dry, :boil_out, :dry]) == (true, true)
+
+  // A waxing that was missed altogether stays in a job, with the boil-out that was meant for it.
+  expect reads_and_starts([:wax([]), dip(blue), :dry, :boil_out, :dry]) == (true, true)
+
+  expect reads_and_starts([dip(blue), dip(yellow), :dry]) == (false, false)
+  expect reads_and_starts([dip(blue), :wax([2]), :dry, :boil_out, :dry]) == (false, false)
+  expect reads_and_starts([:wax([2]), :boil_out, dip(blue), :dry]) == (false, false)
+  expect reads_and_starts([:wax([2]), dip(blue), :dry]) == (false, false)
+  expect reads_and_starts([:wax([2]), dip(blue), :dry, :boil_out]) == (false, false)
+  expect reads_and_starts([:wax([3]), dip(blue), :dry, :boil_out, :dry]) == (false, false)
+  expect reads_and_starts([:wax([-1]), dip(blue), :dry, :boil_out, :dry]) == (false, false)
+}
+
+test "a revised job that was saved before steps were tested still reads" {
+  saved = `{"goal":{"targets":["#ffffff","#ffcc33","#337a29"],"tolerance":"strict"},`
+    + `"cloth_color":"#ffffff","steps":[{"wax":[]},`
+    + `{"dip":{"dye":{"name":"Yellow","color":"#ffcc33"},"strength":4}},"dry",{"wax":[0,1]},`
+    + `{"dip":{"dye":{"name":"Blue","color":"#3399cc"},"strength":4}},"dry","boil_out","dry"],`
+    + `"done":2,"accepted":[0]}`
+  expect json.try_decode<Job>(saved).map(job => json.encode(job)) == saved
+}
