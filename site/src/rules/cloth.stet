@@ -150,3 +150,52 @@ pub proof fn takes_one_more(start: Cloth, steps: [Step], step: Step) {
         every region in regions { 0 <= region < start.patches.size }
       })
 }
+
+// Steps can be done in two sittings.
+pub proof fn plays_in_parts(start: Cloth, past: [Step], now: Cloth, rest: [Step]) {
+  require now.patches.size == start.patches.size and now.is_wet == start.is_wet_after(past)
+  require every region, patch in start.patches {
+    now.patches[region] == patch.after_all(past, region)
+  }
+
+  claim start.is_wet_after(past + rest) == now.is_wet_after(rest)
+  claim every region, patch in start.patches {
+    patch.after_all(past + rest, region) == now.patches[region].after_all(rest, region)
+  }
+
+  claim start.can_take(past + rest) == (start.can_take(past) and now.can_take(rest))
+
+  if rest.size > 0 {
+    plays_in_parts(start, past, now, rest[..rest.size - 1])
+    takes_one_more(now, rest[..rest.size - 1], rest[rest.size - 1])
+    takes_one_more(start, past + rest[..rest.size - 1], rest[rest.size - 1])
+  }
+}
+
+// The same steps, except that some regions may have been left out of the waxings.
+pub spec fn has_less_wax(less: [Step], more: [Step]) -> Bool {
+  less.size == more.size and every at, step in less {
+    if step is :wax(regions) {
+      more[at] is :wax(all) and every region in regions { all.has(region) }
+    } else {
+      step == more[at]
+    }
+  }
+}
+
+pub proof fn less_wax_still_finishes(start: Cloth, less: [Step], more: [Step]) {
+  require has_less_wax(less, more)
+  claim start.is_wet_after(less) == start.is_wet_after(more)
+  claim every region, patch in start.patches {
+    if patch.after_all(less, region).is_waxed { patch.after_all(more, region).is_waxed }
+  }
+
+  claim if start.can_take(more) { start.can_take(less) }
+
+  if less.size > 0 {
+    last = less.size - 1
+    less_wax_still_finishes(start, less[..last], more[..last])
+    takes_one_more(start, less[..last], less[last])
+    takes_one_more(start, more[..last], more[last])
+  }
+}

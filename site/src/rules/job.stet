@@ -89,17 +89,42 @@ pub fn Job.history(self, misses: [Miss]) -> List<Step> {
   })
 }
 
-// Records the misses, and replaces the steps that are still to come. Returns none if the cloth
-// would then miss a target that hasn't been accepted.
-pub fn Job.revised(self, misses: [Miss], remaining: [Step], accepted: [Int]) -> Job? {
-  claim if result is some(next) {
-    next.goal == @goal
-      and next.cloth_color == @cloth_color
-      and next.done == @done
-      and next.accepted == accepted
-      and next.steps == @history(misses) + remaining
-  }
+// The cloth as it really is now.
+pub fn Job.real_cloth(self, misses: [Miss]) -> Cloth {
+  claim result == @blank_cloth().after_all(@history(misses))
 
-  restarted = try Job.start(@goal, @cloth_color, @history(misses) + remaining, accepted)
-  Job { ..restarted, done: @done }
+  // Whatever was missed, carrying on still finishes the cloth.
+  claim result.is_finished_by(@steps[@done..])
+
+  (blank, past) = (@blank_cloth(), @history(misses))
+  now = blank.after_all(past)
+  proof cloth.less_wax_still_finishes(blank, past + @steps[@done..], @steps)
+  proof cloth.plays_in_parts(blank, past, now, @steps[@done..])
+  now
+}
+
+// Records the misses, replaces the steps that are still to come with the preview's, and accepts
+// what the preview flagged.
+pub fn Job.revised(self, misses: [Miss], preview: Plan) -> Job {
+  proved require preview.goal == @goal and preview.start == @real_cloth(misses)
+  proved require preview.start.is_finished_by(preview.steps)
+  claim result.cloth_color == @cloth_color and result.done == @done
+  claim result.steps[..@done] == @history(misses)
+  claim result.is_previewed_by(preview)
+
+  past = @history(misses)
+  spec blank = @blank_cloth()
+  proof cloth.less_wax_still_finishes(blank, past + @steps[@done..], @steps)
+  proof cloth.plays_in_parts(blank, past, preview.start, @steps[@done..])
+  proof cloth.plays_in_parts(blank, past, preview.start, preview.steps)
+  Job { ..self, steps: past + preview.steps, accepted: preview.flagged }
+}
+
+// The preview has the steps that are left, the cloth that they end with, and just the misses that
+// are accepted.
+pub spec fn Job.is_previewed_by(self, preview: Plan) -> Bool {
+  @goal == preview.goal
+    and @steps[@done..] == preview.steps
+    and @blank_cloth().after_all(@steps) == preview.finished
+    and @accepted == preview.flagged
 }

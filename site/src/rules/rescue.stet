@@ -6,20 +6,31 @@ import ./plan { Plan }
 import ./planner
 import ./sequence
 
-// Both plans start from the cloth as it really is now. They're the same if there's nothing else
+// What the designer is shown, and the job that she gets by choosing it.
+pub type Choice { pub readonly preview: Plan, pub readonly job: Job }
+  claim @job.is_previewed_by(@preview)
+
+// Both previews start from the cloth as it really is now. They're the same if there's nothing else
 // worth offering.
-pub data Rescue { carry_on: Plan, revised: Plan, stained: List<Int> }
+pub data Rescue { carry_on: Choice, revised: Choice, stained: List<Int> }
 
 pub fn offer(current: Job, misses: [Miss], dyes: [Dye]) -> Rescue {
-  spec real = current.blank_cloth().after_all(current.history(misses))
-  claim result.carry_on.start == real and result.revised.start == real
-  claim result.carry_on.goal == current.goal and result.revised.goal == current.goal
-  claim result.carry_on.steps == current.steps[current.done..]
+  claim result.carry_on.continues(current, misses) and result.revised.continues(current, misses)
+  claim result.carry_on.preview.steps == current.steps[current.done..]
 
   // A revision never gives up a region that carrying on would have brought to its target.
-  claim every region in result.revised.flagged { result.carry_on.flagged.has(region) }
+  claim every region in result.revised.preview.flagged {
+    result.carry_on.preview.flagged.has(region)
+  }
 
-  now = current.blank_cloth().after_all(current.history(misses))
+  // A region is called stained just if its color isn't what the steps so far should have given.
+  spec on_paper = current.blank_cloth().after_all(current.steps[..current.done])
+  claim every region in 0..current.goal.targets.size {
+    result.stained.has(region)
+      == (current.real_cloth(misses).color_of(region) != on_paper.color_of(region))
+  }
+
+  now = current.real_cloth(misses)
   intended = current.blank_cloth().after_all(current.steps[..current.done])
   remaining = current.steps[current.done..]
   regions = List.filled_by(now.patches.size, region => region)
@@ -32,7 +43,28 @@ pub fn offer(current: Job, misses: [Miss], dyes: [Dye]) -> Rescue {
   // A tie goes to the mended plan, since it's the one that she knows.
   revised = copy [mended, afresh].filter(option => is_worth_offering(option, carry_on)).min_by(rank)
   stained = regions.filter(region => now.color_of(region) != intended.color_of(region))
-  Rescue { revised: revised else copy carry_on, carry_on, stained }
+  Rescue {
+    revised: choice(current, misses, revised else copy carry_on),
+    carry_on: choice(current, misses, carry_on),
+    stained,
+  }
+}
+
+// It's the same cloth at the same step, with the misses written into its past.
+pub spec fn Choice.continues(self, current: Job, misses: [Miss]) -> Bool {
+  @preview.start == current.real_cloth(misses)
+    and @job.goal == current.goal
+    and @job.cloth_color == current.cloth_color
+    and @job.done == current.done
+    and @job.steps[..@job.done] == current.history(misses)
+}
+
+fn choice(current: Job, misses: [Miss], take preview: Plan) -> Choice {
+  proved require preview.goal == current.goal and preview.start == current.real_cloth(misses)
+  proved require preview.start.is_finished_by(preview.steps)
+  claim result.preview == old preview and result.continues(current, misses)
+
+  Choice { job: current.revised(misses, preview), preview }
 }
 
 // Between two wrong colors, taste matters more than the gap does. So a plan that ends differently
@@ -44,6 +76,6 @@ fn is_worth_offering(option: Plan, carry_on: Plan) -> Bool {
 
 fn rank(option: Plan) -> (Int, Int) { (option.flagged.size, planner.cost(option)) }
 
-pub fn Rescue.has_revision(self) -> Bool { @revised.steps != @carry_on.steps }
+pub fn Rescue.has_revision(self) -> Bool { @revised.preview.steps != @carry_on.preview.steps }
 
-pub fn Rescue.favors_revision(self) -> Bool { rank(@revised) < rank(@carry_on) }
+pub fn Rescue.favors_revision(self) -> Bool { rank(@revised.preview) < rank(@carry_on.preview) }

@@ -1,4 +1,5 @@
 import colors { Color }
+import json
 import ./plan { Goal }
 import ./samples { blue, dip, green, hexes, is_workable, scattered_dye, white, yellow }
 
@@ -17,15 +18,15 @@ fn three_colors(done: Int) -> Job {
 test "a miss that's caught before the bath is simply waxed" {
   current = three_colors(1)
   found = offer(current, [Miss { step: 0, region: 0 }], [yellow, blue])
-  expect found.stained.is_empty() and found.revised.steps == current.steps
-  expect hexes(found.carry_on.finished) == ["#337a29", "#ffcc33", "#337a29"]
+  expect found.stained.is_empty() and found.revised.preview.steps == current.steps
+  expect hexes(found.carry_on.preview.finished) == ["#337a29", "#ffcc33", "#337a29"]
 }
 
 test "a stain can't be undone, but once the cloth is dry it's kept from getting worse" {
   found = offer(three_colors(2), [Miss { step: 0, region: 0 }], [yellow, blue])
-  expect found.stained == [0] and found.revised.flagged == [0]
-  expect found.revised.steps == [:dry, :wax([0, 1]), dip(blue), :dry, :boil_out, :dry]
-  expect hexes(found.revised.finished) == ["#ffcc33", "#ffcc33", "#337a29"]
+  expect found.stained == [0] and found.revised.preview.flagged == [0]
+  expect found.revised.preview.steps == [:dry, :wax([0, 1]), dip(blue), :dry, :boil_out, :dry]
+  expect hexes(found.revised.preview.finished) == ["#ffcc33", "#ffcc33", "#337a29"]
 }
 
 test "a region that took its dye too early is kept out of the bath that was meant for it" {
@@ -45,22 +46,20 @@ test "a region that took its dye too early is kept out of the bath that was mean
   ]
   found =
     offer(job_at([blue.color, green], steps, 3), [Miss { step: 0, region: 0 }], [yellow, blue])
-  expect found.carry_on.flagged == [0] and found.revised.flagged.is_empty()
-  expect found.revised.steps == [:wax([0]), dip(yellow), :dry, :boil_out, :dry]
+  expect found.carry_on.preview.flagged == [0] and found.revised.preview.flagged.is_empty()
+  expect found.revised.preview.steps == [:wax([0]), dip(yellow), :dry, :boil_out, :dry]
 }
 
-test "a revision is refused until its new miss is accepted" {
-  (current, misses) = (three_colors(2), [Miss { step: 0, region: 0 }])
-  remaining = offer(current, misses, [yellow, blue]).revised.steps
-  expect current.revised(misses, remaining, []) is none
-  next = current.revised(misses, remaining, [0]) else panic("refused")
+test "a revision records the miss, and accepts only what its preview flagged" {
+  next = offer(three_colors(2), [Miss { step: 0, region: 0 }], [yellow, blue]).revised.job
+  expect next.accepted == [0]
   expect next.steps[..3] == [:wax([]), dip(yellow), :dry] and next.done == 2
 }
 
 test "after any misses, the revised job can be followed, and ends as its preview did" (
   mixes: [[(u8, dye.Strength); 2]; 5],
   dye_seeds: [u32; 3],
-  slips: [(u8, u8); 3],
+  slips: [(u8, u8, Bool); 3],
 ) {
   dyes = dye_seeds.map(scattered_dye)
   targets = mixes.map(
@@ -73,14 +72,24 @@ test "after any misses, the revised job can be followed, and ends as its preview
     planner.find(Goal { targets, tolerance: :strict }, Cloth(white, 5), dyes).steps,
     0,
   )
-  for (more_steps, pick) in slips {
+
+  // Carrying on can leave a boil-out with no wax to remove.
+  var has_carried_on = false
+  for (more_steps, pick, carries_on) in slips {
     for _ in 0..=more_steps % 8 { current.finish_step(current.done) }
     region = Int(pick % 5)
     step = current.steps[..current.done].find_last_where(past => past.waxes(region)) else continue
-    found = offer(current, [Miss { step, region }], dyes).revised
-    expect is_workable(found.start, found.steps)
-    current =
-      current.revised([Miss { step, region }], found.steps, found.flagged) else panic("refused")
-    expect current.plan().finished == found.finished
+    found = offer(current, [Miss { step, region }], dyes)
+    if found.has_revision() or not has_carried_on {
+      expect is_workable(found.revised.preview.start, found.revised.preview.steps)
+    }
+
+    for option in [found.revised, found.carry_on] {
+      expect option.job.plan().finished == option.preview.finished
+      expect json.try_decode<Job>(json.encode(option.job)) == option.job
+    }
+
+    current = if carries_on { found.carry_on.job } else { found.revised.job }
+    has_carried_on = has_carried_on or carries_on
   }
 }

@@ -4,7 +4,7 @@ import ../art/motif { Motif }
 import ../art/shape { Layer }
 import ../rules/job { Job, Miss }
 import ../rules/plan { Plan }
-import ../rules/rescue { Rescue }
+import ../rules/rescue { Choice, Rescue }
 import ../state/studio
 import ../state/workshop { Work }
 import ../wording
@@ -26,9 +26,8 @@ pub view MissDialog(work: Work, layers: List<Layer>, on.close) {
     some(rescue.offer(@actual, @misses, studio.current.dyes))
   }
 
-  fn follow(chosen: Plan) {
-    revised = @actual.revised(@misses, chosen.steps, chosen.flagged)
-    workshop.adopt(revised else panic("the preview hid a miss"))
+  fn follow(chosen: Choice) {
+    workshop.adopt(chosen.job)
     on.close()
   }
 
@@ -101,7 +100,7 @@ view Outcomes(shown: Motif, layers: List<Layer>, found: Rescue) {
   </p>
   <div class="comparison">
     <figure class="as-is">
-      <Stage layers={layers} after={found.revised.start} step={:dry} label="The cloth now"/>
+      <Stage layers={layers} after={found.revised.preview.start} step={:dry} label="The cloth now"/>
       <figcaption><h3>"Now"</h3></figcaption>
     </figure>
     <Outcome
@@ -109,7 +108,7 @@ view Outcomes(shown: Motif, layers: List<Layer>, found: Rescue) {
       title="If you carry on"
       shown={shown}
       layers={layers}
-      planned={found.carry_on}
+      planned={found.carry_on.preview}
     />
     if found.has_revision() {
       <Outcome
@@ -117,14 +116,14 @@ view Outcomes(shown: Motif, layers: List<Layer>, found: Rescue) {
         title="If you revise"
         shown={shown}
         layers={layers}
-        planned={found.revised}
+        planned={found.revised.preview}
       />
     } else {
       <p class="muted">"No better sequence was found with the dyes that you have."</p>
     }
   </div>
   if found.has_revision() {
-    <RevisedSteps shown={shown} planned={found.revised}/>
+    <RevisedSteps shown={shown} planned={found.revised.preview}/>
   }
 }
 
