@@ -43,7 +43,16 @@ pub fn Design.goal(self) -> Goal { Goal { targets: @motif().targets(), tolerance
 
 pub fn Design.blank_cloth(self) -> Cloth { Cloth(@cloth_color, @motif().regions.size) }
 
-pub fn Design.plan(self) -> Plan { planner.find(@goal(), @blank_cloth(), @dyes) }
+pub fn Design.plan(self) -> Plan {
+  // The flags are about the colors that she chose, on her own cloth.
+  spec regions = @motifs[@chosen].regions
+  claim result.goal.tolerance == @tolerance
+  claim result.goal.targets == regions.map(region => region.target)
+  claim result.start == Cloth(@cloth_color, regions.size)
+  claim result.start.is_finished_by(result.steps)
+
+  planner.find(@goal(), @blank_cloth(), @dyes)
+}
 
 pub fn Design.set_target(edit self, region: Int, target: Color) {
   @motifs[@chosen].regions[region].target = target
@@ -60,6 +69,10 @@ pub fn Design.name_problem(self, name: Str) -> Text? {
 pub fn Design.has_room_for_dye(self) -> Bool { @dyes.size < most_dyes }
 
 pub fn Design.add_dye(edit self, name: Str, full_color: Color) {
+  // It goes last, which is where the planner is proved to take no harm from it.
+  claim identical(self, Design { ..old self, dyes: @dyes })
+  claim @dyes == old @dyes or (@dyes.size > 0 and @dyes[..@dyes.size - 1] == old @dyes)
+
   if @has_room_for_dye() and @name_problem(name) is none {
     @dyes.push(Dye { name: unicode.trim(name), color: full_color })
   }

@@ -12,6 +12,11 @@ pub table Tolerance | label: Str | widest_gap: Int {
 
 pub Tolerance is Json
 
+// Every flag is judged by these, which README.md gives as a ΔE of 3, 6 and 12.
+claim Tolerance.strict.widest_gap == 30
+  and Tolerance.close.widest_gap == 60
+  and Tolerance.loose.widest_gap == 120
+
 // A color in CIELAB, which is laid out by how colors look to the eye.
 pub type Lab { lightness: F64, a: F64, b: F64 }
 

@@ -32,8 +32,16 @@ pub fn Shade.is_as_dark_as(self, other: Shade) -> Bool {
   @red >= other.red and @green >= other.green and @blue >= other.blue
 }
 
+// Densities add up until no light is left.
+pub spec fn is_sum(total: Int, first: Int, second: Int) -> Bool {
+  total == first + second or (total == black_density and first + second > total)
+}
+
 pub fn Shade.plus(self, layer: Shade) -> Shade {
   claim result.is_as_dark_as(self) and result.is_as_dark_as(layer)
+  claim is_sum(result.red, @red, layer.red)
+    and is_sum(result.green, @green, layer.green)
+    and is_sum(result.blue, @blue, layer.blue)
 
   Shade {
     red: min(@red + layer.red, black_density),
@@ -76,4 +84,11 @@ pub fn Bath.layer(self) -> Shade {
     green: full.green / full_strength * @strength,
     blue: full.blue / full_strength * @strength,
   }
+}
+
+// The planner relies on this when it divides a dose among baths.
+pub proof fn weak_baths_add_up(cloth: Shade, first: Bath, second: Bath, both: Bath) {
+  require first.dye == both.dye and second.dye == both.dye
+  require first.strength + second.strength == both.strength
+  claim cloth.plus(first.layer()).plus(second.layer()) == cloth.plus(both.layer())
 }

@@ -47,7 +47,14 @@ pub fn Job.start(goal: Goal, cloth_color: Color, steps: [Step], accepted: [Int])
   Job { goal, cloth_color, steps, done: 0, accepted }
 }
 
-pub fn Job.plan(self) -> Plan { Plan(@goal, @blank_cloth(), @steps) }
+// This is what the workshop draws.
+pub fn Job.plan(self) -> Plan {
+  claim result.goal == @goal and result.steps == @steps
+  claim result.start == Cloth(@cloth_color, @goal.targets.size)
+  claim every region in result.flagged { @accepted.has(region) }
+
+  Plan(@goal, @blank_cloth(), @steps)
+}
 
 pub fn Job.blank_cloth(self) -> Cloth { Cloth(@cloth_color, @goal.targets.size) }
 
@@ -59,13 +66,16 @@ pub fn Job.has_waxed(self) -> Bool { @steps[..@done].any(step => step is :wax([_
 
 // The caller says which step it means, so that a press that arrives twice can't skip the one after.
 pub fn Job.finish_step(edit self, at: Int) {
-  claim identical(self, old self)
-    or (at == old @done and identical(self, Job { ..old self, done: at + 1 }))
+  claim identical(self, Job { ..old self, done: @done })
+  claim @done == if at == old @done { min(at + 1, @steps.size) } else { old @done }
 
   if at == @done and at < @steps.size { @done += 1 }
 }
 
 pub fn Job.go_back(edit self) {
+  claim identical(self, Job { ..old self, done: @done })
+  claim @done == max(old @done - 1, 0)
+
   if @done > 0 { @done -= 1 }
 }
 

@@ -61,6 +61,17 @@ pub fn Plan.boil_out_count(self) -> Int { @steps.count(step => step is :boil_out
 
 // The cloth as each step leaves it.
 pub fn Plan.stages(self) -> List<Cloth> {
+  claim result.size == @steps.size
+  claim every at, stage in result { stage == @start.after_all(@steps[..at + 1]) }
+  claim if result.last() is some(last) { last == @finished }
+
+  // From one picture to the next, a waxed region stays just as it was, unless that's a boil-out.
+  claim every at in 1..result.size {
+    every region, patch in result[at - 1].patches {
+      if patch.is_waxed and @steps[at] is not :boil_out { result[at].patches[region] == patch }
+    }
+  }
+
   List.filled_by(@steps.size, at => @start.after_all(@steps[..at + 1]))
 }
 
