@@ -1,3 +1,6 @@
+import random
+import ./rules/samples { scattered }
+
 // Each motif's colors were mixed by hand from a sequence with this many baths and boil-outs.
 test "the ready-made motifs are met, by sequences as short as those they were designed with" {
   for chosen, work in [(5, 2), (4, 1), (5, 2), (5, 2)] {
@@ -47,4 +50,33 @@ test "a color that takes more than three baths is still met once there's another
   (before, after) = before_and_after([0xf8e389, 0xeea711, 0x387e0d, 0x355209, 0x334202], 0xb394c7)
   expect before.flagged.is_empty() and before.baths_on(4).size > 3
   expect after.flagged.is_empty()
+}
+
+test "and keeping that color doesn't keep the new dye from meeting its own" {
+  targets: List<u32> = [0xf8e389, 0xeea711, 0x387e0d, 0x355209, 0x334202, 0xaf8eb5]
+  (before, after) = before_and_after(targets, 0xb394c7)
+  expect before.flagged == [5] and after.flagged.is_empty()
+}
+
+// No search can try every sequence for these, so the limit is what this one took when it was last
+// improved, with 2 for a bath and 3 for a boil-out. Lower it if the search gets better.
+test "twelve designs of eight regions, with a full shelf, take no more work than they did" {
+  var stocked = example(), rng = random.new(5), work = 0
+  for number in 0..6 { stocked.add_dye("Dye {number}", scattered(u32(number))) }
+  for _ in 0..12 {
+    for region in 0..8 {
+      baths = List.filled_by(2, _ => Bath {
+        dye: stocked.dyes[rng.below(10)],
+        strength: rng.below(4) + 1,
+      })
+
+      stocked.set_target(region, stocked.sample(baths))
+    }
+
+    found = stocked.plan()
+    expect found.flagged.is_empty()
+    work += 2 * found.bath_count() + 3 * found.boil_out_count()
+  }
+
+  expect work <= 326
 }

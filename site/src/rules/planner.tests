@@ -170,6 +170,12 @@ test "a new dye can meet its target, and keep one that's only met by riding thro
   expect plan_for(targets, [pale, yellow, blue]).flagged.is_empty()
 }
 
+test "a dye that saves a bath is taken up" {
+  ready_mixed = Dye { name: "Green", color: green }
+  expect plan_for([green], [yellow, blue]).bath_count() == 2
+  expect plan_for([green], [yellow, blue, ready_mixed]).steps == [dip(ready_mixed), :dry]
+}
+
 fn nearest_gap(scrap: Cloth, target: Color, dyes: [Dye], baths_left: Int) -> Int {
   var nearest = color.gap(target, scrap.color_of(0))
   if baths_left == 0 { return nearest }

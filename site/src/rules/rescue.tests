@@ -50,6 +50,14 @@ test "a region that took its dye too early is kept out of the bath that was mean
   expect found.revised.preview.steps == [:wax([0]), dip(yellow), :dry, :boil_out, :dry]
 }
 
+test "a revision is recommended only if it's better than carrying on" {
+  misses = [Miss { step: 0, region: 0 }]
+  (early, late) =
+    (offer(three_colors(1), misses, [yellow, blue]), offer(three_colors(8), misses, [yellow, blue]))
+  expect early.has_revision() and early.favors_revision()
+  expect not late.has_revision() and not late.favors_revision()
+}
+
 test "a revision records the miss, and accepts only what its preview flagged" {
   next = offer(three_colors(2), [Miss { step: 0, region: 0 }], [yellow, blue]).revised.job
   expect next.accepted == [0]

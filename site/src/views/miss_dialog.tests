@@ -1,5 +1,5 @@
 import test_tabs { BrowserTab, open_tab }
-import ../reading { coated, fill, finish_steps, open_workshop, region_fill, texts }
+import ../reading { coated, fill, finish_steps, open_workshop, region_fill, region_fills, texts }
 
 with test_tabs
 
@@ -109,4 +109,21 @@ test "a revision can use a dye that was added after the cloth was started" {
   tab.click("I missed a region")
   tab.click("Egg and dots in step 1")
   expect texts(tab, ".revised .verdict") == ["Every color is on target"]
+}
+
+test "either choice ends with the cloth and the flags that its preview showed" {
+  set_time_limit(120s)
+  (preview, button) =
+    each((".carry-on", "Carry on as before"), (".revised", "Use the revised sequence"))
+  tab = miss_the_sun(5)
+  tab.click("Border in step 1")
+  (fills, flags) = (region_fills(tab, preview, 8), texts(tab, "{preview} .shortfalls strong"))
+  expect flags == ["Border", "Sun"]
+  expect region_fills(tab, ".carry-on", 8) != region_fills(tab, ".revised", 8)
+
+  tab.click(button)
+  tab.reload()
+  while tab.is_visible("Done") { tab.click("Done") }
+  expect tab.is_visible("Ayekoo! Your cloth is finished.")
+  expect region_fills(tab, ".now", 8) == fills and texts(tab, ".shortfalls strong") == flags
 }

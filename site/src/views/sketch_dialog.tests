@@ -21,7 +21,7 @@ fn stroke_count(tab: BrowserTab) -> Int { tab.count(css(".pad [data-region]")) -
 
 test "a motif is drawn, named and planned" {
   tab = open_pad()
-  expect tab.is_disabled("Save motif")
+  expect tab.is_disabled("Save motif") and tab.count(css(".inks button")) == 8
   tab.click("Draw Region 4")
   draw_line(tab)
   tab.type("Region name", "ground")
