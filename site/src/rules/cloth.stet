@@ -165,11 +165,7 @@ pub proof fn plays_in_parts(start: Cloth, past: [Step], now: Cloth, rest: [Step]
 
   claim start.can_take(past + rest) == (start.can_take(past) and now.can_take(rest))
 
-  if rest.size > 0 {
-    plays_in_parts(start, past, now, rest[..rest.size - 1])
-    takes_one_more(now, rest[..rest.size - 1], rest[rest.size - 1])
-    takes_one_more(start, past + rest[..rest.size - 1], rest[rest.size - 1])
-  }
+  if rest.size > 0 { plays_in_parts(start, past, now, rest[..rest.size - 1]) }
 }
 
 // The same steps, except that some regions may have been left out of the waxings.
@@ -195,7 +191,5 @@ pub proof fn less_wax_still_finishes(start: Cloth, less: [Step], more: [Step]) {
   if less.size > 0 {
     last = less.size - 1
     less_wax_still_finishes(start, less[..last], more[..last])
-    takes_one_more(start, less[..last], less[last])
-    takes_one_more(start, more[..last], more[last])
   }
 }

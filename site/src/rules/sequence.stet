@@ -14,20 +14,7 @@ pub fn tidy(start: Cloth, rough: [Step]) -> List<Step> {
 
     step = useful_part(proposed, now) else continue
     next = now.after(step)
-    spec before = steps
     add(edit steps, step)
-    proof cloth.takes_one_more(start, steps[..steps.size - 1], steps[steps.size - 1])
-    prove if before.size > 0 {
-      before == before[..before.size - 1] + [before[before.size - 1]]
-    }
-
-    prove start.can_take(steps) by {
-      if before.size > 0 {
-        cloth.takes_one_more(start, before[..before.size - 1], before[before.size - 1])
-      }
-    }
-
-    proof cloth.takes_one_more(start, steps, :dry)
     if next.is_wet { steps.push(:dry) }
     now = next.after(:dry)
   }
