@@ -29,6 +29,7 @@ To run it, you need Stet and Node 22.15 or later. The page's tests need Chromium
   1994, weighted by the mean chroma of the two colors.
 - **The sequence** trades fewer baths and boil-outs against nearer colors, within that tolerance.
   It's short, but may not be the shortest. At most three baths are added for any one region's sake.
+  Dyes are taken up in the order of the shelf, and each changes the sequence only if it improves it.
 - **A flagged color** can still be dyed, once you've seen what you'll get and accepted it.
 - **A miss** is a whole region that was left out of a waxing. Its revision may use any dye that you
   have by then. Otherwise, changing the design doesn't affect a cloth that has been started.
@@ -36,24 +37,39 @@ To run it, you need Stet and Node 22.15 or later. The page's tests need Chromium
 
 ## The rules that it keeps
 
-These are proved, for every input on which the code returns. The claims are in site/src/rules.
+These are proved, for every input on which the code returns. The claims are in site/src/rules and
+site/src/design.stet.
 
 - A waxed region never changes color in a bath, however many baths follow before a boil-out.
 - Only a boil-out removes wax, and it removes all of it.
 - A bath adds its dye to every bare region, and no step takes dye out.
-- A plan flags exactly the targets that its own steps leave outside the tolerance.
+- A plan flags exactly the targets that its own steps leave outside the tolerance. A design's plan
+  goes by that design's targets, cloth and tolerance.
 - A cloth can't be started or revised so that it misses a target, unless that region is listed as
   accepted. That the page shows you those regions before it lists them is only tested.
+- No planned or revised sequence waxes or dips wet cloth, or waxes a region that the cloth doesn't
+  have, and each ends dry and free of wax. That holds if you carry on after a miss, too.
 - Reporting a miss changes nothing in the past but the waxings that you name. Both previews start
   from the cloth that results, and the revision misses no target that carrying on would meet.
+- Either choice then takes its preview's steps, ends with its preview's cloth, and accepts just the
+  regions that its preview flagged. That each button takes the right choice is only tested.
+- Adding a dye never puts a color off target. Nor does it add work, unless some color comes nearer
+  its target, where two boil-outs count as three baths and waxings aren't counted. This says
+  nothing of recoloring a dye, or of removing one that isn't the last.
+
+A saved cloth is checked as it's read. It's reported as unreadable if it would miss a target that
+wasn't accepted, wax or dip wet cloth, wax a region that its motif lacks, or end wet or waxed.
 
 These are only tested.
 
-- The arithmetic that turns amounts of dye into screen colors, and two colors into a ΔE.
+- The arithmetic between amounts of dye and screen colors, and from two colors to a ΔE.
 - The search meets every target that three baths can reach. It's compared with trying every series
-  of baths, on generated dyes and targets.
-- A planned or revised sequence never waxes or dips wet cloth, and ends dry and free of wax.
-- A revised cloth ends as its preview showed.
+  of baths, on generated dyes and targets, from white, tinted, dyed, waxed and wet cloth. A target
+  that takes more is met only if it can share baths that the search chose for other regions.
+- A sequence is short. It's compared with a search of every series of full baths, on each choice of
+  the eight colors that three primary dyes make. The four motifs, and twelve designs with a full
+  shelf, are held to the lengths that they have today.
+- The code doesn't panic, and the search ends.
 - All that the page draws, says and saves.
 
 ## The code
