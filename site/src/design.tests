@@ -80,3 +80,17 @@ test "twelve designs of eight regions, with a full shelf, take no more work than
 
   expect work <= 326
 }
+
+test "two blacks are planned from a shelf of pale dyes, without the search hanging" {
+  targets: List<u32> = [
+    0x4b604f, 0x5f7758, 0x4d8867, 0x5c7876, 0x6f5b3a, 0x657b65, 0x100618, 0x080403,
+  ]
+  shelf: List<u32> = [
+    0xf483db, 0xbbfab1, 0xcbbbf4, 0xa6dc94, 0xf484e3, 0x90eb9d, 0x9f91a1, 0xd7cea1, 0x98e0cb,
+    0xaaa9b6,
+  ]
+  var pale = Design { ..example(), dyes: [] }
+  for rgb in shelf { pale.add_dye("Dye {rgb}", from_hex(rgb)) }
+  for region, rgb in targets { pale.set_target(region, from_hex(rgb)) }
+  expect pale.plan().flagged.is_empty()
+}
