@@ -94,3 +94,27 @@ test "two blacks are planned from a shelf of pale dyes, without the search hangi
   for region, rgb in targets { pale.set_target(region, from_hex(rgb)) }
   expect pale.plan().flagged.is_empty()
 }
+
+// Any part of the search that multiplied with the baths would run out of time here.
+test "the search ends on pale shelves, however many baths its colors take" {
+  set_time_limit(120s)
+  var rng = random.new(8), deepest = 0
+  for _ in 0..12 {
+    var pale = Design { ..example(), dyes: [] }
+    for number in 0..most_dyes {
+      pale.add_dye("Dye {number}", from_hex(u32(rng.below(0x1000000)) | 0x808080))
+    }
+
+    baths = pale.dyes.map(jar => Bath { dye: jar, strength: 4 })
+    for region in 0..8 {
+      mix = if region < 5 { baths[2 * region..2 * region + 2] } else { baths[..region + 3] }
+      pale.set_target(region, pale.sample(mix))
+    }
+
+    found = pale.plan()
+    expect found.flagged.all(region => region >= 5)
+    deepest = max(deepest, found.baths_on(7).size)
+  }
+
+  expect deepest >= 8
+}

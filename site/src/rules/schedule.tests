@@ -37,3 +37,15 @@ test "the mixes on offer take the start of each round" {
 test "a schedule's doses are totaled over its rounds" {
   expect Schedule { rounds: [[half_yellow, full_blue], [full_blue]] }.doses(3) == [2, 8, 0]
 }
+
+// A color that rode through other regions' baths can have a dose of every dye on the shelf.
+test "a region gets its whole dose, in no more ways than three baths would have" (
+  picks: List<dye.Strength?>,
+) {
+  doses = picks.first_items(10).map(pick => 2 * (pick else 0))
+  placed = Schedule {}.placements(0, Route { stops: [0], lacking: doses }, 0)
+  expect 1 <= placed.size <= 6
+  for one in placed {
+    expect one.doses(doses.size) == doses and one.stop(0, 0) == one.bath_count()
+  }
+}
