@@ -2,6 +2,7 @@
 // and the next. Wax only accumulates within a round, so a region takes the first few baths of each
 // round, and is then waxed for the rest of it.
 import ./dye { Strength, full_strength }
+import ./recipe { most_baths }
 
 // `dye` is a position in the list of dyes.
 pub data Dip { dye: Int, strength: Strength }
@@ -117,8 +118,10 @@ fn dips_for(doses: [Int]) -> List<Dip> {
   dips
 }
 
+// A color that's kept from an earlier plan can take far more baths than a recipe does. Ten have
+// millions of orders, so those are tried in just one.
 fn orderings(dips: [Dip]) -> List<List<Dip>> {
-  if dips.size <= 1 { return [dips.list()] }
+  if dips.size <= 1 or dips.size > most_baths { return [dips.list()] }
 
   var found = Set<List<Dip>>()
   for at, last in dips {
