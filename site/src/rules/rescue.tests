@@ -1,11 +1,12 @@
 import colors { Color }
 import json
+import ./color { from_hex }
 import ./plan { Goal }
 import ./samples { blue, dip, green, hexes, is_workable, scattered_dye, white, yellow }
 
-fn job_at(targets: [Color], steps: [Step], done: Int) -> Job {
+fn job_at(targets: [Color], steps: [Step], done: Int, undyed: Color = white) -> Job {
   var started =
-    Job.start(Goal { targets, tolerance: :strict }, white, steps, []) else panic("refused")
+    Job.start(Goal { targets, tolerance: :strict }, undyed, steps, []) else panic("refused")
   for at in 0..done { started.finish_step(at) }
   started
 }
@@ -100,4 +101,15 @@ test "after any misses, the revised job can be followed, and ends as its preview
     current = if carries_on { found.carry_on.job } else { found.revised.job }
     has_carried_on = has_carried_on or carries_on
   }
+}
+
+test "a stain is put right even though another region still needs more than three baths" {
+  shelf: List<u32> = [0xaaa9b6, 0xe6d6f3, 0x87a19b, 0x9e94ef]
+  wanted: List<u32> = [0x111433, 0x7a6cd3, 0x96889e, 0x7268a9, 0x466256, 0xa198be]
+  dyes = shelf.map(rgb => Dye { name: "Dye {rgb}", color: from_hex(rgb) })
+  (targets, cream) = (wanted.map(from_hex), from_hex(0xfaf5e8))
+  steps = planner.find(Goal { targets, tolerance: :strict }, Cloth(cream, 6), dyes).steps
+  found = offer(job_at(targets, steps, 13, undyed: cream), [Miss { step: 8, region: 3 }], dyes)
+  expect found.carry_on.preview.flagged == [3] and found.carry_on.preview.baths_on(0).size > 3
+  expect found.favors_revision() and found.revised.preview.flagged.is_empty()
 }
