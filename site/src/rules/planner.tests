@@ -1,6 +1,6 @@
 import colors { Color }
 import ./color { Tolerance, from_hex }
-import ./samples { blue, dip, green, hexes, is_workable, scattered, scattered_dye, white, yellow }
+import ./samples { blue, can_reach, dip, green, hexes, is_workable, scattered, scattered_dye, white, yellow }
 
 fn plan_for(targets: [Color], dyes: [Dye]) -> Plan {
   find(Goal { targets, tolerance: :strict }, Cloth(white, targets.size), dyes)
@@ -36,19 +36,6 @@ test "wax that's on the cloth is used before it's boiled out, even for the darke
   goal = Goal { targets: [yellow.color, blue.color], tolerance: :strict }
   expect find(goal, Cloth(white, 2).after(:wax([0])), [yellow, blue]).steps
     == [dip(blue), :dry, :boil_out, :dry, :wax([1]), dip(yellow), :dry, :boil_out, :dry]
-}
-
-// The slow way to find what dyes can reach, by dipping a scrap in every series of baths.
-fn can_reach(scrap: Cloth, goal: Goal, dyes: [Dye], baths_left: Int) -> Bool {
-  if goal.is_met_at(scrap, 0) { return true }
-  if baths_left == 0 { return false }
-  for next in dyes {
-    for strength in 1..=4 {
-      if can_reach(scrap.after(dip(next, strength)), goal, dyes, baths_left - 1) { return true }
-    }
-  }
-
-  false
 }
 
 test "any plan can be followed, and flags only what no three baths reach" (

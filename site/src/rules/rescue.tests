@@ -2,7 +2,9 @@ import colors { Color }
 import json
 import ./color { from_hex }
 import ./plan { Goal }
-import ./samples { blue, dip, green, hexes, is_workable, scattered_dye, white, yellow }
+import ./samples {
+  blue, can_reach, dip, green, hexes, is_workable, scattered, scattered_dye, white, yellow,
+}
 
 fn job_at(targets: [Color], steps: [Step], done: Int, undyed: Color = white) -> Job {
   var started =
@@ -112,4 +114,46 @@ test "a stain is put right even though another region still needs more than thre
   found = offer(job_at(targets, steps, 13, undyed: cream), [Miss { step: 8, region: 3 }], dyes)
   expect found.carry_on.preview.flagged == [3] and found.carry_on.preview.baths_on(0).size > 3
   expect found.favors_revision() and found.revised.preview.flagged.is_empty()
+}
+
+// There are two rounds of four baths, and `stops` says before which of them each region is waxed,
+// if any. The dyes are pale, so that a region that's never waxed needs more than three baths.
+test "a revision flags nothing that three baths, or waxing what was missed, would put right" (
+  baths: [[u8; 4]; 2],
+  stops: [[u8; 4]; 2],
+  dye_seeds: [u32; 3],
+) {
+  dyes = List.filled_by(3, at => Dye {
+    name: "Dye {at}",
+    color: from_hex((scattered(dye_seeds[at] +% u32(at)).rgba >> 8) | 0x909090),
+  })
+
+  var rough = List<Step>()
+  for round, picks in baths {
+    for at, pick in picks {
+      rough.push(:wax([0, 1, 2, 3].filter(region => stops[round][region] % 5 == at)))
+      rough.push(dip(dyes[pick % 3]))
+    }
+
+    rough.push(:boil_out)
+  }
+
+  blank = Cloth(white, 5)
+  steps = sequence.tidy(blank, rough)
+  step = steps.find_where(one => one.waxes(0)) else return
+  for done in [step + 1, step + 3] {
+    current = job_at(blank.after_all(steps).colors(), steps, done)
+    found = offer(current, [Miss { step, region: 0 }], dyes)
+    past = Plan(current.goal, blank, found.revised.job.steps[..done])
+    for region in found.revised.preview.flagged {
+      scrap = Cloth(white, 1).after_all(past.baths_on(region).map(bath => Step.dip(bath)))
+      expect found.stained.has(region)
+      expect not can_reach(
+        scrap,
+        Goal { ..current.goal, targets: [current.goal.targets[region]] },
+        dyes,
+        3,
+      )
+    }
+  }
 }

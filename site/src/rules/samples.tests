@@ -3,6 +3,7 @@ import colors { Color }
 import ./cloth { Cloth, Step }
 import ./color { from_hex, to_hex }
 import ./dye { Bath, Dye, Strength }
+import ./plan { Goal }
 
 pub const white = from_hex(0xffffff)
 pub const green = from_hex(0x337a29)  // This is the yellow times the blue.
@@ -31,6 +32,19 @@ pub fn is_workable(start: Cloth, steps: [Step]) -> Bool {
   }
 
   not now.is_wet and not now.has_wax()
+}
+
+// The slow way to find what dyes can reach, by dipping a scrap in every series of baths.
+pub fn can_reach(scrap: Cloth, goal: Goal, dyes: [Dye], baths_left: Int) -> Bool {
+  if goal.is_met_at(scrap, 0) { return true }
+  if baths_left == 0 { return false }
+  for next in dyes {
+    for strength in 1..=4 {
+      if can_reach(scrap.after(dip(next, strength)), goal, dyes, baths_left - 1) { return true }
+    }
+  }
+
+  false
 }
 
 // Generated numbers lean toward zero, which is black, so this spreads them over all colors.
