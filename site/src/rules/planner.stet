@@ -32,6 +32,21 @@ pub fn find(goal: Goal, start: Cloth, dyes: [Dye]) -> Plan {
   search(goal, start, dyes).best
 }
 
+// Plans afresh for a cloth that already has plans. If that would lose a target that one of them
+// meets, it plans again, and lets that region keep its baths.
+pub fn find_keeping(goal: Goal, start: Cloth, dyes: [Dye], known: [Plan]) -> Plan {
+  claim result.goal == goal and result.start == start
+  claim start.is_finished_by(result.steps)
+
+  found = search(goal, start, dyes)
+  if known.all(one => found.best.flagged.all(region => one.flagged.has(region))) {
+    return found.best
+  }
+
+  chosen = cheapest_schedule(needs(found, dyes, [found.best] + known), dyes)
+  Plan(goal, start, steps_for(chosen, start, dyes))
+}
+
 // No color that was on target is lost. And unless some color comes nearer, there's no more work,
 // counting two boil-outs as three baths.
 pub spec fn is_no_worse(after: Plan, before: Plan) -> Bool {
@@ -71,7 +86,8 @@ fn without_dyes(goal: Goal, start: Cloth) -> Search {
 fn with_last_dye(take earlier: Search, dyes: [Dye]) -> Search {
   earlier.reach.add(dyes[dyes.size - 1])
   (goal, start) = (earlier.best.goal, earlier.best.start)
-  next = Plan(goal, start, steps_for(cheapest_schedule(needs(earlier, dyes), dyes), start, dyes))
+  chosen = cheapest_schedule(needs(earlier, dyes, [earlier.best]), dyes)
+  next = Plan(goal, start, steps_for(chosen, start, dyes))
   if improves(next, earlier.best) { earlier.best = next }
   earlier
 }
@@ -120,16 +136,17 @@ fn work(baths: Int, boil_outs: Int) -> Int { baths * bath_cost + boil_outs * boi
 
 // The regions that have least darkening to do come first, so that the others can build on their
 // baths. Going by doses would put a black region first, as soon as there was a black dye.
-fn needs(so_far: Search, dyes: [Dye]) -> List<Need> {
-  (best, goal) = (so_far.best, so_far.best.goal)
+fn needs(so_far: Search, dyes: [Dye], known: [Plan]) -> List<Need> {
+  (goal, start) = (so_far.best.goal, so_far.best.start)
   var found = List<Need>()
-  for region, patch in best.start.patches {
+  for region, patch in start.patches {
     target = goal.targets[region]
     var candidates = copy so_far.reach.regions[region].candidates
 
     // A free ride may have met a target that no recipe does, and that mustn't be given up.
-    if candidates[0].gap > goal.tolerance.widest_gap and not best.flagged.has(region) {
-      candidates = [as_planned(best, region, dyes)]
+    if candidates[0].gap > goal.tolerance.widest_gap {
+      kept = known.filter_map(one => as_planned(one, region, dyes))
+      if not kept.is_empty() { candidates = kept }
     }
 
     candidates.sort_by(candidate => recipe.baths_for(candidate.doses) * bath_cost + candidate.gap)
@@ -148,11 +165,13 @@ fn needs(so_far: Search, dyes: [Dye]) -> List<Need> {
   )
 }
 
-fn as_planned(planned: Plan, region: Int, dyes: [Dye]) -> Candidate {
+// The doses by which a plan meets a target, unless it misses it, or uses a dye that has since left
+// the shelf.
+fn as_planned(planned: Plan, region: Int, dyes: [Dye]) -> Candidate? {
+  if planned.flagged.has(region) { return none }
+
   var doses = List.filled(dyes.size, 0)
-  for bath in planned.baths_on(region) {
-    doses[dyes.find(bath.dye) else panic("the plan used another dye")] += bath.strength
-  }
+  for bath in planned.baths_on(region) { doses[try dyes.find(bath.dye)] += bath.strength }
 
   Candidate { doses, gap: planned.gap_at(region) }
 }

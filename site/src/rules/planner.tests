@@ -1,6 +1,8 @@
 import colors { Color }
 import ./color { Tolerance, from_hex }
-import ./samples { blue, can_reach, dip, green, hexes, is_workable, scattered, scattered_dye, white, yellow }
+import ./samples {
+  blue, can_reach, dip, green, hexes, is_workable, scattered, scattered_dye, white, yellow,
+}
 
 fn plan_for(targets: [Color], dyes: [Dye]) -> Plan {
   find(Goal { targets, tolerance: :strict }, Cloth(white, targets.size), dyes)

@@ -38,7 +38,7 @@ pub fn offer(current: Job, misses: [Miss], dyes: [Dye]) -> Rescue {
   carry_on = Plan(current.goal, now, remaining)
   mending = Step.wax(regions.filter(region => intended.patches[region].is_waxed))
   mended = Plan(current.goal, now, sequence.tidy(now, [mending] + remaining))
-  afresh = planner.find(current.goal, now, dyes)
+  afresh = planner.find_keeping(current.goal, now, dyes, [carry_on, mended])
 
   // A tie goes to the mended plan, since it's the one that she knows.
   revised = copy [mended, afresh].filter(option => is_worth_offering(option, carry_on)).min_by(rank)

@@ -157,3 +157,8 @@ test "a revision flags nothing that three baths, or waxing what was missed, woul
     }
   }
 }
+
+test "a miss can still be mended after its dyes have left the shelf" {
+  current = three_colors(1)
+  expect offer(current, [Miss { step: 0, region: 0 }], []).revised.preview.steps == current.steps
+}
