@@ -127,3 +127,18 @@ test "either choice ends with the cloth and the flags that its preview showed" {
   expect tab.is_visible("Ayekoo! Your cloth is finished.")
   expect region_fills(tab, ".now", 8) == fills and texts(tab, ".shortfalls strong") == flags
 }
+
+test "a miss that's seen as the wax comes off isn't revised as if the wax were still there" {
+  set_time_limit(120s)
+  tab = open_workshop("Sankofa")
+  finish_steps(tab, 9)
+  tab.click("I missed a region")
+  tab.click("Ground in step 1")
+  expect texts(tab, ".revised-steps li")[..2] == ["Wax Feathers", "Indigo ¾"]
+  tab.click("The wax has already been boiled out")
+  expect coated(tab, ".as-is", "waxed").is_empty()
+  tab.click("Use the revised sequence")
+  expect texts(tab, ".words h2") == ["Dry the cloth"]
+  tab.click("Done")
+  expect texts(tab, ".to-wax li").has("Egg and dots")
+}
