@@ -1,4 +1,4 @@
-import test_tabs { BrowserTab, open_tab }
+import test_tabs { BrowserTab, css, open_tab }
 import ../reading { coated, fill, finish_steps, open_workshop, region_fill, region_fills, texts }
 
 with test_tabs
@@ -141,4 +141,22 @@ test "a miss that's seen as the wax comes off isn't revised as if the wax were s
   expect texts(tab, ".words h2") == ["Dry the cloth"]
   tab.click("Done")
   expect texts(tab, ".to-wax li").has("Egg and dots")
+}
+
+fn revision(tab: BrowserTab) -> (List<Text>, List<Int>, List<Text>) {
+  (region_fills(tab, ".as-is", 8), coated(tab, ".as-is", "waxed"), texts(tab, ".revised-steps li"))
+}
+
+test "any step that changes the cloth can be reported as taken, just as if Done had been pressed" {
+  set_time_limit(120s)
+  (done, title) =
+    each((1, "Dip in Gold at full strength"), (3, "Wax 2 regions"), (9, "Boil out the wax"))
+  tab = open_workshop("Sankofa")
+  finish_steps(tab, done)
+  expect texts(tab, ".words h2") == [title]
+  for target in ["I missed a region", "Ground in step 1"] { tab.click(target) }
+  tab.click(css("dialog .alert input"))
+  reported = revision(tab)
+  for target in ["Cancel", "Done", "I missed a region", "Ground in step 1"] { tab.click(target) }
+  expect revision(tab) == reported
 }
