@@ -84,3 +84,13 @@ pub fn guidance(step: Step) -> Text {
     :boil_out => "Simmer the cloth and skim the pot until no wax is left on it, and then rinse it."
   }
 }
+
+// How she says that she has taken the step on the screen, if a revision would need to know.
+pub fn already_taken(shown: Motif, step: Step) -> Text? {
+  match step {
+    :wax([]) | :dry => none
+    :wax(regions) => "This step's wax is already on: {region_names(shown, regions)}"
+    :dip(bath) => "The cloth has already been in this {bath.dye.name} bath"
+    :boil_out => "The wax has already been boiled out"
+  }
+}

@@ -14,10 +14,10 @@ import ./verdict { Shortfalls, Verdict }
 
 pub view MissDialog(work: Work, layers: List<Layer>, on.close) {
   var misses = List<Miss>()
-  var has_dipped = false
+  var is_step_taken = false
 
-  // A miss is often first seen as the cloth comes out of a bath, before Done has been pressed.
-  live actual = if @has_dipped { one_step_on(work.job) } else { work.job }
+  // A miss is often first seen as the cloth comes out of a bath or the pot, before Done is pressed.
+  live actual = if @is_step_taken { one_step_on(work.job) } else { work.job }
 
   // It plans with the dyes that she has now, since she may have bought one for the purpose.
   live offer = if @misses.is_empty() {
@@ -35,10 +35,11 @@ pub view MissDialog(work: Work, layers: List<Layer>, on.close) {
     <div class="stack">
       <h2 id="miss-title">"What didn't get waxed?"</h2>
       <Waxings work={work} layers={layers} misses={edit @misses}/>
-      if work.job.next_step() is some(:dip(bath)) {
+      if work.job.next_step() is some(step)
+          and wording.already_taken(work.motif, step) is some(words) {
         <label class="alert">
-          <input type="checkbox" checked={edit @has_dipped}/>
-          "The cloth has already been in this {bath.dye.name} bath"
+          <input type="checkbox" checked={edit @is_step_taken}/>
+          {words}
         </label>
       }
       if @offer is some(found) {

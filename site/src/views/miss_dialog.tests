@@ -137,7 +137,8 @@ test "a miss that's seen as the wax comes off isn't revised as if the wax were s
   expect texts(tab, ".revised-steps li")[..2] == ["Wax Feathers", "Indigo ¾"]
   tab.click("The wax has already been boiled out")
   expect coated(tab, ".as-is", "waxed").is_empty()
-  tab.click("Use the revised sequence")
+  expect tab.is_visible("No better sequence was found with the dyes that you have.")
+  tab.click("Carry on as before")
   expect texts(tab, ".words h2") == ["Dry the cloth"]
   tab.click("Done")
   expect texts(tab, ".to-wax li").has("Egg and dots")
