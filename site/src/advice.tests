@@ -28,3 +28,12 @@ test "no color from the palette is flagged" {
     expect strict.plan().flagged.is_empty()
   }
 }
+
+test "a sky blue isn't too light for cream cloth, since a grayer one is close enough" {
+  var current = design.example()
+  current.set_target(0, from_hex(0x9fd3fe))
+  expect current.plan().flagged == [0]
+  jar = dye_for(current, current.motif().regions[0]) else panic("no dye")
+  current.add_dye(jar.name, jar.color)
+  expect current.plan().flagged.is_empty()
+}
