@@ -1,5 +1,5 @@
-import ./rules/color { from_hex, to_hex }
-import ./rules/samples { blue, white, yellow }
+import ./rules/color { Tolerance, from_hex, to_hex }
+import ./rules/samples { blue, scattered, white, yellow }
 
 test "a suggested dye allows for the color of the cloth, and takes a free name" {
   tinted = Design {
@@ -36,4 +36,36 @@ test "a sky blue isn't too light for cream cloth, since a grayer one is close en
   jar = dye_for(current, current.motif().regions[0]) else panic("no dye")
   current.add_dye(jar.name, jar.color)
   expect current.plan().flagged.is_empty()
+}
+
+// The slow way, which tries a grid of the dyes that leave one kind of light alone.
+fn some_dye_meets(current: Design, target: Color) -> Bool {
+  for first in 15..=255 by 8 {
+    for second in 15..=255 by 8 {
+      (a, b) = (u8(first), u8(second))
+      for tried in [colors.rgb(255, a, b), colors.rgb(a, 255, b), colors.rgb(a, b, 255)] {
+        outcome = current.sample([Bath { dye: Dye { name: "Dye", color: tried }, strength: 4 }])
+        if color.gap(target, outcome) <= current.tolerance.widest_gap { return true }
+      }
+    }
+  }
+
+  false
+}
+
+test "a target is called too light only if no dye meets it, and a suggested dye does" (
+  tint: u32,
+  target_seed: u32,
+  tolerance: Tolerance,
+) {
+  cloth_color = from_hex((scattered(tint).rgba >> 8) | 0xc0c0c0)
+  target = from_hex((scattered(target_seed).rgba >> 8) | (0xe0 << (8 * (target_seed % 3))))
+  var current = Design { ..design.example(), cloth_color, dyes: [], tolerance }
+  current.set_target(0, target)
+  if dye_for(current, current.motif().regions[0]) is some(jar) {
+    current.add_dye(jar.name, jar.color)
+    expect not current.plan().flagged.has(0)
+  } else {
+    expect not some_dye_meets(current, target)
+  }
 }
