@@ -8,10 +8,38 @@ import ./rules/dye { Bath, Dye, Shade, full_strength }
 // A new dye that would give a region its target in one full bath. There's none for a target that's
 // too light for the cloth.
 pub fn dye_for(current: Design, region: Region) -> Dye? {
-  layer = Shade(current.cloth_color).layer_toward(Shade(region.target))
+  nearest = nearest_on(current.cloth_color, region.target)
+  layer = Shade(current.cloth_color).layer_toward(Shade(nearest))
   jar = Dye { name: unused_name(current, "{region.name} dye"), color: layer.color() }
   outcome = current.sample([Bath { dye: jar, strength: full_strength }])
   if color.gap(region.target, outcome) <= current.tolerance.widest_gap { jar } else { none }
+}
+
+// The color that looks most like the target, of those that are no lighter than the cloth. If the
+// cloth has too little blue for it, the best match has a different red and green too.
+fn nearest_on(cloth_color: Color, target: Color) -> Color {
+  wanted = Lab(target)
+  var best = shifted(target, (0, 0, 0), cloth_color)
+  loop {
+    next = shifts
+        .map(shift => shifted(best, shift, cloth_color))
+        .min_by(tried => wanted.delta_e(Lab(tried)))
+      else panic("there are no shifts")
+    if wanted.delta_e(Lab(next)) >= wanted.delta_e(Lab(best)) { return best }
+    best = next
+  }
+}
+
+// Every way to move red, green and blue by one level at most.
+const shifts: List<(Int, Int, Int)> =
+  List.filled_by(27, at => (at / 9 - 1, at / 3 % 3 - 1, at % 3 - 1))
+
+fn shifted(from: Color, shift: (Int, Int, Int), lightest: Color) -> Color {
+  colors.rgb(
+    u8((shift.0 + from.red()).clamp(0, lightest.red())),
+    u8((shift.1 + from.green()).clamp(0, lightest.green())),
+    u8((shift.2 + from.blue()).clamp(0, lightest.blue())),
+  )
 }
 
 fn unused_name(current: Design, wanted: Str) -> Text {

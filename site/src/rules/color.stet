@@ -50,14 +50,18 @@ fn squared(x: F64) -> F64 { x * x }
 // This is the CIE's formula of 1994, in which the eye forgives more between vivid colors. It goes
 // by the mean chroma of the two, as their later formula does. Going by the target's alone would
 // count a muddy gray as nearer to white than a clear yellow is.
-pub fn Lab.gap_to(self, actual: Lab) -> Int {
+pub fn Lab.delta_e(self, actual: Lab) -> F64 {
   mean_chroma = (@chroma() + actual.chroma()) / 2.0
   chroma_change = @chroma() - actual.chroma()
   hue_change_squared = squared(@a - actual.a) + squared(@b - actual.b) - squared(chroma_change)
   total = squared(@lightness - actual.lightness)
     + squared(chroma_change / (1.0 + 0.045 * mean_chroma))
     + max(hue_change_squared, 0.0) / squared(1.0 + 0.015 * mean_chroma)
-  (total.sqrt() * 10.0).round().to_int_clamped(0, 9999)
+  total.sqrt()
+}
+
+pub fn Lab.gap_to(self, actual: Lab) -> Int {
+  (@delta_e(actual) * 10.0).round().to_int_clamped(0, 9999)
 }
 
 pub fn gap(target: Color, actual: Color) -> Int { Lab(target).gap_to(Lab(actual)) }
