@@ -89,3 +89,10 @@ test "a second finger doesn't end a stroke, and an interrupted one is dropped" {
   tab.cancel_touch()
   expect stroke_count(tab) == 0
 }
+
+test "a reload doesn't lose a drawing without asking" {
+  tab = open_pad()
+  draw_line(tab)
+  tab.reload()
+  expect tab.browser_messages() == ["Leave site?"]
+}
