@@ -30,6 +30,7 @@ test "a motif is drawn, named and planned" {
   tab.type("Motif name", "Labadi")
   tab.click("Save motif")
   tab.reload()
+  expect tab.browser_messages().is_empty()
   expect texts(tab, ".regions strong") == ["Ground", "Waves"]
   tab.click("Sequence")
   expect tab.is_visible("Labadi, stage by stage")
@@ -95,4 +96,24 @@ test "a reload doesn't lose a drawing without asking" {
   draw_line(tab)
   tab.reload()
   expect tab.browser_messages() == ["Leave site?"]
+}
+
+test "every way out of a drawing asks first, just if something would be lost" {
+  set_time_limit(180s)
+  tab = open_pad()
+  changed = each("Motif name", "Region name", "strokes", "nothing")
+  match changed {
+    "strokes" => draw_line(tab)
+    "nothing" => tab.click("Fine")
+    else => tab.type(changed, "Waves")
+  }
+
+  match each("escape", "cancel", "reload") {
+    "escape" => tab.press("escape")
+    "cancel" => tab.click("Cancel")
+    else => tab.reload()
+  }
+
+  has_asked = tab.is_visible("Keep drawing") or tab.browser_messages() == ["Leave site?"]
+  expect has_asked == (changed != "nothing")
 }
