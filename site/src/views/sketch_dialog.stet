@@ -1,5 +1,6 @@
 // The dialog in which the designer draws a motif of her own, or changes one.
 import icons { Icon }
+import router
 import unicode
 import widgets/dialog
 import ../art/motif { Motif, Region }
@@ -30,18 +31,31 @@ fn regions_to_draw(original: Motif?) -> List<Region> {
   regions
 }
 
+fn name_of(original: Motif?) -> Text { original?.name else "My motif" }
+
 fn strokes_of(original: Motif?) -> List<Stroke> {
   if original?.art is some(:drawn(strokes)) { strokes } else { [] }
 }
 
+const discard_question = "Discard what you've drawn?"
+
 pub view SketchDialog(original: Motif?, on.close) {
-  var name: Text = original?.name else "My motif"
+  var name = name_of(original)
   var regions = regions_to_draw(original)
   var strokes = strokes_of(original)
   var pen = Stroke { region: 1, brush: :bold, repeat: :eight, spots: [] }
 
   live drawn = Motif.drawn(@name.trim(), @regions, @strokes)
   live problem = problem_with(@drawn)
+  live is_unchanged = @name == name_of(original)
+    and @regions == regions_to_draw(original)
+    and @strokes == strokes_of(original)
+
+  task guard_unsaved_work {
+    run while not @is_unchanged
+
+    await router.ask_before_leaving(discard_question)
+  }
 
   fn save() {
     (kept, replaced) = (@drawn, original)
@@ -52,10 +66,9 @@ pub view SketchDialog(original: Motif?, on.close) {
   action leave() {
     skip if running
 
-    is_unchanged = @strokes == strokes_of(original)
-    if is_unchanged
+    if @is_unchanged
         or await dialog.confirm(
-          "Discard what you've drawn?",
+          discard_question,
           accept: "Discard",
           decline: "Keep drawing",
           is_destructive: true,
