@@ -87,3 +87,9 @@ test "the cloth on the bench starts in the color that was entered for it" {
   tab.click("Start dyeing")
   expect region_fill(tab, ".now", 2) == "#fff8ea"
 }
+
+test "a cloth that's having its first waxing isn't replaced unasked" {
+  tab = open_workshop("Adinkrahene")
+  for target in ["Design", "Use Hibiscus", "Sequence", "Start dyeing"] { tab.click(target) }
+  expect tab.is_visible("Your Adinkrahene cloth is at step 1 of 14. Starting another forgets it.")
+}
