@@ -93,3 +93,14 @@ test "a cloth that's having its first waxing isn't replaced unasked" {
   for target in ["Design", "Use Hibiscus", "Sequence", "Start dyeing"] { tab.click(target) }
   expect tab.is_visible("Your Adinkrahene cloth is at step 1 of 14. Starting another forgets it.")
 }
+
+test "starting another cloth asks first at every step, and not once the cloth is finished" {
+  set_time_limit(240s)
+  tab = open_workshop("Adinkrahene")
+  while tab.is_visible("Done") {
+    for target in ["Sequence", "Start dyeing", "Not yet", "Workshop", "Done"] { tab.click(target) }
+  }
+
+  for target in ["Sequence", "Start dyeing"] { tab.click(target) }
+  expect tab.is_visible("Step 1 of 14")
+}
