@@ -60,7 +60,7 @@ pub fn Job.blank_cloth(self) -> Cloth { Cloth(@cloth_color, @goal.targets.size) 
 
 pub fn Job.next_step(self) -> Step? { @steps.get(@done) }
 
-pub fn Job.is_under_way(self) -> Bool { 0 < @done < @steps.size }
+pub fn Job.is_under_way(self) -> Bool { @done < @steps.size }
 
 pub fn Job.has_waxed(self) -> Bool { @steps[..@done].any(step => step is :wax([_, ..])) }
 
