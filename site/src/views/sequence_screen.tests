@@ -1,5 +1,8 @@
-import test_tabs { open_tab }
+import json
+import test_tabs { BrowserTab, css, open_blank_tab, open_tab }
+import ../design { Design }
 import ../reading { coated, enter, fill, region_fills, texts }
+import ../rules/color { from_hex }
 
 with test_tabs
 
@@ -60,4 +63,36 @@ test "the screen follows another tab's changes, down to having nothing to dye" {
   expect texts(tab, "thead th").size == 6
   for name in texts(other, ".dyes strong") { other.click("Remove {name}") }
   expect tab.is_visible("There's nothing to dye yet. Choose a color that your dyes can make.")
+}
+
+// A sheet of A4 or Letter is a little wider than this between its margins.
+fn printed(saved: Design) -> BrowserTab {
+  tab = open_blank_tab()
+  tab.store(:local, "design", json.encode(saved))
+  tab.visit("/")
+  tab.click("Sequence")
+  tab.resize(700, 1000)
+  tab.set_printing(true)
+  tab
+}
+
+fn long_design() -> Design {
+  targets: List<u32> = [
+    0xd7b389, 0x26602d, 0x76417a, 0xc9b793, 0x6c3f47, 0xad0317, 0x061714, 0x338eb0,
+  ]
+  shelf: List<u32> = [
+    0xe1c9b7, 0x338eb0, 0xb1cd9a, 0x6fad95, 0xcc9654, 0x7f595b, 0x688429, 0x93498c, 0x9a0461,
+    0x36fdf6,
+  ]
+  var long = Design { ..design.example(), dyes: [], tolerance: :strict }
+  for at, rgb in shelf { long.add_dye("Procion {at}", from_hex(rgb)) }
+  for region, rgb in targets { long.set_target(region, from_hex(rgb)) }
+  long
+}
+
+test "a chart of fourteen baths fits the printed sheet" {
+  set_time_limit(120s)
+  tab = printed(long_design())
+  expect texts(tab, "thead th").size == 16
+  expect not tab.overflows_horizontally(css("html"))
 }
