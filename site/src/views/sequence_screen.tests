@@ -3,6 +3,7 @@ import test_tabs { BrowserTab, css, open_blank_tab, open_tab }
 import ../design { Design }
 import ../reading { coated, enter, fill, region_fills, texts }
 import ../rules/color { from_hex }
+import ../rules/dye { Bath }
 
 with test_tabs
 
@@ -95,4 +96,25 @@ test "a chart of fourteen baths fits the printed sheet" {
   tab = printed(long_design())
   expect texts(tab, "thead th").size == 16
   expect not tab.overflows_horizontally(css("html"))
+}
+
+// Each region that's dyed takes three baths of a dye of its own, which is as long as a plan gets.
+test "the printed sheet fits with the longest names, from the fewest baths to the most" {
+  set_time_limit(120s)
+  shelf: List<u32> = [
+    0xff9090, 0x90ff90, 0x9090ff, 0xffff90, 0xff90ff, 0x90ffff, 0xffe010, 0x10e0ff,
+  ]
+  dyed = each(1, 2, 8)
+  var wide = Design { ..design.example(), dyes: [], tolerance: :strict }
+  for region, rgb in shelf {
+    wide.add_dye("{region}".pad_end(30, fill: 'W'), from_hex(rgb))
+    baths =
+      List.filled(if region < dyed { 3 } else { 0 }, Bath { dye: wide.dyes[region], strength: 4 })
+    wide.set_target(region, wide.sample(baths))
+    wide.motifs[0].regions[region].name = "{region}".pad_end(24, fill: 'W')
+  }
+
+  tab = printed(wide)
+  expect texts(tab, "thead th").size == 3 * dyed + 2
+  expect not tab.overflows_horizontally(css("html, th, td"))
 }
