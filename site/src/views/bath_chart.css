@@ -16,3 +16,21 @@
   color: var(--muted-foreground);
   background: repeating-linear-gradient(135deg, #c99a3c38 0 2px, #c99a3c14 2px 6px);
 }
+
+/* Paper can't be scrolled, so the columns share its width. Past five baths, they're set on end. */
+@media print {
+  .chart { margin-inline: 0 }
+  .chart :global(table) { table-layout: fixed; width: 100%; min-width: 0 }
+  .chart :global(th:first-child) { width: 7rem }
+  .chart :global(th), .cell { white-space: normal; overflow-wrap: anywhere }
+
+  .chart.long :global(:is(th, td):not(:first-child)) { padding-inline: 0; line-height: 1.1 }
+  .chart.long :global(:is(th, td):not(:first-child) > span) {
+    writing-mode: vertical-rl;
+    white-space: nowrap;
+    --swatch-width: 1.1rem;
+    --swatch-height: 1.1rem;
+  }
+
+  .long .waxed { padding: 0.6rem 0.1rem }
+}

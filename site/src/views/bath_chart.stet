@@ -36,6 +36,7 @@ pub view BathChart(shown: Motif, planned: Plan) {
     label="Each region in each bath"
     cards={false}
     class="chart pin-first"
+    class.long={planned.bath_count() > 5}
   >
     view cell(row, field) {
       <span class="cell">

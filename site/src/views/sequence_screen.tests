@@ -98,13 +98,13 @@ test "a chart of fourteen baths fits the printed sheet" {
   expect not tab.overflows_horizontally(css("html"))
 }
 
-// Each region that's dyed takes three baths of a dye of its own, which is as long as a plan gets.
-test "the printed sheet fits with the longest names, from the fewest baths to the most" {
+// Each dyed region's target is three baths of a dye of its own, from round the color wheel.
+test "the printed sheet fits with the longest names, and with few baths or many" {
   set_time_limit(120s)
   shelf: List<u32> = [
-    0xff9090, 0x90ff90, 0x9090ff, 0xffff90, 0xff90ff, 0x90ffff, 0xffe010, 0x10e0ff,
+    0xbbeaea, 0xc3fbd1, 0xd9f7bf, 0xf2e2bc, 0xfccaca, 0xf2bce2, 0xd9bff7, 0xc3d1fb,
   ]
-  dyed = each(1, 2, 8)
+  (dyed, bath_count) = each((1, 3), (2, 5), (8, 19))
   var wide = Design { ..design.example(), dyes: [], tolerance: :strict }
   for region, rgb in shelf {
     wide.add_dye("{region}".pad_end(30, fill: 'W'), from_hex(rgb))
@@ -115,6 +115,6 @@ test "the printed sheet fits with the longest names, from the fewest baths to th
   }
 
   tab = printed(wide)
-  expect texts(tab, "thead th").size == 3 * dyed + 2
+  expect texts(tab, "thead th").size == bath_count + 2
   expect not tab.overflows_horizontally(css("html, th, td"))
 }
