@@ -1,4 +1,4 @@
-import test_tabs { css, open_tab }
+import test_tabs { css, open_tab, role, wait }
 import ../reading { enter, fill, region_fill, texts }
 
 with test_tabs
@@ -79,4 +79,11 @@ test "a target that's too light can only be settled for" {
   tab.click("Accept the dyed color for Ground")
   expect tab.value("Target for Ground") == "#faf5e8"
   expect texts(tab, ".verdict") == ["Every color is on target"]
+}
+
+test "the keyboard can find out how far a color is from its target" {
+  tab = open_tab("/")
+  tab.press_in("Target for Ground", "tab")
+  wait(1s)
+  expect tab.texts(role(:tooltip)) == ["ΔE 0.0 from the target"]
 }
