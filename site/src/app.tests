@@ -55,3 +55,15 @@ test "nothing that's pressed or typed at random makes the page panic" {
   tab.click(each("Design", "I missed a region"))
   tab.run_random_steps(60)
 }
+
+test "every tooltip is on something that Tab reaches" {
+  set_time_limit(120s)
+  tab = open_tab("/")
+  for target in [
+    "Remove Camwood red", "Draw one", "Cancel", "Sequence", "Start dyeing", "Start anyway", "Done",
+    "I missed a region", "Egg and dots in step 1",
+  ] {
+    tab.click(target)
+    expect tab.count(css("[data-tip]:not(button, [tabindex='0'])")) == 0
+  }
+}
