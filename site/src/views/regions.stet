@@ -44,7 +44,11 @@ view Row(at: Int, region: Region, is_selected: Bool, on.select) {
       on.choose={studio.change(it => it.set_target(at, value))}
     />
     <Icon name={if @is_flagged { icons.triangle_alert } else { icons.arrow_right }}/>
-    <span class="outcome" data-tip="{wording.gap_text(studio.plan.gap_at(at))} from the target">
+    <span
+      class="outcome"
+      tabindex="0"
+      data-tip="{wording.gap_text(studio.plan.gap_at(at))} from the target"
+    >
       <Swatch shown={studio.plan.finished.color_of(at)}/>
     </span>
     if @is_flagged { <Remedies at={at} region={region}/> }

@@ -34,7 +34,7 @@ view DyeRow(jar: Dye) {
     />
     <div>
       <strong>{jar.name}</strong>
-      <span class="ramp" data-tip="On your cloth at ¼, ½, ¾ and full strength">
+      <span class="ramp" tabindex="0" data-tip="On your cloth at ¼, ½, ¾ and full strength">
         for strength in 1..=full_strength {
           <Swatch shown={studio.current.sample([Bath { dye: jar, strength }])}/>
         }

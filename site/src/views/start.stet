@@ -66,7 +66,7 @@ view Warnings(unfinished: Work?, on.accept: List<Int>, on.close) {
         <Shortfalls shown={studio.motif} planned={studio.plan}/>
       }
       <footer>
-        <button on.click={on.close()}>"Not yet"</button>
+        <button autofocus on.click={on.close()}>"Not yet"</button>
         <button class="primary" on.click={on.accept(flagged)}>"Start anyway"</button>
       </footer>
     </div>

@@ -26,7 +26,11 @@ pub view Shortfalls(shown: Motif, planned: Plan) {
         <Icon name={icons.arrow_right}/>
         <Swatch shown={planned.finished.color_of(region)}/>
         <strong>{shown.regions[region].name}</strong>
-        <small class="muted" data-tip="How different the two look. A ΔE of 2 is barely visible.">
+        <small
+          class="muted"
+          tabindex="0"
+          data-tip="How different the two look. A ΔE of 2 is barely visible."
+        >
           {wording.gap_text(planned.gap_at(region))}
         </small>
       </li>

@@ -44,6 +44,7 @@ test "a color that will be missed has to be accepted before the first step" {
   expect texts(tab, "dialog .shortfalls strong") == ["Ground"]
   expect region_fill(tab, "dialog figure:first-child", 0) == "#f0f0ff"
   expect region_fill(tab, "dialog figure:last-child", 0) == "#faf5e8"
+  expect tab.is_focused("Not yet")
   tab.click("Not yet")
   expect not tab.is_visible("Done")
   tab.click("Start dyeing")
