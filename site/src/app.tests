@@ -67,3 +67,10 @@ test "every tooltip is on something that Tab reaches" {
     expect tab.count(css("[data-tip]:not(button, [tabindex='0'])")) == 0
   }
 }
+
+test "a design that's still on the screen isn't called the example" {
+  tab = open_tab("/")
+  tab.click("Use Hibiscus")
+  tab.store(:local, "design", "damaged")
+  expect tab.is_visible("Petals") and not tab.has_text(css("main > .alert"), "the example")
+}
