@@ -74,3 +74,14 @@ test "a design that's still on the screen isn't called the example" {
   tab.store(:local, "design", "damaged")
   expect tab.is_visible("Petals") and not tab.has_text(css("main > .alert"), "the example")
 }
+
+test "the warning for an unreadable design says which design is shown" {
+  set_time_limit(120s)
+  tab = open_tab("/")
+  if each(true, false) { tab.click("Use Hibiscus") }
+  tab.store(:local, "design", "damaged")
+  if each(true, false) { tab.reload() }
+  shown = if tab.is_visible("Petals") { "the last one that this tab had" } else { "the example" }
+  expect tab.texts(css("main > .alert"))
+    == ["Your saved design couldn't be read, so this is {shown}."]
+}
