@@ -66,7 +66,8 @@ view Page() {
     <main id="screen" tabindex="-1">
       if studio.is_unreadable {
         <p class="alert warning" role="alert">
-          "Your saved design couldn't be read, so this is the example."
+          "Your saved design couldn't be read, so this is "
+          if studio.is_example { "the example." } else { "the last one that this tab had." }
         </p>
       }
       if workshop.is_unreadable {

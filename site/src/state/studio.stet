@@ -11,6 +11,7 @@ live saved = storage.slot("design", design.example(), on.outside_change: @histor
 
 pub live current = @saved.value
 pub live is_unreadable = @saved.is_unreadable
+pub live is_example = @saved.found is none
 pub live motif = @current.motif()
 pub live plan = @current.plan()
 pub live can_undo = @history.can_undo()
