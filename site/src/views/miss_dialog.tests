@@ -85,6 +85,7 @@ test "a miss that's found at the very end may be past helping" {
   tab.click("Carry on as before")
   expect texts(tab, ".shortfalls strong") == ["Rings"]
   expect texts(tab, ".storyboard p")[0] == "This waxing was missed"
+  expect texts(tab, ".words p") == ["It took 4 baths, 3 waxings, 1 boil-out."]
 }
 
 test "when a stain puts a target out of reach, there's still a choice of outcomes" {
