@@ -30,3 +30,13 @@ test "the tolerance decides what's near enough" {
   expect Plan(Goal { targets: grays, tolerance: :strict }, Cloth(white, 2), []).flagged == [0]
   expect Plan(Goal { targets: grays, tolerance: :close }, Cloth(white, 2), []).flagged.is_empty()
 }
+
+test "the waxings that are counted are those that put wax on" (picks: List<Bool>) {
+  var steps = List<Step>()
+  for is_missed in picks.first_items(8) {
+    steps += [Step.wax(if is_missed { [] } else { [0, 2] }), :boil_out, :dry]
+  }
+
+  plan = Plan(goal, Cloth(white, 3), steps)
+  expect plan.waxing_count() == plan.stages().count(stage => stage.has_wax())
+}
