@@ -55,7 +55,7 @@ pub fn Plan.gap_at(self, region: Int) -> Int { @gaps[region] }
 
 pub fn Plan.bath_count(self) -> Int { @steps.count(step => step is :dip(_)) }
 
-pub fn Plan.waxing_count(self) -> Int { @steps.count(step => step is :wax(_)) }
+pub fn Plan.waxing_count(self) -> Int { @steps.count(step => step is :wax([_, ..])) }
 
 pub fn Plan.boil_out_count(self) -> Int { @steps.count(step => step is :boil_out) }
 
