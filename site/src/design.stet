@@ -51,6 +51,9 @@ pub fn Design.plan(self) -> Plan {
   claim result.start == Cloth(@cloth_color, regions.size)
   claim result.start.is_finished_by(result.steps)
 
+  // The planner's proof about a new dye holds only if it gets the whole shelf, in order.
+  claim if planner.find(result.goal, result.start, @dyes) returns found { result == found }
+
   planner.find(@goal(), @blank_cloth(), @dyes)
 }
 
@@ -72,6 +75,8 @@ pub fn Design.add_dye(edit self, name: Str, full_color: Color) {
   // It goes last, which is where the planner is proved to take no harm from it.
   claim identical(self, Design { ..old self, dyes: @dyes })
   claim @dyes == old @dyes or (@dyes.size > 0 and @dyes[..@dyes.size - 1] == old @dyes)
+  claim (@dyes == old @dyes) == old (@dyes.size >= most_dyes or @name_problem(name) is not none)
+  claim @dyes == old @dyes or @dyes.last()?.color == full_color
 
   if @has_room_for_dye() and @name_problem(name) is none {
     @dyes.push(Dye { name: unicode.trim(name), color: full_color })

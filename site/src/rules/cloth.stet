@@ -26,7 +26,13 @@ pub fn Cloth.new(color: Color, region_count: Size) -> Cloth {
 
 pub fn Cloth.color_of(self, region: Int) -> Color { @patches[region].shade.color() }
 
-pub fn Cloth.colors(self) -> List<Color> { @patches.map(patch => patch.shade.color()) }
+pub fn Cloth.colors(self) -> List<Color> {
+  // The pictures are drawn in the same colors that the flags are judged by.
+  claim result.size == @patches.size
+  claim every region, shown in result { shown == @color_of(region) }
+
+  @patches.map(patch => patch.shade.color())
+}
 
 pub fn Cloth.has_wax(self) -> Bool { @patches.any(patch => patch.is_waxed) }
 
