@@ -5,6 +5,21 @@ shows how the cloth should look at every stage. It runs in the browser, with no 
 your work there. It's written in Stet, whose pages are experimental, and it has been tried only in
 Chromium.
 
+## Open questions for the owner
+
+1. **Should one color get more than three baths of its own?** Today it can't, so a black ground on
+   Adinkrahene is flagged at Strict, though four baths would meet it. Such a color is met only if it
+   can share other regions' baths, so accepting another color, or removing a dye that the sequence
+   doesn't use, can flag it. Allowing more would mean longer sequences and a slower search.
+2. **Should a miss that was reported by mistake be removable?** It can be taken back for ten
+   seconds. After that it stands, even through Back, and the only way out is to start again.
+3. **Should a revision avoid a dye that has been removed or recolored?** It may still repeat the
+   cloth's own remaining baths, as they were entered, since the shelf may have been changed for the
+   next design. Any other bath comes from today's shelf.
+4. **Should drawing work from the keyboard?** It's the one thing that needs a mouse, pen or finger.
+5. **Should a region that's wholly painted over be dropped?** It's still planned and waxed, until its
+   strokes are undone.
+
 ## Using it
 
 1. **Design.** Choose a motif or draw your own, give each region a target color, and enter your
@@ -28,11 +43,15 @@ To run it, you need Stet and Node 22.15 or later. The page's tests need Chromium
 - **Near enough.** Strict, Close and Loose allow a ΔE of 3, 6 and 12. That's the CIE's formula of
   1994, weighted by the mean chroma of the two colors.
 - **The sequence** trades fewer baths and boil-outs against nearer colors, within that tolerance.
-  It's short, but may not be the shortest. At most three baths are added for any one region's sake.
-  Dyes are taken up in the order of the shelf, and each changes the sequence only if it improves it.
+  It's short, but may not be the shortest. At most three baths are added for any one region's sake,
+  except to keep a color that the dyes before, or the sequence being revised, already meet. Dyes are
+  taken up in the order of the shelf, and each changes the sequence only if it improves it.
 - **A flagged color** can still be dyed, once you've seen what you'll get and accepted it.
 - **A miss** is a whole region that was left out of a waxing. Its revision may use any dye that you
-  have by then. Otherwise, changing the design doesn't affect a cloth that has been started.
+  have by then. Otherwise, changing the design doesn't affect a cloth that has been started. If
+  you've already taken the step that's on the screen, tick the box that says so.
+- **Unfinished work.** The page asks before it drops an unsaved drawing or an unfinished cloth. A
+  drawing is kept only once you save it, so a crash or a flat battery before then loses it.
 - **Limits.** There's one cloth at a time, up to ten dyes, and up to eight regions in a drawing.
 
 ## The rules that it keeps
@@ -66,10 +85,13 @@ These are only tested.
 - The search meets every target that three baths can reach. It's compared with trying every series
   of baths, on generated dyes and targets, from white, tinted, dyed, waxed and wet cloth. A target
   that takes more is met only if it can share baths that the search chose for other regions.
+- A revision is offered when one would help. With the same shelf, it flags only stained regions that
+  no three baths can put right, and those that were flagged already.
+- A target is called too light only if no dye meets it. That's compared with trying a grid of dyes.
 - A sequence is short. It's compared with a search of every series of full baths, on each choice of
   the eight colors that three primary dyes make. The four motifs, and twelve designs with a full
   shelf, are held to the lengths that they have today.
-- The code doesn't panic, and the search ends.
+- The code doesn't panic, and the search ends in good time, even on a full shelf of pale dyes.
 - All that the page draws, says and saves.
 
 ## The code
