@@ -12,7 +12,7 @@ Chromium.
    can share other regions' baths, so accepting another color, or removing a dye that the sequence
    doesn't use, can flag it. Allowing more would mean longer sequences and a slower search.
 2. **Should a miss that was reported by mistake be removable?** It can be taken back for ten
-   seconds. After that it stands, even through Back, and the only way out is to start again.
+   seconds. After that it stands, even through Back. The dialog could let her untick it instead.
 3. **Should a revision avoid a dye that has been removed or recolored?** It may still repeat the
    cloth's own remaining baths, as they were entered, since the shelf may have been changed for the
    next design. Any other bath comes from today's shelf.
