@@ -7,17 +7,12 @@ Chromium.
 
 ## Open questions for the owner
 
-1. **Should one color get more than three baths of its own?** Today it can't, so a black ground on
-   Adinkrahene is flagged at Strict, though four baths would meet it. Such a color is met only if it
-   can share other regions' baths, so accepting another color, or removing a dye that the sequence
-   doesn't use, can flag it. Allowing more would mean longer sequences and a slower search.
-2. **Should a miss that was reported by mistake be removable?** It can be taken back for ten
+1. **Should a miss that was reported by mistake be removable?** It can be taken back for ten
    seconds. After that it stands, even through Back. The dialog could let her untick it instead.
-3. **Should a revision avoid a dye that has been removed or recolored?** It may still repeat the
+2. **Should a revision avoid a dye that has been removed or recolored?** It may still repeat the
    cloth's own remaining baths, as they were entered, since the shelf may have been changed for the
    next design. Any other bath comes from today's shelf.
-4. **Should drawing work from the keyboard?** It's the one thing that needs a mouse, pen or finger.
-5. **Should a region that's wholly painted over be dropped?** It's still planned and waxed, until its
+3. **Should a region that's wholly painted over be dropped?** It's still planned and waxed, until its
    strokes are undone.
 
 ## Using it
@@ -43,16 +38,24 @@ To run it, you need Stet and Node 22.15 or later. The page's tests need Chromium
 - **Near enough.** Strict, Close and Loose allow a ΔE of 3, 6 and 12. That's the CIE's formula of
   1994, weighted by the mean chroma of the two colors.
 - **The sequence** trades fewer baths and boil-outs against nearer colors, within that tolerance.
-  It's short, but may not be the shortest. At most three baths are added for any one region's sake,
-  except to keep a color that the dyes before, or the sequence being revised, already meet. Dyes are
-  taken up in the order of the shelf, and each changes the sequence only if it improves it.
+  It's short, but may not be the shortest.
 - **A flagged color** can still be dyed, once you've seen what you'll get and accepted it.
 - **A miss** is a whole region that was left out of a waxing. Its revision may use any dye that you
   have by then. Otherwise, changing the design doesn't affect a cloth that has been started. If
   you've already taken the step that's on the screen, tick the box that says so.
 - **Unfinished work.** The page asks before it drops an unsaved drawing or an unfinished cloth. A
   drawing is kept only once you save it, so a crash or a flat battery before then loses it.
-- **Limits.** There's one cloth at a time, up to ten dyes, and up to eight regions in a drawing.
+
+## Limits
+
+- There's one cloth at a time, up to ten dyes, and up to eight regions in a drawing.
+- At most three baths are added for any one color's sake, except to keep a color that the dyes
+  before, or the sequence being revised, already meet. So a black ground on Adinkrahene is flagged at
+  Strict, though four baths would meet it. Such a color is met only if it can share other regions'
+  baths, so accepting another color, or removing a dye that the sequence doesn't use, can flag it.
+- The sequence may depend on the order of the shelf. Dyes are taken up in that order, and each
+  changes the sequence only if it improves it.
+- Drawing needs a mouse, pen or finger. Everything else works from the keyboard.
 
 ## The rules that it keeps
 
