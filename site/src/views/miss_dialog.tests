@@ -1,4 +1,4 @@
-import test_tabs { BrowserTab, css, open_tab }
+import test_tabs { BrowserTab, css, open_tab, wait }
 import ../reading { coated, fill, finish_steps, open_workshop, region_fill, region_fills, texts }
 
 with test_tabs
@@ -161,4 +161,33 @@ test "any step that changes the cloth can be reported as taken, just as if Done 
   reported = revision(tab)
   for target in ["Cancel", "Done", "I missed a region", "Ground in step 1"] { tab.click(target) }
   expect revision(tab) == reported
+}
+
+// The toast goes, and the page is reloaded.
+fn come_back_later(tab: BrowserTab) {
+  wait(1m)
+  tab.reload()
+}
+
+fn recorded_sun() -> BrowserTab {
+  tab = miss_the_sun(5)
+  tab.click("Use the revised sequence")
+  come_back_later(tab)
+  tab
+}
+
+test "a miss that was reported by mistake can be withdrawn later" {
+  tab = recorded_sun()
+  tab.click("I missed a region")
+  expect tab.is_checked("Sun in step 4") and not tab.is_checked("Leaves in step 4")
+  expect tab.count(css("dialog figure")) == 0
+
+  tab.click("Sun in step 4")
+  expect region_fill(tab, ".as-is", sun) == "#f0b51c" and coated(tab, ".as-is", "waxed").has(sun)
+  expect texts(tab, ".damage") == ["No harm has been done so far."]
+  expect texts(tab, ".carry-on .verdict") == ["Every color is on target"]
+
+  tab.click("Carry on as before")
+  expect tab.is_visible("Step 6 of 19") and texts(tab, ".storyboard p")[2] == "Sun, Leaves"
+  expect region_fill(tab, ".storyboard li:last-child", sun) == "#f0b51c"
 }
