@@ -162,3 +162,62 @@ test "a miss can still be mended after its dyes have left the shelf" {
   current = three_colors(1)
   expect offer(current, [Miss { step: 0, region: 0 }], []).revised.preview.steps == current.steps
 }
+
+// The model keeps every step as it was called for, and the ticks beside them.
+fn as_they_went(called_for: [Step], ticks: [Miss]) -> List<Step> {
+  List.filled_by(called_for.size, step => match called_for[step] {
+    :wax(regions) => Step.wax(regions.filter(region => not ticks.has(Miss { step, region })))
+    else => called_for[step]
+  })
+}
+
+fn in_order(steps: [Step]) -> List<Step> {
+  steps.map(step => if step is :wax(regions) { Step.wax(regions.sorted()) } else { step })
+}
+
+fn could_be_missed(called_for: [Step]) -> List<Miss> {
+  var found = List<Miss>()
+  for step, one in called_for {
+    if one is :wax(regions) { found += regions.map(region => Miss { step, region }) }
+  }
+
+  found
+}
+
+// In each turn she does some steps, turns over some ticks, makes a choice and reloads.
+test "whatever is ticked and unticked, the cloth is what the latest ticks make of the steps" (
+  turns: [(u8, List<u8>, Bool); 4],
+) {
+  var current = three_colors(1)
+  var called_for = copy current.steps, ticks = List<Miss>()
+  blank = Cloth(white, 3)
+  for (more_steps, picks, carries_on) in turns {
+    for _ in 0..more_steps % 5 { current.finish_step(current.done) }
+    (done, before) = (current.done, copy ticks)
+    listed = could_be_missed(called_for[..done])
+    for pick in picks {
+      miss = listed[pick % listed.size]
+      if ticks.has(miss) { ticks.retain(other => other != miss) } else { ticks.push(miss) }
+    }
+
+    found = offer(current, ticks, [yellow, blue])
+    past = as_they_went(called_for[..done], ticks)
+    left = current.steps[done..]
+    ending: List<Step> = if blank.after_all(past + left).has_wax() { [:boil_out, :dry] } else { [] }
+    expect found.carry_on.preview.steps == left + ending
+    for region in found.stained {
+      expect ticks.any(miss => miss.region == region and not before.has(miss))
+    }
+
+    for option in [found.carry_on, found.revised] {
+      finished = blank.after_all(past + option.preview.steps)
+      expect in_order(option.job.steps) == in_order(past + option.preview.steps)
+      expect option.preview.start == blank.after_all(past) and option.preview.finished == finished
+      expect not finished.is_wet and not finished.has_wax()
+    }
+
+    chosen = if carries_on { found.carry_on } else { found.revised }
+    called_for = called_for[..done] + chosen.preview.steps
+    current = json.try_decode<Job>(json.encode(chosen.job)) else panic("it didn't read back")
+  }
+}
