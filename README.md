@@ -7,12 +7,10 @@ Chromium.
 
 ## Open questions for the owner
 
-1. **Should a miss that was reported by mistake be removable?** It can be taken back for ten
-   seconds. After that it stands, even through Back. The dialog could let her untick it instead.
-2. **Should a revision avoid a dye that has been removed or recolored?** It may still repeat the
+1. **Should a revision avoid a dye that has been removed or recolored?** It may still repeat the
    cloth's own remaining baths, as they were entered, since the shelf may have been changed for the
    next design. Any other bath comes from today's shelf.
-3. **Should a region that's wholly painted over be dropped?** It's still planned and waxed, until its
+2. **Should a region that's wholly painted over be dropped?** It's still planned and waxed, until its
    strokes are undone.
 
 ## Using it
@@ -21,7 +19,8 @@ Chromium.
    dyes. A color that they can't reach is flagged at once, with ways to mend it.
 2. **Sequence.** See every waxing, bath and boil-out as a picture, and print the sheet if you like.
 3. **Workshop.** Follow the steps one at a time. If some wax didn't go on, press **I missed a
-   region** to compare carrying on with a revised sequence, and choose between them.
+   region** to compare carrying on with a revised sequence, and choose between them. If it did go
+   on after all, untick it there.
 
 To run it, you need Stet and Node 22.15 or later. The page's tests need Chromium too.
 
@@ -43,6 +42,10 @@ To run it, you need Stet and Node 22.15 or later. The page's tests need Chromium
 - **A miss** is a whole region that was left out of a waxing. Its revision may use any dye that you
   have by then. Otherwise, changing the design doesn't affect a cloth that has been started. If
   you've already taken the step that's on the screen, tick the box that says so.
+- **Withdrawing a miss** says that the wax did go on at that step. You can do it for as long as the
+  cloth is on the bench, and Back never does it. Carrying on then keeps the steps that are left, and
+  adds a boil-out and a drying if they'd leave wax on the cloth. A miss that was reported before the
+  page could withdraw one isn't listed.
 - **Unfinished work.** The page asks before it drops an unsaved drawing or an unfinished cloth. A
   drawing is kept only once you save it, so a crash or a flat battery before then loses it.
 
@@ -70,9 +73,16 @@ site/src/design.stet.
 - A cloth can't be started or revised so that it misses a target, unless that region is listed as
   accepted. That the page shows you those regions before it lists them is only tested.
 - No planned or revised sequence waxes or dips wet cloth, or waxes a region that the cloth doesn't
-  have, and each ends dry and free of wax. That holds if you carry on after a miss, too.
-- Reporting a miss changes nothing in the past but the waxings that you name. Both previews start
-  from the cloth that results, and the revision misses no target that carrying on would meet.
+  have, and each ends dry and free of wax. That holds if you carry on after reporting or
+  withdrawing a miss, too.
+- Reporting or withdrawing a miss changes nothing in the past but the waxings that you name, and
+  only for the regions that you name. Both previews start from the cloth that the corrected steps
+  make, and the revision misses no target that carrying on would meet.
+- Carrying on adds a boil-out and a drying just if wax would be left, and otherwise changes the steps
+  to come only at a waxing that you tick or untick.
+- After either choice, the misses that are recorded in the steps that you've done are just those
+  that you left ticked. Done and Back don't change them. That the dialog lists them is only tested.
+- A region is called stained just if the newly ticked misses have changed its color.
 - Either choice then takes its preview's steps, ends with its preview's cloth, and accepts just the
   regions that its preview flagged. That each button takes the right choice is only tested.
 - Adding a dye never puts a color off target. Nor does it add work, unless some color comes nearer

@@ -43,3 +43,10 @@ pub fn open_workshop(motif_name: Str) -> BrowserTab {
 pub fn finish_steps(tab: BrowserTab, count: Int) {
   for _ in 0..count { tab.click("Done") }
 }
+
+pub fn draw_line(tab: BrowserTab) {
+  tab.point_at(css(".pad"), 40.0, 40.0)
+  tab.pointer_down()
+  tab.point_at(css(".pad"), 120.0, 60.0)
+  tab.pointer_up()
+}

@@ -174,28 +174,44 @@ pub proof fn plays_in_parts(start: Cloth, past: [Step], now: Cloth, rest: [Step]
   if rest.size > 0 { plays_in_parts(start, past, now, rest[..rest.size - 1]) }
 }
 
-// The same steps, except that some regions may have been left out of the waxings.
-pub spec fn has_less_wax(less: [Step], more: [Step]) -> Bool {
-  less.size == more.size and every at, step in less {
-    if step is :wax(regions) {
-      more[at] is :wax(all) and every region in regions { all.has(region) }
-    } else {
-      step == more[at]
-    }
+// The same steps, except that the waxings may cover other regions.
+pub spec fn differ_only_in_wax(these: [Step], those: [Step]) -> Bool {
+  these.size == those.size and every at, step in these {
+    if step is :wax(_) { those[at] is :wax(_) } else { step == those[at] }
   }
 }
 
-pub proof fn less_wax_still_finishes(start: Cloth, less: [Step], more: [Step]) {
-  require has_less_wax(less, more)
-  claim start.is_wet_after(less) == start.is_wet_after(more)
+pub proof fn other_wax_can_be_taken(start: Cloth, these: [Step], those: [Step]) {
+  require differ_only_in_wax(these, those)
+  require every step in these {
+    every region: Int {
+      if step.waxes(region) { 0 <= region < start.patches.size }
+    }
+  }
+
+  claim start.is_wet_after(these) == start.is_wet_after(those)
+  claim if start.can_take(those) { start.can_take(these) }
+
+  if these.size > 0 {
+    last = these.size - 1
+    other_wax_can_be_taken(start, these[..last], those[..last])
+  }
+}
+
+pub proof fn less_wax_leaves_less(start: Cloth, less: [Step], more: [Step]) {
+  require differ_only_in_wax(less, more)
+  require every at, step in less {
+    every region: Int {
+      if step.waxes(region) { more[at].waxes(region) }
+    }
+  }
+
   claim every region, patch in start.patches {
     if patch.after_all(less, region).is_waxed { patch.after_all(more, region).is_waxed }
   }
 
-  claim if start.can_take(more) { start.can_take(less) }
-
   if less.size > 0 {
     last = less.size - 1
-    less_wax_still_finishes(start, less[..last], more[..last])
+    less_wax_leaves_less(start, less[..last], more[..last])
   }
 }

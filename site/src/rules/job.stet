@@ -5,13 +5,18 @@ import ./cloth { Cloth, Step }
 import ./color
 import ./plan { Goal, Plan }
 
-// `accepted` has the regions that the designer was warned of, and chose to dye all the same.
+// A region that was left out of the waxing at this position in the steps.
+pub data Miss { step: Int, region: Int }
+
+// `accepted` has the regions that the designer was warned of, and chose to dye all the same. A
+// waxing in `steps` has only the regions that weren't missed, and `misses` has the rest.
 pub type Job {
   pub readonly goal: Goal,
   pub readonly cloth_color: Color,
   pub readonly steps: List<Step>,
   pub readonly done: Int,
   pub readonly accepted: List<Int>,
+  pub readonly misses: List<Miss> = [],
 }
   claim 0 <= @done <= @steps.size
   // No step waxes or dips wet cloth, or waxes a region that isn't there, and the cloth ends dry and
@@ -24,8 +29,15 @@ pub type Job {
     color.gap(target, finished.color_of(region)) <= @goal.tolerance.widest_gap
       or @accepted.has(region)
   }
+  // A recorded miss is a region of the cloth that a waxing lacks.
+  // allow(slow-guard): A job has only a few misses.
+  claim every miss in @misses {
+    0 <= miss.region < @goal.targets.size
+      and @steps.get(miss.step) is some(:wax(regions))
+      and not regions.has(miss.region)
+  }
 
-pub Job is Json
+pub Job is Json { omits_defaults = true }
 
 // Returns none if the steps wouldn't finish the cloth, or would miss a target that hasn't been
 // accepted.
@@ -39,6 +51,7 @@ pub fn Job.start(goal: Goal, cloth_color: Color, steps: [Step], accepted: [Int])
       and job.steps == steps
       and job.done == 0
       and job.accepted == accepted
+      and job.misses.is_empty()
   }
 
   planned = Plan(goal, Cloth(cloth_color, goal.targets.size), steps)
@@ -62,7 +75,18 @@ pub fn Job.next_step(self) -> Step? { @steps.get(@done) }
 
 pub fn Job.is_under_way(self) -> Bool { @done < @steps.size }
 
-pub fn Job.has_waxed(self) -> Bool { @steps[..@done].any(step => step is :wax([_, ..])) }
+// What she can tick or untick, the latest waxing first. That's each region of a waxing that's done,
+// or that has a recorded miss, even one that she has gone back past.
+pub fn Job.possible_misses(self) -> List<Miss> {
+  var found = List<Miss>()
+  for step, called_for in reverse @corrected([]) {
+    if called_for is :wax(regions) and (step < @done or not @missed_at(step).is_empty()) {
+      found += regions.map(region => Miss { step, region })
+    }
+  }
+
+  found
+}
 
 // The caller says which step it means, so that a press that arrives twice can't skip the one after.
 pub fn Job.finish_step(edit self, at: Int) {
@@ -79,38 +103,101 @@ pub fn Job.go_back(edit self) {
   if @done > 0 { @done -= 1 }
 }
 
-// A region that was left out of the waxing at this position in the steps.
-pub data Miss { step: Int, region: Int }
+// Whether the region was meant to be waxed at that step, whether or not it was.
+pub fn Job.calls_for(self, miss: Miss) -> Bool {
+  (@steps.get(miss.step) is some(step) and step.waxes(miss.region)) or @misses.has(miss)
+}
 
-// The steps that have been done, as they really went.
-pub fn Job.history(self, misses: [Miss]) -> List<Step> {
-  claim result.size == @done
+pub fn Job.missed_at(self, at: Int) -> List<Int> {
+  claim every region: Int { result.has(region) == @misses.has(Miss { step: at, region }) }
+
+  @misses.filter(miss => miss.step == at).map(miss => miss.region)
+}
+
+// All the steps, with just these regions left out of their waxings. Here and below, `misses` takes
+// the place of the record, so a recorded miss that it lacks is withdrawn.
+pub fn Job.corrected(self, misses: [Miss]) -> List<Step> {
+  claim result.size == @steps.size
   claim every at, step in result { @steps[at] is :wax(_) or step == @steps[at] }
   claim every at, step in result { (step is :wax(_)) == (@steps[at] is :wax(_)) }
   claim every at, step in result {
     every region: Int {
-      step.waxes(region) == (@steps[at].waxes(region) and not misses.has(Miss { step: at, region }))
+      miss = Miss { step: at, region }
+      step.waxes(region) == (@calls_for(miss) and not misses.has(miss))
     }
   }
 
-  List.filled_by(@done, at => match @steps[at] {
-    :wax(regions) => Step.wax(regions.filter(region => not misses.has(Miss { step: at, region })))
-    else => @steps[at]
-  })
+  // A step changes only if a miss is reported or withdrawn there.
+  claim every at, step in result {
+    step == @steps[at]
+      or (any miss in misses { miss.step == at and not @misses.has(miss) })
+      or any miss in @misses { miss.step == at and not misses.has(miss) }
+  }
+
+  List.filled_by(@steps.size, at => @corrected_step(at, misses))
 }
 
+fn Job.corrected_step(self, at: Int, misses: [Miss]) -> Step {
+  :wax(regions) = @steps[at] else return @steps[at]
+  kept = regions.filter(region => not misses.has(Miss { step: at, region }))
+  restored = @missed_at(at).filter(region => not misses.has(Miss { step: at, region }))
+  :wax(if restored.is_empty() { kept } else { (kept + restored).sorted() })
+}
+
+// The steps that have been done, as they really went.
+pub fn Job.history(self, misses: [Miss]) -> List<Step> { @corrected(misses)[..@done] }
+
 // The cloth as it really is now.
-pub fn Job.real_cloth(self, misses: [Miss]) -> Cloth {
-  claim result == @blank_cloth().after_all(@history(misses))
+pub fn Job.real_cloth(self, misses: [Miss]) -> Cloth { @blank_cloth().after_all(@history(misses)) }
 
-  // Whatever was missed, carrying on still finishes the cloth.
-  claim result.is_finished_by(@steps[@done..])
+// What it takes to carry on. A revision may have dropped the boil-out that a withdrawn miss needs.
+pub fn Job.steps_left(self, misses: [Miss]) -> List<Step> {
+  spec kept = @corrected(misses)[@done..]
+  claim result
+    == if @real_cloth(misses).after_all(kept).has_wax() {
+      kept + [Step.boil_out, :dry]
+    } else {
+      kept
+    }
 
-  (blank, past) = (@blank_cloth(), @history(misses))
-  now = blank.after_all(past)
-  proof cloth.less_wax_still_finishes(blank, past + @steps[@done..], @steps)
-  proof cloth.plays_in_parts(blank, past, now, @steps[@done..])
-  now
+  // Whatever was missed or withdrawn, carrying on still finishes the cloth.
+  claim @real_cloth(misses).is_finished_by(result)
+
+  now = @real_cloth(misses)
+  var left = @corrected(misses)[@done..].list()
+  proof corrected_steps_can_be_taken(self, misses)
+  proof cloth.plays_in_parts(@blank_cloth(), @history(misses), now, left)
+  proof cloth.takes_one_more(now, left, :boil_out)
+  proof cloth.takes_one_more(now, left + [Step.boil_out], :dry)
+  if now.after_all(left).has_wax() { left += [:boil_out, :dry] }
+  left
+}
+
+proof fn corrected_steps_can_be_taken(current: Job, misses: [Miss]) {
+  claim current.blank_cloth().can_take(current.corrected(misses))
+  claim not current.blank_cloth().is_wet_after(current.corrected(misses))
+
+  proof cloth.other_wax_can_be_taken(
+    current.blank_cloth(),
+    current.corrected(misses),
+    current.steps,
+  )
+}
+
+// If she withdraws nothing and reports only waxings that are done, carrying on changes no step.
+pub proof fn reports_leave_the_steps_to_come(current: Job, misses: [Miss]) {
+  require every miss in current.misses { misses.has(miss) }
+  require every miss in misses { miss.step < current.done or current.misses.has(miss) }
+  claim current.steps_left(misses) == current.steps[current.done..]
+
+  (blank, corrected) = (current.blank_cloth(), current.corrected(misses))
+  proof cloth.less_wax_leaves_less(blank, corrected, current.steps)
+  proof cloth.plays_in_parts(
+    blank,
+    current.history(misses),
+    current.real_cloth(misses),
+    corrected[current.done..],
+  )
 }
 
 // Records the misses, replaces the steps that are still to come with the preview's, and accepts
@@ -121,13 +208,26 @@ pub fn Job.revised(self, misses: [Miss], preview: Plan) -> Job {
   claim result.cloth_color == @cloth_color and result.done == @done
   claim result.steps[..@done] == @history(misses)
   claim result.is_previewed_by(preview)
+  claim result.records(self, misses, @done)
+  claim if preview.steps == @steps_left(misses) { result.records(self, misses, @steps.size) }
 
-  past = @history(misses)
+  (corrected, steps) = (@corrected(misses), @history(misses) + preview.steps)
+
+  // If she has gone back past a miss, the preview may replace its waxing, and the miss goes too.
+  recorded =
+    misses.filter(miss => @calls_for(miss) and steps.starts_with(corrected[..miss.step + 1]))
   spec blank = @blank_cloth()
-  proof cloth.less_wax_still_finishes(blank, past + @steps[@done..], @steps)
-  proof cloth.plays_in_parts(blank, past, preview.start, @steps[@done..])
-  proof cloth.plays_in_parts(blank, past, preview.start, preview.steps)
-  Job { ..self, steps: past + preview.steps, accepted: preview.flagged }
+  proof corrected_steps_can_be_taken(self, misses)
+  proof cloth.plays_in_parts(blank, @history(misses), preview.start, corrected[@done..])
+  proof cloth.plays_in_parts(blank, @history(misses), preview.start, preview.steps)
+  Job { ..self, steps, accepted: preview.flagged, misses: recorded }
+}
+
+// Only what she ticked is recorded, and all of that is, in the steps before `end`.
+pub spec fn Job.records(self, before: Job, misses: [Miss], end: Int) -> Bool {
+  (every miss in @misses { misses.has(miss) }) and every miss in misses {
+    if before.calls_for(miss) and miss.step < end { @misses.has(miss) }
+  }
 }
 
 // The preview has the steps that are left, the cloth that they end with, and just the misses that

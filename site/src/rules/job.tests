@@ -60,3 +60,13 @@ test "a revised job that was saved before steps were tested still reads" {
     + `"done":2,"accepted":[0]}`
   expect json.try_decode<Job>(saved).map(job => json.encode(job)) == saved
 }
+
+test "a saved miss has to be a region that its waxing lacks" {
+  waxed: List<Step> = [:wax([2]), dip(blue), :dry, :boil_out, :dry]
+  saved = json.encode(Job.start(goal, white, waxed, [0, 1, 2]) else panic("it was refused"))
+  for (step, region) in [(0, 1), (0, 2), (0, 3), (0, -1), (1, 1), (5, 1), (-1, 1)] {
+    miss = json.fill(`{"step":?,"region":?}`, step, region)
+    read = json.try_decode<Job>(saved.replace(`"done"`, `"misses":[` + miss + `],"done"`))
+    expect (read is not none) == ((step, region) == (0, 1))
+  }
+}

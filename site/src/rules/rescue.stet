@@ -14,25 +14,27 @@ pub type Choice { pub readonly preview: Plan, pub readonly job: Job }
 // worth offering.
 pub data Rescue { carry_on: Choice, revised: Choice, stained: List<Int> }
 
+// `misses` has all that she now says were missed, including any that are recorded already.
 pub fn offer(current: Job, misses: [Miss], dyes: [Dye]) -> Rescue {
   claim result.carry_on.continues(current, misses) and result.revised.continues(current, misses)
-  claim result.carry_on.preview.steps == current.steps[current.done..]
+  claim result.carry_on.preview.steps == current.steps_left(misses)
+  claim result.carry_on.job.records(current, misses, current.steps.size)
 
   // A revision never gives up a region that carrying on would have brought to its target.
   claim every region in result.revised.preview.flagged {
     result.carry_on.preview.flagged.has(region)
   }
 
-  // A region is called stained just if its color isn't what the steps so far should have given.
-  spec on_paper = current.blank_cloth().after_all(current.steps[..current.done])
+  // A region is called stained just if the newly reported misses have changed its color.
+  spec on_paper = current.real_cloth(current.misses.filter(miss => misses.has(miss)))
   claim every region in 0..current.goal.targets.size {
     result.stained.has(region)
       == (current.real_cloth(misses).color_of(region) != on_paper.color_of(region))
   }
 
   now = current.real_cloth(misses)
-  intended = current.blank_cloth().after_all(current.steps[..current.done])
-  remaining = current.steps[current.done..]
+  intended = current.real_cloth(current.misses.filter(miss => misses.has(miss)))
+  remaining = current.steps_left(misses)
   regions = List.filled_by(now.patches.size, region => region)
 
   carry_on = Plan(current.goal, now, remaining)
@@ -57,12 +59,16 @@ pub spec fn Choice.continues(self, current: Job, misses: [Miss]) -> Bool {
     and @job.cloth_color == current.cloth_color
     and @job.done == current.done
     and @job.steps[..@job.done] == current.history(misses)
+    and @job.records(current, misses, current.done)
 }
 
 fn choice(current: Job, misses: [Miss], take preview: Plan) -> Choice {
   proved require preview.goal == current.goal and preview.start == current.real_cloth(misses)
   proved require preview.start.is_finished_by(preview.steps)
   claim result.preview == old preview and result.continues(current, misses)
+  claim if result.preview.steps == current.steps_left(misses) {
+    result.job.records(current, misses, current.steps.size)
+  }
 
   Choice { job: current.revised(misses, preview), preview }
 }

@@ -90,7 +90,7 @@ test "after any misses, the revised job can be followed, and ends as its preview
     for _ in 0..=more_steps % 8 { current.finish_step(current.done) }
     region = Int(pick % 5)
     step = current.steps[..current.done].find_last_where(past => past.waxes(region)) else continue
-    found = offer(current, [Miss { step, region }], dyes)
+    found = offer(current, current.misses + [Miss { step, region }], dyes)
     if found.has_revision() or not has_carried_on {
       expect is_workable(found.revised.preview.start, found.revised.preview.steps)
     }

@@ -44,7 +44,7 @@ pub view Instructions(work: Work, layers: List<Layer>, planned: Plan) {
       <button disabled={done == 0} on.click={workshop.go_back()}>
         <Icon name={icons.arrow_left}/>"Back"
       </button>
-      <button disabled={not work.job.has_waxed()} on.click={@is_reporting = true}>
+      <button disabled={work.job.possible_misses().is_empty()} on.click={@is_reporting = true}>
         <Icon name={icons.life_buoy}/>"I missed a region"
       </button>
       // A double click would pass over a step unseen, and a waxing that's skipped ruins the cloth.

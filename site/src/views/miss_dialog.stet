@@ -13,14 +13,14 @@ import ./storyboard { StepIcon }
 import ./verdict { Shortfalls, Verdict }
 
 pub view MissDialog(work: Work, layers: List<Layer>, on.close) {
-  var misses = List<Miss>()
+  var misses = work.job.misses
   var is_step_taken = false
 
   // A miss is often first seen as the cloth comes out of a bath or the pot, before Done is pressed.
   live actual = if @is_step_taken { one_step_on(work.job) } else { work.job }
 
   // It plans with the dyes that she has now, since she may have bought one for the purpose.
-  live offer = if @misses.is_empty() {
+  live offer = if Set.of(@misses).same_as(Set.of(work.job.misses)) {
     none
   } else {
     some(rescue.offer(@actual, @misses, studio.current.dyes))
@@ -67,26 +67,22 @@ fn one_step_on(take current: Job) -> Job {
   current
 }
 
-// The regions of each waxing so far, the latest first.
 view Waxings(work: Work, layers: List<Layer>, edit misses: List<Miss>) {
   <div class="waxings">
-    for at, step in reverse work.job.steps[..work.job.done] key at {
-      :wax(regions) = step else continue
-      for region in regions {
-        (miss, name) = (Miss { step: at, region }, work.motif.regions[region].name)
-        <label>
-          <input
-            type="checkbox"
-            aria-label="{name} in step {at + 1}"
-            checked={@misses.has(miss)}
-            on.change={
-              if checked { @misses.push(miss) } else { @misses.retain(other => other != miss) }
-            }
-          />
-          <Stencil layers={layers} region={region}/>
-          <span>{name}<small>"in step {at + 1}"</small></span>
-        </label>
-      }
+    for miss in work.job.possible_misses() key (miss.step, miss.region) {
+      (name, number) = (work.motif.regions[miss.region].name, miss.step + 1)
+      <label>
+        <input
+          type="checkbox"
+          aria-label="{name} in step {number}"
+          checked={@misses.has(miss)}
+          on.change={
+            if checked { @misses.push(miss) } else { @misses.retain(other => other != miss) }
+          }
+        />
+        <Stencil layers={layers} region={miss.region}/>
+        <span>{name}<small>"in step {number}"</small></span>
+      </label>
     }
   </div>
 }

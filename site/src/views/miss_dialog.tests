@@ -1,5 +1,7 @@
 import test_tabs { BrowserTab, css, open_tab, wait }
-import ../reading { coated, fill, finish_steps, open_workshop, region_fill, region_fills, texts }
+import ../reading {
+  coated, draw_line, fill, finish_steps, open_workshop, region_fill, region_fills, texts,
+}
 
 with test_tabs
 
@@ -190,4 +192,71 @@ test "a miss that was reported by mistake can be withdrawn later" {
   tab.click("Carry on as before")
   expect tab.is_visible("Step 6 of 19") and texts(tab, ".storyboard p")[2] == "Sun, Leaves"
   expect region_fill(tab, ".storyboard li:last-child", sun) == "#f0b51c"
+}
+
+test "one miss can be withdrawn as another is reported, and Cancel changes nothing" {
+  tab = recorded_sun()
+  for target in ["I missed a region", "Sun in step 4", "Leaves in step 4"] { tab.click(target) }
+  expect texts(tab, ".damage") == ["Unplanned dye has reached: Leaves. It can't be taken out."]
+  expect texts(tab, ".carry-on .verdict") == ["Off target: Leaves"]
+  expect region_fill(tab, ".carry-on", 4) == "#2d1905"
+
+  tab.click("Cancel")
+  expect texts(tab, ".verdict") == ["Off target: Sun"]
+  tab.click("I missed a region")
+  expect tab.is_checked("Sun in step 4") and tab.count(css(".waxings :checked")) == 1
+
+  // Ticks that are put back as they were leave nothing to choose.
+  for target in ["Sun in step 4", "Sun in step 4"] { tab.click(target) }
+  expect texts(tab, "dialog footer button") == ["Cancel"]
+}
+
+test "a miss can be withdrawn from a finished cloth" {
+  set_time_limit(120s)
+  tab = open_workshop("Sankofa")
+  finish_steps(tab, 3)
+  for target in ["I missed a region", "Ground in step 1", "Use the revised sequence"] {
+    tab.click(target)
+  }
+
+  while tab.is_visible("Done") { tab.click("Done") }
+  come_back_later(tab)
+  for target in ["I missed a region", "Ground in step 1", "Carry on as before"] {
+    tab.click(target)
+  }
+
+  expect tab.is_visible("Ayekoo! Your cloth is finished.")
+  expect texts(tab, ".verdict") == ["Every color is on target"]
+  expect region_fill(tab, ".now", 0) == "#0f4077"
+}
+
+test "withdrawing a miss brings back the boil-out that its revision dropped" {
+  set_time_limit(120s)
+  tab = open_tab("/")
+  tab.click("Draw one")
+  draw_line(tab)
+  for target in ["Save motif", "Workshop", "Start dyeing"] { tab.click(target) }
+  finish_steps(tab, 3)
+  for target in ["I missed a region", "Region 1 in step 1", "Use the revised sequence"] {
+    tab.click(target)
+  }
+
+  expect texts(tab, ".words p") == ["It took 1 bath, 0 waxings, 0 boil-outs."]
+  come_back_later(tab)
+  for target in ["I missed a region", "Region 1 in step 1", "Carry on as before"] {
+    tab.click(target)
+  }
+
+  expect texts(tab, ".words > *")[..2] == ["Step 4 of 5", "Boil out the wax"]
+  expect texts(tab, ".verdict") == ["Every color is on target"]
+}
+
+test "a cloth that was saved before misses were recorded opens at its step" {
+  tab = recorded_sun()
+  saved = tab.stored(:unsent, "bench") else panic("nothing was saved")
+  tab.store(:unsent, "bench", saved.replace(`,"misses":[{"step":3,"region":2}]`, ""))
+  tab.reload()
+  expect tab.is_visible("Step 6 of 19") and texts(tab, ".verdict") == ["Off target: Sun"]
+  tab.click("I missed a region")
+  expect tab.count("Sun in step 4") == 0 and not tab.is_checked("Leaves in step 4")
 }

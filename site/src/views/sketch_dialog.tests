@@ -1,5 +1,5 @@
 import test_tabs { BrowserTab, css, open_tab }
-import ../reading { enter, texts }
+import ../reading { draw_line, enter, texts }
 
 with test_tabs
 
@@ -7,13 +7,6 @@ fn open_pad() -> BrowserTab {
   tab = open_tab("/")
   tab.click("Draw one")
   tab
-}
-
-fn draw_line(tab: BrowserTab) {
-  tab.point_at(css(".pad"), 40.0, 40.0)
-  tab.pointer_down()
-  tab.point_at(css(".pad"), 120.0, 60.0)
-  tab.pointer_up()
 }
 
 // The ground is one of the shapes.
