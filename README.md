@@ -46,6 +46,9 @@ To run it, you need Stet and Node 22.15 or later. The page's tests need Chromium
   cloth is on the bench, and Back never does it. Carrying on then keeps the steps that are left, and
   adds a boil-out and a drying if they'd leave wax on the cloth. A miss that was reported before the
   page could withdraw one isn't listed.
+- **Going back past a miss** leaves it on record, named at its waxing and listed in the dialog. But
+  a revision that's made from there replaces the steps to come, so it may forget that miss along with
+  its waxing. The dialog says so first.
 - **Unfinished work.** The page asks before it drops an unsaved drawing or an unfinished cloth. A
   drawing is kept only once you save it, so a crash or a flat battery before then loses it.
 

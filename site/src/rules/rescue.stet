@@ -11,8 +11,8 @@ pub type Choice { pub readonly preview: Plan, pub readonly job: Job }
   claim @job.is_previewed_by(@preview)
 
 // Both previews start from the cloth as it really is now. They're the same if there's nothing else
-// worth offering.
-pub data Rescue { carry_on: Choice, revised: Choice, stained: List<Int> }
+// worth offering. An old stain is one from a miss that was already recorded, and still stands.
+pub data Rescue { carry_on: Choice, revised: Choice, stained: List<Int>, has_old_stain: Bool }
 
 // `misses` has all that she now says were missed, including any that are recorded already.
 pub fn offer(current: Job, misses: [Miss], dyes: [Dye]) -> Rescue {
@@ -49,6 +49,7 @@ pub fn offer(current: Job, misses: [Miss], dyes: [Dye]) -> Rescue {
     revised: choice(current, misses, revised else copy carry_on),
     carry_on: choice(current, misses, carry_on),
     stained,
+    has_old_stain: intended.colors() != current.real_cloth([]).colors(),
   }
 }
 

@@ -41,11 +41,13 @@ pub action adopt(revised: Job) {
 
   before = @work?.job else return
   change_job(current => current = copy revised)
-  if not await toasts.show_with_button("The miss is recorded.", "Take it back") { return }
+  is_report = revised.misses.any(miss => not before.misses.has(miss))
+  news = if is_report { "The miss is recorded." } else { "The record is corrected." }
+  if not await toasts.show_with_button(news, "Take it back") { return }
 
   if @work?.job == revised {
     change_job(current => current = copy before)
   } else {
-    toasts.show("The cloth has moved on since then, so the miss still stands.")
+    toasts.show("The cloth has moved on since then, so use “I missed a region” to correct it.")
   }
 }

@@ -24,6 +24,12 @@ pub view Instructions(work: Work, layers: List<Layer>, planned: Plan) {
         <small class="muted">"Step {done + 1} of {steps.size}"</small>
         <h2><StepIcon step={step}/>{wording.command(step)}</h2>
         <p>{wording.guidance(step)}</p>
+        missed = work.job.missed_at(done).sorted()
+        if not missed.is_empty() {
+          <p class="alert warning">
+            "Recorded as missed here: {wording.region_names(work.motif, missed)}"
+          </p>
+        }
       } else {
         <h2>"Ayekoo! Your cloth is finished."</h2>
         <p>"It took {wording.workload(planned)}."</p>

@@ -44,6 +44,13 @@ pub view MissDialog(work: Work, layers: List<Layer>, on.close) {
       }
       if @offer is some(found) {
         <Outcomes shown={work.motif} layers={layers} found={found}/>
+        replaced = @misses.filter(miss => not found.revised.job.misses.has(miss))
+        if not replaced.is_empty() {
+          <p class="alert warning replaced">
+            "The revised sequence replaces the steps that you've gone back past, and forgets these misses: "
+            {replaced.map(miss => miss_name(work.motif, miss)).join(", ")}
+          </p>
+        }
       }
       <footer>
         <button class="ghost" on.click={on.close()}>"Cancel"</button>
@@ -67,21 +74,24 @@ fn one_step_on(take current: Job) -> Job {
   current
 }
 
+fn miss_name(shown: Motif, miss: Miss) -> Text {
+  "{shown.regions[miss.region].name} in step {miss.step + 1}"
+}
+
 view Waxings(work: Work, layers: List<Layer>, edit misses: List<Miss>) {
   <div class="waxings">
     for miss in work.job.possible_misses() key (miss.step, miss.region) {
-      (name, number) = (work.motif.regions[miss.region].name, miss.step + 1)
       <label>
         <input
           type="checkbox"
-          aria-label="{name} in step {number}"
+          aria-label={miss_name(work.motif, miss)}
           checked={@misses.has(miss)}
           on.change={
             if checked { @misses.push(miss) } else { @misses.retain(other => other != miss) }
           }
         />
         <Stencil layers={layers} region={miss.region}/>
-        <span>{name}<small>"in step {number}"</small></span>
+        <span>{work.motif.regions[miss.region].name}<small>"in step {miss.step + 1}"</small></span>
       </label>
     }
   </div>
@@ -90,7 +100,8 @@ view Waxings(work: Work, layers: List<Layer>, edit misses: List<Miss>) {
 view Outcomes(shown: Motif, layers: List<Layer>, found: Rescue) {
   <p class="damage" role="status">
     if found.stained.is_empty() {
-      "No harm has been done so far."
+      "No harm has been done so far"
+      if found.has_old_stain { ", beyond what's already recorded." } else { "." }
     } else {
       "Unplanned dye has reached: {wording.region_names(shown, found.stained)}. It can't be taken out."
     }

@@ -190,6 +190,7 @@ test "a miss that was reported by mistake can be withdrawn later" {
   expect texts(tab, ".carry-on .verdict") == ["Every color is on target"]
 
   tab.click("Carry on as before")
+  expect tab.is_visible("The record is corrected.")
   expect tab.is_visible("Step 6 of 19") and texts(tab, ".storyboard p")[2] == "Sun, Leaves"
   expect region_fill(tab, ".storyboard li:last-child", sun) == "#f0b51c"
 }
@@ -259,4 +260,42 @@ test "a cloth that was saved before misses were recorded opens at its step" {
   expect tab.is_visible("Step 6 of 19") and texts(tab, ".verdict") == ["Off target: Sun"]
   tab.click("I missed a region")
   expect tab.count("Sun in step 4") == 0 and not tab.is_checked("Leaves in step 4")
+}
+
+test "Back withdraws nothing, and the waxing names its miss" {
+  set_time_limit(120s)
+  tab = recorded_sun()
+  tab.click("Back")
+  expect tab.count(css(".words .alert")) == 0
+  tab.click("Back")
+  expect tab.is_visible("Step 4 of 19") and texts(tab, ".to-wax li") == ["Leaves"]
+  expect texts(tab, ".words .alert") == ["Recorded as missed here: Sun"]
+  expect texts(tab, ".verdict") == ["Off target: Sun"]
+
+  for target in ["I missed a region", "Sun in step 4", "Carry on as before"] { tab.click(target) }
+  expect texts(tab, ".to-wax li") == ["Sun", "Leaves"] and tab.count(css(".words .alert")) == 0
+}
+
+test "a miss that she has gone back past is kept by carrying on, and isn't forgotten unsaid" {
+  set_time_limit(120s)
+  tab = recorded_sun()
+  for target in ["Back", "Back", "I missed a region", "Border in step 1"] { tab.click(target) }
+  expect tab.has_text(css(".replaced"), "forgets these misses: Sun in step 4")
+  carries_on = each(true, false)
+  tab.click(if carries_on { "Carry on as before" } else { "Use the revised sequence" })
+  expect tab.is_visible("The miss is recorded.")
+  expect tab.count(css(".words .alert")) == (if carries_on { 1 } else { 0 })
+  expect texts(tab, ".verdict")
+    == [if carries_on { "Off target: Border, Sun" } else { "Off target: Border" }]
+}
+
+test "withdrawing one miss doesn't deny the stain of another" {
+  tab = miss_the_sun(5)
+  for target in ["Leaves in step 4", "Carry on as before", "I missed a region", "Sun in step 4"] {
+    tab.click(target)
+  }
+
+  expect texts(tab, ".damage") == ["No harm has been done so far, beyond what's already recorded."]
+  expect texts(tab, ".carry-on .verdict") == ["Off target: Leaves"]
+    and tab.count(css(".replaced")) == 0
 }
