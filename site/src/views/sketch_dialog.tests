@@ -110,3 +110,25 @@ test "every way out of a drawing asks first, just if something would be lost" {
   has_asked = tab.is_visible("Keep drawing") or tab.browser_messages() == ["Leave site?"]
   expect has_asked == (changed != "nothing")
 }
+
+// Draws a line in Region 3, and the same line over it in Region 2.
+fn draw_twice(lower_brush: Str, upper_brush: Str) -> BrowserTab {
+  tab = open_pad()
+  for (region, brush) in [(3, lower_brush), (2, upper_brush)] {
+    tab.click("Draw Region {region}")
+    tab.click(brush)
+    draw_line(tab)
+  }
+
+  tab
+}
+
+test "a region that's wholly painted over isn't dyed" {
+  set_time_limit(120s)
+  tab = draw_twice(each("Fine", "Bold"), "Bold")
+  tab.click("Save motif")
+  expect texts(tab, ".regions strong") == ["Ground", "Region 2"]
+  expect tab.is_visible("2 baths, 2 waxings, 2 boil-outs")
+  tab.click("Sequence")
+  expect not tab.has_text(css(".storyboard"), "Camwood red")
+}
