@@ -10,8 +10,6 @@ Chromium.
 1. **Should a revision avoid a dye that has been removed or recolored?** It may still repeat the
    cloth's own remaining baths, as they were entered, since the shelf may have been changed for the
    next design. Any other bath comes from today's shelf.
-2. **Should a region that's wholly painted over be dropped?** It's still planned and waxed, until its
-   strokes are undone.
 
 ## Using it
 
@@ -49,6 +47,11 @@ To run it, you need Stet and Node 22.15 or later. The page's tests need Chromium
 - **Going back past a miss** leaves it on record, named at its waxing and listed in the dialog. But
   a revision that's made from there replaces the steps to come, so it may forget that miss along with
   its waxing. The dialog says so first.
+- **A region that shows nowhere** is dropped when you save a drawing, and the dialog names it first.
+  The ground always stays. The cloth is ruled into 400 by 400 squares, and a region shows if it's on
+  top at the middle of one. That may overlook a speck or a hairline that's under two squares wide,
+  which is half the width of a Fine line, or 5 mm on a meter of cloth. A saved motif is left as it is
+  until you redraw it.
 - **Unfinished work.** The page asks before it drops an unsaved drawing or an unfinished cloth. A
   drawing is kept only once you save it, so a crash or a flat battery before then loses it.
 
@@ -107,13 +110,15 @@ These are only tested.
 - A sequence is short. It's compared with a search of every series of full baths, on each choice of
   the eight colors that three primary dyes make. The four motifs, and twelve designs with a full
   shelf, are held to the lengths that they have today.
+- Dropping a region changes nothing in the picture but such a speck, and an uncovered Fine dot always
+  shows. What shows is compared with a slow model that traces the picture's own paths.
 - The code doesn't panic, and the search ends in good time, even on a full shelf of pale dyes.
 - All that the page draws, says and saves.
 
 ## The code
 
 In site/src, rules/ has the mixing model, the cloth, the search and the revisions, with no vars or
-views. art/ has the motifs, state/ has what's saved, and views/ has the screens.
+views. art/ has the motifs and what shows of a drawing, state/ has what's saved, and views/ has the screens.
 
 The page uses Stet's look, icons, tabs, dialogs, toasts, tooltips, shortcuts, data table, zoomable
 picture and undo. It leaves out menus, since each choice has few enough options to show them all.

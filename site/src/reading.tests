@@ -44,9 +44,9 @@ pub fn finish_steps(tab: BrowserTab, count: Int) {
   for _ in 0..count { tab.click("Done") }
 }
 
-pub fn draw_line(tab: BrowserTab) {
-  tab.point_at(css(".pad"), 40.0, 40.0)
+pub fn draw_line(tab: BrowserTab, lower_by: F64 = 0.0) {
+  tab.point_at(css(".pad"), 40.0, 40.0 + lower_by)
   tab.pointer_down()
-  tab.point_at(css(".pad"), 120.0, 60.0)
+  tab.point_at(css(".pad"), 120.0, 60.0 + lower_by)
   tab.pointer_up()
 }

@@ -3,6 +3,7 @@ import colors { Color }
 import json { Json }
 import ../rules/color { from_hex }
 import ./adinkrahene
+import ./drawing { Drawing }
 import ./hibiscus
 import ./sankofa
 import ./shape { Layer }
@@ -41,13 +42,13 @@ pub Motif is Json
 
 pub fn Motif.targets(self) -> List<Color> { @regions.map(one => one.target) }
 
-// The first region is the ground. Any other that has no strokes is dropped, so that no baths are
-// planned for it.
+// The first region is the ground. Any other that shows nowhere is dropped with its strokes, so that
+// no baths are planned for it.
 pub fn Motif.drawn(name: Str, regions: [Region], strokes: [Stroke]) -> Motif {
-  used = Set.of([0] + strokes.map(stroke => Int(stroke.region))).into_list().sorted()
+  kept = Drawing(strokes).kept_regions()
   renumbered =
-    strokes.map(stroke => Stroke { ..stroke, region: used.count(at => at < stroke.region) })
-  Motif { name, art: :drawn(renumbered), regions: used.map(at => regions[at]) }
+    strokes.filter_map(stroke => Stroke { ..stroke, region: try kept.find(stroke.region) })
+  Motif { name, art: :drawn(renumbered), regions: kept.map(at => regions[at]) }
 }
 
 pub fn ready_made() -> List<Motif> {

@@ -82,6 +82,37 @@ pub fn Shape.ring(self, count: Size) -> List<Shape> {
   List.filled_by(count, at => @turned(360.0 * F64(at) / F64(count)))
 }
 
+// The corners of straight lines that stay within a tenth of a unit of the curves.
+pub fn Shape.corners(self) -> List<Point> {
+  var corners = @points.first_items(1).list()
+  for at in 1..@points.size by 3 {
+    (from, out, into, to) = (@points[at - 1], @points[at], @points[at + 1], @points[at + 2])
+
+    // Cut into n pieces, a cubic curve strays from them by at most ¾ of its bend over n².
+    pieces = (7.5 * max(bend(from, out, into), bend(out, into, to))).sqrt().ceil().to_int_clamped()
+    for piece in 1..pieces {
+      share = F64(piece) / F64(pieces)
+      corners.push(
+        (cubic(from.0, out.0, into.0, to.0, share), cubic(from.1, out.1, into.1, to.1, share))
+      )
+    }
+
+    corners.push(to)
+  }
+
+  corners
+}
+
+fn bend(before: Point, at: Point, after: Point) -> F64 {
+  (across, down) = (before.0 - 2.0 * at.0 + after.0, before.1 - 2.0 * at.1 + after.1)
+  (across * across + down * down).sqrt()
+}
+
+fn cubic(from: F64, out: F64, into: F64, to: F64, share: F64) -> F64 {
+  rest = 1.0 - share
+  rest * rest * (rest * from + 3.0 * share * out) + share * share * (3.0 * rest * into + share * to)
+}
+
 fn Shape.path(self) -> Text {
   var text = ""
   for at, (x, y) in @points {

@@ -43,11 +43,14 @@ pub fn Stroke.shows(self) -> Bool {
   @spots.size >= if @brush == :filled { 3 } else { 1 }
 }
 
+pub fn Stroke.shapes(self) -> List<Shape> {
+  repeated(shape.smooth(@spots.map(((x, y)) => (F64(x), F64(y)))), @repeat)
+}
+
 pub fn Stroke.layer(self) -> Layer {
-  line = shape.smooth(@spots.map(((x, y)) => (F64(x), F64(y))))
   match @brush.width {
-    some(width) => shape.lined(@region, width, repeated(line, @repeat))
-    none => shape.filled(@region, repeated(line, @repeat))
+    some(width) => shape.lined(@region, width, @shapes())
+    none => shape.filled(@region, @shapes())
   }
 }
 

@@ -12,7 +12,9 @@ fn traced(path: Str, pieces: Int) -> List<Point> {
   points = path.replace("Z", "").replace("C", " ").words().list().map(point)
   var line: List<Point> = [points[0]]
   for at in 1..points.size by 3 {
-    for piece in 1..=pieces { line.push(along(points[at - 1..at + 3], F64(piece) / F64(pieces))) }
+    for piece in 1..=pieces {
+      line.push(along(points[at - 1..at + 3], F64(piece) / F64(pieces)))
+    }
   }
 
   if path.ends_with("Z") { line.push(points[0]) }
@@ -40,7 +42,8 @@ pub fn Tracing.depth(self, x: F64, y: F64) -> F64 {
     for at in 1..line.size {
       (from, to) = (line[at - 1], line[at])
       (across, down) = (to.0 - from.0, to.1 - from.1)
-      share = ((x - from.0) * across + (y - from.1) * down) / (across * across + down * down + 1e-12)
+      share =
+        ((x - from.0) * across + (y - from.1) * down) / (across * across + down * down + 1e-12)
       foot = between(from, to, share.clamp(0.0, 1.0))
       nearest = min(nearest, (x - foot.0) * (x - foot.0) + (y - foot.1) * (y - foot.1))
       side = across * (y - from.1) - down * (x - from.0)

@@ -3,6 +3,7 @@ import icons { Icon }
 import router
 import unicode
 import widgets/dialog
+import ../art/drawing { Drawing }
 import ../art/motif { Motif, Region }
 import ../art/sketch { Brush, Repeat, Stroke }
 import ../rules/color { from_hex }
@@ -42,11 +43,13 @@ const discard_question = "Discard what you've drawn?"
 pub view SketchDialog(original: Motif?, on.close) {
   var name = name_of(original)
   var regions = regions_to_draw(original)
-  var strokes = strokes_of(original)
+  var sheet = Drawing(strokes_of(original))
   var pen = Stroke { region: 1, brush: :bold, repeat: :eight, spots: [] }
 
-  live drawn = Motif.drawn(@name.trim(), @regions, @strokes)
-  live problem = problem_with(@drawn)
+  live strokes = @sheet.strokes
+  live kept = @sheet.kept_regions()
+  live problem = problem_with(@name, @kept.map(at => @regions[at]))
+  live dropped = dropped_names(original, @regions, @strokes, @kept)
   live is_unchanged = @name == name_of(original)
     and @regions == regions_to_draw(original)
     and @strokes == strokes_of(original)
@@ -58,8 +61,8 @@ pub view SketchDialog(original: Motif?, on.close) {
   }
 
   fn save() {
-    (kept, replaced) = (@drawn, original)
-    studio.change(it => it.keep_motif(kept, replaced))
+    (drawn, replaced) = (Motif.drawn(@name.trim(), @regions, @strokes), original)
+    studio.change(it => it.keep_motif(drawn, replaced))
     on.close()
   }
 
@@ -85,19 +88,28 @@ pub view SketchDialog(original: Motif?, on.close) {
           strokes={@strokes}
           fills={@regions.map(region => region.target)}
           pen={@pen}
-          on.stroke={@strokes.push(value)}
+          on.stroke={@sheet.add(value)}
         />
         <div class="tools">
           <label>"Motif name" <input maxlength="30" value={edit @name}/></label>
           <Inks regions={edit @regions} pen={edit @pen}/>
           <PenChoices pen={edit @pen}/>
-          <button disabled={@strokes.is_empty()} on.click={_ = @strokes.pop()}>
+          <button disabled={@strokes.is_empty()} on.click={@sheet.undo()}>
             <Icon name={icons.undo_2}/>"Undo a stroke"
           </button>
         </div>
       </div>
       <footer>
-        <p class="muted" role="status">{@problem else "You'll choose its colors next."}</p>
+        <p class="muted" role="status">
+          if @dropped.is_empty() {
+            {@problem else "You'll choose its colors next."}
+          } else {
+            <strong class="dropped">
+              "{@dropped.join(", ")} can't be seen, and will be dropped."
+            </strong>
+            if @problem is some(message) { " {message}" }
+          }
+        </p>
         <button on.click={leave()}>"Cancel"</button>
         <button class="primary" disabled={@problem is not none} on.click={save()}>
           "Save motif"
@@ -107,11 +119,29 @@ pub view SketchDialog(original: Motif?, on.close) {
   </dialog.AlertDialog>
 }
 
+// A spare ink that she hasn't drawn with isn't yet a region to lose.
+fn dropped_names(
+  original: Motif?,
+  regions: [Region],
+  strokes: [Stroke],
+  kept: [Size],
+) -> List<Text> {
+  var names = List<Text>()
+  for at, region in regions {
+    is_hers = at < (original?.regions.size else 0) or strokes.any(stroke => stroke.region == at)
+    if is_hers and not kept.has(at) {
+      names.push(if region.name.is_blank() { "An unnamed region" } else { region.name })
+    }
+  }
+
+  names
+}
+
 // The steps call for a region by its name, so each needs one of its own.
-fn problem_with(drawn: Motif) -> Text? {
-  names = drawn.regions.map(region => unicode.name_key(region.name))
-  if drawn.regions.size < 2 { return "Drag on the cloth to draw." }
-  if drawn.name.is_blank() { return "Give the motif a name." }
+fn problem_with(name: Str, regions: [Region]) -> Text? {
+  names = regions.map(region => unicode.name_key(region.name))
+  if regions.size < 2 { return "Drag on the cloth to draw." }
+  if name.is_blank() { return "Give the motif a name." }
   if names.has("") or Set.of(names).size < names.size {
     return "Give each region a name of its own."
   }

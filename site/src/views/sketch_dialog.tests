@@ -49,7 +49,7 @@ test "redrawing a motif keeps its colors, and removing it can be undone" {
   enter(tab, "Target for Region 1", "#aa2200")
   tab.click("Redraw")
   tab.click("Draw Region 2")
-  draw_line(tab)
+  draw_line(tab, lower_by: 60.0)
   tab.click("Save motif")
   expect texts(tab, ".regions strong") == ["Ground", "Region 1", "Region 2"]
   expect tab.value("Target for Region 1") == "#aa2200" and tab.count("Use My motif") == 1
@@ -126,9 +126,71 @@ fn draw_twice(lower_brush: Str, upper_brush: Str) -> BrowserTab {
 test "a region that's wholly painted over isn't dyed" {
   set_time_limit(120s)
   tab = draw_twice(each("Fine", "Bold"), "Bold")
+  expect texts(tab, ".dropped") == ["Region 3 can't be seen, and will be dropped."]
   tab.click("Save motif")
   expect texts(tab, ".regions strong") == ["Ground", "Region 2"]
   expect tab.is_visible("2 baths, 2 waxings, 2 boil-outs")
   tab.click("Sequence")
   expect not tab.has_text(css(".storyboard"), "Camwood red")
+}
+
+test "undoing the stroke that covers a region brings it back" {
+  tab = draw_twice("Fine", "Bold")
+  tab.click("Undo a stroke")
+  expect tab.count(css(".dropped")) == 0
+  tab.click("Save motif")
+  expect texts(tab, ".regions strong") == ["Ground", "Region 3"]
+}
+
+fn expect_both_regions_saved(tab: BrowserTab) {
+  expect tab.count(css(".dropped")) == 0
+  tab.click("Save motif")
+  expect texts(tab, ".regions strong") == ["Ground", "Region 2", "Region 3"]
+}
+
+test "a region is kept if only its edges show" {
+  expect_both_regions_saved(draw_twice("Bold", "Fine"))
+}
+
+test "a region is kept if it's only a Fine dot" {
+  tab = open_pad()
+  tab.click("Draw Region 2")
+  draw_line(tab)
+  for target in ["Draw Region 3", "Fine", "Once"] { tab.click(target) }
+  tab.point_at(css(".pad"), 200.0, 220.0)
+  tab.pointer_down()
+  tab.pointer_up()
+  expect_both_regions_saved(tab)
+}
+
+test "a drawing that's all painted out says why it can't be saved" {
+  tab = open_pad()
+  draw_line(tab)
+  tab.click("Draw Ground")
+  draw_line(tab)
+  expect tab.is_disabled("Save motif")
+  expect texts(tab, "dialog footer p")
+    == ["Region 1 can't be seen, and will be dropped. Drag on the cloth to draw."]
+}
+
+test "a saved motif keeps a hidden region until it's redrawn" {
+  set_time_limit(120s)
+  tab = draw_twice("Bold", "Fine")
+  tab.click("Save motif")
+  saved = tab.stored(:local, "design") else panic("nothing was saved")
+  tab.store(:local, "design", saved.replace(`"fine"`, `"bold"`))
+  tab.reload()
+  tab.click("Redraw")
+  expect texts(tab, ".dropped") == ["Region 3 can't be seen, and will be dropped."]
+  tab.click("Cancel")
+  expect texts(tab, ".regions strong") == ["Ground", "Region 2", "Region 3"]
+  for target in ["Redraw", "Save motif"] { tab.click(target) }
+  expect texts(tab, ".regions strong") == ["Ground", "Region 2"]
+  expect tab.value("Target for Region 2") == "#f0b51c"
+}
+
+test "a saved region whose strokes are all undone is named too" {
+  tab = draw_twice("Bold", "Fine")
+  for target in ["Save motif", "Redraw", "Undo a stroke"] { tab.click(target) }
+  expect texts(tab, ".dropped") == ["Region 2 can't be seen, and will be dropped."]
 }
