@@ -299,3 +299,24 @@ test "withdrawing one miss doesn't deny the stain of another" {
   expect texts(tab, ".carry-on .verdict") == ["Off target: Leaves"]
     and tab.count(css(".replaced")) == 0
 }
+
+// Starts Sankofa, finishes some steps, changes the shelf and reports the sun.
+fn miss_after(steps_done: Int, change_shelf: fn(BrowserTab)) -> BrowserTab {
+  tab = open_workshop("Sankofa")
+  finish_steps(tab, steps_done)
+  tab.click("Design")
+  change_shelf(tab)
+  for target in ["Workshop", "I missed a region", "Sun in step 4"] { tab.click(target) }
+  tab
+}
+
+test "both previews say that a dye has been removed" {
+  tab = miss_after(4, page => page.click("Remove Indigo"))
+  steps = texts(tab, ".revised-steps li")
+  expect steps[steps.size - 4..] == ["Indigo ¾", "Dry", "Boil out", "Dry"]
+  expect texts(tab, ".revised .verdict") == ["Every color is on target"]
+  for preview in [".carry-on", ".revised"] {
+    expect texts(tab, "{preview} .changed-dye")
+      == ["Indigo has been removed. The picture assumes it as it was."]
+  }
+}
