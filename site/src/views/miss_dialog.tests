@@ -1,6 +1,6 @@
 import test_tabs { BrowserTab, css, open_tab, wait }
 import ../reading {
-  coated, draw_line, fill, finish_steps, open_workshop, region_fill, region_fills, texts,
+  coated, draw_line, enter, fill, finish_steps, open_workshop, region_fill, region_fills, texts,
 }
 
 with test_tabs
@@ -319,4 +319,32 @@ test "both previews say that a dye has been removed" {
     expect texts(tab, "{preview} .changed-dye")
       == ["Indigo has been removed. The picture assumes it as it was."]
   }
+}
+
+// Each dye is kept, removed or recolored. Gold's bath is over by step 4, and the red's by step 9.
+test "each preview names just the dyes in its own steps that are no longer as they were" {
+  set_time_limit(240s)
+  names = ["Gold", "Camwood red", "Turquoise", "Indigo"]
+  (done, fates) = each(
+    (4, ["kept", "kept", "kept", "recolored"]),
+    (4, ["removed", "kept", "kept", "kept"]),
+    (4, ["recolored", "removed", "recolored", "removed"]),
+    (9, ["kept", "recolored", "removed", "kept"]),
+  )
+  tab = miss_after(done, page => {
+    for at, name in names {
+      if fates[at] == "removed" { page.click("Remove {name}") }
+      if fates[at] == "recolored" { enter(page, "Color of {name}", "#803090") }
+    }
+  })
+
+  var expected = List<Text>()
+  for at in (if done == 4 { 1 } else { 2 })..names.size {
+    if fates[at] != "kept" {
+      expected.push("{names[at]} has been {fates[at]}. The picture assumes it as it was.")
+    }
+  }
+
+  expect texts(tab, ".carry-on .changed-dye") == expected
+  if done == 4 { expect texts(tab, ".revised .changed-dye") == expected }
 }
