@@ -5,12 +5,6 @@ shows how the cloth should look at every stage. It runs in the browser, with no 
 your work there. It's written in Stet, whose pages are experimental, and it has been tried only in
 Chromium.
 
-## Open questions for the owner
-
-1. **Should a revision avoid a dye that has been removed or recolored?** It may still repeat the
-   cloth's own remaining baths, as they were entered, since the shelf may have been changed for the
-   next design. Any other bath comes from today's shelf.
-
 ## Using it
 
 1. **Design.** Choose a motif or draw your own, give each region a target color, and enter your
@@ -40,6 +34,9 @@ To run it, you need Stet and Node 22.15 or later. The page's tests need Chromium
 - **A miss** is a whole region that was left out of a waxing. Its revision may use any dye that you
   have by then. Otherwise, changing the design doesn't affect a cloth that has been started. If
   you've already taken the step that's on the screen, tick the box that says so.
+- **A dye that has been removed or recolored** may still be called for, since a revision may repeat
+  the cloth's own baths as they were entered. Each preview names such dyes in its steps, and its
+  picture assumes them as they were. A dye is known by its name, whatever its capitals.
 - **Withdrawing a miss** says that the wax did go on at that step. You can do it for as long as the
   cloth is on the bench, and Back never does it. Carrying on then keeps the steps that are left, and
   adds a boil-out and a drying if they'd leave wax on the cloth. A miss that was reported before the
@@ -91,6 +88,8 @@ site/src/design.stet.
 - A region is called stained just if the newly ticked misses have changed its color.
 - Either choice then takes its preview's steps, ends with its preview's cloth, and accepts just the
   regions that its preview flagged. That each button takes the right choice is only tested.
+- The dyes that are found to be removed or recolored are just those that the steps call for and the
+  shelf no longer has, by name and color. That each preview shows its own is only tested.
 - Adding a dye never puts a color off target. Nor does it add work, unless some color comes nearer
   its target, where two boil-outs count as three baths and waxings aren't counted. This says
   nothing of recoloring a dye, or of removing one that isn't the last.

@@ -89,6 +89,40 @@ pub fn Design.recolor_dye(edit self, name: Str, full_color: Color) {
 
 pub fn Design.remove_dye(edit self, name: Str) { @dyes.retain(one => one.name != name) }
 
+// A dye that a cloth's steps call for, and that's no longer on the shelf as it was.
+pub data ChangedDye { dye: Dye, is_removed: Bool }
+
+// Each is listed once, in the order of its first bath. One that isn't removed has been recolored.
+pub fn Design.changed_dyes(self, steps: [Step]) -> List<ChangedDye> {
+  // No bath calls for a dye that she lacks without its being listed.
+  claim every step in steps {
+    if step is :dip(bath) {
+      result.any(one => one.dye == bath.dye) or @colors_of(bath.dye.name).has(bath.dye.color)
+    }
+  }
+
+  claim every one in result {
+    (any step in steps { step is :dip(bath) and bath.dye == one.dye })
+      and not @colors_of(one.dye.name).has(one.dye.color)
+      and one.is_removed == @colors_of(one.dye.name).is_empty()
+  }
+
+  var changed = List<ChangedDye>()
+  for step in steps {
+    :dip(bath) = step else continue
+    on_shelf = @colors_of(bath.dye.name)
+    found = ChangedDye { dye: bath.dye, is_removed: on_shelf.is_empty() }
+    if not on_shelf.has(bath.dye.color) and not changed.has(found) { changed.push(found) }
+  }
+
+  changed
+}
+
+// The colors on the shelf that go by this name, however it's capitalized.
+fn Design.colors_of(self, name: Str) -> List<Color> {
+  @dyes.filter(one => unicode.name_key(one.name) == unicode.name_key(name)).map(one => one.color)
+}
+
 // The color that a scrap of the cloth would be after these baths.
 pub fn Design.sample(self, baths: [Bath]) -> Color {
   Cloth(@cloth_color, 1).after_all(baths.map(bath => Step.dip(bath))).color_of(0)

@@ -118,3 +118,15 @@ test "the search ends on pale shelves, however many baths its colors take" {
 
   expect deepest >= 8
 }
+
+test "a dye that's put back as it was isn't called changed, however its name is written" {
+  var changed = example()
+  indigo = changed.dyes[3]
+  steps: List<Step> = [:dip(Bath { dye: indigo, strength: 1 }), :dry]
+  changed.remove_dye("Indigo")
+  expect changed.changed_dyes(steps + steps) == [ChangedDye { dye: indigo, is_removed: true }]
+  changed.add_dye("INDIGO", indigo.color)
+  expect changed.changed_dyes(steps).is_empty()
+  changed.recolor_dye("INDIGO", from_hex(0x803090))
+  expect changed.changed_dyes(steps) == [ChangedDye { dye: indigo, is_removed: false }]
+}

@@ -2,6 +2,15 @@ h3 { font-size: 1rem }
 figcaption { display: grid; gap: 0.25rem; margin-top: 0.4rem; color: inherit }
 .damage { font-weight: 600 }
 
+.changed-dye {
+  margin: 0;
+  padding: 0.35rem 0.6rem;
+  border-radius: var(--radius);
+  background: var(--flag-tint);
+  color: var(--flag-ink);
+  overflow-wrap: anywhere;
+}
+
 .waxings { display: flex; flex-wrap: wrap; gap: 0.4rem; --stencil-size: 2.25rem }
 .waxings small { display: block; color: var(--muted-foreground); line-height: 1.1 }
 

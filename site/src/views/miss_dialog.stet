@@ -142,6 +142,12 @@ view Outcome(title: Str, shown: Motif, layers: List<Layer>, planned: Plan, ...fi
       <h3>{title}</h3>
       <Verdict shown={shown} planned={planned}/>
       <Shortfalls shown={shown} planned={planned}/>
+      for at, changed in studio.current.changed_dyes(planned.steps) key at {
+        fate = if changed.is_removed { "removed" } else { "recolored" }
+        <p class="changed-dye">
+          "{changed.dye.name} has been {fate}. The picture assumes it as it was."
+        </p>
+      }
     </figcaption>
   </figure>
 }
