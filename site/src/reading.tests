@@ -1,6 +1,6 @@
 // Ways for the page's tests to work it, and to read back what it draws.
 import colors
-import test_tabs { BrowserTab, css, open_tab }
+import test_tabs { BoundingBox, BrowserTab, css, open_tab }
 import ./rules/color
 
 pub fn texts(tab: BrowserTab, selector: Str) -> List<Text> { tab.texts(css(selector)) }
@@ -49,4 +49,19 @@ pub fn draw_line(tab: BrowserTab, lower_by: F64 = 0.0) {
   tab.pointer_down()
   tab.point_at(css(".pad"), 120.0, 60.0 + lower_by)
   tab.pointer_up()
+}
+
+// Whether the open dialog's buttons are all inside it, and it's inside a window of this size.
+pub fn shows_dialog_buttons(tab: BrowserTab, width: Int, height: Int) -> Bool {
+  frame = tab.bounding_box(css("dialog"))
+  window = BoundingBox { x: 0.0, y: 0.0, width: F64(width), height: F64(height) }
+  is_inside(frame, window)
+    and tab.bounding_boxes(css("dialog footer button")).all(button => is_inside(button, frame))
+}
+
+fn is_inside(inner: BoundingBox, outer: BoundingBox) -> Bool {
+  outer.x <= inner.x
+    and inner.x + inner.width <= outer.x + outer.width
+    and outer.y <= inner.y
+    and inner.y + inner.height <= outer.y + outer.height
 }

@@ -1,6 +1,7 @@
 import test_tabs { BrowserTab, css, open_tab, wait }
 import ../reading {
-  coated, draw_line, enter, fill, finish_steps, open_workshop, region_fill, region_fills, texts,
+  coated, draw_line, enter, fill, finish_steps, open_workshop, region_fill, region_fills,
+  shows_dialog_buttons, texts,
 }
 
 with test_tabs
@@ -347,4 +348,13 @@ test "each preview names just the dyes in its own steps that are no longer as th
 
   expect texts(tab, ".carry-on .changed-dye") == expected
   if done == 4 { expect texts(tab, ".revised .changed-dye") == expected }
+}
+
+test "all three buttons are in view without scrolling, on a laptop and on a phone" {
+  set_time_limit(120s)
+  tab = miss_after(4, page => page.click("Remove Indigo"))
+  for width in [1280, 390] {
+    tab.resize(width, 800)
+    expect tab.count(css("dialog footer button")) == 3 and shows_dialog_buttons(tab, width, 800)
+  }
 }
