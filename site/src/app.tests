@@ -1,5 +1,5 @@
 import test_tabs { css, open_tab }
-import ./reading { finish_steps, open_workshop }
+import ./reading { finish_steps, open_workshop, shows_dialog_buttons }
 
 with test_tabs
 
@@ -84,4 +84,22 @@ test "the warning for an unreadable design says which design is shown" {
   shown = if tab.is_visible("Petals") { "the last one that this tab had" } else { "the example" }
   expect tab.texts(css("main > .alert"))
     == ["Your saved design couldn't be read, so this is {shown}."]
+}
+
+test "every dialog's buttons stay in view while its contents scroll" {
+  set_time_limit(240s)
+  targets: List<Text> = each(
+    ["Draw one"],
+    ["Remove Gold", "Remove Camwood red", "Remove Turquoise", "Sequence", "Start dyeing"],
+    ["Workshop", "Start dyeing", "Done", "I missed a region", "Ground in step 1"],
+  )
+  tab = open_tab("/")
+  for target in targets { tab.click(target) }
+  for (width, height) in [(1280, 800), (390, 800), (320, 560), (800, 390)] {
+    tab.resize(width, height)
+    for distance in [-5000.0, 150.0, 5000.0] {
+      tab.scroll_by(css("dialog"), 0.0, distance)
+      expect shows_dialog_buttons(tab, width, height)
+    }
+  }
 }
