@@ -106,9 +106,25 @@ h2 { font-family: var(--font-heading); font-size: 1.35rem; overflow-wrap: anywhe
 .panel > header h2 { flex: 1 0 auto; max-width: 100% }
 .panel :is(h2, h3, p, figure) { margin: 0 }
 
-dialog { text-align: start }
+dialog { text-align: start; scroll-padding-bottom: 9rem }
 dialog.roomy { width: min(54rem, 100vw - 1rem); max-width: none }
-dialog footer { display: flex; flex-wrap: wrap; justify-content: end; gap: 0.5rem }
+
+/* The buttons stay in view while the rest scrolls behind them. The footer spreads over the dialog's
+   padding, so that nothing shows round it. */
+dialog footer {
+  --edge: calc(var(--spacing) * 6);
+  position: sticky;
+  bottom: calc(-1 * var(--edge));
+  z-index: 1;
+  display: flex;
+  flex-wrap: wrap;
+  justify-content: end;
+  gap: 0.5rem;
+  margin: 0 calc(-1 * var(--edge)) calc(-1 * var(--edge));
+  padding: 0.75rem var(--edge);
+  border-top: 1px solid var(--border);
+  background: var(--popover);
+}
 
 /* A toast is kept clear of the workshop's buttons. */
 .toasts { --toasts-inset: 0.5rem 1rem auto auto }

@@ -53,6 +53,7 @@ pub view MissDialog(work: Work, layers: List<Layer>, on.close) {
         }
       }
       <footer>
+        if @offer is some(found) { <Stakes shown={work.motif} found={found}/> }
         <button class="ghost" on.click={on.close()}>"Cancel"</button>
         if @offer is some(found) {
           <button class.primary={not found.favors_revision()} on.click={follow(found.carry_on)}>
@@ -150,6 +151,20 @@ view Outcome(title: Str, shown: Motif, layers: List<Layer>, planned: Plan, ...fi
       }
     </figcaption>
   </figure>
+}
+
+// A button can be pressed while its preview is scrolled out of sight, so this goes beside them.
+view Stakes(shown: Motif, found: Rescue) {
+  (carrying_on, revising) = (found.carry_on.preview.flagged, found.revised.preview.flagged)
+
+  <div class="stakes">
+    if not carrying_on.is_empty() {
+      <small>"Carrying on leaves {wording.region_names(shown, carrying_on)} off target."</small>
+    }
+    if found.has_revision() and not revising.is_empty() {
+      <small>"Revising leaves {wording.region_names(shown, revising)} off target."</small>
+    }
+  </div>
 }
 
 view RevisedSteps(shown: Motif, planned: Plan) {

@@ -358,3 +358,11 @@ test "all three buttons are in view without scrolling, on a laptop and on a phon
     expect tab.count(css("dialog footer button")) == 3 and shows_dialog_buttons(tab, width, 800)
   }
 }
+
+test "what each choice leaves off target is named beside the buttons" {
+  tab = miss_the_sun(4)
+  expect texts(tab, "footer .stakes small") == ["Carrying on leaves Sun off target."]
+  tab.click("Border in step 1")
+  expect texts(tab, "footer .stakes small")
+    == ["Carrying on leaves Border, Sun off target.", "Revising leaves Border off target."]
+}

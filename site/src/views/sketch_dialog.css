@@ -16,7 +16,7 @@
 .inks button { display: block; min-height: 0; border-radius: 6px }
 .inks [aria-pressed="true"] { box-shadow: 0 0 0 2px var(--card), 0 0 0 4px var(--foreground) }
 
-footer p { flex: 1 1 12rem; align-self: center; margin: 0; overflow-wrap: anywhere }
+footer p { flex: 1 1 16rem; align-self: center; margin: 0; overflow-wrap: anywhere }
 .dropped { color: var(--flag-ink) }
 
 @media (min-width: 46rem) {
