@@ -34,6 +34,9 @@ pub view MissDialog(work: Work, layers: List<Layer>, on.close) {
   <dialog.Dialog class="roomy" aria-labelledby="miss-title" on.close={on.close()}>
     <div class="stack">
       <h2 id="miss-title">"What didn't get waxed?"</h2>
+      if not work.job.misses.is_empty() {
+        <p class="muted">"Untick a recorded miss if the wax did go on at that step."</p>
+      }
       <Waxings work={work} layers={layers} misses={edit @misses}/>
       if work.job.next_step() is some(step)
           and wording.already_taken(work.motif, step) is some(words) {
@@ -146,7 +149,7 @@ view Outcome(title: Str, shown: Motif, layers: List<Layer>, planned: Plan, ...fi
       for at, changed in studio.current.changed_dyes(planned.steps) key at {
         fate = if changed.is_removed { "removed" } else { "recolored" }
         <p class="changed-dye">
-          "{changed.dye.name} has been {fate}. The picture assumes it as it was."
+          "{changed.dye.name} has been {fate}. The picture assumes the dye as it was."
         </p>
       }
     </figcaption>

@@ -183,6 +183,7 @@ test "a miss that was reported by mistake can be withdrawn later" {
   tab = recorded_sun()
   tab.click("I missed a region")
   expect tab.is_checked("Sun in step 4") and not tab.is_checked("Leaves in step 4")
+  expect tab.is_visible("Untick a recorded miss if the wax did go on at that step.")
   expect tab.count(css("dialog figure")) == 0
 
   tab.click("Sun in step 4")
@@ -318,7 +319,7 @@ test "both previews say that a dye has been removed" {
   expect texts(tab, ".revised .verdict") == ["Every color is on target"]
   for preview in [".carry-on", ".revised"] {
     expect texts(tab, "{preview} .changed-dye")
-      == ["Indigo has been removed. The picture assumes it as it was."]
+      == ["Indigo has been removed. The picture assumes the dye as it was."]
   }
 }
 
@@ -342,7 +343,7 @@ test "each preview names just the dyes in its own steps that are no longer as th
   var expected = List<Text>()
   for at in (if done == 4 { 1 } else { 2 })..names.size {
     if fates[at] != "kept" {
-      expected.push("{names[at]} has been {fates[at]}. The picture assumes it as it was.")
+      expected.push("{names[at]} has been {fates[at]}. The picture assumes the dye as it was.")
     }
   }
 
