@@ -85,8 +85,9 @@ site/src/design.stet.
   to come only at a waxing that you tick or untick.
 - After either choice, the misses that are recorded in the steps that you've done are just those
   that you left ticked. Done and Back don't change them. That the dialog lists them is only tested.
-- A region is called stained just if the newly ticked misses have changed its color.
-- Either choice then takes its preview's steps, ends with its preview's cloth, and accepts just the
+- A region is found to be stained just if the newly ticked misses have changed its color, so never
+  because of a withdrawal alone.
+- Either choice takes its preview's steps, ends with its preview's cloth, and accepts just the
   regions that its preview flagged. That each button takes the right choice is only tested.
 - The dyes that are found to be removed or recolored are just those that the steps call for and the
   shelf no longer has, by name and color. That each preview shows its own is only tested.
@@ -95,7 +96,8 @@ site/src/design.stet.
   nothing of recoloring a dye, or of removing one that isn't the last.
 
 A saved cloth is checked as it's read. It's reported as unreadable if it would miss a target that
-wasn't accepted, wax or dip wet cloth, wax a region that its motif lacks, or end wet or waxed.
+wasn't accepted, wax or dip wet cloth, wax a region that its motif lacks, or end wet or waxed, or if
+it records a miss that doesn't fit its waxing.
 
 These are only tested.
 
@@ -103,21 +105,22 @@ These are only tested.
 - The search meets every target that three baths can reach. It's compared with trying every series
   of baths, on generated dyes and targets, from white, tinted, dyed, waxed and wet cloth. A target
   that takes more is met only if it can share baths that the search chose for other regions.
-- A revision is offered when one would help. With the same shelf, it flags only stained regions that
-  no three baths can put right, and those that were flagged already.
+- A revision is offered when one would help. After a miss is reported, and with the same shelf, it
+  flags only stained regions that no three baths can put right, and those that were flagged already.
 - A target is called too light only if no dye meets it. That's compared with trying a grid of dyes.
 - A sequence is short. It's compared with a search of every series of full baths, on each choice of
   the eight colors that three primary dyes make. The four motifs, and twelve designs with a full
   shelf, are held to the lengths that they have today.
-- Dropping a region changes nothing in the picture but such a speck, and an uncovered Fine dot always
-  shows. What shows is compared with a slow model that traces the picture's own paths.
+- Dropping a region changes nothing in the picture that's as wide as half a Fine line, and an
+  uncovered Fine dot always shows. That's compared with a slow model that traces the picture's paths.
 - The code doesn't panic, and the search ends in good time, even on a full shelf of pale dyes.
 - All that the page draws, says and saves.
 
 ## The code
 
 In site/src, rules/ has the mixing model, the cloth, the search and the revisions, with no vars or
-views. art/ has the motifs and what shows of a drawing, state/ has what's saved, and views/ has the screens.
+views. art/ has the motifs and what shows of a drawing, state/ has what's saved, and views/ has the
+screens.
 
 The page uses Stet's look, icons, tabs, dialogs, toasts, tooltips, shortcuts, data table, zoomable
 picture and undo. It leaves out menus, since each choice has few enough options to show them all.

@@ -120,6 +120,12 @@ pub fn Design.changed_dyes(self, steps: [Step]) -> List<ChangedDye> {
 
 // The colors on the shelf that go by this name, however it's capitalized.
 fn Design.colors_of(self, name: Str) -> List<Color> {
+  claim every shown: Color {
+    result.has(shown) == any one in @dyes {
+      one.color == shown and unicode.name_key(one.name) == unicode.name_key(name)
+    }
+  }
+
   @dyes.filter(one => unicode.name_key(one.name) == unicode.name_key(name)).map(one => one.color)
 }
 

@@ -145,10 +145,18 @@ fn Job.corrected_step(self, at: Int, misses: [Miss]) -> Step {
 }
 
 // The steps that have been done, as they really went.
-pub fn Job.history(self, misses: [Miss]) -> List<Step> { @corrected(misses)[..@done] }
+pub fn Job.history(self, misses: [Miss]) -> List<Step> {
+  claim result.size == @done and every at, step in result { step == @corrected(misses)[at] }
+
+  @corrected(misses)[..@done]
+}
 
 // The cloth as it really is now.
-pub fn Job.real_cloth(self, misses: [Miss]) -> Cloth { @blank_cloth().after_all(@history(misses)) }
+pub fn Job.real_cloth(self, misses: [Miss]) -> Cloth {
+  claim result == @blank_cloth().after_all(@history(misses))
+
+  @blank_cloth().after_all(@history(misses))
+}
 
 // What it takes to carry on. A revision may have dropped the boil-out that a withdrawn miss needs.
 pub fn Job.steps_left(self, misses: [Miss]) -> List<Step> {
