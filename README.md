@@ -30,6 +30,21 @@ To run it, you need Stet and Node 22.15 or later. The page's tests need Chromium
   1994, weighted by the mean chroma of the two colors.
 - **The sequence** trades fewer baths and boil-outs against nearer colors, within that tolerance.
   It's short, but may not be the shortest.
+- **Amounts.** A bath takes the cloth's weight × its dye's percentage × its strength, rounded up to
+  0.1 g, in 20 liters of water per kilogram, rounded up to 0.1 liter. None of that changes its color.
+  A weight is 1 to 50,000 whole grams, a percentage 0.1 to 20.0, and a jar 0 to 100,000 g, or blank
+  for plenty. The last two go in tenths. Anything else is refused, and the old value stays.
+- **Short jars.** The usual sequence is the one that plenty of every dye would give. It's kept if it
+  fits the jars, unless adding a dye would then have done harm. Otherwise the page plans within the
+  jars, flags what that misses, and says how much more of each dye the usual sequence needs.
+- **A started cloth** keeps its weight, and each bath its grams. One that was started before the page
+  gave amounts has none, and ignores the jars.
+- **Finishing a bath** takes its grams from the jar of that name, or all that's there. A blank jar or
+  a removed dye gives nothing. Back and "Take it back" return just what was taken. Clearing the
+  bench, starting another cloth, Undo and Redo neither return dye nor take it.
+- **A revision fits the jars** as they are now, and its new baths go by the cloth's weight and
+  today's percentages. If carrying on fits too, the revision loses no target that carrying on meets.
+  If not, there's always a revision, and the targets that it loses are named first.
 - **A flagged color** can still be dyed, once you've seen what you'll get and accepted it.
 - **A miss** is a whole region that was left out of a waxing. Its revision may use any dye that you
   have by then. Otherwise, changing the design doesn't affect a cloth that has been started. If
