@@ -3,11 +3,13 @@ import colors { Color }
 import json { Json }
 import unicode
 import ./art/motif { Motif }
+import ./rules/amounts { Weight }
 import ./rules/cloth { Cloth, Step }
 import ./rules/color { Tolerance, from_hex }
 import ./rules/dye { Bath, Dye }
 import ./rules/plan { Goal, Plan }
 import ./rules/planner
+import ./rules/stock { Stock, Supply }
 
 // The search grows with the cube of this, and it runs after every change.
 pub const most_dyes = 10
@@ -18,6 +20,8 @@ pub data Design {
   cloth_color: Color,
   dyes: List<Dye>,
   tolerance: Tolerance,
+  weight: Weight = 700,
+  stock: Stock = Stock {},
 } where 0 <= chosen < motifs.size and dyes.size <= most_dyes
 
 pub Design is Json
@@ -43,6 +47,8 @@ pub fn Design.goal(self) -> Goal { Goal { targets: @motif().targets(), tolerance
 
 pub fn Design.blank_cloth(self) -> Cloth { Cloth(@cloth_color, @motif().regions.size) }
 
+pub fn Design.supply(self) -> Supply { Supply { weight: @weight, stock: @stock } }
+
 pub fn Design.plan(self) -> Plan {
   // The flags are about the colors that she chose, on her own cloth.
   spec regions = @motifs[@chosen].regions
@@ -52,9 +58,11 @@ pub fn Design.plan(self) -> Plan {
   claim result.start.is_finished_by(result.steps)
 
   // The planner's proof about a new dye holds only if it gets the whole shelf, in order.
-  claim if planner.find(result.goal, result.start, @dyes) returns found { result == found }
+  claim if planner.find(result.goal, result.start, @dyes, @supply()) returns found {
+    result == found
+  }
 
-  planner.find(@goal(), @blank_cloth(), @dyes)
+  planner.find(@goal(), @blank_cloth(), @dyes, @supply())
 }
 
 pub fn Design.set_target(edit self, region: Int, target: Color) {

@@ -40,6 +40,34 @@ pub fn open_workshop(motif_name: Str) -> BrowserTab {
   tab
 }
 
+// A design and a cloth as the page saved them before it gave amounts. The cloth is at step 2, and
+// its baths are Indigo at ½ strength, twice.
+pub fn open_old_saves() -> BrowserTab {
+  motif = `{"name":"Adinkrahene","art":"adinkrahene","regions":[`
+    + `{"name":"Ground","target":"#293d82"},{"name":"Bands","target":"#293d82"},`
+    + `{"name":"Diamonds","target":"#657aae"},{"name":"Combing and dots","target":"#faf5e8"},`
+    + `{"name":"Rings","target":"#faf5e8"}]}`
+  indigo = `{"name":"Indigo","color":"#2a3f8f"}`
+  bath = `{"dip":{"dye":` + indigo + `,"strength":2}},"dry",`
+  old_design = `{"motifs":[`
+    + motif
+    + `],"chosen":0,"cloth_color":"#faf5e8","dyes":[`
+    + indigo
+    + `],"tolerance":"close"}`
+  old_job = `{"goal":{"targets":["#293d82","#293d82","#657aae","#faf5e8","#faf5e8"],`
+    + `"tolerance":"close"},"cloth_color":"#faf5e8","steps":[{"wax":[3,4]},`
+    + bath
+    + `{"wax":[2]},`
+    + bath
+    + `"boil_out","dry"],"done":1,"accepted":[]}`
+
+  tab = open_tab("/")
+  tab.store(:local, "design", old_design)
+  tab.store(:unsent, "bench", `{"work":{"motif":` + motif + `,"job":` + old_job + `}}`)
+  tab.reload()
+  tab
+}
+
 pub fn finish_steps(tab: BrowserTab, count: Int) {
   for _ in 0..count { tab.click("Done") }
 }

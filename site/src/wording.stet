@@ -1,5 +1,6 @@
 // How the page puts baths, steps and plans into words.
 import ./art/motif { Motif }
+import ./rules/amounts { Amounts }
 import ./rules/cloth { Step }
 import ./rules/dye { Bath, Dye, full_strength }
 import ./rules/plan { Plan }
@@ -37,7 +38,15 @@ pub fn workload(planned: Plan) -> Text {
   "{baths}, {waxings}, {planned.boil_out_count().with_noun("boil-out")}"
 }
 
-pub fn gap_text(gap: Int) -> Text { "ΔE {gap / 10}.{gap % 10}" }
+pub fn decimal(tenths: Int) -> Text { "{tenths / 10}.{tenths % 10}" }
+
+pub fn gap_text(gap: Int) -> Text { "ΔE {decimal(gap)}" }
+
+pub fn grams(tenths: Int) -> Text { "{decimal(tenths)} g" }
+
+pub fn liters(tenths: Int) -> Text { "{decimal(tenths)} liters" }
+
+pub fn bath_amounts(weighed: Amounts) -> Text { "{grams(weighed.dye)} in {liters(weighed.water)}" }
 
 pub fn bath_name(bath: Bath) -> Text {
   strength = if bath.strength == full_strength { "full" } else { amount(bath.strength) }
@@ -78,6 +87,7 @@ pub fn guidance(step: Step) -> Text {
   match step {
     :wax([]) => "The steps that follow allow for that."
     :wax(_) => "Cover the parts that are striped brown and gold. Then turn the cloth over, and check that the wax has gone right through."
+    :dip(bath) if bath.amounts is some(weighed) => "Mix a cold bath with {grams(weighed.dye)} of {bath.dye.name} in {liters(weighed.water)} of water. Dip the whole cloth, and rinse it."
     :dip(bath) if bath.strength < full_strength => "Mix a cold bath with {amount(bath.strength)} of the dye that you'd use for a full one. Dip the whole cloth, and rinse it."
     :dip(_) => "Mix a cold bath at full strength. Dip the whole cloth, and rinse it."
     :dry => "Hang it in the shade until there's no damp left. The colors look darker than the picture until then."

@@ -3,6 +3,7 @@
 // nothing ever makes a color lighter.
 import colors { Color }
 import json { Json }
+import ./amounts { Amounts }
 
 // How much of one kind of light is held back, on a logarithmic scale. Adding densities multiplies
 // the colors, and since they're whole numbers, no rounding builds up from bath to bath.
@@ -74,7 +75,8 @@ pub const full_strength = 4
 // A bath's strength, in quarters of the dye that a full bath takes.
 pub type Strength = Int where 1 <= it <= full_strength
 
-pub data Bath is Json { dye: Dye, strength: Strength }
+// A bath has amounts once it has been weighed out for a cloth. They have no part in its color.
+pub data Bath is Json { dye: Dye, strength: Strength, amounts: Amounts? = none }
 
 // A quarter is rounded before it's multiplied, so two half baths add exactly what a full one does.
 pub fn Bath.layer(self) -> Shade {

@@ -1,6 +1,7 @@
 // A cloth that's being dyed, and how far along it is.
 import colors { Color }
 import json { Json }
+import ./amounts { Weight }
 import ./cloth { Cloth, Step }
 import ./color
 import ./plan { Goal, Plan }
@@ -9,7 +10,8 @@ import ./plan { Goal, Plan }
 pub data Miss { step: Int, region: Int }
 
 // `accepted` has the regions that the designer was warned of, and chose to dye all the same. A
-// waxing in `steps` has only the regions that weren't missed, and `misses` has the rest.
+// waxing in `steps` has only the regions that weren't missed, and `misses` has the rest. A job
+// that was started before the page gave amounts has no weight.
 pub type Job {
   pub readonly goal: Goal,
   pub readonly cloth_color: Color,
@@ -17,6 +19,7 @@ pub type Job {
   pub readonly done: Int,
   pub readonly accepted: List<Int>,
   pub readonly misses: List<Miss> = [],
+  pub readonly weight: Weight? = none,
 }
   claim 0 <= @done <= @steps.size
   // No step waxes or dips wet cloth, or waxes a region that isn't there, and the cloth ends dry and
@@ -41,7 +44,13 @@ pub Job is Json { omits_defaults = true }
 
 // Returns none if the steps wouldn't finish the cloth, or would miss a target that hasn't been
 // accepted.
-pub fn Job.start(goal: Goal, cloth_color: Color, steps: [Step], accepted: [Int]) -> Job? {
+pub fn Job.start(
+  goal: Goal,
+  cloth_color: Color,
+  steps: [Step],
+  accepted: [Int],
+  weight: Weight? = none,
+) -> Job? {
   spec flagged = Plan(goal, Cloth(cloth_color, goal.targets.size), steps).flagged
   spec is_finished = Cloth(cloth_color, goal.targets.size).is_finished_by(steps)
   claim (result is none) == (not is_finished or any region in flagged { not accepted.has(region) })
@@ -52,12 +61,13 @@ pub fn Job.start(goal: Goal, cloth_color: Color, steps: [Step], accepted: [Int])
       and job.done == 0
       and job.accepted == accepted
       and job.misses.is_empty()
+      and job.weight == weight
   }
 
   planned = Plan(goal, Cloth(cloth_color, goal.targets.size), steps)
   if not planned.start.check_steps(steps) { return none }
   if planned.flagged.any(region => not accepted.has(region)) { return none }
-  Job { goal, cloth_color, steps, done: 0, accepted }
+  Job { goal, cloth_color, steps, done: 0, accepted, weight }
 }
 
 // This is what the workshop draws.
@@ -213,7 +223,7 @@ pub proof fn reports_leave_the_steps_to_come(current: Job, misses: [Miss]) {
 pub fn Job.revised(self, misses: [Miss], preview: Plan) -> Job {
   proved require preview.goal == @goal and preview.start == @real_cloth(misses)
   proved require preview.start.is_finished_by(preview.steps)
-  claim result.cloth_color == @cloth_color and result.done == @done
+  claim result.cloth_color == @cloth_color and result.weight == @weight and result.done == @done
   claim result.steps[..@done] == @history(misses)
   claim result.is_previewed_by(preview)
   claim result.records(self, misses, @done)

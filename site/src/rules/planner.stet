@@ -7,11 +7,12 @@
 import ./beam { Beam, Draft }
 import ./cloth { Cloth, Patch, Step }
 import ./color { Lab }
-import ./dye { Bath, Dye, Shade }
+import ./dye { Dye, Shade }
 import ./plan { Goal, Plan }
 import ./recipe { Candidate, Reach, Recipe, unnoticed_gap }
 import ./schedule { Schedule }
 import ./sequence
+import ./stock { Supply }
 
 // Work is priced in the same units as a gap, so an extra bath has to gain 10 ΔE over the whole
 // motif. A boil-out costs more, since the wax has to be drawn again.
@@ -24,27 +25,28 @@ const most_mixes = 100
 
 data Need { region: Int, patch: Patch, target: Lab, widest_gap: Int, candidates: List<Candidate> }
 
-// Plans from any state of the cloth, which may already be dyed, waxed or wet.
-pub fn find(goal: Goal, start: Cloth, dyes: [Dye]) -> Plan {
+// Plans from any state of the cloth, which may already be dyed, waxed or wet. The supply only
+// weighs out the baths, and has no say in which they are.
+pub fn find(goal: Goal, start: Cloth, dyes: [Dye], supply: Supply = Supply {}) -> Plan {
   claim result.goal == goal and result.start == start
   claim start.is_finished_by(result.steps)
 
-  search(goal, start, dyes).best
+  search(goal, start, dyes, supply).best
 }
 
 // Plans afresh for a cloth that already has plans. If that would lose a target that one of them
 // meets, it plans again, and lets that region keep its baths.
-pub fn find_keeping(goal: Goal, start: Cloth, dyes: [Dye], known: [Plan]) -> Plan {
+pub fn find_keeping(goal: Goal, start: Cloth, dyes: [Dye], supply: Supply, known: [Plan]) -> Plan {
   claim result.goal == goal and result.start == start
   claim start.is_finished_by(result.steps)
 
-  found = search(goal, start, dyes)
+  found = search(goal, start, dyes, supply)
   if known.all(one => found.best.flagged.all(region => one.flagged.has(region))) {
     return found.best
   }
 
   chosen = cheapest_schedule(needs(found, dyes, [found.best] + known), dyes)
-  Plan(goal, start, steps_for(chosen, start, dyes))
+  Plan(goal, start, steps_for(chosen, start, dyes, supply))
 }
 
 // No color that was on target is lost. And unless some color comes nearer, there's no more work,
@@ -58,21 +60,21 @@ pub spec fn is_no_worse(after: Plan, before: Plan) -> Bool {
 }
 
 // A new dye goes at the end of the shelf.
-pub proof fn another_dye_does_no_harm(goal: Goal, start: Cloth, dyes: [Dye]) {
+pub proof fn another_dye_does_no_harm(goal: Goal, start: Cloth, dyes: [Dye], supply: Supply) {
   require dyes.size > 0
-  claim if find(goal, start, dyes[..dyes.size - 1]) returns before {
-    if find(goal, start, dyes) returns after { is_no_worse(after, before) }
+  claim if find(goal, start, dyes[..dyes.size - 1], supply) returns before {
+    if find(goal, start, dyes, supply) returns after { is_no_worse(after, before) }
   }
 }
 
 data Search { reach: Reach, best: Plan }
 
-fn search(goal: Goal, start: Cloth, dyes: [Dye]) -> Search {
+fn search(goal: Goal, start: Cloth, dyes: [Dye], supply: Supply) -> Search {
   claim result.best.goal == goal and result.best.start == start
   claim start.is_finished_by(result.best.steps)
 
   if dyes.is_empty() { return without_dyes(goal, start) }
-  with_last_dye(search(goal, start, dyes[..dyes.size - 1]), dyes)
+  with_last_dye(search(goal, start, dyes[..dyes.size - 1], supply), dyes, supply)
 }
 
 fn without_dyes(goal: Goal, start: Cloth) -> Search {
@@ -83,11 +85,11 @@ fn without_dyes(goal: Goal, start: Cloth) -> Search {
   }
 }
 
-fn with_last_dye(take earlier: Search, dyes: [Dye]) -> Search {
+fn with_last_dye(take earlier: Search, dyes: [Dye], supply: Supply) -> Search {
   earlier.reach.add(dyes[dyes.size - 1])
   (goal, start) = (earlier.best.goal, earlier.best.start)
   chosen = cheapest_schedule(needs(earlier, dyes, [earlier.best]), dyes)
-  next = Plan(goal, start, steps_for(chosen, start, dyes))
+  next = Plan(goal, start, steps_for(chosen, start, dyes, supply))
   if improves(next, earlier.best) { earlier.best = next }
   earlier
 }
@@ -224,13 +226,13 @@ fn extend(draft: Draft, need: Need, candidate: Candidate, edit kept: Beam) {
   }
 }
 
-fn steps_for(chosen: Schedule, start: Cloth, dyes: [Dye]) -> List<Step> {
+fn steps_for(chosen: Schedule, start: Cloth, dyes: [Dye], supply: Supply) -> List<Step> {
   var steps = List<Step>()
   regions = List.filled_by(start.patches.size, region => region)
   for round in round_order(chosen, start, dyes) {
     for taken, dip in chosen.rounds[round] {
       steps.push(:wax(regions.filter(region => chosen.stop(region, round) == taken)))
-      steps.push(:dip(Bath { dye: dyes[dip.dye], strength: dip.strength }))
+      steps.push(:dip(supply.bath(dyes[dip.dye], dip.strength)))
     }
 
     steps.push(:boil_out)

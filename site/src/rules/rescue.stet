@@ -5,6 +5,7 @@ import ./job { Job, Miss }
 import ./plan { Plan }
 import ./planner
 import ./sequence
+import ./stock { Stock, Supply }
 
 // What the designer is shown, and the job that she gets by choosing it.
 pub type Choice { pub readonly preview: Plan, pub readonly job: Job }
@@ -15,7 +16,7 @@ pub type Choice { pub readonly preview: Plan, pub readonly job: Job }
 pub data Rescue { carry_on: Choice, revised: Choice, stained: List<Int>, has_old_stain: Bool }
 
 // `misses` has all that she now says were missed, including any that are recorded already.
-pub fn offer(current: Job, misses: [Miss], dyes: [Dye]) -> Rescue {
+pub fn offer(current: Job, misses: [Miss], dyes: [Dye], stock: Stock = Stock {}) -> Rescue {
   claim result.carry_on.continues(current, misses) and result.revised.continues(current, misses)
   claim result.carry_on.preview.steps == current.steps_left(misses)
   claim result.carry_on.job.records(current, misses, current.steps.size)
@@ -40,7 +41,8 @@ pub fn offer(current: Job, misses: [Miss], dyes: [Dye]) -> Rescue {
   carry_on = Plan(current.goal, now, remaining)
   mending = Step.wax(regions.filter(region => intended.patches[region].is_waxed))
   mended = Plan(current.goal, now, sequence.tidy(now, [mending] + remaining))
-  afresh = planner.find_keeping(current.goal, now, dyes, [carry_on, mended])
+  supply = Supply { weight: current.weight, stock }
+  afresh = planner.find_keeping(current.goal, now, dyes, supply, [carry_on, mended])
 
   // A tie goes to the mended plan, since it's the one that she knows.
   revised = copy [mended, afresh].filter(option => is_worth_offering(option, carry_on)).min_by(rank)
@@ -58,6 +60,7 @@ pub spec fn Choice.continues(self, current: Job, misses: [Miss]) -> Bool {
   @preview.start == current.real_cloth(misses)
     and @job.goal == current.goal
     and @job.cloth_color == current.cloth_color
+    and @job.weight == current.weight
     and @job.done == current.done
     and @job.steps[..@job.done] == current.history(misses)
     and @job.records(current, misses, current.done)

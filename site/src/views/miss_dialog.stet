@@ -23,7 +23,7 @@ pub view MissDialog(work: Work, layers: List<Layer>, on.close) {
   live offer = if Set.of(@misses).same_as(Set.of(work.job.misses)) {
     none
   } else {
-    some(rescue.offer(@actual, @misses, studio.current.dyes))
+    some(rescue.offer(@actual, @misses, studio.current.dyes, studio.current.stock))
   }
 
   fn follow(chosen: Choice) {

@@ -29,6 +29,14 @@ test "the storyboard names each step" {
   ]
 }
 
+test "the storyboard gives each bath's dye and water, on the screen and on paper" {
+  tab = open_tab("/")
+  tab.click("Sequence")
+  tab.set_printing(each(false, true))
+  expect texts(tab, ".storyboard .amounts")
+    == ["21.0", "10.5", "10.5", "15.8", "15.8"].map(grams => "{grams} g in 14.0 liters")
+}
+
 test "each picture has the colors and the wax that its step leaves" {
   tab = open_tab("/")
   tab.click("Sequence")

@@ -17,7 +17,8 @@ pub view StartButton(on.start) {
   }
 
   fn start(accepted: [Int]) {
-    started = Job.start(studio.plan.goal, studio.current.cloth_color, studio.plan.steps, accepted)
+    (current, planned) = (studio.current, studio.plan)
+    started = Job.start(planned.goal, current.cloth_color, planned.steps, accepted, current.weight)
     @is_asking = started is none
     workshop.put_on_bench(Work { motif: studio.motif, job: started else return })
     on.start()

@@ -19,6 +19,7 @@ li[aria-current] { border-radius: 3px; outline: 2px solid var(--primary-text); o
   font-size: 1rem;
 }
 
+.amounts { font-weight: 600 }
 .title { flex: 1 0 auto }
 h3 small { font-size: 0.75rem; font-weight: 400 }
 

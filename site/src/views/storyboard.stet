@@ -34,6 +34,9 @@ pub view Storyboard(shown: Motif, layers: List<Layer>, planned: Plan, current: I
         <p>
           {wording.step_detail(shown, step)} if then_dries { ", then dry" }
         </p>
+        if step is :dip(bath) and bath.amounts is some(weighed) {
+          <div class="amounts">{wording.bath_amounts(weighed)}</div>
+        }
       </li>
     }
   </ol>

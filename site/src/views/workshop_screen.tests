@@ -1,6 +1,7 @@
 import test_tabs { css, open_tab }
 import ../reading {
-  coated, enter, fill, finish_steps, open_workshop, region_fill, region_fills, texts,
+  coated, enter, fill, finish_steps, open_old_saves, open_workshop, region_fill, region_fills,
+  texts,
 }
 
 with test_tabs
@@ -16,7 +17,7 @@ test "a cloth is led from its first waxing to its last drying" {
 
   finish_steps(tab, 4)
   expect texts(tab, ".words h2") == ["Dip in Camwood red at ½ strength"]
-  expect tab.has_text(css(".words p"), "with ½ of the dye")
+  expect tab.has_text(css(".words p"), "with 10.5 g of Camwood red in 14.0 liters of water.")
   expect texts(tab, ".effects small")[2..4] == ["under wax", "takes the dye"]
   expect fill(tab, ".effects li:nth-child(4) > :nth-child(1) rect") == "#f0b51c"
   expect fill(tab, ".effects li:nth-child(4) > :nth-child(3) rect") == "#d74e0d"
@@ -104,4 +105,17 @@ test "starting another cloth asks first at every step, and not once the cloth is
 
   for target in ["Sequence", "Start dyeing"] { tab.click(target) }
   expect tab.is_visible("Step 1 of 14")
+}
+
+test "an old cloth opens at its step and has no amounts, even once it's revised" {
+  set_time_limit(120s)
+  tab = open_old_saves()
+  expect tab.is_visible("Step 2 of 8") and tab.has_text(css(".words p"), "with ½ of the dye")
+  for target in ["Done", "I missed a region", "Rings in step 1", "Use the revised sequence"] {
+    tab.click(target)
+  }
+
+  expect tab.count(css(".storyboard .amounts")) == 0
+  tab.click("Sequence")
+  expect texts(tab, ".storyboard .amounts") == ["10.5 g in 14.0 liters", "10.5 g in 14.0 liters"]
 }
