@@ -9,7 +9,7 @@ import ./rules/color { Tolerance, from_hex }
 import ./rules/dye { Bath, Dye }
 import ./rules/plan { Goal, Plan }
 import ./rules/planner
-import ./rules/stock { Stock, Supply }
+import ./rules/stock { Jar, Stock, Supply }
 
 // The search grows with the cube of this, and it runs after every change.
 pub const most_dyes = 10
@@ -95,7 +95,10 @@ pub fn Design.recolor_dye(edit self, name: Str, full_color: Color) {
   if edit @dyes.first_where(one => one.name == name) is some(found) { found.color = full_color }
 }
 
-pub fn Design.remove_dye(edit self, name: Str) { @dyes.retain(one => one.name != name) }
+pub fn Design.remove_dye(edit self, name: Str) {
+  @dyes.retain(one => one.name != name)
+  @stock.put(name, Jar {})
+}
 
 // A dye that a cloth's steps call for, and that's no longer on the shelf as it was.
 pub data ChangedDye { dye: Dye, is_removed: Bool }

@@ -32,6 +32,12 @@ pub fn region_fills(tab: BrowserTab, picture: Str, count: Size) -> List<Text> {
   List.filled_by(count, region => region_fill(tab, picture, region))
 }
 
+pub fn open_weights() -> BrowserTab {
+  tab = open_tab("/")
+  tab.click("Weights and jars")
+  tab
+}
+
 pub fn open_workshop(motif_name: Str) -> BrowserTab {
   tab = open_tab("/")
   tab.click("Use {motif_name}")

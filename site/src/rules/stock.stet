@@ -1,7 +1,8 @@
 // The designer's jars of dye, and the baths that are weighed out of them.
 import json { Json }
 import unicode
-import ./amounts { Amounts, Percent, Weight }
+import ./amounts { Amounts, Percent, Tenths, Weight }
+import ./cloth { Step }
 import ./dye { Bath, Dye, Strength }
 
 pub data Jar { percent: Percent = 30 }
@@ -10,6 +11,27 @@ pub data Jar { percent: Percent = 30 }
 pub data Stock is Json { jars: Map<Text, Jar> = Map() }
 
 pub fn Stock.jar(self, name: Str) -> Jar { @jars.get(unicode.name_key(name)) else Jar {} }
+
+pub fn Stock.set_percent(edit self, name: Str, percent: Percent) {
+  @put(name, Jar { ..@jar(name), percent })
+}
+
+// A jar with the starting values isn't kept, so that entering those again isn't a change to undo.
+pub fn Stock.put(edit self, name: Str, jar: Jar) {
+  key = unicode.name_key(name)
+  if jar == Jar {} { @jars.swap_remove(key) } else { @jars[key] = jar }
+}
+
+// The dye that these steps take from the jar of this name.
+pub fn total(steps: [Step], name: Str) -> Int {
+  key = unicode.name_key(name)
+  steps.sum(step => taken_by(step, key))
+}
+
+fn taken_by(step: Step, key: Str) -> Tenths {
+  :dip(bath) = step else return 0
+  if unicode.name_key(bath.dye.name) == key { bath.amounts?.dye else 0 } else { 0 }
+}
 
 // What a cloth's new baths are weighed by. A cloth that was started before the page gave amounts
 // has no weight.

@@ -8,6 +8,7 @@ import ./picture { Picture }
 import ./regions { Regions }
 import ./shelf { Settings, Shelf }
 import ./verdict { Verdict }
+import ./weights { Weights }
 
 pub view DesignScreen(on.next) {
   var picked = 0
@@ -33,6 +34,7 @@ pub view DesignScreen(on.next) {
     <Regions selected={@selected} on.select={@picked = value}/>
     <div class="stack">
       <Shelf/>
+      <Weights/>
       <Settings/>
     </div>
   </div>

@@ -6,6 +6,7 @@ import ./bath_chart { BathChart }
 import ./picture { WaxKey }
 import ./start { StartButton }
 import ./storyboard { Storyboard }
+import ./totals { Totals }
 import ./verdict { Verdict }
 
 pub view SequenceScreen(on.start) {
@@ -25,6 +26,10 @@ pub view SequenceScreen(on.start) {
     <p class="panel">"There's nothing to dye yet. Choose a color that your dyes can make."</p>
   } else {
     <div class="stack">
+      <section class="panel">
+        <h2>"Dye for {studio.current.weight} g of cloth"</h2>
+        <Totals planned={studio.plan}/>
+      </section>
       <section class="panel">
         <header><h2>"{studio.motif.name}, stage by stage"</h2><WaxKey/></header>
         <Storyboard shown={studio.motif} layers={studio.layers} planned={studio.plan}/>

@@ -1,0 +1,78 @@
+// The fields for the cloth's weight and each dye's amounts, which are folded away until wanted.
+import icons { Icon }
+import widgets/toasts
+import ../entry
+import ../state/studio
+import ../wording
+
+// This outlasts the screen, since she goes to and fro between these and the sequence.
+var is_open = false
+
+pub view Weights() {
+  <section class="panel weights" aria-label="Amounts">
+    <button class="plain fold" aria-expanded={@is_open} on.click={@is_open = not @is_open}>
+      <strong>"Weights and jars"</strong>
+      <Icon name={if @is_open { icons.chevron_up } else { icons.chevron_down }}/>
+    </button>
+    if @is_open { <Fields/> }
+  </section>
+}
+
+view Fields() {
+  <div class="fields whole-cloth">
+    <strong>"Dry cloth"</strong>
+    <Field
+      label="Weight of the dry cloth"
+      shown="{studio.current.weight}"
+      unit="g"
+      on.enter={enter_weight(value)}
+    />
+  </div>
+  if not studio.current.dyes.is_empty() {
+    <div class="fields muted" aria-hidden="true">
+      <span></span>
+      <small>"Full bath"</small>
+    </div>
+    for at, one in studio.current.dyes key (at, one.name) { <DyeFields name={one.name}/> }
+    <small class="muted">"A full bath is a percentage of the cloth's weight."</small>
+  }
+}
+
+view DyeFields(name: Str) {
+  jar = studio.current.stock.jar(name)
+
+  <div class="fields">
+    <strong>{name}</strong>
+    <Field
+      label="Full bath of {name}"
+      shown={wording.decimal(jar.percent)}
+      unit="%"
+      on.enter={enter_percent(name, value)}
+    />
+  </div>
+}
+
+// If what's typed is refused, the field goes back to what it showed.
+view Field(label: Str, shown: Text, unit: Str, on.enter: Text) {
+  <span class="input">
+    <input inputmode="decimal" aria-label={label} value={shown} on.change={on.enter(value)}/>
+    <span class="muted">{unit}</span>
+  </span>
+}
+
+fn enter_weight(typed: Str) {
+  weight = entry.weight(typed)
+    else return refuse("The cloth's weight has to be a whole number of grams, from 1 to 50,000.")
+  studio.change(it => it.weight = weight)
+}
+
+fn enter_percent(name: Str, typed: Str) {
+  percent = entry.percent(typed)
+    else return refuse("A full bath of {name} has to be from 0.1 to 20.0 percent, in tenths.")
+  studio.change(it => it.stock.set_percent(name, percent))
+}
+
+// The press that leaves a field may also leave the screen, and a toast is still seen then.
+fn refuse(reason: Str) {
+  toasts.show("{reason} It hasn't been changed.", kind: :error, duration: 8s)
+}
