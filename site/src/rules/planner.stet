@@ -226,7 +226,7 @@ fn extend(draft: Draft, need: Need, candidate: Candidate, edit kept: Beam) {
   }
 }
 
-fn steps_for(chosen: Schedule, start: Cloth, dyes: [Dye], supply: Supply) -> List<Step> {
+pub fn steps_for(chosen: Schedule, start: Cloth, dyes: [Dye], supply: Supply) -> List<Step> {
   var steps = List<Step>()
   regions = List.filled_by(start.patches.size, region => region)
   for round in round_order(chosen, start, dyes) {

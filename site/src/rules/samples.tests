@@ -4,6 +4,7 @@ import ./cloth { Cloth, Step }
 import ./color { from_hex, to_hex }
 import ./dye { Bath, Dye, Strength }
 import ./plan { Goal }
+import ./stock { Stock, Supply }
 
 pub const white = from_hex(0xffffff)
 pub const green = from_hex(0x337a29)  // This is the yellow times the blue.
@@ -11,6 +12,13 @@ pub const yellow = Dye { name: "Yellow", color: from_hex(0xffcc33) }
 pub const blue = Dye { name: "Blue", color: from_hex(0x3399cc) }
 
 pub fn dip(chosen: Dye, strength: Strength = 4) -> Step { :dip(Bath { dye: chosen, strength }) }
+
+// Jars that hold these tenths of a gram, for a cloth whose full bath takes 21.0 g.
+pub fn measured(dyes: [Dye], holds: [Int]) -> Supply {
+  var jars = Stock {}
+  for at, tenths in holds { jars.set_holds(dyes[at].name, tenths) }
+  Supply { weight: 700, stock: jars }
+}
 
 pub fn hexes(dyed: Cloth) -> List<Text> { dyed.colors().map(to_hex) }
 

@@ -110,12 +110,17 @@ pub fn Schedule.placements(self, region: Int, route: Route, round: Int) -> List<
 fn dips_for(doses: [Int]) -> List<Dip> {
   var dips = List<Dip>()
   for position, dose in doses {
-    for given in 0..dose by full_strength {
-      dips.push(Dip { dye: position, strength: min(dose - given, full_strength) })
-    }
+    for strength in strengths_for(dose) { dips.push(Dip { dye: position, strength }) }
   }
 
   dips
+}
+
+// Full baths, and then one with what's left over.
+pub fn strengths_for(dose: Int) -> List<Strength> {
+  var strengths = List<Strength>()
+  for given in 0..dose by full_strength { strengths.push(min(dose - given, full_strength)) }
+  strengths
 }
 
 // A color that's kept from an earlier plan can take far more baths than a recipe does. Ten have

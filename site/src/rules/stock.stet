@@ -3,9 +3,10 @@ import json { Json }
 import unicode
 import ./amounts { Amounts, Percent, Tenths, Weight }
 import ./cloth { Step }
-import ./dye { Bath, Dye, Strength }
+import ./dye { Bath, Dye, Strength, full_strength }
 
-pub data Jar { percent: Percent = 30 }
+// A jar that hasn't been measured has plenty.
+pub data Jar { percent: Percent = 30, holds: Tenths? = none }
 
 // A jar is known by its dye's name, whatever its capitals or its color.
 pub data Stock is Json { jars: Map<Text, Jar> = Map() }
@@ -15,6 +16,8 @@ pub fn Stock.jar(self, name: Str) -> Jar { @jars.get(unicode.name_key(name)) els
 pub fn Stock.set_percent(edit self, name: Str, percent: Percent) {
   @put(name, Jar { ..@jar(name), percent })
 }
+
+pub fn Stock.set_holds(edit self, name: Str, holds: Tenths?) { @put(name, Jar { ..@jar(name), holds }) }
 
 // A jar with the starting values isn't kept, so that entering those again isn't a change to undo.
 pub fn Stock.put(edit self, name: Str, jar: Jar) {
@@ -26,6 +29,19 @@ pub fn Stock.put(edit self, name: Str, jar: Jar) {
 pub fn total(steps: [Step], name: Str) -> Int {
   key = unicode.name_key(name)
   steps.sum(step => taken_by(step, key))
+}
+
+// No jar is asked for more than it holds.
+pub fn Stock.fits(self, steps: [Step]) -> Bool {
+  claim result == every name: Text { if @jar(name).holds is some(holds) { total(steps, name) <= holds } }
+
+  steps.all(step => step is not :dip(bath) or @lack(steps, bath.dye.name) == 0)
+}
+
+// How much more of a dye these steps need than its jar holds.
+pub fn Stock.lack(self, steps: [Step], name: Str) -> Tenths {
+  holds = @jar(name).holds else return 0
+  max(total(steps, name) - holds, 0)
 }
 
 fn taken_by(step: Step, key: Str) -> Tenths {
@@ -46,4 +62,19 @@ pub fn Supply.bath(self, used: Dye, strength: Strength) -> Bath {
 
   weight = @weight else return Bath { dye: used, strength }
   Bath { dye: used, strength, amounts: Amounts(weight, @stock.jar(used.name).percent, strength) }
+}
+
+// What the search needs to know of a jar. `takes` has a bath's dye at each strength, from a quarter.
+pub type Limit { holds: Tenths?, takes: List<Int> }
+
+pub fn Supply.limit(self, used: Dye) -> Limit {
+  Limit {
+    holds: @stock.jar(used.name).holds,
+    takes: List.filled_by(full_strength, at => @bath(used, at + 1).amounts?.dye else 0),
+  }
+}
+
+pub fn Limit.allows(self, baths: [Strength]) -> Bool {
+  holds = @holds else return true
+  baths.sum(strength => @takes[strength - 1]) <= holds
 }

@@ -1,0 +1,142 @@
+// Baths that are shared as widely as they can be, to spare the dye. Any region can join any bath,
+// or a part that's split off it, at the price of more boil-outs. So a jar that holds enough for the
+// region that needs most has enough for them all, but for what's lost in rounding each bath up.
+import ./cloth { Cloth }
+import ./dye { Dye, full_strength }
+import ./plan { Plan }
+import ./schedule { Dip, Schedule }
+import ./stock { Limit }
+
+// A bath, and the regions that are bare in it.
+data Share { dip: Dip, regions: Set<Int> }
+
+// The most widely shared bath is first. There's a limit for each dye, and its baths are within it.
+pub type Sharing { limits: List<Limit>, shares: List<Share> }
+
+// Takes a plan's baths, but none of a dye that has left the shelf, or whose jar is too short.
+pub fn Sharing.new(planned: Plan, dyes: [Dye], limits: [Limit]) -> Sharing {
+  var all = Sharing { limits, shares: [] }, now = copy planned.start
+  for step in planned.steps {
+    if step is :dip(bath) and dyes.find(bath.dye) is some(at) {
+      bare = regions_of(now).filter(region => not now.patches[region].is_waxed)
+      all.shares.push(Share {
+        dip: Dip { dye: at, strength: bath.strength },
+        regions: Set.of(bare),
+      })
+    }
+
+    now = now.after(step)
+  }
+
+  Sharing { limits, shares: all.shares.filter(share => all.fits(share.dip.dye)) }.tidied()
+}
+
+fn regions_of(start: Cloth) -> List<Int> { List.filled_by(start.patches.size, region => region) }
+
+fn Sharing.fits(self, at: Int) -> Bool {
+  @limits[at].allows(@shares.filter(share => share.dip.dye == at).map(share => share.dip.strength))
+}
+
+// Drops the baths that nobody takes, and makes one of two that differ only in strength. That never
+// takes more dye, since it's rounded up once and not twice.
+fn Sharing.tidied(take self) -> Sharing {
+  var kept = List<Share>()
+  for share in @shares {
+    if share.regions.is_empty() { continue }
+    if edit kept.first_where(other => other.can_absorb(share)) is some(twin) {
+      twin.dip.strength += share.dip.strength
+    } else {
+      kept.push(share)
+    }
+  }
+
+  Sharing { limits: @limits, shares: kept.sorted_by(share => -share.regions.size) }
+}
+
+fn Share.can_absorb(self, other: Share) -> Bool {
+  @dip.dye == other.dip.dye
+    and @dip.strength + other.dip.strength <= full_strength
+    and @regions == other.regions
+}
+
+pub fn Sharing.doses_of(self, region: Int) -> List<Int> {
+  var doses = List.filled(@limits.size, 0)
+  for share in @shares {
+    if share.regions.has(region) { doses[share.dip.dye] += share.dip.strength }
+  }
+
+  doses
+}
+
+pub fn Sharing.without(take self, region: Int) -> Sharing {
+  for edit share in @shares { share.regions.swap_remove(region) }
+  @tidied()
+}
+
+// Gives a region these doses in place of its own, or as much of each as the jar allows. Every other
+// region keeps its doses.
+pub fn Sharing.with_doses(self, region: Int, doses: [Int]) -> Sharing {
+  var next = @without(region)
+  for at, wanted in doses {
+    for dose in reverse 1..=wanted {
+      tried = next.with_dose(region, at, dose)
+      if tried.fits(at) {
+        next = tried
+        break
+      }
+    }
+  }
+
+  next.tidied()
+}
+
+fn Sharing.with_dose(take self, region: Int, at: Int, dose: Int) -> Sharing {
+  var lacking = dose
+  for edit share in @shares {
+    if share.dip.dye == at and share.dip.strength <= lacking {
+      share.regions.add(region)
+      lacking -= share.dip.strength
+    }
+  }
+
+  // Any bath that's left is stronger than what's lacking, so it's split in two.
+  var regions = Set.of([region])
+  if lacking > 0
+      and edit @shares.first_where(share => share.dip.dye == at and not share.regions.has(region))
+        is some(stronger) {
+    stronger.dip.strength -= lacking
+    regions.add_all(stronger.regions)
+  }
+
+  for strength in schedule.strengths_for(lacking) {
+    @shares.push(Share { dip: Dip { dye: at, strength }, regions })
+  }
+
+  self
+}
+
+// Wax only accumulates, so a bath can follow another in a round only if it has no region that the
+// other lacks. Of such rounds it takes the tightest, which leaves the rest for other baths.
+pub fn Sharing.schedule(self, start: Cloth) -> Schedule {
+  regions = regions_of(start)
+  var rounds: List<List<Share>> = [[]]
+  var bare: List<Set<Int>> = [Set.of(regions.filter(region => not start.patches[region].is_waxed))]
+  for share in @shares {
+    open = List.filled_by(bare.size, at => at).filter(at => bare[at].has_all(share.regions))
+    if open.min_by(at => bare[at].size) is some(at) {
+      rounds[at].push(share)
+      bare[at] = share.regions
+    } else {
+      rounds.push([share])
+      bare.push(share.regions)
+    }
+  }
+
+  Schedule {
+    rounds: rounds.map(round => round.map(share => share.dip)),
+    stops: Map.of(
+      regions,
+      region => (region, rounds.map(round => round.count(share => share.regions.has(region)))),
+    ),
+  }
+}

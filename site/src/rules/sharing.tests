@@ -1,0 +1,66 @@
+import ./dye { Strength }
+import ./plan { Goal }
+import ./planner
+import ./samples { blue, dip, is_workable, measured, white, yellow }
+import ./stock { Supply }
+
+const dyes: List<Dye> = [yellow, blue]
+
+fn plan_from(start: Cloth, steps: [cloth.Step]) -> Plan {
+  Plan(Goal { targets: start.colors(), tolerance: :close }, start, steps)
+}
+
+fn no_baths(supply: Supply) -> Sharing {
+  Sharing(plan_from(Cloth(white, 4), []), dyes, dyes.map(one => supply.limit(one)))
+}
+
+test "a bath is split for a region that needs only part of it" {
+  shared = no_baths(measured(dyes, [210, 0])).with_doses(0, [4, 0]).with_doses(1, [2, 0])
+  half = Dip { dye: 0, strength: 2 }
+  expect shared.schedule(Cloth(white, 4)).rounds == [[half, half]]
+  expect shared.without(1).schedule(Cloth(white, 4)).rounds == [[Dip { dye: 0, strength: 4 }]]
+}
+
+// A half bath is 10.5 g, and two quarters are 10.6 g.
+test "a split that would take a tenth of a gram too much isn't made" {
+  (holds, dose) = each((105, 0), (106, 1))
+  shared = no_baths(measured(dyes, [holds, 0])).with_doses(0, [2, 0]).with_doses(1, [1, 3])
+  expect (shared.doses_of(0), shared.doses_of(1)) == ([2, 0], [dose, 0])
+}
+
+test "a plan's baths are kept, except those of a jar that's too short" {
+  planned = plan_from(Cloth(white, 2), [dip(yellow), :dry, :wax([0]), dip(blue, 2), dip(yellow, 1)])
+  supply = measured(dyes, [262, 105])
+  shared = Sharing(planned, dyes, dyes.map(one => supply.limit(one)))
+  expect (shared.doses_of(0), shared.doses_of(1)) == ([0, 0], [0, 2])
+}
+
+test "after any changes, the steps fit the jars, and give each region just its doses" (
+  changes: List<(u8, u8, u8)>,
+  holds: [u16; 2],
+  waxed: [Bool; 4],
+) {
+  supply = measured(dyes, holds.map(grams => Int(grams % 500)))
+  var shared = no_baths(supply)
+  for (pick, first, second) in changes.first_items(12) {
+    (region, wanted, before) = (Int(pick % 4), [Int(first % 10), Int(second % 10)], copy shared)
+    shared = shared.with_doses(region, wanted)
+    for other in 0..4 {
+      expect other == region or shared.doses_of(other) == before.doses_of(other)
+    }
+
+    // However a dose is split, no quarter of a bath takes more than 5.3 g.
+    for at, dose in shared.doses_of(region) {
+      expect min(wanted[at], Int(holds[at] % 500) / 53) <= dose <= wanted[at]
+    }
+  }
+
+  start = Cloth(white, 4).after(:wax([0, 1, 2, 3].filter(region => waxed[region])))
+  planned = plan_from(start, planner.steps_for(shared.schedule(start), start, dyes, supply))
+  expect is_workable(start, planned.steps) and supply.stock.fits(planned.steps)
+  for region in 0..4 {
+    baths = planned.baths_on(region)
+    expect dyes.map(one => baths.sum(bath => if bath.dye == one { Int(bath.strength) } else { 0 }))
+      == shared.doses_of(region)
+  }
+}
