@@ -23,7 +23,13 @@ const beam_width = 30
 const most_candidates = 40
 const most_mixes = 100
 
-data Need { region: Int, patch: Patch, target: Lab, widest_gap: Int, candidates: List<Candidate> }
+pub data Need {
+  region: Int,
+  patch: Patch,
+  target: Lab,
+  widest_gap: Int,
+  candidates: List<Candidate>,
+}
 
 // Plans from any state of the cloth, which may already be dyed, waxed or wet. The supply only
 // weighs out the baths, and has no say in which they are.
@@ -45,7 +51,7 @@ pub fn find_keeping(goal: Goal, start: Cloth, dyes: [Dye], supply: Supply, known
     return found.best
   }
 
-  chosen = cheapest_schedule(needs(found, dyes, [found.best] + known), dyes)
+  chosen = cheapest_schedule(needs(goal, start, found.reach, dyes, [found.best] + known), dyes)
   Plan(goal, start, steps_for(chosen, start, dyes, supply))
 }
 
@@ -59,6 +65,19 @@ pub spec fn is_no_worse(after: Plan, before: Plan) -> Bool {
         <= 2 * before.bath_count() + 3 * before.boil_out_count())
 }
 
+pub fn does_no_harm(after: Plan, before: Plan) -> Bool {
+  proved require after.goal == before.goal
+  claim result == is_no_worse(after, before)
+
+  if after.flagged.any(region => not before.flagged.has(region)) { return false }
+  for region, gap in before.gaps {
+    if after.gap_at(region) < gap { return true }
+  }
+
+  work(after.bath_count(), after.boil_out_count())
+    <= work(before.bath_count(), before.boil_out_count())
+}
+
 // A new dye goes at the end of the shelf.
 pub proof fn another_dye_does_no_harm(goal: Goal, start: Cloth, dyes: [Dye], supply: Supply) {
   require dyes.size > 0
@@ -67,7 +86,7 @@ pub proof fn another_dye_does_no_harm(goal: Goal, start: Cloth, dyes: [Dye], sup
   }
 }
 
-data Search { reach: Reach, best: Plan }
+pub data Search { reach: Reach, best: Plan }
 
 fn search(goal: Goal, start: Cloth, dyes: [Dye], supply: Supply) -> Search {
   claim result.best.goal == goal and result.best.start == start
@@ -77,7 +96,7 @@ fn search(goal: Goal, start: Cloth, dyes: [Dye], supply: Supply) -> Search {
   with_last_dye(search(goal, start, dyes[..dyes.size - 1], supply), dyes, supply)
 }
 
-fn without_dyes(goal: Goal, start: Cloth) -> Search {
+pub fn without_dyes(goal: Goal, start: Cloth) -> Search {
   regions = List.filled_by(start.patches.size, at => (start.patches[at].shade, goal.targets[at]))
   Search {
     reach: Reach(regions, goal.tolerance),
@@ -85,17 +104,17 @@ fn without_dyes(goal: Goal, start: Cloth) -> Search {
   }
 }
 
-fn with_last_dye(take earlier: Search, dyes: [Dye], supply: Supply) -> Search {
+pub fn with_last_dye(take earlier: Search, dyes: [Dye], supply: Supply) -> Search {
   earlier.reach.add(dyes[dyes.size - 1])
   (goal, start) = (earlier.best.goal, earlier.best.start)
-  chosen = cheapest_schedule(needs(earlier, dyes, [earlier.best]), dyes)
+  chosen = cheapest_schedule(needs(goal, start, earlier.reach, dyes, [earlier.best]), dyes)
   next = Plan(goal, start, steps_for(chosen, start, dyes, supply))
   if improves(next, earlier.best) { earlier.best = next }
   earlier
 }
 
 // A flagged color that comes nearer is worth any amount of work.
-fn improves(next: Plan, best: Plan) -> Bool {
+pub fn improves(next: Plan, best: Plan) -> Bool {
   proved require next.goal == best.goal
   claim if result { is_no_worse(next, best) }
 
@@ -134,16 +153,17 @@ pub fn cost(proposed: Plan) -> Int {
   work(proposed.bath_count(), proposed.boil_out_count()) + proposed.gaps.sum()
 }
 
-fn work(baths: Int, boil_outs: Int) -> Int { baths * bath_cost + boil_outs * boil_out_cost }
+pub fn rank(option: Plan) -> (Int, Int) { (option.flagged.size, cost(option)) }
+
+pub fn work(baths: Int, boil_outs: Int) -> Int { baths * bath_cost + boil_outs * boil_out_cost }
 
 // The regions that have least darkening to do come first, so that the others can build on their
 // baths. Going by doses would put a black region first, as soon as there was a black dye.
-fn needs(so_far: Search, dyes: [Dye], known: [Plan]) -> List<Need> {
-  (goal, start) = (so_far.best.goal, so_far.best.start)
+pub fn needs(goal: Goal, start: Cloth, reach: Reach, dyes: [Dye], known: [Plan]) -> List<Need> {
   var found = List<Need>()
   for region, patch in start.patches {
     target = goal.targets[region]
-    var candidates = copy so_far.reach.regions[region].candidates
+    var candidates = copy reach.regions[region].candidates
 
     // A free ride may have met a target that no recipe does, and that mustn't be given up.
     if candidates[0].gap > goal.tolerance.widest_gap {
@@ -169,7 +189,7 @@ fn needs(so_far: Search, dyes: [Dye], known: [Plan]) -> List<Need> {
 
 // The doses by which a plan meets a target, unless it misses it, or uses a dye that has since left
 // the shelf.
-fn as_planned(planned: Plan, region: Int, dyes: [Dye]) -> Candidate? {
+pub fn as_planned(planned: Plan, region: Int, dyes: [Dye]) -> Candidate? {
   if planned.flagged.has(region) { return none }
 
   var doses = List.filled(dyes.size, 0)
@@ -199,7 +219,7 @@ fn place(need: Need, drafts: [Draft], quarters: [Shade], width: Size) -> List<Dr
 
 // A dark target can often be met by staying bare through many baths that are there for other
 // regions.
-fn free_rides(need: Need, so_far: Schedule, quarters: [Shade]) -> List<Candidate> {
+pub fn free_rides(need: Need, so_far: Schedule, quarters: [Shade]) -> List<Candidate> {
   so_far.mixes(quarters.size, most_mixes).filter_map(doses => {
     gap = need.target.gap_to(Lab(Recipe(doses, quarters).color_on(need.patch.shade)))
     if gap <= need.widest_gap { some(Candidate { doses, gap }) } else { none }

@@ -7,6 +7,7 @@ import ./dye { Bath, Dye, Shade, full_strength }
 // The most baths that are added for one region's sake. More would mostly make mud, and each one
 // multiplies the search.
 pub const most_baths = 3
+pub const most_dose = most_baths * full_strength
 
 // If a target is out of reach, a recipe within this gap of the nearest one is as good as that.
 pub const unnoticed_gap = 10
@@ -42,9 +43,9 @@ pub fn Recipe.new(doses: [Int], quarter_of_dye: [Shade]) -> Recipe {
 
 pub fn Recipe.color_on(self, beneath: Shade) -> Color { beneath.plus(@layer).color() }
 
-fn Recipe.with_each_dose(self, quarter: Shade) -> List<Recipe> {
+fn Recipe.with_each_dose(self, quarter: Shade, up_to: Int) -> List<Recipe> {
   var recipes = List<Recipe>(), layer = @layer
-  for dose in 0..=(most_baths - baths_for(@doses)) * full_strength {
+  for dose in 0..=min((most_baths - baths_for(@doses)) * full_strength, up_to) {
     recipes.push(Recipe { doses: @doses + [dose], layer })
     layer = layer.plus(quarter)
   }
@@ -74,10 +75,13 @@ pub fn Reach.new(regions: [(Shade, Color)], tolerance: Tolerance) -> Reach {
   }
 }
 
-// Tries every recipe that uses this dye and fits in `most_baths` baths.
-pub fn Reach.add(edit self, jar: Dye) {
+// The recipe with no dye in it is always open, and has a dose for each.
+pub fn Reach.dye_count(self) -> Size { @open[0].doses.size }
+
+// Tries every recipe that uses this dye, up to this dose, and fits in `most_baths` baths.
+pub fn Reach.add(edit self, jar: Dye, up_to: Int = most_dose) {
   quarter = quarter_of(jar)
-  recipes = @open.flat_map(recipe => recipe.with_each_dose(quarter))
+  recipes = @open.flat_map(recipe => recipe.with_each_dose(quarter, up_to))
   untried = recipes.filter(recipe => recipe.doses.last() != 0)
 
   // Working out colors is the slow part, so regions of the same shade share it.

@@ -3,7 +3,7 @@ import ./cloth { Cloth, Step }
 import ./dye { Dye }
 import ./job { Job, Miss }
 import ./plan { Plan }
-import ./planner
+import ./planner { rank }
 import ./sequence
 import ./stock { Stock, Supply }
 
@@ -83,8 +83,6 @@ fn is_worth_offering(option: Plan, carry_on: Plan) -> Bool {
   loses_nothing = option.flagged.all(region => carry_on.flagged.has(region))
   loses_nothing and (rank(option) < rank(carry_on) or option.finished != carry_on.finished)
 }
-
-fn rank(option: Plan) -> (Int, Int) { (option.flagged.size, planner.cost(option)) }
 
 pub fn Rescue.has_revision(self) -> Bool { @revised.preview.steps != @carry_on.preview.steps }
 

@@ -59,3 +59,44 @@ pub fn can_reach(scrap: Cloth, goal: Goal, dyes: [Dye], baths_left: Int) -> Bool
 pub fn scattered(seed: u32) -> Color { from_hex(((seed +% 1) *% 2_654_435_761) >> 8) }
 
 pub fn scattered_dye(seed: u32) -> Dye { Dye { name: "Dye {seed}", color: scattered(seed) } }
+
+// Each has a name of its own, and so a jar of its own.
+pub fn distinct_dyes(seeds: [u32]) -> List<Dye> {
+  List.filled_by(seeds.size, at => Dye { name: "Dye {at}", color: scattered(seeds[at] +% u32(at)) })
+}
+
+// What each strength takes at 3% of 700 g, worked out by hand.
+const takes: List<Int> = [0, 53, 105, 158, 210]
+
+pub fn within_jars(steps: [Step], dyes: [Dye], holds: [Int]) -> Bool {
+  var left = holds.list()
+  for step in steps {
+    if step is :dip(bath) and dyes.find(bath.dye) is some(at) { left[at] -= takes[bath.strength] }
+  }
+
+  left.all(grams => grams >= 0)
+}
+
+// As `can_reach`, but each bath has to come out of its jar.
+pub fn can_reach_within(
+  scrap: Cloth,
+  goal: Goal,
+  dyes: [Dye],
+  holds: [Int],
+  baths_left: Int,
+) -> Bool {
+  if goal.is_met_at(scrap, 0) { return true }
+  if baths_left == 0 { return false }
+  for at, next in dyes {
+    for strength in 1..=4 {
+      var left = holds.list()
+      left[at] -= takes[strength]
+      dipped = scrap.after(dip(next, strength))
+      if left[at] >= 0 and can_reach_within(dipped, goal, dyes, left, baths_left - 1) {
+        return true
+      }
+    }
+  }
+
+  false
+}

@@ -17,7 +17,9 @@ pub fn Stock.set_percent(edit self, name: Str, percent: Percent) {
   @put(name, Jar { ..@jar(name), percent })
 }
 
-pub fn Stock.set_holds(edit self, name: Str, holds: Tenths?) { @put(name, Jar { ..@jar(name), holds }) }
+pub fn Stock.set_holds(edit self, name: Str, holds: Tenths?) {
+  @put(name, Jar { ..@jar(name), holds })
+}
 
 // A jar with the starting values isn't kept, so that entering those again isn't a change to undo.
 pub fn Stock.put(edit self, name: Str, jar: Jar) {
@@ -33,7 +35,9 @@ pub fn total(steps: [Step], name: Str) -> Int {
 
 // No jar is asked for more than it holds.
 pub fn Stock.fits(self, steps: [Step]) -> Bool {
-  claim result == every name: Text { if @jar(name).holds is some(holds) { total(steps, name) <= holds } }
+  claim result == every name: Text {
+    if @jar(name).holds is some(holds) { total(steps, name) <= holds }
+  }
 
   steps.all(step => step is not :dip(bath) or @lack(steps, bath.dye.name) == 0)
 }
@@ -64,7 +68,8 @@ pub fn Supply.bath(self, used: Dye, strength: Strength) -> Bath {
   Bath { dye: used, strength, amounts: Amounts(weight, @stock.jar(used.name).percent, strength) }
 }
 
-// What the search needs to know of a jar. `takes` has a bath's dye at each strength, from a quarter.
+// What the search needs to know of a jar. `takes` has a bath's dye at each strength, from a
+// quarter.
 pub type Limit { holds: Tenths?, takes: List<Int> }
 
 pub fn Supply.limit(self, used: Dye) -> Limit {

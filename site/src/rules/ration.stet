@@ -1,0 +1,66 @@
+// Plans with the dye that's in the jars. It follows the planner as that takes up each dye, and
+// beside the usual plan it keeps one that fits. They're the same for as long as the dye lasts.
+import ./cloth { Cloth }
+import ./dye { Dye }
+import ./plan { Goal, Plan }
+import ./planner { is_no_worse }
+import ./recipe { Reach }
+import ./refit
+import ./stock { Supply }
+
+// The usual plan is the one that plenty of every dye would give.
+pub data Plans { usual: Plan, fitted: Plan }
+
+pub fn find(goal: Goal, start: Cloth, dyes: [Dye], supply: Supply) -> Plans {
+  claim result.fitted.goal == goal and result.fitted.start == start
+  claim start.is_finished_by(result.fitted.steps)
+  claim supply.stock.fits(result.fitted.steps)
+
+  found = search(goal, start, dyes, supply)
+  Plans { usual: found.usual.best, fitted: found.fitted }
+}
+
+// A new dye goes at the end of the shelf.
+pub proof fn another_dye_does_no_harm(goal: Goal, start: Cloth, dyes: [Dye], supply: Supply) {
+  require dyes.size > 0
+  claim if find(goal, start, dyes[..dyes.size - 1], supply) returns before {
+    if find(goal, start, dyes, supply) returns after {
+      is_no_worse(after.fitted, before.fitted)
+        // That promise is the only reason to pass over a usual plan that fits.
+        and if supply.stock.fits(after.usual.steps) and is_no_worse(after.usual, before.fitted) {
+          after.fitted == after.usual
+        }
+    }
+  }
+}
+
+// This reach goes by the jars. It's extended only once one is short, so plenty costs no more time.
+data Search { usual: planner.Search, reach: Reach, fitted: Plan }
+
+fn search(goal: Goal, start: Cloth, dyes: [Dye], supply: Supply) -> Search {
+  claim result.usual.best.goal == goal and result.usual.best.start == start
+  claim result.fitted.goal == goal and result.fitted.start == start
+  claim start.is_finished_by(result.usual.best.steps) and start.is_finished_by(result.fitted.steps)
+  claim supply.stock.fits(result.fitted.steps)
+
+  if dyes.is_empty() {
+    usual = planner.without_dyes(goal, start)
+    return Search { reach: usual.reach, fitted: usual.best, usual }
+  }
+
+  with_last_dye(search(goal, start, dyes[..dyes.size - 1], supply), dyes, supply)
+}
+
+fn with_last_dye(take earlier: Search, dyes: [Dye], supply: Supply) -> Search {
+  Search { usual: before, reach: reached, fitted } = take earlier
+  usual = planner.with_last_dye(before, dyes, supply)
+  if supply.stock.fits(usual.best.steps) and planner.does_no_harm(usual.best, fitted) {
+    return Search { reach: reached, fitted: usual.best, usual }
+  }
+
+  var reach = reached
+  refit.extend_reach(edit reach, dyes, supply)
+  options = refit.each_of([usual.best, fitted], fitted.goal, fitted.start, reach, dyes, supply)
+  better = options.filter(one => supply.stock.fits(one.steps) and planner.improves(one, fitted))
+  Search { usual, reach, fitted: (copy better.min_by(planner.rank)) else fitted }
+}

@@ -1,0 +1,116 @@
+import colors { Color }
+import ./amounts
+import ./cloth { Step }
+import ./color { Tolerance, from_hex }
+import ./dye { Strength }
+import ./samples {
+  blue, can_reach_within, dip, distinct_dyes, green, is_workable, measured, white, within_jars,
+  yellow,
+}
+
+fn plans_for(targets: [Color], dyes: [Dye], holds: [Int], tolerance: Tolerance = :strict) -> Plans {
+  find(Goal { targets, tolerance }, Cloth(white, targets.size), dyes, measured(dyes, holds))
+}
+
+fn mixed(mixes: [[(u8, Strength)?; 3]], dyes: [Dye]) -> List<Color> {
+  mixes.map(mix => {
+    dips =
+      mix.filter_map(pick => pick.map(((at, strength)) => dip(dyes[Int(at) % dyes.size], strength)))
+    Cloth(white, 1).after_all(dips).color_of(0)
+  })
+}
+
+// Generated numbers lean toward zero, so this spreads them from an empty jar to two full baths.
+fn spread(seed: u16) -> Int { Int(seed) * 97 % 421 }
+
+test "a short jar gives a weaker bath, and an empty one gives none" {
+  (holds, strengths): (Int, List<Int>) = each((210, [4]), (209, [3]), (53, [1]), (52, []), (0, []))
+  found = plans_for([blue.color], [blue], [holds])
+  expect found.fitted.baths_on(0).map(bath => Int(bath.strength)) == strengths
+  expect found.fitted.flagged.is_empty() == (holds == 210) and found.usual.flagged.is_empty()
+}
+
+test "another dye makes up for one that has run out" {
+  ready_mixed = Dye { name: "Green", color: green }
+  found = plans_for([green], [ready_mixed, yellow, blue], [0])
+  expect found.usual.bath_count() == 1
+  expect found.fitted.bath_count() == 2 and found.fitted.flagged.is_empty()
+}
+
+test "a bath that the usual plan repeats to save a boil-out is shared when its jar is short" {
+  red = Dye { name: "Red", color: from_hex(0xff6060) }
+  (dyes, scrap) = ([yellow, blue, red], Cloth(white, 1))
+  mixes: List<List<Step>> = [
+    [dip(yellow)],
+    [dip(blue)],
+    [dip(yellow), dip(red)],
+    [dip(blue), dip(red)],
+    [],
+  ]
+  found = plans_for(mixes.map(mix => scrap.after_all(mix).color_of(0)), dyes, [210, 210, 210])
+  expect (found.usual.bath_count(), found.usual.boil_out_count()) == (4, 2)
+  expect (found.fitted.bath_count(), found.fitted.boil_out_count()) == (3, 3)
+  expect found.fitted.flagged.is_empty()
+}
+
+test "with blank jars, the plan is the planner's own, whatever the weight" (
+  mixes: [[(u8, Strength)?; 3]; 5],
+  dye_seeds: [u32; 4],
+  weight: amounts.Weight,
+) {
+  dyes = distinct_dyes(dye_seeds)
+  (goal, start) = (Goal { targets: mixed(mixes, dyes), tolerance: :close }, Cloth(white, 5))
+  steps = find(goal, start, dyes[..3], Supply { weight }).fitted.steps
+  expect steps.map(step => if step is :dip(bath) { dip(bath.dye, bath.strength) } else { step })
+    == planner.find(goal, start, dyes[..3]).steps
+}
+
+// A bath is rounded up by under a tenth of a gram, and a gram spare covers any number here.
+test "a plan fits the jars, and meets each color that three baths could with a gram to spare" (
+  mixes: [[(u8, Strength)?; 3]; 6],
+  dye_seeds: [u32; 3],
+  jar_seeds: [u16; 3],
+  tolerance: Tolerance,
+) {
+  (dyes, holds) = (distinct_dyes(dye_seeds), jar_seeds.map(spread))
+  targets = mixed(mixes, dyes)
+  found = plans_for(targets, dyes, holds, tolerance).fitted
+  expect is_workable(found.start, found.steps) and within_jars(found.steps, dyes, holds)
+  for region in found.flagged {
+    alone = Goal { targets: [targets[region]], tolerance }
+    expect not can_reach_within(Cloth(white, 1), alone, dyes, holds.map(grams => grams - 10), 3)
+  }
+}
+
+test "a lone color is met with none to spare" (
+  mix: [(u8, Strength)?; 3],
+  dye_seeds: [u32; 3],
+  quarters: [u8; 3],
+) {
+  (dyes, holds) = (distinct_dyes(dye_seeds), quarters.map(dose => (Int(dose % 9) * 105 + 1) / 2))
+  goal = Goal { targets: mixed([mix], dyes), tolerance: :strict }
+  expect plans_for(goal.targets, dyes, holds).fitted.flagged.is_empty()
+    == can_reach_within(Cloth(white, 1), goal, dyes, holds, 3)
+}
+
+test "another dye does no harm whatever its jar holds, and a usual plan that does none is kept" (
+  mixes: [[(u8, Strength)?; 3]; 5],
+  dye_seeds: [u32; 4],
+  jar_seeds: [u16; 4],
+) {
+  (dyes, holds) = (distinct_dyes(dye_seeds), jar_seeds.map(seed => 2 * spread(seed)))
+  targets = mixed(mixes, dyes)
+  (before, after) =
+    (plans_for(targets, dyes[..3], holds[..3]).fitted, plans_for(targets, dyes, holds))
+  expect is_harmless(after.fitted, before)
+  if within_jars(after.usual.steps, dyes, holds) and is_harmless(after.usual, before) {
+    expect after.fitted == after.usual
+  }
+}
+
+fn is_harmless(after: Plan, before: Plan) -> Bool {
+  extra_work = 2 * (after.bath_count() - before.bath_count())
+    + 3 * (after.boil_out_count() - before.boil_out_count())
+  after.flagged.all(region => before.flagged.has(region))
+    and (extra_work <= 0 or [0, 1, 2, 3, 4].any(at => after.gap_at(at) < before.gap_at(at)))
+}
