@@ -8,7 +8,7 @@ import ./rules/cloth { Cloth, Step }
 import ./rules/color { Tolerance, from_hex }
 import ./rules/dye { Bath, Dye }
 import ./rules/plan { Goal, Plan }
-import ./rules/planner
+import ./rules/ration { Plans }
 import ./rules/stock { Jar, Stock, Supply }
 
 // The search grows with the cube of this, and it runs after every change.
@@ -47,23 +47,26 @@ pub fn Design.goal(self) -> Goal { Goal { targets: @motif().targets(), tolerance
 
 pub fn Design.blank_cloth(self) -> Cloth { Cloth(@cloth_color, @motif().regions.size) }
 
-pub fn Design.supply(self) -> Supply { Supply { weight: @weight, stock: @stock } }
-
-pub fn Design.plan(self) -> Plan {
+pub fn Design.plans(self) -> Plans {
   // The flags are about the colors that she chose, on her own cloth.
   spec regions = @motifs[@chosen].regions
-  claim result.goal.tolerance == @tolerance
-  claim result.goal.targets == regions.map(region => region.target)
-  claim result.start == Cloth(@cloth_color, regions.size)
-  claim result.start.is_finished_by(result.steps)
+  spec planned = result.fitted
+  claim planned.goal.tolerance == @tolerance
+  claim planned.goal.targets == regions.map(region => region.target)
+  claim planned.start == Cloth(@cloth_color, regions.size)
+  claim planned.start.is_finished_by(planned.steps)
+  claim @stock.fits(planned.steps)
 
-  // The planner's proof about a new dye holds only if it gets the whole shelf, in order.
-  claim if planner.find(result.goal, result.start, @dyes, @supply()) returns found {
+  // The proof about a new dye holds only if the search gets the whole shelf, in order.
+  spec weighed_by = Supply { weight: @weight, stock: @stock }
+  claim if ration.find(planned.goal, planned.start, @dyes, weighed_by) returns found {
     result == found
   }
 
-  planner.find(@goal(), @blank_cloth(), @dyes, @supply())
+  ration.find(@goal(), @blank_cloth(), @dyes, Supply { weight: @weight, stock: @stock })
 }
+
+pub fn Design.plan(self) -> Plan { @plans().fitted }
 
 pub fn Design.set_target(edit self, region: Int, target: Color) {
   @motifs[@chosen].regions[region].target = target

@@ -1,4 +1,5 @@
 import random
+import ./rules/planner
 import ./rules/samples { scattered }
 
 // Each motif's colors were mixed by hand from a sequence with this many baths and boil-outs.

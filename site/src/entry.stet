@@ -1,6 +1,6 @@
 // Reads the numbers that the designer types. Each function returns none for one that's refused.
 import unicode
-import ./rules/amounts { Percent, Weight }
+import ./rules/amounts { Percent, Tenths, Weight }
 
 pub fn weight(typed: Str) -> Weight? {
   number = try tenths(typed)
@@ -8,6 +8,13 @@ pub fn weight(typed: Str) -> Weight? {
 }
 
 pub fn percent(typed: Str) -> Percent? { Percent.of(try tenths(typed)) }
+
+const most_grams = 100_000
+
+pub fn jar(typed: Str) -> Tenths? {
+  number = try tenths(typed)
+  if number <= most_grams * 10 { Tenths.of(number) } else { none }
+}
 
 // Nothing is rounded, so "2.50" is 25 tenths and "2.55" is refused.
 fn tenths(typed: Str) -> Int? {

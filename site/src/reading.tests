@@ -38,6 +38,17 @@ pub fn open_weights() -> BrowserTab {
   tab
 }
 
+// What the example's sequence takes of Gold, Camwood red, Turquoise and Indigo.
+pub const exact_jars: List<Text> = ["21.0", "21.0", "15.8", "15.8"]
+
+const example_dyes: List<Text> = ["Gold", "Camwood red", "Turquoise", "Indigo"]
+
+pub fn open_with_jars(grams: [Text]) -> BrowserTab {
+  tab = open_weights()
+  for at, name in example_dyes { enter(tab, "Jar of {name}", grams[at]) }
+  tab
+}
+
 pub fn open_workshop(motif_name: Str) -> BrowserTab {
   tab = open_tab("/")
   tab.click("Use {motif_name}")

@@ -70,10 +70,10 @@ fn reshared(base: Plan, all_needs: [Need], dyes: [Dye], supply: Supply) -> Shari
 data Option { shared: Sharing, gap: Int }
 
 // Leaving the region as it is comes first, so a color that's on target is never lost.
-fn place(need: Need, so_far: Sharing, start: Cloth, quarters: [Shade]) -> Sharing {
+fn place(need: Need, take so_far: Sharing, start: Cloth, quarters: [Shade]) -> Sharing {
   others = so_far.without(need.region)
   candidates = need.candidates + planner.free_rides(need, others.schedule(start), quarters)
-  tried = [copy so_far] + candidates.map(one => others.with_doses(need.region, one.doses))
+  tried = [so_far] + candidates.map(one => others.with_doses(need.region, one.doses))
   options = tried.map(shared => {
     dyed = Recipe(shared.doses_of(need.region), quarters).color_on(need.patch.shade)
     Option { shared, gap: need.target.gap_to(Lab(dyed)) }

@@ -48,6 +48,34 @@ pub fn Stock.lack(self, steps: [Step], name: Str) -> Tenths {
   max(total(steps, name) - holds, 0)
 }
 
+pub data Shortage { name: Text, lack: Tenths }
+
+// Each is listed once, in the order of its first bath.
+pub fn Stock.shortages(self, steps: [Step]) -> List<Shortage> {
+  claim result.is_empty() == @fits(steps)
+  claim every one in result { one.lack > 0 and one.lack == @lack(steps, one.name) }
+  claim every step in steps {
+    if step is :dip(bath) and @lack(steps, bath.dye.name) > 0 {
+      result.any(one => is_same_jar(one.name, bath.dye.name))
+    }
+  }
+
+  var found = List<Shortage>()
+  for step in steps {
+    :dip(bath) = step else continue
+    short = Shortage { name: bath.dye.name, lack: @lack(steps, bath.dye.name) }
+    if short.lack > 0 and not found.any(one => is_same_jar(one.name, short.name)) {
+      found.push(short)
+    }
+  }
+
+  found
+}
+
+pub fn is_same_jar(name: Str, other: Str) -> Bool {
+  unicode.name_key(name) == unicode.name_key(other)
+}
+
 fn taken_by(step: Step, key: Str) -> Tenths {
   :dip(bath) = step else return 0
   if unicode.name_key(bath.dye.name) == key { bath.amounts?.dye else 0 } else { 0 }

@@ -13,7 +13,10 @@ pub live current = @saved.value
 pub live is_unreadable = @saved.is_unreadable
 pub live is_example = @saved.found is none
 pub live motif = @current.motif()
-pub live plan = @current.plan()
+live plans = @current.plans()
+pub live plan = @plans.fitted
+pub live usual_plan = @plans.usual
+pub live to_buy = @current.stock.shortages(@usual_plan.steps)
 pub live can_undo = @history.can_undo()
 pub live can_redo = @history.can_redo()
 

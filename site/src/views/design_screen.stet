@@ -7,6 +7,7 @@ import ./palette { Palette }
 import ./picture { Picture }
 import ./regions { Regions }
 import ./shelf { Settings, Shelf }
+import ./totals { ToBuy }
 import ./verdict { Verdict }
 import ./weights { Weights }
 
@@ -26,6 +27,7 @@ pub view DesignScreen(on.next) {
       "See the sequence" <Icon name={icons.arrow_right}/>
     </button>
   </div>
+  <ToBuy/>
   <div class="bench">
     <section class="panel">
       <Preview on.pick={@picked = value}/>

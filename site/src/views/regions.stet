@@ -62,7 +62,9 @@ view Remedies(at: Int, region: Region) {
 
   <div class="remedies">
     <p>
-      if @missing is none {
+      if not studio.usual_plan.flagged.has(at) {
+        "There isn't enough dye in your jars for this."
+      } else if @missing is none {
         "This is too light for your cloth, since dye only darkens."
       } else {
         "Your dyes don't come close to this in {recipe.most_baths} baths."

@@ -6,7 +6,7 @@ import ./bath_chart { BathChart }
 import ./picture { WaxKey }
 import ./start { StartButton }
 import ./storyboard { Storyboard }
-import ./totals { Totals }
+import ./totals { ToBuy, Totals }
 import ./verdict { Verdict }
 
 pub view SequenceScreen(on.start) {
@@ -22,7 +22,10 @@ pub view SequenceScreen(on.start) {
       </div>
     }
   </div>
-  if studio.plan.steps.is_empty() {
+  <ToBuy/>
+  if studio.plan.steps.is_empty() and not studio.to_buy.is_empty() {
+    <p class="panel">"There's too little dye in your jars for a bath that would help."</p>
+  } else if studio.plan.steps.is_empty() {
     <p class="panel">"There's nothing to dye yet. Choose a color that your dyes can make."</p>
   } else {
     <div class="stack">

@@ -21,3 +21,5 @@ li {
 }
 
 li > span { grid-column: 2 }
+
+.to-buy { margin: 0 0 1rem; overflow-wrap: anywhere }

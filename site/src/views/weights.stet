@@ -32,9 +32,12 @@ view Fields() {
     <div class="fields muted" aria-hidden="true">
       <span></span>
       <small>"Full bath"</small>
+      <small>"In the jar"</small>
     </div>
     for at, one in studio.current.dyes key (at, one.name) { <DyeFields name={one.name}/> }
-    <small class="muted">"A full bath is a percentage of the cloth's weight."</small>
+    <small class="muted">
+      "A full bath is a percentage of the cloth's weight. A blank jar has plenty."
+    </small>
   }
 }
 
@@ -48,6 +51,12 @@ view DyeFields(name: Str) {
       shown={wording.decimal(jar.percent)}
       unit="%"
       on.enter={enter_percent(name, value)}
+    />
+    <Field
+      label="Jar of {name}"
+      shown={jar.holds.map(holds => wording.decimal(holds)) else ""}
+      unit="g"
+      on.enter={enter_jar(name, value)}
     />
   </div>
 }
@@ -70,6 +79,15 @@ fn enter_percent(name: Str, typed: Str) {
   percent = entry.percent(typed)
     else return refuse("A full bath of {name} has to be from 0.1 to 20.0 percent, in tenths.")
   studio.change(it => it.stock.set_percent(name, percent))
+}
+
+fn enter_jar(name: Str, typed: Str) {
+  holds = entry.jar(typed)
+  if holds is none and not typed.is_blank() {
+    return refuse("The jar of {name} has to be blank, or from 0 to 100,000 grams, in tenths.")
+  }
+
+  studio.change(it => it.stock.set_holds(name, holds))
 }
 
 // The press that leaves a field may also leave the screen, and a toast is still seen then.

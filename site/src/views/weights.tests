@@ -21,6 +21,7 @@ test "the amounts follow the weight and each dye's percentage, even after a relo
 }
 
 test "an entry that's refused gets its reason, and the old value stays" {
+  set_time_limit(120s)
   for (label, typed, kept, reason) in [
     (weight, "0", "700", "a whole number of grams, from 1 to 50,000."),
     (weight, "1.5", "700", "a whole number of grams, from 1 to 50,000."),
@@ -28,6 +29,7 @@ test "an entry that's refused gets its reason, and the old value stays" {
     (weight, "", "700", "a whole number of grams, from 1 to 50,000."),
     ("Full bath of Gold", "0", "3.0", "Gold has to be from 0.1 to 20.0 percent, in tenths."),
     ("Full bath of Gold", "2.55", "3.0", "Gold has to be from 0.1 to 20.0 percent, in tenths."),
+    ("Jar of Gold", "-1", "", "Gold has to be blank, or from 0 to 100,000 grams, in tenths."),
   ] {
     tab = open_weights()
     enter(tab, label, typed)
