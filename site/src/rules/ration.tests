@@ -93,6 +93,28 @@ test "a lone color is met with none to spare" (
     == can_reach_within(Cloth(white, 1), goal, dyes, holds, 3)
 }
 
+// The slow way, which tries every series of baths that the jar allows. `sums` has each dose that a
+// region could take from those so far.
+fn can_give(doses: [Int], sums: Set<Int>, holds: Int) -> Bool {
+  if holds < 0 { return false }
+  if doses.all(dose => sums.has(dose)) { return true }
+  [(1, 53), (2, 105), (3, 158), (4, 210)].any(((strength, takes)) => {
+    can_give(doses, sums.union(Set.of(sums.map(sum => sum + strength))), holds - takes)
+  })
+}
+
+test "shades of one dye are all met if any baths that fit the jar would do it, to the last tenth" {
+  chosen = each(1..64)
+  doses = [1, 2, 3, 4, 5, 6].filter(dose => ((chosen >> (dose - 1)) & 1) == 1)
+  targets =
+    doses.map(dose => Cloth(white, 1).after_all(List.filled(dose, dip(blue, 1))).color_of(0))
+  least = (doses[doses.size - 1] * 105) / 2
+  for holds in least - 1..=least + 3 {
+    expect plans_for(targets, [blue], [holds]).fitted.flagged.is_empty()
+      == can_give(doses, Set.of([0]), holds)
+  }
+}
+
 test "another dye does no harm whatever its jar holds, and a usual plan that does none is kept" (
   mixes: [[(u8, Strength)?; 3]; 5],
   dye_seeds: [u32; 4],

@@ -2,7 +2,7 @@
 // or a part that's split off it, at the price of more boil-outs. So a jar that holds enough for the
 // region that needs most has enough for them all, but for what's lost in rounding each bath up.
 import ./cloth { Cloth }
-import ./dye { Dye, full_strength }
+import ./dye { Dye, Strength, full_strength }
 import ./plan { Plan }
 import ./schedule { Dip, Schedule }
 import ./stock { Limit }
@@ -79,9 +79,8 @@ pub fn Sharing.with_doses(self, region: Int, doses: [Int]) -> Sharing {
   var next = @without(region)
   for at, wanted in doses {
     for dose in reverse 1..=wanted {
-      tried = next.with_dose(region, at, dose)
-      if tried.fits(at) {
-        next = tried
+      if (copy next).with_dose(region, at, dose).within_limit(at) is some(given) {
+        next = given
         break
       }
     }
@@ -113,6 +112,53 @@ fn Sharing.with_dose(take self, region: Int, at: Int, dose: Int) -> Sharing {
   }
 
   self
+}
+
+// If a dye's baths don't fit, this divides them another way, so that rounding wastes less. Doses of
+// ¼, ½ and ¾ can come from a ¼ and a ½, where three baths of ¼ would be rounded up three times.
+fn Sharing.within_limit(take self, at: Int) -> Sharing? {
+  if @fits(at) { return self }
+
+  var doses = Map<Int, Int>()
+  for share in @shares {
+    if share.dip.dye != at { continue }
+    for region in share.regions { doses.get_or_insert(region, 0) += share.dip.strength }
+  }
+
+  baths = try divisions(try doses.values().max(), [], @limits[at])
+    .filter(one => doses.all((_, dose) => picks(one, dose) is not none))
+    .min_by(one => one.size)
+  var shares = baths.map(strength => Share { dip: Dip { dye: at, strength }, regions: Set() })
+  for region, dose in doses {
+    for pick in try picks(baths, dose) { shares[pick].regions.add(region) }
+  }
+
+  Sharing { limits: @limits, shares: @shares.filter(share => share.dip.dye != at) + shares }
+}
+
+// Each way to go on from these baths to a dose within the limit, with the strongest first.
+fn divisions(dose: Int, so_far: [Strength], limit: Limit) -> List<List<Strength>> {
+  if not limit.allows(so_far) { return [] }
+  if so_far.sum() == dose { return [so_far.list()] }
+
+  var found = List<List<Strength>>()
+  for next in reverse 1..=min(so_far.last() else full_strength, dose - so_far.sum()) {
+    found += divisions(dose, so_far + [next], limit)
+  }
+
+  found
+}
+
+// The positions of some baths that add up to a dose.
+fn picks(baths: [Strength], dose: Int, from: Int = 0) -> List<Int>? {
+  if dose == 0 { return [] }
+  for at in from..baths.size {
+    is_repeat = at > from and baths[at] == baths[at - 1]
+    if is_repeat or baths[at] > dose { continue }
+    if picks(baths, dose - baths[at], from: at + 1) is some(rest) { return [at] + rest }
+  }
+
+  none
 }
 
 // Wax only accumulates, so a bath can follow another in a round only if it has no region that the

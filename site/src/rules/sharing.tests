@@ -49,9 +49,12 @@ test "after any changes, the steps fit the jars, and give each region just its d
       expect other == region or shared.doses_of(other) == before.doses_of(other)
     }
 
-    // However a dose is split, no quarter of a bath takes more than 5.3 g.
+    // However the baths are split, no quarter takes more than 5.3 g. But a region with more
+    // quarters than that allows for may have left nothing to split them with.
     for at, dose in shared.doses_of(region) {
-      expect min(wanted[at], Int(holds[at] % 500) / 53) <= dose <= wanted[at]
+      assured = Int(holds[at] % 500) / 53
+      has_room = [0, 1, 2, 3].all(other => other == region or shared.doses_of(other)[at] <= assured)
+      expect dose <= wanted[at] and (not has_room or dose >= min(wanted[at], assured))
     }
   }
 
