@@ -9,7 +9,7 @@ import ./rules/color { Tolerance, from_hex }
 import ./rules/dye { Bath, Dye }
 import ./rules/plan { Goal, Plan }
 import ./rules/ration { Plans }
-import ./rules/stock { Jar, Stock, Supply }
+import ./rules/stock { Jar, Ledger, Stock, Supply }
 
 // The search grows with the cube of this, and it runs after every change.
 pub const most_dyes = 10
@@ -67,6 +67,10 @@ pub fn Design.plans(self) -> Plans {
 }
 
 pub fn Design.plan(self) -> Plan { @plans().fitted }
+
+pub fn Design.caught_up(take self, later: Ledger) -> Design {
+  Design { ..self, stock: @stock.caught_up(later) }
+}
 
 pub fn Design.set_target(edit self, region: Int, target: Color) {
   @motifs[@chosen].regions[region].target = target

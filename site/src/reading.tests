@@ -49,6 +49,27 @@ pub fn open_with_jars(grams: [Text]) -> BrowserTab {
   tab
 }
 
+pub fn start_with_jars(grams: [Text], steps_done: Int) -> BrowserTab {
+  tab = open_with_jars(grams)
+  for target in ["Workshop", "Start dyeing"] { tab.click(target) }
+  finish_steps(tab, steps_done)
+  tab
+}
+
+// Goes to the fields in Design, and then back to the bench.
+pub fn in_design(tab: BrowserTab, visit: fn()) {
+  tab.click("Design")
+  if not tab.is_visible("Dry cloth") { tab.click("Weights and jars") }
+  visit()
+  tab.click("Workshop")
+}
+
+pub fn jar(tab: BrowserTab, name: Str) -> Text {
+  var shown = ""
+  in_design(tab, () => shown = tab.value("Jar of {name}"))
+  shown
+}
+
 pub fn open_workshop(motif_name: Str) -> BrowserTab {
   tab = open_tab("/")
   tab.click("Use {motif_name}")

@@ -8,8 +8,15 @@ import ./dye { Bath, Dye, Strength, full_strength }
 // A jar that hasn't been measured has plenty.
 pub data Jar { percent: Percent = 30, holds: Tenths? = none }
 
-// A jar is known by its dye's name, whatever its capitals or its color.
-pub data Stock is Json { jars: Map<Text, Jar> = Map() }
+// All that baths have ever taken from each jar, less what was returned. Of two ledgers, the one with
+// the higher version is the later.
+pub data Ledger is Json { version: Int = 0, drawn: Map<Text, Int> = Map() }
+
+pub fn Ledger.drawn_from(self, key: Str) -> Int { @drawn.get(key) else 0 }
+
+// A jar is known by its dye's name, whatever its capitals or its color. What it holds is as of this
+// ledger, so an older copy, such as one that Undo brings back, can catch up.
+pub data Stock is Json { jars: Map<Text, Jar> = Map(), ledger: Ledger = Ledger {} }
 
 pub fn Stock.jar(self, name: Str) -> Jar { @jars.get(unicode.name_key(name)) else Jar {} }
 
@@ -25,6 +32,37 @@ pub fn Stock.set_holds(edit self, name: Str, holds: Tenths?) {
 pub fn Stock.put(edit self, name: Str, jar: Jar) {
   key = unicode.name_key(name)
   if jar == Jar {} { @jars.swap_remove(key) } else { @jars[key] = jar }
+}
+
+// Counts what's been drawn since this stock's own ledger. Doing that again changes nothing.
+pub fn Stock.caught_up(take self, later: Ledger) -> Stock {
+  claim if later.version <= (old self).ledger.version {
+    identical(result, old self)
+  } else {
+    identical(result.ledger, later) and every name: Text {
+      (was, key) = ((old self).jar(name), unicode.name_key(name))
+      since = later.drawn_from(key) - (old self).ledger.drawn_from(key)
+      result.jar(name).percent == was.percent and match was.holds {
+        some(holds) => result.jar(name).holds is some(left) and left == max(holds - since, 0)
+        none => result.jar(name).holds is none
+      }
+    }
+  }
+
+  if later.version <= @ledger.version { return self }
+  for key, edit jar in @jars {
+    holds = jar.holds else continue
+    jar.holds = max(holds - (later.drawn_from(key) - @ledger.drawn_from(key)), 0)
+  }
+
+  Stock { jars: @jars, ledger: later }
+}
+
+// Takes dye from a jar, or returns it if the amount is negative.
+pub fn Stock.record(edit self, name: Str, grams: Int) {
+  var later = Ledger { ..@ledger, version: @ledger.version + 1 }
+  later.drawn.get_or_insert(unicode.name_key(name), 0) += grams
+  self = @caught_up(later)
 }
 
 // The dye that these steps take from the jar of this name.

@@ -3,13 +3,15 @@
 import storage
 import extra/undo
 import ../design { Design }
+import ./workshop
 
 var history = undo.History<Design>.new(max_steps: 100)
 
 // Undo would erase another tab's work, so it starts over when one saves.
 live saved = storage.slot("design", design.example(), on.outside_change: @history.clear())
 
-pub live current = @saved.value
+// The bench saves a finished bath and its dye in one write, and the jars here follow that.
+pub live current = @saved.value.caught_up(workshop.ledger)
 pub live is_unreadable = @saved.is_unreadable
 pub live is_example = @saved.found is none
 pub live motif = @current.motif()
@@ -27,16 +29,28 @@ pub live layers = @art.layers()
 // Makes a change as one step that can be undone.
 pub fn change(make_change: pure fn(edit Design)) {
   before = copy @current
-  @saved.change(make_change)
+  @saved.change(it => {
+    it = it.caught_up(before.stock.ledger)
+    make_change(edit it)
+  })
+
   if @current != before { @history.record(before) }
 }
 
 pub fn undo_change() {
   var restored = copy @current
-  if @history.undo(edit restored) { @saved.set(restored) }
+  if @history.undo(edit restored) { restore(restored) }
 }
 
 pub fn redo_change() {
   var restored = copy @current
-  if @history.redo(edit restored) { @saved.set(restored) }
+  if @history.redo(edit restored) { restore(restored) }
+}
+
+// Any bath that has been finished since then still counts.
+fn restore(earlier: Design) { @saved.set(earlier.caught_up(@current.stock.ledger)) }
+
+// This keeps the jars right even if the bench's save is damaged later. It isn't a step to undo.
+pub fn save_jars() {
+  if @current.stock.jars != @saved.value.stock.jars { change(_ => {}) }
 }

@@ -4,34 +4,47 @@ import json { Json }
 import storage
 import widgets/toasts
 import ../art/motif { Motif }
+import ../rules/draws { Draw }
 import ../rules/job { Job }
+import ../rules/stock { Ledger }
+import ./studio
 
-pub data Work { motif: Motif, job: Job } where motif.regions.size == job.goal.targets.size
+pub data Work { motif: Motif, job: Job, draws: List<Draw?> = [] }
+  where motif.regions.size == job.goal.targets.size
 
-data Bench { work: Work? = none }
+// The ledger outlasts each cloth.
+data Bench { work: Work? = none, ledger: Ledger = Ledger {} }
 Bench is Json
 
 // A cloth takes days, so this is kept in the area that outlasts a crash or a power cut.
 live saved = storage.slot("bench", Bench {}, area: :unsent)
 
 pub live work = @saved.value.work
+pub live ledger = @saved.value.ledger
 pub live is_unreadable = @saved.is_unreadable
 
-pub fn put_on_bench(next: Work) { @saved.set(Bench { work: next }) }
+pub fn put_on_bench(next: Work) { @saved.change(bench => bench.work = copy next) }
 
-pub fn clear_bench() { @saved.set(Bench {}) }
+pub fn clear_bench() { @saved.change(bench => bench.work = none) }
 
 pub fn finish_step(at: Int) { change_job(current => current.finish_step(at)) }
 
 pub fn go_back() { change_job(current => current.go_back()) }
 
 fn change_job(make_change: pure fn(edit Job)) {
+  shelf = studio.current.stock
   @saved.change(bench => {
     before = bench.work else return
-    var changed = copy before.job
+    var changed = copy before.job, drawn = copy before.draws, jars = shelf.caught_up(bench.ledger)
     make_change(edit changed)
-    bench.work = Work { motif: before.motif, job: changed }
+    draws.settle(edit drawn, edit jars, changed)
+    bench = Bench {
+      work: Work { motif: before.motif, job: changed, draws: drawn },
+      ledger: jars.ledger,
+    }
   })
+
+  if not @saved.has_failed { studio.save_jars() }
 }
 
 // Takes up a revised job. Undo is only for a slip of the hand, so it's refused once the job has

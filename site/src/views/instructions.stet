@@ -4,6 +4,7 @@ import ../art/motif { Motif }
 import ../art/shape { Layer }
 import ../rules/cloth { Cloth, Step }
 import ../rules/plan { Plan }
+import ../state/studio
 import ../state/workshop { Work }
 import ../wording
 import ./miss_dialog { MissDialog }
@@ -24,6 +25,11 @@ pub view Instructions(work: Work, layers: List<Layer>, planned: Plan) {
         <small class="muted">"Step {done + 1} of {steps.size}"</small>
         <h2><StepIcon step={step}/>{wording.command(step)}</h2>
         <p>{wording.guidance(step)}</p>
+        for short in studio.current.stock.shortages([step]) key short.name {
+          <p class="alert warning short-bath">
+            "Your jar is {wording.grams(short.lack)} short for this bath. Done will empty it."
+          </p>
+        }
         missed = work.job.missed_at(done).sorted()
         if not missed.is_empty() {
           <p class="alert warning">

@@ -1,0 +1,44 @@
+import ./plan { Goal }
+import ./samples { blue, measured, white, yellow }
+import ./stock { Ledger }
+
+// The baths take 21.0 g of Yellow, 10.5 g of Blue and 5.3 g of Yellow.
+fn three_baths() -> Job {
+  supply = measured([], [])
+  baths = [supply.bath(yellow, 4), supply.bath(blue, 2), supply.bath(yellow, 1)]
+  steps = baths.flat_map(bath => [Step.dip(bath), :dry])
+  Job.start(Goal { targets: [white], tolerance: :close }, white, steps, [0], weight: 700)
+    else panic("it was refused")
+}
+
+type Move = done | back | enter(u8?) | start_again
+
+// The model knows only Yellow's jar, and what each step took from it.
+test "a jar follows any series of moves, and an older copy of it catches up" (moves: List<Move>) {
+  var current = three_baths(), draws = List<Draw?>(), jars = measured([yellow], [300]).stock
+  var holds: Int? = 300, took = List<Int>(), as_entered = copy jars
+  for next in moves {
+    match next {
+      :done => if current.is_under_way() {
+        took.push(min([210, 0, 0, 0, 53, 0][current.done], holds else 0))
+        holds = holds.map(grams => grams - took[current.done])
+        current.finish_step(current.done)
+      }
+      :back => if took.pop() is some(returned) {
+        holds = holds.map(grams => grams + returned)
+        current.go_back()
+      }
+      :enter(grams) => {
+        holds = grams.map(tenths => Int(tenths))
+        jars.set_holds("YELLOW", holds)
+        as_entered = jars
+      }
+      :start_again => (current, draws, took) = (three_baths(), [], [])
+    }
+
+    settle(edit draws, edit jars, current)
+    expect jars.jar("Yellow").holds == holds and jars.jar("Blue").holds is none
+    expect as_entered.caught_up(jars.ledger) == jars
+    expect jars.caught_up(as_entered.ledger) == jars and jars.caught_up(Ledger {}) == jars
+  }
+}

@@ -1,0 +1,148 @@
+// What becomes of the jars as a cloth is dyed.
+import test_tabs { BrowserTab, css, open_tab }
+import ../reading {
+  enter, exact_jars, finish_steps, in_design, jar, open_old_saves, start_with_jars, texts,
+}
+
+with test_tabs
+
+const weight = "Weight of the dry cloth"
+
+fn start_full(steps_done: Int) -> BrowserTab { start_with_jars(List.filled(4, "100"), steps_done) }
+
+test "a bath takes its dye once, through a reload, Back, Done, Undo and Redo" {
+  set_time_limit(120s)
+  tab = start_full(2)
+  expect (jar(tab, "Gold"), jar(tab, "Indigo")) == ("79.0", "100.0")
+  tab.reload()
+  expect jar(tab, "Gold") == "79.0"
+  tab.click("Back")
+  expect jar(tab, "Gold") == "100.0"
+  tab.click("Done")
+  expect jar(tab, "Gold") == "79.0"
+
+  in_design(tab, () => enter(tab, weight, "1400"))
+  expect texts(tab, ".storyboard .amounts")[1] == "10.5 g in 14.0 liters"
+  tab.click("Design")
+  tab.click("Undo")
+  expect (tab.value(weight), tab.value("Jar of Gold")) == ("700", "79.0")
+  tab.click("Redo")
+  expect (tab.value(weight), tab.value("Jar of Gold")) == ("1400", "79.0")
+}
+
+test "a change that's made before a bath and undone after it doesn't return the dye" {
+  set_time_limit(120s)
+  (label, changed, original) = each((weight, "1400", "700"), ("Jar of Gold", "50", "79.0"))
+  tab = start_full(1)
+  in_design(tab, () => enter(tab, label, changed))
+  for target in ["Done", "Design", "Undo"] { tab.click(target) }
+  expect (tab.value(label), tab.value("Jar of Gold")) == (original, "79.0")
+
+  // Nor does redoing it after Back take the dye again.
+  for target in ["Workshop", "Back", "Design", "Redo"] { tab.click(target) }
+  expect tab.value("Jar of Gold") == if label == weight { "100.0" } else { "50.0" }
+}
+
+test "a bath that's ticked as already taken is counted, unless that's canceled or taken back" {
+  set_time_limit(120s)
+  tab = start_full(4)
+  for (choice, left) in [("Cancel", "100.0"), ("Carry on as before", "89.5")] {
+    for target in [
+      "I missed a region",
+      "Sun in step 4",
+      "The cloth has already been in this Camwood red bath",
+      choice,
+    ] {
+      tab.click(target)
+    }
+
+    expect jar(tab, "Camwood red") == left
+  }
+
+  tab.click("Take it back")
+  expect jar(tab, "Camwood red") == "100.0" and tab.is_visible("Step 5 of 19")
+}
+
+test "a bath that's short says so, empties its jar, and gives back only what it took" {
+  set_time_limit(120s)
+  tab = start_with_jars(exact_jars, 15)
+  expect ["Gold", "Camwood red", "Turquoise"].all(name => jar(tab, name) == "0.0")
+  expect tab.count(css(".short-bath")) == 0
+  in_design(tab, () => enter(tab, "Jar of Indigo", "11.0"))
+  expect texts(tab, ".short-bath") == ["Your jar is 4.8 g short for this bath. Done will empty it."]
+  tab.click("Done")
+  expect jar(tab, "Indigo") == "0.0"
+  tab.click("Back")
+  expect jar(tab, "Indigo") == "11.0"
+}
+
+test "a recolored dye is counted, and a removed or blank one isn't, even by Back" {
+  set_time_limit(180s)
+  (fate, after_done, after_back) =
+    each(("recolored", "79.0", "100.0"), ("removed", "100.0", "100.0"), ("blank", "40.0", "40.0"))
+  tab = start_full(1)
+  in_design(tab, () => match fate {
+    "recolored" => enter(tab, "Color of Gold", "#803090")
+    "removed" => tab.click("Remove Gold")
+    else => enter(tab, "Jar of Gold", "")
+  })
+
+  tab.click("Done")
+  in_design(tab, () => {
+    if fate == "removed" { tab.click("Undo") }
+    if fate == "blank" {
+      expect tab.value("Jar of Gold") == ""
+      enter(tab, "Jar of Gold", "40")
+    }
+  })
+
+  expect jar(tab, "Gold") == after_done
+  tab.click("Back")
+  expect jar(tab, "Gold") == after_back
+}
+
+test "starting another cloth returns nothing, and nor does clearing the bench" {
+  set_time_limit(120s)
+  tab = start_full(2)
+  for target in ["Sequence", "Start dyeing", "Start anyway"] { tab.click(target) }
+  expect jar(tab, "Gold") == "79.0"
+  finish_steps(tab, 19)
+  tab.click("Clear the bench")
+  expect (jar(tab, "Gold"), jar(tab, "Indigo")) == ("58.0", "84.2")
+}
+
+test "two tabs that take turns count each bath once" {
+  set_time_limit(120s)
+  tab = start_full(1)
+  other = open_tab("/")
+  tab.click("Done")
+  other.click("Back")
+  in_design(tab, () => enter(tab, "Jar of Gold", "90"))
+  other.click("Done")
+  expect (jar(tab, "Gold"), jar(other, "Gold")) == ("69.0", "69.0")
+}
+
+test "a jar stays right if the design's last save is lost, or the bench's is damaged" {
+  set_time_limit(120s)
+  tab = start_full(1)
+  before = tab.stored(:local, "design") else panic("nothing was saved")
+  tab.click("Done")
+  if each(true, false) {
+    tab.store(:local, "design", before)
+  } else {
+    tab.store(:unsent, "bench", "damaged")
+  }
+
+  tab.reload()
+  expect jar(tab, "Gold") == "79.0"
+}
+
+test "an old cloth ignores the jars" {
+  tab = open_old_saves()
+  in_design(tab, () => enter(tab, "Jar of Indigo", "5"))
+  expect tab.count(css(".instructions .alert")) == 0
+  for target in ["Done", "Back", "Done"] {
+    tab.click(target)
+    expect jar(tab, "Indigo") == "5.0"
+  }
+}
