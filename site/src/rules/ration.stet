@@ -20,6 +20,34 @@ pub fn find(goal: Goal, start: Cloth, dyes: [Dye], supply: Supply) -> Plans {
   Plans { usual: found.usual.best, fitted: found.fitted }
 }
 
+// New plans for a cloth that already has some. That's the usual one if it fits, and otherwise it
+// and the known ones as they can be made to fit.
+pub fn find_keeping(
+  goal: Goal,
+  start: Cloth,
+  dyes: [Dye],
+  supply: Supply,
+  known: [Plan],
+) -> List<Plan> {
+  claim not result.is_empty()
+  claim every one in result {
+    one.goal == goal
+      and one.start == start
+      and start.is_finished_by(one.steps)
+      and supply.stock.fits(one.steps)
+  }
+
+  usual = planner.find_keeping(goal, start, dyes, supply, known)
+  if supply.stock.fits(usual.steps) { return [usual] }
+
+  undyed = planner.without_dyes(goal, start)
+  var reach = copy undyed.reach
+  refit.extend_reach(edit reach, dyes, supply)
+  fitting = refit.each_of([usual] + known, goal, start, reach, dyes, supply)
+    .filter(one => supply.stock.fits(one.steps))
+  if fitting.is_empty() { [undyed.best] } else { fitting }
+}
+
 // A new dye goes at the end of the shelf.
 pub proof fn another_dye_does_no_harm(goal: Goal, start: Cloth, dyes: [Dye], supply: Supply) {
   require dyes.size > 0

@@ -1,19 +1,27 @@
-// What can be made of a cloth on which some waxing was missed.
+// What can be made of a cloth on which some waxing was missed, or whose dye has run short.
 import ./cloth { Cloth, Step }
 import ./dye { Dye }
 import ./job { Job, Miss }
 import ./plan { Plan }
 import ./planner { rank }
+import ./ration
 import ./sequence
-import ./stock { Stock, Supply }
+import ./stock { Shortage, Stock, Supply }
 
 // What the designer is shown, and the job that she gets by choosing it.
 pub type Choice { pub readonly preview: Plan, pub readonly job: Job }
   claim @job.is_previewed_by(@preview)
 
 // Both previews start from the cloth as it really is now. They're the same if there's nothing else
-// worth offering. An old stain is one from a miss that was already recorded, and still stands.
-pub data Rescue { carry_on: Choice, revised: Choice, stained: List<Int>, has_old_stain: Bool }
+// worth offering. An old stain is one from a miss that was already recorded, and still stands. The
+// shortages are those of carrying on.
+pub data Rescue {
+  carry_on: Choice,
+  revised: Choice,
+  stained: List<Int>,
+  has_old_stain: Bool,
+  shortages: List<Shortage>,
+}
 
 // `misses` has all that she now says were missed, including any that are recorded already.
 pub fn offer(current: Job, misses: [Miss], dyes: [Dye], stock: Stock = Stock {}) -> Rescue {
@@ -21,8 +29,14 @@ pub fn offer(current: Job, misses: [Miss], dyes: [Dye], stock: Stock = Stock {})
   claim result.carry_on.preview.steps == current.steps_left(misses)
   claim result.carry_on.job.records(current, misses, current.steps.size)
 
-  // A revision never gives up a region that carrying on would have brought to its target.
-  claim every region in result.revised.preview.flagged {
+  // A revision fits the jars, and there's always one if carrying on doesn't.
+  spec is_short = not stock.fits(current.steps_left(misses))
+  claim stock.fits(result.revised.preview.steps)
+  claim if is_short { result.has_revision() }
+  claim result.shortages == stock.shortages(current.steps_left(misses))
+
+  // Otherwise it never gives up a region that carrying on would have brought to its target.
+  claim is_short or every region in result.revised.preview.flagged {
     result.carry_on.preview.flagged.has(region)
   }
 
@@ -42,16 +56,22 @@ pub fn offer(current: Job, misses: [Miss], dyes: [Dye], stock: Stock = Stock {})
   mending = Step.wax(regions.filter(region => intended.patches[region].is_waxed))
   mended = Plan(current.goal, now, sequence.tidy(now, [mending] + remaining))
   supply = Supply { weight: current.weight, stock }
-  afresh = planner.find_keeping(current.goal, now, dyes, supply, [carry_on, mended])
+  afresh = ration.find_keeping(current.goal, now, dyes, supply, [carry_on, mended])
 
   // A tie goes to the mended plan, since it's the one that she knows.
-  revised = copy [mended, afresh].filter(option => is_worth_offering(option, carry_on)).min_by(rank)
+  shortages = stock.shortages(remaining)
+  options = ([mended] + afresh).filter(option => {
+    stock.fits(option.steps) and (not shortages.is_empty() or is_worth_offering(option, carry_on))
+  })
+
+  revised = copy options.min_by(rank)
   stained = regions.filter(region => now.color_of(region) != intended.color_of(region))
   Rescue {
     revised: choice(current, misses, revised else copy carry_on),
     carry_on: choice(current, misses, carry_on),
     stained,
     has_old_stain: intended.colors() != current.real_cloth([]).colors(),
+    shortages,
   }
 }
 
@@ -86,4 +106,21 @@ fn is_worth_offering(option: Plan, carry_on: Plan) -> Bool {
 
 pub fn Rescue.has_revision(self) -> Bool { @revised.preview.steps != @carry_on.preview.steps }
 
-pub fn Rescue.favors_revision(self) -> Bool { rank(@revised.preview) < rank(@carry_on.preview) }
+// The targets that carrying on would meet, given the dye, and the revision doesn't.
+pub fn Rescue.lost(self) -> List<Int> {
+  claim every region: Int {
+    result.has(region)
+      == (@revised.preview.flagged.has(region) and not @carry_on.preview.flagged.has(region))
+  }
+
+  @revised.preview.flagged.filter(region => not @carry_on.preview.flagged.has(region))
+}
+
+// More work is better than running out, but only she can weigh a lost color against buying dye.
+pub fn Rescue.favors_revision(self) -> Bool {
+  if @shortages.is_empty() {
+    rank(@revised.preview) < rank(@carry_on.preview)
+  } else {
+    @lost().is_empty()
+  }
+}

@@ -1,14 +1,22 @@
 import colors { Color }
 import json
+import ./amounts { Weight }
 import ./color { from_hex }
 import ./plan { Goal }
 import ./samples {
-  blue, can_reach, dip, green, hexes, is_workable, scattered, scattered_dye, white, yellow,
+  blue, can_reach, can_reach_within, dip, distinct_dyes, green, hexes, is_workable, measured,
+  scattered, scattered_dye, white, within_jars, yellow,
 }
 
-fn job_at(targets: [Color], steps: [Step], done: Int, undyed: Color = white) -> Job {
+fn job_at(
+  targets: [Color],
+  steps: [Step],
+  done: Int,
+  undyed: Color = white,
+  weight: Weight? = none,
+) -> Job {
   var started =
-    Job.start(Goal { targets, tolerance: :strict }, undyed, steps, []) else panic("refused")
+    Job.start(Goal { targets, tolerance: :strict }, undyed, steps, [], weight) else panic("refused")
   for at in 0..done { started.finish_step(at) }
   started
 }
@@ -219,5 +227,71 @@ test "whatever is ticked and unticked, the cloth is what the latest ticks make o
     chosen = if carries_on { found.carry_on } else { found.revised }
     called_for = called_for[..done] + chosen.preview.steps
     current = json.try_decode<Job>(json.encode(chosen.job)) else panic("it didn't read back")
+  }
+}
+
+fn weighed_job(targets: [Color], dyes: [Dye], done: Int) -> Job {
+  goal = Goal { targets, tolerance: :strict }
+  steps = planner.find(goal, Cloth(white, targets.size), dyes, measured([], [])).steps
+  job_at(targets, steps, done, weight: 700)
+}
+
+test "a shortage that another dye can make up loses nothing, and the revision is recommended" {
+  current = weighed_job([white, green], [yellow, blue], 1)
+  dyes = [yellow, blue, Dye { ..blue, name: "Sky" }]
+  found = offer(current, [], dyes, measured(dyes, [210, 105, 105]).stock)
+  expect found.shortages == [Shortage { name: "Blue", lack: 105 }]
+  expect found.lost().is_empty() and found.favors_revision()
+  expect found.revised.preview.bath_count() == 3
+}
+
+test "with every jar empty, the revision only takes the wax off" {
+  current = weighed_job([white, green], [yellow, blue], 1)
+  found = offer(current, [], [yellow, blue], measured([yellow, blue], [0, 0]).stock)
+  expect found.revised.preview.steps == [:boil_out, :dry]
+  expect found.lost() == [1] and not found.favors_revision()
+}
+
+test "a lower percentage can make the same baths fit" {
+  var jars = measured([blue], [200]).stock
+  jars.set_percent("Blue", 25)
+  found = offer(weighed_job([blue.color], [blue], 0), [], [blue], jars)
+  expect found.has_revision() and stock.total(found.revised.preview.steps, "Blue") == 175
+}
+
+test "a revision fits the jars, and loses a target only when carrying on is short" (
+  mixes: [[(u8, dye.Strength); 2]; 5],
+  dye_seeds: [u32; 3],
+  jar_seeds: [u16; 3],
+  steps_done: u8,
+  pick: u8?,
+) {
+  (dyes, holds) = (distinct_dyes(dye_seeds), jar_seeds.map(seed => Int(seed) * 97 % 421))
+  targets = mixes.map(mix => {
+    Cloth(white, 1).after_all(mix.map(((at, strength)) => dip(dyes[at % 3], strength))).color_of(0)
+  })
+
+  current = weighed_job(targets, dyes, steps_done % 12)
+  listed = current.possible_misses()
+  misses: List<Miss> = if pick is some(at) and not listed.is_empty() {
+    [listed[at % listed.size]]
+  } else {
+    []
+  }
+
+  found = offer(current, misses, dyes, measured(dyes, holds).stock)
+  revised = found.revised.preview
+  expect within_jars(revised.steps, dyes, holds)
+  if within_jars(found.carry_on.preview.steps, dyes, holds) {
+    expect found.shortages.is_empty() and found.lost().is_empty()
+    return
+  }
+
+  expect found.has_revision() and is_workable(revised.start, revised.steps)
+  past = Plan(current.goal, Cloth(white, 5), found.revised.job.steps[..current.done])
+  for region in revised.flagged {
+    scrap = Cloth(white, 1).after_all(past.baths_on(region).map(bath => Step.dip(bath)))
+    alone = Goal { ..current.goal, targets: [targets[region]] }
+    expect not can_reach_within(scrap, alone, dyes, holds.map(grams => grams - 10), 3)
   }
 }

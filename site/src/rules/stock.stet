@@ -8,8 +8,8 @@ import ./dye { Bath, Dye, Strength, full_strength }
 // A jar that hasn't been measured has plenty.
 pub data Jar { percent: Percent = 30, holds: Tenths? = none }
 
-// All that baths have ever taken from each jar, less what was returned. Of two ledgers, the one with
-// the higher version is the later.
+// All that baths have ever taken from each jar, less what was returned. Of two ledgers, the one
+// with the higher version is the later.
 pub data Ledger is Json { version: Int = 0, drawn: Map<Text, Int> = Map() }
 
 pub fn Ledger.drawn_from(self, key: Str) -> Int { @drawn.get(key) else 0 }

@@ -52,5 +52,7 @@ fn restore(earlier: Design) { @saved.set(earlier.caught_up(@current.stock.ledger
 
 // This keeps the jars right even if the bench's save is damaged later. It isn't a step to undo.
 pub fn save_jars() {
-  if @current.stock.jars != @saved.value.stock.jars { change(_ => {}) }
+  if @current.stock.jars != @saved.value.stock.jars {
+    change(_ => {})
+  }
 }
