@@ -4,6 +4,7 @@ import ./rules/amounts { Amounts }
 import ./rules/cloth { Step }
 import ./rules/dye { Bath, Dye, full_strength }
 import ./rules/plan { Plan }
+import ./rules/stock { Shortage }
 
 const fractions: List<Text> = ["", "¼", "½", "¾"]
 
@@ -47,6 +48,18 @@ pub fn grams(tenths: Int) -> Text { "{decimal(tenths)} g" }
 pub fn liters(tenths: Int) -> Text { "{decimal(tenths)} liters" }
 
 pub fn bath_amounts(weighed: Amounts) -> Text { "{grams(weighed.dye)} in {liters(weighed.water)}" }
+
+pub fn shortages(all: [Shortage]) -> Text {
+  all.map(short => "{short.name} is {grams(short.lack)} short.").join(" ")
+}
+
+// Each weighed bath's dye, in order.
+pub fn dye_taken(steps: [Step]) -> List<Text> {
+  steps.filter_map(step => {
+    :dip(bath) = step else return none
+    "{grams((try bath.amounts).dye)} of {bath.dye.name}"
+  })
+}
 
 pub fn bath_name(bath: Bath) -> Text {
   strength = if bath.strength == full_strength { "full" } else { amount(bath.strength) }

@@ -33,6 +33,11 @@ pub fn take_for(step: Step, edit jars: Stock) -> Draw? {
   Draw { name: bath.dye.name, grams }
 }
 
+pub fn jars_after(step: Step, take jars: Stock) -> Stock {
+  _ = take_for(step, edit jars)
+  jars
+}
+
 // Brings the draws level with the steps that are done. Done, Back and a revision all come through
 // here, so a bath is counted once however it came to be finished.
 pub fn settle(edit draws: List<Draw?>, edit jars: Stock, current: Job) {

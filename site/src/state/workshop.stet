@@ -49,13 +49,11 @@ fn change_job(make_change: pure fn(edit Job)) {
 
 // Takes up a revised job. Undo is only for a slip of the hand, so it's refused once the job has
 // moved on.
-pub action adopt(revised: Job) {
+pub action adopt(revised: Job, news: Text) {
   overlap if running
 
   before = @work?.job else return
   change_job(current => current = copy revised)
-  is_report = revised.misses.any(miss => not before.misses.has(miss))
-  news = if is_report { "The miss is recorded." } else { "The record is corrected." }
   if not await toasts.show_with_button(news, "Take it back") { return }
 
   if @work?.job == revised {

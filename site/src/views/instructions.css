@@ -21,6 +21,9 @@ progress { width: 100% }
 .words p { font-size: 1.1rem }
 .words small { font-size: 0.95rem }
 
+.shortage { display: flex; flex-wrap: wrap; align-items: center; gap: 0.5rem 1rem; margin: 0 }
+.shortage p { flex: 1 1 14rem; overflow-wrap: anywhere }
+
 .detail { flex: 1 }
 ul { margin: 0; padding: 0; list-style: none }
 li { margin: 0; overflow-wrap: anywhere }
@@ -60,7 +63,7 @@ footer .primary { flex: 1 0 9rem; font-size: 1.15rem }
 /* On a phone, the words go above the picture, and the buttons stay under the thumb. */
 @media (width < 46rem) {
   .panel.instructions { display: contents }
-  progress, .words { order: -1 }
+  progress, .words, .shortage { order: -1 }
   .words p { font-size: 1rem }
 
   footer {

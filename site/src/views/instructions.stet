@@ -13,8 +13,12 @@ import ./storyboard { StepIcon }
 import ./swatch { Swatch }
 import ./verdict { Shortfalls }
 
+type Trouble = miss | shortage
+
 pub view Instructions(work: Work, layers: List<Layer>, planned: Plan) {
-  var is_reporting = false
+  var trouble: Trouble? = none
+
+  live shortages = studio.current.stock.shortages(work.job.steps[work.job.done..])
 
   (done, steps) = (work.job.done, work.job.steps)
 
@@ -41,6 +45,12 @@ pub view Instructions(work: Work, layers: List<Layer>, planned: Plan) {
         <p>"It took {wording.workload(planned)}."</p>
       }
     </div>
+    if not @shortages.is_empty() {
+      <div class="alert warning shortage">
+        <p role="status">"There isn't enough dye to finish. {wording.shortages(@shortages)}"</p>
+        <button on.click={@trouble = :shortage}>"Replan with what I have"</button>
+      </div>
+    }
     <div class="detail">
       match work.job.next_step() {
         some(:wax(regions)) => <ToWax shown={work.motif} layers={layers} regions={regions}/>
@@ -56,7 +66,7 @@ pub view Instructions(work: Work, layers: List<Layer>, planned: Plan) {
       <button disabled={done == 0} on.click={workshop.go_back()}>
         <Icon name={icons.arrow_left}/>"Back"
       </button>
-      <button disabled={work.job.possible_misses().is_empty()} on.click={@is_reporting = true}>
+      <button disabled={work.job.possible_misses().is_empty()} on.click={@trouble = :miss}>
         <Icon name={icons.life_buoy}/>"I missed a region"
       </button>
       // A double click would pass over a step unseen, and a waxing that's skipped ruins the cloth.
@@ -73,8 +83,14 @@ pub view Instructions(work: Work, layers: List<Layer>, planned: Plan) {
   </section>
 
   // The key clears the ticks if another tab changes the job that they were about.
-  if @is_reporting {
-    <MissDialog key={work.job} work={work} layers={layers} on.close={@is_reporting = false}/>
+  if @trouble is some(kind) {
+    <MissDialog
+      key={work.job}
+      work={work}
+      layers={layers}
+      is_replanning={kind == :shortage}
+      on.close={@trouble = none}
+    />
   }
 }
 

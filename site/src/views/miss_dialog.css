@@ -1,11 +1,12 @@
 h3 { font-size: 1rem }
 figcaption { display: grid; gap: 0.25rem; margin-top: 0.4rem; color: inherit }
-.damage { font-weight: 600 }
+.damage, .lost { font-weight: 600 }
+.lost, .dye-taken { overflow-wrap: anywhere }
 
 .stakes { flex: 1 1 16rem; display: grid; align-content: center; overflow-wrap: anywhere }
 .stakes small { color: var(--flag-ink) }
 
-.changed-dye {
+.changed-dye, .short {
   margin: 0;
   padding: 0.35rem 0.6rem;
   border-radius: var(--radius);

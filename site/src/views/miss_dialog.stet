@@ -1,10 +1,13 @@
-// Asks which waxing was missed, shows what comes of that, and offers a revised sequence.
+// Asks which waxing was missed, shows what comes of that, and offers a revised sequence. If she's
+// replanning for lack of dye, the previews don't wait for a tick.
 import widgets/dialog
 import ../art/motif { Motif }
 import ../art/shape { Layer }
+import ../rules/draws
 import ../rules/job { Job, Miss }
 import ../rules/plan { Plan }
 import ../rules/rescue { Choice, Rescue }
+import ../rules/stock { Shortage }
 import ../state/studio
 import ../state/workshop { Work }
 import ../wording
@@ -12,32 +15,41 @@ import ./picture { Picture, Stage, Stencil }
 import ./storyboard { StepIcon }
 import ./verdict { Shortfalls, Verdict }
 
-pub view MissDialog(work: Work, layers: List<Layer>, on.close) {
+pub view MissDialog(work: Work, layers: List<Layer>, is_replanning: Bool, on.close) {
   var misses = work.job.misses
   var is_step_taken = false
 
   // A miss is often first seen as the cloth comes out of a bath or the pot, before Done is pressed.
   live actual = if @is_step_taken { one_step_on(work.job) } else { work.job }
+  live jars = if @is_step_taken and work.job.next_step() is some(step) {
+    draws.jars_after(step, studio.current.stock)
+  } else {
+    studio.current.stock
+  }
+
+  live has_new_ticks = not Set.of(@misses).same_as(Set.of(work.job.misses))
 
   // It plans with the dyes that she has now, since she may have bought one for the purpose.
-  live offer = if Set.of(@misses).same_as(Set.of(work.job.misses)) {
-    none
+  live offer = if @has_new_ticks or is_replanning {
+    some(rescue.offer(@actual, @misses, studio.current.dyes, @jars))
   } else {
-    some(rescue.offer(@actual, @misses, studio.current.dyes, studio.current.stock))
+    none
   }
 
   fn follow(chosen: Choice) {
-    workshop.adopt(chosen.job)
+    is_report = chosen.job.misses.any(miss => not work.job.misses.has(miss))
+    workshop.adopt(chosen.job, news(is_report, @has_new_ticks, chosen.job.steps != work.job.steps))
     on.close()
   }
 
   <dialog.Dialog class="roomy" aria-labelledby="miss-title" on.close={on.close()}>
     <div class="stack">
-      <h2 id="miss-title">"What didn't get waxed?"</h2>
-      if not work.job.misses.is_empty() {
-        <p class="muted">"Untick a recorded miss if the wax did go on at that step."</p>
+      if is_replanning {
+        <h2 id="miss-title">"Replan with what you have"</h2>
+      } else {
+        <h2 id="miss-title">"What didn't get waxed?"</h2>
+        <Waxings work={work} layers={layers} misses={edit @misses}/>
       }
-      <Waxings work={work} layers={layers} misses={edit @misses}/>
       if work.job.next_step() is some(step)
           and wording.already_taken(work.motif, step) is some(words) {
         <label class="alert">
@@ -46,6 +58,7 @@ pub view MissDialog(work: Work, layers: List<Layer>, on.close) {
         </label>
       }
       if @offer is some(found) {
+        if @has_new_ticks { <Damage shown={work.motif} found={found}/> }
         <Outcomes shown={work.motif} layers={layers} found={found}/>
         replaced = @misses.filter(miss => not found.revised.job.misses.has(miss))
         if not replaced.is_empty() {
@@ -54,6 +67,10 @@ pub view MissDialog(work: Work, layers: List<Layer>, on.close) {
             {replaced.map(miss => miss_name(work.motif, miss)).join(", ")}
           </p>
         }
+      }
+      if is_replanning and not work.job.possible_misses().is_empty() {
+        <h3>"Was any waxing missed as well?"</h3>
+        <Waxings work={work} layers={layers} misses={edit @misses}/>
       }
       <footer>
         if @offer is some(found) { <Stakes shown={work.motif} found={found}/> }
@@ -73,6 +90,13 @@ pub view MissDialog(work: Work, layers: List<Layer>, on.close) {
   </dialog.Dialog>
 }
 
+table news(is_report: Bool, has_new_ticks: Bool, has_new_steps: Bool) -> Str {
+  true  | _     | _     => "The miss is recorded."
+  false | true  | _     => "The record is corrected."
+  false | false | true  => "The sequence is revised."
+  false | false | false => "You're carrying on as before."
+}
+
 fn one_step_on(take current: Job) -> Job {
   current.finish_step(current.done)
   current
@@ -83,6 +107,9 @@ fn miss_name(shown: Motif, miss: Miss) -> Text {
 }
 
 view Waxings(work: Work, layers: List<Layer>, edit misses: List<Miss>) {
+  if not work.job.misses.is_empty() {
+    <p class="muted">"Untick a recorded miss if the wax did go on at that step."</p>
+  }
   <div class="waxings">
     for miss in work.job.possible_misses() key (miss.step, miss.region) {
       <label>
@@ -101,7 +128,7 @@ view Waxings(work: Work, layers: List<Layer>, edit misses: List<Miss>) {
   </div>
 }
 
-view Outcomes(shown: Motif, layers: List<Layer>, found: Rescue) {
+view Damage(shown: Motif, found: Rescue) {
   <p class="damage" role="status">
     if found.stained.is_empty() {
       "No harm has been done so far"
@@ -110,6 +137,14 @@ view Outcomes(shown: Motif, layers: List<Layer>, found: Rescue) {
       "Unplanned dye has reached: {wording.region_names(shown, found.stained)}. It can't be taken out."
     }
   </p>
+}
+
+view Outcomes(shown: Motif, layers: List<Layer>, found: Rescue) {
+  if not found.lost().is_empty() {
+    <p class="alert warning lost">
+      "Revising with what you have loses these target colors: {wording.region_names(shown, found.lost())}"
+    </p>
+  }
   <div class="comparison">
     <figure class="as-is">
       <Stage layers={layers} after={found.revised.preview.start} step={:dry} label="The cloth now"/>
@@ -121,6 +156,7 @@ view Outcomes(shown: Motif, layers: List<Layer>, found: Rescue) {
       shown={shown}
       layers={layers}
       planned={found.carry_on.preview}
+      shortages={found.shortages}
     />
     if found.has_revision() {
       <Outcome
@@ -139,13 +175,25 @@ view Outcomes(shown: Motif, layers: List<Layer>, found: Rescue) {
   }
 }
 
-view Outcome(title: Str, shown: Motif, layers: List<Layer>, planned: Plan, ...figure) {
+view Outcome(
+  title: Str,
+  shown: Motif,
+  layers: List<Layer>,
+  planned: Plan,
+  shortages: List<Shortage> = [],
+  ...figure,
+) {
   <figure ...>
     <Picture layers={layers} fills={planned.finished.colors()} label="The finished cloth"/>
     <figcaption>
       <h3>{title}</h3>
       <Verdict shown={shown} planned={planned}/>
       <Shortfalls shown={shown} planned={planned}/>
+      if not shortages.is_empty() {
+        <p class="short">
+          "{wording.shortages(shortages)} The picture assumes that you get the dye."
+        </p>
+      }
       for at, changed in studio.current.changed_dyes(planned.steps) key at {
         fate = if changed.is_removed { "removed" } else { "recolored" }
         <p class="changed-dye">
@@ -161,6 +209,9 @@ view Stakes(shown: Motif, found: Rescue) {
   (carrying_on, revising) = (found.carry_on.preview.flagged, found.revised.preview.flagged)
 
   <div class="stakes">
+    if not found.shortages.is_empty() {
+      <small>"Carrying on needs more {found.shortages.map(short => short.name).join(", ")}."</small>
+    }
     if not carrying_on.is_empty() {
       <small>"Carrying on leaves {wording.region_names(shown, carrying_on)} off target."</small>
     }
@@ -184,4 +235,10 @@ view RevisedSteps(shown: Motif, planned: Plan) {
       </li>
     }
   </ol>
+
+  taken = wording.dye_taken(planned.steps)
+
+  if not taken.is_empty() {
+    <p class="muted dye-taken">"It takes {taken.join(", ")}."</p>
+  }
 }
