@@ -120,6 +120,30 @@ test "the search ends on pale shelves, however many baths its colors take" {
   expect deepest >= 8
 }
 
+// Any part of the refitting that multiplied with the baths would run out of time here. On a cloth
+// of one gram, every bath takes 0.1 g, so that's where rounding matters most.
+test "a full shelf of short jars is planned in good time, at the lightest and heaviest weights" {
+  set_time_limit(120s)
+  (weight, most_held) = each((1, 3), (700, 420), (50_000, 30_000))
+  var rng = random.new(3)
+  for palest in [0x000000, 0x808080, 0x808080] {
+    var short = Design { ..example(), dyes: [], weight, tolerance: :strict }
+    for number in 0..most_dyes {
+      short.add_dye("Dye {number}", from_hex(u32(rng.below(0x1000000) | palest)))
+      short.stock.set_holds("Dye {number}", rng.below(most_held))
+    }
+
+    baths = short.dyes.map(jar => Bath { dye: jar, strength: 4 })
+    for region in 0..8 {
+      short.set_target(region, short.sample(baths[region..region + 3]))
+    }
+
+    found = short.plans()
+    expect not short.stock.fits(found.usual.steps) and short.stock.fits(found.fitted.steps)
+    expect found.fitted.bath_count() > 0
+  }
+}
+
 test "a dye that's put back as it was isn't called changed, however its name is written" {
   var changed = example()
   indigo = changed.dyes[3]

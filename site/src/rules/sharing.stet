@@ -162,27 +162,50 @@ fn picks(baths: [Strength], dose: Int, from: Int = 0) -> List<Int>? {
 }
 
 // Wax only accumulates, so a bath can follow another in a round only if it has no region that the
-// other lacks. Of such rounds it takes the tightest, which leaves the rest for other baths.
+// other lacks. Each bath that follows none starts a round, so this pairs off as many as it can.
 pub fn Sharing.schedule(self, start: Cloth) -> Schedule {
   regions = regions_of(start)
-  var rounds: List<List<Share>> = [[]]
-  var bare: List<Set<Int>> = [Set.of(regions.filter(region => not start.patches[region].is_waxed))]
-  for share in @shares {
-    open = List.filled_by(bare.size, at => at).filter(at => bare[at].has_all(share.regions))
-    if open.min_by(at => bare[at].size) is some(at) {
-      rounds[at].push(share)
-      bare[at] = share.regions
-    } else {
-      rounds.push([share])
-      bare.push(share.regions)
-    }
+
+  // The cloth as it is now comes first, since the first round follows on from its wax.
+  bare_now = Set.of(regions.filter(region => not start.patches[region].is_waxed))
+  bare = [bare_now] + @shares.map(share => share.regions)
+  var next = List<Int?>.filled(bare.size, none), firsts: List<Int> = [0]
+  for at in 1..bare.size {
+    var tried = List.filled(bare.size, false)
+    if not follow_on(at, bare, edit next, edit tried) { firsts.push(at) }
   }
 
+  rounds = firsts.map(first => @round_from(first, next))
   Schedule {
     rounds: rounds.map(round => round.map(share => share.dip)),
     stops: Map.of(
       regions,
       region => (region, rounds.map(round => round.count(share => share.regions.has(region)))),
     ),
+  }
+}
+
+// Finds a bath for this one to follow, if need be by finding another for the one that follows it
+// now.
+fn follow_on(at: Int, bare: [Set<Int>], edit next: [Int?], edit tried: [Bool]) -> Bool {
+  for earlier in reverse 0..at {
+    if tried[earlier] or not bare[earlier].has_all(bare[at]) { continue }
+    tried[earlier] = true
+    if next[earlier] is some(other) and not follow_on(copy other, bare, edit next, edit tried) {
+      continue
+    }
+
+    next[earlier] = at
+    return true
+  }
+
+  false
+}
+
+fn Sharing.round_from(self, first: Int, next: [Int?]) -> List<Share> {
+  var round = List<Share>(), at = first
+  loop {
+    if at > 0 { round.push(@shares[at - 1]) }
+    at = next[at] else return round
   }
 }

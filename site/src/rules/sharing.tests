@@ -28,6 +28,13 @@ test "a split that would take a tenth of a gram too much isn't made" {
   expect (shared.doses_of(0), shared.doses_of(1)) == ([2, 0], [dose, 0])
 }
 
+// Putting the third bath after the second, which it could follow, would leave the fourth none.
+test "the baths go in as few rounds as they can" {
+  baths: List<List<Int>> = [[0, 2, 3], [0, 1, 2], [0, 2], [1]]
+  shares = baths.map(bare => Share { dip: Dip { dye: 0, strength: 4 }, regions: Set.of(bare) })
+  expect Sharing { limits: [], shares }.schedule(Cloth(white, 4)).rounds.size == 2
+}
+
 test "a plan's baths are kept, except those of a jar that's too short" {
   planned = plan_from(Cloth(white, 2), [dip(yellow), :dry, :wax([0]), dip(blue, 2), dip(yellow, 1)])
   supply = measured(dyes, [262, 105])
