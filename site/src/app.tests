@@ -1,5 +1,7 @@
 import test_tabs { css, open_tab }
-import ./reading { finish_steps, open_workshop, shows_dialog_buttons }
+import ./reading {
+  enter, exact_jars, finish_steps, in_design, open_workshop, shows_dialog_buttons, start_with_jars,
+}
 
 with test_tabs
 
@@ -14,6 +16,24 @@ test "every screen fits a phone, and a step's words and button are both in view"
   (words, button) = (tab.bounding_box(css(".words")), tab.bounding_box("Done"))
   expect not tab.overflows_horizontally(css("html"))
   expect 0.0 < words.y and words.y + words.height < button.y and button.y + button.height < 700.0
+}
+
+test "the jars' fields, a shortage and its dialog fit a phone" {
+  set_time_limit(120s)
+  tab = start_with_jars(exact_jars, 1)
+  tab.resize(320, 700)
+  in_design(tab, () => {
+    enter(tab, "Jar of Gold", "11")
+    enter(tab, "Jar of Indigo", "100000")
+    expect not tab.overflows_horizontally(css("html, .weights input"))
+  })
+
+  (replan, done) = (tab.bounding_box("Replan with what I have"), tab.bounding_box("Done"))
+  expect not tab.overflows_horizontally(css("html")) and replan.y + replan.height < done.y
+  tab.click("Replan with what I have")
+  expect shows_dialog_buttons(tab, 320, 700)
+  for target in ["Cancel", "Sequence"] { tab.click(target) }
+  expect not tab.overflows_horizontally(css("html"))
 }
 
 test "the keys for Undo and Redo work only where the design can be seen" {

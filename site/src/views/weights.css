@@ -3,11 +3,11 @@
 
 .fields {
   display: grid;
-  grid-template-columns: minmax(0, 1fr) 4.75rem 6.5rem;
+  grid-template-columns: minmax(0, 1fr) 5.5em 7.5em;
   align-items: center;
   gap: 0.4rem;
 }
 
 .fields strong { overflow-wrap: anywhere }
-.whole-cloth { grid-template-columns: minmax(0, 1fr) 6.5rem; margin-top: 0.5rem }
+.whole-cloth { grid-template-columns: minmax(0, 1fr) 7.5em; margin-top: 0.5rem }
 input { width: 100%; min-width: 0; text-align: end }
