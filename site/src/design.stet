@@ -55,7 +55,7 @@ pub fn Design.plans(self) -> Plans {
   claim planned.goal.targets == regions.map(region => region.target)
   claim planned.start == Cloth(@cloth_color, regions.size)
   claim planned.start.is_finished_by(planned.steps)
-  claim @stock.fits(planned.steps)
+  claim @stock.can_supply(planned.steps)
 
   // The proof about a new dye holds only if the search gets the whole shelf, in order.
   spec weighed_by = Supply { weight: @weight, stock: @stock }

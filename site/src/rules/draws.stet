@@ -1,64 +1,90 @@
 // What each finished step of a cloth took from the jars, so that going back returns just that.
 import json { Json }
+import unicode
 import ./amounts { Tenths }
 import ./cloth { Step }
 import ./job { Job }
-import ./stock { Stock, is_same_jar }
+import ./stock { Stock }
 
-pub data Draw is Json { name: Text, grams: Tenths }
+// `jar` is the key of the dye's name.
+pub data Draw is Json { jar: Text, grams: Tenths }
 
-pub spec fn drawn_from(name: Str, draws: [Draw?]) -> Int {
-  draws.sum(draw => if draw is some(one) and is_same_jar(one.name, name) {
-    Int(one.grams)
-  } else {
-    0
-  })
+spec fn grams_from(key: Str, draw: Draw?) -> Int {
+  if draw is some(one) and one.jar == key { one.grams } else { 0 }
 }
 
-// Takes a bath's dye, or all that there is. Nothing comes from a blank jar, or for any other step.
-pub fn take_for(step: Step, edit jars: Stock) -> Draw? {
+spec fn total_from(key: Str, draws: [Draw?]) -> Int { draws.sum(draw => grams_from(key, draw)) }
+
+// A blank jar stays blank, and any other goes down by just this much, as does the ledger's record.
+spec fn goes_down(before: Stock, after: Stock, key: Str, grams: Int) -> Bool {
+  after.ledger.drawn_from(key) == before.ledger.drawn_from(key) + grams
+    and match before.holds(key) {
+      some(holds) => after.holds(key) is some(left) and left == holds - grams
+      none => after.holds(key) is none
+    }
+}
+
+// A bath takes its dye, or all that there is. Nothing comes from a blank jar, or for another step.
+fn draw_for(step: Step, jars: Stock) -> Draw? {
   claim match step {
     :dip(bath)
-      if bath.amounts is some(weighed)
-        and (old jars).jar(bath.dye.name).holds is some(holds) => result
-          == Draw { name: bath.dye.name, grams: min(weighed.dye, holds) }
+      if bath.amounts is some(weighed) and jars.jar(bath.dye.name).holds is some(holds) => result
+        == Draw { jar: unicode.name_key(bath.dye.name), grams: min(weighed.dye, holds) }
     else => result is none
   }
 
-  claim has_moved(old jars, jars, [], [result])
+  claim if result is some(draw) { jars.holds(draw.jar) is some(holds) and draw.grams <= holds }
 
   :dip(bath) = step else return none
   grams = min((try bath.amounts).dye, try jars.jar(bath.dye.name).holds)
-  jars.record(bath.dye.name, grams)
-  Draw { name: bath.dye.name, grams }
+  Draw { jar: unicode.name_key(bath.dye.name), grams }
 }
 
 pub fn jars_after(step: Step, take jars: Stock) -> Stock {
-  _ = take_for(step, edit jars)
+  if draw_for(step, jars) is some(draw) { jars.record(draw.jar, draw.grams) }
   jars
 }
 
 // Brings the draws level with the steps that are done. Done, Back and a revision all come through
 // here, so a bath is counted once however it came to be finished.
 pub fn settle(edit draws: List<Draw?>, edit jars: Stock, current: Job) {
+  spec were = old draws
+  spec before = old jars
   claim draws.size == current.done
-  claim draws.starts_with(old draws) or (old draws).starts_with(draws)
-  claim has_moved(old jars, jars, old draws, draws)
-
-  while draws.size > current.done {
-    if draws.pop() is some(some(draw)) { jars.record(draw.name, -draw.grams) }
+  claim every at in 0..min(draws.size, were.size) { draws[at] == were[at] }
+  claim if current.done == were.size + 1 {
+    draws[were.size] == draw_for(current.steps[were.size], before)
   }
 
-  while draws.size < current.done { draws.push(take_for(current.steps[draws.size], edit jars)) }
-}
+  claim every key: Text {
+    goes_down(before, jars, key, total_from(key, draws) - total_from(key, were))
+  }
 
-// A blank jar stays blank, and in any other, what's left and what's drawn add up as they did.
-pub spec fn has_moved(before: Stock, after: Stock, were: [Draw?], draws: [Draw?]) -> Bool {
-  every name: Text {
-    match before.jar(name).holds {
-      some(holds) => after.jar(name).holds is some(left)
-        and left + drawn_from(name, draws) == holds + drawn_from(name, were)
-      none => after.jar(name).holds is none
+  while draws.size > current.done {
+    invariant draws.size <= were.size and draws == were[..draws.size]
+    invariant draws.size >= min(current.done, were.size)
+    invariant draws.size < were.size or identical(jars, before)
+    invariant every key: Text {
+      goes_down(before, jars, key, total_from(key, draws) - total_from(key, were))
     }
+
+    if draws.pop() is some(some(draw)) { jars.record(draw.jar, -draw.grams) }
+  }
+
+  while draws.size < current.done {
+    invariant min(current.done, were.size) <= draws.size <= current.done
+    invariant every at in 0..min(draws.size, were.size) { draws[at] == were[at] }
+    invariant if draws.size == were.size { identical(jars, before) }
+    invariant if draws.size > were.size {
+      draws[were.size] == draw_for(current.steps[were.size], before)
+    }
+
+    invariant every key: Text {
+      goes_down(before, jars, key, total_from(key, draws) - total_from(key, were))
+    }
+
+    next = draw_for(current.steps[draws.size], jars)
+    if next is some(draw) { jars.record(draw.jar, draw.grams) }
+    draws.push(next)
   }
 }

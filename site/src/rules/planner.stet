@@ -88,7 +88,7 @@ pub proof fn another_dye_does_no_harm(goal: Goal, start: Cloth, dyes: [Dye], sup
 
 pub data Search { reach: Reach, best: Plan }
 
-fn search(goal: Goal, start: Cloth, dyes: [Dye], supply: Supply) -> Search {
+pub fn search(goal: Goal, start: Cloth, dyes: [Dye], supply: Supply) -> Search {
   claim result.best.goal == goal and result.best.start == start
   claim start.is_finished_by(result.best.steps)
 
@@ -97,6 +97,10 @@ fn search(goal: Goal, start: Cloth, dyes: [Dye], supply: Supply) -> Search {
 }
 
 pub fn without_dyes(goal: Goal, start: Cloth) -> Search {
+  claim result.best.goal == goal and result.best.start == start
+  claim start.is_finished_by(result.best.steps)
+  claim every step in result.best.steps { step is not :dip(_) }
+
   regions = List.filled_by(start.patches.size, at => (start.patches[at].shade, goal.targets[at]))
   Search {
     reach: Reach(regions, goal.tolerance),
@@ -105,6 +109,11 @@ pub fn without_dyes(goal: Goal, start: Cloth) -> Search {
 }
 
 pub fn with_last_dye(take earlier: Search, dyes: [Dye], supply: Supply) -> Search {
+  spec before = (old earlier).best
+  claim result.best.goal == before.goal and result.best.start == before.start
+  claim result.best == before or before.start.is_finished_by(result.best.steps)
+  claim is_no_worse(result.best, before)
+
   earlier.reach.add(dyes[dyes.size - 1])
   (goal, start) = (earlier.best.goal, earlier.best.start)
   chosen = cheapest_schedule(needs(goal, start, earlier.reach, dyes, [earlier.best]), dyes)

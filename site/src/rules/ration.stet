@@ -6,7 +6,7 @@ import ./plan { Goal, Plan }
 import ./planner { is_no_worse }
 import ./recipe { Reach }
 import ./refit
-import ./stock { Supply }
+import ./stock { Stock, Supply }
 
 // The usual plan is the one that plenty of every dye would give.
 pub data Plans { usual: Plan, fitted: Plan }
@@ -14,7 +14,9 @@ pub data Plans { usual: Plan, fitted: Plan }
 pub fn find(goal: Goal, start: Cloth, dyes: [Dye], supply: Supply) -> Plans {
   claim result.fitted.goal == goal and result.fitted.start == start
   claim start.is_finished_by(result.fitted.steps)
-  claim supply.stock.fits(result.fitted.steps)
+  claim supply.stock.can_supply(result.fitted.steps)
+  claim if planner.find(goal, start, dyes, supply) returns usual { result.usual == usual }
+  claim if supply.stock.is_blank() { result.fitted == result.usual }
 
   found = search(goal, start, dyes, supply)
   Plans { usual: found.usual.best, fitted: found.fitted }
@@ -34,7 +36,7 @@ pub fn find_keeping(
     one.goal == goal
       and one.start == start
       and start.is_finished_by(one.steps)
-      and supply.stock.fits(one.steps)
+      and supply.stock.can_supply(one.steps)
   }
 
   usual = planner.find_keeping(goal, start, dyes, supply, known)
@@ -55,9 +57,10 @@ pub proof fn another_dye_does_no_harm(goal: Goal, start: Cloth, dyes: [Dye], sup
     if find(goal, start, dyes, supply) returns after {
       is_no_worse(after.fitted, before.fitted)
         // That promise is the only reason to pass over a usual plan that fits.
-        and if supply.stock.fits(after.usual.steps) and is_no_worse(after.usual, before.fitted) {
-          after.fitted == after.usual
-        }
+        and if supply.stock.can_supply(after.usual.steps)
+            and is_no_worse(after.usual, before.fitted) {
+              after.fitted == after.usual
+            }
     }
   }
 }
@@ -69,7 +72,12 @@ fn search(goal: Goal, start: Cloth, dyes: [Dye], supply: Supply) -> Search {
   claim result.usual.best.goal == goal and result.usual.best.start == start
   claim result.fitted.goal == goal and result.fitted.start == start
   claim start.is_finished_by(result.usual.best.steps) and start.is_finished_by(result.fitted.steps)
-  claim supply.stock.fits(result.fitted.steps)
+  claim supply.stock.can_supply(result.fitted.steps)
+  claim if planner.search(goal, start, dyes, supply) returns usual {
+    identical(result.usual, usual)
+  }
+
+  claim if supply.stock.is_blank() { result.fitted == result.usual.best }
 
   if dyes.is_empty() {
     usual = planner.without_dyes(goal, start)
@@ -80,6 +88,8 @@ fn search(goal: Goal, start: Cloth, dyes: [Dye], supply: Supply) -> Search {
 }
 
 fn with_last_dye(take earlier: Search, dyes: [Dye], supply: Supply) -> Search {
+  proved require earlier.usual.best.goal == earlier.fitted.goal
+
   Search { usual: before, reach: reached, fitted } = take earlier
   usual = planner.with_last_dye(before, dyes, supply)
   if supply.stock.fits(usual.best.steps) and planner.does_no_harm(usual.best, fitted) {
@@ -89,6 +99,18 @@ fn with_last_dye(take earlier: Search, dyes: [Dye], supply: Supply) -> Search {
   var reach = reached
   refit.extend_reach(edit reach, dyes, supply)
   options = refit.each_of([usual.best, fitted], fitted.goal, fitted.start, reach, dyes, supply)
-  better = options.filter(one => supply.stock.fits(one.steps) and planner.improves(one, fitted))
-  Search { usual, reach, fitted: (copy better.min_by(planner.rank)) else fitted }
+  Search { usual, reach, fitted: best_that_fits(options, fitted, supply.stock) }
+}
+
+// The refitting only proposes plans, so no mistake in it can overdraw a jar or lose a color.
+fn best_that_fits(options: [Plan], so_far: Plan, jars: Stock) -> Plan {
+  proved require every one in options { one.goal == so_far.goal }
+  claim result == so_far or (options.has(result) and jars.can_supply(result.steps))
+  claim is_no_worse(result, so_far)
+
+  for one in options.sorted_by(planner.rank) {
+    if jars.fits(one.steps) and planner.improves(one, so_far) { return one }
+  }
+
+  so_far
 }

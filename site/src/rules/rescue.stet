@@ -30,8 +30,8 @@ pub fn offer(current: Job, misses: [Miss], dyes: [Dye], stock: Stock = Stock {})
   claim result.carry_on.job.records(current, misses, current.steps.size)
 
   // A revision fits the jars, and there's always one if carrying on doesn't.
-  spec is_short = not stock.fits(current.steps_left(misses))
-  claim stock.fits(result.revised.preview.steps)
+  spec is_short = not stock.can_supply(current.steps_left(misses))
+  claim stock.can_supply(result.revised.preview.steps)
   claim if is_short { result.has_revision() }
   claim result.shortages == stock.shortages(current.steps_left(misses))
 
@@ -59,20 +59,24 @@ pub fn offer(current: Job, misses: [Miss], dyes: [Dye], stock: Stock = Stock {})
   afresh = ration.find_keeping(current.goal, now, dyes, supply, [carry_on, mended])
 
   // A tie goes to the mended plan, since it's the one that she knows.
-  shortages = stock.shortages(remaining)
-  options = ([mended] + afresh).filter(option => {
-    stock.fits(option.steps) and (not shortages.is_empty() or is_worth_offering(option, carry_on))
-  })
-
-  revised = copy options.min_by(rank)
-  stained = regions.filter(region => now.color_of(region) != intended.color_of(region))
+  revised = best_revision([mended] + afresh, carry_on, stock)
   Rescue {
-    revised: choice(current, misses, revised else copy carry_on),
+    revised: choice(current, misses, revised),
     carry_on: choice(current, misses, carry_on),
-    stained,
+    stained: recolored(now, intended),
     has_old_stain: intended.colors() != current.real_cloth([]).colors(),
-    shortages,
+    shortages: stock.shortages(remaining),
   }
+}
+
+fn recolored(now: Cloth, intended: Cloth) -> List<Int> {
+  claim every region in 0..now.patches.size {
+    result.has(region) == (now.color_of(region) != intended.color_of(region))
+  }
+
+  List
+    .filled_by(now.patches.size, region => region)
+    .filter(region => now.color_of(region) != intended.color_of(region))
 }
 
 // It's the same cloth at the same step, with the misses written into its past.
@@ -95,6 +99,21 @@ fn choice(current: Job, misses: [Miss], take preview: Plan) -> Choice {
   }
 
   Choice { job: current.revised(misses, preview), preview }
+}
+
+// It's the same as carrying on if nothing else is worth offering.
+fn best_revision(options: [Plan], carry_on: Plan, stock: Stock) -> Plan {
+  proved require any one in options { stock.can_supply(one.steps) }
+  claim result == carry_on or options.has(result)
+  claim stock.can_supply(result.steps)
+  claim if stock.can_supply(carry_on.steps) {
+    every region in result.flagged { carry_on.flagged.has(region) }
+  }
+
+  is_short = not stock.fits(carry_on.steps)
+  offered =
+    options.filter(one => stock.fits(one.steps) and (is_short or is_worth_offering(one, carry_on)))
+  (copy offered.min_by(rank)) else carry_on
 }
 
 // Between two wrong colors, taste matters more than the gap does. So a plan that ends differently

@@ -5,12 +5,14 @@ import ./cloth { Cloth, Step }
 // that's left at the end.
 pub fn tidy(start: Cloth, rough: [Step]) -> List<Step> {
   claim start.is_finished_by(result)
+  claim every step in result { step is not :dip(_) or rough.has(step) }
 
   var steps: List<Step> = if start.is_wet { [:dry] } else { [] }
   var now = start.after(:dry)
   for proposed in rough {
     invariant start.can_take(steps) and not start.is_wet_after(steps)
     invariant now.patches.size == start.patches.size and not now.is_wet
+    invariant every one in steps { one is not :dip(_) or rough.has(one) }
 
     step = useful_part(proposed, now) else continue
     next = now.after(step)

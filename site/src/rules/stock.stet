@@ -20,6 +20,12 @@ pub data Stock is Json { jars: Map<Text, Jar> = Map(), ledger: Ledger = Ledger {
 
 pub fn Stock.jar(self, name: Str) -> Jar { @jars.get(unicode.name_key(name)) else Jar {} }
 
+pub spec fn Stock.holds(self, key: Str) -> Tenths? { (try @jars.get(key)).holds }
+
+pub spec fn Stock.is_blank(self) -> Bool {
+  every _, jar in @jars { jar.holds is none }
+}
+
 pub fn Stock.set_percent(edit self, name: Str, percent: Percent) {
   @put(name, Jar { ..@jar(name), percent })
 }
@@ -39,12 +45,16 @@ pub fn Stock.caught_up(take self, later: Ledger) -> Stock {
   claim if later.version <= (old self).ledger.version {
     identical(result, old self)
   } else {
-    identical(result.ledger, later) and every name: Text {
-      (was, key) = ((old self).jar(name), unicode.name_key(name))
+    identical(result.ledger, later) and every key: Text {
       since = later.drawn_from(key) - (old self).ledger.drawn_from(key)
-      result.jar(name).percent == was.percent and match was.holds {
-        some(holds) => result.jar(name).holds is some(left) and left == max(holds - since, 0)
-        none => result.jar(name).holds is none
+      match (old self).jars.get(key) {
+        some(was) => result.jars.get(key) is some(now)
+          and now.percent == was.percent
+          and match was.holds {
+            some(holds) => now.holds is some(left) and left == max(holds - since, 0)
+            none => now.holds is none
+          }
+        none => not result.jars.has(key)
       }
     }
   }
@@ -59,9 +69,19 @@ pub fn Stock.caught_up(take self, later: Ledger) -> Stock {
 }
 
 // Takes dye from a jar, or returns it if the amount is negative.
-pub fn Stock.record(edit self, name: Str, grams: Int) {
+pub fn Stock.record(edit self, key: Str, grams: Int) {
+  claim @ledger.version > old @ledger.version
+  claim every other: Text {
+    change = if other == key { grams } else { 0 }
+    @ledger.drawn_from(other) == (old @ledger).drawn_from(other) + change
+      and match (old self).holds(other) {
+        some(holds) => @holds(other) is some(left) and left == max(holds - change, 0)
+        none => @holds(other) is none
+      }
+  }
+
   var later = Ledger { ..@ledger, version: @ledger.version + 1 }
-  later.drawn.get_or_insert(unicode.name_key(name), 0) += grams
+  later.drawn.get_or_insert(key, 0) += grams
   self = @caught_up(later)
 }
 
@@ -71,8 +91,16 @@ pub fn total(steps: [Step], name: Str) -> Int {
   steps.sum(step => taken_by(step, key))
 }
 
+pub spec fn Stock.can_supply(self, steps: [Step]) -> Bool {
+  opaque
+  every step in steps {
+    if step is :dip(bath) { @lack(steps, bath.dye.name) == 0 }
+  }
+}
+
 // No jar is asked for more than it holds.
 pub fn Stock.fits(self, steps: [Step]) -> Bool {
+  claim result == @can_supply(steps)
   claim result == every name: Text {
     if @jar(name).holds is some(holds) { total(steps, name) <= holds }
   }
@@ -90,7 +118,7 @@ pub data Shortage { name: Text, lack: Tenths }
 
 // Each is listed once, in the order of its first bath.
 pub fn Stock.shortages(self, steps: [Step]) -> List<Shortage> {
-  claim result.is_empty() == @fits(steps)
+  claim result.is_empty() == @can_supply(steps)
   claim every one in result { one.lack > 0 and one.lack == @lack(steps, one.name) }
   claim every step in steps {
     if step is :dip(bath) and @lack(steps, bath.dye.name) > 0 {
@@ -110,9 +138,7 @@ pub fn Stock.shortages(self, steps: [Step]) -> List<Shortage> {
   found
 }
 
-pub fn is_same_jar(name: Str, other: Str) -> Bool {
-  unicode.name_key(name) == unicode.name_key(other)
-}
+fn is_same_jar(name: Str, other: Str) -> Bool { unicode.name_key(name) == unicode.name_key(other) }
 
 fn taken_by(step: Step, key: Str) -> Tenths {
   :dip(bath) = step else return 0
