@@ -55,10 +55,12 @@ pub fn Design.plans(self) -> Plans {
   claim planned.goal.targets == regions.map(region => region.target)
   claim planned.start == Cloth(@cloth_color, regions.size)
   claim planned.start.is_finished_by(planned.steps)
-  claim @stock.can_supply(planned.steps)
+
+  // The baths are weighed out for this cloth, and there's dye in the jars for them all.
+  spec weighed_by = Supply { weight: @weight, stock: @stock }
+  claim weighed_by.weighs(planned.steps) and @stock.can_supply(planned.steps)
 
   // The proof about a new dye holds only if the search gets the whole shelf, in order.
-  spec weighed_by = Supply { weight: @weight, stock: @stock }
   claim if ration.find(planned.goal, planned.start, @dyes, weighed_by) returns found {
     result == found
   }

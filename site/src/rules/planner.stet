@@ -44,7 +44,7 @@ pub fn find(goal: Goal, start: Cloth, dyes: [Dye], supply: Supply = Supply {}) -
 // meets, it plans again, and lets that region keep its baths.
 pub fn find_keeping(goal: Goal, start: Cloth, dyes: [Dye], supply: Supply, known: [Plan]) -> Plan {
   claim result.goal == goal and result.start == start
-  claim start.is_finished_by(result.steps)
+  claim start.is_finished_by(result.steps) and supply.weighs(result.steps)
 
   found = search(goal, start, dyes, supply)
   if known.all(one => found.best.flagged.all(region => one.flagged.has(region))) {
@@ -90,7 +90,7 @@ pub data Search { reach: Reach, best: Plan }
 
 pub fn search(goal: Goal, start: Cloth, dyes: [Dye], supply: Supply) -> Search {
   claim result.best.goal == goal and result.best.start == start
-  claim start.is_finished_by(result.best.steps)
+  claim start.is_finished_by(result.best.steps) and supply.weighs(result.best.steps)
 
   if dyes.is_empty() { return without_dyes(goal, start) }
   with_last_dye(search(goal, start, dyes[..dyes.size - 1], supply), dyes, supply)
@@ -111,7 +111,8 @@ pub fn without_dyes(goal: Goal, start: Cloth) -> Search {
 pub fn with_last_dye(take earlier: Search, dyes: [Dye], supply: Supply) -> Search {
   spec before = (old earlier).best
   claim result.best.goal == before.goal and result.best.start == before.start
-  claim result.best == before or before.start.is_finished_by(result.best.steps)
+  claim result.best == before
+    or (before.start.is_finished_by(result.best.steps) and supply.weighs(result.best.steps))
   claim is_no_worse(result.best, before)
 
   earlier.reach.add(dyes[dyes.size - 1])
@@ -256,6 +257,8 @@ fn extend(draft: Draft, need: Need, candidate: Candidate, edit kept: Beam) {
 }
 
 pub fn steps_for(chosen: Schedule, start: Cloth, dyes: [Dye], supply: Supply) -> List<Step> {
+  claim start.is_finished_by(result) and supply.weighs(result)
+
   var steps = List<Step>()
   regions = List.filled_by(start.patches.size, region => region)
   for round in round_order(chosen, start, dyes) {

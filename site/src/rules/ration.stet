@@ -14,7 +14,7 @@ pub data Plans { usual: Plan, fitted: Plan }
 pub fn find(goal: Goal, start: Cloth, dyes: [Dye], supply: Supply) -> Plans {
   claim result.fitted.goal == goal and result.fitted.start == start
   claim start.is_finished_by(result.fitted.steps)
-  claim supply.stock.can_supply(result.fitted.steps)
+  claim supply.stock.can_supply(result.fitted.steps) and supply.weighs(result.fitted.steps)
   claim if planner.find(goal, start, dyes, supply) returns usual { result.usual == usual }
   claim if supply.stock.is_blank() { result.fitted == result.usual }
 
@@ -37,6 +37,7 @@ pub fn find_keeping(
       and one.start == start
       and start.is_finished_by(one.steps)
       and supply.stock.can_supply(one.steps)
+      and supply.weighs(one.steps)
   }
 
   usual = planner.find_keeping(goal, start, dyes, supply, known)
@@ -73,6 +74,7 @@ fn search(goal: Goal, start: Cloth, dyes: [Dye], supply: Supply) -> Search {
   claim result.fitted.goal == goal and result.fitted.start == start
   claim start.is_finished_by(result.usual.best.steps) and start.is_finished_by(result.fitted.steps)
   claim supply.stock.can_supply(result.fitted.steps)
+  claim supply.weighs(result.usual.best.steps) and supply.weighs(result.fitted.steps)
   claim if planner.search(goal, start, dyes, supply) returns usual {
     identical(result.usual, usual)
   }

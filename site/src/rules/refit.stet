@@ -33,7 +33,10 @@ pub fn each_of(
   supply: Supply,
 ) -> List<Plan> {
   claim every one in result {
-    one.goal == goal and one.start == start and start.is_finished_by(one.steps)
+    one.goal == goal
+      and one.start == start
+      and start.is_finished_by(one.steps)
+      and supply.weighs(one.steps)
   }
 
   all_needs = needs(known, goal, start, reach, dyes)

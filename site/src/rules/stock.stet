@@ -160,6 +160,16 @@ pub fn Supply.bath(self, used: Dye, strength: Strength) -> Bath {
   Bath { dye: used, strength, amounts: Amounts(weight, @stock.jar(used.name).percent, strength) }
 }
 
+// Every bath has its amounts, so none can pass for fitting a jar by having none.
+pub spec fn Supply.weighs(self, steps: [Step]) -> Bool {
+  opaque
+  every step in steps {
+    if step is :dip(bath) {
+      if @bath(bath.dye, bath.strength) returns weighed { bath == weighed }
+    }
+  }
+}
+
 // What the search needs to know of a jar. `takes` has a bath's dye at each strength, from a
 // quarter.
 pub type Limit { holds: Tenths?, takes: List<Int> }
