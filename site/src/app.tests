@@ -76,6 +76,14 @@ test "nothing that's pressed or typed at random makes the page panic" {
   tab.run_random_steps(60)
 }
 
+test "nor does it when the jars are short" {
+  set_time_limit(180s)
+  tab = start_with_jars(exact_jars, 4)
+  in_design(tab, () => enter(tab, "Jar of Camwood red", "15"))
+  tab.click(each("Design", "Replan with what I have"))
+  tab.run_random_steps(40)
+}
+
 test "every tooltip is on something that Tab reaches" {
   set_time_limit(120s)
   tab = open_tab("/")

@@ -62,7 +62,7 @@ view Remedies(at: Int, region: Region) {
 
   <div class="remedies">
     <p>
-      if not studio.usual_plan.flagged.has(at) {
+      if not studio.to_buy.is_empty() and not studio.usual_plan.flagged.has(at) {
         "There isn't enough dye in your jars for this."
       } else if @missing is none {
         "This is too light for your cloth, since dye only darkens."
