@@ -8,11 +8,13 @@ Chromium.
 ## Using it
 
 1. **Design.** Choose a motif or draw your own, give each region a target color, and enter your
-   dyes. A color that they can't reach is flagged at once, with ways to mend it.
-2. **Sequence.** See every waxing, bath and boil-out as a picture, and print the sheet if you like.
+   dyes. A color that they can't reach is flagged at once, with ways to mend it. Under **Weights and
+   jars**, enter the cloth's weight, each dye's percentage and what's in each jar.
+2. **Sequence.** See every waxing, bath and boil-out as a picture, with the dye that it all takes,
+   and print the sheet if you like.
 3. **Workshop.** Follow the steps one at a time. If some wax didn't go on, press **I missed a
    region** to compare carrying on with a revised sequence, and choose between them. If it did go
-   on after all, untick it there.
+   on after all, untick it there. If a jar runs short, press **Replan with what I have**.
 
 To run it, you need Stet and Node 22.15 or later. The page's tests need Chromium too.
 
@@ -31,20 +33,25 @@ To run it, you need Stet and Node 22.15 or later. The page's tests need Chromium
 - **The sequence** trades fewer baths and boil-outs against nearer colors, within that tolerance.
   It's short, but may not be the shortest.
 - **Amounts.** A bath takes the cloth's weight × its dye's percentage × its strength, rounded up to
-  0.1 g, in 20 liters of water per kilogram, rounded up to 0.1 liter. None of that changes its color.
-  A weight is 1 to 50,000 whole grams, a percentage 0.1 to 20.0, and a jar 0 to 100,000 g, or blank
-  for plenty. The last two go in tenths. Anything else is refused, and the old value stays.
+  0.1 g, in 20 liters of water per kilogram, rounded up to 0.1 liter. None of that changes its
+  color. A weight is 1 to 50,000 whole grams, a percentage 0.1 to 20.0, and a jar 0 to 100,000 g, or
+  blank for plenty. The last two go in tenths. Anything else is refused, and the old value stays.
 - **Short jars.** The usual sequence is the one that plenty of every dye would give. It's kept if it
   fits the jars, unless adding a dye would then have done harm. Otherwise the page plans within the
-  jars, flags what that misses, and says how much more of each dye the usual sequence needs.
-- **A started cloth** keeps its weight, and each bath its grams. One that was started before the page
-  gave amounts has none, and ignores the jars.
-- **Finishing a bath** takes its grams from the jar of that name, or all that's there. A blank jar or
-  a removed dye gives nothing. Back and "Take it back" return just what was taken. Clearing the
-  bench, starting another cloth, Undo and Redo neither return dye nor take it.
+  jars, flags what that misses, and says how much more of each dye the usual sequence needs. It may
+  take more baths and boil-outs to save a color, or to bring a flagged one nearer.
+- **A started cloth** keeps its weight, and each bath its grams. One that was started before the
+  page gave amounts has none, and ignores the jars.
+- **Finishing a bath** takes its grams from the jar of that name, or all that's there. A blank jar
+  or a removed dye gives nothing. Back and "Take it back" return just what was taken. Clearing the
+  bench, starting another cloth, Undo and Redo neither return dye nor take it. So undoing an entry
+  in a jar gives the amount before it, less what baths have taken since. A bath that was finished
+  while its jar was blank or removed stays uncounted, even if Undo brings the jar back.
 - **A revision fits the jars** as they are now, and its new baths go by the cloth's weight and
   today's percentages. If carrying on fits too, the revision loses no target that carrying on meets.
-  If not, there's always a revision, and the targets that it loses are named first.
+  If not, there's always a revision, and the targets that it loses are named first. One that only
+  adds the missed wax has no new baths, so it keeps their grams. Replanning keeps the recorded
+  misses.
 - **A flagged color** can still be dyed, once you've seen what you'll get and accepted it.
 - **A miss** is a whole region that was left out of a waxing. Its revision may use any dye that you
   have by then. Otherwise, changing the design doesn't affect a cloth that has been started. If
@@ -74,6 +81,10 @@ To run it, you need Stet and Node 22.15 or later. The page's tests need Chromium
   before, or the sequence being revised, already meet. So a black ground on Adinkrahene is flagged at
   Strict, though four baths would meet it. Such a color is met only if it can share other regions'
   baths, so accepting another color, or removing a dye that the sequence doesn't use, can flag it.
+- With short jars, a color may also keep what it can of its baths in the usual sequence. Sharing a
+  bath can mean splitting it, and each part is rounded up. So a jar that's within a few tenths of a
+  gram of enough may lose a color that some other mix would have saved.
+- No dye is set aside for the cloth on the bench. Design plans with all that's in the jars now.
 - The sequence may depend on the order of the shelf. Dyes are taken up in that order, and each
   changes the sequence only if it improves it.
 - Drawing needs a mouse, pen or finger. Everything else works from the keyboard.
@@ -95,7 +106,7 @@ site/src/design.stet.
   withdrawing a miss, too.
 - Reporting or withdrawing a miss changes nothing in the past but the waxings that you name, and
   only for the regions that you name. Both previews start from the cloth that the corrected steps
-  make, and the revision misses no target that carrying on would meet.
+  make. If carrying on fits the jars, the revision misses no target that carrying on would meet.
 - Carrying on adds a boil-out and a drying just if wax would be left, and otherwise changes the steps
   to come only at a waxing that you tick or untick.
 - After either choice, the misses that are recorded in the steps that you've done are just those
@@ -108,7 +119,20 @@ site/src/design.stet.
   shelf no longer has, by name and color. That each preview shows its own is only tested.
 - Adding a dye never puts a color off target. Nor does it add work, unless some color comes nearer
   its target, where two boil-outs count as three baths and waxings aren't counted. This says
-  nothing of recoloring a dye, or of removing one that isn't the last.
+  nothing of recoloring a dye, or of removing one that isn't the last. It holds with short jars too.
+- A bath's dye and water are never under the formula's, and are less than a tenth over. Each bath
+  in a design's sequence has those of its weight and percentage.
+- No planned or revised sequence calls for more of a dye than its jar holds. There's always a
+  revision if carrying on doesn't fit. That the dialog counts a bath that's ticked as taken, and
+  weighs by the cloth's own weight, is only tested. So is adding up a dye's baths.
+- With blank jars, a design gets the usual sequence. With any jars, it gets the usual one if that
+  fits and does no harm beside the sequence without the last dye.
+- The shortages that are found are just the dyes whose baths need more than their jars hold, each
+  with its amount. That the page shows them is only tested.
+- A jar is never below zero. As the count of finished steps goes up or down, a newly finished bath
+  takes its grams or all that there is, each jar changes by just what was taken or returned, and a
+  blank one stays blank. An older copy of the jars catches up by just what's been drawn since, down
+  to zero. That Done, Back, Undo, a revision and a reload all go through these is only tested.
 
 A saved cloth is checked as it's read. It's reported as unreadable if it would miss a target that
 wasn't accepted, wax or dip wet cloth, wax a region that its motif lacks, or end wet or waxed, or if
@@ -120,22 +144,29 @@ These are only tested.
 - The search meets every target that three baths can reach. It's compared with trying every series
   of baths, on generated dyes and targets, from white, tinted, dyed, waxed and wet cloth. A target
   that takes more is met only if it can share baths that the search chose for other regions.
-- A revision is offered when one would help. After a miss is reported, and with the same shelf, it
-  flags only stained regions that no three baths can put right, and those that were flagged already.
+- A revision is offered when one would help. After a miss is reported, and with the same shelf and
+  enough dye, it flags only stained regions that no three baths can put right, and those that were
+  flagged already.
+- With short jars, a plan or a revision meets every target that three baths could with a gram to
+  spare in each jar. A lone color, or up to six shades of one dye, is met to the last tenth of a
+  gram. Those are compared with trying every series of baths, for 700 g of cloth at 3%.
+- The weight and the percentages don't change the usual sequence's steps.
 - A target is called too light only if no dye meets it. That's compared with trying a grid of dyes.
 - A sequence is short. It's compared with a search of every series of full baths, on each choice of
   the eight colors that three primary dyes make. The four motifs, and twelve designs with a full
   shelf, are held to the lengths that they have today.
 - Dropping a region changes nothing in the picture that's as wide as half a Fine line, and an
   uncovered Fine dot always shows. That's compared with a slow model that traces the picture's paths.
-- The code doesn't panic, and the search ends in good time, even on a full shelf of pale dyes.
+- The code doesn't panic, and the search ends in good time, even on a full shelf of pale dyes or
+  short jars.
 - All that the page draws, says and saves.
 
 ## The code
 
-In site/src, rules/ has the mixing model, the cloth, the search and the revisions, with no vars or
-views. art/ has the motifs and what shows of a drawing, state/ has what's saved, and views/ has the
-screens.
+In site/src, rules/ has the mixing model, the cloth, the search, the jars and the revisions, with no
+vars or views. art/ has the motifs and what shows of a drawing, state/ has what's saved, and views/
+has the screens.
 
 The page uses Stet's look, icons, tabs, dialogs, toasts, tooltips, shortcuts, data table, zoomable
 picture and undo. It leaves out menus, since each choice has few enough options to show them all.
+The dye totals are a list and not a data table, so that they wrap into columns on paper.
