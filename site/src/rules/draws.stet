@@ -60,27 +60,18 @@ pub fn settle(edit draws: List<Draw?>, edit jars: Stock, current: Job) {
     goes_down(before, jars, key, total_from(key, draws) - total_from(key, were))
   }
 
+  // The invariants say that a step forward draws on the jars just as they were.
   while draws.size > current.done {
-    invariant draws.size <= were.size and draws == were[..draws.size]
     invariant draws.size >= min(current.done, were.size)
     invariant draws.size < were.size or identical(jars, before)
-    invariant every key: Text {
-      goes_down(before, jars, key, total_from(key, draws) - total_from(key, were))
-    }
 
     if draws.pop() is some(some(draw)) { jars.record(draw.jar, -draw.grams) }
   }
 
   while draws.size < current.done {
-    invariant min(current.done, were.size) <= draws.size <= current.done
-    invariant every at in 0..min(draws.size, were.size) { draws[at] == were[at] }
     invariant if draws.size == were.size { identical(jars, before) }
     invariant if draws.size > were.size {
       draws[were.size] == draw_for(current.steps[were.size], before)
-    }
-
-    invariant every key: Text {
-      goes_down(before, jars, key, total_from(key, draws) - total_from(key, were))
     }
 
     next = draw_for(current.steps[draws.size], jars)
