@@ -8,8 +8,10 @@ Chromium.
 ## Using it
 
 1. **Design.** Choose a motif or draw your own, give each region a target color, and enter your
-   dyes. A color that they can't reach is flagged at once, with ways to mend it. Under **Weights and
-   jars**, enter the cloth's weight, each dye's percentage and what's in each jar.
+   dyes. A color that they can't reach is flagged at once, with ways to mend it. To rename a dye,
+   press its name or Tab to it. Enter or leaving the field keeps what you typed, and Escape drops
+   it. Under **Weights and jars**, enter the cloth's weight, each dye's percentage and what's in
+   each jar.
 2. **Sequence.** See every waxing, bath and boil-out as a picture, with the dye that it all takes,
    and print the sheet if you like.
 3. **Workshop.** Follow the steps one at a time. If some wax didn't go on, press **I missed a
@@ -42,7 +44,12 @@ To run it, you need Stet and Node 22.15 or later. The page's tests need Chromium
   take more baths and boil-outs to save a color, or to bring a flagged one nearer.
 - **A started cloth** keeps its weight, and each bath its grams. One that was started before the
   page gave amounts has none, and ignores the jars.
-- **Finishing a bath** takes its grams from the jar of that name, or all that's there. A blank jar
+- **A dye's name** has at most 30 characters, and the spaces at its ends are trimmed. A blank one is
+  refused, and so is another dye's, whatever its capitals. The old name then stays.
+- **A renamed dye** is the same dye, with its color, place, percentage and jar. A rename is one step
+  to undo. A cloth on the bench calls for the dye by its new name, and goes on using its jar. The
+  old name is free, and a dye that takes it has no part in that cloth's baths.
+- **Finishing a bath** takes its grams from its dye's jar, or all that's there. A blank jar
   or a removed dye gives nothing. Back and "Take it back" return just what was taken. Clearing the
   bench, starting another cloth, Undo and Redo neither return dye nor take it. So undoing an entry
   in a jar gives the amount before it, less what baths have taken since. A bath that was finished
@@ -58,7 +65,9 @@ To run it, you need Stet and Node 22.15 or later. The page's tests need Chromium
   you've already taken the step that's on the screen, tick the box that says so.
 - **A dye that has been removed or recolored** may still be called for, since a revision may repeat
   the cloth's own baths as they were entered. Each preview names such dyes in its steps, and its
-  picture assumes them as they were. A dye is known by its name, whatever its capitals.
+  picture assumes them as they were. Adding a dye under the name that a removed one last had,
+  whatever its capitals, puts that one back, with the starting values. Renaming another dye to that
+  name doesn't.
 - **Withdrawing a miss** says that the wax did go on at that step. You can do it for as long as the
   cloth is on the bench, and Back never does it. Carrying on then keeps the steps that are left, and
   adds a boil-out and a drying if they'd leave wax on the cloth. A miss that was reported before the
