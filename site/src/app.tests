@@ -1,4 +1,4 @@
-import test_tabs { css, open_tab }
+import test_tabs { BrowserTab, css, open_tab }
 import ./reading {
   enter, exact_jars, finish_steps, in_design, open_workshop, shows_dialog_buttons, start_with_jars,
 }
@@ -34,6 +34,40 @@ test "the jars' fields, a shortage and its dialog fit a phone" {
   expect shows_dialog_buttons(tab, 320, 700)
   for target in ["Cancel", "Sequence"] { tab.click(target) }
   expect not tab.overflows_horizontally(css("html"))
+}
+
+// The amounts on the screen that have a plain space before their unit. `texts` can't tell.
+fn loose_amounts(tab: BrowserTab) -> List<Text> {
+  words = tab.screen().replace("\n", " ").split(' ').list()
+  units: List<Text> = ["g", "grams", "liters", "percent", "strength"]
+  var loose = List<Text>()
+  for at in 1..words.size {
+    (first, second) = (words[at - 1], words[at])
+    is_amount = first.bytes.last() is some('0'..='9') or ["¼", "½", "¾", "full"].has(first)
+    is_unit = units.any(unit => ["", ".", ","].any(mark => second == "{unit}{mark}"))
+    if (is_amount and is_unit) or first == "ΔE" { loose.push("{first} {second}") }
+  }
+
+  loose
+}
+
+test "no line can break between an amount and its unit" {
+  set_time_limit(120s)
+  tab = start_with_jars(exact_jars, 15)
+  tab.click("Design")
+  enter(tab, "Jar of Indigo", "11")
+  enter(tab, "Jar of Gold", "-1")
+  enter(tab, "Full bath of Gold", "0")
+  for (target, amount) in [
+    ("Design", "20.0\u{a0}percent"),
+    ("Sequence", "700\u{a0}g of cloth"),
+    ("Workshop", "4.8\u{a0}g short"),
+    ("Replan with what I have", "ΔE\u{a0}"),
+  ] {
+    tab.click(target)
+    expect tab.screen().contains(amount)
+    expect loose_amounts(tab) == []
+  }
 }
 
 test "the keys for Undo and Redo work only where the design can be seen" {

@@ -41,11 +41,14 @@ pub fn workload(planned: Plan) -> Text {
 
 pub fn decimal(tenths: Int) -> Text { "{tenths / 10}.{tenths % 10}" }
 
-pub fn gap_text(gap: Int) -> Text { "ΔE {decimal(gap)}" }
+// Joins an amount and its unit by a space at which a line can't break.
+pub fn together(first: Str, second: Str) -> Text { "{first}\u{a0}{second}" }
 
-pub fn grams(tenths: Int) -> Text { "{decimal(tenths)} g" }
+pub fn gap_text(gap: Int) -> Text { together("ΔE", decimal(gap)) }
 
-pub fn liters(tenths: Int) -> Text { "{decimal(tenths)} liters" }
+pub fn grams(tenths: Int) -> Text { together(decimal(tenths), "g") }
+
+pub fn liters(tenths: Int) -> Text { together(decimal(tenths), "liters") }
 
 pub fn bath_amounts(weighed: Amounts) -> Text { "{grams(weighed.dye)} in {liters(weighed.water)}" }
 
@@ -63,7 +66,7 @@ pub fn dye_taken(steps: [Step]) -> List<Text> {
 
 pub fn bath_name(bath: Bath) -> Text {
   strength = if bath.strength == full_strength { "full" } else { amount(bath.strength) }
-  "{bath.dye.name} at {strength} strength"
+  "{bath.dye.name} at {together(strength, "strength")}"
 }
 
 // The words for the step at a position in a list.
@@ -102,7 +105,8 @@ pub fn guidance(step: Step) -> Text {
     :wax(_) => "Cover the parts that are striped brown and gold. Then turn the cloth over, and check that the wax has gone right through."
     :dip(bath) if bath.amounts is some(weighed) => "Mix a cold bath with {grams(weighed.dye)} of {bath.dye.name} in {liters(weighed.water)} of water. Dip the whole cloth, and rinse it."
     :dip(bath) if bath.strength < full_strength => "Mix a cold bath with {amount(bath.strength)} of the dye that you'd use for a full one. Dip the whole cloth, and rinse it."
-    :dip(_) => "Mix a cold bath at full strength. Dip the whole cloth, and rinse it."
+    :dip(_) =>
+      "Mix a cold bath at {together("full", "strength")}. Dip the whole cloth, and rinse it."
     :dry => "Hang it in the shade until there's no damp left. The colors look darker than the picture until then."
     :boil_out => "Simmer the cloth and skim the pot until no wax is left on it, and then rinse it."
   }

@@ -420,7 +420,7 @@ test "a bath that's ticked as already taken isn't there to plan with" {
 
   expect tab.has_text(css(".dye-taken"), "Camwood red")
   tab.click("The cloth has already been in this Camwood red bath")
-  expect tab.has_text(css(".carry-on .short"), "Camwood red is 6.0 g short.")
+  expect tab.has_text(css(".carry-on .short"), "Camwood red is 6.0\u{a0}g short.")
   expect not tab.has_text(css(".dye-taken"), "Camwood red")
   tab.click("Use the revised sequence")
   expect tab.count(css(".shortage")) == 0

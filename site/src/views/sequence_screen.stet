@@ -30,7 +30,7 @@ pub view SequenceScreen(on.start) {
   } else {
     <div class="stack">
       <section class="panel">
-        <h2>"Dye for {studio.current.weight} g of cloth"</h2>
+        <h2>"Dye for {wording.together("{studio.current.weight}", "g")} of cloth"</h2>
         <Totals planned={studio.plan}/>
       </section>
       <section class="panel">

@@ -76,15 +76,17 @@ fn enter_weight(typed: Str) {
 }
 
 fn enter_percent(name: Str, typed: Str) {
+  most = wording.together("20.0", "percent")
   percent = entry.percent(typed)
-    else return refuse("A full bath of {name} has to be from 0.1 to 20.0 percent, in tenths.")
+    else return refuse("A full bath of {name} has to be from 0.1 to {most}, in tenths.")
   studio.change(it => it.stock.set_percent(name, percent))
 }
 
 fn enter_jar(name: Str, typed: Str) {
   holds = entry.jar(typed)
   if holds is none and not typed.is_blank() {
-    return refuse("The jar of {name} has to be blank, or from 0 to 100,000 grams, in tenths.")
+    most = wording.together("100,000", "grams")
+    return refuse("The jar of {name} has to be blank, or from 0 to {most}, in tenths.")
   }
 
   studio.change(it => it.stock.set_holds(name, holds))

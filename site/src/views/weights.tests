@@ -27,9 +27,14 @@ test "an entry that's refused gets its reason, and the old value stays" {
     (weight, "1.5", "700", "a whole number of grams, from 1 to 50,000."),
     (weight, "50001", "700", "a whole number of grams, from 1 to 50,000."),
     (weight, "", "700", "a whole number of grams, from 1 to 50,000."),
-    ("Full bath of Gold", "0", "3.0", "Gold has to be from 0.1 to 20.0 percent, in tenths."),
-    ("Full bath of Gold", "2.55", "3.0", "Gold has to be from 0.1 to 20.0 percent, in tenths."),
-    ("Jar of Gold", "-1", "", "Gold has to be blank, or from 0 to 100,000 grams, in tenths."),
+    ("Full bath of Gold", "0", "3.0", "Gold has to be from 0.1 to 20.0\u{a0}percent, in tenths."),
+    (
+      "Full bath of Gold",
+      "2.55",
+      "3.0",
+      "Gold has to be from 0.1 to 20.0\u{a0}percent, in tenths.",
+    ),
+    ("Jar of Gold", "-1", "", "Gold has to be blank, or from 0 to 100,000\u{a0}grams, in tenths."),
   ] {
     tab = open_weights()
     enter(tab, label, typed)

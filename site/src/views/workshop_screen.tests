@@ -17,7 +17,10 @@ test "a cloth is led from its first waxing to its last drying" {
 
   finish_steps(tab, 4)
   expect texts(tab, ".words h2") == ["Dip in Camwood red at ½ strength"]
-  expect tab.has_text(css(".words p"), "with 10.5 g of Camwood red in 14.0 liters of water.")
+  expect tab.has_text(
+    css(".words p"),
+    "with 10.5\u{a0}g of Camwood red in 14.0\u{a0}liters of water.",
+  )
   expect texts(tab, ".effects small")[2..4] == ["under wax", "takes the dye"]
   expect fill(tab, ".effects li:nth-child(4) > :nth-child(1) rect") == "#f0b51c"
   expect fill(tab, ".effects li:nth-child(4) > :nth-child(3) rect") == "#d74e0d"
