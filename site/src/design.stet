@@ -105,8 +105,8 @@ pub fn Design.recolor_dye(edit self, name: Str, full_color: Color) {
 }
 
 pub fn Design.remove_dye(edit self, name: Str) {
-  @dyes.retain(one => one.name != name)
-  @stock.put(name, Jar {})
+  at = @dyes.find_where(one => one.name == name) else return
+  @stock.put(@dyes.remove(at), Jar {})
 }
 
 // A dye that a cloth's steps call for, and that's no longer on the shelf as it was.
@@ -117,20 +117,20 @@ pub fn Design.changed_dyes(self, steps: [Step]) -> List<ChangedDye> {
   // No bath calls for a dye that she lacks without its being listed.
   claim every step in steps {
     if step is :dip(bath) {
-      result.any(one => one.dye == bath.dye) or @colors_of(bath.dye.name).has(bath.dye.color)
+      result.any(one => one.dye == bath.dye) or @colors_of(bath.dye).has(bath.dye.color)
     }
   }
 
   claim every one in result {
     (any step in steps { step is :dip(bath) and bath.dye == one.dye })
-      and not @colors_of(one.dye.name).has(one.dye.color)
-      and one.is_removed == @colors_of(one.dye.name).is_empty()
+      and not @colors_of(one.dye).has(one.dye.color)
+      and one.is_removed == @colors_of(one.dye).is_empty()
   }
 
   var changed = List<ChangedDye>()
   for step in steps {
     :dip(bath) = step else continue
-    on_shelf = @colors_of(bath.dye.name)
+    on_shelf = @colors_of(bath.dye)
     found = ChangedDye { dye: bath.dye, is_removed: on_shelf.is_empty() }
     if not on_shelf.has(bath.dye.color) and not changed.has(found) { changed.push(found) }
   }
@@ -138,15 +138,13 @@ pub fn Design.changed_dyes(self, steps: [Step]) -> List<ChangedDye> {
   changed
 }
 
-// The colors on the shelf that go by this name, however it's capitalized.
-fn Design.colors_of(self, name: Str) -> List<Color> {
+// The color that this dye has on the shelf, if it's still there.
+fn Design.colors_of(self, used: Dye) -> List<Color> {
   claim every shown: Color {
-    result.has(shown) == any one in @dyes {
-      one.color == shown and unicode.name_key(one.name) == unicode.name_key(name)
-    }
+    result.has(shown) == any one in @dyes { one.color == shown and one.id() == used.id() }
   }
 
-  @dyes.filter(one => unicode.name_key(one.name) == unicode.name_key(name)).map(one => one.color)
+  @dyes.filter(one => one.id() == used.id()).map(one => one.color)
 }
 
 // The color that a scrap of the cloth would be after these baths.

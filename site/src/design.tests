@@ -130,7 +130,7 @@ test "a full shelf of short jars is planned in good time, at the lightest and he
     var short = Design { ..example(), dyes: [], weight, tolerance: :strict }
     for number in 0..most_dyes {
       short.add_dye("Dye {number}", from_hex(u32(rng.below(0x1000000) | palest)))
-      short.stock.set_holds("Dye {number}", rng.below(most_held))
+      short.stock.set_holds(short.dyes[number], rng.below(most_held))
     }
 
     baths = short.dyes.map(jar => Bath { dye: jar, strength: 4 })

@@ -53,7 +53,7 @@ pub fn liters(tenths: Int) -> Text { together(decimal(tenths), "liters") }
 pub fn bath_amounts(weighed: Amounts) -> Text { "{grams(weighed.dye)} in {liters(weighed.water)}" }
 
 pub fn shortages(all: [Shortage]) -> Text {
-  all.map(short => "{short.name} is {grams(short.lack)} short.").join(" ")
+  all.map(short => "{short.dye.name} is {grams(short.lack)} short.").join(" ")
 }
 
 // Each weighed bath's dye, in order.

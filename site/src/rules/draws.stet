@@ -1,12 +1,11 @@
 // What each finished step of a cloth took from the jars, so that going back returns just that.
 import json { Json }
-import unicode
 import ./amounts { Tenths }
 import ./cloth { Step }
 import ./job { Job }
 import ./stock { Stock }
 
-// `jar` is the key of the dye's name.
+// `jar` is the dye's id.
 pub data Draw is Json { jar: Text, grams: Tenths }
 
 spec fn grams_from(key: Str, draw: Draw?) -> Int {
@@ -28,16 +27,16 @@ spec fn goes_down(before: Stock, after: Stock, key: Str, grams: Int) -> Bool {
 fn draw_for(step: Step, jars: Stock) -> Draw? {
   claim match step {
     :dip(bath)
-      if bath.amounts is some(weighed) and jars.jar(bath.dye.name).holds is some(holds) => result
-        == Draw { jar: unicode.name_key(bath.dye.name), grams: min(weighed.dye, holds) }
+      if bath.amounts is some(weighed) and jars.jar(bath.dye).holds is some(holds) => result
+        == Draw { jar: bath.dye.id(), grams: min(weighed.dye, holds) }
     else => result is none
   }
 
   claim if result is some(draw) { jars.holds(draw.jar) is some(holds) and draw.grams <= holds }
 
   :dip(bath) = step else return none
-  grams = min((try bath.amounts).dye, try jars.jar(bath.dye.name).holds)
-  Draw { jar: unicode.name_key(bath.dye.name), grams }
+  grams = min((try bath.amounts).dye, try jars.jar(bath.dye).holds)
+  Draw { jar: bath.dye.id(), grams }
 }
 
 pub fn jars_after(step: Step, take jars: Stock) -> Stock {

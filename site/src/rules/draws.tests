@@ -1,3 +1,4 @@
+import ./dye { Dye }
 import ./plan { Goal }
 import ./samples { blue, measured, white, yellow }
 import ./stock { Ledger }
@@ -30,14 +31,14 @@ test "a jar follows any series of moves, and an older copy of it catches up" (mo
       }
       :enter(grams) => {
         holds = grams.map(tenths => Int(tenths))
-        jars.set_holds("YELLOW", holds)
+        jars.set_holds(Dye { ..yellow, name: "YELLOW" }, holds)
         as_entered = jars
       }
       :start_again => (current, draws, took) = (three_baths(), [], [])
     }
 
     settle(edit draws, edit jars, current)
-    expect jars.jar("Yellow").holds == holds and jars.jar("Blue").holds is none
+    expect jars.jar(yellow).holds == holds and jars.jar(blue).holds is none
     expect as_entered.caught_up(jars.ledger) == jars
     expect jars.caught_up(as_entered.ledger) == jars and jars.caught_up(Ledger {}) == jars
   }

@@ -3,6 +3,7 @@
 // nothing ever makes a color lighter.
 import colors { Color }
 import json { Json }
+import unicode
 import ./amounts { Amounts }
 
 // How much of one kind of light is held back, on a logarithmic scale. Adding densities multiplies
@@ -69,6 +70,9 @@ pub proof fn order_does_not_matter(cloth: Shade, first: Shade, second: Shade) {
 
 // A dye's color is what one bath at full strength gives on white cloth.
 pub data Dye is Json { name: Text, color: Color }
+
+// What a dye's jar and its baths know it by, whatever its capitals or its color.
+pub fn Dye.id(self) -> Text { unicode.name_key(@name) }
 
 pub const full_strength = 4
 

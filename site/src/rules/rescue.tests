@@ -240,7 +240,7 @@ test "a shortage that another dye can make up loses nothing, and the revision is
   current = weighed_job([white, green], [yellow, blue], 1)
   dyes = [yellow, blue, Dye { ..blue, name: "Sky" }]
   found = offer(current, [], dyes, measured(dyes, [210, 105, 105]).stock)
-  expect found.shortages == [Shortage { name: "Blue", lack: 105 }]
+  expect found.shortages == [Shortage { dye: blue, lack: 105 }]
   expect found.lost().is_empty() and found.favors_revision()
   expect found.revised.preview.bath_count() == 3
 }
@@ -254,9 +254,9 @@ test "with every jar empty, the revision only takes the wax off" {
 
 test "a lower percentage can make the same baths fit" {
   var jars = measured([blue], [200]).stock
-  jars.set_percent("Blue", 25)
+  jars.set_percent(blue, 25)
   found = offer(weighed_job([blue.color], [blue], 0), [], [blue], jars)
-  expect found.has_revision() and stock.total(found.revised.preview.steps, "Blue") == 175
+  expect found.has_revision() and stock.total(found.revised.preview.steps, blue) == 175
 }
 
 test "a revision fits the jars, and loses a target only when carrying on is short" (

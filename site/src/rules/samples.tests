@@ -16,7 +16,7 @@ pub fn dip(chosen: Dye, strength: Strength = 4) -> Step { :dip(Bath { dye: chose
 // Jars that hold these tenths of a gram, for a cloth whose full bath takes 21.0 g.
 pub fn measured(dyes: [Dye], holds: [Int]) -> Supply {
   var jars = Stock {}
-  for at, tenths in holds { jars.set_holds(dyes[at].name, tenths) }
+  for at, tenths in holds { jars.set_holds(dyes[at], tenths) }
   Supply { weight: 700, stock: jars }
 }
 

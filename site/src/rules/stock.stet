@@ -1,6 +1,5 @@
 // The designer's jars of dye, and the baths that are weighed out of them.
 import json { Json }
-import unicode
 import ./amounts { Amounts, Percent, Tenths, Weight }
 import ./cloth { Step }
 import ./dye { Bath, Dye, Strength, full_strength }
@@ -14,11 +13,11 @@ pub data Ledger is Json { version: Int = 0, drawn: Map<Text, Int> = Map() }
 
 pub fn Ledger.drawn_from(self, key: Str) -> Int { @drawn.get(key) else 0 }
 
-// A jar is known by its dye's name, whatever its capitals or its color. What it holds is as of this
-// ledger, so an older copy, such as one that Undo brings back, can catch up.
+// A jar's key is its dye's id. What it holds is as of this ledger, so an older copy, such as one
+// that Undo brings back, can catch up.
 pub data Stock is Json { jars: Map<Text, Jar> = Map(), ledger: Ledger = Ledger {} }
 
-pub fn Stock.jar(self, name: Str) -> Jar { @jars.get(unicode.name_key(name)) else Jar {} }
+pub fn Stock.jar(self, used: Dye) -> Jar { @jars.get(used.id()) else Jar {} }
 
 pub spec fn Stock.holds(self, key: Str) -> Tenths? { (try @jars.get(key)).holds }
 
@@ -26,17 +25,17 @@ pub spec fn Stock.is_blank(self) -> Bool {
   every _, jar in @jars { jar.holds is none }
 }
 
-pub fn Stock.set_percent(edit self, name: Str, percent: Percent) {
-  @put(name, Jar { ..@jar(name), percent })
+pub fn Stock.set_percent(edit self, used: Dye, percent: Percent) {
+  @put(used, Jar { ..@jar(used), percent })
 }
 
-pub fn Stock.set_holds(edit self, name: Str, holds: Tenths?) {
-  @put(name, Jar { ..@jar(name), holds })
+pub fn Stock.set_holds(edit self, used: Dye, holds: Tenths?) {
+  @put(used, Jar { ..@jar(used), holds })
 }
 
 // A jar with the starting values isn't kept, so that entering those again isn't a change to undo.
-pub fn Stock.put(edit self, name: Str, jar: Jar) {
-  key = unicode.name_key(name)
+pub fn Stock.put(edit self, used: Dye, jar: Jar) {
+  key = used.id()
   if jar == Jar {} { @jars.swap_remove(key) } else { @jars[key] = jar }
 }
 
@@ -85,52 +84,52 @@ pub fn Stock.record(edit self, key: Str, grams: Int) {
   self = @caught_up(later)
 }
 
-// The dye that these steps take from the jar of this name.
-pub fn total(steps: [Step], name: Str) -> Int {
-  key = unicode.name_key(name)
+// The dye that these steps take from this dye's jar.
+pub fn total(steps: [Step], used: Dye) -> Int {
+  key = used.id()
   steps.sum(step => taken_by(step, key))
 }
 
 pub spec fn Stock.can_supply(self, steps: [Step]) -> Bool {
   opaque
   every step in steps {
-    if step is :dip(bath) { @lack(steps, bath.dye.name) == 0 }
+    if step is :dip(bath) { @lack(steps, bath.dye) == 0 }
   }
 }
 
 // No jar is asked for more than it holds.
 pub fn Stock.fits(self, steps: [Step]) -> Bool {
   claim result == @can_supply(steps)
-  claim result == every name: Text {
-    if @jar(name).holds is some(holds) { total(steps, name) <= holds }
+  claim result == every used: Dye {
+    if @jar(used).holds is some(holds) { total(steps, used) <= holds }
   }
 
-  steps.all(step => step is not :dip(bath) or @lack(steps, bath.dye.name) == 0)
+  steps.all(step => step is not :dip(bath) or @lack(steps, bath.dye) == 0)
 }
 
 // How much more of a dye these steps need than its jar holds.
-pub fn Stock.lack(self, steps: [Step], name: Str) -> Tenths {
-  holds = @jar(name).holds else return 0
-  max(total(steps, name) - holds, 0)
+pub fn Stock.lack(self, steps: [Step], used: Dye) -> Tenths {
+  holds = @jar(used).holds else return 0
+  max(total(steps, used) - holds, 0)
 }
 
-pub data Shortage { name: Text, lack: Tenths }
+pub data Shortage { dye: Dye, lack: Tenths }
 
 // Each is listed once, in the order of its first bath.
 pub fn Stock.shortages(self, steps: [Step]) -> List<Shortage> {
   claim result.is_empty() == @can_supply(steps)
-  claim every one in result { one.lack > 0 and one.lack == @lack(steps, one.name) }
+  claim every one in result { one.lack > 0 and one.lack == @lack(steps, one.dye) }
   claim every step in steps {
-    if step is :dip(bath) and @lack(steps, bath.dye.name) > 0 {
-      result.any(one => is_same_jar(one.name, bath.dye.name))
+    if step is :dip(bath) and @lack(steps, bath.dye) > 0 {
+      result.any(one => one.dye.id() == bath.dye.id())
     }
   }
 
   var found = List<Shortage>()
   for step in steps {
     :dip(bath) = step else continue
-    short = Shortage { name: bath.dye.name, lack: @lack(steps, bath.dye.name) }
-    if short.lack > 0 and not found.any(one => is_same_jar(one.name, short.name)) {
+    short = Shortage { dye: bath.dye, lack: @lack(steps, bath.dye) }
+    if short.lack > 0 and not found.any(one => one.dye.id() == short.dye.id()) {
       found.push(short)
     }
   }
@@ -138,11 +137,9 @@ pub fn Stock.shortages(self, steps: [Step]) -> List<Shortage> {
   found
 }
 
-fn is_same_jar(name: Str, other: Str) -> Bool { unicode.name_key(name) == unicode.name_key(other) }
-
 fn taken_by(step: Step, key: Str) -> Tenths {
   :dip(bath) = step else return 0
-  if unicode.name_key(bath.dye.name) == key { bath.amounts?.dye else 0 } else { 0 }
+  if bath.dye.id() == key { bath.amounts?.dye else 0 } else { 0 }
 }
 
 // What a cloth's new baths are weighed by. A cloth that was started before the page gave amounts
@@ -152,12 +149,12 @@ pub data Supply { weight: Weight? = none, stock: Stock = Stock {} }
 pub fn Supply.bath(self, used: Dye, strength: Strength) -> Bath {
   claim result.dye == used and result.strength == strength
   claim match @weight {
-    some(weight) => result.amounts == Amounts(weight, @stock.jar(used.name).percent, strength)
+    some(weight) => result.amounts == Amounts(weight, @stock.jar(used).percent, strength)
     none => result.amounts is none
   }
 
   weight = @weight else return Bath { dye: used, strength }
-  Bath { dye: used, strength, amounts: Amounts(weight, @stock.jar(used.name).percent, strength) }
+  Bath { dye: used, strength, amounts: Amounts(weight, @stock.jar(used).percent, strength) }
 }
 
 // Every bath has its amounts, so none can pass for fitting a jar by having none.
@@ -176,7 +173,7 @@ pub type Limit { holds: Tenths?, takes: List<Int> }
 
 pub fn Supply.limit(self, used: Dye) -> Limit {
   Limit {
-    holds: @stock.jar(used.name).holds,
+    holds: @stock.jar(used).holds,
     takes: List.filled_by(full_strength, at => @bath(used, at + 1).amounts?.dye else 0),
   }
 }

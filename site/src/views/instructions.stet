@@ -29,7 +29,7 @@ pub view Instructions(work: Work, layers: List<Layer>, planned: Plan) {
         <small class="muted">"Step {done + 1} of {steps.size}"</small>
         <h2><StepIcon step={step}/>{wording.command(step)}</h2>
         <p>{wording.guidance(step)}</p>
-        for short in studio.current.stock.shortages([step]) key short.name {
+        for short in studio.current.stock.shortages([step]) key short.dye {
           <p class="alert warning short-bath">
             "Your jar is {wording.grams(short.lack)} short for this bath. Done will empty it."
           </p>

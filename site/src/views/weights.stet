@@ -2,6 +2,7 @@
 import icons { Icon }
 import widgets/toasts
 import ../entry
+import ../rules/dye { Dye }
 import ../state/studio
 import ../wording
 
@@ -34,29 +35,29 @@ view Fields() {
       <small>"Full bath"</small>
       <small>"In the jar"</small>
     </div>
-    for at, one in studio.current.dyes key (at, one.name) { <DyeFields name={one.name}/> }
+    for at, one in studio.current.dyes key (at, one.id()) { <DyeFields used={one}/> }
     <small class="muted">
       "A full bath is a percentage of the cloth's weight. A blank jar has plenty."
     </small>
   }
 }
 
-view DyeFields(name: Str) {
-  jar = studio.current.stock.jar(name)
+view DyeFields(used: Dye) {
+  jar = studio.current.stock.jar(used)
 
   <div class="fields">
-    <strong>{name}</strong>
+    <strong>{used.name}</strong>
     <Field
-      label="Full bath of {name}"
+      label="Full bath of {used.name}"
       shown={wording.decimal(jar.percent)}
       unit="%"
-      on.enter={enter_percent(name, value)}
+      on.enter={enter_percent(used, value)}
     />
     <Field
-      label="Jar of {name}"
+      label="Jar of {used.name}"
       shown={jar.holds.map(holds => wording.decimal(holds)) else ""}
       unit="g"
-      on.enter={enter_jar(name, value)}
+      on.enter={enter_jar(used, value)}
     />
   </div>
 }
@@ -75,21 +76,21 @@ fn enter_weight(typed: Str) {
   studio.change(it => it.weight = weight)
 }
 
-fn enter_percent(name: Str, typed: Str) {
+fn enter_percent(used: Dye, typed: Str) {
   most = wording.together("20.0", "percent")
   percent = entry.percent(typed)
-    else return refuse("A full bath of {name} has to be from 0.1 to {most}, in tenths.")
-  studio.change(it => it.stock.set_percent(name, percent))
+    else return refuse("A full bath of {used.name} has to be from 0.1 to {most}, in tenths.")
+  studio.change(it => it.stock.set_percent(used, percent))
 }
 
-fn enter_jar(name: Str, typed: Str) {
+fn enter_jar(used: Dye, typed: Str) {
   holds = entry.jar(typed)
   if holds is none and not typed.is_blank() {
     most = wording.together("100,000", "grams")
-    return refuse("The jar of {name} has to be blank, or from 0 to {most}, in tenths.")
+    return refuse("The jar of {used.name} has to be blank, or from 0 to {most}, in tenths.")
   }
 
-  studio.change(it => it.stock.set_holds(name, holds))
+  studio.change(it => it.stock.set_holds(used, holds))
 }
 
 // The press that leaves a field may also leave the screen, and a toast is still seen then.
