@@ -14,6 +14,9 @@ import ./rules/stock { Jar, Ledger, Stock, Supply }
 // The search grows with the cube of this, and it runs after every change.
 pub const most_dyes = 10
 
+pub const longest_name = 30
+
+// `removed` has each dye as it last left the shelf, since a cloth may still call for it.
 pub data Design {
   motifs: List<Motif>,
   chosen: Int,
@@ -22,6 +25,7 @@ pub data Design {
   tolerance: Tolerance,
   weight: Weight = 700,
   stock: Stock = Stock {},
+  removed: List<Dye> = [],
 } where 0 <= chosen < motifs.size and dyes.size <= most_dyes
 
 pub Design is Json
@@ -80,11 +84,25 @@ pub fn Design.set_target(edit self, region: Int, target: Color) {
 
 // Why a name can't be given to another dye, if it can't. The steps call for a dye by its name, so
 // two mustn't share one.
-pub fn Design.name_problem(self, name: Str) -> Text? {
-  if unicode.trim(name).is_empty() { return "Give the dye a name." }
-  taken = try @dyes.first_where(one => unicode.name_key(one.name) == unicode.name_key(name))
+pub fn Design.name_problem(self, name: Str) -> Text? { problem_beside(@dyes, name) }
+
+// Why the dye of this name can't have the new one, if it can't.
+pub fn Design.rename_problem(self, name: Str, new_name: Str) -> Text? {
+  if unicode.trim(new_name).char_count() > longest_name {
+    return "A dye's name has at most {longest_name} characters."
+  }
+
+  problem_beside(@dyes.filter(one => one.name != name), new_name)
+}
+
+fn problem_beside(others: [Dye], typed: Str) -> Text? {
+  name = unicode.trim(typed)
+  if name.is_empty() { return "Give the dye a name." }
+  taken = try others.first_where(one => is_called(one, name))
   "You already have a dye called {taken.name}."
 }
+
+fn is_called(one: Dye, name: Str) -> Bool { unicode.name_key(one.name) == unicode.name_key(name) }
 
 pub fn Design.has_room_for_dye(self) -> Bool { @dyes.size < most_dyes }
 
@@ -96,8 +114,30 @@ pub fn Design.add_dye(edit self, name: Str, full_color: Color) {
   claim @dyes == old @dyes or @dyes.last()?.color == full_color
 
   if @has_room_for_dye() and @name_problem(name) is none {
-    @dyes.push(Dye { name: unicode.trim(name), color: full_color })
+    @dyes.push(dye.with_id(@id_for(name), unicode.trim(name), full_color))
   }
+}
+
+// A new dye takes the place of one that was removed under its name. Otherwise its id is one that
+// no dye has had, since a renamed dye may have kept the key of this name.
+fn Design.id_for(self, name: Str) -> Text {
+  gone = @removed.filter(one => not @dyes.any(other => other.id() == one.id()))
+  if gone.last_where(one => is_called(one, name)) is some(put_back) { return put_back.id() }
+
+  // A key has no capitals, so this can't become another name's.
+  known = @known_dyes()
+  var id = unicode.name_key(name)
+  while known.any(one => one.id() == id) { id += " AGAIN" }
+  id
+}
+
+// The shelf comes first, since a removed dye may have been put back.
+pub fn Design.known_dyes(self) -> List<Dye> { @dyes + @removed }
+
+pub fn Design.rename_dye(edit self, name: Str, new_name: Str) {
+  if @rename_problem(name, new_name) is not none { return }
+  at = @dyes.find_where(one => one.name == name) else return
+  @dyes[at] = @dyes[at].renamed(unicode.trim(new_name))
 }
 
 pub fn Design.recolor_dye(edit self, name: Str, full_color: Color) {
@@ -106,7 +146,9 @@ pub fn Design.recolor_dye(edit self, name: Str, full_color: Color) {
 
 pub fn Design.remove_dye(edit self, name: Str) {
   at = @dyes.find_where(one => one.name == name) else return
-  @stock.put(@dyes.remove(at), Jar {})
+  unwanted = @dyes.remove(at)
+  @stock.put(unwanted, Jar {})
+  @removed = @removed.filter(one => one.id() != unwanted.id()) + [unwanted]
 }
 
 // A dye that a cloth's steps call for, and that's no longer on the shelf as it was.

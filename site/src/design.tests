@@ -155,3 +155,102 @@ test "a dye that's put back as it was isn't called changed, however its name is 
   changed.recolor_dye("INDIGO", from_hex(0x803090))
   expect changed.changed_dyes(steps) == [ChangedDye { dye: indigo, is_removed: false }]
 }
+
+test "a new name is trimmed, and refused if it's blank, too long or another dye's" {
+  var shelf = example()
+  for (typed, reason) in [
+    ("   ", "Give the dye a name."),
+    (" indigo", "You already have a dye called Indigo."),
+    ("é".repeat(31), "A dye's name has at most 30 characters."),
+  ] {
+    expect shelf.rename_problem("Gold", typed) == reason
+    shelf.rename_dye("Gold", typed)
+    expect shelf == example()
+  }
+
+  for name in ["GOLD", "é".repeat(30), "Gold"] {
+    shelf.rename_dye(shelf.dyes[0].name, " {name} ")
+    expect shelf.dyes[0].name == name
+  }
+
+  expect shelf == example()
+}
+
+test "a removed dye is put back by its last name, and not by an earlier one or by a rename" {
+  var shelf = example()
+  indigo = shelf.dyes[3]
+  steps: List<Step> = [:dip(Bath { dye: indigo, strength: 1 }), :dry]
+  shelf.rename_dye("Indigo", "Vat blue")
+  expect shelf.changed_dyes(steps).is_empty()
+
+  shelf.remove_dye("Vat blue")
+  shelf.add_dye("Indigo", indigo.color)
+  shelf.rename_dye("Indigo", "Vat blue")
+  expect shelf.changed_dyes(steps) == [ChangedDye { dye: indigo, is_removed: true }]
+
+  shelf.rename_dye("Vat blue", "Navy")
+  shelf.add_dye("VAT BLUE", indigo.color)
+  expect shelf.changed_dyes(steps).is_empty()
+}
+
+// There are few names, so that they often clash or are used again.
+type Name = Int where 0 <= it < 5
+type Place = Int where 0 <= it < 4
+type Edit = add(Name) | rename(Place, Name) | remove(Place) | fill(Place, u8)
+
+const names: List<Text> = ["Gold", "GOLD", "Indigo", "Marigold", "Gold AGAIN"]
+
+// The model has no ids, and keeps each jar with its dye.
+data Row { name: Text, color: Color, holds: Int? = none }
+
+test "each dye keeps its color, place and jar through any series of edits" (edits: List<Edit>) {
+  var shelf = Design { ..example(), dyes: [] }, rows = List<Row>()
+  for number, next in [Edit.add(0), :fill(0, 50), :add(2)] + edits {
+    holder = names.map(name => rows.find_where(row => row.name.lower_ascii() == name.lower_ascii()))
+    match next {
+      :add(name) => {
+        shelf.add_dye(names[name], scattered(u32(number)))
+        if holder[name] is none {
+          rows.push(Row { name: names[name], color: scattered(u32(number)) })
+        }
+      }
+      :rename(at, name) if at < rows.size => {
+        shelf.rename_dye(rows[at].name, names[name])
+        if holder[name] is none or holder[name] == at { rows[at].name = names[name] }
+      }
+      :remove(at) if at < rows.size => shelf.remove_dye(rows.remove(at).name)
+      :fill(at, grams) if at < rows.size => {
+        shelf.stock.set_holds(shelf.dyes[at], grams)
+        rows[at].holds = grams
+      }
+      else => {}
+    }
+
+    expect rows == shelf.dyes.map(one => Row {
+      name: one.name,
+      color: one.color,
+      holds: shelf.stock.jar(one).holds,
+    })
+  }
+}
+
+// The jars are short, and the two dyes are alike, so a tie that went by name would show.
+test "renaming a dye changes nothing in the sequence but that name" {
+  var before = Design { ..example(), chosen: each(0..4) }
+  before.add_dye("Navy", before.dyes[3].color)
+  for one in before.dyes[3..].list() { before.stock.set_holds(one, 60) }
+  before.stock.set_percent(before.dyes[3], 25)
+
+  var after = copy before
+  after.rename_dye("Indigo", "Vat blue")
+  after.rename_dye("Navy", "Indigo")
+  expected = before.plan().steps.map(step => match step {
+    :dip(bath) => Step.dip(Bath {
+      ..bath,
+      dye: after.dyes[before.dyes.find(bath.dye) else panic("it's on the shelf")],
+    })
+    else => step
+  })
+
+  expect after.plan().steps == expected
+}

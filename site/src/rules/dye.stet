@@ -69,10 +69,19 @@ pub proof fn order_does_not_matter(cloth: Shade, first: Shade, second: Shade) {
 }
 
 // A dye's color is what one bath at full strength gives on white cloth.
-pub data Dye is Json { name: Text, color: Color }
+pub data Dye is Json { name: Text, color: Color, other_id: Text? = none }
 
-// What a dye's jar and its baths know it by, whatever its capitals or its color.
-pub fn Dye.id(self) -> Text { unicode.name_key(@name) }
+// What a dye's jar and its baths know it by, whatever its name or its color has become. It's the
+// key of the name unless a rename has parted them, so older saves need no converting.
+pub fn Dye.id(self) -> Text { @other_id else unicode.name_key(@name) }
+
+pub fn with_id(id: Str, name: Str, color: Color) -> Dye {
+  claim result.id() == id and result.name == name and result.color == color
+
+  Dye { name, color, other_id: if id == unicode.name_key(name) { none } else { id } }
+}
+
+pub fn Dye.renamed(self, name: Str) -> Dye { with_id(@id(), name, @color) }
 
 pub const full_strength = 4
 
