@@ -21,6 +21,11 @@ pub fn enter(tab: BrowserTab, label: Str, text: Str) {
   tab.press("tab")
 }
 
+pub fn rename(tab: BrowserTab, name: Str, new_name: Str) {
+  tab.type("Name of {name}", new_name)
+  tab.press("enter")
+}
+
 // The regions that a picture shows with this coat, which is "fresh" or "waxed".
 pub fn coated(tab: BrowserTab, picture: Str, coat: Str) -> List<Int> {
   List

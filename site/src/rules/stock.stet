@@ -129,9 +129,7 @@ pub fn Stock.shortages(self, steps: [Step]) -> List<Shortage> {
   for step in steps {
     :dip(bath) = step else continue
     short = Shortage { dye: bath.dye, lack: @lack(steps, bath.dye) }
-    if short.lack > 0 and not found.any(one => one.dye.id() == short.dye.id()) {
-      found.push(short)
-    }
+    if short.lack > 0 and not found.any(one => one.dye.id() == short.dye.id()) { found.push(short) }
   }
 
   found

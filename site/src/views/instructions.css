@@ -8,7 +8,7 @@
 
 progress { width: 100% }
 
-.words { display: grid; gap: 0.5rem }
+.words { display: grid; gap: 0.5rem; overflow-wrap: anywhere }
 
 .words h2 {
   display: flex;

@@ -210,7 +210,9 @@ view Stakes(shown: Motif, found: Rescue) {
 
   <div class="stakes">
     if not found.shortages.is_empty() {
-      <small>"Carrying on needs more {found.shortages.map(short => short.dye.name).join(", ")}."</small>
+      <small>
+        "Carrying on needs more {found.shortages.map(short => short.dye.name).join(", ")}."
+      </small>
     }
     if not carrying_on.is_empty() {
       <small>"Carrying on leaves {wording.region_names(shown, carrying_on)} off target."</small>

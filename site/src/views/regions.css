@@ -23,7 +23,7 @@ li.flagged { background: var(--flag-tint); color: var(--flag-ink) }
   text-align: start;
 }
 
-.plain strong { overflow-wrap: anywhere }
+.plain strong, .mix { overflow-wrap: anywhere }
 .mix { display: block; color: var(--muted-foreground); line-height: 1.3 }
 .outcome { --swatch-radius: 50% }
 

@@ -1,5 +1,5 @@
 .dyes { display: grid; gap: 0.75rem; margin: 0; padding: 0; list-style: none; outline: none }
-.dyes strong { overflow-wrap: anywhere }
+.dyes strong { overflow-wrap: anywhere; border-radius: 2px }
 
 li, form {
   display: grid;
@@ -10,6 +10,23 @@ li, form {
 }
 
 form { padding-top: 0.75rem; border-top: 1px solid var(--border) }
+
+.name { position: relative; display: flex; align-items: center; gap: 0.4rem; min-height: 1lh }
+.name :global(svg) { flex: none; width: 0.8em; height: 0.8em; color: var(--muted-foreground) }
+
+.name input {
+  position: absolute;
+  inset: -0.3rem -0.3rem -2px;
+  width: calc(100% + 0.6rem);
+  height: calc(100% + 0.3rem + 2px);
+  max-width: none;
+  min-height: 0;
+  padding: 0.15rem calc(0.3rem - 1px) 0;
+  background: var(--card);
+  font-weight: 600;
+}
+
+.name input:not(:focus) { opacity: 0 }
 
 .ramp {
   display: flex;

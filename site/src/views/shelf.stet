@@ -1,5 +1,6 @@
 // The dyes that the designer has, and the cloth that she starts from.
 import icons { Icon }
+import widgets/toasts
 import ../design
 import ../rules/color { Tolerance }
 import ../rules/dye { Bath, Dye, full_strength }
@@ -15,7 +16,7 @@ pub view Shelf() {
       <p class="alert">"Add a dye, or the cloth will stay as it is."</p>
     }
     <ul class="dyes" tabindex="-1">
-      for at, jar in studio.current.dyes key (at, jar.name) { <DyeRow jar={jar}/> }
+      for at, jar in studio.current.dyes key (at, jar.id()) { <DyeRow at={at} jar={jar}/> }
     </ul>
     if studio.current.has_room_for_dye() {
       <NewDye/>
@@ -25,7 +26,7 @@ pub view Shelf() {
   </section>
 }
 
-view DyeRow(jar: Dye) {
+view DyeRow(at: Int, jar: Dye) {
   <li>
     <ColorField
       label="Color of {jar.name}"
@@ -33,7 +34,7 @@ view DyeRow(jar: Dye) {
       on.choose={studio.change(it => it.recolor_dye(jar.name, value))}
     />
     <div>
-      <strong>{jar.name}</strong>
+      <DyeName id="dye-name-{at}" name={jar.name}/>
       <span class="ramp" tabindex="0" data-tip="On your cloth at ¼, ½, ¾ and full strength">
         for strength in 1..=full_strength {
           <Swatch shown={studio.current.sample([Bath { dye: jar, strength }])}/>
@@ -48,6 +49,42 @@ view DyeRow(jar: Dye) {
       <Icon name={icons.x}/>
     </button>
   </li>
+}
+
+// The field lies unseen over the name until it has the focus, so a long name can still wrap. Enter
+// and Escape pass the focus to the name, which puts a phone's keyboard away.
+view DyeName(id: HtmlName, name: Text) {
+  var draft: Text? = none
+
+  fn keep() {
+    typed = @draft.take() else return
+    before = copy name
+    if studio.current.rename_problem(before, typed) is some(reason) {
+      toasts.show("{reason} {before} keeps its name.", kind: :error, duration: 8s)
+    } else {
+      studio.change(it => it.rename_dye(before, typed))
+    }
+  }
+
+  <div class="name">
+    <input
+      aria-label="Name of {name}"
+      maxlength={design.longest_name}
+      autocomplete="off"
+      enterkeyhint="done"
+      value={@draft else name}
+      on.input={@draft = value}
+      on.blur={keep()}
+      on.keydown.enter={Window.focus(id)}
+      on.keydown.escape={
+        @draft = none
+        Window.focus(id)
+      }
+    />
+    // This follows the typing, so that no row moves under the click that leaves the field.
+    <strong id={id} tabindex="-1">{@draft else name}</strong>
+    <Icon name={icons.pencil}/>
+  </div>
 }
 
 view NewDye() {
@@ -68,7 +105,7 @@ view NewDye() {
     <input
       aria-label="Name of the new dye"
       placeholder="Name a new dye"
-      maxlength="30"
+      maxlength={design.longest_name}
       value={edit @name}
     />
     <button aria-label="Add dye">"Add"</button>
