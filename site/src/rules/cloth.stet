@@ -2,13 +2,20 @@
 // the page comes from playing steps through this file.
 import colors { Color }
 import json { Json }
-import ./dye { Bath, Shade }
+import ./dye { Bath, Dye, Shade }
 
 // A region is known by its position in the motif's list.
 pub type Step = wax(regions: List<Int>) | dip(bath: Bath) | dry | boil_out
 pub Step is Json
 
 pub fn Step.waxes(self, region: Int) -> Bool { self is :wax(regions) and regions.has(region) }
+
+// A bath's dye takes the name of the first of these that has its id.
+pub fn Step.with_names_of(self, known: [Dye]) -> Step {
+  :dip(bath) = self else return self
+  now = known.first_where(one => one.id() == bath.dye.id()) else return self
+  :dip(Bath { ..bath, dye: bath.dye.renamed(now.name) })
+}
 
 // One region of the cloth.
 pub data Patch { shade: Shade, is_waxed: Bool }

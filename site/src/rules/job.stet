@@ -4,6 +4,7 @@ import json { Json }
 import ./amounts { Weight }
 import ./cloth { Cloth, Step }
 import ./color
+import ./dye { Dye }
 import ./plan { Goal, Plan }
 
 // A region that was left out of the waxing at this position in the steps.
@@ -80,6 +81,11 @@ pub fn Job.plan(self) -> Plan {
 }
 
 pub fn Job.blank_cloth(self) -> Cloth { Cloth(@cloth_color, @goal.targets.size) }
+
+// The same job, with its dyes called what they're called today.
+pub fn Job.with_names_of(self, known: [Dye]) -> Job {
+  Job { ..self, steps: @steps.map(step => step.with_names_of(known)) }
+}
 
 pub fn Job.next_step(self) -> Step? { @steps.get(@done) }
 

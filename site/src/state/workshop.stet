@@ -19,7 +19,15 @@ Bench is Json
 // A cloth takes days, so this is kept in the area that outlasts a crash or a power cut.
 live saved = storage.slot("bench", Bench {}, area: :unsent)
 
-pub live work = @saved.value.work
+// Names are looked up as the cloth is read, so a rename and its Undo save nothing here.
+live known_dyes = studio.current.known_dyes()
+
+pub live work = if @saved.value.work is some(kept) {
+  some(Work { ..kept, job: kept.job.with_names_of(@known_dyes) })
+} else {
+  none
+}
+
 pub live ledger = @saved.value.ledger
 pub live is_unreadable = @saved.is_unreadable
 
@@ -56,7 +64,7 @@ pub action adopt(revised: Job, news: Text) {
   change_job(current => current = copy revised)
   if not await toasts.show_with_button(news, "Take it back") { return }
 
-  if @work?.job == revised {
+  if @work?.job == revised.with_names_of(@known_dyes) {
     change_job(current => current = copy before)
   } else {
     toasts.show("The cloth has moved on since then, so use “I missed a region” to correct it.")
