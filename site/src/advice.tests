@@ -1,29 +1,28 @@
 import ./rules/color { Tolerance, from_hex, to_hex }
 import ./rules/samples { blue, scattered, white, yellow }
+import ./shelves { stocked }
 
 test "a suggested dye allows for the color of the cloth, and takes a free name" {
-  tinted = Design {
-    ..design.example(),
-    cloth_color: from_hex(0xffff80),
-    dyes: [Dye { ..blue, name: "Sun dye" }],
-  }
-
+  var tinted = stocked([Dye { ..blue, name: "Sun dye" }])
+  tinted.cloth_color = from_hex(0xffff80)
   jar = dye_for(tinted, Region { name: "Sun", target: from_hex(0xcc3380) }) else panic("no dye")
   expect (jar.name, to_hex(jar.color)) == ("Sun dye 2", "#cc33ff")
   expect dye_for(tinted, Region { name: "Sun", target: white }) is none
 }
 
 test "the palette has the cloth and the dyes, and no color twice" {
-  offered = palette(Design { ..design.example(), cloth_color: white, dyes: [yellow, blue] }, 12)
-    .map(mix => to_hex(mix.color))
+  var on_white = stocked([yellow, blue])
+  on_white.cloth_color = white
+  offered = palette(on_white, 12).map(mix => to_hex(mix.color))
   expect offered[0] == "#ffffff" and offered.has("#ffcc33") and offered.has("#3399cc")
   expect Set.of(offered).size == 12
-  expect palette(Design { ..design.example(), dyes: [] }, 12).size == 1
+  expect palette(stocked([]), 12).size == 1
 }
 
 test "no color from the palette is flagged" {
   for mix in palette(design.example(), 36) {
-    var strict = Design { ..design.example(), tolerance: :strict }
+    var strict = design.example()
+    strict.tolerance = :strict
     strict.set_target(0, mix.color)
     expect strict.plan().flagged.is_empty()
   }
@@ -60,7 +59,8 @@ test "a target is called too light only if no dye meets it, and a suggested dye 
 ) {
   cloth_color = from_hex((scattered(tint).rgba >> 8) | 0xc0c0c0)
   target = from_hex((scattered(target_seed).rgba >> 8) | (0xe0 << (8 * (target_seed % 3))))
-  var current = Design { ..design.example(), cloth_color, dyes: [], tolerance }
+  var current = stocked([], tolerance)
+  current.cloth_color = cloth_color
   current.set_target(0, target)
   if dye_for(current, current.motif().regions[0]) is some(jar) {
     current.add_dye(jar.name, jar.color)

@@ -17,32 +17,47 @@ pub const most_dyes = 10
 pub const longest_name = 30
 
 // `removed` has each dye as it last left the shelf, since a cloth may still call for it.
-pub data Design {
-  motifs: List<Motif>,
-  chosen: Int,
-  cloth_color: Color,
-  dyes: List<Dye>,
-  tolerance: Tolerance,
-  weight: Weight = 700,
-  stock: Stock = Stock {},
-  removed: List<Dye> = [],
+pub type Design {
+  pub motifs: List<Motif>,
+  pub chosen: Int,
+  pub cloth_color: Color,
+  pub readonly dyes: List<Dye>,
+  pub tolerance: Tolerance,
+  pub weight: Weight = 700,
+  pub stock: Stock = Stock {},
+  pub readonly removed: List<Dye> = [],
 } where 0 <= chosen < motifs.size and dyes.size <= most_dyes
+  // Only these methods can change the shelf, and none of them gives two dyes one name or one jar.
+  claim every method {
+    if are_distinct(old @dyes) { are_distinct(@dyes) }
+  }
 
 pub Design is Json
 
+spec fn are_distinct(dyes: [Dye]) -> Bool {
+  every at, one in dyes {
+    every other in dyes[..at] {
+      unicode.name_key(one.name) != unicode.name_key(other.name) and one.id() != other.id()
+    }
+  }
+}
+
 pub fn example() -> Design {
-  Design {
+  claim are_distinct(result.dyes)
+
+  var made = Design {
     motifs: motif.ready_made(),
     chosen: 0,
     cloth_color: from_hex(0xfaf5e8),
-    dyes: [
-      Dye { name: "Gold", color: from_hex(0xf5bc1f) },
-      Dye { name: "Camwood red", color: from_hex(0xcc2f36) },
-      Dye { name: "Turquoise", color: from_hex(0x25aebb) },
-      Dye { name: "Indigo", color: from_hex(0x2a3f8f) },
-    ],
+    dyes: [],
     tolerance: :close,
   }
+
+  made.add_dye("Gold", from_hex(0xf5bc1f))
+  made.add_dye("Camwood red", from_hex(0xcc2f36))
+  made.add_dye("Turquoise", from_hex(0x25aebb))
+  made.add_dye("Indigo", from_hex(0x2a3f8f))
+  made
 }
 
 pub fn Design.motif(self) -> Motif { @motifs[@chosen] }
@@ -75,6 +90,8 @@ pub fn Design.plans(self) -> Plans {
 pub fn Design.plan(self) -> Plan { @plans().fitted }
 
 pub fn Design.caught_up(take self, later: Ledger) -> Design {
+  claim result.dyes == old @dyes
+
   Design { ..self, stock: @stock.caught_up(later) }
 }
 
@@ -88,6 +105,12 @@ pub fn Design.name_problem(self, name: Str) -> Text? { problem_beside(@dyes, nam
 
 // Why the dye of this name can't have the new one, if it can't.
 pub fn Design.rename_problem(self, name: Str, new_name: Str) -> Text? {
+  spec trimmed = unicode.trim(new_name)
+  claim (result is none)
+    == (not trimmed.is_empty() and trimmed.char_count() <= 30 and every one in @dyes {
+      one.name == name or unicode.name_key(one.name) != unicode.name_key(trimmed)
+    })
+
   if unicode.trim(new_name).char_count() > longest_name {
     return "A dye's name has at most {longest_name} characters."
   }
@@ -121,6 +144,8 @@ pub fn Design.add_dye(edit self, name: Str, full_color: Color) {
 // A new dye takes the place of one that was removed under its name. Otherwise its id is one that
 // no dye has had, since a renamed dye may have kept the key of this name.
 fn Design.id_for(self, name: Str) -> Text {
+  claim every one in @dyes { one.id() != result }
+
   gone = @removed.filter(one => not @dyes.any(other => other.id() == one.id()))
   if gone.last_where(one => is_called(one, name)) is some(put_back) { return put_back.id() }
 
@@ -135,9 +160,26 @@ fn Design.id_for(self, name: Str) -> Text {
 pub fn Design.known_dyes(self) -> List<Dye> { @dyes + @removed }
 
 pub fn Design.rename_dye(edit self, name: Str, new_name: Str) {
+  // Only that dye's name changes, and it does unless there's a reason to refuse it.
+  spec before = old self
+  claim identical(self, Design { ..before, dyes: @dyes }) and @dyes.size == before.dyes.size
+  claim every at, was in before.dyes {
+    if was.name == name and before.rename_problem(name, new_name) is none {
+      @dyes[at].name == unicode.trim(new_name)
+    } else {
+      @dyes[at] == was
+    }
+  }
+
+  // No dye loses its color, its place, its percentage, its jar or its baths.
+  claim every at, was in before.dyes {
+    @dyes[at].color == was.color
+      and @dyes[at].id() == was.id()
+      and @stock.jar(@dyes[at]) == before.stock.jar(was)
+  }
+
   if @rename_problem(name, new_name) is not none { return }
-  at = @dyes.find_where(one => one.name == name) else return
-  @dyes[at] = @dyes[at].renamed(unicode.trim(new_name))
+  @dyes = @dyes.map(one => if one.name == name { one.renamed(unicode.trim(new_name)) } else { one })
 }
 
 pub fn Design.recolor_dye(edit self, name: Str, full_color: Color) {

@@ -12,9 +12,22 @@ pub fn Step.waxes(self, region: Int) -> Bool { self is :wax(regions) and regions
 
 // A bath's dye takes the name of the first of these that has its id.
 pub fn Step.with_names_of(self, known: [Dye]) -> Step {
+  claim result.differs_only_in_name(self)
+  claim if result is :dip(bath) and known.any(one => one.id() == bath.dye.id()) {
+    known.any(one => one.id() == bath.dye.id() and one.name == bath.dye.name)
+  }
+
   :dip(bath) = self else return self
   now = known.first_where(one => one.id() == bath.dye.id()) else return self
   :dip(Bath { ..bath, dye: bath.dye.renamed(now.name) })
+}
+
+pub spec fn Step.differs_only_in_name(self, other: Step) -> Bool {
+  :dip(bath) = self else return self == other
+  other is :dip(was)
+    and bath == Bath { ..was, dye: bath.dye }
+    and bath.dye.color == was.dye.color
+    and bath.dye.id() == was.dye.id()
 }
 
 // One region of the cloth.
@@ -220,5 +233,20 @@ pub proof fn less_wax_leaves_less(start: Cloth, less: [Step], more: [Step]) {
   if less.size > 0 {
     last = less.size - 1
     less_wax_leaves_less(start, less[..last], more[..last])
+  }
+}
+
+pub proof fn names_do_not_matter(start: Cloth, these: [Step], those: [Step]) {
+  require these.size == those.size
+  require every at, step in these { step.differs_only_in_name(those[at]) }
+  claim start.is_wet_after(these) == start.is_wet_after(those)
+  claim start.can_take(these) == start.can_take(those)
+  claim every region, patch in start.patches {
+    patch.after_all(these, region) == patch.after_all(those, region)
+  }
+
+  if these.size > 0 {
+    last = these.size - 1
+    names_do_not_matter(start, these[..last], those[..last])
   }
 }

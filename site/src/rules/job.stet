@@ -84,7 +84,13 @@ pub fn Job.blank_cloth(self) -> Cloth { Cloth(@cloth_color, @goal.targets.size) 
 
 // The same job, with its dyes called what they're called today.
 pub fn Job.with_names_of(self, known: [Dye]) -> Job {
-  Job { ..self, steps: @steps.map(step => step.with_names_of(known)) }
+  claim identical(result, Job { ..self, steps: result.steps }) and result.steps.size == @steps.size
+  claim every at, step in result.steps { step.differs_only_in_name(@steps[at]) }
+  claim @blank_cloth().after_all(result.steps) == @blank_cloth().after_all(@steps)
+
+  steps = @steps.map(step => step.with_names_of(known))
+  proof cloth.names_do_not_matter(@blank_cloth(), steps, @steps)
+  Job { ..self, steps }
 }
 
 pub fn Job.next_step(self) -> Step? { @steps.get(@done) }

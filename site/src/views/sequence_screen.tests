@@ -4,6 +4,7 @@ import ../design { Design }
 import ../reading { coated, enter, fill, region_fills, texts }
 import ../rules/color { from_hex }
 import ../rules/dye { Bath }
+import ../shelves { stocked }
 
 with test_tabs
 
@@ -93,7 +94,7 @@ fn long_design() -> Design {
     0xe1c9b7, 0x338eb0, 0xb1cd9a, 0x6fad95, 0xcc9654, 0x7f595b, 0x688429, 0x93498c, 0x9a0461,
     0x36fdf6,
   ]
-  var long = Design { ..design.example(), dyes: [], tolerance: :strict }
+  var long = stocked([], :strict)
   for at, rgb in shelf { long.add_dye("Procion {at}", from_hex(rgb)) }
   for region, rgb in targets { long.set_target(region, from_hex(rgb)) }
   long
@@ -113,7 +114,7 @@ test "the printed sheet fits with the longest names, and with few baths or many"
     0xbbeaea, 0xc3fbd1, 0xd9f7bf, 0xf2e2bc, 0xfccaca, 0xf2bce2, 0xd9bff7, 0xc3d1fb,
   ]
   (dyed, bath_count) = each((1, 3), (2, 5), (8, 19))
-  var wide = Design { ..design.example(), dyes: [], tolerance: :strict }
+  var wide = stocked([], :strict)
   for region, rgb in shelf {
     wide.add_dye("{region}".pad_end(30, fill: 'W'), from_hex(rgb))
     baths =
