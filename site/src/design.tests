@@ -254,3 +254,16 @@ test "renaming a dye changes nothing in the sequence but that name" {
 
   expect after.plan().steps == expected
 }
+
+test "a jar that was saved under its dye's name stays with the dye, through a rename and a save" {
+  old_save = `{"motifs":`
+    + json.encode(example().motifs)
+    + `,"chosen":0,"cloth_color":"#faf5e8",`
+    + `"dyes":[{"name":"Indigo","color":"#2a3f8f"}],"tolerance":"close","weight":700,`
+    + `"stock":{"jars":{"indigo":{"percent":50,"holds":400}},"ledger":{"version":0,"drawn":{}}}}`
+  var opened = json.decode<Design>(old_save)
+  opened.rename_dye("Indigo", "Vat blue")
+  again = json.decode<Design>(json.encode(opened))
+  expect again.dyes[0].name == "Vat blue"
+  expect again.stock.jar(again.dyes[0]) == Jar { percent: 50, holds: 400 }
+}
