@@ -35,7 +35,7 @@ view DyeRow(at: Int, jar: Dye) {
     />
     <div>
       <DyeName id="dye-name-{at}" name={jar.name}/>
-      <span class="ramp" tabindex="0" data-tip="On your cloth at ¼, ½, ¾ and full strength">
+      <span class="ramp" tabindex="0" data-tip="On your cloth at ¼, ½, ¾ and full\u{a0}strength">
         for strength in 1..=full_strength {
           <Swatch shown={studio.current.sample([Bath { dye: jar, strength }])}/>
         }
