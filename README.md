@@ -61,8 +61,8 @@ To run it, you need Stet and Node 22.15 or later. The page's tests need Chromium
   misses.
 - **A flagged color** can still be dyed, once you've seen what you'll get and accepted it.
 - **A miss** is a whole region that was left out of a waxing. Its revision may use any dye that you
-  have by then. Otherwise, changing the design doesn't affect a cloth that has been started. If
-  you've already taken the step that's on the screen, tick the box that says so.
+  have by then. Apart from that and the dyes' names, changing the design doesn't affect a cloth that
+  has been started. If you've already taken the step that's on the screen, tick the box that says so.
 - **A dye that has been removed or recolored** may still be called for, since a revision may repeat
   the cloth's own baths as they were entered. Each preview names such dyes in its steps, and its
   picture assumes them as they were. Adding a dye under the name that a removed one last had,
@@ -125,7 +125,16 @@ site/src/design.stet.
 - Either choice takes its preview's steps, ends with its preview's cloth, and accepts just the
   regions that its preview flagged. That each button takes the right choice is only tested.
 - The dyes that are found to be removed or recolored are just those that the steps call for and the
-  shelf no longer has, by name and color. That each preview shows its own is only tested.
+  shelf no longer has in that color. A rename doesn't make one so. That each preview shows its own
+  is only tested, and so is putting a removed dye back.
+- Renaming a dye changes nothing in the design but that dye's name. Every dye keeps its color, place,
+  percentage and jar. A name is refused just if, once trimmed, it's blank, over 30 characters or
+  another dye's. That the sequence and the revisions then have the same steps is only tested.
+- No two of the example's dyes share a name, whatever their capitals, or a jar, and no change to a
+  design makes two do so. A saved design isn't checked for that as it's read. That a new dye has the
+  starting values is only tested.
+- Giving a cloth today's names changes nothing else about it, so each bath keeps its color, grams and
+  jar. That the bench shows the right names is only tested.
 - Adding a dye never puts a color off target. Nor does it add work, unless some color comes nearer
   its target, where two boil-outs count as three baths and waxings aren't counted. This says
   nothing of recoloring a dye, or of removing one that isn't the last. It holds with short jars too.
@@ -174,7 +183,7 @@ These are only tested.
 
 In site/src, rules/ has the mixing model, the cloth, the search, the jars and the revisions, with no
 vars or views. art/ has the motifs and what shows of a drawing, state/ has what's saved, and views/
-has the screens.
+has the screens. Jars, the ledger and a cloth's baths know a dye by `Dye.id()`, which a rename keeps.
 
 The page uses Stet's look, icons, tabs, dialogs, toasts, tooltips, shortcuts, data table, zoomable
 picture and undo. It leaves out menus, since each choice has few enough options to show them all.
