@@ -1,0 +1,74 @@
+# Reviews
+
+## 2027-01-08, at 6e63b87
+
+Three bugs, each seen in Chromium. None breaks the spec's three rules.
+
+**What I tried.** In the page: renaming together with removing, putting back, Undo and a cloth on the
+bench; odd names; jars through Done, Back and Undo; double clicks; full storage; the largest amounts,
+at 320 pixels wide and in print; and 450 random presses. Outside the page, on the same rules: about
+12,000 generated designs of up to ten dyes, most with short jars, each taken through four rounds of
+misses, withdrawals and replanning. Their flags were compared with trying every three baths. None
+panicked, no revision overdrew a jar, and no search took over 0.4 s in a native build. I read the
+drawing code, but didn't try it.
+
+### Bugs
+
+Each starts from the example, with nothing saved.
+
+**1. A cloth on the bench calls for the wrong dye, with no warning.**
+
+1. Set Border to #8a2be2, press its "Add a dye", and rename "Border dye" to "Violet".
+2. Start dyeing, and finish 12 steps. Step 13 reads "Dip in Violet at full strength".
+3. In Design, press Undo twice, set Border to #39e600, and press its "Add a dye".
+4. Rename this green "Border dye" to "Lime", and put 100 g in its jar.
+
+- Right: step 13 still calls for Violet, and takes nothing from Lime. README.md says that a renamed
+  dye's old name is free, and that "a dye that takes it has no part in that cloth's baths".
+- Seen: "Mix a cold bath with 21.0 g of Lime", beside a violet picture and "Every color is on
+  target". Done leaves Lime with 79.0 g. Following the step would dye the border green for good.
+- Nor can Violet be put back. After the two Undos, add "Violet" in its own #8d2df8, with 5 g. README.md
+  says that this puts it back, so step 13 should be 16.0 g short. No shortage is named, Done leaves
+  5.0 g, and the previews say "Violet has been removed".
+
+**2. More dye in a jar can lose a color, and the page says that there isn't enough.**
+
+Choose Hibiscus, at Close. Put 20 g in Gold's jar, 0 in Indigo's and 21 in Turquoise's.
+
+- Right: every color is on target. With only 16 g of Turquoise, the page itself meets them all, using
+  15.8 g each of Gold and Turquoise, so these jars have 4.2 g and 5.2 g to spare. README.md promises
+  every target that three baths could meet with a gram to spare. Its limit on rounding is for a jar
+  that's within a few tenths of a gram of enough.
+- Seen: "Off target: Heart", "There isn't enough dye in your jars for this", and a sequence that
+  empties the Turquoise. Heart is lost with 31.5 g too, and met with 16, 20.9 and 21.1.
+- A revision does the same. Start Hibiscus with blank jars, enter those three, and press "Replan with
+  what I have". It loses Heart with 21 g of Turquoise, and nothing with 20 g.
+
+**3. Undo and then Back put dye in a jar that it never had.**
+
+Start dyeing, and finish step 1. Enter 5 in Gold's jar, and then 50. Finish step 2, which leaves
+29.0 g. Press Undo in Design, and then Back in Workshop.
+
+- Right: 5.0 g, and step 2 is 16.0 g short. The entry of 50 is undone and no bath stands finished.
+  That's what the page gives if Back comes before Undo.
+- Seen: 21.0 g, and no shortage is named.
+
+### For the owner to decide
+
+I saw each of these. They follow README.md, but could hurt.
+
+- **Should a bath's own step warn that its dye has been removed or recolored?** Only the previews of a
+  revision do. Start the example, recolor Gold to #101010 and rename it "Black": step 2 says "Dip in
+  Black", and shows gold. Bug 1's wrong step also comes without Undo, if a suggested "Border dye" is
+  removed and another is suggested, since that counts as putting the first one back.
+- **Should renaming a dye to a removed one's name put that one back, or be refused?** Start the
+  example, remove Gold, add "Glod" with 5 g, and correct it to "Gold". The step calls for 21.0 g of
+  Gold, names no shortage, and takes nothing. If Indigo is renamed "Gold" instead, steps 2 and 16 both
+  call for Gold, and mean different dyes.
+- **Should names that look the same be refused?** Gold can be renamed to "Camwood red" with two spaces
+  between the words. The shelf and the steps then show two dyes called "Camwood red". A name that's
+  only a zero-width space is accepted too.
+- **Should a pasted name be trimmed before it's cut to 30 characters?** "Kumasi market deep camwood
+  red", pasted with a space in front, is saved without its last letter.
+- **Should "Accept the dyed color" be able to flag another region?** With 34 g of Gold, 10 of Camwood
+  red and 26 of Indigo, Rays and Feathers are flagged. Accepting Rays flags Bird, which was on target.
