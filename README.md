@@ -101,56 +101,70 @@ To run it, you need Stet and Node 22.15 or later. The page's tests need Chromium
 ## The rules that it keeps
 
 These are proved, for every input on which the code returns. The claims are in site/src/rules and
-site/src/design.stet.
+site/src/design.stet. They're about what the page works out. That it shows you the answers, and that
+each button does the right thing, is only tested. And none says that a color is reached: a sequence
+that dyed nothing, and flagged what it missed, would keep them all.
+
+**Wax and color**
 
 - A waxed region never changes color in a bath, however many baths follow before a boil-out.
 - Only a boil-out removes wax, and it removes all of it.
 - A bath adds its dye to every bare region, and no step takes dye out.
-- A plan flags exactly the targets that its own steps leave outside the tolerance. A design's plan
-  goes by that design's targets, cloth and tolerance.
+- A sequence flags exactly the targets that its steps leave outside the tolerance. A design's
+  sequence goes by that design's targets, cloth and tolerance.
 - A cloth can't be started or revised so that it misses a target, unless that region is listed as
-  accepted. That the page shows you those regions before it lists them is only tested.
-- No planned or revised sequence waxes or dips wet cloth, or waxes a region that the cloth doesn't
-  have, and each ends dry and free of wax. That holds if you carry on after reporting or
-  withdrawing a miss, too.
-- Reporting or withdrawing a miss changes nothing in the past but the waxings that you name, and
-  only for the regions that you name. Both previews start from the cloth that the corrected steps
-  make. If carrying on fits the jars, the revision misses no target that carrying on would meet.
-- Carrying on adds a boil-out and a drying just if wax would be left, and otherwise changes the steps
-  to come only at a waxing that you tick or untick.
-- After either choice, the misses that are recorded in the steps that you've done are just those
-  that you left ticked. Done and Back don't change them. That the dialog lists them is only tested.
-- A region is found to be stained just if the newly ticked misses have changed its color, so never
-  because of a withdrawal alone.
-- Either choice takes its preview's steps, ends with its preview's cloth, and accepts just the
-  regions that its preview flagged. That each button takes the right choice is only tested.
-- The dyes that are found to be removed or recolored are just those that the steps call for and the
-  shelf no longer has in that color. A rename doesn't make one so. That each preview shows its own
-  is only tested, and so is putting a removed dye back.
-- Renaming a dye changes nothing in the design but that dye's name. Every dye keeps its color, place,
-  percentage and jar. A name is refused just if, once trimmed, it's blank, over 30 characters or
-  another dye's. That the sequence and the revisions then have the same steps is only tested.
-- No two of the example's dyes share a name, whatever their capitals, or a jar, and no change to a
-  design makes two do so. A saved design isn't checked for that as it's read. That a new dye has the
-  starting values is only tested.
-- Giving a cloth today's names changes nothing else about it, so each bath keeps its color, grams and
-  jar. That the bench shows the right names is only tested.
-- Adding a dye never puts a color off target. Nor does it add work, unless some color comes nearer
-  its target, where two boil-outs count as three baths and waxings aren't counted. This says
-  nothing of recoloring a dye, or of removing one that isn't the last. It holds with short jars too.
-- A bath's dye and water are never under the formula's, and are less than a tenth over. Each bath
-  in a design's sequence has those of its weight and percentage.
-- No planned or revised sequence calls for more of a dye than its jar holds. There's always a
-  revision if carrying on doesn't fit. That the dialog counts a bath that's ticked as taken, and
-  weighs by the cloth's own weight, is only tested. So is adding up a dye's baths.
-- With blank jars, a design gets the usual sequence. With any jars, it gets the usual one if that
-  fits and does no harm beside the sequence without the last dye.
-- The shortages that are found are just the dyes whose baths need more than their jars hold, each
-  with its amount. That the page shows them is only tested.
-- A jar is never below zero. As the count of finished steps goes up or down, a newly finished bath
-  takes its grams or all that there is, each jar changes by just what was taken or returned, and a
-  blank one stays blank. An older copy of the jars catches up by just what's been drawn since, down
-  to zero. That Done, Back, Undo, a revision and a reload all go through these is only tested.
+  accepted. That you're asked first is only tested.
+- No sequence waxes or dips wet cloth, or waxes a region that the cloth doesn't have, and each ends
+  dry and free of wax. That includes a revision, and carrying on after a miss.
+
+**Misses**
+
+- Reporting or withdrawing a miss changes nothing in the past but the regions and waxings that you
+  name. Both previews start from the cloth that the corrected steps make.
+- If carrying on fits the jars, the revision misses no target that carrying on would meet.
+- Carrying on keeps the steps to come, apart from a waxing that you tick or untick. It adds a boil-out
+  and a drying exactly when wax would be left.
+- Whichever you choose, you get that preview's steps and finished cloth, and accept just the regions
+  that it flagged.
+- The misses that are then on record, in the steps that you've done, are just those that you left
+  ticked. Done and Back don't change them.
+- A region is called stained exactly when the newly ticked misses have changed its color.
+
+**Dyes**
+
+- Renaming a dye changes nothing in the design but that name. Every dye keeps its color, place,
+  percentage and jar. That the sequence and the revisions keep their steps is only tested.
+- A rename is refused exactly when the trimmed name is blank, over 30 characters or another dye's.
+- No two dyes on the shelf share a jar, or a name in any capitals. Names that only look alike, as with
+  a doubled space, count as different. The rule holds for the example and through every change, but
+  a saved design isn't checked for it as it's read.
+- Adding a dye never puts a color of the design off target, even with short jars. Nor does it add
+  work, unless some color comes nearer its target. Two boil-outs count as three baths, and waxings
+  aren't counted. Recoloring or removing a dye can do either.
+- When a cloth on the bench takes a dye's new name, each bath keeps its color, grams and jar.
+- A dye that the steps call for is found to be removed or recolored exactly when the shelf no longer
+  has it in that color. A rename doesn't count as either.
+
+It isn't proved whether a dye that you add is treated as a new one, or as one that a cloth already
+calls for. That decides the name and the jar of that cloth's baths, and it can go wrong after Undo
+(REVIEWS.md, bug 1).
+
+**Amounts and jars**
+
+- Each bath in a design's sequence has the dye and water that the formula gives for its weight and
+  percentage, rounded up to a tenth. A revision's amounts are only tested.
+- No sequence or revision calls for more of a dye than its jar holds when it's offered. If carrying
+  on doesn't fit, there's always a revision, though it may lose colors.
+- With blank jars, a design gets the usual sequence. It also does whenever that fits the jars, unless
+  that would break the rule above on adding a dye.
+- A dye is found to be short exactly when its baths need more than its jar holds.
+- A jar is never below zero, and a blank one stays blank. Finishing a bath takes its grams, or all
+  that's there, and going back returns just what it took.
+- An earlier amount in a jar is brought up to date by just what baths have taken or returned since,
+  but stops at zero. If Undo stops there, Back can then return too much (REVIEWS.md, bug 3).
+
+Adding up a dye's baths, and so how many grams it's short, is only tested. So is counting each bath
+once through Done, Back, Undo, a revision, a reload, or ticking it as already taken.
 
 A saved cloth is checked as it's read. It's reported as unreadable if it would miss a target that
 wasn't accepted, wax or dip wet cloth, wax a region that its motif lacks, or end wet or waxed, or if
@@ -167,8 +181,10 @@ These are only tested.
   flagged already.
 - With short jars, a plan or a revision meets every target that three baths could with a gram to
   spare in each jar. A lone color, or up to six shades of one dye, is met to the last tenth of a
-  gram. Those are compared with trying every series of baths, for 700 g of cloth at 3%.
+  gram. Those are compared with trying every series of baths, for 700 g of cloth at 3%. The first
+  is known to fail at times, when other regions' baths use up a jar exactly (REVIEWS.md, bug 2).
 - The weight and the percentages don't change the usual sequence's steps.
+- A new dye has the starting values.
 - A target is called too light only if no dye meets it. That's compared with trying a grid of dyes.
 - A sequence is short. It's compared with a search of every series of full baths, on each choice of
   the eight colors that three primary dyes make. The four motifs, and twelve designs with a full
