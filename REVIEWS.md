@@ -72,3 +72,80 @@ I saw each of these. They follow README.md, but could hurt.
   red", pasted with a space in front, is saved without its last letter.
 - **Should "Accept the dyed color" be able to flag another region?** With 34 g of Gold, 10 of Camwood
   red and 26 of Indigo, Rays and Feathers are flagged. Accepting Rays flags Bird, which was on target.
+
+## 2027-01-08, at 18c656d
+
+Four more bugs, each seen in Chromium. None breaks the spec's three rules. The code is as it was for
+the review above, so its bugs and questions still stand, and the numbers here go on from them.
+
+**What I tried.** In the page: drawing by mouse and finger, off the edge and up to the limit on
+detail; painting over, redrawing and removing; twenty drawings at that limit, and full storage; two
+tabs that change one motif; Escape and Ctrl+Z in dialogs; a held Enter on Done; double clicks as a
+dialog closes; and killing the browser. Outside the page, on the same rules: over 40,000 generated
+designs, checking that a looser match, each remedy and buying the named shortage do what they say,
+and that equal targets fare alike. None panicked. I also searched for the slowest design, which took
+0.7 s in the page. With the largest drawings, a press took up to 6 s, without a GPU.
+
+### Bugs
+
+Each starts from the example, with nothing saved.
+
+**4. A crash loses a motif that has been saved, and says nothing.**
+
+Choose Hibiscus, and wait ten seconds. Press "Draw one", draw a line, and press "Save motif". Wait 30
+seconds, kill the browser's processes with SIGKILL, and open the page again in the same profile.
+
+- Right: the motif is there. README.md says that a drawing is kept once you save it, and that a crash
+  or a flat battery "before then" loses it.
+- Seen: it's gone, with no message. It was also lost after 2, 15 and 40 seconds, and kept after 70.
+  Closing the browser in the usual way keeps it.
+- A jar goes the same way. After the ten seconds, choose Sankofa, put 30 g in Gold's jar, start, and
+  finish two steps, which leaves 9.0 g. Kill the browser 20 seconds later. The cloth comes back at
+  step 3, but the jar is blank, which means plenty.
+
+**5. A looser match flags a color that a stricter one meets.**
+
+Choose Adinkrahene, and recolor Indigo to #84a0d7. Press Strict, and then Close.
+
+- Right: every color is on target at Close. Strict meets them all in five baths, with Ground at
+  ΔE 2.4, and the page says under those buttons that "A looser match flags fewer colors".
+- Seen: "Off target: Ground", at ΔE 11.4, also in five baths. The page says that the dyes don't come
+  close in three, and offers a dull purple for her navy, or a new dye. Nothing points to Strict.
+
+**6. Of two regions with the same target, one is met and the other is flagged.**
+
+Press Strict, and set both Ground and Bird to #000000.
+
+- Right: every color is on target. Ground needs only to be left unwaxed, as Bird is, which adds no
+  bath. README.md's limit on a color that takes over three baths is that it has to share other
+  regions' baths, and this one can.
+- Seen: Bird is met at ΔE 0.7. Ground is waxed for three of Bird's six baths, and is flagged at 3.1,
+  with "Your dyes don't come close to this in 3 baths".
+- It's the same with Ground and Sun at #330000, which end at 4.2 and 1.0.
+
+**7. "Accept the dyed color" can leave that same region flagged.**
+
+Press Strict, set Ground to #5c3b0e, and put 5 g in Gold's jar. Press "Accept the dyed color" for
+Bird, which is to be dyed #111217.
+
+- Right: Bird is on target, since she took the very color that the sequence gave it. README.md warns
+  only that accepting one color can flag another.
+- Seen: Bird's target becomes #111217, but it's now dyed #1b1418, and is still flagged, at ΔE 4.1. A
+  second press clears the flag, by moving the target again.
+
+### For the owner to decide
+
+I saw each of these. README.md doesn't rule them out, but they could hurt.
+
+- **Should a ground that's wholly painted over still be dyed?** README.md says that it always stays.
+  Cover it all in Region 2, and draw a line in Region 1. Step 6 waxes the whole cloth, step 7 dips it
+  in 21.0 g of Indigo that colors nothing, and it's boiled out again. That's five of the ten steps,
+  and nothing says that the ground is hidden.
+- **Should regions with the same target be dyed alike?** At Close, set Ground and Border to #111111.
+  Each is on target, but they're ΔE 9.0 apart, so the border's teeth show in "As dyed".
+- **Should Workshop's printed sheet name a shortage?** Start, finish step 1, and put 0 in Gold's jar.
+  The screen says that Gold is 21.0 g short, and the sheet says only "Every color is on target". So
+  does the screen, once Done is pressed for that bath with the jar still empty.
+- **Is there room for enough detail in a drawing?** With the starting brush and repeat, it's full
+  after 45 lines from the middle to the edge. The page says so, and then takes no more strokes, even
+  to paint something out. README.md's limits don't mention it.
