@@ -21,6 +21,12 @@ pub fn enter(tab: BrowserTab, label: Str, text: Str) {
   tab.press("tab")
 }
 
+pub fn add_dye(tab: BrowserTab, name: Str, hex: Str) {
+  enter(tab, "Color of the new dye", hex)
+  tab.type("Name of the new dye", name)
+  tab.click("Add dye")
+}
+
 pub fn rename(tab: BrowserTab, name: Str, new_name: Str) {
   tab.type("Name of {name}", new_name)
   tab.press("enter")

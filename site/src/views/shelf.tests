@@ -1,13 +1,7 @@
 import test_tabs { BrowserTab, css, open_blank_tab, open_tab }
-import ../reading { enter, fill, open_weights, rename, texts }
+import ../reading { add_dye, enter, fill, open_weights, rename, texts }
 
 with test_tabs
-
-fn add_dye(tab: BrowserTab, name: Str, hex: Str) {
-  enter(tab, "Color of the new dye", hex)
-  tab.type("Name of the new dye", name)
-  tab.click("Add dye")
-}
 
 test "removing a dye flags the colors that needed it, and adding one like it clears them" {
   tab = open_tab("/")

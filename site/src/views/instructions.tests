@@ -1,0 +1,102 @@
+// Which dye a bath calls for, once the shelf has changed under a cloth on the bench.
+import test_tabs { BrowserTab, css }
+import ../reading {
+  add_dye, enter, finish_steps, in_design, jar, open_weights, open_workshop, rename, texts,
+}
+
+with test_tabs
+
+// The dye that's suggested for a violet border is given this name, and its bath is next.
+fn at_violet_bath(name: Str) -> BrowserTab {
+  tab = open_weights()
+  enter(tab, "Target for Border", "#8a2be2")
+  tab.click("Add a dye for Border")
+  rename(tab, "Border dye", name)
+  for target in ["Workshop", "Start dyeing"] { tab.click(target) }
+  finish_steps(tab, 12)
+  tab
+}
+
+fn warning(name: Str, fate: Str) -> Text {
+  "{name} has been {fate}. The picture assumes the dye as it was."
+}
+
+test "a suggested dye doesn't take the baths of one that was undone or removed" {
+  set_time_limit(180s)
+  (name, presses, suggested): (Text, List<Text>, Text) = each(
+    ("Violet", ["Undo", "Undo"], "Border dye"),
+    ("Border dye", ["Remove Border dye"], "Border dye 2"),
+    ("Border dye", ["Undo"], "Border dye 2"),
+  )
+  tab = at_violet_bath(name)
+  in_design(tab, () => {
+    for target in presses { tab.click(target) }
+    enter(tab, "Target for Border", "#39e600")
+    tab.click("Add a dye for Border")
+    expect texts(tab, ".dyes strong")[4] == suggested
+    rename(tab, suggested, "Lime")
+    enter(tab, "Jar of Lime", "100")
+  })
+
+  expect texts(tab, ".words > *") == [
+    "Step 13 of 24",
+    "Dip in {name} at full strength",
+    "Mix a cold bath with 21.0 g of {name} in 14.0 liters of water. Dip the whole cloth, and rinse it.",
+    warning(name, "removed"),
+  ]
+  tab.click("Done")
+  expect jar(tab, "Lime") == "100.0"
+}
+
+test "a dye whose adding was undone is put back under the name that the steps show" {
+  set_time_limit(120s)
+  tab = at_violet_bath("Violet")
+  in_design(tab, () => {
+    for _ in 0..2 { tab.click("Undo") }
+    add_dye(tab, "Violet", "#8d2df8")
+    enter(tab, "Jar of Violet", "5")
+  })
+
+  expect texts(tab, ".short-bath")
+    == ["Your jar is 16.0 g short for this bath. Done will empty it."]
+  expect tab.count(css(".changed-dye")) == 0
+  tab.click("Done")
+  expect jar(tab, "Violet") == "0.0"
+}
+
+test "a bath says that its dye is removed or recolored, and no other dye is renamed to pass for it" {
+  set_time_limit(180s)
+  tab = open_workshop("Sankofa")
+  tab.click("Done")
+  in_design(tab, () => tab.click("Remove Gold"))
+  expect texts(tab, ".words .changed-dye") == [warning("Gold", "removed")]
+
+  in_design(tab, () => {
+    rename(tab, "Indigo", "gold")
+    expect tab.is_visible(
+      "The cloth on the bench calls for Gold, and adding a dye with that name puts it back. Indigo keeps its name."
+    )
+    expect texts(tab, ".dyes strong") == ["Camwood red", "Turquoise", "Indigo"]
+    add_dye(tab, "Gold", "#101010")
+  })
+
+  expect texts(tab, ".words .changed-dye") == [warning("Gold", "recolored")]
+  in_design(tab, () => enter(tab, "Color of Gold", "#f5bc1f"))
+  expect tab.count(css(".changed-dye")) == 0
+
+  in_design(tab, () => tab.click("Remove Gold"))
+  finish_steps(tab, 18)
+  for target in ["Clear the bench", "Design"] { tab.click(target) }
+  rename(tab, "Indigo", "gold")
+  expect texts(tab, ".dyes strong") == ["Camwood red", "Turquoise", "gold"]
+}
+
+test "the printed sheet says so too, at that dye's own baths" {
+  set_time_limit(120s)
+  tab = open_workshop("Sankofa")
+  in_design(tab, () => tab.click("Remove Indigo"))
+  expect tab.count(css(".words .changed-dye")) == 0
+  tab.set_printing(true)
+  expect texts(tab, ".storyboard li:has(.changed-dye) p")
+    == ["Indigo at ¾ strength, then dry", warning("Indigo", "removed")]
+}
