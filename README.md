@@ -45,7 +45,8 @@ To run it, you need Stet and Node 22.15 or later. The page's tests need Chromium
 - **A started cloth** keeps its weight, and each bath its grams. One that was started before the
   page gave amounts has none, and ignores the jars.
 - **A dye's name** has at most 30 characters, and the spaces at its ends are trimmed. A blank one is
-  refused, and so is another dye's, whatever its capitals. The old name then stays.
+  refused, and so is another dye's, whatever its capitals. Nor can a dye be renamed to a removed one
+  that any bath of the cloth on the bench calls for, done or not. The old name then stays.
 - **A renamed dye** is the same dye, with its color, place, percentage and jar. A rename is one step
   to undo. A cloth on the bench calls for the dye by its new name, and goes on using its jar. The
   old name is free, and a dye that takes it has no part in that cloth's baths.
@@ -64,10 +65,12 @@ To run it, you need Stet and Node 22.15 or later. The page's tests need Chromium
   have by then. Apart from that and the dyes' names, changing the design doesn't affect a cloth that
   has been started. If you've already taken the step that's on the screen, tick the box that says so.
 - **A dye that has been removed or recolored** may still be called for, since a revision may repeat
-  the cloth's own baths as they were entered. Each preview names such dyes in its steps, and its
-  picture assumes them as they were. Adding a dye under the name that a removed one last had,
-  whatever its capitals, puts that one back, with the starting values. Renaming another dye to that
-  name doesn't.
+  the cloth's own baths as they were entered. Such a bath says so at its own step and on the printed
+  sheet, and so does each preview. The pictures assume the dye as it was, and Done still works.
+  Undoing the adding of a dye counts as removing it.
+- **Putting a dye back.** Adding a dye under the name that the steps show for a removed one, or that
+  it had when you removed it, puts that one back, with the starting values. Capitals don't matter.
+  A suggested dye is always a new one, under a name that the bench doesn't use.
 - **Withdrawing a miss** says that the wax did go on at that step. You can do it for as long as the
   cloth is on the bench, and Back never does it. Carrying on then keeps the steps that are left, and
   adds a boil-out and a drying if they'd leave wax on the cloth. A miss that was reported before the
@@ -94,6 +97,8 @@ To run it, you need Stet and Node 22.15 or later. The page's tests need Chromium
   bath can mean splitting it, and each part is rounded up. So a jar that's within a few tenths of a
   gram of enough may lose a color that some other mix would have saved.
 - No dye is set aside for the cloth on the bench. Design plans with all that's in the jars now.
+- Undo and Redo are never refused, so they can bring back a dye with the name of a removed one that
+  the bench calls for. The two stay different dyes, and the removed one's baths say so.
 - The sequence may depend on the order of the shelf. Dyes are taken up in that order, and each
   changes the sequence only if it improves it.
 - Drawing needs a mouse, pen or finger. Everything else works from the keyboard.
@@ -134,7 +139,11 @@ that dyed nothing, and flagged what it missed, would keep them all.
 
 - Renaming a dye changes nothing in the design but that name. Every dye keeps its color, place,
   percentage and jar. That the sequence and the revisions keep their steps is only tested.
-- A rename is refused exactly when the trimmed name is blank, over 30 characters or another dye's.
+- A rename is refused exactly when the trimmed name is blank, over 30 characters or another dye's,
+  on the shelf or removed from it and called for by the bench.
+- A suggested dye has no part in the baths on the bench, or in those of any dye that the design has
+  had, even before an Undo. A dye that you add yourself takes over baths only if it has the name of
+  their removed dye.
 - No two dyes on the shelf share a jar, or a name in any capitals. Names that only look alike, as with
   a doubled space, count as different. The rule holds for the example and through every change, but
   a saved design isn't checked for it as it's read.
@@ -145,9 +154,9 @@ that dyed nothing, and flagged what it missed, would keep them all.
 - A dye that the steps call for is found to be removed or recolored exactly when the shelf no longer
   has it in that color. A rename doesn't count as either.
 
-It isn't proved whether a dye that you add is treated as a new one, or as one that a cloth already
-calls for. That decides the name and the jar of that cloth's baths, and it can go wrong after Undo
-(REVIEWS.md, bug 1).
+That a removed dye is put back whenever it should be, and that a suggested name is free, are only
+tested. Each bath's name, jar and warning are compared with a model, through any series of edits,
+Undo and Redo.
 
 **Amounts and jars**
 

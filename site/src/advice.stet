@@ -6,11 +6,11 @@ import ./rules/color { Lab }
 import ./rules/dye { Bath, Dye, Shade, full_strength }
 
 // A new dye that would give a region its target in one full bath. There's none for a target that's
-// too light for the cloth.
-pub fn dye_for(current: Design, region: Region) -> Dye? {
+// too light for the cloth. Its name isn't one that the shelf or the cloth on the bench uses.
+pub fn dye_for(current: Design, region: Region, on_bench: [Dye] = []) -> Dye? {
   nearest = nearest_on(current.cloth_color, region.target)
   layer = Shade(current.cloth_color).layer_toward(Shade(nearest))
-  jar = Dye { name: unused_name(current, "{region.name} dye"), color: layer.color() }
+  jar = Dye { name: unused_name(current, "{region.name} dye", on_bench), color: layer.color() }
   outcome = current.sample([Bath { dye: jar, strength: full_strength }])
   if color.gap(region.target, outcome) <= current.tolerance.widest_gap { jar } else { none }
 }
@@ -42,9 +42,9 @@ fn shifted(from: Color, shift: (Int, Int, Int), lightest: Color) -> Color {
   )
 }
 
-fn unused_name(current: Design, wanted: Str) -> Text {
+fn unused_name(current: Design, wanted: Str, on_bench: [Dye]) -> Text {
   var name: Text = wanted, number = 1
-  while current.name_problem(name) is not none {
+  while current.name_problem(name) is not none or on_bench.any(one => design.is_called(one, name)) {
     number += 1
     name = "{wanted} {number}"
   }

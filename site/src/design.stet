@@ -16,7 +16,8 @@ pub const most_dyes = 10
 
 pub const longest_name = 30
 
-// `removed` has each dye as it last left the shelf, since a cloth may still call for it.
+// A cloth may still call for a dye that has left the shelf. So `removed` has each as it last left,
+// and `undone_ids` has those whose adding was undone.
 pub type Design {
   pub motifs: List<Motif>,
   pub chosen: Int,
@@ -26,6 +27,7 @@ pub type Design {
   pub weight: Weight = 700,
   pub stock: Stock = Stock {},
   pub readonly removed: List<Dye> = [],
+  undone_ids: List<Text> = [],
 } where 0 <= chosen < motifs.size and dyes.size <= most_dyes
   // Only these methods can change the shelf, and none of them gives two dyes one name or one jar.
   claim every method {
@@ -95,6 +97,18 @@ pub fn Design.caught_up(take self, later: Ledger) -> Design {
   Design { ..self, stock: @stock.caught_up(later) }
 }
 
+// What Undo or Redo makes of this design. Any bath that has been finished since then still counts.
+pub fn Design.restored(self, earlier: Design) -> Design {
+  claim result.dyes == earlier.dyes
+  claim every id: Text {
+    if @has_used(id) { result.has_used(id) }
+  }
+
+  ids = @undone_ids + @known_dyes().map(one => one.id())
+  undone_ids = ids.filter(id => not has_id(earlier.known_dyes(), id))
+  Design { ..earlier.caught_up(@stock.ledger), undone_ids }
+}
+
 pub fn Design.set_target(edit self, region: Int, target: Color) {
   @motifs[@chosen].regions[region].target = target
 }
@@ -103,20 +117,38 @@ pub fn Design.set_target(edit self, region: Int, target: Color) {
 // two mustn't share one.
 pub fn Design.name_problem(self, name: Str) -> Text? { problem_beside(@dyes, name) }
 
-// Why the dye of this name can't have the new one, if it can't.
-pub fn Design.rename_problem(self, name: Str, new_name: Str) -> Text? {
+// Why the dye of this name can't have the new one, if it can't. Here and below, `on_bench` has the
+// dyes that the cloth on the bench calls for, under the names that its steps show.
+pub fn Design.rename_problem(self, name: Str, new_name: Str, on_bench: [Dye] = []) -> Text? {
   spec trimmed = unicode.trim(new_name)
   claim (result is none)
-    == (not trimmed.is_empty() and trimmed.char_count() <= 30 and every one in @dyes {
-      one.name == name or unicode.name_key(one.name) != unicode.name_key(trimmed)
-    })
+    == (not trimmed.is_empty()
+      and trimmed.char_count() <= 30
+      and (every one in @dyes {
+        one.name == name or unicode.name_key(one.name) != unicode.name_key(trimmed)
+      })
+      and every one in on_bench {
+        has_id(@dyes, one.id()) or unicode.name_key(one.name) != unicode.name_key(trimmed)
+      })
 
   if unicode.trim(new_name).char_count() > longest_name {
     return "A dye's name has at most {longest_name} characters."
   }
 
-  problem_beside(@dyes.filter(one => one.name != name), new_name)
+  if problem_beside(@dyes.filter(one => one.name != name), new_name) is some(reason) {
+    return reason
+  }
+
+  wanted = try @off_shelf(on_bench, new_name)
+  "The cloth on the bench calls for {wanted.name}, and adding a dye with that name puts it back."
 }
+
+// The last of these dyes that has this name and isn't on the shelf.
+fn Design.off_shelf(self, among: [Dye], typed: Str) -> Dye? {
+  among.last_where(one => is_called(one, unicode.trim(typed)) and not has_id(@dyes, one.id()))
+}
+
+fn has_id(dyes: [Dye], id: Str) -> Bool { dyes.any(one => one.id() == id) }
 
 fn problem_beside(others: [Dye], typed: Str) -> Text? {
   name = unicode.trim(typed)
@@ -125,46 +157,74 @@ fn problem_beside(others: [Dye], typed: Str) -> Text? {
   "You already have a dye called {taken.name}."
 }
 
-fn is_called(one: Dye, name: Str) -> Bool { unicode.name_key(one.name) == unicode.name_key(name) }
+pub fn is_called(one: Dye, name: Str) -> Bool {
+  unicode.name_key(one.name) == unicode.name_key(name)
+}
 
 pub fn Design.has_room_for_dye(self) -> Bool { @dyes.size < most_dyes }
 
-pub fn Design.add_dye(edit self, name: Str, full_color: Color) {
-  // It goes last, which is where the planner is proved to take no harm from it.
-  claim identical(self, Design { ..old self, dyes: @dyes })
-  claim @dyes == old @dyes or (@dyes.size > 0 and @dyes[..@dyes.size - 1] == old @dyes)
-  claim (@dyes == old @dyes) == old (@dyes.size >= most_dyes or @name_problem(name) is not none)
-  claim @dyes == old @dyes or @dyes.last()?.color == full_color
+// Puts back a dye that was removed under this name, and otherwise adds a new one.
+pub fn Design.add_dye(edit self, name: Str, full_color: Color, on_bench: [Dye] = []) {
+  claim @adds_to(old self, name, full_color)
+
+  // It takes over a cloth's baths only if it has the name of a dye that was removed.
+  claim if @dyes != old @dyes and @dyes.last() is some(added) and has_id(on_bench, added.id()) {
+    (any one in on_bench { one.id() == added.id() and is_called(one, added.name) })
+      or any one in @removed { one.id() == added.id() and is_called(one, added.name) }
+  }
+
+  put_back = @off_shelf(on_bench, name) else @off_shelf(@removed, name)
+  @shelve(put_back?.id() else @new_id(name, on_bench), name, full_color)
+}
+
+// Adds a dye that's a new one, whatever it's called.
+pub fn Design.add_new_dye(edit self, name: Str, full_color: Color, on_bench: [Dye]) {
+  claim @adds_to(old self, name, full_color)
+  claim if @dyes != old @dyes and @dyes.last() is some(added) {
+    not (old self).has_used(added.id()) and not has_id(on_bench, added.id())
+  }
+
+  @shelve(@new_id(name, on_bench), name, full_color)
+}
+
+// A dye goes last, which is where the planner is proved to take no harm from it.
+spec fn Design.adds_to(self, before: Design, name: Str, full_color: Color) -> Bool {
+  identical(self, Design { ..before, dyes: @dyes })
+    and (@dyes == before.dyes or (@dyes.size > 0 and @dyes[..@dyes.size - 1] == before.dyes))
+    and (@dyes == before.dyes)
+      == (before.dyes.size >= most_dyes or before.name_problem(name) is not none)
+    and (@dyes == before.dyes or @dyes.last()?.color == full_color)
+}
+
+fn Design.shelve(edit self, id: Text, name: Str, full_color: Color) {
+  proved require every one in @dyes { one.id() != id }
 
   if @has_room_for_dye() and @name_problem(name) is none {
-    @dyes.push(dye.with_id(@id_for(name), unicode.trim(name), full_color))
+    @dyes.push(dye.with_id(id, unicode.trim(name), full_color))
   }
 }
 
-// A new dye takes the place of one that was removed under its name. Otherwise its id is one that
-// no dye has had, since a renamed dye may have kept the key of this name.
-fn Design.id_for(self, name: Str) -> Text {
-  claim every one in @dyes { one.id() != result }
-
-  gone = @removed.filter(one => not @dyes.any(other => other.id() == one.id()))
-  if gone.last_where(one => is_called(one, name)) is some(put_back) { return put_back.id() }
+// The key of the name may be taken, as by a dye that has been renamed since.
+fn Design.new_id(self, name: Str, on_bench: [Dye]) -> Text {
+  claim not @has_used(result) and not has_id(on_bench, result)
 
   // A key has no capitals, so this can't become another name's.
-  known = @known_dyes()
   var id = unicode.name_key(name)
-  while known.any(one => one.id() == id) { id += " AGAIN" }
+  while @has_used(id) or has_id(on_bench, id) { id += " AGAIN" }
   id
 }
+
+fn Design.has_used(self, id: Text) -> Bool { has_id(@known_dyes(), id) or @undone_ids.has(id) }
 
 // The shelf comes first, since a removed dye may have been put back.
 pub fn Design.known_dyes(self) -> List<Dye> { @dyes + @removed }
 
-pub fn Design.rename_dye(edit self, name: Str, new_name: Str) {
+pub fn Design.rename_dye(edit self, name: Str, new_name: Str, on_bench: [Dye] = []) {
   // Only that dye's name changes, and it does unless there's a reason to refuse it.
   spec before = old self
   claim identical(self, Design { ..before, dyes: @dyes }) and @dyes.size == before.dyes.size
   claim every at, was in before.dyes {
-    if was.name == name and before.rename_problem(name, new_name) is none {
+    if was.name == name and before.rename_problem(name, new_name, on_bench) is none {
       @dyes[at].name == unicode.trim(new_name)
     } else {
       @dyes[at] == was
@@ -178,7 +238,7 @@ pub fn Design.rename_dye(edit self, name: Str, new_name: Str) {
       and @stock.jar(@dyes[at]) == before.stock.jar(was)
   }
 
-  if @rename_problem(name, new_name) is not none { return }
+  if @rename_problem(name, new_name, on_bench) is not none { return }
   @dyes = @dyes.map(one => if one.name == name { one.renamed(unicode.trim(new_name)) } else { one })
 }
 

@@ -7,6 +7,7 @@ import ./art/motif { Region }
 import ./design { Design }
 import ./rules/cloth { Step }
 import ./rules/color { from_hex }
+import ./rules/dye { Dye }
 import ./rules/samples { dip, scattered }
 import ./shelves { stocked }
 
@@ -42,6 +43,10 @@ fn Studio.steps_shown(self, on_bench: Cloth) -> List<Step> {
   on_bench.steps.map(step => step.with_names_of(@real.known_dyes()))
 }
 
+fn Studio.dyes_shown(self, on_bench: Cloth) -> List<Dye> {
+  @steps_shown(on_bench).filter_map(step => if step is :dip(bath) { some(bath.dye) } else { none })
+}
+
 fn Studio.name_shown(self, bath: Known) -> Text {
   ((@shelf + @removed.reversed()).first_where(one => one.number == bath.number) else bath).name
 }
@@ -58,18 +63,18 @@ fn Studio.called_for(self, on_bench: Cloth, name: Str) -> Known? {
 }
 
 fn Studio.change(edit self, next: Move, on_bench: Cloth, number: Int) {
-  color = scattered(u32(number))
+  (color, shown) = (scattered(u32(number)), @dyes_shown(on_bench))
   match next {
     :suggest if @real.has_room_for_dye() => {
-      jar = advice.dye_for(@real, Region { name: "Sun", target: from_hex(0x804020) })
+      jar = advice.dye_for(@real, Region { name: "Sun", target: from_hex(0x804020) }, shown)
         else panic("no dye")
       expect @is_free(jar.name) and @called_for(on_bench, jar.name) is none
-      @real.add_dye(jar.name, color)
+      @real.add_new_dye(jar.name, color, shown)
       @shelf.push(Known { number, name: jar.name, color })
     }
     :add(pick) if @real.has_room_for_dye() => {
       name = names[pick]
-      @real.add_dye(name, color)
+      @real.add_dye(name, color, shown)
       last_seen = @removed.map(one => Known { ..one, name: @name_shown(one) })
       put_back = @called_for(on_bench, name)?.number
         else last_seen.last_where(one => @lacks(one) and one.is_called(name))?.number
@@ -78,7 +83,7 @@ fn Studio.change(edit self, next: Move, on_bench: Cloth, number: Int) {
     }
     :rename(at, pick) if at < @shelf.size => {
       name = names[pick]
-      @real.rename_dye(@shelf[at].name, name)
+      @real.rename_dye(@shelf[at].name, name, shown)
       if (@is_free(name) or @shelf[at].is_called(name)) and @called_for(on_bench, name) is none {
         @shelf[at].name = name
       }
@@ -117,8 +122,8 @@ fn play(moves: [Move]) {
   for number, next in moves {
     before = copy now
     match next {
-      :undo => history.undo(edit now)
-      :redo => history.redo(edit now)
+      :undo => if history.undo(edit now) { now.real = before.real.restored(now.real) }
+      :redo => if history.redo(edit now) { now.real = before.real.restored(now.real) }
       :start => {
         on_bench = Cloth { steps: now.real.dyes.map(one => dip(one)), baths: now.shelf }
         replaced = on_bench

@@ -47,8 +47,7 @@ pub fn redo_change() {
   if @history.redo(edit restored) { restore(restored) }
 }
 
-// Any bath that has been finished since then still counts.
-fn restore(earlier: Design) { @saved.set(earlier.caught_up(@current.stock.ledger)) }
+fn restore(earlier: Design) { @saved.set(@current.restored(earlier)) }
 
 // This keeps the jars right even if the bench's save is damaged later. It isn't a step to undo.
 pub fn save_jars() {

@@ -28,6 +28,13 @@ pub live work = if @saved.value.work is some(kept) {
   none
 }
 
+// The dye of each of the cloth's baths, done or not.
+pub live dyes = (@work?.job.steps else []).filter_map(step => if step is :dip(bath) {
+  some(bath.dye)
+} else {
+  none
+})
+
 pub live ledger = @saved.value.ledger
 pub live is_unreadable = @saved.is_unreadable
 

@@ -7,6 +7,7 @@ import ../rules/plan { Plan }
 import ../state/studio
 import ../state/workshop { Work }
 import ../wording
+import ./changed_dyes { ChangedDyes }
 import ./miss_dialog { MissDialog }
 import ./picture { Stencil }
 import ./storyboard { StepIcon }
@@ -29,6 +30,7 @@ pub view Instructions(work: Work, layers: List<Layer>, planned: Plan) {
         <small class="muted">"Step {done + 1} of {steps.size}"</small>
         <h2><StepIcon step={step}/>{wording.command(step)}</h2>
         <p>{wording.guidance(step)}</p>
+        <ChangedDyes steps={[step]}/>
         for short in studio.current.stock.shortages([step]) key short.dye {
           <p class="alert warning short-bath">
             "Your jar is {wording.grams(short.lack)} short for this bath. Done will empty it."

@@ -100,3 +100,19 @@ test "the printed sheet says so too, at that dye's own baths" {
   expect texts(tab, ".storyboard li:has(.changed-dye) p")
     == ["Indigo at ¾ strength, then dry", warning("Indigo", "removed")]
 }
+
+test "if Redo gives a removed dye's name to another, the step says that they differ" {
+  set_time_limit(120s)
+  tab = open_weights()
+  tab.click("Remove Gold")
+  rename(tab, "Indigo", "Gold")
+  for target in ["Undo", "Undo", "Workshop", "Start dyeing", "Done", "Design", "Redo", "Redo"] {
+    tab.click(target)
+  }
+
+  in_design(tab, () => enter(tab, "Jar of Gold", "100"))
+  expect texts(tab, ".words .changed-dye")
+    == ["{warning("Gold", "removed")} The Gold on your shelf is another dye."]
+  tab.click("Done")
+  expect jar(tab, "Gold") == "100.0"
+}

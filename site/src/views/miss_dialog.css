@@ -6,7 +6,7 @@ figcaption { display: grid; gap: 0.25rem; margin-top: 0.4rem; color: inherit }
 .stakes { flex: 1 1 16rem; display: grid; align-content: center; overflow-wrap: anywhere }
 .stakes small { color: var(--flag-ink) }
 
-.changed-dye, .short {
+.short {
   margin: 0;
   padding: 0.35rem 0.6rem;
   border-radius: var(--radius);

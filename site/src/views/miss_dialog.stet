@@ -11,6 +11,7 @@ import ../rules/stock { Shortage }
 import ../state/studio
 import ../state/workshop { Work }
 import ../wording
+import ./changed_dyes { ChangedDyes }
 import ./picture { Picture, Stage, Stencil }
 import ./storyboard { StepIcon }
 import ./verdict { Shortfalls, Verdict }
@@ -194,12 +195,7 @@ view Outcome(
           "{wording.shortages(shortages)} The picture assumes that you get the dye."
         </p>
       }
-      for at, changed in studio.current.changed_dyes(planned.steps) key at {
-        fate = if changed.is_removed { "removed" } else { "recolored" }
-        <p class="changed-dye">
-          "{changed.dye.name} has been {fate}. The picture assumes the dye as it was."
-        </p>
-      }
+      <ChangedDyes steps={planned.steps}/>
     </figcaption>
   </figure>
 }

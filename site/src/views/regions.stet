@@ -4,6 +4,7 @@ import ../advice
 import ../art/motif { Region }
 import ../rules/recipe
 import ../state/studio
+import ../state/workshop
 import ../wording
 import ./picture { Stencil }
 import ./swatch { ColorField, Swatch }
@@ -56,7 +57,7 @@ view Row(at: Int, region: Region, is_selected: Bool, on.select) {
 }
 
 view Remedies(at: Int, region: Region) {
-  live missing = advice.dye_for(studio.current, region)
+  live missing = advice.dye_for(studio.current, region, workshop.dyes)
 
   outcome = studio.plan.finished.color_of(at)
 
@@ -81,7 +82,10 @@ view Remedies(at: Int, region: Region) {
       <button
         class="small"
         aria-label="Add a dye for {region.name}"
-        on.click={studio.change(it => it.add_dye(jar.name, jar.color))}
+        on.click={
+          on_bench = workshop.dyes
+          studio.change(it => it.add_new_dye(jar.name, jar.color, on_bench))
+        }
       >
         "Add a dye"
       </button>

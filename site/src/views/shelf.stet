@@ -5,6 +5,7 @@ import ../design
 import ../rules/color { Tolerance }
 import ../rules/dye { Bath, Dye, full_strength }
 import ../state/studio
+import ../state/workshop
 import ../wording
 import ./swatch { ColorField, Swatch }
 
@@ -58,11 +59,11 @@ view DyeName(id: HtmlName, name: Text) {
 
   fn keep() {
     typed = @draft.take() else return
-    before = copy name
-    if studio.current.rename_problem(before, typed) is some(reason) {
+    (before, on_bench) = (copy name, workshop.dyes)
+    if studio.current.rename_problem(before, typed, on_bench) is some(reason) {
       toasts.show("{reason} {before} keeps its name.", kind: :error, duration: 8s)
     } else {
-      studio.change(it => it.rename_dye(before, typed))
+      studio.change(it => it.rename_dye(before, typed, on_bench))
     }
   }
 
@@ -93,10 +94,10 @@ view NewDye() {
   var problem: Text? = none
 
   fn add() {
-    (typed, chosen) = (@name, @full_color)
+    (typed, chosen, on_bench) = (@name, @full_color, workshop.dyes)
     @problem = studio.current.name_problem(typed)
     if @problem is not none { return }
-    studio.change(it => it.add_dye(typed, chosen))
+    studio.change(it => it.add_dye(typed, chosen, on_bench))
     @name = ""
   }
 

@@ -5,6 +5,7 @@ import ../art/shape { Layer }
 import ../rules/cloth { Step }
 import ../rules/plan { Plan }
 import ../wording
+import ./changed_dyes { ChangedDyes }
 import ./picture { Stage }
 import ./swatch { Swatch }
 
@@ -37,6 +38,7 @@ pub view Storyboard(shown: Motif, layers: List<Layer>, planned: Plan, current: I
         if step is :dip(bath) and bath.amounts is some(weighed) {
           <div class="amounts">{wording.bath_amounts(weighed)}</div>
         }
+        <ChangedDyes steps={[step]}/>
       </li>
     }
   </ol>
