@@ -165,3 +165,17 @@ test "every dialog's buttons stay in view while its contents scroll" {
     }
   }
 }
+
+// Of the browser's areas, only :unsent is copied to disk as it's written.
+test "whatever is pressed or typed, nothing is saved where a crash could take it" {
+  set_time_limit(180s)
+  tab = start_with_jars(exact_jars, 2)
+  tab.click(each("Design", "Workshop"))
+  for _ in 0..4 {
+    expect tab.stored_keys(:local) + tab.stored_keys(:device) == []
+    expect tab.stored_keys(:session) + tab.stored_keys(:tab) == []
+    tab.run_random_steps(10)
+  }
+
+  expect tab.stored_keys(:unsent).has("bench") and tab.stored_keys(:unsent).has("design")
+}
