@@ -85,6 +85,9 @@ To run it, you need Stet and Node 22.15 or later. The page's tests need Chromium
   until you redraw it.
 - **Unfinished work.** The page asks before it drops an unsaved drawing or an unfinished cloth. A
   drawing is kept only once you save it, so a crash or a flat battery before then loses it.
+- **Saved work** outlasts a crash: the whole design, and the cloth. It comes back a moment after the
+  page opens. A design that an earlier page saved still opens, and moves to the safer storage with
+  your first change. After that, an earlier page can't see it.
 
 ## Limits
 
@@ -202,7 +205,8 @@ These are only tested.
   uncovered Fine dot always shows. That's compared with a slow model that traces the picture's paths.
 - The code doesn't panic, and the search ends in good time, even on a full shelf of pale dyes or
   short jars.
-- All that the page draws, says and saves.
+- All that the page draws, says and saves. test/crash.mjs kills a real browser five seconds after a
+  save. A power cut hasn't been tried.
 
 ## The code
 

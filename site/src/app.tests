@@ -83,7 +83,7 @@ test "the keys for Undo and Redo work only where the design can be seen" {
 
 test "damaged saves are reported, and the page still works" {
   tab = open_tab("/")
-  tab.store(:local, "design", "damaged")
+  tab.store(:unsent, "design", "damaged")
   tab.store(:unsent, "bench", "damaged")
   expect tab.texts(css("main > .alert")) == [
     "Your saved design couldn't be read, so this is the example.",
@@ -133,7 +133,7 @@ test "every tooltip is on something that Tab reaches" {
 test "a design that's still on the screen isn't called the example" {
   tab = open_tab("/")
   tab.click("Use Hibiscus")
-  tab.store(:local, "design", "damaged")
+  tab.store(:unsent, "design", "damaged")
   expect tab.is_visible("Petals") and not tab.has_text(css("main > .alert"), "the example")
 }
 
@@ -141,7 +141,7 @@ test "the warning for an unreadable design says which design is shown" {
   set_time_limit(120s)
   tab = open_tab("/")
   if each(true, false) { tab.click("Use Hibiscus") }
-  tab.store(:local, "design", "damaged")
+  tab.store(:unsent, "design", "damaged")
   if each(true, false) { tab.reload() }
   shown = if tab.is_visible("Petals") { "the last one that this tab had" } else { "the example" }
   expect tab.texts(css("main > .alert"))

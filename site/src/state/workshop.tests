@@ -125,10 +125,10 @@ test "two tabs that take turns count each bath once" {
 test "a jar stays right if the design's last save is lost, or the bench's is damaged" {
   set_time_limit(120s)
   tab = start_full(1)
-  before = tab.stored(:local, "design") else panic("nothing was saved")
+  before = tab.stored(:unsent, "design") else panic("nothing was saved")
   tab.click("Done")
   if each(true, false) {
-    tab.store(:local, "design", before)
+    tab.store(:unsent, "design", before)
   } else {
     tab.store(:unsent, "bench", "damaged")
   }

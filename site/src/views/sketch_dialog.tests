@@ -177,8 +177,8 @@ test "a saved motif keeps a hidden region until it's redrawn" {
   set_time_limit(120s)
   tab = draw_twice("Bold", "Fine")
   tab.click("Save motif")
-  saved = tab.stored(:local, "design") else panic("nothing was saved")
-  tab.store(:local, "design", saved.replace(`"fine"`, `"bold"`))
+  saved = tab.stored(:unsent, "design") else panic("nothing was saved")
+  tab.store(:unsent, "design", saved.replace(`"fine"`, `"bold"`))
   tab.reload()
   tab.click("Redraw")
   expect texts(tab, ".dropped") == ["Region 3 can't be seen, and will be dropped."]

@@ -1,0 +1,76 @@
+// What becomes of a design that an earlier page saved in the area that a crash can lose.
+import test_tabs { BrowserTab, open_tab }
+import ../reading { draw_line, enter, jar, open_weights, rename, texts }
+
+with test_tabs
+
+// It has a drawn motif, Gold renamed to Ochre with 9.0 g left, and a cloth at step 3.
+fn open_older_save() -> BrowserTab {
+  tab = open_weights()
+  tab.click("Draw one")
+  draw_line(tab)
+  for target in ["Save motif", "Use Sankofa"] { tab.click(target) }
+  enter(tab, "Jar of Gold", "30")
+  rename(tab, "Gold", "Ochre")
+  for target in ["Workshop", "Start dyeing", "Done", "Done"] { tab.click(target) }
+  tab.store(:local, "design", tab.stored(:unsent, "design"))
+  tab.store(:unsent, "design", none)
+  tab.reload()
+  tab
+}
+
+fn expect_older_work(tab: BrowserTab) {
+  tab.click("Workshop")
+  expect tab.is_visible("Step 3 of 19") and jar(tab, "Ochre") == "9.0"
+  tab.click("Design")
+  expect tab.is_visible("Use My motif") and texts(tab, "main > .alert") == []
+}
+
+test "it opens, in any tab, and moves with the first change, which can be undone" {
+  set_time_limit(180s)
+  tab = open_older_save()
+  other = open_tab("/")
+  expect_older_work(tab)
+  expect tab.stored(:unsent, "design") is none
+
+  tab.click("Use Hibiscus")
+  expect tab.stored_keys(:local) == []
+  expect_older_work(other)
+  expect other.is_visible("Petals")
+  tab.click("Undo")
+  expect tab.is_visible("Bird")
+  tab.reload()
+  expect_older_work(tab)
+}
+
+test "it isn't lost if there's no room to move it" {
+  set_time_limit(180s)
+  tab = open_older_save()
+  tab.set_storage_full(true)
+  for target in ["Design", "Use Hibiscus"] { tab.click(target) }
+  tab.set_storage_full(false)
+  if each(true, false) { tab.click("Use Jamestown") }
+  tab.reload()
+  expect_older_work(tab)
+}
+
+test "it's reported if it's damaged, and its text is kept" {
+  tab = open_tab("/")
+  tab.store(:local, "design", "damaged")
+  tab.reload()
+  expect texts(tab, "main > .alert")
+    == ["Your saved design couldn't be read, so this is the example."]
+  tab.click("Use Hibiscus")
+  expect texts(tab, "main > .alert") == [] and tab.stored(:unsent, "design.unread") == "damaged"
+}
+
+test "it never takes the place of a later design" {
+  set_time_limit(180s)
+  tab = open_older_save()
+  stale = tab.stored(:local, "design")
+  for target in ["Design", "Use Hibiscus"] { tab.click(target) }
+  tab.store(:local, "design", stale)
+  tab.reload()
+  for target in ["Design", "Strict"] { tab.click(target) }
+  expect tab.is_visible("Petals")
+}
