@@ -43,6 +43,42 @@ test "a change that's made before a bath and undone after it doesn't return the 
   expect tab.value("Jar of Gold") == if label == weight { "100.0" } else { "50.0" }
 }
 
+test "undoing an entry and going back past its bath leave the earlier entry, in either order" {
+  set_time_limit(180s)
+  (first, second, after_done, lack) =
+    each(("5", "50", "29.0", "16.0"), ("10", "100", "79.0", "11.0"))
+  tab = start_with_jars(List.filled(4, ""), 1)
+  in_design(tab, () => for grams in [first, second] { enter(tab, "Jar of Gold", grams) })
+  tab.click("Done")
+  expect jar(tab, "Gold") == after_done
+
+  is_undo_first = each(true, false)
+  if not is_undo_first { tab.click("Back") }
+  in_design(tab, () => tab.click("Undo"))
+  if is_undo_first {
+    expect jar(tab, "Gold") == "0.0"
+    tab.click("Back")
+  }
+
+  expect jar(tab, "Gold") == "{first}.0"
+  expect texts(tab, ".short-bath")
+    == ["Your jar is {lack} g short for this bath. Done will empty it."]
+  in_design(tab, () => tab.click("Redo"))
+  expect jar(tab, "Gold") == "{second}.0"
+}
+
+test "between Undo and Back, a reload or a percentage invents no dye, and an entry is believed" {
+  set_time_limit(180s)
+  (label, typed, after_back) = each(("Full bath of Gold", "2", "5.0"), ("Jar of Gold", "1", "22.0"))
+  tab = start_with_jars(List.filled(4, ""), 1)
+  in_design(tab, () => for grams in ["5", "50"] { enter(tab, "Jar of Gold", grams) })
+  for target in ["Done", "Design", "Undo"] { tab.click(target) }
+  tab.reload()
+  in_design(tab, () => enter(tab, label, typed))
+  tab.click("Back")
+  expect jar(tab, "Gold") == after_back
+}
+
 test "a bath that's ticked as already taken is counted, unless that's canceled or taken back" {
   set_time_limit(120s)
   tab = start_full(4)
