@@ -67,6 +67,13 @@ pub fn Stock.caught_up(take self, later: Ledger) -> Stock {
   Stock { jars: @jars, ledger: later }
 }
 
+// Undo catches an earlier stock up, and Done and Back move the ledger on. So whichever comes first,
+// and however far the ledger has gone in between, a jar ends the same.
+pub proof fn no_dye_is_made_on_the_way(earlier: Stock, between: Ledger, last: Ledger, used: Dye) {
+  require earlier.ledger.version <= between.version < last.version
+  claim earlier.caught_up(between).caught_up(last).jar(used) == earlier.caught_up(last).jar(used)
+}
+
 // Takes dye from a jar, or returns it if the amount is negative.
 pub fn Stock.record(edit self, key: Str, grams: Int) {
   claim @ledger.version > old @ledger.version
