@@ -53,7 +53,8 @@ To run it, you need Stet and Node 22.15 or later. The page's tests need Chromium
 - **Finishing a bath** takes its grams from its dye's jar, or all that's there. A blank jar
   or a removed dye gives nothing. Back and "Take it back" return just what was taken. Clearing the
   bench, starting another cloth, Undo and Redo neither return dye nor take it. So undoing an entry
-  in a jar gives the amount before it, less what baths have taken since. A bath that was finished
+  in a jar gives the amount before it, less what baths have taken since. If they took more, the jar
+  shows 0.0, and Back makes up that difference first, unless you've entered a new amount. A bath that was finished
   while its jar was blank or removed stays uncounted, even if Undo brings the jar back.
 - **A revision fits the jars** as they are now, and its new baths go by the cloth's weight and
   today's percentages. If carrying on fits too, the revision loses no target that carrying on meets.
@@ -170,10 +171,11 @@ Undo and Redo.
 - With blank jars, a design gets the usual sequence. It also does whenever that fits the jars, unless
   that would break the rule above on adding a dye.
 - A dye is found to be short exactly when its baths need more than its jar holds.
-- A jar is never below zero, and a blank one stays blank. Finishing a bath takes its grams, or all
+- A jar never holds less than zero, and a blank one stays blank. Finishing a bath takes its grams, or all
   that's there, and going back returns just what it took.
-- An earlier amount in a jar is brought up to date by just what baths have taken or returned since,
-  but stops at zero. If Undo stops there, Back can then return too much (REVIEWS.md, bug 3).
+- An earlier amount in a jar is brought up to date by just what baths have taken or returned since.
+  It ends the same whatever was taken and returned on the way, so the order of Undo and Back doesn't
+  matter.
 
 Adding up a dye's baths, and so how many grams it's short, is only tested. So is counting each bath
 once through Done, Back, Undo, a revision, a reload, or ticking it as already taken.

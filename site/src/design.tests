@@ -229,7 +229,7 @@ test "each dye keeps its color, place and jar through any series of edits" (edit
     expect rows == shelf.dyes.map(one => Row {
       name: one.name,
       color: one.color,
-      holds: shelf.stock.jar(one).holds,
+      holds: shelf.stock.jar(one).holds(),
     })
   }
 }
@@ -265,5 +265,5 @@ test "a jar that was saved under its dye's name stays with the dye, through a re
   opened.rename_dye("Indigo", "Vat blue")
   again = json.decode<Design>(json.encode(opened))
   expect again.dyes[0].name == "Vat blue"
-  expect again.stock.jar(again.dyes[0]) == Jar { percent: 50, holds: 400 }
+  expect again.stock.jar(again.dyes[0]) == Jar { percent: 50, balance: 400 }
 }

@@ -110,7 +110,7 @@ fn Studio.check(self, on_bench: Cloth) {
     :dip(bath) = step else panic("it isn't a bath")
     meant = on_bench.baths[at]
     now = @shelf.first_where(one => one.number == meant.number)
-    expect bath.dye.name == @name_shown(meant) and jars.jar(bath.dye).holds == now?.number
+    expect bath.dye.name == @name_shown(meant) and jars.jar(bath.dye).holds() == now?.number
     expect @real.changed_dyes([step]).map(changed => changed.is_removed)
       == if now?.color == meant.color { List<Bool>() } else { [now is none] }
   }

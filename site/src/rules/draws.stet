@@ -15,11 +15,12 @@ spec fn grams_from(key: Str, draw: Draw?) -> Int {
 spec fn total_from(key: Str, draws: [Draw?]) -> Int { draws.sum(draw => grams_from(key, draw)) }
 
 // A blank jar stays blank, and any other goes down by just this much, as does the ledger's record.
+// No bath takes one below zero.
 spec fn goes_down(before: Stock, after: Stock, key: Str, grams: Int) -> Bool {
   after.ledger.drawn_from(key) == before.ledger.drawn_from(key) + grams
-    and match before.holds(key) {
-      some(holds) => after.holds(key) is some(left) and left == holds - grams
-      none => after.holds(key) is none
+    and match before.balance(key) {
+      some(was) => after.balance(key) is some(left) and left == was - grams and left >= min(was, 0)
+      none => after.balance(key) is none
     }
 }
 
@@ -27,15 +28,17 @@ spec fn goes_down(before: Stock, after: Stock, key: Str, grams: Int) -> Bool {
 fn draw_for(step: Step, jars: Stock) -> Draw? {
   claim match step {
     :dip(bath)
-      if bath.amounts is some(weighed) and jars.jar(bath.dye).holds is some(holds) => result
+      if bath.amounts is some(weighed) and jars.jar(bath.dye).holds() is some(holds) => result
         == Draw { jar: bath.dye.id(), grams: min(weighed.dye, holds) }
     else => result is none
   }
 
-  claim if result is some(draw) { jars.holds(draw.jar) is some(holds) and draw.grams <= holds }
+  claim if result is some(draw) {
+    jars.balance(draw.jar) is some(left) and draw.grams <= max(left, 0)
+  }
 
   :dip(bath) = step else return none
-  grams = min((try bath.amounts).dye, try jars.jar(bath.dye).holds)
+  grams = min((try bath.amounts).dye, try jars.jar(bath.dye).holds())
   Draw { jar: bath.dye.id(), grams }
 }
 

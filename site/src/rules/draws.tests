@@ -38,7 +38,7 @@ test "a jar follows any series of moves, and an older copy of it catches up" (mo
     }
 
     settle(edit draws, edit jars, current)
-    expect jars.jar(yellow).holds == holds and jars.jar(blue).holds is none
+    expect jars.jar(yellow).holds() == holds and jars.jar(blue).holds() is none
     expect as_entered.caught_up(jars.ledger) == jars
     expect jars.caught_up(as_entered.ledger) == jars and jars.caught_up(Ledger {}) == jars
   }

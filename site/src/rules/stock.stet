@@ -4,8 +4,12 @@ import ./amounts { Amounts, Percent, Tenths, Weight }
 import ./cloth { Step }
 import ./dye { Bath, Dye, Strength, full_strength }
 
-// A jar that hasn't been measured has plenty.
-pub data Jar { percent: Percent = 30, holds: Tenths? = none }
+// A jar that hasn't been measured has plenty. Its balance is below zero if Undo has brought back a
+// smaller amount than baths have taken since, so that Back can't return dye that it never had.
+pub data Jar { percent: Percent = 30, balance: Int? = none }
+pub Jar is Json { balance as "holds" }
+
+pub fn Jar.holds(self) -> Tenths? { max(try @balance, 0) }
 
 // All that baths have ever taken from each jar, less what was returned. Of two ledgers, the one
 // with the higher version is the later.
@@ -19,10 +23,10 @@ pub data Stock is Json { jars: Map<Text, Jar> = Map(), ledger: Ledger = Ledger {
 
 pub fn Stock.jar(self, used: Dye) -> Jar { @jars.get(used.id()) else Jar {} }
 
-pub spec fn Stock.holds(self, key: Str) -> Tenths? { (try @jars.get(key)).holds }
+pub spec fn Stock.balance(self, key: Str) -> Int? { (try @jars.get(key)).balance }
 
 pub spec fn Stock.is_blank(self) -> Bool {
-  every _, jar in @jars { jar.holds is none }
+  every _, jar in @jars { jar.balance is none }
 }
 
 pub fn Stock.set_percent(edit self, used: Dye, percent: Percent) {
@@ -30,7 +34,7 @@ pub fn Stock.set_percent(edit self, used: Dye, percent: Percent) {
 }
 
 pub fn Stock.set_holds(edit self, used: Dye, holds: Tenths?) {
-  @put(used, Jar { ..@jar(used), holds })
+  @put(used, Jar { ..@jar(used), balance: holds })
 }
 
 // A jar with the starting values isn't kept, so that entering those again isn't a change to undo.
@@ -49,9 +53,9 @@ pub fn Stock.caught_up(take self, later: Ledger) -> Stock {
       match (old self).jars.get(key) {
         some(was) => result.jars.get(key) is some(now)
           and now.percent == was.percent
-          and match was.holds {
-            some(holds) => now.holds is some(left) and left == max(holds - since, 0)
-            none => now.holds is none
+          and match was.balance {
+            some(balance) => now.balance is some(left) and left == balance - since
+            none => now.balance is none
           }
         none => not result.jars.has(key)
       }
@@ -60,8 +64,8 @@ pub fn Stock.caught_up(take self, later: Ledger) -> Stock {
 
   if later.version <= @ledger.version { return self }
   for key, edit jar in @jars {
-    holds = jar.holds else continue
-    jar.holds = max(holds - (later.drawn_from(key) - @ledger.drawn_from(key)), 0)
+    balance = jar.balance else continue
+    jar.balance = balance - (later.drawn_from(key) - @ledger.drawn_from(key))
   }
 
   Stock { jars: @jars, ledger: later }
@@ -80,9 +84,9 @@ pub fn Stock.record(edit self, key: Str, grams: Int) {
   claim every other: Text {
     change = if other == key { grams } else { 0 }
     @ledger.drawn_from(other) == (old @ledger).drawn_from(other) + change
-      and match (old self).holds(other) {
-        some(holds) => @holds(other) is some(left) and left == max(holds - change, 0)
-        none => @holds(other) is none
+      and match (old self).balance(other) {
+        some(balance) => @balance(other) is some(left) and left == balance - change
+        none => @balance(other) is none
       }
   }
 
@@ -108,7 +112,7 @@ pub spec fn Stock.can_supply(self, steps: [Step]) -> Bool {
 pub fn Stock.fits(self, steps: [Step]) -> Bool {
   claim result == @can_supply(steps)
   claim result == every used: Dye {
-    if @jar(used).holds is some(holds) { total(steps, used) <= holds }
+    if @jar(used).holds() is some(holds) { total(steps, used) <= holds }
   }
 
   steps.all(step => step is not :dip(bath) or @lack(steps, bath.dye) == 0)
@@ -116,7 +120,7 @@ pub fn Stock.fits(self, steps: [Step]) -> Bool {
 
 // How much more of a dye these steps need than its jar holds.
 pub fn Stock.lack(self, steps: [Step], used: Dye) -> Tenths {
-  holds = @jar(used).holds else return 0
+  holds = @jar(used).holds() else return 0
   max(total(steps, used) - holds, 0)
 }
 
@@ -178,7 +182,7 @@ pub type Limit { holds: Tenths?, takes: List<Int> }
 
 pub fn Supply.limit(self, used: Dye) -> Limit {
   Limit {
-    holds: @stock.jar(used).holds,
+    holds: @stock.jar(used).holds(),
     takes: List.filled_by(full_strength, at => @bath(used, at + 1).amounts?.dye else 0),
   }
 }

@@ -14,7 +14,7 @@ pub view Totals(planned: Plan) {
         <strong>{one.name}</strong>
         <span class="total">{wording.grams(total)}</span>
         <span class="left muted">
-          if studio.current.stock.jar(one).holds is some(holds) {
+          if studio.current.stock.jar(one).holds() is some(holds) {
             "{wording.grams(holds - total)} will be left"
           } else {
             "Plenty will be left"

@@ -55,7 +55,7 @@ view DyeFields(used: Dye) {
     />
     <Field
       label="Jar of {used.name}"
-      shown={jar.holds.map(holds => wording.decimal(holds)) else ""}
+      shown={jar.holds().map(holds => wording.decimal(holds)) else ""}
       unit="g"
       on.enter={enter_jar(used, value)}
     />
