@@ -144,6 +144,16 @@ test "a full shelf of short jars is planned in good time, at the lightest and he
   }
 }
 
+// Two quarters of Turquoise take 10.6 g and a half 10.5 g, so 21.0 g and 31.5 g can't be split.
+test "Hibiscus is met without Indigo, however much more Turquoise there is than it needs" {
+  var short = Design { ..example(), chosen: 3 }
+  for (at, holds) in [(0, 200), (3, 0), (2, each(160, 209, 210, 211, 315))] {
+    short.stock.set_holds(short.dyes[at], holds)
+  }
+
+  expect short.plan().flagged == []
+}
+
 test "a dye that's put back as it was isn't called changed, however its name is written" {
   var changed = example()
   indigo = changed.dyes[3]

@@ -436,3 +436,18 @@ test "replanning keeps a miss that's on record" {
 
   expect tab.is_checked("Sun in step 4")
 }
+
+test "a revision loses no color to a jar that other regions' baths could use up exactly" {
+  set_time_limit(120s)
+  tab = open_workshop("Hibiscus")
+  in_design(tab, () => {
+    for (name, grams) in [("Gold", "20"), ("Indigo", "0"), ("Turquoise", "21")] {
+      enter(tab, "Jar of {name}", grams)
+    }
+  })
+
+  tab.click("Replan with what I have")
+  expect texts(tab, ".revised .verdict") == ["Every color is on target"]
+  tab.click("Use the revised sequence")
+  expect texts(tab, ".verdict") == ["Every color is on target"] and tab.count(css(".shortage")) == 0
+}
