@@ -97,9 +97,12 @@ To run it, you need Stet and Node 22.15 or later. The page's tests need Chromium
   before, or the sequence being revised, already meet. So a black ground on Adinkrahene is flagged at
   Strict, though four baths would meet it. Such a color is met only if it can share other regions'
   baths, so accepting another color, or removing a dye that the sequence doesn't use, can flag it.
-- With short jars, a color may also keep what it can of its baths in the usual sequence. Sharing a
-  bath can mean splitting it, and each part is rounded up. So a jar that's within a few tenths of a
-  gram of enough may lose a color that some other mix would have saved.
+- With short jars, a color may also keep what it can of its baths in the usual sequence.
+- Sharing a bath can mean splitting it, and each part is rounded up. If each color could be met in
+  three baths with a gram to spare in every jar that it uses, no plan or revision flags any. If even
+  one has less to spare, or can't be met, then a region may use up a jar and leave nothing to split
+  its bath with. That can flag any color that needs the same dye, even one with grams to spare, and
+  a little more in the jar may then flag a color that less would meet.
 - No dye is set aside for the cloth on the bench. Design plans with all that's in the jars now.
 - Undo and Redo are never refused, so they can bring back a dye with the name of a removed one that
   the bench calls for. The two stay different dyes, and the removed one's baths say so.
@@ -193,10 +196,10 @@ These are only tested.
 - A revision is offered when one would help. After a miss is reported, and with the same shelf and
   enough dye, it flags only stained regions that no three baths can put right, and those that were
   flagged already.
-- With short jars, a plan or a revision meets every target that three baths could with a gram to
-  spare in each jar. A lone color, or up to six shades of one dye, is met to the last tenth of a
-  gram. Those are compared with trying every series of baths, for 700 g of cloth at 3%. The first
-  is known to fail at times, when other regions' baths use up a jar exactly (REVIEWS.md, bug 2).
+- With short jars, a plan or a revision meets all the targets if three baths could meet each with a
+  gram to spare. A lone color, or up to six shades of one dye, is met to the last tenth of a gram.
+  Those are compared with trying every series of baths, for 700 g of cloth at 3%. That splitting a
+  dye's baths wastes under half a gram is tested for generated weights and percentages.
 - The weight and the percentages don't change the usual sequence's steps.
 - A new dye has the starting values.
 - A target is called too light only if no dye meets it. That's compared with trying a grid of dyes.

@@ -8,7 +8,7 @@ import ./planner { Need }
 import ./recipe { Reach, Recipe, most_dose, unnoticed_gap }
 import ./schedule
 import ./sharing { Sharing }
-import ./stock { Supply }
+import ./stock { Limit, Supply }
 
 // The second time round, a region can share the baths of those that came after it.
 const passes = 2
@@ -23,7 +23,8 @@ pub fn extend_reach(edit reach: Reach, dyes: [Dye], supply: Supply) {
   }
 }
 
-// Returns each plan as altered. The reach is one that `extend_reach` has given these dyes.
+// Returns each plan as altered, and one made afresh if they all miss a color that needn't be
+// missed. The reach is one that `extend_reach` has given these dyes.
 pub fn each_of(
   known: [Plan],
   goal: Goal,
@@ -40,13 +41,43 @@ pub fn each_of(
   }
 
   all_needs = needs(known, goal, start, reach, dyes)
+  limits = dyes.map(one => supply.limit(one))
   var altered = List<Plan>()
   for one in known {
-    chosen = reshared(one, all_needs, dyes, supply).schedule(start)
-    altered.push(Plan(goal, start, planner.steps_for(chosen, start, dyes, supply)))
+    altered.push(reshared(on_target(one, dyes, limits), all_needs, goal, start, dyes, supply))
+  }
+
+  sure = sure_doses(reach, limits, goal)
+  if altered.all(one => one.flagged.any(region => sure.has(region))) {
+    var shared = Sharing(Plan(goal, start, []), dyes, limits)
+    for region, doses in sure { shared = shared.with_doses(region, doses) }
+    altered.push(reshared(shared, all_needs, goal, start, dyes, supply))
   }
 
   altered
+}
+
+// A region that uses up a jar can leave too little to split its bath for another. These doses
+// can't, so every region that has some can be met at once.
+fn sure_doses(reach: Reach, limits: [Limit], goal: Goal) -> Map<Int, List<Int>> {
+  var found = Map<Int, List<Int>>()
+  for region, shortlist in reach.regions {
+    best = shortlist.candidates
+        .filter(one => one.gap <= goal.tolerance.widest_gap and can_share(one.doses, limits))
+        .min_by(one => planner.work(recipe.baths_for(one.doses), 0) + one.gap)
+      else continue
+    found[region] = best.doses
+  }
+
+  found
+}
+
+fn can_share(doses: [Int], limits: [Limit]) -> Bool {
+  for at, dose in doses {
+    if not limits[at].can_share(dose) { return false }
+  }
+
+  true
 }
 
 // Splitting a bath can use up the last of a jar, so the regions that can be met go first.
@@ -59,15 +90,30 @@ fn needs(known: [Plan], goal: Goal, start: Cloth, reach: Reach, dyes: [Dye]) -> 
   found.sorted_by(need => reach.regions[need.region].candidates[0].gap > need.widest_gap)
 }
 
-fn reshared(base: Plan, all_needs: [Need], dyes: [Dye], supply: Supply) -> Sharing {
-  quarters = dyes.map(recipe.quarter_of)
-  var shared = Sharing(base, dyes, dyes.map(one => supply.limit(one)))
+// A plan's baths, for just the regions whose targets it meets.
+fn on_target(base: Plan, dyes: [Dye], limits: [Limit]) -> Sharing {
+  var shared = Sharing(base, dyes, limits)
   for region in base.flagged { shared = shared.without(region) }
+  shared
+}
+
+fn reshared(
+  take shared: Sharing,
+  all_needs: [Need],
+  goal: Goal,
+  start: Cloth,
+  dyes: [Dye],
+  supply: Supply,
+) -> Plan {
+  claim result.goal == goal and result.start == start
+  claim start.is_finished_by(result.steps) and supply.weighs(result.steps)
+
+  quarters = dyes.map(recipe.quarter_of)
   for _ in 0..passes {
-    for need in all_needs { shared = place(need, shared, base.start, quarters) }
+    for need in all_needs { shared = place(need, shared, start, quarters) }
   }
 
-  shared
+  Plan(goal, start, planner.steps_for(shared.schedule(start), start, dyes, supply))
 }
 
 data Option { shared: Sharing, gap: Int }

@@ -75,7 +75,7 @@ pub fn Sharing.without(take self, region: Int) -> Sharing {
 
 // Gives a region these doses in place of its own, or as much of each as the jar allows. Every other
 // region keeps its doses.
-pub fn Sharing.with_doses(self, region: Int, doses: [Int]) -> Sharing {
+pub fn Sharing.with_doses(take self, region: Int, doses: [Int]) -> Sharing {
   var next = @without(region)
   for at, wanted in doses {
     for dose in reverse 1..=wanted {

@@ -1,3 +1,4 @@
+import ./amounts { Percent, Weight }
 import ./dye { Strength }
 import ./plan { Goal }
 import ./planner
@@ -73,4 +74,29 @@ test "after any changes, the steps fit the jars, and give each region just its d
     expect dyes.map(one => baths.sum(bath => if bath.dye == one { Int(bath.strength) } else { 0 }))
       == shared.doses_of(region)
   }
+}
+
+// `baths` are the three that would give the deepest region its dose if it were alone.
+test "with half a gram to spare, a dose can be shared with any smaller ones, at any weight" (
+  weight: Weight,
+  percent: Percent,
+  baths: [Strength?; 3],
+  others: [u8; 7],
+) {
+  var supply = Supply { weight }
+  supply.stock.set_percent(yellow, percent)
+  strengths = baths.filter_map(bath => bath.map(strength => Int(strength)))
+  supply.stock.set_holds(
+    yellow,
+    strengths.sum(strength => (weight * percent * strength).ceil_div(400)) + 5,
+  )
+
+  doses = [strengths.sum()] + others.map(dose => Int(dose) % (strengths.sum() + 1))
+  var shared = Sharing(plan_from(Cloth(white, 8), []), [yellow], [supply.limit(yellow)])
+  for region, dose in doses {
+    expect supply.limit(yellow).can_share(dose)
+    shared = shared.with_doses(region, [dose])
+  }
+
+  expect List.filled_by(8, region => shared.doses_of(region)[0]) == doses
 }

@@ -191,3 +191,14 @@ pub fn Limit.allows(self, baths: [Strength]) -> Bool {
   holds = @holds else return true
   baths.sum(strength => @takes[strength - 1]) <= holds
 }
+
+// Whether there's enough for this dose however it has to be shared. Baths of ¼, ½ and then full
+// strength can make up every smaller dose, and rounding them up wastes under half a gram.
+pub fn Limit.can_share(self, dose: Int) -> Bool {
+  var baths = List<Strength>()
+  while baths.sum() < dose {
+    baths.push(min(min(baths.sum() + 1, full_strength), dose - baths.sum()))
+  }
+
+  @allows(baths)
+}
