@@ -1,5 +1,5 @@
 import test_tabs { css, open_tab, role, wait }
-import ../reading { enter, fill, region_fill, texts }
+import ../reading { enter, fill, open_weights, open_with_jars, region_fill, texts }
 
 with test_tabs
 
@@ -79,6 +79,48 @@ test "a target that's too light can only be settled for" {
   tab.click("Accept the dyed color for Ground")
   expect tab.value("Target for Ground") == "#faf5e8"
   expect texts(tab, ".verdict") == ["Every color is on target"]
+}
+
+test "an accepted color is met with a short jar, after a reload too, and is one step to undo" {
+  set_time_limit(120s)
+  tab = open_weights()
+  tab.click("Strict")
+  enter(tab, "Target for Ground", "#5c3b0e")
+  enter(tab, "Jar of Gold", "5")
+  before = texts(tab, "li.flagged strong")
+  expect before == ["Ground", "Sun", "Rays", "Leaves", "Feathers", "Bird"]
+  expect fill(tab, ".regions li:nth-child(7) .outcome rect") == "#111217"
+
+  tab.click("Accept the dyed color for Bird")
+  for (target, flagged) in [("#111217", before[..5].list()), ("#0c0903", before)] {
+    expect (tab.value("Target for Bird"), texts(tab, "li.flagged strong")) == (target, flagged)
+    tab.click(if target == "#111217" { "Undo" } else { "Redo" })
+  }
+
+  for _ in 0..2 {
+    expect tab.value("Target for Bird") == "#111217"
+    expect texts(tab, "li.flagged strong") == before[..5]
+    tab.reload()
+  }
+}
+
+test "accepting one color doesn't flag another that takes over three baths" {
+  set_time_limit(120s)
+  tab = open_tab("/")
+  tab.click("Strict")
+  enter(tab, "Target for Border", "#800080")
+  enter(tab, "Target for Bird", "#003000")
+  expect texts(tab, ".verdict") == ["Off target: Border"]
+  tab.click("Accept the dyed color for Border")
+  expect texts(tab, ".verdict") == ["Every color is on target"]
+}
+
+test "nor does it when the jars are short" {
+  set_time_limit(120s)
+  tab = open_with_jars(["34", "10", "", "26"])
+  expect texts(tab, ".verdict") == ["Off target: Rays, Feathers"]
+  tab.click("Accept the dyed color for Rays")
+  expect texts(tab, ".verdict") == ["Off target: Feathers"]
 }
 
 test "the keyboard can find out how far a color is from its target" {
