@@ -113,6 +113,21 @@ pub fn Design.set_target(edit self, region: Int, target: Color) {
   @motifs[@chosen].regions[region].target = target
 }
 
+// Makes the color that a region was shown in its target. `shown` is this design's plan.
+pub fn Design.accept_color(edit self, shown: Plan, region: Int) {
+  claim @goal().targets[region] == shown.finished.color_of(region)
+
+  // That region is then on target, and no other has gone off.
+  spec before = old self
+  claim if are_distinct(before.dyes) and before.plan() returns planned and planned == shown {
+    if @plan() returns after {
+      every other in after.flagged { other != region and shown.flagged.has(other) }
+    }
+  }
+
+  @set_target(region, shown.finished.color_of(region))
+}
+
 // Why a name can't be given to another dye, if it can't. The steps call for a dye by its name, so
 // two mustn't share one.
 pub fn Design.name_problem(self, name: Str) -> Text? { problem_beside(@dyes, name) }

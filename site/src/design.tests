@@ -154,6 +154,37 @@ test "Hibiscus is met without Indigo, however much more Turquoise there is than 
   expect short.plan().flagged == []
 }
 
+// Sankofa's bird takes four baths, and so depends on the other regions'. One of those gets a color
+// that's likely to be flagged, and most designs have short jars too.
+fn hard_design(seed: Int) -> Design {
+  var rng = random.new(u64(seed))
+  var made = Design { ..example(), tolerance: [Tolerance.strict, :strict, :close][rng.below(3)] }
+  made.set_target(rng.below(6), from_hex(u32(rng.below(0x1000000))))
+  for one in copy made.dyes {
+    if seed % 4 > 0 and rng.below(2) == 0 { made.stock.set_holds(one, rng.below(420)) }
+  }
+
+  made
+}
+
+test "accepting each flagged color in turn meets it, and flags no other, through a save too" {
+  set_time_limit(120s)
+  batch = each(0..10)
+  for seed in 30 * batch..30 * (batch + 1) {
+    var current = hard_design(seed), shown = current.plan()
+    while shown.flagged.last() is some(region) {
+      var expected = current.motif().targets()
+      expected[region] = shown.finished.color_of(region)
+      current.accept_color(shown, region)
+      current = json.decode<Design>(json.encode(current))
+      after = current.plan()
+      expect current.motif().targets() == expected
+      expect after.flagged.all(other => other != region and shown.flagged.has(other))
+      shown = after
+    }
+  }
+}
+
 test "a dye that's put back as it was isn't called changed, however its name is written" {
   var changed = example()
   indigo = changed.dyes[3]

@@ -59,8 +59,6 @@ view Row(at: Int, region: Region, is_selected: Bool, on.select) {
 view Remedies(at: Int, region: Region) {
   live missing = advice.dye_for(studio.current, region, workshop.dyes)
 
-  outcome = studio.plan.finished.color_of(at)
-
   <div class="remedies">
     <p>
       if not studio.to_buy.is_empty() and not studio.usual_plan.flagged.has(at) {
@@ -74,7 +72,10 @@ view Remedies(at: Int, region: Region) {
     <button
       class="small"
       aria-label="Accept the dyed color for {region.name}"
-      on.click={studio.change(it => it.set_target(at, outcome))}
+      on.click={
+        shown = studio.plan
+        studio.change(it => it.accept_color(shown, at))
+      }
     >
       "Accept the dyed color"
     </button>
