@@ -62,6 +62,11 @@ To run it, you need Stet and Node 22.15 or later. The page's tests need Chromium
   adds the missed wax has no new baths, so it keeps their grams. Replanning keeps the recorded
   misses.
 - **A flagged color** can still be dyed, once you've seen what you'll get and accepted it.
+- **Accepting the dyed color** makes the color that you were shown that region's target, as one step
+  to undo. If the search would then miss it, or any target that was met, the motif keeps the
+  sequence that you saw. From then on the search starts from that one, with today's dyes and amounts,
+  so the usual sequence can differ from that of a design with the same colors. Removing a dye that
+  it uses drops it.
 - **A miss** is a whole region that was left out of a waxing. Its revision may use any dye that you
   have by then. Apart from that and the dyes' names, changing the design doesn't affect a cloth that
   has been started. If you've already taken the step that's on the screen, tick the box that says so.
@@ -96,7 +101,9 @@ To run it, you need Stet and Node 22.15 or later. The page's tests need Chromium
 - At most three baths are added for any one color's sake, except to keep a color that the dyes
   before, or the sequence being revised, already meet. So a black ground on Adinkrahene is flagged at
   Strict, though four baths would meet it. Such a color is met only if it can share other regions'
-  baths, so accepting another color, or removing a dye that the sequence doesn't use, can flag it.
+  baths, so changing another target, or removing a dye that the sequence doesn't use, can flag it.
+- An accepted color stays on target while the design stays as it is. A later change, such as less
+  dye in a jar, can flag it like any other.
 - With short jars, a color may also keep what it can of its baths in the usual sequence.
 - Sharing a bath can mean splitting it, and each part is rounded up. If each color could be met in
   three baths with a gram to spare in every jar that it uses, no plan or revision flags any. If even
@@ -124,6 +131,9 @@ that dyed nothing, and flagged what it missed, would keep them all.
 - A bath adds its dye to every bare region, and no step takes dye out.
 - A sequence flags exactly the targets that its steps leave outside the tolerance. A design's
   sequence goes by that design's targets, cloth and tolerance.
+- Accepting a dyed color makes it that region's target, puts that region on target and takes no other
+  off. That relies on a color's having no ΔE from itself, which is only tested, as is the reload.
+- A design's sequence calls only for dyes that are on the shelf, in their present colors.
 - A cloth can't be started or revised so that it misses a target, unless that region is listed as
   accepted. That you're asked first is only tested.
 - No sequence waxes or dips wet cloth, or waxes a region that the cloth doesn't have, and each ends
@@ -156,7 +166,8 @@ that dyed nothing, and flagged what it missed, would keep them all.
   a saved design isn't checked for it as it's read.
 - Adding a dye never puts a color of the design off target, even with short jars. Nor does it add
   work, unless some color comes nearer its target. Two boil-outs count as three baths, and waxings
-  aren't counted. Recoloring or removing a dye can do either.
+  aren't counted. Recoloring or removing a dye can do either. If the motif has kept a sequence, that
+  adding a dye leaves that one as it was is only tested.
 - When a cloth on the bench takes a dye's new name, each bath keeps its color, grams and jar.
 - A dye that the steps call for is found to be removed or recolored exactly when the shelf no longer
   has it in that color. A rename doesn't count as either.

@@ -8,6 +8,7 @@ import ./rules/cloth { Cloth, Step }
 import ./rules/color { Tolerance, from_hex }
 import ./rules/dye { Bath, Dye }
 import ./rules/plan { Goal, Plan }
+import ./rules/planner
 import ./rules/ration { Plans }
 import ./rules/stock { Jar, Ledger, Stock, Supply }
 
@@ -81,12 +82,64 @@ pub fn Design.plans(self) -> Plans {
   spec weighed_by = Supply { weight: @weight, stock: @stock }
   claim weighed_by.weighs(planned.steps) and @stock.can_supply(planned.steps)
 
-  // The proof about a new dye holds only if the search gets the whole shelf, in order.
-  claim if ration.find(planned.goal, planned.start, @dyes, weighed_by) returns found {
-    result == found
+  // No bath calls for a dye that she no longer has, or has recolored.
+  claim planner.calls_only_for(planned.steps, @dyes)
+
+  // While the kept steps can be followed as they are, no target that they meet is missed.
+  spec kept_steps = @motifs[@chosen].kept_steps
+  claim if @can_follow(kept_steps) {
+    every region in planned.flagged { @is_missed_by(kept_steps, region) }
   }
 
-  ration.find(@goal(), @blank_cloth(), @dyes, Supply { weight: @weight, stock: @stock })
+  // The proof about a new dye holds only if the search gets the whole shelf, in order.
+  claim if @kept_plan() returns kept {
+    if ration.find(planned.goal, planned.start, @dyes, weighed_by, kept) returns found {
+      result == found
+    }
+  }
+
+  ration.find(@goal(), @blank_cloth(), @dyes, @supply(), @kept_plan())
+}
+
+fn Design.supply(self) -> Supply { Supply { weight: @weight, stock: @stock } }
+
+// The motif's kept steps, with the dyes and the amounts as they are today.
+fn Design.kept_plan(self) -> Plan? {
+  claim planner.can_keep(result, @goal(), @blank_cloth(), @supply())
+  claim if result is some(kept) { planner.calls_only_for(kept.steps, @dyes) }
+  spec saved = @motifs[@chosen].kept_steps
+  claim if @can_follow(saved) { result is some(kept) and kept.steps == saved }
+
+  var steps = List<Step>()
+  for at, step in @motifs[@chosen].kept_steps {
+    invariant if @can_follow(saved) { steps == saved[..at] }
+
+    steps.push(try @as_today(step))
+  }
+
+  if @blank_cloth().check_steps(steps) { Plan(@goal(), @blank_cloth(), steps) } else { none }
+}
+
+// The steps have today's dyes and amounts, fit the jars and finish the cloth.
+spec fn Design.can_follow(self, steps: [Step]) -> Bool {
+  are_distinct(@dyes)
+    and planner.calls_only_for(steps, @dyes)
+    and @supply().weighs(steps)
+    and @stock.can_supply(steps)
+    and Cloth(@cloth_color, @motifs[@chosen].regions.size).is_finished_by(steps)
+}
+
+spec fn Design.is_missed_by(self, steps: [Step], region: Int) -> Bool {
+  regions = @motifs[@chosen].regions
+  dyed = Cloth(@cloth_color, regions.size).after_all(steps)
+  0 <= region < regions.size
+    and color.gap(regions[region].target, dyed.color_of(region)) > @tolerance.widest_gap
+}
+
+fn Design.as_today(self, step: Step) -> Step? {
+  :dip(bath) = step else return step
+  now = try @dyes.first_where(one => one.id() == bath.dye.id())
+  Step.dip(@supply().bath(now, bath.strength))
 }
 
 pub fn Design.plan(self) -> Plan { @plans().fitted }
@@ -110,22 +163,60 @@ pub fn Design.restored(self, earlier: Design) -> Design {
 }
 
 pub fn Design.set_target(edit self, region: Int, target: Color) {
+  spec before = old self
+  claim identical(self, Design { ..before, motifs: @motifs })
+  claim @motifs[@chosen].regions.size == before.motifs[@chosen].regions.size
+  claim every at, one in @motifs[@chosen].regions {
+    one.target == if at == region { target } else { before.motifs[@chosen].regions[at].target }
+  }
+
   @motifs[@chosen].regions[region].target = target
 }
 
 // Makes the color that a region was shown in its target. `shown` is this design's plan.
 pub fn Design.accept_color(edit self, shown: Plan, region: Int) {
-  claim @goal().targets[region] == shown.finished.color_of(region)
-
-  // That region is then on target, and no other has gone off.
   spec before = old self
-  claim if are_distinct(before.dyes) and before.plan() returns planned and planned == shown {
+  spec dyed = shown.finished.color_of(region)
+  claim @goal().targets[region] == dyed
+
+  // That region is then on target, and no other has gone off. The prover can't work out a gap.
+  claim if are_distinct(before.dyes)
+      and color.gap(dyed, dyed) == 0
+      and before.plan() returns planned
+      and planned == shown {
     if @plan() returns after {
       every other in after.flagged { other != region and shown.flagged.has(other) }
     }
   }
 
   @set_target(region, shown.finished.color_of(region))
+  prove if are_distinct(before.dyes) and before.plan() returns planned and planned == shown {
+    @can_follow(shown.steps)
+  }
+
+  prove if color.gap(dyed, dyed) == 0 and before.plan() returns planned and planned == shown {
+    every other: Int {
+      if @is_missed_by(shown.steps, other) { other != region and shown.flagged.has(other) }
+    }
+  }
+
+  @hold_on_to(shown.steps)
+}
+
+// Keeps these steps, if the search would otherwise miss a target that they meet.
+fn Design.hold_on_to(edit self, steps: [Step]) {
+  spec before = old self
+  claim identical(self, Design { ..before, motifs: @motifs })
+  claim @motifs[@chosen].regions == before.motifs[@chosen].regions
+  claim if before.can_follow(steps) and @plan() returns after {
+    every region in after.flagged { before.is_missed_by(steps, region) }
+  }
+
+  found = @plan()
+  dyed = found.start.after_all(steps)
+  if found.flagged.any(region => found.goal.is_met_at(dyed, region)) {
+    @motifs[@chosen].kept_steps = steps
+  }
 }
 
 // Why a name can't be given to another dye, if it can't. The steps call for a dye by its name, so
@@ -266,6 +357,13 @@ pub fn Design.remove_dye(edit self, name: Str) {
   unwanted = @dyes.remove(at)
   @stock.put(unwanted, Jar {})
   @removed = @removed.filter(one => one.id() != unwanted.id()) + [unwanted]
+
+  // Otherwise putting the dye back would revive these steps, and adding a dye could then do harm.
+  for edit one in @motifs {
+    if one.kept_steps.any(step => step is :dip(bath) and bath.dye.id() == unwanted.id()) {
+      one.kept_steps = []
+    }
+  }
 }
 
 // A dye that a cloth's steps call for, and that's no longer on the shelf as it was.
@@ -314,7 +412,8 @@ pub fn Design.sample(self, baths: [Bath]) -> Color {
 // Puts a motif in the place of the one that it was made from, or else at the end, and chooses it.
 pub fn Design.keep_motif(edit self, kept: Motif, original: Motif?) {
   if @motifs.find_where(one => one == original) is some(at) {
-    @motifs[at] = kept
+    kept_steps = replace(edit @motifs[at].kept_steps, [])
+    @motifs[at] = Motif { ..kept, kept_steps }
     @chosen = at
   } else {
     @motifs.push(kept)

@@ -1,5 +1,4 @@
 import random
-import ./rules/planner
 import ./rules/samples { scattered }
 
 // Each motif's colors were mixed by hand from a sequence with this many baths and boil-outs.
@@ -183,6 +182,66 @@ test "accepting each flagged color in turn meets it, and flags no other, through
       shown = after
     }
   }
+}
+
+// Bird is met only by the sequence that Border's color was accepted from.
+fn after_accepting() -> Design {
+  var made = Design { ..example(), tolerance: :strict }
+  made.set_target(1, from_hex(0x800080))
+  made.set_target(6, from_hex(0x003000))
+  made.accept_color(made.plan(), 1)
+  expect not made.motif().kept_steps.is_empty()
+  made
+}
+
+test "a sequence is kept only if the search wouldn't do as well without it" {
+  var light = example()
+  light.set_target(0, from_hex(0xf0f0ff))
+  light.accept_color(light.plan(), 0)
+  expect light.motif().kept_steps.is_empty()
+}
+
+test "a kept sequence follows a dye's name and the weights, and outlasts other changes" {
+  var later = after_accepting()
+  (before, saved) = (later.plan(), later.motif())
+  later.rename_dye("Gold", "Ochre")
+  later.weight = 1400
+  later.keep_motif(motif.ready_made()[1], none)
+  later.keep_motif(Motif { ..saved, name: "Redrawn", kept_steps: [] }, saved)
+  after = later.plan()
+  expect after.finished == before.finished and after.steps.size == before.steps.size
+  for at, step in after.steps {
+    if step is :dip(bath) and before.steps[at] is :dip(was) {
+      expect bath.dye.name == was.dye.name.replace("Gold", "Ochre")
+      expect bath.amounts?.dye == 105 * Int(was.strength)
+    }
+  }
+
+  later.set_target(7, later.sample([Bath { dye: later.dyes[1], strength: 1 }]))
+  expect later.plan().flagged == []
+}
+
+test "a kept sequence gives way to a shorter one, and to the jars" {
+  var later = after_accepting()
+  later.stock.set_holds(later.dyes[0], 0)
+  expect stock.total(later.plan().steps, later.dyes[0]) == 0
+  for region in 0..8 { later.set_target(region, later.cloth_color) }
+  expect later.plans().usual.steps == [] and later.plan().steps == []
+}
+
+test "a kept sequence isn't changed by adding a dye, even one that's put back" {
+  var later = after_accepting()
+  gone = example().dyes.get(each(0..5))
+  if gone is some(one) { later.remove_dye(one.name) }
+  before = later.kept_plan()
+  later.add_dye(gone?.name else "Black", gone?.color else from_hex(0x101010))
+  expect later.kept_plan() == before
+}
+
+test "kept steps that don't suit a redrawn motif are passed over" {
+  var later = after_accepting()
+  later.keep_motif(motif.ready_made()[1], later.motif())
+  expect later.plan() == Design { ..example(), chosen: 1, tolerance: :strict }.plan()
 }
 
 test "a dye that's put back as it was isn't called changed, however its name is written" {

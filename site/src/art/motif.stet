@@ -1,6 +1,7 @@
 // A motif is a drawing, and the name and target color of each of its regions.
 import colors { Color }
 import json { Json }
+import ../rules/cloth { Step }
 import ../rules/color { from_hex }
 import ./adinkrahene
 import ./drawing { Drawing }
@@ -35,7 +36,9 @@ fn Art.region_count(self) -> Int {
   }
 }
 
-pub data Motif { name: Text, art: Art, regions: List<Region> }
+// `kept_steps` is the sequence that she accepted a color from, if the search wouldn't do as well by
+// itself.
+pub data Motif { name: Text, art: Art, regions: List<Region>, kept_steps: List<Step> = [] }
   where regions.size == art.region_count()
 
 pub Motif is Json

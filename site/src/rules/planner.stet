@@ -32,12 +32,29 @@ pub data Need {
 }
 
 // Plans from any state of the cloth, which may already be dyed, waxed or wet. The supply only
-// weighs out the baths, and has no say in which they are.
-pub fn find(goal: Goal, start: Cloth, dyes: [Dye], supply: Supply = Supply {}) -> Plan {
+// weighs out the baths, and has no say in which they are. If there's a `kept` plan, the search
+// holds on to that one until it has a better.
+pub fn find(
+  goal: Goal,
+  start: Cloth,
+  dyes: [Dye],
+  supply: Supply = Supply {},
+  kept: Plan? = none,
+) -> Plan {
+  proved require can_keep(kept, goal, start, supply)
   claim result.goal == goal and result.start == start
   claim start.is_finished_by(result.steps)
 
-  search(goal, start, dyes, supply).best
+  search(goal, start, dyes, supply, kept).best
+}
+
+pub spec fn can_keep(kept: Plan?, goal: Goal, start: Cloth, supply: Supply) -> Bool {
+  if kept is some(one) {
+    one.goal == goal
+      and one.start == start
+      and start.is_finished_by(one.steps)
+      and supply.weighs(one.steps)
+  }
 }
 
 // Plans afresh for a cloth that already has plans. If that would lose a target that one of them
@@ -46,7 +63,7 @@ pub fn find_keeping(goal: Goal, start: Cloth, dyes: [Dye], supply: Supply, known
   claim result.goal == goal and result.start == start
   claim start.is_finished_by(result.steps) and supply.weighs(result.steps)
 
-  found = search(goal, start, dyes, supply)
+  found = search(goal, start, dyes, supply, none)
   if known.all(one => found.best.flagged.all(region => one.flagged.has(region))) {
     return found.best
   }
@@ -79,21 +96,40 @@ pub fn does_no_harm(after: Plan, before: Plan) -> Bool {
 }
 
 // A new dye goes at the end of the shelf.
-pub proof fn another_dye_does_no_harm(goal: Goal, start: Cloth, dyes: [Dye], supply: Supply) {
-  require dyes.size > 0
-  claim if find(goal, start, dyes[..dyes.size - 1], supply) returns before {
-    if find(goal, start, dyes, supply) returns after { is_no_worse(after, before) }
+pub proof fn another_dye_does_no_harm(
+  goal: Goal,
+  start: Cloth,
+  dyes: [Dye],
+  supply: Supply,
+  kept: Plan?,
+) {
+  require dyes.size > 0 and can_keep(kept, goal, start, supply)
+  claim if find(goal, start, dyes[..dyes.size - 1], supply, kept) returns before {
+    if find(goal, start, dyes, supply, kept) returns after { is_no_worse(after, before) }
   }
 }
 
 pub data Search { reach: Reach, best: Plan }
 
-pub fn search(goal: Goal, start: Cloth, dyes: [Dye], supply: Supply) -> Search {
+pub fn search(goal: Goal, start: Cloth, dyes: [Dye], supply: Supply, kept: Plan?) -> Search {
+  proved require can_keep(kept, goal, start, supply)
   claim result.best.goal == goal and result.best.start == start
   claim start.is_finished_by(result.best.steps) and supply.weighs(result.best.steps)
+  claim result.best == kept or calls_only_for(result.best.steps, dyes)
+  claim if dyes.is_empty() and kept is some(one) { result.best == one }
 
-  if dyes.is_empty() { return without_dyes(goal, start) }
-  with_last_dye(search(goal, start, dyes[..dyes.size - 1], supply), dyes, supply)
+  if dyes.is_empty() {
+    undyed = without_dyes(goal, start)
+    return Search { reach: undyed.reach, best: (copy kept) else undyed.best }
+  }
+
+  with_last_dye(search(goal, start, dyes[..dyes.size - 1], supply, kept), dyes, supply)
+}
+
+pub spec fn calls_only_for(steps: [Step], dyes: [Dye]) -> Bool {
+  every step in steps {
+    if step is :dip(bath) { dyes.has(bath.dye) }
+  }
 }
 
 pub fn without_dyes(goal: Goal, start: Cloth) -> Search {
@@ -113,6 +149,7 @@ pub fn with_last_dye(take earlier: Search, dyes: [Dye], supply: Supply) -> Searc
   claim result.best.goal == before.goal and result.best.start == before.start
   claim result.best == before
     or (before.start.is_finished_by(result.best.steps) and supply.weighs(result.best.steps))
+  claim result.best == before or calls_only_for(result.best.steps, dyes)
   claim is_no_worse(result.best, before)
 
   earlier.reach.add(dyes[dyes.size - 1])
@@ -258,6 +295,7 @@ fn extend(draft: Draft, need: Need, candidate: Candidate, edit kept: Beam) {
 
 pub fn steps_for(chosen: Schedule, start: Cloth, dyes: [Dye], supply: Supply) -> List<Step> {
   claim start.is_finished_by(result) and supply.weighs(result)
+  claim calls_only_for(result, dyes)
 
   var steps = List<Step>()
   regions = List.filled_by(start.patches.size, region => region)

@@ -3,7 +3,7 @@
 import ./cloth { Cloth }
 import ./dye { Dye }
 import ./plan { Goal, Plan }
-import ./planner { is_no_worse }
+import ./planner { calls_only_for, can_keep, is_no_worse }
 import ./recipe { Reach }
 import ./refit
 import ./stock { Stock, Supply }
@@ -11,15 +11,25 @@ import ./stock { Stock, Supply }
 // The usual plan is the one that plenty of every dye would give.
 pub data Plans { usual: Plan, fitted: Plan }
 
-pub fn find(goal: Goal, start: Cloth, dyes: [Dye], supply: Supply) -> Plans {
+pub fn find(goal: Goal, start: Cloth, dyes: [Dye], supply: Supply, kept: Plan? = none) -> Plans {
+  proved require can_keep(kept, goal, start, supply)
   claim result.fitted.goal == goal and result.fitted.start == start
   claim start.is_finished_by(result.fitted.steps)
   claim supply.stock.can_supply(result.fitted.steps) and supply.weighs(result.fitted.steps)
-  claim if planner.find(goal, start, dyes, supply) returns usual { result.usual == usual }
+  claim if planner.find(goal, start, dyes, supply, kept) returns usual { result.usual == usual }
   claim if supply.stock.is_blank() { result.fitted == result.usual }
+  claim result.fitted == kept or calls_only_for(result.fitted.steps, dyes)
+  claim holds_on_to(kept, result.fitted, supply.stock)
 
-  found = search(goal, start, dyes, supply)
+  found = search(goal, start, dyes, supply, kept)
   Plans { usual: found.usual.best, fitted: found.fitted }
+}
+
+// While a kept plan fits the jars, no target that it meets is missed.
+pub spec fn holds_on_to(kept: Plan?, fitted: Plan, jars: Stock) -> Bool {
+  if kept is some(one) and jars.can_supply(one.steps) {
+    every region in fitted.flagged { one.flagged.has(region) }
+  }
 }
 
 // New plans for a cloth that already has some. That's the usual one if it fits, and otherwise it
@@ -52,10 +62,16 @@ pub fn find_keeping(
 }
 
 // A new dye goes at the end of the shelf.
-pub proof fn another_dye_does_no_harm(goal: Goal, start: Cloth, dyes: [Dye], supply: Supply) {
-  require dyes.size > 0
-  claim if find(goal, start, dyes[..dyes.size - 1], supply) returns before {
-    if find(goal, start, dyes, supply) returns after {
+pub proof fn another_dye_does_no_harm(
+  goal: Goal,
+  start: Cloth,
+  dyes: [Dye],
+  supply: Supply,
+  kept: Plan?,
+) {
+  require dyes.size > 0 and can_keep(kept, goal, start, supply)
+  claim if find(goal, start, dyes[..dyes.size - 1], supply, kept) returns before {
+    if find(goal, start, dyes, supply, kept) returns after {
       is_no_worse(after.fitted, before.fitted)
         // That promise is the only reason to pass over a usual plan that fits.
         and if supply.stock.can_supply(after.usual.steps)
@@ -69,24 +85,34 @@ pub proof fn another_dye_does_no_harm(goal: Goal, start: Cloth, dyes: [Dye], sup
 // This reach goes by the jars. It's extended only once one is short, so plenty costs no more time.
 data Search { usual: planner.Search, reach: Reach, fitted: Plan }
 
-fn search(goal: Goal, start: Cloth, dyes: [Dye], supply: Supply) -> Search {
+fn search(goal: Goal, start: Cloth, dyes: [Dye], supply: Supply, kept: Plan?) -> Search {
+  proved require can_keep(kept, goal, start, supply)
   claim result.usual.best.goal == goal and result.usual.best.start == start
   claim result.fitted.goal == goal and result.fitted.start == start
   claim start.is_finished_by(result.usual.best.steps) and start.is_finished_by(result.fitted.steps)
   claim supply.stock.can_supply(result.fitted.steps)
   claim supply.weighs(result.usual.best.steps) and supply.weighs(result.fitted.steps)
-  claim if planner.search(goal, start, dyes, supply) returns usual {
+  claim if planner.search(goal, start, dyes, supply, kept) returns usual {
     identical(result.usual, usual)
   }
 
   claim if supply.stock.is_blank() { result.fitted == result.usual.best }
+  claim result.usual.best == kept or calls_only_for(result.usual.best.steps, dyes)
+  claim result.fitted == kept or calls_only_for(result.fitted.steps, dyes)
+  claim holds_on_to(kept, result.fitted, supply.stock)
 
   if dyes.is_empty() {
-    usual = planner.without_dyes(goal, start)
-    return Search { reach: usual.reach, fitted: usual.best, usual }
+    usual = planner.search(goal, start, dyes, supply, kept)
+    fitted = if supply.stock.fits(usual.best.steps) {
+      usual.best
+    } else {
+      planner.without_dyes(goal, start).best
+    }
+
+    return Search { reach: usual.reach, fitted, usual }
   }
 
-  with_last_dye(search(goal, start, dyes[..dyes.size - 1], supply), dyes, supply)
+  with_last_dye(search(goal, start, dyes[..dyes.size - 1], supply, kept), dyes, supply)
 }
 
 fn with_last_dye(take earlier: Search, dyes: [Dye], supply: Supply) -> Search {

@@ -38,6 +38,7 @@ pub fn each_of(
       and one.start == start
       and start.is_finished_by(one.steps)
       and supply.weighs(one.steps)
+      and planner.calls_only_for(one.steps, dyes)
   }
 
   all_needs = needs(known, goal, start, reach, dyes)
@@ -107,6 +108,7 @@ fn reshared(
 ) -> Plan {
   claim result.goal == goal and result.start == start
   claim start.is_finished_by(result.steps) and supply.weighs(result.steps)
+  claim planner.calls_only_for(result.steps, dyes)
 
   quarters = dyes.map(recipe.quarter_of)
   for _ in 0..passes {
