@@ -102,6 +102,9 @@ To run it, you need Stet and Node 22.15 or later. The page's tests need Chromium
   before, or the sequence being revised, already meet. So a black ground on Adinkrahene is flagged at
   Strict, though four baths would meet it. Such a color is met only if it can share other regions'
   baths, so changing another target, or removing a dye that the sequence doesn't use, can flag it.
+- A color that takes over three baths may be flagged, though a stricter match or another region
+  meets it.
+- Regions with one target may be dyed differently, each within the tolerance.
 - An accepted color stays on target while the design stays as it is. A later change, such as less
   dye in a jar, can flag it like any other.
 - With short jars, a color may also keep what it can of its baths in the usual sequence.
@@ -115,6 +118,12 @@ To run it, you need Stet and Node 22.15 or later. The page's tests need Chromium
   the bench calls for. The two stay different dyes, and the removed one's baths say so.
 - The sequence may depend on the order of the shelf. Dyes are taken up in that order, and each
   changes the sequence only if it improves it.
+- A ground that's wholly covered is still dyed, which can cost baths that color nothing.
+- A drawing has a limit on detail, which is about 45 lines from the middle to the edge with the
+  starting brush and repeat. A full one takes no more strokes, even to paint something out.
+- Names that only look alike, as with a doubled space, are allowed. A pasted name is cut to 30
+  characters before it's trimmed, so a space in front can cost it its last letter.
+- Workshop's printed sheet doesn't name a shortage. Only the screen does.
 - Drawing needs a mouse, pen or finger. Everything else works from the keyboard.
 
 ## The rules that it keeps

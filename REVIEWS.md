@@ -1,5 +1,9 @@
 # Reviews
 
+Bugs 1 to 4 and 7 below have been fixed. The owner has answered the questions: a bath's step now
+warns of a changed dye, a rename to a removed dye's name is refused while the bench calls for it, and
+accepting a color flags no other. The rest, with bugs 5 and 6, are among README.md's limits.
+
 ## 2027-01-08, at 6e63b87
 
 Three bugs, each seen in Chromium. None breaks the spec's three rules.
