@@ -173,11 +173,14 @@ pub fn Design.set_target(edit self, region: Int, target: Color) {
   @motifs[@chosen].regions[region].target = target
 }
 
-// Makes the color that a region was shown in its target. `shown` is this design's plan.
+// A region's target becomes the color that `shown` gives it. That's this design's plan.
 pub fn Design.accept_color(edit self, shown: Plan, region: Int) {
   spec before = old self
   spec dyed = shown.finished.color_of(region)
-  claim @goal().targets[region] == dyed
+  claim @goal().targets[region] == dyed and @tolerance == before.tolerance
+  claim every at, one in @motifs[@chosen].regions {
+    at == region or one.target == before.motifs[@chosen].regions[at].target
+  }
 
   // That region is then on target, and no other has gone off. The prover can't work out a gap.
   claim if are_distinct(before.dyes)
@@ -190,6 +193,8 @@ pub fn Design.accept_color(edit self, shown: Plan, region: Int) {
   }
 
   @set_target(region, shown.finished.color_of(region))
+
+  // The steps that she saw can still be followed, and now miss only the other flagged regions.
   prove if are_distinct(before.dyes) and before.plan() returns planned and planned == shown {
     @can_follow(shown.steps)
   }

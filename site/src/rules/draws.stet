@@ -62,14 +62,11 @@ pub fn settle(edit draws: List<Draw?>, edit jars: Stock, current: Job) {
     goes_down(before, jars, key, total_from(key, draws) - total_from(key, were))
   }
 
-  // The invariants say that a step forward draws on the jars just as they were.
   while draws.size > current.done {
-    invariant draws.size >= min(current.done, were.size)
-    invariant draws.size < were.size or identical(jars, before)
-
     if draws.pop() is some(some(draw)) { jars.record(draw.jar, -draw.grams) }
   }
 
+  // The invariants say that a step forward draws on the jars just as they were.
   while draws.size < current.done {
     invariant if draws.size == were.size { identical(jars, before) }
     invariant if draws.size > were.size {
