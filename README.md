@@ -54,8 +54,8 @@ To run it, you need Stet and Node 22.15 or later. The page's tests need Chromium
   or a removed dye gives nothing. Back and "Take it back" return just what was taken. Clearing the
   bench, starting another cloth, Undo and Redo neither return dye nor take it. So undoing an entry
   in a jar gives the amount before it, less what baths have taken since. If they took more, the jar
-  shows 0.0, and Back makes up that difference first, unless you've entered a new amount. A bath that was finished
-  while its jar was blank or removed stays uncounted, even if Undo brings the jar back.
+  shows 0.0, and Back makes up that difference first, unless you've entered a new amount. A bath that
+  was finished while its jar was blank or removed stays uncounted, even if Undo brings the jar back.
 - **A revision fits the jars** as they are now, and its new baths go by the cloth's weight and
   today's percentages. If carrying on fits too, the revision loses no target that carrying on meets.
   If not, there's always a revision, and the targets that it loses are named first. One that only
@@ -99,9 +99,10 @@ To run it, you need Stet and Node 22.15 or later. The page's tests need Chromium
 
 - There's one cloth at a time, up to ten dyes, and up to eight regions in a drawing.
 - At most three baths are added for any one color's sake, except to keep a color that the dyes
-  before, or the sequence being revised, already meet. So a black ground on Adinkrahene is flagged at
-  Strict, though four baths would meet it. Such a color is met only if it can share other regions'
-  baths, so changing another target, or removing a dye that the sequence doesn't use, can flag it.
+  before, a kept sequence or the one being revised already meet. So a black ground on Adinkrahene is
+  flagged at Strict, though four baths would meet it. Such a color is met only if it can share other
+  regions' baths, so changing another target, or removing a dye that the sequence doesn't use, can
+  flag it.
 - A color that takes over three baths may be flagged, though a stricter match or another region
   meets it.
 - Regions with one target may be dyed differently, each within the tolerance.

@@ -358,6 +358,11 @@ pub fn Design.recolor_dye(edit self, name: Str, full_color: Color) {
 }
 
 pub fn Design.remove_dye(edit self, name: Str) {
+  // Its id is never given to a new dye.
+  claim every id: Text {
+    if (old self).has_used(id) { @has_used(id) }
+  }
+
   at = @dyes.find_where(one => one.name == name) else return
   unwanted = @dyes.remove(at)
   @stock.put(unwanted, Jar {})
