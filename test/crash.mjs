@@ -10,7 +10,7 @@ import os from "node:os";
 import path from "node:path";
 import { setTimeout as sleep } from "node:timers/promises";
 
-const { SITE, PORT, SKIP_FILE, CHROME, CHROME_PATH } = process.env;
+const { SITE, SKIP_FILE, CHROME, CHROME_PATH } = process.env;
 const chromium = [CHROME, CHROME_PATH, "chromium", "chromium-browser", "google-chrome"]
   .find(name => name && spawnSync(name, ["--version"]).status === 0);
 if (!chromium) {
@@ -26,7 +26,8 @@ const server = http.createServer((request, response) => {
   response.writeHead(200, { "content-type": types[path.extname(file)] ?? "text/plain" });
   response.end(fs.readFileSync(file));
 });
-await once(server.listen(PORT, "127.0.0.1"), "listening");
+await once(server.listen(0, "127.0.0.1"), "listening");
+const url = `http://127.0.0.1:${server.address().port}/`;
 
 const profile = fs.mkdtempSync(path.join(os.tmpdir(), "crash-"));
 let browser, send;
@@ -49,6 +50,11 @@ async function open() {
     detached: true,
     stdio: ["ignore", "ignore", "ignore", "pipe", "pipe"],
   });
+  browser.on("exit", () => {
+    const wasKilled = !browser;
+    browser = undefined;
+    assert(wasKilled, "Chromium stopped by itself.");
+  });
 
   const [input, output] = browser.stdio.slice(3), waiting = [];
   let unread = "", sessionId;
@@ -61,7 +67,7 @@ async function open() {
     input.write(JSON.stringify({ id: waiting.push(resolve) - 1, method, params, sessionId }) + "\0");
   });
 
-  const { targetId } = await send("Target.createTarget", { url: `http://127.0.0.1:${PORT}/` });
+  const { targetId } = await send("Target.createTarget", { url });
   ({ sessionId } = await send("Target.attachToTarget", { targetId, flatten: true }));
 }
 
