@@ -1,7 +1,6 @@
 import test_tabs { BrowserTab, css, open_tab }
-import ./reading {
-  enter, exact_jars, finish_steps, in_design, open_workshop, shows_dialog_buttons, start_with_jars,
-}
+import ./driving { enter, exact_jars, finish_steps, in_design, open_workshop, start_with_jars }
+import ./reading { shows_dialog_buttons }
 
 with test_tabs
 

@@ -1,6 +1,7 @@
-// Ways for the page's tests to work it, and to read back what it draws.
+// Ways for the page's tests to read back what it draws.
 import colors
-import test_tabs { BoundingBox, BrowserTab, css, open_tab }
+import test_tabs { BoundingBox, BrowserTab, css }
+import ./driving { in_design }
 import ./rules/color
 
 pub fn texts(tab: BrowserTab, selector: Str) -> List<Text> { tab.texts(css(selector)) }
@@ -15,23 +16,6 @@ pub fn region_fill(tab: BrowserTab, picture: Str, region: Int) -> Text {
   fill(tab, "{picture} .cloth :nth-child(1 of [data-region='{region}'])")
 }
 
-// Fills in a field and leaves it, which is when the page hears of the change.
-pub fn enter(tab: BrowserTab, label: Str, text: Str) {
-  tab.type(label, text)
-  tab.press("tab")
-}
-
-pub fn add_dye(tab: BrowserTab, name: Str, hex: Str) {
-  enter(tab, "Color of the new dye", hex)
-  tab.type("Name of the new dye", name)
-  tab.click("Add dye")
-}
-
-pub fn rename(tab: BrowserTab, name: Str, new_name: Str) {
-  tab.type("Name of {name}", new_name)
-  tab.press("enter")
-}
-
 // The regions that a picture shows with this coat, which is "fresh" or "waxed".
 pub fn coated(tab: BrowserTab, picture: Str, coat: Str) -> List<Int> {
   List
@@ -41,91 +25,6 @@ pub fn coated(tab: BrowserTab, picture: Str, coat: Str) -> List<Int> {
 
 pub fn region_fills(tab: BrowserTab, picture: Str, count: Size) -> List<Text> {
   List.filled_by(count, region => region_fill(tab, picture, region))
-}
-
-pub fn open_weights() -> BrowserTab {
-  tab = open_tab("/")
-  tab.click("Weights and jars")
-  tab
-}
-
-// What the example's sequence takes of Gold, Camwood red, Turquoise and Indigo.
-pub const exact_jars: List<Text> = ["21.0", "21.0", "15.8", "15.8"]
-
-const example_dyes: List<Text> = ["Gold", "Camwood red", "Turquoise", "Indigo"]
-
-pub fn open_with_jars(grams: [Text]) -> BrowserTab {
-  tab = open_weights()
-  for at, name in example_dyes { enter(tab, "Jar of {name}", grams[at]) }
-  tab
-}
-
-pub fn start_with_jars(grams: [Text], steps_done: Int) -> BrowserTab {
-  tab = open_with_jars(grams)
-  for target in ["Workshop", "Start dyeing"] { tab.click(target) }
-  finish_steps(tab, steps_done)
-  tab
-}
-
-// Goes to the fields in Design, and then back to the bench.
-pub fn in_design(tab: BrowserTab, visit: fn()) {
-  tab.click("Design")
-  if not tab.is_visible("Dry cloth") { tab.click("Weights and jars") }
-  visit()
-  tab.click("Workshop")
-}
-
-pub fn jar(tab: BrowserTab, name: Str) -> Text {
-  var shown = ""
-  in_design(tab, () => shown = tab.value("Jar of {name}"))
-  shown
-}
-
-pub fn open_workshop(motif_name: Str) -> BrowserTab {
-  tab = open_tab("/")
-  tab.click("Use {motif_name}")
-  tab.click("Workshop")
-  tab.click("Start dyeing")
-  tab
-}
-
-// A design and a cloth as the page saved them before it gave amounts. The cloth is at step 2, and
-// its baths are Indigo at ½ strength, twice.
-pub fn open_old_saves() -> BrowserTab {
-  motif = `{"name":"Adinkrahene","art":"adinkrahene","regions":[`
-    + `{"name":"Ground","target":"#293d82"},{"name":"Bands","target":"#293d82"},`
-    + `{"name":"Diamonds","target":"#657aae"},{"name":"Combing and dots","target":"#faf5e8"},`
-    + `{"name":"Rings","target":"#faf5e8"}]}`
-  indigo = `{"name":"Indigo","color":"#2a3f8f"}`
-  bath = `{"dip":{"dye":` + indigo + `,"strength":2}},"dry",`
-  old_design = `{"motifs":[`
-    + motif
-    + `],"chosen":0,"cloth_color":"#faf5e8","dyes":[`
-    + indigo
-    + `],"tolerance":"close"}`
-  old_job = `{"goal":{"targets":["#293d82","#293d82","#657aae","#faf5e8","#faf5e8"],`
-    + `"tolerance":"close"},"cloth_color":"#faf5e8","steps":[{"wax":[3,4]},`
-    + bath
-    + `{"wax":[2]},`
-    + bath
-    + `"boil_out","dry"],"done":1,"accepted":[]}`
-
-  tab = open_tab("/")
-  tab.store(:local, "design", old_design)
-  tab.store(:unsent, "bench", `{"work":{"motif":` + motif + `,"job":` + old_job + `}}`)
-  tab.reload()
-  tab
-}
-
-pub fn finish_steps(tab: BrowserTab, count: Int) {
-  for _ in 0..count { tab.click("Done") }
-}
-
-pub fn draw_line(tab: BrowserTab, lower_by: F64 = 0.0) {
-  tab.point_at(css(".pad"), 40.0, 40.0 + lower_by)
-  tab.pointer_down()
-  tab.point_at(css(".pad"), 120.0, 60.0 + lower_by)
-  tab.pointer_up()
 }
 
 // Whether the open dialog's buttons are all inside it, and it's inside a window of this size.
@@ -141,4 +40,11 @@ fn is_inside(inner: BoundingBox, outer: BoundingBox) -> Bool {
     and inner.x + inner.width <= outer.x + outer.width
     and outer.y <= inner.y
     and inner.y + inner.height <= outer.y + outer.height
+}
+
+// What a jar holds. This goes to Design to look, and ends at the bench.
+pub fn jar(tab: BrowserTab, name: Str) -> Text {
+  var shown = ""
+  in_design(tab, () => shown = tab.value("Jar of {name}"))
+  shown
 }

@@ -1,11 +1,12 @@
 // What becomes of a design that an earlier page saved in the area that a crash can lose.
 import test_tabs { BrowserTab, open_tab }
-import ../reading { draw_line, enter, jar, open_weights, rename, texts }
+import ../driving { draw_line, enter, open_weights, rename }
+import ../reading { jar, texts }
 
 with test_tabs
 
 // It has a drawn motif, Gold renamed to Ochre with 9.0 g left, and a cloth at step 3.
-fn open_older_save() -> BrowserTab {
+fn open_design_left_in_local() -> BrowserTab {
   tab = open_weights()
   tab.click("Draw one")
   draw_line(tab)
@@ -19,7 +20,7 @@ fn open_older_save() -> BrowserTab {
   tab
 }
 
-fn expect_older_work(tab: BrowserTab) {
+fn expect_work_is_there(tab: BrowserTab) {
   tab.click("Workshop")
   expect tab.is_visible("Step 3 of 19") and jar(tab, "Ochre") == "9.0"
   tab.click("Design")
@@ -28,30 +29,30 @@ fn expect_older_work(tab: BrowserTab) {
 
 test "it opens, in any tab, and moves with the first change, which can be undone" {
   set_time_limit(180s)
-  tab = open_older_save()
+  tab = open_design_left_in_local()
   other = open_tab("/")
-  expect_older_work(tab)
+  expect_work_is_there(tab)
   expect tab.stored(:unsent, "design") is none
 
   tab.click("Use Hibiscus")
   expect tab.stored_keys(:local) == []
-  expect_older_work(other)
+  expect_work_is_there(other)
   expect other.is_visible("Petals")
   tab.click("Undo")
   expect tab.is_visible("Bird")
   tab.reload()
-  expect_older_work(tab)
+  expect_work_is_there(tab)
 }
 
 test "it isn't lost if there's no room to move it" {
   set_time_limit(180s)
-  tab = open_older_save()
+  tab = open_design_left_in_local()
   tab.set_storage_full(true)
   for target in ["Design", "Use Hibiscus"] { tab.click(target) }
   tab.set_storage_full(false)
   if each(true, false) { tab.click("Use Jamestown") }
   tab.reload()
-  expect_older_work(tab)
+  expect_work_is_there(tab)
 }
 
 test "it's reported if it's damaged, and its text is kept" {
@@ -66,7 +67,7 @@ test "it's reported if it's damaged, and its text is kept" {
 
 test "it never takes the place of a later design" {
   set_time_limit(180s)
-  tab = open_older_save()
+  tab = open_design_left_in_local()
   stale = tab.stored(:local, "design")
   for target in ["Design", "Use Hibiscus"] { tab.click(target) }
   tab.store(:local, "design", stale)

@@ -1,8 +1,10 @@
 // What becomes of the jars as a cloth is dyed.
 import test_tabs { BrowserTab, css, open_tab }
-import ../reading {
-  enter, exact_jars, finish_steps, in_design, jar, open_old_saves, rename, start_with_jars, texts,
+import ../driving {
+  add_dye, enter, exact_jars, finish_steps, in_design, open_saves_without_amounts, rename,
+  start_with_jars,
 }
+import ../reading { jar, texts }
 
 with test_tabs
 
@@ -174,7 +176,7 @@ test "a jar stays right if the design's last save is lost, or the bench's is dam
 }
 
 test "an old cloth ignores the jars" {
-  tab = open_old_saves()
+  tab = open_saves_without_amounts()
   in_design(tab, () => enter(tab, "Jar of Indigo", "5"))
   expect tab.count(css(".instructions .alert")) == 0
   for target in ["Done", "Back", "Done"] {
@@ -220,8 +222,7 @@ test "a dye that takes a freed name gives nothing to the cloth's baths" {
     if each(true, false) {
       rename(tab, "Indigo", "Gold")
     } else {
-      tab.type("Name of the new dye", "Gold")
-      tab.click("Add dye")
+      add_dye(tab, "Gold", "#7a4a26")
       enter(tab, "Jar of Gold", "100")
     }
   })
@@ -240,8 +241,7 @@ test "a renamed dye that's removed keeps its last name at the bench, and can be 
 
   expect texts(tab, ".words h2") == ["Dip in Marigold at full strength"]
   in_design(tab, () => {
-    tab.type("Name of the new dye", "Marigold")
-    tab.click("Add dye")
+    add_dye(tab, "Marigold", "#7a4a26")
     enter(tab, "Jar of Marigold", "30")
   })
 
@@ -285,7 +285,7 @@ test "one tab can finish a bath while another is renaming its dye" {
 
 test "a cloth that was saved before dyes could be renamed follows a rename too" {
   set_time_limit(120s)
-  tab = open_old_saves()
+  tab = open_saves_without_amounts()
   in_design(tab, () => rename(tab, "Indigo", "Vat blue"))
   expect texts(tab, ".words h2") == ["Dip in Vat blue at ½ strength"]
 }

@@ -1,5 +1,6 @@
 import test_tabs { css, open_tab, role, wait }
-import ../reading { enter, fill, open_weights, open_with_jars, region_fill, texts }
+import ../driving { enter, open_weights, open_with_jars }
+import ../reading { fill, region_fill, texts }
 
 with test_tabs
 

@@ -1,8 +1,7 @@
 // Which dye a bath calls for, once the shelf has changed under a cloth on the bench.
 import test_tabs { BrowserTab, css }
-import ../reading {
-  add_dye, enter, finish_steps, in_design, jar, open_weights, open_workshop, rename, texts,
-}
+import ../driving { add_dye, enter, finish_steps, in_design, open_weights, open_workshop, rename }
+import ../reading { jar, texts }
 
 with test_tabs
 

@@ -1,8 +1,8 @@
 import test_tabs { BrowserTab, css, open_tab, wait }
-import ../reading {
-  coated, draw_line, enter, exact_jars, fill, finish_steps, in_design, jar, start_with_jars,
-  open_workshop, region_fill, region_fills, shows_dialog_buttons, texts,
+import ../driving {
+  draw_line, enter, exact_jars, finish_steps, in_design, open_workshop, start_with_jars,
 }
+import ../reading { coated, fill, jar, region_fill, region_fills, shows_dialog_buttons, texts }
 
 with test_tabs
 

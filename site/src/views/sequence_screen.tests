@@ -1,7 +1,8 @@
 import json
-import test_tabs { BrowserTab, css, open_blank_tab, open_tab }
+import test_tabs { BrowserTab, css, open_tab }
 import ../design { Design }
-import ../reading { coated, enter, fill, region_fills, texts }
+import ../driving { enter }
+import ../reading { coated, fill, region_fills, texts }
 import ../rules/color { from_hex }
 import ../rules/dye { Bath }
 import ../shelves { stocked }
@@ -77,9 +78,9 @@ test "the screen follows another tab's changes, down to having nothing to dye" {
 
 // A sheet of A4 or Letter is a little wider than this between its margins.
 fn printed(saved: Design) -> BrowserTab {
-  tab = open_blank_tab()
-  tab.store(:local, "design", json.encode(saved))
-  tab.visit("/")
+  tab = open_tab("/")
+  tab.store(:unsent, "design", json.encode(saved))
+  tab.reload()
   tab.click("Sequence")
   tab.resize(700, 1000)
   tab.set_printing(true)

@@ -1,5 +1,6 @@
 import test_tabs { BrowserTab, css, open_blank_tab, open_tab }
-import ../reading { add_dye, enter, fill, open_weights, rename, texts }
+import ../driving { add_dye, enter, open_weights, rename }
+import ../reading { fill, texts }
 
 with test_tabs
 

@@ -1,5 +1,6 @@
 import test_tabs { BrowserTab, css, open_tab }
-import ../reading { draw_line, enter, texts }
+import ../driving { draw_line, enter }
+import ../reading { texts }
 
 with test_tabs
 

@@ -1,5 +1,6 @@
 import test_tabs { BrowserTab, css, open_tab }
-import ../reading { draw_line, enter, exact_jars, fill, open_weights, open_with_jars, texts }
+import ../driving { add_dye, draw_line, enter, exact_jars, open_weights, open_with_jars }
+import ../reading { fill, texts }
 
 with test_tabs
 
@@ -63,9 +64,7 @@ test "a short jar gives a weaker bath, whose color is flagged, and the page says
 test "two part-filled jars make up one color" {
   set_time_limit(120s)
   tab = indigo_ground("10.5")
-  enter(tab, "Color of the new dye", "#2a3f8f")
-  tab.type("Name of the new dye", "Navy")
-  tab.click("Add dye")
+  add_dye(tab, "Navy", "#2a3f8f")
   enter(tab, "Jar of Navy", "10.5")
   tab.click("Sequence")
   expect texts(tab, ".storyboard li:has(.amounts) p")

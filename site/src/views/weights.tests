@@ -1,5 +1,6 @@
 import test_tabs { css }
-import ../reading { enter, finish_steps, open_weights, texts }
+import ../driving { add_dye, enter, finish_steps, open_weights }
+import ../reading { texts }
 
 with test_tabs
 
@@ -48,8 +49,7 @@ test "a removed dye's percentage goes with it, and comes back with Undo" {
   tab = open_weights()
   enter(tab, "Full bath of Gold", "5")
   tab.click("Remove Gold")
-  tab.type("Name of the new dye", "Gold")
-  tab.click("Add dye")
+  add_dye(tab, "Gold", "#7a4a26")
   expect tab.value("Full bath of Gold") == "3.0"
   for _ in 0..2 { tab.click("Undo") }
   expect tab.value("Full bath of Gold") == "5.0"

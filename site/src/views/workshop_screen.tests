@@ -1,8 +1,6 @@
 import test_tabs { css, open_tab }
-import ../reading {
-  coated, enter, fill, finish_steps, open_old_saves, open_workshop, region_fill, region_fills,
-  texts,
-}
+import ../driving { enter, finish_steps, open_saves_without_amounts, open_workshop }
+import ../reading { coated, fill, region_fill, region_fills, texts }
 
 with test_tabs
 
@@ -112,7 +110,7 @@ test "starting another cloth asks first at every step, and not once the cloth is
 
 test "an old cloth opens at its step and has no amounts, even once it's revised" {
   set_time_limit(120s)
-  tab = open_old_saves()
+  tab = open_saves_without_amounts()
   expect tab.is_visible("Step 2 of 8") and tab.has_text(css(".words p"), "with ½ of the dye")
   for target in ["Done", "I missed a region", "Rings in step 1", "Use the revised sequence"] {
     tab.click(target)
