@@ -1,5 +1,7 @@
 import test_tabs { BrowserTab, css, open_tab }
-import ./driving { enter, exact_jars, finish_steps, in_design, open_workshop, start_with_jars }
+import ./driving {
+  click_all, enter, exact_jars, finish_steps, in_design, open_workshop, start_with_jars,
+}
 import ./reading { shows_dialog_buttons }
 
 with test_tabs
@@ -31,7 +33,7 @@ test "the jars' fields, a shortage and its dialog fit a phone" {
   expect not tab.overflows_horizontally(css("html")) and replan.y + replan.height < done.y
   tab.click("Replan with what I have")
   expect shows_dialog_buttons(tab, 320, 700)
-  for target in ["Cancel", "Sequence"] { tab.click(target) }
+  click_all(tab, ["Cancel", "Sequence"])
   expect not tab.overflows_horizontally(css("html"))
 }
 
@@ -155,7 +157,7 @@ test "every dialog's buttons stay in view while its contents scroll" {
     ["Workshop", "Start dyeing", "Done", "I missed a region", "Ground in step 1"],
   )
   tab = open_tab("/")
-  for target in targets { tab.click(target) }
+  click_all(tab, targets)
   for (width, height) in [(1280, 800), (390, 800), (320, 560), (800, 390)] {
     tab.resize(width, height)
     for distance in [-5000.0, 150.0, 5000.0] {

@@ -1,6 +1,10 @@
 // Ways for the page's tests to work it, and to bring it to a starting point.
 import test_tabs { BrowserTab, css, open_tab }
 
+pub fn click_all(tab: BrowserTab, labels: [Text]) {
+  for label in labels { tab.click(label) }
+}
+
 // Fills in a field and leaves it, which is when the page hears of the change.
 pub fn enter(tab: BrowserTab, label: Str, text: Str) {
   tab.type(label, text)
@@ -56,16 +60,14 @@ pub fn open_with_jars(grams: [Text]) -> BrowserTab {
 
 pub fn start_with_jars(grams: [Text], steps_done: Int) -> BrowserTab {
   tab = open_with_jars(grams)
-  for target in ["Workshop", "Start dyeing"] { tab.click(target) }
+  click_all(tab, ["Workshop", "Start dyeing"])
   finish_steps(tab, steps_done)
   tab
 }
 
 pub fn open_workshop(motif_name: Str) -> BrowserTab {
   tab = open_tab("/")
-  tab.click("Use {motif_name}")
-  tab.click("Workshop")
-  tab.click("Start dyeing")
+  click_all(tab, ["Use {motif_name}", "Workshop", "Start dyeing"])
   tab
 }
 

@@ -1,6 +1,6 @@
 // What becomes of a design that an earlier page saved in the area that a crash can lose.
 import test_tabs { BrowserTab, open_tab }
-import ../driving { draw_line, enter, open_weights, rename }
+import ../driving { click_all, draw_line, enter, open_weights, rename }
 import ../reading { jar, texts }
 
 with test_tabs
@@ -10,10 +10,10 @@ fn open_design_left_in_local() -> BrowserTab {
   tab = open_weights()
   tab.click("Draw one")
   draw_line(tab)
-  for target in ["Save motif", "Use Sankofa"] { tab.click(target) }
+  click_all(tab, ["Save motif", "Use Sankofa"])
   enter(tab, "Jar of Gold", "30")
   rename(tab, "Gold", "Ochre")
-  for target in ["Workshop", "Start dyeing", "Done", "Done"] { tab.click(target) }
+  click_all(tab, ["Workshop", "Start dyeing", "Done", "Done"])
   tab.store(:local, "design", tab.stored(:unsent, "design"))
   tab.store(:unsent, "design", none)
   tab.reload()
@@ -48,7 +48,7 @@ test "it isn't lost if there's no room to move it" {
   set_time_limit(180s)
   tab = open_design_left_in_local()
   tab.set_storage_full(true)
-  for target in ["Design", "Use Hibiscus"] { tab.click(target) }
+  click_all(tab, ["Design", "Use Hibiscus"])
   tab.set_storage_full(false)
   if each(true, false) { tab.click("Use Jamestown") }
   tab.reload()
@@ -69,9 +69,9 @@ test "it never takes the place of a later design" {
   set_time_limit(180s)
   tab = open_design_left_in_local()
   stale = tab.stored(:local, "design")
-  for target in ["Design", "Use Hibiscus"] { tab.click(target) }
+  click_all(tab, ["Design", "Use Hibiscus"])
   tab.store(:local, "design", stale)
   tab.reload()
-  for target in ["Design", "Strict"] { tab.click(target) }
+  click_all(tab, ["Design", "Strict"])
   expect tab.is_visible("Petals")
 }

@@ -1,8 +1,8 @@
 // What becomes of the jars as a cloth is dyed.
 import test_tabs { BrowserTab, css, open_tab }
 import ../driving {
-  add_dye, enter, exact_jars, finish_steps, in_design, open_saves_without_amounts, rename,
-  start_with_jars,
+  add_dye, click_all, enter, exact_jars, finish_steps, in_design, open_saves_without_amounts,
+  rename, start_with_jars,
 }
 import ../reading { jar, texts }
 
@@ -37,11 +37,11 @@ test "a change that's made before a bath and undone after it doesn't return the 
   (label, changed, original) = each((weight, "1400", "700"), ("Jar of Gold", "50", "79.0"))
   tab = start_full(1)
   in_design(tab, () => enter(tab, label, changed))
-  for target in ["Done", "Design", "Undo"] { tab.click(target) }
+  click_all(tab, ["Done", "Design", "Undo"])
   expect (tab.value(label), tab.value("Jar of Gold")) == (original, "79.0")
 
   // Nor does redoing it after Back take the dye again.
-  for target in ["Workshop", "Back", "Design", "Redo"] { tab.click(target) }
+  click_all(tab, ["Workshop", "Back", "Design", "Redo"])
   expect tab.value("Jar of Gold") == if label == weight { "100.0" } else { "50.0" }
 }
 
@@ -74,7 +74,7 @@ test "between Undo and Back, a reload or a percentage invents no dye, and an ent
   (label, typed, after_back) = each(("Full bath of Gold", "2", "5.0"), ("Jar of Gold", "1", "22.0"))
   tab = start_with_jars(List.filled(4, ""), 1)
   in_design(tab, () => for grams in ["5", "50"] { enter(tab, "Jar of Gold", grams) })
-  for target in ["Done", "Design", "Undo"] { tab.click(target) }
+  click_all(tab, ["Done", "Design", "Undo"])
   tab.reload()
   in_design(tab, () => enter(tab, label, typed))
   tab.click("Back")
@@ -85,14 +85,12 @@ test "a bath that's ticked as already taken is counted, unless that's canceled o
   set_time_limit(120s)
   tab = start_full(4)
   for (choice, left) in [("Cancel", "100.0"), ("Carry on as before", "89.5")] {
-    for target in [
+    click_all(tab, [
       "I missed a region",
       "Sun in step 4",
       "The cloth has already been in this Camwood red bath",
       choice,
-    ] {
-      tab.click(target)
-    }
+    ])
 
     expect jar(tab, "Camwood red") == left
   }
@@ -142,7 +140,7 @@ test "a recolored dye is counted, and a removed or blank one isn't, even by Back
 test "starting another cloth returns nothing, and nor does clearing the bench" {
   set_time_limit(120s)
   tab = start_full(2)
-  for target in ["Sequence", "Start dyeing", "Start anyway"] { tab.click(target) }
+  click_all(tab, ["Sequence", "Start dyeing", "Start anyway"])
   expect jar(tab, "Gold") == "79.0"
   finish_steps(tab, 19)
   tab.click("Clear the bench")
@@ -202,11 +200,9 @@ test "undoing a rename neither returns dye nor takes it, whenever the cloth was 
   set_time_limit(120s)
   tab = start_full(0)
   in_design(tab, () => rename(tab, "Gold", "Marigold"))
-  if each(true, false) {
-    for target in ["Sequence", "Start dyeing", "Start anyway"] { tab.click(target) }
-  }
+  if each(true, false) { click_all(tab, ["Sequence", "Start dyeing", "Start anyway"]) }
 
-  for target in ["Done", "Done", "Design", "Undo"] { tab.click(target) }
+  click_all(tab, ["Done", "Done", "Design", "Undo"])
   expect jar(tab, "Gold") == "79.0"
   tab.click("Back")
   expect texts(tab, ".words h2") == ["Dip in Gold at full strength"]

@@ -1,6 +1,8 @@
 // Which dye a bath calls for, once the shelf has changed under a cloth on the bench.
 import test_tabs { BrowserTab, css }
-import ../driving { add_dye, enter, finish_steps, in_design, open_weights, open_workshop, rename }
+import ../driving {
+  add_dye, click_all, enter, finish_steps, in_design, open_weights, open_workshop, rename,
+}
 import ../reading { jar, texts }
 
 with test_tabs
@@ -11,7 +13,7 @@ fn at_violet_bath(name: Str) -> BrowserTab {
   enter(tab, "Target for Border", "#8a2be2")
   tab.click("Add a dye for Border")
   rename(tab, "Border dye", name)
-  for target in ["Workshop", "Start dyeing"] { tab.click(target) }
+  click_all(tab, ["Workshop", "Start dyeing"])
   finish_steps(tab, 12)
   tab
 }
@@ -29,7 +31,7 @@ test "a suggested dye doesn't take the baths of one that was undone or removed" 
   )
   tab = at_violet_bath(name)
   in_design(tab, () => {
-    for target in presses { tab.click(target) }
+    click_all(tab, presses)
     enter(tab, "Target for Border", "#39e600")
     tab.click("Add a dye for Border")
     expect texts(tab, ".dyes strong")[4] == suggested
@@ -85,7 +87,7 @@ test "a bath says that its dye is removed or recolored, and no other dye is rena
 
   in_design(tab, () => tab.click("Remove Gold"))
   finish_steps(tab, 18)
-  for target in ["Clear the bench", "Design"] { tab.click(target) }
+  click_all(tab, ["Clear the bench", "Design"])
   rename(tab, "Indigo", "gold")
   expect texts(tab, ".dyes strong") == ["Camwood red", "Turquoise", "gold"]
 }
@@ -105,9 +107,7 @@ test "if Redo gives a removed dye's name to another, the step says that they dif
   tab = open_weights()
   tab.click("Remove Gold")
   rename(tab, "Indigo", "Gold")
-  for target in ["Undo", "Undo", "Workshop", "Start dyeing", "Done", "Design", "Redo", "Redo"] {
-    tab.click(target)
-  }
+  click_all(tab, ["Undo", "Undo", "Workshop", "Start dyeing", "Done", "Design", "Redo", "Redo"])
 
   in_design(tab, () => enter(tab, "Jar of Gold", "100"))
   expect texts(tab, ".words .changed-dye")

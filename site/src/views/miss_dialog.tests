@@ -1,6 +1,6 @@
 import test_tabs { BrowserTab, css, open_tab, wait }
 import ../driving {
-  draw_line, enter, exact_jars, finish_steps, in_design, open_workshop, start_with_jars,
+  click_all, draw_line, enter, exact_jars, finish_steps, in_design, open_workshop, start_with_jars,
 }
 import ../reading { coated, fill, jar, region_fill, region_fills, shows_dialog_buttons, texts }
 
@@ -103,12 +103,10 @@ test "when a stain puts a target out of reach, there's still a choice of outcome
 
 test "a revision can use a dye that was added after the cloth was started" {
   tab = open_tab("/")
-  for target in [
+  click_all(tab, [
     "Remove Camwood red", "Workshop", "Start dyeing", "Start anyway", "Done", "Design", "Undo",
     "Workshop",
-  ] {
-    tab.click(target)
-  }
+  ])
 
   tab.click("I missed a region")
   tab.click("Egg and dots in step 1")
@@ -159,10 +157,10 @@ test "any step that changes the cloth can be reported as taken, just as if Done 
   tab = open_workshop("Sankofa")
   finish_steps(tab, done)
   expect texts(tab, ".words h2") == [title]
-  for target in ["I missed a region", "Ground in step 1"] { tab.click(target) }
+  click_all(tab, ["I missed a region", "Ground in step 1"])
   tab.click(css("dialog .alert input"))
   reported = revision(tab)
-  for target in ["Cancel", "Done", "I missed a region", "Ground in step 1"] { tab.click(target) }
+  click_all(tab, ["Cancel", "Done", "I missed a region", "Ground in step 1"])
   expect revision(tab) == reported
 }
 
@@ -199,7 +197,7 @@ test "a miss that was reported by mistake can be withdrawn later" {
 
 test "one miss can be withdrawn as another is reported, and Cancel changes nothing" {
   tab = recorded_sun()
-  for target in ["I missed a region", "Sun in step 4", "Leaves in step 4"] { tab.click(target) }
+  click_all(tab, ["I missed a region", "Sun in step 4", "Leaves in step 4"])
   expect texts(tab, ".damage") == ["Unplanned dye has reached: Leaves. It can't be taken out."]
   expect texts(tab, ".carry-on .verdict") == ["Off target: Leaves"]
   expect region_fill(tab, ".carry-on", 4) == "#2d1905"
@@ -210,7 +208,7 @@ test "one miss can be withdrawn as another is reported, and Cancel changes nothi
   expect tab.is_checked("Sun in step 4") and tab.count(css(".waxings :checked")) == 1
 
   // Ticks that are put back as they were leave nothing to choose.
-  for target in ["Sun in step 4", "Sun in step 4"] { tab.click(target) }
+  click_all(tab, ["Sun in step 4", "Sun in step 4"])
   expect texts(tab, "dialog footer button") == ["Cancel"]
 }
 
@@ -218,15 +216,11 @@ test "a miss can be withdrawn from a finished cloth" {
   set_time_limit(120s)
   tab = open_workshop("Sankofa")
   finish_steps(tab, 3)
-  for target in ["I missed a region", "Ground in step 1", "Use the revised sequence"] {
-    tab.click(target)
-  }
+  click_all(tab, ["I missed a region", "Ground in step 1", "Use the revised sequence"])
 
   while tab.is_visible("Done") { tab.click("Done") }
   come_back_later(tab)
-  for target in ["I missed a region", "Ground in step 1", "Carry on as before"] {
-    tab.click(target)
-  }
+  click_all(tab, ["I missed a region", "Ground in step 1", "Carry on as before"])
 
   expect tab.is_visible("Ayekoo! Your cloth is finished.")
   expect texts(tab, ".verdict") == ["Every color is on target"]
@@ -238,17 +232,13 @@ test "withdrawing a miss brings back the boil-out that its revision dropped" {
   tab = open_tab("/")
   tab.click("Draw one")
   draw_line(tab)
-  for target in ["Save motif", "Workshop", "Start dyeing"] { tab.click(target) }
+  click_all(tab, ["Save motif", "Workshop", "Start dyeing"])
   finish_steps(tab, 3)
-  for target in ["I missed a region", "Region 1 in step 1", "Use the revised sequence"] {
-    tab.click(target)
-  }
+  click_all(tab, ["I missed a region", "Region 1 in step 1", "Use the revised sequence"])
 
   expect texts(tab, ".words p") == ["It took 1 bath, 0 waxings, 0 boil-outs."]
   come_back_later(tab)
-  for target in ["I missed a region", "Region 1 in step 1", "Carry on as before"] {
-    tab.click(target)
-  }
+  click_all(tab, ["I missed a region", "Region 1 in step 1", "Carry on as before"])
 
   expect texts(tab, ".words > *")[..2] == ["Step 4 of 5", "Boil out the wax"]
   expect texts(tab, ".verdict") == ["Every color is on target"]
@@ -274,14 +264,14 @@ test "Back withdraws nothing, and the waxing names its miss" {
   expect texts(tab, ".words .alert") == ["Recorded as missed here: Sun"]
   expect texts(tab, ".verdict") == ["Off target: Sun"]
 
-  for target in ["I missed a region", "Sun in step 4", "Carry on as before"] { tab.click(target) }
+  click_all(tab, ["I missed a region", "Sun in step 4", "Carry on as before"])
   expect texts(tab, ".to-wax li") == ["Sun", "Leaves"] and tab.count(css(".words .alert")) == 0
 }
 
 test "a miss that she has gone back past is kept by carrying on, and isn't forgotten unsaid" {
   set_time_limit(120s)
   tab = recorded_sun()
-  for target in ["Back", "Back", "I missed a region", "Border in step 1"] { tab.click(target) }
+  click_all(tab, ["Back", "Back", "I missed a region", "Border in step 1"])
   expect tab.has_text(css(".replaced"), "forgets these misses: Sun in step 4")
   carries_on = each(true, false)
   tab.click(if carries_on { "Carry on as before" } else { "Use the revised sequence" })
@@ -293,9 +283,7 @@ test "a miss that she has gone back past is kept by carrying on, and isn't forgo
 
 test "withdrawing one miss doesn't deny the stain of another" {
   tab = miss_the_sun(5)
-  for target in ["Leaves in step 4", "Carry on as before", "I missed a region", "Sun in step 4"] {
-    tab.click(target)
-  }
+  click_all(tab, ["Leaves in step 4", "Carry on as before", "I missed a region", "Sun in step 4"])
 
   expect texts(tab, ".damage") == ["No harm has been done so far, beyond what's already recorded."]
   expect texts(tab, ".carry-on .verdict") == ["Off target: Leaves"]
@@ -308,7 +296,7 @@ fn miss_after(steps_done: Int, change_shelf: fn(BrowserTab)) -> BrowserTab {
   finish_steps(tab, steps_done)
   tab.click("Design")
   change_shelf(tab)
-  for target in ["Workshop", "I missed a region", "Sun in step 4"] { tab.click(target) }
+  click_all(tab, ["Workshop", "I missed a region", "Sun in step 4"])
   tab
 }
 
@@ -403,7 +391,7 @@ test "a shortage is named long before its bath, and she can carry on regardless"
   tab = short_of_indigo(3)
   expect tab.is_visible("Step 4 of 19") and tab.count(css(".short-bath")) == 0
   in_design(tab, () => enter(tab, "Jar of Camwood red", "20"))
-  for target in ["Replan with what I have", "Carry on as before"] { tab.click(target) }
+  click_all(tab, ["Replan with what I have", "Carry on as before"])
   expect tab.is_visible("You're carrying on as before.") and tab.is_visible("Step 4 of 19")
   expect texts(tab, ".shortage p")
     == ["There isn't enough dye to finish. Camwood red is 1.0 g short. Indigo is 4.8 g short."]
@@ -416,7 +404,7 @@ test "a bath that's ticked as already taken isn't there to plan with" {
   tab = start_with_jars(exact_jars, 4)
   in_design(tab, () => enter(tab, "Jar of Camwood red", "15"))
   targets: List<Text> = each(["Replan with what I have"], ["I missed a region", "Sun in step 4"])
-  for target in targets { tab.click(target) }
+  click_all(tab, targets)
 
   expect tab.has_text(css(".dye-taken"), "Camwood red")
   tab.click("The cloth has already been in this Camwood red bath")
@@ -430,9 +418,7 @@ test "replanning keeps a miss that's on record" {
   set_time_limit(120s)
   tab = recorded_sun()
   in_design(tab, () => enter(tab, "Jar of Indigo", "11"))
-  for target in ["Replan with what I have", "Use the revised sequence", "I missed a region"] {
-    tab.click(target)
-  }
+  click_all(tab, ["Replan with what I have", "Use the revised sequence", "I missed a region"])
 
   expect tab.is_checked("Sun in step 4")
 }

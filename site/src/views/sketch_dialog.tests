@@ -1,5 +1,5 @@
 import test_tabs { BrowserTab, css, open_tab }
-import ../driving { draw_line, enter }
+import ../driving { click_all, draw_line, enter }
 import ../reading { texts }
 
 with test_tabs
@@ -157,7 +157,7 @@ test "a region is kept if it's only a Fine dot" {
   tab = open_pad()
   tab.click("Draw Region 2")
   draw_line(tab)
-  for target in ["Draw Region 3", "Fine", "Once"] { tab.click(target) }
+  click_all(tab, ["Draw Region 3", "Fine", "Once"])
   tab.point_at(css(".pad"), 200.0, 220.0)
   tab.pointer_down()
   tab.pointer_up()
@@ -185,13 +185,13 @@ test "a saved motif keeps a hidden region until it's redrawn" {
   expect texts(tab, ".dropped") == ["Region 3 can't be seen, and will be dropped."]
   tab.click("Cancel")
   expect texts(tab, ".regions strong") == ["Ground", "Region 2", "Region 3"]
-  for target in ["Redraw", "Save motif"] { tab.click(target) }
+  click_all(tab, ["Redraw", "Save motif"])
   expect texts(tab, ".regions strong") == ["Ground", "Region 2"]
   expect tab.value("Target for Region 2") == "#f0b51c"
 }
 
 test "a saved region whose strokes are all undone is named too" {
   tab = draw_twice("Bold", "Fine")
-  for target in ["Save motif", "Redraw", "Undo a stroke"] { tab.click(target) }
+  click_all(tab, ["Save motif", "Redraw", "Undo a stroke"])
   expect texts(tab, ".dropped") == ["Region 2 can't be seen, and will be dropped."]
 }

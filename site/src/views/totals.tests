@@ -1,5 +1,5 @@
 import test_tabs { BrowserTab, css, open_tab }
-import ../driving { add_dye, draw_line, enter, exact_jars, open_weights, open_with_jars }
+import ../driving { add_dye, click_all, draw_line, enter, exact_jars, open_weights, open_with_jars }
 import ../reading { fill, texts }
 
 with test_tabs
@@ -54,7 +54,7 @@ test "a short jar gives a weaker bath, whose color is flagged, and the page says
   tab.click("Start dyeing")
   expect texts(tab, "dialog .shortfalls strong") == ["Ground"]
 
-  for target in ["Not yet", "Design"] { tab.click(target) }
+  click_all(tab, ["Not yet", "Design"])
   enter(tab, "Jar of Indigo", "21.0")
   tab.click("Sequence")
   expect baths(tab) == ["Indigo at full strength, then dry", "21.0 g in 14.0 liters"]

@@ -1,5 +1,5 @@
 import test_tabs { css }
-import ../driving { add_dye, enter, finish_steps, open_weights }
+import ../driving { add_dye, click_all, enter, finish_steps, open_weights }
 import ../reading { texts }
 
 with test_tabs
@@ -58,7 +58,7 @@ test "a removed dye's percentage goes with it, and comes back with Undo" {
 test "a started cloth keeps its amounts, and a revision's new baths take today's percentages" {
   set_time_limit(120s)
   tab = open_weights()
-  for target in ["Workshop", "Start dyeing"] { tab.click(target) }
+  click_all(tab, ["Workshop", "Start dyeing"])
 
   // At step 4 the revision only adds the missed wax. At step 10 it has a bath of its own.
   (done, indigo_bath) = each((3, "15.8 g in 14.0 liters"), (9, "31.5 g in 14.0 liters"))
@@ -69,9 +69,7 @@ test "a started cloth keeps its amounts, and a revision's new baths take today's
   tab.click("Workshop")
   expect texts(tab, ".storyboard .amounts").last() == "15.8 g in 14.0 liters"
 
-  for target in ["I missed a region", "Ground in step 1", "Use the revised sequence"] {
-    tab.click(target)
-  }
+  click_all(tab, ["I missed a region", "Ground in step 1", "Use the revised sequence"])
 
   expect texts(tab, ".storyboard p").has("Indigo at ¾ strength, then dry")
   expect texts(tab, ".storyboard .amounts").has(indigo_bath)

@@ -1,5 +1,5 @@
 import test_tabs { css, open_tab }
-import ../driving { enter, finish_steps, open_saves_without_amounts, open_workshop }
+import ../driving { click_all, enter, finish_steps, open_saves_without_amounts, open_workshop }
 import ../reading { coated, fill, region_fill, region_fills, texts }
 
 with test_tabs
@@ -93,7 +93,7 @@ test "the cloth on the bench starts in the color that was entered for it" {
 
 test "a cloth that's having its first waxing isn't replaced unasked" {
   tab = open_workshop("Adinkrahene")
-  for target in ["Design", "Use Hibiscus", "Sequence", "Start dyeing"] { tab.click(target) }
+  click_all(tab, ["Design", "Use Hibiscus", "Sequence", "Start dyeing"])
   expect tab.is_visible("Your Adinkrahene cloth is at step 1 of 14. Starting another forgets it.")
 }
 
@@ -101,10 +101,10 @@ test "starting another cloth asks first at every step, and not once the cloth is
   set_time_limit(240s)
   tab = open_workshop("Adinkrahene")
   while tab.is_visible("Done") {
-    for target in ["Sequence", "Start dyeing", "Not yet", "Workshop", "Done"] { tab.click(target) }
+    click_all(tab, ["Sequence", "Start dyeing", "Not yet", "Workshop", "Done"])
   }
 
-  for target in ["Sequence", "Start dyeing"] { tab.click(target) }
+  click_all(tab, ["Sequence", "Start dyeing"])
   expect tab.is_visible("Step 1 of 14")
 }
 
@@ -112,9 +112,7 @@ test "an old cloth opens at its step and has no amounts, even once it's revised"
   set_time_limit(120s)
   tab = open_saves_without_amounts()
   expect tab.is_visible("Step 2 of 8") and tab.has_text(css(".words p"), "with ½ of the dye")
-  for target in ["Done", "I missed a region", "Rings in step 1", "Use the revised sequence"] {
-    tab.click(target)
-  }
+  click_all(tab, ["Done", "I missed a region", "Rings in step 1", "Use the revised sequence"])
 
   expect tab.count(css(".storyboard .amounts")) == 0
   tab.click("Sequence")
