@@ -10,7 +10,7 @@ import ./plan { Goal }
 import ./planner
 import ./ration
 import ./rescue
-import ./samples { can_reach_within, dip, distinct_dyes, measured, white }
+import ./samples { can_reach_within, dip, distinct_dyes, dyed, measured, white }
 import ./stock { Supply }
 
 data Case { goal: Goal, dyes: List<Dye>, supply: Supply }
@@ -26,7 +26,7 @@ fn with_a_gram_to_spare(seed: Int) -> Case {
   var targets = List<Color>()
   for _ in 0..100 {
     baths = List.filled_by(1 + rng.below(3), _ => dip(dyes[rng.below(4)], rng.below(4) + 1))
-    alone = Goal { targets: Cloth(white, 1).after_all(baths).colors(), tolerance }
+    alone = Goal { targets: [dyed(baths)], tolerance }
     if targets.size < 8 and can_reach_within(Cloth(white, 1), alone, dyes, spared, 3) {
       targets += alone.targets
     }

@@ -1,7 +1,8 @@
 import colors { Color }
 import ./color { Tolerance, from_hex }
 import ./samples {
-  blue, can_reach, dip, green, hexes, is_workable, scattered, scattered_dye, white, yellow,
+  Pick, blue, can_reach, dip, dips, dyed, green, hexes, is_workable, mixed, scattered,
+  scattered_dye, white, yellow,
 }
 
 fn plan_for(targets: [Color], dyes: [Dye]) -> Plan {
@@ -59,11 +60,7 @@ test "any plan can be followed, and flags only what no three baths reach" (
 
 // The baths that one region of a half-finished cloth has had, and those that would finish it. The
 // past may include a dye that's no longer on the shelf.
-data Story { past: [(u8, dye.Strength)?; 2], future: [(u8, dye.Strength)?; 4], is_waxed: Bool }
-
-fn dips(picks: [(u8, dye.Strength)?], dyes: [Dye]) -> List<Step> {
-  picks.filter_map(pick => pick.map(((at, strength)) => dip(dyes[Int(at) % dyes.size], strength)))
-}
+data Story { past: [Pick?; 2], future: [Pick?; 4], is_waxed: Bool }
 
 fn half_finished(undyed: Color, stories: [Story], dyes: [Dye], is_wet: Bool) -> Cloth {
   regions = List.filled_by(stories.size, region => region)
@@ -121,26 +118,21 @@ test "every small cloth is finished as well as it can be" {
 }
 
 test "targets that were mixed from the dyes are all met" (
-  mixes: [[(u8, dye.Strength); 3]; 6],
+  mixes: [[Pick; 3]; 6],
   dye_seeds: [u32; 3],
 ) {
   dyes = dye_seeds.map(scattered_dye)
-  targets = mixes.map(mix => {
-    Cloth(white, 1)
-      .after_all(mix.map(((pick, strength)) => dip(dyes[pick % 3], strength)))
-      .color_of(0)
-  })
-
+  targets = mixes.map(mix => mixed(mix.map(pick => some(pick)), dyes))
   expect plan_for(targets, dyes).flagged.is_empty()
 }
 
 test "another dye never costs a color, and takes more work only for a nearer one" (
-  mixes: [[(u8, dye.Strength)?; 4]; 6],
+  mixes: [[Pick?; 4]; 6],
   dye_seeds: [u32; 4],
   tolerance: Tolerance,
 ) {
   dyes = dye_seeds.map(scattered_dye)
-  targets = mixes.map(mix => Cloth(white, 1).after_all(dips(mix, dyes[..3])).color_of(0))
+  targets = mixes.map(mix => mixed(mix, dyes[..3]))
   before = find(Goal { targets, tolerance }, Cloth(white, 6), dyes[..3])
   after = find(Goal { targets, tolerance }, Cloth(white, 6), dyes)
   expect after.flagged.all(region => before.flagged.has(region))
@@ -153,7 +145,7 @@ test "another dye never costs a color, and takes more work only for a nearer one
 test "a new dye can meet its target, and keep one that's only met by riding through four baths" {
   pale = Dye { name: "Pale", color: from_hex(0xc0c0c0) }
   grays = [0xc0c0c0, 0x919191, 0x6d6d6d].map(rgb => from_hex(u32(rgb)))
-  deep = Cloth(white, 1).after_all([dip(pale), dip(pale), dip(pale), dip(yellow)]).color_of(0)
+  deep = dyed([dip(pale), dip(pale), dip(pale), dip(yellow)])
   targets = grays + [yellow.color, deep, blue.color]
   expect plan_for(targets, [pale, yellow]).flagged == [5]
   expect plan_for(targets, [pale, yellow, blue]).flagged.is_empty()

@@ -2,26 +2,14 @@ import colors { Color }
 import ./amounts
 import ./cloth { Step }
 import ./color { Tolerance, from_hex }
-import ./dye { Strength }
 import ./samples {
-  blue, can_reach_within, dip, distinct_dyes, green, is_workable, measured, white, within_jars,
-  yellow,
+  Pick, blue, can_reach_within, dip, distinct_dyes, dyed, green, is_workable, measured, mixed,
+  spread, white, within_jars, yellow,
 }
 
 fn plans_for(targets: [Color], dyes: [Dye], holds: [Int], tolerance: Tolerance = :strict) -> Plans {
   find(Goal { targets, tolerance }, Cloth(white, targets.size), dyes, measured(dyes, holds))
 }
-
-fn mixed(mixes: [[(u8, Strength)?; 3]], dyes: [Dye]) -> List<Color> {
-  mixes.map(mix => {
-    dips =
-      mix.filter_map(pick => pick.map(((at, strength)) => dip(dyes[Int(at) % dyes.size], strength)))
-    Cloth(white, 1).after_all(dips).color_of(0)
-  })
-}
-
-// Generated numbers lean toward zero, so this spreads them from an empty jar to two full baths.
-fn spread(seed: u16) -> Int { Int(seed) * 97 % 421 }
 
 test "a short jar gives a weaker bath, and an empty one gives none" {
   (holds, strengths): (Int, List<Int>) = each((210, [4]), (209, [3]), (53, [1]), (52, []), (0, []))
@@ -39,7 +27,7 @@ test "another dye makes up for one that has run out" {
 
 test "a bath that the usual plan repeats to save a boil-out is shared when its jar is short" {
   red = Dye { name: "Red", color: from_hex(0xff6060) }
-  (dyes, scrap) = ([yellow, blue, red], Cloth(white, 1))
+  dyes = [yellow, blue, red]
   mixes: List<List<Step>> = [
     [dip(yellow)],
     [dip(blue)],
@@ -47,19 +35,20 @@ test "a bath that the usual plan repeats to save a boil-out is shared when its j
     [dip(blue), dip(red)],
     [],
   ]
-  found = plans_for(mixes.map(mix => scrap.after_all(mix).color_of(0)), dyes, [210, 210, 210])
+  found = plans_for(mixes.map(mix => dyed(mix)), dyes, [210, 210, 210])
   expect (found.usual.bath_count(), found.usual.boil_out_count()) == (4, 2)
   expect (found.fitted.bath_count(), found.fitted.boil_out_count()) == (3, 3)
   expect found.fitted.flagged.is_empty()
 }
 
 test "with blank jars, the plan is the planner's own, whatever the weight" (
-  mixes: [[(u8, Strength)?; 3]; 5],
+  mixes: [[Pick?; 3]; 5],
   dye_seeds: [u32; 4],
   weight: amounts.Weight,
 ) {
   dyes = distinct_dyes(dye_seeds)
-  (goal, start) = (Goal { targets: mixed(mixes, dyes), tolerance: :close }, Cloth(white, 5))
+  (goal, start) =
+    (Goal { targets: mixes.map(mix => mixed(mix, dyes)), tolerance: :close }, Cloth(white, 5))
   steps = find(goal, start, dyes[..3], Supply { weight }).fitted.steps
   expect steps.map(step => if step is :dip(bath) { dip(bath.dye, bath.strength) } else { step })
     == planner.find(goal, start, dyes[..3]).steps
@@ -67,13 +56,13 @@ test "with blank jars, the plan is the planner's own, whatever the weight" (
 
 // A bath is rounded up by under a tenth of a gram, and a gram spare covers any number here.
 test "a plan fits the jars, and meets each color that three baths could with a gram to spare" (
-  mixes: [[(u8, Strength)?; 3]; 6],
+  mixes: [[Pick?; 3]; 6],
   dye_seeds: [u32; 3],
   jar_seeds: [u16; 3],
   tolerance: Tolerance,
 ) {
   (dyes, holds) = (distinct_dyes(dye_seeds), jar_seeds.map(spread))
-  targets = mixed(mixes, dyes)
+  targets = mixes.map(mix => mixed(mix, dyes))
   found = plans_for(targets, dyes, holds, tolerance).fitted
   expect is_workable(found.start, found.steps) and within_jars(found.steps, dyes, holds)
   for region in found.flagged {
@@ -83,12 +72,12 @@ test "a plan fits the jars, and meets each color that three baths could with a g
 }
 
 test "a lone color is met with none to spare" (
-  mix: [(u8, Strength)?; 3],
+  mix: [Pick?; 3],
   dye_seeds: [u32; 3],
   quarters: [u8; 3],
 ) {
   (dyes, holds) = (distinct_dyes(dye_seeds), quarters.map(dose => (Int(dose % 9) * 105 + 1) / 2))
-  goal = Goal { targets: mixed([mix], dyes), tolerance: :strict }
+  goal = Goal { targets: [mixed(mix, dyes)], tolerance: :strict }
   expect plans_for(goal.targets, dyes, holds).fitted.flagged.is_empty()
     == can_reach_within(Cloth(white, 1), goal, dyes, holds, 3)
 }
@@ -106,8 +95,7 @@ fn can_give(doses: [Int], sums: Set<Int>, holds: Int) -> Bool {
 test "shades of one dye are all met if any baths that fit the jar would do it, to the last tenth" {
   chosen = each(1..64)
   doses = [1, 2, 3, 4, 5, 6].filter(dose => ((chosen >> (dose - 1)) & 1) == 1)
-  targets =
-    doses.map(dose => Cloth(white, 1).after_all(List.filled(dose, dip(blue, 1))).color_of(0))
+  targets = doses.map(dose => dyed(List.filled(dose, dip(blue, 1))))
   least = (doses[doses.size - 1] * 105) / 2
   for holds in least - 1..=least + 3 {
     expect plans_for(targets, [blue], [holds]).fitted.flagged.is_empty()
@@ -116,12 +104,12 @@ test "shades of one dye are all met if any baths that fit the jar would do it, t
 }
 
 test "another dye does no harm whatever its jar holds, and a usual plan that does none is kept" (
-  mixes: [[(u8, Strength)?; 3]; 5],
+  mixes: [[Pick?; 3]; 5],
   dye_seeds: [u32; 4],
   jar_seeds: [u16; 4],
 ) {
   (dyes, holds) = (distinct_dyes(dye_seeds), jar_seeds.map(seed => 2 * spread(seed)))
-  targets = mixed(mixes, dyes)
+  targets = mixes.map(mix => mixed(mix, dyes))
   (before, after) =
     (plans_for(targets, dyes[..3], holds[..3]).fitted, plans_for(targets, dyes, holds))
   expect is_harmless(after.fitted, before)

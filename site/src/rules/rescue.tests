@@ -4,8 +4,8 @@ import ./amounts { Weight }
 import ./color { from_hex }
 import ./plan { Goal }
 import ./samples {
-  blue, can_reach, can_reach_within, dip, distinct_dyes, green, hexes, is_workable, measured,
-  scattered, scattered_dye, white, within_jars, yellow,
+  Pick, blue, can_reach, can_reach_within, dip, distinct_dyes, green, hexes, is_workable, measured,
+  mixed, scattered, scattered_dye, spread, white, within_jars, yellow,
 }
 
 fn job_at(
@@ -76,16 +76,12 @@ test "a revision records the miss, and accepts only what its preview flagged" {
 }
 
 test "after any misses, the revised job can be followed, and ends as its preview did" (
-  mixes: [[(u8, dye.Strength); 2]; 5],
+  mixes: [[Pick; 2]; 5],
   dye_seeds: [u32; 3],
   slips: [(u8, u8, Bool); 3],
 ) {
   dyes = dye_seeds.map(scattered_dye)
-  targets = mixes.map(
-    mix => Cloth(white, 1)
-      .after_all(mix.map(((pick, strength)) => dip(dyes[pick % 3], strength)))
-      .color_of(0)
-  )
+  targets = mixes.map(mix => mixed(mix.map(pick => some(pick)), dyes))
   var current = job_at(
     targets,
     planner.find(Goal { targets, tolerance: :strict }, Cloth(white, 5), dyes).steps,
@@ -260,20 +256,17 @@ test "a lower percentage can make the same baths fit" {
 }
 
 test "a revision fits the jars, and loses a target only when carrying on is short" (
-  mixes: [[(u8, dye.Strength); 2]; 5],
+  mixes: [[Pick; 2]; 5],
   dye_seeds: [u32; 3],
   jar_seeds: [u16; 3],
   steps_done: u8,
-  pick: u8?,
+  miss_pick: u8?,
 ) {
-  (dyes, holds) = (distinct_dyes(dye_seeds), jar_seeds.map(seed => Int(seed) * 97 % 421))
-  targets = mixes.map(mix => {
-    Cloth(white, 1).after_all(mix.map(((at, strength)) => dip(dyes[at % 3], strength))).color_of(0)
-  })
-
+  (dyes, holds) = (distinct_dyes(dye_seeds), jar_seeds.map(spread))
+  targets = mixes.map(mix => mixed(mix.map(pick => some(pick)), dyes))
   current = weighed_job(targets, dyes, steps_done % 12)
   listed = current.possible_misses()
-  misses: List<Miss> = if pick is some(at) and not listed.is_empty() {
+  misses: List<Miss> = if miss_pick is some(at) and not listed.is_empty() {
     [listed[at % listed.size]]
   } else {
     []

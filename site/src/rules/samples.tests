@@ -13,6 +13,23 @@ pub const blue = Dye { name: "Blue", color: from_hex(0x3399cc) }
 
 pub fn dip(chosen: Dye, strength: Strength = 4) -> Step { :dip(Bath { dye: chosen, strength }) }
 
+// The color that these baths give a white scrap.
+pub fn dyed(baths: [Step]) -> Color { Cloth(white, 1).after_all(baths).color_of(0) }
+
+// A generated bath, whose number picks one of the dyes.
+pub type Pick = (u8, Strength)
+
+// A pick that's none is left out, so that the number of baths varies.
+pub fn dips(picks: [Pick?], dyes: [Dye]) -> List<Step> {
+  picks.filter_map(pick => pick.map(((at, strength)) => dip(dyes[Int(at) % dyes.size], strength)))
+}
+
+// A target that these dyes can make.
+pub fn mixed(picks: [Pick?], dyes: [Dye]) -> Color { dyed(dips(picks, dyes)) }
+
+// Generated numbers lean toward zero, so this spreads them from an empty jar to two full baths.
+pub fn spread(seed: u16) -> Int { Int(seed) * 97 % 421 }
+
 // Jars that hold these tenths of a gram, for a cloth whose full bath takes 21.0 g.
 pub fn measured(dyes: [Dye], holds: [Int]) -> Supply {
   var jars = Stock {}

@@ -6,7 +6,7 @@ import ./color { from_hex }
 import ./dye { Dye }
 import ./plan { Goal }
 import ./planner
-import ./samples { dip, white }
+import ./samples { dip, dyed, white }
 
 const dyes: List<Dye> = [
   Dye { name: "Yellow", color: from_hex(0xffff60) },
@@ -18,9 +18,7 @@ const dyes: List<Dye> = [
 fn has(bits: Int, at: Int) -> Bool { ((bits >> at) & 1) == 1 }
 
 fn color_of(mix: Int) -> Color {
-  Cloth(white, 1)
-    .after_all([0, 1, 2].filter(at => has(mix, at)).map(at => dip(dyes[at])))
-    .color_of(0)
+  dyed([0, 1, 2].filter(at => has(mix, at)).map(at => dip(dyes[at])))
 }
 
 fn work(baths: Int, boil_outs: Int) -> Int { 2 * baths + 3 * boil_outs }
