@@ -1,6 +1,6 @@
 import ./rules/color { Tolerance, from_hex, to_hex }
 import ./rules/samples { blue, scattered, white, yellow }
-import ./shelves { stocked }
+import ./sample_designs { stocked }
 
 test "a suggested dye allows for the color of the cloth, and takes a free name" {
   var tinted = stocked([Dye { ..blue, name: "Sun dye" }])

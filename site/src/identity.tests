@@ -9,7 +9,7 @@ import ./rules/cloth { Step }
 import ./rules/color { from_hex }
 import ./rules/dye { Dye }
 import ./rules/samples { dip, scattered }
-import ./shelves { stocked }
+import ./sample_designs { stocked }
 
 // There are few names, so that they often clash or are used again.
 type Name = Int where 0 <= it < 3
@@ -146,7 +146,7 @@ test "a bath keeps its dye, and knows if that's changed, through any series of e
   play([Move.add(2), :suggest, :start] + moves)
 }
 
-test "and through every short one" {
+test "a bath keeps its dye, and knows if that's changed, through every short series of edits" {
   choices: List<Move> = [
     :suggest, :add(0), :rename(0, 0), :rename(1, 1), :remove(1), :undo, :start, :revise,
   ]

@@ -5,7 +5,7 @@ import ../driving { enter }
 import ../reading { coated, fill, region_fills, texts }
 import ../rules/color { from_hex }
 import ../rules/dye { Bath }
-import ../shelves { stocked }
+import ../sample_designs { stocked }
 
 with test_tabs
 
