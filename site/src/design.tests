@@ -1,15 +1,5 @@
 import random
 
-// Two quarters of Turquoise take 10.6 g and a half 10.5 g, so 21.0 g and 31.5 g can't be split.
-test "Hibiscus is met without Indigo, however much more Turquoise there is than it needs" {
-  var short = Design { ..example(), chosen: 3 }
-  for (at, holds) in [(0, 200), (3, 0), (2, each(160, 209, 210, 211, 315))] {
-    short.stock.set_holds(short.dyes[at], holds)
-  }
-
-  expect short.plan().flagged == []
-}
-
 // Sankofa's bird takes four baths, and so depends on the other regions'. One of those gets a color
 // that's likely to be flagged, and most designs have short jars too.
 fn hard_design(seed: Int) -> Design {

@@ -74,7 +74,7 @@ fn half_finished(undyed: Color, stories: [Story], dyes: [Dye], is_wet: Bool) -> 
   if is_wet { now } else { now.after(:dry) }
 }
 
-test "from a tinted, dyed, waxed or wet cloth too, only what no three baths reach is flagged" (
+test "a plan from a tinted, dyed, waxed or wet cloth flags only what no three baths reach" (
   stories: [Story; 5],
   dye_seeds: [u32; 4],
   tint: u32,

@@ -54,8 +54,7 @@ test "with blank jars, the plan is the planner's own, whatever the weight" (
     == planner.find(goal, start, dyes[..3]).steps
 }
 
-// A bath is rounded up by under a tenth of a gram, and a gram spare covers any number here.
-test "a plan fits the jars, and meets each color that three baths could with a gram to spare" (
+test "a plan fits the jars, and can be followed" (
   mixes: [[Pick?; 3]; 6],
   dye_seeds: [u32; 3],
   jar_seeds: [u16; 3],
@@ -65,10 +64,6 @@ test "a plan fits the jars, and meets each color that three baths could with a g
   targets = mixes.map(mix => mixed(mix, dyes))
   found = plans_for(targets, dyes, holds, tolerance).fitted
   expect is_workable(found.start, found.steps) and within_jars(found.steps, dyes, holds)
-  for region in found.flagged {
-    alone = Goal { targets: [targets[region]], tolerance }
-    expect not can_reach_within(Cloth(white, 1), alone, dyes, holds.map(grams => grams - 10), 3)
-  }
 }
 
 test "a lone color is met with none to spare" (

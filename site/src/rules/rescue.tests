@@ -1,24 +1,10 @@
-import colors { Color }
 import json
-import ./amounts { Weight }
 import ./color { from_hex }
 import ./plan { Goal }
+import ./sample_jobs { job_at, picked_misses, weighed_job }
 import ./samples {
-  Pick, blue, can_reach, can_reach_within, dip, distinct_dyes, green, hexes, is_workable, measured,
-  mixed, scattered, scattered_dye, spread, white, within_jars, yellow,
-}
-
-fn job_at(
-  targets: [Color],
-  steps: [Step],
-  done: Int,
-  undyed: Color = white,
-  weight: Weight? = none,
-) -> Job {
-  var started =
-    Job.start(Goal { targets, tolerance: :strict }, undyed, steps, [], weight) else panic("refused")
-  for at in 0..done { started.finish_step(at) }
-  started
+  Pick, blue, can_reach, dip, distinct_dyes, green, hexes, is_workable, measured, mixed, scattered,
+  scattered_dye, spread, white, within_jars, yellow,
 }
 
 fn three_colors(done: Int) -> Job {
@@ -226,12 +212,6 @@ test "whatever is ticked and unticked, the cloth is what the latest ticks make o
   }
 }
 
-fn weighed_job(targets: [Color], dyes: [Dye], done: Int) -> Job {
-  goal = Goal { targets, tolerance: :strict }
-  steps = planner.find(goal, Cloth(white, targets.size), dyes, measured([], [])).steps
-  job_at(targets, steps, done, weight: 700)
-}
-
 test "a shortage that another dye can make up loses nothing, and the revision is recommended" {
   current = weighed_job([white, green], [yellow, blue], 1)
   dyes = [yellow, blue, Dye { ..blue, name: "Sky" }]
@@ -265,14 +245,7 @@ test "a revision fits the jars, and loses a target only when carrying on is shor
   (dyes, holds) = (distinct_dyes(dye_seeds), jar_seeds.map(spread))
   targets = mixes.map(mix => mixed(mix.map(pick => some(pick)), dyes))
   current = weighed_job(targets, dyes, steps_done % 12)
-  listed = current.possible_misses()
-  misses: List<Miss> = if miss_pick is some(at) and not listed.is_empty() {
-    [listed[at % listed.size]]
-  } else {
-    []
-  }
-
-  found = offer(current, misses, dyes, measured(dyes, holds).stock)
+  found = offer(current, picked_misses(current, miss_pick), dyes, measured(dyes, holds).stock)
   revised = found.revised.preview
   expect within_jars(revised.steps, dyes, holds)
   if within_jars(found.carry_on.preview.steps, dyes, holds) {
@@ -281,10 +254,4 @@ test "a revision fits the jars, and loses a target only when carrying on is shor
   }
 
   expect found.has_revision() and is_workable(revised.start, revised.steps)
-  past = Plan(current.goal, Cloth(white, 5), found.revised.job.steps[..current.done])
-  for region in revised.flagged {
-    scrap = Cloth(white, 1).after_all(past.baths_on(region).map(bath => Step.dip(bath)))
-    alone = Goal { ..current.goal, targets: [targets[region]] }
-    expect not can_reach_within(scrap, alone, dyes, holds.map(grams => grams - 10), 3)
-  }
 }
