@@ -111,7 +111,7 @@ test "nothing that's pressed or typed at random makes the page panic" {
   tab.run_random_steps(60)
 }
 
-test "nor does it when the jars are short" {
+test "nothing that's pressed or typed at random makes the page panic when the jars are short" {
   set_time_limit(180s)
   tab = start_with_jars(exact_jars, 4)
   in_design(tab, () => enter(tab, "Jar of Camwood red", "15"))

@@ -1,5 +1,5 @@
 // Ways for the page's tests to work it, and to bring it to a starting point.
-import test_tabs { BrowserTab, css, open_tab }
+import test_tabs { BrowserTab, css, open_tab, wait }
 
 pub fn click_all(tab: BrowserTab, labels: [Text]) {
   for label in labels { tab.click(label) }
@@ -97,4 +97,31 @@ pub fn open_saves_without_amounts() -> BrowserTab {
   tab.store(:unsent, "bench", `{"work":{"motif":` + motif + `,"job":` + old_job + `}}`)
   tab.reload()
   tab
+}
+
+// The sun is waxed in step 4, to keep it gold through the red baths of steps 5 and 8.
+pub fn miss_the_sun(steps_done: Int) -> BrowserTab {
+  tab = open_workshop("Sankofa")
+  finish_steps(tab, steps_done)
+  tab.click("I missed a region")
+  tab.click("Sun in step 4")
+  tab
+}
+
+// The toast goes, and the page is reloaded.
+pub fn come_back_later(tab: BrowserTab) {
+  wait(1m)
+  tab.reload()
+}
+
+pub fn recorded_sun() -> BrowserTab {
+  tab = miss_the_sun(5)
+  tab.click("Use the revised sequence")
+  come_back_later(tab)
+  tab
+}
+
+// Each jar starts with 100 g.
+pub fn start_full(steps_done: Int) -> BrowserTab {
+  start_with_jars(List.filled(4, "100"), steps_done)
 }

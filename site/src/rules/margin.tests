@@ -79,8 +79,8 @@ test "Hibiscus is met without Indigo, however much more Turquoise there is than 
 }
 
 // The two tests below ask more than is promised, since they judge each color by itself. A color
-// that has less to spare may use up a jar, and so flag one that has more. That's rare, at about one
-// plan in 16,000, and it happens in none of the inputs that a run of the tests draws. If a new
+// that has less to spare may use up a jar, and so flag one that has more. That's rare, at one plan
+// in many thousands, and it happens in none of the inputs that a run of the tests draws. If a new
 // input fails, it has found a bug only if all its colors have a gram to spare.
 test "in a sample of plans, a color with a gram to spare is met even beside one that has less" (
   mixes: [[Pick?; 3]; 6],

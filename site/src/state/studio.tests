@@ -1,4 +1,4 @@
-// What becomes of a design that an earlier page saved in the area that a crash can lose.
+// What becomes of a design that an earlier page saved in :local, the area that a crash can lose.
 import test_tabs { BrowserTab, open_tab }
 import ../driving { click_all, draw_line, enter, open_weights, rename }
 import ../reading { jar, texts }
@@ -27,7 +27,7 @@ fn expect_work_is_there(tab: BrowserTab) {
   expect tab.is_visible("Use My motif") and texts(tab, "main > .alert") == []
 }
 
-test "it opens, in any tab, and moves with the first change, which can be undone" {
+test "a design in :local opens, in any tab, and moves with the first change, which can be undone" {
   set_time_limit(180s)
   tab = open_design_left_in_local()
   other = open_tab("/")
@@ -44,7 +44,7 @@ test "it opens, in any tab, and moves with the first change, which can be undone
   expect_work_is_there(tab)
 }
 
-test "it isn't lost if there's no room to move it" {
+test "a design in :local isn't lost if there's no room to move it" {
   set_time_limit(180s)
   tab = open_design_left_in_local()
   tab.set_storage_full(true)
@@ -55,7 +55,7 @@ test "it isn't lost if there's no room to move it" {
   expect_work_is_there(tab)
 }
 
-test "it's reported if it's damaged, and its text is kept" {
+test "a design in :local is reported if it's damaged, and its text is kept" {
   tab = open_tab("/")
   tab.store(:local, "design", "damaged")
   tab.reload()
@@ -65,7 +65,7 @@ test "it's reported if it's damaged, and its text is kept" {
   expect texts(tab, "main > .alert") == [] and tab.stored(:unsent, "design.unread") == "damaged"
 }
 
-test "it never takes the place of a later design" {
+test "a design in :local never takes the place of a later one" {
   set_time_limit(180s)
   tab = open_design_left_in_local()
   stale = tab.stored(:local, "design")

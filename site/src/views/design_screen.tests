@@ -116,7 +116,7 @@ test "accepting one color doesn't flag another that takes over three baths" {
   expect texts(tab, ".verdict") == ["Every color is on target"]
 }
 
-test "nor does it when the jars are short" {
+test "accepting one color doesn't flag another when the jars are short" {
   set_time_limit(120s)
   tab = open_with_jars(["34", "10", "", "26"])
   expect texts(tab, ".verdict") == ["Off target: Rays, Feathers"]

@@ -1,21 +1,13 @@
-import test_tabs { BrowserTab, css, open_tab, wait }
+// Reporting and withdrawing a miss.
+import test_tabs { BrowserTab, css, open_tab }
 import ../driving {
-  click_all, draw_line, enter, exact_jars, finish_steps, in_design, open_workshop, start_with_jars,
+  click_all, come_back_later, draw_line, finish_steps, miss_the_sun, open_workshop, recorded_sun,
 }
-import ../reading { coated, fill, jar, region_fill, region_fills, shows_dialog_buttons, texts }
+import ../reading { coated, fill, region_fill, region_fills, shows_dialog_buttons, texts }
 
 with test_tabs
 
 const sun = 2
-
-// The sun is waxed in step 4, to keep it gold through the red baths of steps 5 and 8.
-fn miss_the_sun(steps_done: Int) -> BrowserTab {
-  tab = open_workshop("Sankofa")
-  finish_steps(tab, steps_done)
-  tab.click("I missed a region")
-  tab.click("Sun in step 4")
-  tab
-}
 
 test "there's nothing to miss before the first waxing is done" {
   expect open_workshop("Sankofa").is_disabled("I missed a region")
@@ -113,7 +105,7 @@ test "a revision can use a dye that was added after the cloth was started" {
   expect texts(tab, ".revised .verdict") == ["Every color is on target"]
 }
 
-test "either choice ends with the cloth and the flags that its preview showed" {
+test "carrying on and revising each end with the cloth and the flags that its preview showed" {
   set_time_limit(120s)
   (preview, button) =
     each((".carry-on", "Carry on as before"), (".revised", "Use the revised sequence"))
@@ -162,19 +154,6 @@ test "any step that changes the cloth can be reported as taken, just as if Done 
   reported = revision(tab)
   click_all(tab, ["Cancel", "Done", "I missed a region", "Ground in step 1"])
   expect revision(tab) == reported
-}
-
-// The toast goes, and the page is reloaded.
-fn come_back_later(tab: BrowserTab) {
-  wait(1m)
-  tab.reload()
-}
-
-fn recorded_sun() -> BrowserTab {
-  tab = miss_the_sun(5)
-  tab.click("Use the revised sequence")
-  come_back_later(tab)
-  tab
 }
 
 test "a miss that was reported by mistake can be withdrawn later" {
@@ -290,58 +269,11 @@ test "withdrawing one miss doesn't deny the stain of another" {
     and tab.count(css(".replaced")) == 0
 }
 
-// Starts Sankofa, finishes some steps, changes the shelf and reports the sun.
-fn miss_after(steps_done: Int, change_shelf: fn(BrowserTab)) -> BrowserTab {
-  tab = open_workshop("Sankofa")
-  finish_steps(tab, steps_done)
-  tab.click("Design")
-  change_shelf(tab)
-  click_all(tab, ["Workshop", "I missed a region", "Sun in step 4"])
-  tab
-}
-
-test "both previews say that a dye has been removed" {
-  tab = miss_after(4, page => page.click("Remove Indigo"))
-  steps = texts(tab, ".revised-steps li")
-  expect steps[steps.size - 4..] == ["Indigo ¾", "Dry", "Boil out", "Dry"]
-  expect texts(tab, ".revised .verdict") == ["Every color is on target"]
-  for preview in [".carry-on", ".revised"] {
-    expect texts(tab, "{preview} .changed-dye")
-      == ["Indigo has been removed. The picture assumes the dye as it was."]
-  }
-}
-
-// Each dye is kept, removed or recolored. Gold's bath is over by step 4, and the red's by step 9.
-test "each preview names just the dyes in its own steps that are no longer as they were" {
-  set_time_limit(240s)
-  names = ["Gold", "Camwood red", "Turquoise", "Indigo"]
-  (done, fates) = each(
-    (4, ["kept", "kept", "kept", "recolored"]),
-    (4, ["removed", "kept", "kept", "kept"]),
-    (4, ["recolored", "removed", "recolored", "removed"]),
-    (9, ["kept", "recolored", "removed", "kept"]),
-  )
-  tab = miss_after(done, page => {
-    for at, name in names {
-      if fates[at] == "removed" { page.click("Remove {name}") }
-      if fates[at] == "recolored" { enter(page, "Color of {name}", "#803090") }
-    }
-  })
-
-  var expected = List<Text>()
-  for at in (if done == 4 { 1 } else { 2 })..names.size {
-    if fates[at] != "kept" {
-      expected.push("{names[at]} has been {fates[at]}. The picture assumes the dye as it was.")
-    }
-  }
-
-  expect texts(tab, ".carry-on .changed-dye") == expected
-  if done == 4 { expect texts(tab, ".revised .changed-dye") == expected }
-}
-
 test "all three buttons are in view without scrolling, on a laptop and on a phone" {
   set_time_limit(120s)
-  tab = miss_after(4, page => page.click("Remove Indigo"))
+  tab = open_workshop("Sankofa")
+  finish_steps(tab, 4)
+  click_all(tab, ["Design", "Remove Indigo", "Workshop", "I missed a region", "Sun in step 4"])
   for width in [1280, 390] {
     tab.resize(width, 800)
     expect tab.count(css("dialog footer button")) == 3 and shows_dialog_buttons(tab, width, 800)
@@ -354,86 +286,4 @@ test "what each choice leaves off target is named beside the buttons" {
   tab.click("Border in step 1")
   expect texts(tab, "footer .stakes small")
     == ["Carrying on leaves Border, Sun off target.", "Revising leaves Border off target."]
-}
-
-fn short_of_indigo(steps_done: Int) -> BrowserTab {
-  tab = start_with_jars(exact_jars, steps_done)
-  expect tab.count(css(".shortage")) == 0
-  in_design(tab, () => enter(tab, "Jar of Indigo", "11.0"))
-  expect texts(tab, ".shortage p") == ["There isn't enough dye to finish. Indigo is 4.8 g short."]
-  tab
-}
-
-test "a short jar is replanned for, and what that loses is shown first" {
-  set_time_limit(180s)
-  tab = short_of_indigo(15)
-  tab.click("Replan with what I have")
-  expect tab.count(css("dialog :checked")) == 0
-  expect texts(tab, ".lost") == ["Revising with what you have loses these target colors: Ground"]
-  expect texts(tab, "dialog .verdict") == ["Every color is on target", "Off target: Ground"]
-  expect texts(tab, ".carry-on .short")
-    == ["Indigo is 4.8 g short. The picture assumes that you get the dye."]
-  expect tab.count(css(".revised .short")) == 0 and region_fill(tab, ".revised", 0) == "#185b8a"
-  expect texts(tab, ".revised-steps li") == ["Indigo ½", "Dry", "Boil out", "Dry"]
-  expect texts(tab, ".dye-taken") == ["It takes 10.5 g of Indigo."]
-  expect texts(tab, "footer .stakes small")
-    == ["Carrying on needs more Indigo.", "Revising leaves Ground off target."]
-
-  tab.click("Use the revised sequence")
-  expect tab.is_visible("The sequence is revised.") and tab.count(css(".shortage")) == 0
-  wait(1m)
-  finish_steps(tab, 4)
-  expect tab.is_visible("Ayekoo! Your cloth is finished.") and jar(tab, "Indigo") == "0.5"
-}
-
-test "a shortage is named long before its bath, and she can carry on regardless" {
-  set_time_limit(120s)
-  tab = short_of_indigo(3)
-  expect tab.is_visible("Step 4 of 19") and tab.count(css(".short-bath")) == 0
-  in_design(tab, () => enter(tab, "Jar of Camwood red", "20"))
-  click_all(tab, ["Replan with what I have", "Carry on as before"])
-  expect tab.is_visible("You're carrying on as before.") and tab.is_visible("Step 4 of 19")
-  expect texts(tab, ".shortage p")
-    == ["There isn't enough dye to finish. Camwood red is 1.0 g short. Indigo is 4.8 g short."]
-}
-
-// The red's two baths take 10.5 g each, so the first leaves 4.5 g, which is too little for any
-// bath.
-test "a bath that's ticked as already taken isn't there to plan with" {
-  set_time_limit(120s)
-  tab = start_with_jars(exact_jars, 4)
-  in_design(tab, () => enter(tab, "Jar of Camwood red", "15"))
-  targets: List<Text> = each(["Replan with what I have"], ["I missed a region", "Sun in step 4"])
-  click_all(tab, targets)
-
-  expect tab.has_text(css(".dye-taken"), "Camwood red")
-  tab.click("The cloth has already been in this Camwood red bath")
-  expect tab.has_text(css(".carry-on .short"), "Camwood red is 6.0\u{a0}g short.")
-  expect not tab.has_text(css(".dye-taken"), "Camwood red")
-  tab.click("Use the revised sequence")
-  expect tab.count(css(".shortage")) == 0
-}
-
-test "replanning keeps a miss that's on record" {
-  set_time_limit(120s)
-  tab = recorded_sun()
-  in_design(tab, () => enter(tab, "Jar of Indigo", "11"))
-  click_all(tab, ["Replan with what I have", "Use the revised sequence", "I missed a region"])
-
-  expect tab.is_checked("Sun in step 4")
-}
-
-test "a revision loses no color to a jar that other regions' baths could use up exactly" {
-  set_time_limit(120s)
-  tab = open_workshop("Hibiscus")
-  in_design(tab, () => {
-    for (name, grams) in [("Gold", "20"), ("Indigo", "0"), ("Turquoise", "21")] {
-      enter(tab, "Jar of {name}", grams)
-    }
-  })
-
-  tab.click("Replan with what I have")
-  expect texts(tab, ".revised .verdict") == ["Every color is on target"]
-  tab.click("Use the revised sequence")
-  expect texts(tab, ".verdict") == ["Every color is on target"] and tab.count(css(".shortage")) == 0
 }

@@ -190,7 +190,7 @@ test "a saved motif keeps a hidden region until it's redrawn" {
   expect tab.value("Target for Region 2") == "#f0b51c"
 }
 
-test "a saved region whose strokes are all undone is named too" {
+test "a saved region whose strokes are all undone is named before it's dropped" {
   tab = draw_twice("Bold", "Fine")
   click_all(tab, ["Save motif", "Redraw", "Undo a stroke"])
   expect texts(tab, ".dropped") == ["Region 2 can't be seen, and will be dropped."]

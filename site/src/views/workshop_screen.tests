@@ -108,7 +108,7 @@ test "starting another cloth asks first at every step, and not once the cloth is
   expect tab.is_visible("Step 1 of 14")
 }
 
-test "an old cloth opens at its step and has no amounts, even once it's revised" {
+test "a cloth that was started without amounts opens at its step, and has none once it's revised" {
   set_time_limit(120s)
   tab = open_saves_without_amounts()
   expect tab.is_visible("Step 2 of 8") and tab.has_text(css(".words p"), "with ½ of the dye")

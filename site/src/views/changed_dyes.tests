@@ -92,7 +92,7 @@ test "a bath says that its dye is removed or recolored, and no other dye is rena
   expect texts(tab, ".dyes strong") == ["Camwood red", "Turquoise", "gold"]
 }
 
-test "the printed sheet says so too, at that dye's own baths" {
+test "the printed sheet says that a dye is removed, at that dye's own baths" {
   set_time_limit(120s)
   tab = open_workshop("Sankofa")
   in_design(tab, () => tab.click("Remove Indigo"))
@@ -114,4 +114,50 @@ test "if Redo gives a removed dye's name to another, the step says that they dif
     == ["{warning("Gold", "removed")} The Gold on your shelf is another dye."]
   tab.click("Done")
   expect jar(tab, "Gold") == "100.0"
+}
+
+// Starts Sankofa, finishes some steps, changes the shelf and reports the sun.
+fn miss_after(steps_done: Int, change_shelf: fn(BrowserTab)) -> BrowserTab {
+  tab = open_workshop("Sankofa")
+  finish_steps(tab, steps_done)
+  tab.click("Design")
+  change_shelf(tab)
+  click_all(tab, ["Workshop", "I missed a region", "Sun in step 4"])
+  tab
+}
+
+test "both previews say that a dye has been removed" {
+  tab = miss_after(4, page => page.click("Remove Indigo"))
+  steps = texts(tab, ".revised-steps li")
+  expect steps[steps.size - 4..] == ["Indigo ¾", "Dry", "Boil out", "Dry"]
+  expect texts(tab, ".revised .verdict") == ["Every color is on target"]
+  for preview in [".carry-on", ".revised"] {
+    expect texts(tab, "{preview} .changed-dye") == [warning("Indigo", "removed")]
+  }
+}
+
+// Each dye is kept, removed or recolored. Gold's bath is over by step 4, and the red's by step 9.
+test "each preview names just the dyes in its own steps that are no longer as they were" {
+  set_time_limit(240s)
+  names = ["Gold", "Camwood red", "Turquoise", "Indigo"]
+  (done, fates) = each(
+    (4, ["kept", "kept", "kept", "recolored"]),
+    (4, ["removed", "kept", "kept", "kept"]),
+    (4, ["recolored", "removed", "recolored", "removed"]),
+    (9, ["kept", "recolored", "removed", "kept"]),
+  )
+  tab = miss_after(done, page => {
+    for at, name in names {
+      if fates[at] == "removed" { page.click("Remove {name}") }
+      if fates[at] == "recolored" { enter(page, "Color of {name}", "#803090") }
+    }
+  })
+
+  var expected = List<Text>()
+  for at in (if done == 4 { 1 } else { 2 })..names.size {
+    if fates[at] != "kept" { expected.push(warning(names[at], fates[at])) }
+  }
+
+  expect texts(tab, ".carry-on .changed-dye") == expected
+  if done == 4 { expect texts(tab, ".revised .changed-dye") == expected }
 }
