@@ -1,9 +1,15 @@
 // What becomes of a design that an earlier page saved in :local, the area that a crash can lose.
 import test_tabs { BrowserTab, open_tab }
-import ../driving { click_all, draw_line, enter, open_weights, rename }
+import ../driving { click_all, draw_line, enter, open_weights, rename, start_with_jars }
 import ../reading { jar, texts }
 
 with test_tabs
+
+fn leave_design_in_local(tab: BrowserTab) {
+  tab.store(:local, "design", tab.stored(:unsent, "design"))
+  tab.store(:unsent, "design", none)
+  tab.reload()
+}
 
 // It has a drawn motif, Gold renamed to Ochre with 9.0 g left, and a cloth at step 3.
 fn open_design_left_in_local() -> BrowserTab {
@@ -14,9 +20,7 @@ fn open_design_left_in_local() -> BrowserTab {
   enter(tab, "Jar of Gold", "30")
   rename(tab, "Gold", "Ochre")
   click_all(tab, ["Workshop", "Start dyeing", "Done", "Done"])
-  tab.store(:local, "design", tab.stored(:unsent, "design"))
-  tab.store(:unsent, "design", none)
-  tab.reload()
+  leave_design_in_local(tab)
   tab
 }
 
@@ -74,4 +78,17 @@ test "a design in :local never takes the place of a later one" {
   tab.reload()
   click_all(tab, ["Design", "Strict"])
   expect tab.is_visible("Petals")
+}
+
+test "a design in :local moves when a bath takes its dye, and another tab sees both" {
+  set_time_limit(180s)
+  tab = start_with_jars(["30", "", "", ""], 1)
+  leave_design_in_local(tab)
+  other = open_tab("/")
+  tab.click("Done")
+  expect tab.stored_keys(:local) == [] and tab.stored(:unsent, "design") is not none
+  for _ in 0..2 {
+    expect other.is_visible("Step 3 of 19") and jar(other, "Gold") == "9.0"
+    other.reload()
+  }
 }

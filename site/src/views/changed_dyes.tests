@@ -1,7 +1,8 @@
 // Which dye a bath calls for, once the shelf has changed under a cloth on the bench.
-import test_tabs { BrowserTab, css }
+import test_tabs { BrowserTab, css, wait }
 import ../driving {
   add_dye, click_all, enter, finish_steps, in_design, open_weights, open_workshop, rename,
+  start_with_jars,
 }
 import ../reading { jar, texts }
 
@@ -160,4 +161,49 @@ test "each preview names just the dyes in its own steps that are no longer as th
 
   expect texts(tab, ".carry-on .changed-dye") == expected
   if done == 4 { expect texts(tab, ".revised .changed-dye") == expected }
+}
+
+test "a finished bath still calls for its removed dye, and Undo brings that back with its jar" {
+  set_time_limit(180s)
+  tab = start_with_jars(["30", "", "", ""], 2)
+  in_design(tab, () => {
+    tab.click("Remove Gold")
+    rename(tab, "Indigo", "Gold")
+    expect tab.has_text(css(".toast"), "The cloth on the bench calls for Gold")
+    expect texts(tab, ".dyes strong") == ["Camwood red", "Turquoise", "Indigo"]
+  })
+
+  expect tab.is_visible("Step 3 of 19") and texts(tab, ".words .changed-dye") == []
+  expect texts(tab, ".storyboard li:has(.changed-dye) p")
+    == ["Gold at full strength, then dry", warning("Gold", "removed")]
+  tab.click("Back")
+  expect texts(tab, ".words .changed-dye") == [warning("Gold", "removed")]
+  wait(1m)  // The refusal's toast lies over Undo until it goes.
+  in_design(tab, () => tab.click("Undo"))
+  expect tab.count(css(".changed-dye")) == 0 and jar(tab, "Gold") == "30.0"
+}
+
+test "a dye that's recolored and renamed says so at its baths, which go on using its short jar" {
+  set_time_limit(180s)
+  tab = open_workshop("Sankofa")
+  finish_steps(tab, 4)
+  in_design(tab, () => {
+    enter(tab, "Jar of Camwood red", "15")
+    enter(tab, "Color of Camwood red", "#803090")
+    rename(tab, "Camwood red", "Plum")
+  })
+
+  expect tab.is_visible("Step 5 of 19") and tab.has_text(css(".words"), "10.5\u{a0}g of Plum")
+  expect texts(tab, ".words .changed-dye") == [warning("Plum", "recolored")]
+  expect texts(tab, ".storyboard .changed-dye") == List.filled(2, warning("Plum", "recolored"))
+  expect texts(tab, ".shortage p") == ["There isn't enough dye to finish. Plum is 6.0 g short."]
+  expect texts(tab, ".short-bath") == []
+
+  finish_steps(tab, 3)
+  expect tab.is_visible("Step 8 of 19") and jar(tab, "Plum") == "4.5"
+  expect texts(tab, ".short-bath") == ["Your jar is 6.0 g short for this bath. Done will empty it."]
+  tab.click("Done")
+  expect jar(tab, "Plum") == "0.0"
+  click_all(tab, List.filled(4, "Back"))
+  expect jar(tab, "Plum") == "15.0"
 }

@@ -1,5 +1,5 @@
-import test_tabs { css, open_tab, role, wait }
-import ../driving { enter, open_weights, open_with_jars }
+import test_tabs { BrowserTab, css, open_tab, role, wait }
+import ../driving { add_dye, click_all, enter, open_weights, open_with_jars, rename }
 import ../reading { fill, region_fill, texts }
 
 with test_tabs
@@ -129,4 +129,55 @@ test "the keyboard can find out how far a color is from its target" {
   tab.press_in("Target for Ground", "tab")
   wait(1s)
   expect tab.texts(role(:tooltip)) == ["ΔE 0.0 from the target"]
+}
+
+test "a full shelf offers no dye for a flagged color, until one is removed" {
+  set_time_limit(180s)
+  tab = open_tab("/")
+  for number in 1..=6 { add_dye(tab, "Brown {number}", "#7a4a26") }
+  enter(tab, "Target for Border", "#8a2be2")
+  expect texts(tab, ".verdict") == ["Off target: Border"]
+  expect texts(tab, ".remedies button") == ["Accept the dyed color"]
+
+  tab.click("Remove Brown 6")
+  expect texts(tab, ".remedies button") == ["Accept the dyed color", "Add a dye"]
+  tab.click("Add a dye for Border")
+  expect texts(tab, ".dyes strong")[8..] == ["Brown 5", "Border dye"]
+  expect tab.value("Color of Border dye") == "#8d2df8"
+  expect texts(tab, ".verdict") == ["Every color is on target"]
+}
+
+// This goes to Sequence to look, and comes back.
+fn expect_the_kept_baths(tab: BrowserTab) {
+  expect texts(tab, ".verdict") == ["Every color is on target"]
+  expect texts(tab, ".workload") == ["7 baths, 7 waxings, 3 boil-outs"]
+  tab.click("Sequence")
+  expect texts(tab, ".storyboard li:has(.amounts) p").map(words => Text(words.cut_text(" at ").0))
+    == ["Ochre", "Turquoise", "Camwood red", "Camwood red", "Indigo", "Turquoise", "Indigo"]
+  expect texts(tab, ".storyboard .amounts")
+    == ["42.0", "31.5", "21.0", "21.0", "21.0", "31.5", "10.5"].map(
+      grams => "{grams} g in 28.0 liters"
+    )
+  tab.click("Design")
+}
+
+test "a kept sequence outlasts a new weight, a rename, another motif, Undo and a reload" {
+  set_time_limit(180s)
+  tab = open_weights()
+  tab.click("Strict")
+  enter(tab, "Target for Border", "#800080")
+  enter(tab, "Target for Bird", "#003000")
+  tab.click("Accept the dyed color for Border")
+  expect tab.value("Target for Border") == "#5b3450"
+  enter(tab, "Weight of the dry cloth", "1400")
+  rename(tab, "Gold", "Ochre")
+  click_all(tab, ["Use Hibiscus", "Use Sankofa"])
+  expect_the_kept_baths(tab)
+
+  tab.click("Remove Indigo")
+  expect texts(tab, ".verdict") == ["Off target: Ground, Border, Bird"]
+  tab.click("Undo")
+  expect_the_kept_baths(tab)
+  tab.reload()
+  expect_the_kept_baths(tab)
 }

@@ -74,3 +74,16 @@ test "a started cloth keeps its amounts, and a revision's new baths take today's
   expect texts(tab, ".storyboard p").has("Indigo at ¾ strength, then dry")
   expect texts(tab, ".storyboard .amounts").has(indigo_bath)
 }
+
+test "a comma may mark thousands but not tenths, and a field shows its number plainly" {
+  set_time_limit(120s)
+  tab = open_weights()
+  entries = [(weight, "1,250"), ("Full bath of Gold", "2.50"), ("Jar of Gold", "2,5")]
+  for (label, typed) in entries { enter(tab, label, typed) }
+  expect entries.map(((label, _)) => tab.value(label)) == ["1250", "2.5", ""]
+  expect tab.count(css(".toast")) == 1
+  expect tab.has_text(css(".toast"), "The jar of Gold has to be blank, or from 0 to 100,000")
+  tab.click("Sequence")
+  expect texts(tab, ".storyboard .amounts")
+    == ["31.3", "18.8", "18.8", "28.2", "28.2"].map(grams => "{grams} g in 25.0 liters")
+}
