@@ -43,3 +43,8 @@ test "a jar follows any series of moves, and an older copy of it catches up" (mo
     expect jars.caught_up(as_entered.ledger) == jars and jars.caught_up(Ledger {}) == jars
   }
 }
+
+test "a saved draw keeps its field names, so that this page and an earlier one both read it" {
+  saved = `{"jar":"gold","grams":210}`
+  expect json.encode(json.decode<Draw>(saved)) == saved
+}
