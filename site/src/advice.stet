@@ -10,9 +10,9 @@ import ./rules/dye { Bath, Dye, Shade, full_strength }
 pub fn dye_for(current: Design, region: Region, on_bench: [Dye] = []) -> Dye? {
   nearest = nearest_on(current.cloth_color, region.target)
   layer = Shade(current.cloth_color).layer_toward(Shade(nearest))
-  jar = Dye { name: unused_name(current, "{region.name} dye", on_bench), color: layer.color() }
-  outcome = current.sample([Bath { dye: jar, strength: full_strength }])
-  if color.gap(region.target, outcome) <= current.tolerance.widest_gap { jar } else { none }
+  dye = Dye { name: unused_name(current, "{region.name} dye", on_bench), color: layer.color() }
+  outcome = current.sample([Bath { dye, strength: full_strength }])
+  if color.gap(region.target, outcome) <= current.tolerance.widest_gap { dye } else { none }
 }
 
 // The color that looks most like the target, of those that are no lighter than the cloth. If the
@@ -93,7 +93,7 @@ fn farthest(distances: [Int]) -> Int? {
 fn short_recipes(dyes: [Dye]) -> List<List<Bath>> {
   var baths = List<Bath>()
   for strength in reverse 1..=full_strength {
-    for jar in dyes { baths.push(Bath { dye: copy jar, strength }) }
+    for dye in dyes { baths.push(Bath { dye: copy dye, strength }) }
   }
 
   var recipes: List<List<Bath>> = [[]]

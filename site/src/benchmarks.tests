@@ -114,7 +114,7 @@ test "the search ends on pale shelves, however many baths its colors take" {
       pale.add_dye("Dye {number}", from_hex(u32(rng.below(0x1000000)) | 0x808080))
     }
 
-    baths = pale.dyes.map(jar => Bath { dye: jar, strength: 4 })
+    baths = pale.dyes.map(dye => Bath { dye, strength: 4 })
     for region in 0..8 {
       mix = if region < 5 { baths[2 * region..2 * region + 2] } else { baths[..region + 3] }
       pale.set_target(region, pale.sample(mix))
@@ -142,7 +142,7 @@ test "a full shelf of short jars is planned in good time, at the lightest and he
       short.stock.set_holds(short.dyes[number], rng.below(most_held))
     }
 
-    baths = short.dyes.map(jar => Bath { dye: jar, strength: 4 })
+    baths = short.dyes.map(dye => Bath { dye, strength: 4 })
     for region in 0..8 {
       short.set_target(region, short.sample(baths[region..region + 3]))
     }

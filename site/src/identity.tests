@@ -66,11 +66,11 @@ fn Studio.change(edit self, next: Move, on_bench: Cloth, number: Int) {
   (color, shown) = (scattered(u32(number)), @dyes_shown(on_bench))
   match next {
     :suggest if @real.has_room_for_dye() => {
-      jar = advice.dye_for(@real, Region { name: "Sun", target: from_hex(0x804020) }, shown)
+      dye = advice.dye_for(@real, Region { name: "Sun", target: from_hex(0x804020) }, shown)
         else panic("no dye")
-      expect @is_free(jar.name) and @called_for(on_bench, jar.name) is none
-      @real.add_new_dye(jar.name, color, shown)
-      @shelf.push(Known { number, name: jar.name, color })
+      expect @is_free(dye.name) and @called_for(on_bench, dye.name) is none
+      @real.add_new_dye(dye.name, color, shown)
+      @shelf.push(Known { number, name: dye.name, color })
     }
     :add(pick) if @real.has_room_for_dye() => {
       name = names[pick]
@@ -104,13 +104,13 @@ fn Studio.check(self, on_bench: Cloth) {
   expect @real.dyes.map(one => (one.name, one.color)) == @shelf.map(one => (one.name, one.color))
 
   // Each jar holds its dye's number, which tells whose jar a bath would draw on.
-  var jars = copy @real.stock
-  for at, one in @real.dyes { jars.set_holds(one, @shelf[at].number) }
+  var stock = copy @real.stock
+  for at, one in @real.dyes { stock.set_holds(one, @shelf[at].number) }
   for at, step in @steps_shown(on_bench) {
     :dip(bath) = step else panic("it isn't a bath")
     meant = on_bench.baths[at]
     now = @shelf.first_where(one => one.number == meant.number)
-    expect bath.dye.name == @name_shown(meant) and jars.jar(bath.dye).holds() == now?.number
+    expect bath.dye.name == @name_shown(meant) and stock.jar(bath.dye).holds() == now?.number
     expect @real.changed_dyes([step]).map(changed => changed.is_removed)
       == if now?.color == meant.color { List<Bool>() } else { [now is none] }
   }

@@ -20,12 +20,12 @@ pub fn mix_name(baths: [Bath]) -> Text {
 
   var totals = Map<Dye, Int>()
   for bath in baths { totals.get_or_insert(bath.dye, 0) += bath.strength }
-  totals.map((used, quarters) => dose_name(used, quarters)).join(" + ")
+  totals.map((dye, quarters) => dose_name(dye, quarters)).join(" + ")
 }
 
-fn dose_name(used: Dye, quarters: Int) -> Text {
-  if quarters == full_strength { return used.name }
-  "{used.name} {if quarters > full_strength { "×" } else { "" }}{amount(quarters)}"
+fn dose_name(dye: Dye, quarters: Int) -> Text {
+  if quarters == full_strength { return dye.name }
+  "{dye.name} {if quarters > full_strength { "×" } else { "" }}{amount(quarters)}"
 }
 
 // A region's own name may have "and" in it, so only commas go between them.

@@ -16,8 +16,8 @@ type Move = done | back | enter(u8?) | start_again
 
 // The model knows only Yellow's jar, and what each step took from it.
 test "a jar follows any series of moves, and an older copy of it catches up" (moves: List<Move>) {
-  var current = three_baths(), draws = List<Draw?>(), jars = measured([yellow], [300]).stock
-  var holds: Int? = 300, took = List<Int>(), as_entered = copy jars
+  var current = three_baths(), draws = List<Draw?>(), stock = measured([yellow], [300]).stock
+  var holds: Int? = 300, took = List<Int>(), as_entered = copy stock
   for next in moves {
     match next {
       :done => if current.is_under_way() {
@@ -31,16 +31,16 @@ test "a jar follows any series of moves, and an older copy of it catches up" (mo
       }
       :enter(grams) => {
         holds = grams.map(tenths => Int(tenths))
-        jars.set_holds(Dye { ..yellow, name: "YELLOW" }, holds)
-        as_entered = jars
+        stock.set_holds(Dye { ..yellow, name: "YELLOW" }, holds)
+        as_entered = stock
       }
       :start_again => (current, draws, took) = (three_baths(), [], [])
     }
 
-    settle(edit draws, edit jars, current)
-    expect jars.jar(yellow).holds() == holds and jars.jar(blue).holds() is none
-    expect as_entered.caught_up(jars.ledger) == jars
-    expect jars.caught_up(as_entered.ledger) == jars and jars.caught_up(Ledger {}) == jars
+    settle(edit draws, edit stock, current)
+    expect stock.jar(yellow).holds() == holds and stock.jar(blue).holds() is none
+    expect as_entered.caught_up(stock.ledger) == stock
+    expect stock.caught_up(as_entered.ledger) == stock and stock.caught_up(Ledger {}) == stock
   }
 }
 

@@ -26,8 +26,8 @@ pub fn find(goal: Goal, start: Cloth, dyes: [Dye], supply: Supply, kept: Plan? =
 }
 
 // While a kept plan fits the jars, no target that it meets is missed.
-pub spec fn holds_on_to(kept: Plan?, fitted: Plan, jars: Stock) -> Bool {
-  if kept is some(one) and jars.can_supply(one.steps) {
+pub spec fn holds_on_to(kept: Plan?, fitted: Plan, stock: Stock) -> Bool {
+  if kept is some(one) and stock.can_supply(one.steps) {
     every region in fitted.flagged { one.flagged.has(region) }
   }
 }
@@ -131,13 +131,13 @@ fn with_last_dye(take earlier: Search, dyes: [Dye], supply: Supply) -> Search {
 }
 
 // The refitting only proposes plans, so no mistake in it can overdraw a jar or lose a color.
-fn best_that_fits(options: [Plan], so_far: Plan, jars: Stock) -> Plan {
+fn best_that_fits(options: [Plan], so_far: Plan, stock: Stock) -> Plan {
   proved require every one in options { one.goal == so_far.goal }
-  claim result == so_far or (options.has(result) and jars.can_supply(result.steps))
+  claim result == so_far or (options.has(result) and stock.can_supply(result.steps))
   claim is_no_worse(result, so_far)
 
   for one in options.sorted_by(planner.rank) {
-    if jars.fits(one.steps) and planner.improves(one, so_far) { return one }
+    if stock.fits(one.steps) and planner.improves(one, so_far) { return one }
   }
 
   so_far

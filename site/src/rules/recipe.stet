@@ -30,7 +30,7 @@ pub fn baths_beyond(doses: [Int], supply: [Int]) -> Int {
 const no_dye = Shade { red: 0, green: 0, blue: 0 }
 
 // What a quarter of a bath of a dye adds.
-pub fn quarter_of(jar: Dye) -> Shade { Bath { dye: jar, strength: 1 }.layer() }
+pub fn quarter_of(dye: Dye) -> Shade { Bath { dye, strength: 1 }.layer() }
 
 pub fn Recipe.new(doses: [Int], quarter_of_dye: [Shade]) -> Recipe {
   var layer = no_dye
@@ -79,8 +79,8 @@ pub fn Reach.new(regions: [(Shade, Color)], tolerance: Tolerance) -> Reach {
 pub fn Reach.dye_count(self) -> Size { @open[0].doses.size }
 
 // Tries every recipe that uses this dye, up to this dose, and fits in `most_baths` baths.
-pub fn Reach.add(edit self, jar: Dye, up_to: Int = most_dose) {
-  quarter = quarter_of(jar)
+pub fn Reach.add(edit self, dye: Dye, up_to: Int = most_dose) {
+  quarter = quarter_of(dye)
   recipes = @open.flat_map(recipe => recipe.with_each_dose(quarter, up_to))
   untried = recipes.filter(recipe => recipe.doses.last() != 0)
 

@@ -3,7 +3,7 @@ import ./samples { blue, white, yellow }
 
 fn candidates(dyes: [Dye], from: Color, target: Color) -> List<Candidate> {
   var reach = Reach([(Shade(from), target)], :strict)
-  for jar in dyes { reach.add(jar) }
+  for dye in dyes { reach.add(dye) }
   reach.regions[0].candidates
 }
 

@@ -6,6 +6,7 @@ import ./samples {
   Pick, blue, can_reach, dip, distinct_dyes, green, hexes, is_workable, measured, mixed, scattered,
   scattered_dye, spread, white, within_jars, yellow,
 }
+import ./stock { total }
 
 fn three_colors(done: Int) -> Job {
   steps: List<Step> = [:wax([0]), dip(yellow), :dry, :wax([1]), dip(blue), :dry, :boil_out, :dry]
@@ -229,10 +230,10 @@ test "with every jar empty, the revision only takes the wax off" {
 }
 
 test "a lower percentage can make the same baths fit" {
-  var jars = measured([blue], [200]).stock
-  jars.set_percent(blue, 25)
-  found = offer(weighed_job([blue.color], [blue], 0), [], [blue], jars)
-  expect found.has_revision() and stock.total(found.revised.preview.steps, blue) == 175
+  var stock = measured([blue], [200]).stock
+  stock.set_percent(blue, 25)
+  found = offer(weighed_job([blue.color], [blue], 0), [], [blue], stock)
+  expect found.has_revision() and total(found.revised.preview.steps, blue) == 175
 }
 
 test "a revision fits the jars, and loses a target only when carrying on is short" (

@@ -32,9 +32,9 @@ pub fn spread(seed: u16) -> Int { Int(seed) * 97 % 421 }
 
 // Jars that hold these tenths of a gram, for a cloth whose full bath takes 21.0 g.
 pub fn measured(dyes: [Dye], holds: [Int]) -> Supply {
-  var jars = Stock {}
-  for at, tenths in holds { jars.set_holds(dyes[at], tenths) }
-  Supply { weight: 700, stock: jars }
+  var stock = Stock {}
+  for at, tenths in holds { stock.set_holds(dyes[at], tenths) }
+  Supply { weight: 700, stock }
 }
 
 pub fn hexes(dyed: Cloth) -> List<Text> { dyed.colors().map(to_hex) }

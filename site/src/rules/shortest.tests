@@ -36,8 +36,8 @@ fn least_work(wanted: [Int]) -> Int {
       if state.taken == wanted and state.waxed == 0 { return spent }
       if not seen.add(state) { continue }
       reached.get_or_insert(spent + work(0, 1), []).push(State { ..state, waxed: 0 })
-      for jar in 0..dyes.size {
-        reached.get_or_insert(spent + work(1, 0), []).push(state.dipped(jar, wanted))
+      for dye_at in 0..dyes.size {
+        reached.get_or_insert(spent + work(1, 0), []).push(state.dipped(dye_at, wanted))
       }
     }
 
@@ -45,10 +45,10 @@ fn least_work(wanted: [Int]) -> Int {
   }
 }
 
-fn State.dipped(take self, jar: Int, wanted: [Int]) -> State {
+fn State.dipped(take self, dye_at: Int, wanted: [Int]) -> State {
   for region, mix in wanted {
-    if has(@taken[region], jar) or not has(mix, jar) { @waxed |= 1 << region }
-    if not has(@waxed, region) { @taken[region] |= 1 << jar }
+    if has(@taken[region], dye_at) or not has(mix, dye_at) { @waxed |= 1 << region }
+    if not has(@waxed, region) { @taken[region] |= 1 << dye_at }
   }
 
   self

@@ -15,32 +15,32 @@ pub fn Jar.holds(self) -> Tenths? { max(try @balance, 0) }
 // with the higher version is the later.
 pub data Ledger is Json { version: Int = 0, drawn: Map<Text, Int> = Map() }
 
-pub fn Ledger.drawn_from(self, key: Str) -> Int { @drawn.get(key) else 0 }
+pub fn Ledger.drawn_from(self, dye_id: Str) -> Int { @drawn.get(dye_id) else 0 }
 
-// A jar's key is its dye's id. What it holds is as of this ledger, so an older copy, such as one
+// A jar is found by its dye's id. What it holds is as of this ledger, so an older copy, such as one
 // that Undo brings back, can catch up.
 pub data Stock is Json { jars: Map<Text, Jar> = Map(), ledger: Ledger = Ledger {} }
 
-pub fn Stock.jar(self, used: Dye) -> Jar { @jars.get(used.id()) else Jar {} }
+pub fn Stock.jar(self, dye: Dye) -> Jar { @jars.get(dye.id()) else Jar {} }
 
-pub spec fn Stock.balance(self, key: Str) -> Int? { (try @jars.get(key)).balance }
+pub spec fn Stock.balance(self, dye_id: Str) -> Int? { (try @jars.get(dye_id)).balance }
 
 pub spec fn Stock.is_blank(self) -> Bool {
   every _, jar in @jars { jar.balance is none }
 }
 
-pub fn Stock.set_percent(edit self, used: Dye, percent: Percent) {
-  @put(used, Jar { ..@jar(used), percent })
+pub fn Stock.set_percent(edit self, dye: Dye, percent: Percent) {
+  @put(dye, Jar { ..@jar(dye), percent })
 }
 
-pub fn Stock.set_holds(edit self, used: Dye, holds: Tenths?) {
-  @put(used, Jar { ..@jar(used), balance: holds })
+pub fn Stock.set_holds(edit self, dye: Dye, holds: Tenths?) {
+  @put(dye, Jar { ..@jar(dye), balance: holds })
 }
 
 // A jar with the starting values isn't kept, so that entering those again isn't a change to undo.
-pub fn Stock.put(edit self, used: Dye, jar: Jar) {
-  key = used.id()
-  if jar == Jar {} { @jars.swap_remove(key) } else { @jars[key] = jar }
+pub fn Stock.put(edit self, dye: Dye, jar: Jar) {
+  dye_id = dye.id()
+  if jar == Jar {} { @jars.swap_remove(dye_id) } else { @jars[dye_id] = jar }
 }
 
 // Counts what's been drawn since this stock's own ledger. Doing that again changes nothing.
@@ -48,24 +48,24 @@ pub fn Stock.caught_up(take self, later: Ledger) -> Stock {
   claim if later.version <= (old self).ledger.version {
     identical(result, old self)
   } else {
-    identical(result.ledger, later) and every key: Text {
-      since = later.drawn_from(key) - (old self).ledger.drawn_from(key)
-      match (old self).jars.get(key) {
-        some(was) => result.jars.get(key) is some(now)
+    identical(result.ledger, later) and every dye_id: Text {
+      since = later.drawn_from(dye_id) - (old self).ledger.drawn_from(dye_id)
+      match (old self).jars.get(dye_id) {
+        some(was) => result.jars.get(dye_id) is some(now)
           and now.percent == was.percent
           and match was.balance {
             some(balance) => now.balance is some(left) and left == balance - since
             none => now.balance is none
           }
-        none => not result.jars.has(key)
+        none => not result.jars.has(dye_id)
       }
     }
   }
 
   if later.version <= @ledger.version { return self }
-  for key, edit jar in @jars {
+  for dye_id, edit jar in @jars {
     balance = jar.balance else continue
-    jar.balance = balance - (later.drawn_from(key) - @ledger.drawn_from(key))
+    jar.balance = balance - (later.drawn_from(dye_id) - @ledger.drawn_from(dye_id))
   }
 
   Stock { jars: @jars, ledger: later }
@@ -73,16 +73,16 @@ pub fn Stock.caught_up(take self, later: Ledger) -> Stock {
 
 // Undo catches an earlier stock up, and Done and Back move the ledger on. So whichever comes first,
 // and however far the ledger has gone in between, a jar ends the same.
-pub proof fn no_dye_is_made_on_the_way(earlier: Stock, between: Ledger, last: Ledger, used: Dye) {
+pub proof fn no_dye_is_made_on_the_way(earlier: Stock, between: Ledger, last: Ledger, dye: Dye) {
   require earlier.ledger.version <= between.version < last.version
-  claim earlier.caught_up(between).caught_up(last).jar(used) == earlier.caught_up(last).jar(used)
+  claim earlier.caught_up(between).caught_up(last).jar(dye) == earlier.caught_up(last).jar(dye)
 }
 
 // Takes dye from a jar, or returns it if the amount is negative.
-pub fn Stock.record(edit self, key: Str, grams: Int) {
+pub fn Stock.record(edit self, dye_id: Str, grams: Int) {
   claim @ledger.version > old @ledger.version
   claim every other: Text {
-    change = if other == key { grams } else { 0 }
+    change = if other == dye_id { grams } else { 0 }
     @ledger.drawn_from(other) == (old @ledger).drawn_from(other) + change
       and match (old self).balance(other) {
         some(balance) => @balance(other) is some(left) and left == balance - change
@@ -91,14 +91,14 @@ pub fn Stock.record(edit self, key: Str, grams: Int) {
   }
 
   var later = Ledger { ..@ledger, version: @ledger.version + 1 }
-  later.drawn.get_or_insert(key, 0) += grams
+  later.drawn.get_or_insert(dye_id, 0) += grams
   self = @caught_up(later)
 }
 
 // The dye that these steps take from this dye's jar.
-pub fn total(steps: [Step], used: Dye) -> Int {
-  key = used.id()
-  steps.sum(step => taken_by(step, key))
+pub fn total(steps: [Step], dye: Dye) -> Int {
+  dye_id = dye.id()
+  steps.sum(step => taken_by(step, dye_id))
 }
 
 pub spec fn Stock.can_supply(self, steps: [Step]) -> Bool {
@@ -111,17 +111,17 @@ pub spec fn Stock.can_supply(self, steps: [Step]) -> Bool {
 // No jar is asked for more than it holds.
 pub fn Stock.fits(self, steps: [Step]) -> Bool {
   claim result == @can_supply(steps)
-  claim result == every used: Dye {
-    if @jar(used).holds() is some(holds) { total(steps, used) <= holds }
+  claim result == every dye: Dye {
+    if @jar(dye).holds() is some(holds) { total(steps, dye) <= holds }
   }
 
   steps.all(step => step is not :dip(bath) or @lack(steps, bath.dye) == 0)
 }
 
 // How much more of a dye these steps need than its jar holds.
-pub fn Stock.lack(self, steps: [Step], used: Dye) -> Tenths {
-  holds = @jar(used).holds() else return 0
-  max(total(steps, used) - holds, 0)
+pub fn Stock.lack(self, steps: [Step], dye: Dye) -> Tenths {
+  holds = @jar(dye).holds() else return 0
+  max(total(steps, dye) - holds, 0)
 }
 
 pub data Shortage { dye: Dye, lack: Tenths }
@@ -146,24 +146,24 @@ pub fn Stock.shortages(self, steps: [Step]) -> List<Shortage> {
   found
 }
 
-fn taken_by(step: Step, key: Str) -> Tenths {
+fn taken_by(step: Step, dye_id: Str) -> Tenths {
   :dip(bath) = step else return 0
-  if bath.dye.id() == key { bath.amounts?.dye else 0 } else { 0 }
+  if bath.dye.id() == dye_id { bath.amounts?.dye else 0 } else { 0 }
 }
 
 // What a cloth's new baths are weighed by. A cloth that was started before the page gave amounts
 // has no weight.
 pub data Supply { weight: Weight? = none, stock: Stock = Stock {} }
 
-pub fn Supply.bath(self, used: Dye, strength: Strength) -> Bath {
-  claim result.dye == used and result.strength == strength
+pub fn Supply.bath(self, dye: Dye, strength: Strength) -> Bath {
+  claim result.dye == dye and result.strength == strength
   claim match @weight {
-    some(weight) => result.amounts == Amounts(weight, @stock.jar(used).percent, strength)
+    some(weight) => result.amounts == Amounts(weight, @stock.jar(dye).percent, strength)
     none => result.amounts is none
   }
 
-  weight = @weight else return Bath { dye: used, strength }
-  Bath { dye: used, strength, amounts: Amounts(weight, @stock.jar(used).percent, strength) }
+  weight = @weight else return Bath { dye, strength }
+  Bath { dye, strength, amounts: Amounts(weight, @stock.jar(dye).percent, strength) }
 }
 
 // Every bath has its amounts, so none can pass for fitting a jar by having none.
@@ -180,10 +180,10 @@ pub spec fn Supply.weighs(self, steps: [Step]) -> Bool {
 // quarter.
 pub type Limit { holds: Tenths?, takes: List<Int> }
 
-pub fn Supply.limit(self, used: Dye) -> Limit {
+pub fn Supply.limit(self, dye: Dye) -> Limit {
   Limit {
-    holds: @stock.jar(used).holds(),
-    takes: List.filled_by(full_strength, at => @bath(used, at + 1).amounts?.dye else 0),
+    holds: @stock.jar(dye).holds(),
+    takes: List.filled_by(full_strength, at => @bath(dye, at + 1).amounts?.dye else 0),
   }
 }
 

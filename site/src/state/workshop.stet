@@ -47,15 +47,17 @@ pub fn finish_step(at: Int) { change_job(current => current.finish_step(at)) }
 pub fn go_back() { change_job(current => current.go_back()) }
 
 fn change_job(make_change: pure fn(edit Job)) {
-  shelf = studio.current.stock
+  stock_before = studio.current.stock
   @saved.change(bench => {
     before = bench.work else return
-    var changed = copy before.job, drawn = copy before.draws, jars = shelf.caught_up(bench.ledger)
+    var changed = copy before.job
+    var drawn = copy before.draws
+    var stock = stock_before.caught_up(bench.ledger)
     make_change(edit changed)
-    draws.settle(edit drawn, edit jars, changed)
+    draws.settle(edit drawn, edit stock, changed)
     bench = Bench {
       work: Work { motif: before.motif, job: changed, draws: drawn },
-      ledger: jars.ledger,
+      ledger: stock.ledger,
     }
   })
 

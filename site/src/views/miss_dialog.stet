@@ -22,8 +22,8 @@ pub view MissDialog(work: Work, layers: List<Layer>, is_replanning: Bool, on.clo
 
   // A miss is often first seen as the cloth comes out of a bath or the pot, before Done is pressed.
   live actual = if @is_step_taken { one_step_on(work.job) } else { work.job }
-  live jars = if @is_step_taken and work.job.next_step() is some(step) {
-    draws.jars_after(step, studio.current.stock)
+  live stock = if @is_step_taken and work.job.next_step() is some(step) {
+    draws.stock_after(step, studio.current.stock)
   } else {
     studio.current.stock
   }
@@ -32,7 +32,7 @@ pub view MissDialog(work: Work, layers: List<Layer>, is_replanning: Bool, on.clo
 
   // It plans with the dyes that she has now, since she may have bought one for the purpose.
   live offer = if @has_new_ticks or is_replanning {
-    some(rescue.offer(@actual, @misses, studio.current.dyes, @jars))
+    some(rescue.offer(@actual, @misses, studio.current.dyes, @stock))
   } else {
     none
   }

@@ -17,7 +17,7 @@ pub view Shelf() {
       <p class="alert">"Add a dye, or the cloth will stay as it is."</p>
     }
     <ul class="dyes" tabindex="-1">
-      for at, jar in studio.current.dyes key (at, jar.id()) { <DyeRow at={at} jar={jar}/> }
+      for at, dye in studio.current.dyes key (at, dye.id()) { <DyeRow at={at} dye={dye}/> }
     </ul>
     if studio.current.has_room_for_dye() {
       <NewDye/>
@@ -27,25 +27,25 @@ pub view Shelf() {
   </section>
 }
 
-view DyeRow(at: Int, jar: Dye) {
+view DyeRow(at: Int, dye: Dye) {
   <li>
     <ColorField
-      label="Color of {jar.name}"
-      shown={jar.color}
-      on.choose={studio.change(it => it.recolor_dye(jar.name, value))}
+      label="Color of {dye.name}"
+      shown={dye.color}
+      on.choose={studio.change(it => it.recolor_dye(dye.name, value))}
     />
     <div>
-      <DyeName id="dye-name-{at}" name={jar.name}/>
+      <DyeName id="dye-name-{at}" name={dye.name}/>
       <span class="ramp" tabindex="0" data-tip="On your cloth at ¼, ½, ¾ and full\u{a0}strength">
         for strength in 1..=full_strength {
-          <Swatch shown={studio.current.sample([Bath { dye: jar, strength }])}/>
+          <Swatch shown={studio.current.sample([Bath { dye, strength }])}/>
         }
       </span>
     </div>
     <button
       class="ghost icon small"
-      aria-label="Remove {jar.name}"
-      on.click={studio.change(it => it.remove_dye(jar.name))}
+      aria-label="Remove {dye.name}"
+      on.click={studio.change(it => it.remove_dye(dye.name))}
     >
       <Icon name={icons.x}/>
     </button>

@@ -35,29 +35,29 @@ view Fields() {
       <small>"Full bath"</small>
       <small>"In the jar"</small>
     </div>
-    for at, one in studio.current.dyes key (at, one.id()) { <DyeFields used={one}/> }
+    for at, one in studio.current.dyes key (at, one.id()) { <DyeFields dye={one}/> }
     <small class="muted">
       "A full bath is a percentage of the cloth's weight. A blank jar has plenty."
     </small>
   }
 }
 
-view DyeFields(used: Dye) {
-  jar = studio.current.stock.jar(used)
+view DyeFields(dye: Dye) {
+  jar = studio.current.stock.jar(dye)
 
   <div class="fields">
-    <strong>{used.name}</strong>
+    <strong>{dye.name}</strong>
     <Field
-      label="Full bath of {used.name}"
+      label="Full bath of {dye.name}"
       shown={wording.decimal(jar.percent)}
       unit="%"
-      on.enter={enter_percent(used, value)}
+      on.enter={enter_percent(dye, value)}
     />
     <Field
-      label="Jar of {used.name}"
+      label="Jar of {dye.name}"
       shown={jar.holds().map(holds => wording.decimal(holds)) else ""}
       unit="g"
-      on.enter={enter_jar(used, value)}
+      on.enter={enter_jar(dye, value)}
     />
   </div>
 }
@@ -76,21 +76,21 @@ fn enter_weight(typed: Str) {
   studio.change(it => it.weight = weight)
 }
 
-fn enter_percent(used: Dye, typed: Str) {
+fn enter_percent(dye: Dye, typed: Str) {
   most = wording.together("20.0", "percent")
   percent = entry.percent(typed)
-    else return refuse("A full bath of {used.name} has to be from 0.1 to {most}, in tenths.")
-  studio.change(it => it.stock.set_percent(used, percent))
+    else return refuse("A full bath of {dye.name} has to be from 0.1 to {most}, in tenths.")
+  studio.change(it => it.stock.set_percent(dye, percent))
 }
 
-fn enter_jar(used: Dye, typed: Str) {
+fn enter_jar(dye: Dye, typed: Str) {
   holds = entry.jar(typed)
   if holds is none and not typed.is_blank() {
     most = wording.together("100,000", "grams")
-    return refuse("The jar of {used.name} has to be blank, or from 0 to {most}, in tenths.")
+    return refuse("The jar of {dye.name} has to be blank, or from 0 to {most}, in tenths.")
   }
 
-  studio.change(it => it.stock.set_holds(used, holds))
+  studio.change(it => it.stock.set_holds(dye, holds))
 }
 
 // The press that leaves a field may also leave the screen, and a toast is still seen then.
