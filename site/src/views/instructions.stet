@@ -8,7 +8,7 @@ import ../state/studio
 import ../state/workshop { Work }
 import ../wording
 import ./changed_dyes { ChangedDyes }
-import ./miss_dialog { MissDialog }
+import ./revision_dialog { RevisionDialog }
 import ./picture { Stencil }
 import ./storyboard { StepIcon }
 import ./swatch { Swatch }
@@ -86,7 +86,7 @@ pub view Instructions(work: Work, layers: List<Layer>, planned: Plan) {
 
   // The key clears the ticks if another tab changes the job that they were about.
   if @trouble is some(kind) {
-    <MissDialog
+    <RevisionDialog
       key={work.job}
       work={work}
       layers={layers}

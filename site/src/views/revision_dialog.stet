@@ -1,5 +1,5 @@
-// Asks which waxing was missed, shows what comes of that, and offers a revised sequence. If she's
-// replanning for lack of dye, the previews don't wait for a tick.
+// Compares carrying on with a revised sequence, after a missed waxing or a shortage of dye. For a
+// miss, the previews wait until she has ticked one. If she's replanning for a shortage, they don't.
 import widgets/dialog
 import ../art/motif { Motif }
 import ../art/shape { Layer }
@@ -16,7 +16,7 @@ import ./picture { Picture, Stage, Stencil }
 import ./storyboard { StepIcon }
 import ./verdict { Shortfalls, Verdict }
 
-pub view MissDialog(work: Work, layers: List<Layer>, is_replanning: Bool, on.close) {
+pub view RevisionDialog(work: Work, layers: List<Layer>, is_replanning: Bool, on.close) {
   var misses = work.job.misses
   var is_step_taken = false
 
@@ -43,12 +43,12 @@ pub view MissDialog(work: Work, layers: List<Layer>, is_replanning: Bool, on.clo
     on.close()
   }
 
-  <dialog.Dialog class="roomy" aria-labelledby="miss-title" on.close={on.close()}>
+  <dialog.Dialog class="roomy" aria-labelledby="revision-title" on.close={on.close()}>
     <div class="stack">
       if is_replanning {
-        <h2 id="miss-title">"Replan with what you have"</h2>
+        <h2 id="revision-title">"Replan with what you have"</h2>
       } else {
-        <h2 id="miss-title">"What didn't get waxed?"</h2>
+        <h2 id="revision-title">"What didn't get waxed?"</h2>
         <Waxings work={work} layers={layers} misses={edit @misses}/>
       }
       if work.job.next_step() is some(step)
