@@ -44,6 +44,8 @@ pub fn Cloth.new(color: Color, region_count: Size) -> Cloth {
   Cloth { patches: List.filled(region_count, patch), is_wet: false }
 }
 
+pub fn Cloth.regions(self) -> List<Int> { List.filled_by(@patches.size, region => region) }
+
 pub fn Cloth.color_of(self, region: Int) -> Color { @patches[region].shade.color() }
 
 pub fn Cloth.colors(self) -> List<Color> {

@@ -298,7 +298,7 @@ pub fn steps_for(chosen: Schedule, start: Cloth, dyes: [Dye], supply: Supply) ->
   claim calls_only_for(result, dyes)
 
   var steps = List<Step>()
-  regions = List.filled_by(start.patches.size, region => region)
+  regions = start.regions()
   for round in round_order(chosen, start, dyes) {
     for taken, dip in chosen.rounds[round] {
       steps.push(:wax(regions.filter(region => chosen.stop(region, round) == taken)))

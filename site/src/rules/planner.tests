@@ -63,8 +63,8 @@ test "any plan can be followed, and flags only what no three baths reach" (
 data Story { past: [Pick?; 2], future: [Pick?; 4], is_waxed: Bool }
 
 fn half_finished(undyed: Color, stories: [Story], dyes: [Dye], is_wet: Bool) -> Cloth {
-  regions = List.filled_by(stories.size, region => region)
   var now = Cloth(undyed, stories.size)
+  regions = now.regions()
   for region, story in stories {
     now = now.after(:wax(regions.filter(other => other != region)))
     now = now.after_all(dips(story.past, dyes)).after(:boil_out)

@@ -50,10 +50,9 @@ pub fn offer(current: Job, misses: [Miss], dyes: [Dye], stock: Stock = Stock {})
   now = current.real_cloth(misses)
   intended = current.real_cloth(current.misses.filter(miss => misses.has(miss)))
   remaining = current.steps_left(misses)
-  regions = List.filled_by(now.patches.size, region => region)
 
   carry_on = Plan(current.goal, now, remaining)
-  mending = Step.wax(regions.filter(region => intended.patches[region].is_waxed))
+  mending = Step.wax(now.regions().filter(region => intended.patches[region].is_waxed))
   mended = Plan(current.goal, now, sequence.tidy(now, [mending] + remaining))
   supply = Supply { weight: current.weight, stock }
   afresh = ration.find_keeping(current.goal, now, dyes, supply, [carry_on, mended])
@@ -74,9 +73,7 @@ fn recolored(now: Cloth, intended: Cloth) -> List<Int> {
     result.has(region) == (now.color_of(region) != intended.color_of(region))
   }
 
-  List
-    .filled_by(now.patches.size, region => region)
-    .filter(region => now.color_of(region) != intended.color_of(region))
+  now.regions().filter(region => now.color_of(region) != intended.color_of(region))
 }
 
 // It's the same cloth at the same step, with the misses written into its past.

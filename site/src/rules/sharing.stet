@@ -18,7 +18,7 @@ pub fn Sharing.new(planned: Plan, dyes: [Dye], limits: [Limit]) -> Sharing {
   var all = Sharing { limits, shares: [] }, now = copy planned.start
   for step in planned.steps {
     if step is :dip(bath) and dyes.find(bath.dye) is some(at) {
-      bare = regions_of(now).filter(region => not now.patches[region].is_waxed)
+      bare = now.regions().filter(region => not now.patches[region].is_waxed)
       all.shares.push(Share {
         dip: Dip { dye: at, strength: bath.strength },
         regions: Set.of(bare),
@@ -30,8 +30,6 @@ pub fn Sharing.new(planned: Plan, dyes: [Dye], limits: [Limit]) -> Sharing {
 
   Sharing { limits, shares: all.shares.filter(share => all.fits(share.dip.dye)) }.tidied()
 }
-
-fn regions_of(start: Cloth) -> List<Int> { List.filled_by(start.patches.size, region => region) }
 
 fn Sharing.fits(self, at: Int) -> Bool {
   @limits[at].allows(@shares.filter(share => share.dip.dye == at).map(share => share.dip.strength))
@@ -164,7 +162,7 @@ fn picks(baths: [Strength], dose: Int, from: Int = 0) -> List<Int>? {
 // Wax only accumulates, so a bath can follow another in a round only if it has no region that the
 // other lacks. Each bath that follows none starts a round, so this pairs off as many as it can.
 pub fn Sharing.schedule(self, start: Cloth) -> Schedule {
-  regions = regions_of(start)
+  regions = start.regions()
 
   // The cloth as it is now comes first, since the first round follows on from its wax.
   bare_now = Set.of(regions.filter(region => not start.patches[region].is_waxed))
