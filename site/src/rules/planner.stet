@@ -8,28 +8,15 @@ import ./beam { Beam, Draft }
 import ./cloth { Cloth, Patch, Step }
 import ./color { Lab }
 import ./dye { Dye, Shade }
+import ./needs { Need }
 import ./plan { Goal, Plan }
+import ./ranking
 import ./recipe { Candidate, Reach, Recipe, unnoticed_gap }
 import ./schedule { Schedule }
 import ./sequence
 import ./stock { Supply }
 
-// Work is priced in the same units as a gap, so an extra bath has to gain 10 ΔE over the whole
-// motif. A boil-out costs more, since the wax has to be drawn again.
-const bath_cost = 100
-const boil_out_cost = 150
-
 const beam_width = 30
-const most_candidates = 40
-const most_mixes = 100
-
-pub data Need {
-  region: Int,
-  patch: Patch,
-  target: Lab,
-  widest_gap: Int,
-  candidates: List<Candidate>,
-}
 
 // Plans from any state of the cloth, which may already be dyed, waxed or wet. The supply only
 // weighs out the baths, and has no say in which they are. If there's a `kept` plan, the search
@@ -68,31 +55,9 @@ pub fn find_keeping(goal: Goal, start: Cloth, dyes: [Dye], supply: Supply, known
     return found.best
   }
 
-  chosen = cheapest_schedule(needs(goal, start, found.reach, dyes, [found.best] + known), dyes)
+  chosen =
+    cheapest_schedule(needs.of_regions(goal, start, found.reach, dyes, [found.best] + known), dyes)
   Plan(goal, start, steps_for(chosen, start, dyes, supply))
-}
-
-// No color that was on target is lost. And unless some color comes nearer, there's no more work,
-// counting two boil-outs as three baths.
-pub spec fn is_no_worse(after: Plan, before: Plan) -> Bool {
-  opaque
-  (every region in after.flagged { before.flagged.has(region) })
-    and ((any region, gap in before.gaps { after.gaps.get(region) is some(now) and now < gap })
-      or 2 * after.bath_count() + 3 * after.boil_out_count()
-        <= 2 * before.bath_count() + 3 * before.boil_out_count())
-}
-
-pub fn does_no_harm(after: Plan, before: Plan) -> Bool {
-  proved require after.goal == before.goal
-  claim result == is_no_worse(after, before)
-
-  if after.flagged.any(region => not before.flagged.has(region)) { return false }
-  for region, gap in before.gaps {
-    if after.gap_at(region) < gap { return true }
-  }
-
-  work(after.bath_count(), after.boil_out_count())
-    <= work(before.bath_count(), before.boil_out_count())
 }
 
 // A new dye goes at the end of the shelf.
@@ -105,7 +70,7 @@ pub proof fn another_dye_does_no_harm(
 ) {
   require dyes.size > 0 and can_keep(kept, goal, start, supply)
   claim if find(goal, start, dyes[..dyes.size - 1], supply, kept) returns before {
-    if find(goal, start, dyes, supply, kept) returns after { is_no_worse(after, before) }
+    if find(goal, start, dyes, supply, kept) returns after { ranking.is_no_worse(after, before) }
   }
 }
 
@@ -150,42 +115,20 @@ pub fn with_last_dye(take earlier: Search, dyes: [Dye], supply: Supply) -> Searc
   claim result.best == before
     or (before.start.is_finished_by(result.best.steps) and supply.weighs(result.best.steps))
   claim result.best == before or calls_only_for(result.best.steps, dyes)
-  claim is_no_worse(result.best, before)
+  claim ranking.is_no_worse(result.best, before)
 
   earlier.reach.add(dyes[dyes.size - 1])
   (goal, start) = (earlier.best.goal, earlier.best.start)
-  chosen = cheapest_schedule(needs(goal, start, earlier.reach, dyes, [earlier.best]), dyes)
+  chosen =
+    cheapest_schedule(needs.of_regions(goal, start, earlier.reach, dyes, [earlier.best]), dyes)
   next = Plan(goal, start, steps_for(chosen, start, dyes, supply))
-  if improves(next, earlier.best) { earlier.best = next }
+  if ranking.improves(next, earlier.best) { earlier.best = next }
   earlier
-}
-
-// A flagged color that comes nearer is worth any amount of work.
-pub fn improves(next: Plan, best: Plan) -> Bool {
-  proved require next.goal == best.goal
-  claim if result { is_no_worse(next, best) }
-
-  proof smaller_sum_has_smaller_item(next.gaps, best.gaps)
-  if next.flagged.any(region => not best.flagged.has(region)) { return false }
-  cost(next) < cost(best) or best.flagged.any(region => {
-    not next.flagged.has(region) or next.gap_at(region) + unnoticed_gap < best.gap_at(region)
-  })
-}
-
-proof fn smaller_sum_has_smaller_item(these: [Int], those: [Int]) {
-  require these.size == those.size
-  claim if these.sum() < those.sum() {
-    any at, that in those { these[at] < that }
-  }
-
-  if these.size > 0 {
-    smaller_sum_has_smaller_item(these[..these.size - 1], those[..those.size - 1])
-  }
 }
 
 fn cheapest_schedule(all_needs: [Need], dyes: [Dye]) -> Schedule {
   quarters = dyes.map(recipe.quarter_of)
-  var drafts: List<Draft> = [Draft { schedule: Schedule {}, gap: 0, cost: work(0, 1) }]
+  var drafts: List<Draft> = [Draft { schedule: Schedule {}, gap: 0, cost: ranking.work(0, 1) }]
   for at, need in all_needs {
     // Nothing is built on the last region's drafts, so only the best of them is wanted.
     width = if at + 1 < all_needs.size { beam_width } else { 1 }
@@ -195,82 +138,23 @@ fn cheapest_schedule(all_needs: [Need], dyes: [Dye]) -> Schedule {
   drafts[0].schedule
 }
 
-// The search's measure of a finished plan, by which the lower of two is the better.
-pub fn cost(proposed: Plan) -> Int {
-  work(proposed.bath_count(), proposed.boil_out_count()) + proposed.gaps.sum()
-}
-
-pub fn rank(option: Plan) -> (Int, Int) { (option.flagged.size, cost(option)) }
-
-pub fn work(baths: Int, boil_outs: Int) -> Int { baths * bath_cost + boil_outs * boil_out_cost }
-
-// The regions that have least darkening to do come first, so that the others can build on their
-// baths. Going by doses would put a black region first, as soon as there was a black dye.
-pub fn needs(goal: Goal, start: Cloth, reach: Reach, dyes: [Dye], known: [Plan]) -> List<Need> {
-  var found = List<Need>()
-  for region, patch in start.patches {
-    target = goal.targets[region]
-    var candidates = copy reach.regions[region].candidates
-
-    // A free ride may have met a target that no recipe does, and that mustn't be given up.
-    if candidates[0].gap > goal.tolerance.widest_gap {
-      kept = known.filter_map(one => as_planned(one, region, dyes))
-      if not kept.is_empty() { candidates = kept }
-    }
-
-    candidates.sort_by(candidate => recipe.baths_for(candidate.doses) * bath_cost + candidate.gap)
-    candidates.truncate(most_candidates)
-    found.push(Need {
-      region,
-      patch,
-      target: Lab(target),
-      widest_gap: goal.tolerance.widest_gap,
-      candidates,
-    })
-  }
-
-  found.sorted_by(
-    need => Lab(need.patch.shade.color()).percent_light() - need.target.percent_light()
-  )
-}
-
-// The doses by which a plan meets a target, unless it misses it, or uses a dye that has since left
-// the shelf.
-pub fn as_planned(planned: Plan, region: Int, dyes: [Dye]) -> Candidate? {
-  if planned.flagged.has(region) { return none }
-
-  var doses = List.filled(dyes.size, 0)
-  for bath in planned.baths_on(region) { doses[try dyes.find(bath.dye)] += bath.strength }
-
-  Candidate { doses, gap: planned.gap_at(region) }
-}
-
 // Returns the cheapest drafts that include this region, the best of them first.
 fn place(need: Need, drafts: [Draft], quarters: [Shade], width: Size) -> List<Draft> {
   var kept = Beam(width)
   for draft in drafts {
     if not kept.would_keep(draft.cost) { break }
-    for candidate in free_rides(need, draft.schedule, quarters) {
+    for candidate in needs.free_rides(need, draft.schedule, quarters) {
       if kept.would_keep(draft.cost + candidate.gap) { extend(draft, need, candidate, edit kept) }
     }
 
     supply = draft.schedule.doses(quarters.size)
     for candidate in need.candidates {
-      least_added = candidate.gap + recipe.baths_beyond(candidate.doses, supply) * bath_cost
+      least_added = candidate.gap + recipe.baths_beyond(candidate.doses, supply) * ranking.bath_cost
       if kept.would_keep(draft.cost + least_added) { extend(draft, need, candidate, edit kept) }
     }
   }
 
   kept.drafts
-}
-
-// A dark target can often be met by staying bare through many baths that are there for other
-// regions.
-pub fn free_rides(need: Need, so_far: Schedule, quarters: [Shade]) -> List<Candidate> {
-  so_far.mixes(quarters.size, most_mixes).filter_map(doses => {
-    gap = need.target.gap_to(Lab(Recipe(doses, quarters).color_on(need.patch.shade)))
-    if gap <= need.widest_gap { some(Candidate { doses, gap }) } else { none }
-  })
 }
 
 // Offers the beam every way to give a region these doses, starting from this draft.
@@ -279,12 +163,12 @@ fn extend(draft: Draft, need: Need, candidate: Candidate, edit kept: Beam) {
   (gap, is_waxed) = (draft.gap + candidate.gap, need.patch.is_waxed)
   for route in so_far.routes(candidate.doses, is_waxed) {
     baths = so_far.bath_count() + recipe.baths_for(route.lacking)
-    if not kept.would_keep(gap + work(baths, so_far.rounds.size)) { continue }
+    if not kept.would_keep(gap + ranking.work(baths, so_far.rounds.size)) { continue }
 
     // A complete route adds no baths, so any round will do.
     open: List<Int> = if route.is_complete() { [0] } else { so_far.open_rounds(route, is_waxed) }
     for round in open {
-      total = gap + work(baths, max(so_far.rounds.size, round + 1))
+      total = gap + ranking.work(baths, max(so_far.rounds.size, round + 1))
       if not kept.would_keep(total) { continue }
       for next in take so_far.placements(need.region, route, round) {
         kept.add(Draft { schedule: next, gap, cost: total })

@@ -3,7 +3,8 @@
 import ./cloth { Cloth }
 import ./dye { Dye }
 import ./plan { Goal, Plan }
-import ./planner { calls_only_for, can_keep, is_no_worse }
+import ./planner { calls_only_for, can_keep }
+import ./ranking
 import ./recipe { Reach }
 import ./refit
 import ./stock { Stock, Supply }
@@ -72,10 +73,10 @@ pub proof fn another_dye_does_no_harm(
   require dyes.size > 0 and can_keep(kept, goal, start, supply)
   claim if find(goal, start, dyes[..dyes.size - 1], supply, kept) returns before {
     if find(goal, start, dyes, supply, kept) returns after {
-      is_no_worse(after.fitted, before.fitted)
+      ranking.is_no_worse(after.fitted, before.fitted)
         // That promise is the only reason to pass over a usual plan that fits.
         and if supply.stock.can_supply(after.usual.steps)
-            and is_no_worse(after.usual, before.fitted) {
+            and ranking.is_no_worse(after.usual, before.fitted) {
               after.fitted == after.usual
             }
     }
@@ -120,7 +121,7 @@ fn with_last_dye(take earlier: Search, dyes: [Dye], supply: Supply) -> Search {
 
   Search { usual: before, reach: reached, fitted } = take earlier
   usual = planner.with_last_dye(before, dyes, supply)
-  if supply.stock.fits(usual.best.steps) and planner.does_no_harm(usual.best, fitted) {
+  if supply.stock.fits(usual.best.steps) and ranking.does_no_harm(usual.best, fitted) {
     return Search { reach: reached, fitted: usual.best, usual }
   }
 
@@ -134,10 +135,10 @@ fn with_last_dye(take earlier: Search, dyes: [Dye], supply: Supply) -> Search {
 fn best_that_fits(options: [Plan], so_far: Plan, stock: Stock) -> Plan {
   proved require every one in options { one.goal == so_far.goal }
   claim result == so_far or (options.has(result) and stock.can_supply(result.steps))
-  claim is_no_worse(result, so_far)
+  claim ranking.is_no_worse(result, so_far)
 
-  for one in options.sorted_by(planner.rank) {
-    if stock.fits(one.steps) and planner.improves(one, so_far) { return one }
+  for one in options.sorted_by(ranking.rank) {
+    if stock.fits(one.steps) and ranking.improves(one, so_far) { return one }
   }
 
   so_far

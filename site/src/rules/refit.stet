@@ -3,8 +3,10 @@
 import ./cloth { Cloth }
 import ./color { Lab }
 import ./dye { Dye, Shade }
+import ./needs { Need }
 import ./plan { Goal, Plan }
-import ./planner { Need }
+import ./planner
+import ./ranking
 import ./recipe { Reach, Recipe, most_dose, unnoticed_gap }
 import ./schedule
 import ./sharing { Sharing }
@@ -41,7 +43,7 @@ pub fn each_of(
       and planner.calls_only_for(one.steps, dyes)
   }
 
-  all_needs = needs(known, goal, start, reach, dyes)
+  all_needs = needs_within_jars(known, goal, start, reach, dyes)
   limits = dyes.map(one => supply.limit(one))
   var altered = List<Plan>()
   for one in known {
@@ -65,7 +67,7 @@ fn sure_doses(reach: Reach, limits: [Limit], goal: Goal) -> Map<Int, List<Int>> 
   for region, shortlist in reach.regions {
     best = shortlist.candidates
         .filter(one => one.gap <= goal.tolerance.widest_gap and can_share(one.doses, limits))
-        .min_by(one => planner.work(recipe.baths_for(one.doses), 0) + one.gap)
+        .min_by(one => ranking.work(recipe.baths_for(one.doses), 0) + one.gap)
       else continue
     found[region] = best.doses
   }
@@ -82,10 +84,16 @@ fn can_share(doses: [Int], limits: [Limit]) -> Bool {
 }
 
 // Splitting a bath can use up the last of a jar, so the regions that can be met go first.
-fn needs(known: [Plan], goal: Goal, start: Cloth, reach: Reach, dyes: [Dye]) -> List<Need> {
-  var found = planner.needs(goal, start, reach, dyes, [])
+fn needs_within_jars(
+  known: [Plan],
+  goal: Goal,
+  start: Cloth,
+  reach: Reach,
+  dyes: [Dye],
+) -> List<Need> {
+  var found = needs.of_regions(goal, start, reach, dyes, [])
   for edit need in found {
-    need.candidates += known.filter_map(one => planner.as_planned(one, need.region, dyes))
+    need.candidates += known.filter_map(one => needs.as_planned(one, need.region, dyes))
   }
 
   found.sorted_by(need => reach.regions[need.region].candidates[0].gap > need.widest_gap)
@@ -123,7 +131,7 @@ data Option { shared: Sharing, gap: Int }
 // Leaving the region as it is comes first, so a color that's on target is never lost.
 fn place(need: Need, take so_far: Sharing, start: Cloth, quarters: [Shade]) -> Sharing {
   others = so_far.without(need.region)
-  candidates = need.candidates + planner.free_rides(need, others.schedule(start), quarters)
+  candidates = need.candidates + needs.free_rides(need, others.schedule(start), quarters)
   tried = [so_far] + candidates.map(one => others.with_doses(need.region, one.doses))
   options = tried.map(shared => {
     dyed = Recipe(shared.doses_of(need.region), quarters).color_on(need.patch.shade)
@@ -139,5 +147,5 @@ fn place(need: Need, take so_far: Sharing, start: Cloth, quarters: [Shade]) -> S
 
 fn Option.cost(self, start: Cloth) -> Int {
   chosen = @shared.schedule(start)
-  planner.work(chosen.bath_count(), chosen.rounds.size) + @gap
+  ranking.work(chosen.bath_count(), chosen.rounds.size) + @gap
 }

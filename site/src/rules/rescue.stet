@@ -3,7 +3,7 @@ import ./cloth { Cloth, Step }
 import ./dye { Dye }
 import ./job { Job, Miss }
 import ./plan { Plan }
-import ./planner { rank }
+import ./ranking { rank }
 import ./ration
 import ./sequence
 import ./stock { Shortage, Stock, Supply }

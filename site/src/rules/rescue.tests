@@ -7,6 +7,7 @@ import ./samples {
   scattered_dye, spread, white, within_jars, yellow,
 }
 import ./stock { total }
+import ./planner
 
 fn three_colors(done: Int) -> Job {
   steps: List<Step> = [:wax([0]), dip(yellow), :dry, :wax([1]), dip(blue), :dry, :boil_out, :dry]
