@@ -1,12 +1,13 @@
 // How good the search's sequences are, and how soon it ends, on designs like the page's own.
 import random
 import ./design { example, most_dyes }
+import ./rules/brief { Brief }
 import ./rules/cloth { Cloth }
 import ./rules/color { from_hex }
 import ./rules/dye { Bath, Dye }
 import ./rules/plan { Goal, Plan }
 import ./rules/planner
-import ./rules/samples { scattered }
+import ./rules/samples { scattered, unweighed }
 import ./sample_designs { example_of, hibiscus, sankofa, stocked }
 
 // Each motif's colors were mixed by hand from a sequence with this many baths and boil-outs.
@@ -47,7 +48,8 @@ fn before_and_after(targets: [u32], added: u32) -> (Plan, Plan) {
   goal = Goal { targets: targets.map(from_hex), tolerance: :strict }
   (start, dyes) = (Cloth(example().cloth_color, targets.size), example().dyes)
   more = dyes + [Dye { name: "New", color: from_hex(added) }]
-  (planner.find(goal, start, dyes), planner.find(goal, start, more))
+  brief = Brief { goal, start, dyes, supply: unweighed }
+  (planner.find(brief), planner.find(Brief { ..brief, dyes: more }))
 }
 
 test "a dye that's nearly one of the targets doesn't lead the search astray" {

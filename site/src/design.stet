@@ -4,6 +4,7 @@ import json { Json }
 import unicode
 import ./art/motif { Motif }
 import ./rules/amounts { Weight }
+import ./rules/brief { Brief, calls_only_for }
 import ./rules/cloth { Cloth, Step }
 import ./rules/color { Tolerance, from_hex }
 import ./rules/dye { Bath, Dye }
@@ -83,7 +84,7 @@ pub fn Design.plans(self) -> Plans {
   claim weighed_by.weighs(planned.steps) and @stock.can_supply(planned.steps)
 
   // No bath calls for a dye that she no longer has, or has recolored.
-  claim planner.calls_only_for(planned.steps, @dyes)
+  claim calls_only_for(planned.steps, @dyes)
 
   // While the kept steps can be followed as they are, no target that they meet is missed.
   spec kept_steps = @motifs[@chosen].kept_steps
@@ -93,20 +94,23 @@ pub fn Design.plans(self) -> Plans {
 
   // The proof about a new dye holds only if the search gets the whole shelf, in order.
   claim if @kept_plan() returns kept {
-    if ration.find(planned.goal, planned.start, @dyes, weighed_by, kept) returns found {
-      result == found
-    }
+    asked = Brief { goal: planned.goal, start: planned.start, dyes: @dyes, supply: weighed_by }
+    if ration.find(asked, kept) returns found { result == found }
   }
 
-  ration.find(@goal(), @blank_cloth(), @dyes, @supply(), @kept_plan())
+  ration.find(@brief(), @kept_plan())
+}
+
+fn Design.brief(self) -> Brief {
+  Brief { goal: @goal(), start: @blank_cloth(), dyes: @dyes, supply: @supply() }
 }
 
 fn Design.supply(self) -> Supply { Supply { weight: @weight, stock: @stock } }
 
 // The motif's kept steps, with the dyes and the amounts as they are today.
 fn Design.kept_plan(self) -> Plan? {
-  claim planner.can_keep(result, @goal(), @blank_cloth(), @supply())
-  claim if result is some(kept) { planner.calls_only_for(kept.steps, @dyes) }
+  claim planner.can_keep(result, @brief())
+  claim if result is some(kept) { calls_only_for(kept.steps, @dyes) }
   spec saved = @motifs[@chosen].kept_steps
   claim if @can_follow(saved) { result is some(kept) and kept.steps == saved }
 
@@ -123,7 +127,7 @@ fn Design.kept_plan(self) -> Plan? {
 // The steps have today's dyes and amounts, fit the jars and finish the cloth.
 spec fn Design.can_follow(self, steps: [Step]) -> Bool {
   are_distinct(@dyes)
-    and planner.calls_only_for(steps, @dyes)
+    and calls_only_for(steps, @dyes)
     and @supply().weighs(steps)
     and @stock.can_supply(steps)
     and Cloth(@cloth_color, @motifs[@chosen].regions.size).is_finished_by(steps)

@@ -13,7 +13,8 @@ import ./ration
 import ./rescue
 import ./sample_jobs { picked_misses, weighed_job }
 import ./samples {
-  Pick, can_reach_within, dip, distinct_dyes, dyed, measured, mixed, spread, white, within_jars,
+  Pick, can_reach_within, dip, distinct_dyes, dyed, measured, mixed, on_white, spread, white,
+  within_jars,
 }
 import ./stock { Supply }
 
@@ -49,8 +50,7 @@ test "no plan flags a color, if each could be met with a gram to spare" {
   batch = each(0..10)
   for seed in 30 * batch..30 * (batch + 1) {
     Case { goal, dyes, supply } = with_a_gram_to_spare(seed)
-    expect (seed, ration.find(goal, Cloth(white, goal.targets.size), dyes, supply).fitted.flagged)
-      == (seed, [])
+    expect (seed, ration.find(on_white(goal, dyes, supply)).fitted.flagged) == (seed, [])
   }
 }
 
@@ -60,7 +60,7 @@ test "no revision flags a color, if each could be met with a gram to spare" {
   batch = each(0..10)
   for seed in 30 * batch..30 * (batch + 1) {
     Case { goal, dyes, supply } = with_a_gram_to_spare(seed)
-    steps = planner.find(goal, Cloth(white, goal.targets.size), dyes, supply).steps
+    steps = planner.find(on_white(goal, dyes, supply)).steps
     var started = Job.start(goal, white, steps, [], supply.weight) else panic("it was refused")
     if seed % 2 == 0 and steps.first() is some(:wax(_)) { started.finish_step(0) }
     found = rescue.offer(started, [], dyes, supply.stock)
@@ -90,7 +90,7 @@ test "in a sample of plans, a color with a gram to spare is met even beside one 
 ) {
   (dyes, holds) = (distinct_dyes(dye_seeds), jar_seeds.map(spread))
   goal = Goal { targets: mixes.map(mix => mixed(mix, dyes)), tolerance }
-  for region in ration.find(goal, Cloth(white, 6), dyes, measured(dyes, holds)).fitted.flagged {
+  for region in ration.find(on_white(goal, dyes, measured(dyes, holds))).fitted.flagged {
     alone = Goal { ..goal, targets: [goal.targets[region]] }
     expect not has_a_gram_to_spare(Cloth(white, 1), alone, dyes, holds)
   }

@@ -1,8 +1,9 @@
 // What each region needs of the search: its target, and the doses that are worth trying for it.
-import ./cloth { Cloth, Patch }
+import ./brief { Brief }
+import ./cloth { Patch }
 import ./color { Lab }
 import ./dye { Dye, Shade }
-import ./plan { Goal, Plan }
+import ./plan { Plan }
 import ./ranking { bath_cost }
 import ./recipe { Candidate, Reach, Recipe }
 import ./schedule { Schedule }
@@ -20,21 +21,15 @@ pub data Need {
 
 // The regions that have least darkening to do come first, so that the others can build on their
 // baths. Going by doses would put a black region first, as soon as there was a black dye.
-pub fn of_regions(
-  goal: Goal,
-  start: Cloth,
-  reach: Reach,
-  dyes: [Dye],
-  known: [Plan],
-) -> List<Need> {
+pub fn of_regions(brief: Brief, reach: Reach, known: [Plan]) -> List<Need> {
   var found = List<Need>()
-  for region, patch in start.patches {
-    target = goal.targets[region]
+  for region, patch in brief.start.patches {
+    target = brief.goal.targets[region]
     var candidates = copy reach.regions[region].candidates
 
     // A free ride may have met a target that no recipe does, and that mustn't be given up.
-    if candidates[0].gap > goal.tolerance.widest_gap {
-      planned = known.filter_map(one => as_planned(one, region, dyes))
+    if candidates[0].gap > brief.goal.tolerance.widest_gap {
+      planned = known.filter_map(one => as_planned(one, region, brief.dyes))
       if not planned.is_empty() { candidates = planned }
     }
 
@@ -44,7 +39,7 @@ pub fn of_regions(
       region,
       patch,
       target: Lab(target),
-      widest_gap: goal.tolerance.widest_gap,
+      widest_gap: brief.goal.tolerance.widest_gap,
       candidates,
     })
   }

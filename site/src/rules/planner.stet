@@ -5,130 +5,86 @@
 // More dyes can crowd a good schedule out of the beam. So the search takes up the dyes one at a
 // time, and holds on to the plan that it has until a dye improves on it.
 import ./beam { Beam, Draft }
-import ./cloth { Cloth, Patch, Step }
-import ./color { Lab }
+import ./brief { Brief, calls_only_for }
 import ./dye { Dye, Shade }
 import ./needs { Need }
-import ./plan { Goal, Plan }
-import ./ranking
-import ./recipe { Candidate, Reach, Recipe, unnoticed_gap }
+import ./plan { Plan }
+import ./ranking { bath_cost, is_no_worse, work }
+import ./recipe { Candidate, Reach }
 import ./schedule { Schedule }
-import ./sequence
-import ./stock { Supply }
 
 const beam_width = 30
 
-// Plans from any state of the cloth, which may already be dyed, waxed or wet. The supply only
-// weighs out the baths, and has no say in which they are. If there's a `kept` plan, the search
-// holds on to that one until it has a better.
-pub fn find(
-  goal: Goal,
-  start: Cloth,
-  dyes: [Dye],
-  supply: Supply = Supply {},
-  kept: Plan? = none,
-) -> Plan {
-  proved require can_keep(kept, goal, start, supply)
-  claim result.goal == goal and result.start == start
-  claim start.is_finished_by(result.steps)
+// The supply only weighs out the baths, and has no say in which they are. If there's a `kept` plan,
+// the search holds on to that one until it has a better.
+pub fn find(brief: Brief, kept: Plan? = none) -> Plan {
+  proved require can_keep(kept, brief)
+  claim brief.is_answered_by(result)
 
-  search(goal, start, dyes, supply, kept).best
+  search(brief, kept).best
 }
 
-pub spec fn can_keep(kept: Plan?, goal: Goal, start: Cloth, supply: Supply) -> Bool {
-  if kept is some(one) {
-    one.goal == goal
-      and one.start == start
-      and start.is_finished_by(one.steps)
-      and supply.weighs(one.steps)
-  }
+pub spec fn can_keep(kept: Plan?, brief: Brief) -> Bool {
+  if kept is some(one) { brief.is_answered_by(one) }
 }
 
 // Plans afresh for a cloth that already has plans. If that would lose a target that one of them
 // meets, it plans again, and lets that region keep its baths.
-pub fn find_keeping(goal: Goal, start: Cloth, dyes: [Dye], supply: Supply, known: [Plan]) -> Plan {
-  claim result.goal == goal and result.start == start
-  claim start.is_finished_by(result.steps) and supply.weighs(result.steps)
+pub fn find_keeping(brief: Brief, known: [Plan]) -> Plan {
+  claim brief.is_answered_by(result)
 
-  found = search(goal, start, dyes, supply, none)
+  found = search(brief, none)
   if known.all(one => found.best.flagged.all(region => one.flagged.has(region))) {
     return found.best
   }
 
-  chosen =
-    cheapest_schedule(needs.of_regions(goal, start, found.reach, dyes, [found.best] + known), dyes)
-  Plan(goal, start, steps_for(chosen, start, dyes, supply))
+  cheapest_plan(brief, found.reach, [found.best] + known)
 }
 
-// A new dye goes at the end of the shelf.
-pub proof fn another_dye_does_no_harm(
-  goal: Goal,
-  start: Cloth,
-  dyes: [Dye],
-  supply: Supply,
-  kept: Plan?,
-) {
-  require dyes.size > 0 and can_keep(kept, goal, start, supply)
-  claim if find(goal, start, dyes[..dyes.size - 1], supply, kept) returns before {
-    if find(goal, start, dyes, supply, kept) returns after { ranking.is_no_worse(after, before) }
+pub proof fn another_dye_does_no_harm(brief: Brief, kept: Plan?) {
+  require brief.dyes.size > 0 and can_keep(kept, brief)
+  claim if find(brief.without_last_dye(), kept) returns before {
+    if find(brief, kept) returns after { is_no_worse(after, before) }
   }
 }
 
 pub data Search { reach: Reach, best: Plan }
 
-pub fn search(goal: Goal, start: Cloth, dyes: [Dye], supply: Supply, kept: Plan?) -> Search {
-  proved require can_keep(kept, goal, start, supply)
-  claim result.best.goal == goal and result.best.start == start
-  claim start.is_finished_by(result.best.steps) and supply.weighs(result.best.steps)
-  claim result.best == kept or calls_only_for(result.best.steps, dyes)
-  claim if dyes.is_empty() and kept is some(one) { result.best == one }
+pub fn search(brief: Brief, kept: Plan?) -> Search {
+  proved require can_keep(kept, brief)
+  claim brief.is_answered_by(result.best)
+  claim result.best == kept or calls_only_for(result.best.steps, brief.dyes)
+  claim if brief.dyes.is_empty() and kept is some(one) { result.best == one }
 
-  if dyes.is_empty() {
-    undyed = without_dyes(goal, start)
-    return Search { reach: undyed.reach, best: (copy kept) else undyed.best }
+  if brief.dyes.is_empty() {
+    return Search {
+      reach: brief.reach_without_dyes(),
+      best: (copy kept) else brief.plan_without_baths(),
+    }
   }
 
-  with_last_dye(search(goal, start, dyes[..dyes.size - 1], supply, kept), dyes, supply)
+  with_last_dye(search(brief.without_last_dye(), kept), brief)
 }
 
-pub spec fn calls_only_for(steps: [Step], dyes: [Dye]) -> Bool {
-  every step in steps {
-    if step is :dip(bath) { dyes.has(bath.dye) }
-  }
-}
-
-pub fn without_dyes(goal: Goal, start: Cloth) -> Search {
-  claim result.best.goal == goal and result.best.start == start
-  claim start.is_finished_by(result.best.steps)
-  claim every step in result.best.steps { step is not :dip(_) }
-
-  regions = List.filled_by(start.patches.size, at => (start.patches[at].shade, goal.targets[at]))
-  Search {
-    reach: Reach(regions, goal.tolerance),
-    best: Plan(goal, start, sequence.tidy(start, [])),
-  }
-}
-
-pub fn with_last_dye(take earlier: Search, dyes: [Dye], supply: Supply) -> Search {
+pub fn with_last_dye(take earlier: Search, brief: Brief) -> Search {
+  proved require brief.is_answered_by(earlier.best)
   spec before = (old earlier).best
-  claim result.best.goal == before.goal and result.best.start == before.start
-  claim result.best == before
-    or (before.start.is_finished_by(result.best.steps) and supply.weighs(result.best.steps))
-  claim result.best == before or calls_only_for(result.best.steps, dyes)
-  claim ranking.is_no_worse(result.best, before)
+  claim brief.is_answered_by(result.best) and is_no_worse(result.best, before)
+  claim result.best == before or calls_only_for(result.best.steps, brief.dyes)
 
-  earlier.reach.add(dyes[dyes.size - 1])
-  (goal, start) = (earlier.best.goal, earlier.best.start)
-  chosen =
-    cheapest_schedule(needs.of_regions(goal, start, earlier.reach, dyes, [earlier.best]), dyes)
-  next = Plan(goal, start, steps_for(chosen, start, dyes, supply))
+  earlier.reach.add(brief.dyes[brief.dyes.size - 1])
+  next = cheapest_plan(brief, earlier.reach, [earlier.best])
   if ranking.improves(next, earlier.best) { earlier.best = next }
   earlier
 }
 
+fn cheapest_plan(brief: Brief, reach: Reach, known: [Plan]) -> Plan {
+  brief.plan_from(cheapest_schedule(needs.of_regions(brief, reach, known), brief.dyes))
+}
+
 fn cheapest_schedule(all_needs: [Need], dyes: [Dye]) -> Schedule {
   quarters = dyes.map(recipe.quarter_of)
-  var drafts: List<Draft> = [Draft { schedule: Schedule {}, gap: 0, cost: ranking.work(0, 1) }]
+  var drafts: List<Draft> = [Draft { schedule: Schedule {}, gap: 0, cost: work(0, 1) }]
   for at, need in all_needs {
     // Nothing is built on the last region's drafts, so only the best of them is wanted.
     width = if at + 1 < all_needs.size { beam_width } else { 1 }
@@ -149,7 +105,7 @@ fn place(need: Need, drafts: [Draft], quarters: [Shade], width: Size) -> List<Dr
 
     supply = draft.schedule.doses(quarters.size)
     for candidate in need.candidates {
-      least_added = candidate.gap + recipe.baths_beyond(candidate.doses, supply) * ranking.bath_cost
+      least_added = candidate.gap + recipe.baths_beyond(candidate.doses, supply) * bath_cost
       if kept.would_keep(draft.cost + least_added) { extend(draft, need, candidate, edit kept) }
     }
   }
@@ -163,43 +119,16 @@ fn extend(draft: Draft, need: Need, candidate: Candidate, edit kept: Beam) {
   (gap, is_waxed) = (draft.gap + candidate.gap, need.patch.is_waxed)
   for route in so_far.routes(candidate.doses, is_waxed) {
     baths = so_far.bath_count() + recipe.baths_for(route.lacking)
-    if not kept.would_keep(gap + ranking.work(baths, so_far.rounds.size)) { continue }
+    if not kept.would_keep(gap + work(baths, so_far.rounds.size)) { continue }
 
     // A complete route adds no baths, so any round will do.
     open: List<Int> = if route.is_complete() { [0] } else { so_far.open_rounds(route, is_waxed) }
     for round in open {
-      total = gap + ranking.work(baths, max(so_far.rounds.size, round + 1))
+      total = gap + work(baths, max(so_far.rounds.size, round + 1))
       if not kept.would_keep(total) { continue }
       for next in take so_far.placements(need.region, route, round) {
         kept.add(Draft { schedule: next, gap, cost: total })
       }
     }
   }
-}
-
-pub fn steps_for(chosen: Schedule, start: Cloth, dyes: [Dye], supply: Supply) -> List<Step> {
-  claim start.is_finished_by(result) and supply.weighs(result)
-  claim calls_only_for(result, dyes)
-
-  var steps = List<Step>()
-  regions = start.regions()
-  for round in round_order(chosen, start, dyes) {
-    for taken, dip in chosen.rounds[round] {
-      steps.push(:wax(regions.filter(region => chosen.stop(region, round) == taken)))
-      steps.push(:dip(supply.bath(dyes[dip.dye], dip.strength)))
-    }
-
-    steps.push(:boil_out)
-  }
-
-  sequence.tidy(start, steps)
-}
-
-// Rounds give the same colors in any order, so they go from light to dark, as dyers prefer. But if
-// there's wax on the cloth, the first round was planned around it, and has to stay first.
-fn round_order(chosen: Schedule, start: Cloth, dyes: [Dye]) -> List<Int> {
-  List.filled_by(chosen.rounds.size, round => round).sorted_by(round => {
-    darkest = chosen.rounds[round].map(dip => 100 - Lab(dyes[dip.dye].color).percent_light()).max()
-    if round == 0 and start.has_wax() { -1 } else { darkest else 0 }
-  })
 }

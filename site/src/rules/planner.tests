@@ -1,12 +1,14 @@
 import colors { Color }
+import ./cloth { Cloth }
 import ./color { Tolerance, from_hex }
+import ./plan { Goal }
 import ./samples {
-  Pick, blue, can_reach, dip, dips, dyed, green, hexes, is_workable, mixed, scattered,
-  scattered_dye, white, yellow,
+  Pick, blue, can_reach, dip, dips, dyed, green, hexes, is_workable, mixed, on_white, scattered,
+  scattered_dye, unweighed, white, yellow,
 }
 
 fn plan_for(targets: [Color], dyes: [Dye]) -> Plan {
-  find(Goal { targets, tolerance: :strict }, Cloth(white, targets.size), dyes)
+  find(on_white(Goal { targets, tolerance: :strict }, dyes))
 }
 
 test "colors that build on each other need only the last boil-out" {
@@ -37,7 +39,8 @@ test "a color that no dye makes is flagged, and the others are still met" {
 
 test "wax that's on the cloth is used before it's boiled out, even for the darker dye" {
   goal = Goal { targets: [yellow.color, blue.color], tolerance: :strict }
-  expect find(goal, Cloth(white, 2).after(:wax([0])), [yellow, blue]).steps
+  start = Cloth(white, 2).after(:wax([0]))
+  expect find(Brief { goal, start, dyes: [yellow, blue], supply: unweighed }).steps
     == [dip(blue), :dry, :boil_out, :dry, :wax([1]), dip(yellow), :dry, :boil_out, :dry]
 }
 
@@ -47,7 +50,7 @@ test "any plan can be followed, and flags only what no three baths reach" (
   tolerance: Tolerance,
 ) {
   (targets, dyes) = (target_seeds.map(scattered), dye_seeds.map(scattered_dye))
-  found = find(Goal { targets, tolerance }, Cloth(white, 5), dyes)
+  found = find(on_white(Goal { targets, tolerance }, dyes))
   expect is_workable(found.start, found.steps)
   for region, target in targets {
     if can_reach(Cloth(white, 1), Goal { targets: [target], tolerance }, dyes, 3) {
@@ -88,7 +91,7 @@ test "a plan from a tinted, dyed, waxed or wet cloth flags only what no three ba
     List.filled_by(5, at => scraps[at].after_all(dips(stories[at].future, all_dyes)).color_of(0))
 
   (start, dyes) = (half_finished(undyed, stories, all_dyes, is_wet), all_dyes[..3])
-  found = find(Goal { targets, tolerance }, start, dyes)
+  found = find(Brief { goal: Goal { targets, tolerance }, start, dyes, supply: unweighed })
   expect is_workable(start, found.steps)
   for region, target in targets {
     if can_reach(scraps[region], Goal { targets: [target], tolerance }, dyes, 3) {
@@ -110,7 +113,7 @@ test "every small cloth is finished as well as it can be" {
   for pair in 0..16 {
     picks = [pair / 4, pair % 4]
     goal = Goal { targets: picks.map(pick => wanted[pick]), tolerance: :strict }
-    found = find(goal, start, [yellow, blue])
+    found = find(Brief { goal, start, dyes: [yellow, blue], supply: unweighed })
     expect is_workable(start, found.steps)
     expect found.flagged
       == [0, 1].filter(region => picks[region] < 2 and not kept_white.has(region))
@@ -133,8 +136,8 @@ test "another dye never costs a color, and takes more work only for a nearer one
 ) {
   dyes = dye_seeds.map(scattered_dye)
   targets = mixes.map(mix => mixed(mix, dyes[..3]))
-  before = find(Goal { targets, tolerance }, Cloth(white, 6), dyes[..3])
-  after = find(Goal { targets, tolerance }, Cloth(white, 6), dyes)
+  before = find(on_white(Goal { targets, tolerance }, dyes[..3]))
+  after = find(on_white(Goal { targets, tolerance }, dyes))
   expect after.flagged.all(region => before.flagged.has(region))
   if not [0, 1, 2, 3, 4, 5].any(region => after.gap_at(region) < before.gap_at(region)) {
     expect 2 * after.bath_count() + 3 * after.boil_out_count()

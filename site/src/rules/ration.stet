@@ -1,82 +1,67 @@
 // Plans with the dye that's in the jars. It follows the planner as that takes up each dye, and
 // beside the usual plan it keeps one that fits. They're the same for as long as the dye lasts.
-import ./cloth { Cloth }
-import ./dye { Dye }
-import ./plan { Goal, Plan }
-import ./planner { calls_only_for, can_keep }
-import ./ranking
+import ./brief { Brief, calls_only_for }
+import ./plan { Plan }
+import ./planner { can_keep }
+import ./ranking { is_no_worse }
 import ./recipe { Reach }
 import ./refit
-import ./stock { Stock, Supply }
+import ./stock { Stock }
 
 // The usual plan is the one that plenty of every dye would give.
 pub data Plans { usual: Plan, fitted: Plan }
 
-pub fn find(goal: Goal, start: Cloth, dyes: [Dye], supply: Supply, kept: Plan? = none) -> Plans {
-  proved require can_keep(kept, goal, start, supply)
-  claim result.fitted.goal == goal and result.fitted.start == start
-  claim start.is_finished_by(result.fitted.steps)
-  claim supply.stock.can_supply(result.fitted.steps) and supply.weighs(result.fitted.steps)
-  claim if planner.find(goal, start, dyes, supply, kept) returns usual { result.usual == usual }
-  claim if supply.stock.is_blank() { result.fitted == result.usual }
-  claim result.fitted == kept or calls_only_for(result.fitted.steps, dyes)
-  claim holds_on_to(kept, result.fitted, supply.stock)
+pub fn find(brief: Brief, kept: Plan? = none) -> Plans {
+  proved require can_keep(kept, brief)
+  claim is_rationed(result, brief, kept)
+  claim if planner.find(brief, kept) returns usual { result.usual == usual }
 
-  found = search(goal, start, dyes, supply, kept)
+  found = search(brief, kept)
   Plans { usual: found.usual.best, fitted: found.fitted }
 }
 
-// While a kept plan fits the jars, no target that it meets is missed.
-pub spec fn holds_on_to(kept: Plan?, fitted: Plan, stock: Stock) -> Bool {
-  if kept is some(one) and stock.can_supply(one.steps) {
-    every region in fitted.flagged { one.flagged.has(region) }
-  }
+// What's promised of the two plans, after each dye and so at the end.
+spec fn is_rationed(plans: Plans, brief: Brief, kept: Plan?) -> Bool {
+  Plans { usual, fitted } = plans
+  stock = brief.supply.stock
+  brief.is_answered_by(usual)
+    and brief.is_answered_by(fitted)
+    and stock.can_supply(fitted.steps)
+    and (if stock.is_blank() { fitted == usual })
+    and (usual == kept or calls_only_for(usual.steps, brief.dyes))
+    and (fitted == kept or calls_only_for(fitted.steps, brief.dyes))
+    // While a kept plan fits the jars, no target that it meets is missed.
+    and if kept is some(one) and stock.can_supply(one.steps) {
+      every region in fitted.flagged { one.flagged.has(region) }
+    }
 }
 
 // New plans for a cloth that already has some. That's the usual one if it fits, and otherwise it
 // and the known ones as they can be made to fit.
-pub fn find_keeping(
-  goal: Goal,
-  start: Cloth,
-  dyes: [Dye],
-  supply: Supply,
-  known: [Plan],
-) -> List<Plan> {
+pub fn find_keeping(brief: Brief, known: [Plan]) -> List<Plan> {
   claim not result.is_empty()
   claim every one in result {
-    one.goal == goal
-      and one.start == start
-      and start.is_finished_by(one.steps)
-      and supply.stock.can_supply(one.steps)
-      and supply.weighs(one.steps)
+    brief.is_answered_by(one) and brief.supply.stock.can_supply(one.steps)
   }
 
-  usual = planner.find_keeping(goal, start, dyes, supply, known)
-  if supply.stock.fits(usual.steps) { return [usual] }
+  stock = brief.supply.stock
+  usual = planner.find_keeping(brief, known)
+  if stock.fits(usual.steps) { return [usual] }
 
-  undyed = planner.without_dyes(goal, start)
-  var reach = copy undyed.reach
-  refit.extend_reach(edit reach, dyes, supply)
-  fitting = refit.each_of([usual] + known, goal, start, reach, dyes, supply)
-    .filter(one => supply.stock.fits(one.steps))
-  if fitting.is_empty() { [undyed.best] } else { fitting }
+  var reach = brief.reach_without_dyes()
+  refit.extend_reach(edit reach, brief)
+  fitting = refit.each_of(brief, reach, [usual] + known).filter(one => stock.fits(one.steps))
+  if fitting.is_empty() { [brief.plan_without_baths()] } else { fitting }
 }
 
-// A new dye goes at the end of the shelf.
-pub proof fn another_dye_does_no_harm(
-  goal: Goal,
-  start: Cloth,
-  dyes: [Dye],
-  supply: Supply,
-  kept: Plan?,
-) {
-  require dyes.size > 0 and can_keep(kept, goal, start, supply)
-  claim if find(goal, start, dyes[..dyes.size - 1], supply, kept) returns before {
-    if find(goal, start, dyes, supply, kept) returns after {
-      ranking.is_no_worse(after.fitted, before.fitted)
+pub proof fn another_dye_does_no_harm(brief: Brief, kept: Plan?) {
+  require brief.dyes.size > 0 and can_keep(kept, brief)
+  claim if find(brief.without_last_dye(), kept) returns before {
+    if find(brief, kept) returns after {
+      is_no_worse(after.fitted, before.fitted)
         // That promise is the only reason to pass over a usual plan that fits.
-        and if supply.stock.can_supply(after.usual.steps)
-            and ranking.is_no_worse(after.usual, before.fitted) {
+        and if brief.supply.stock.can_supply(after.usual.steps)
+            and is_no_worse(after.usual, before.fitted) {
               after.fitted == after.usual
             }
     }
@@ -86,56 +71,42 @@ pub proof fn another_dye_does_no_harm(
 // This reach goes by the jars. It's extended only once one is short, so plenty costs no more time.
 data Search { usual: planner.Search, reach: Reach, fitted: Plan }
 
-fn search(goal: Goal, start: Cloth, dyes: [Dye], supply: Supply, kept: Plan?) -> Search {
-  proved require can_keep(kept, goal, start, supply)
-  claim result.usual.best.goal == goal and result.usual.best.start == start
-  claim result.fitted.goal == goal and result.fitted.start == start
-  claim start.is_finished_by(result.usual.best.steps) and start.is_finished_by(result.fitted.steps)
-  claim supply.stock.can_supply(result.fitted.steps)
-  claim supply.weighs(result.usual.best.steps) and supply.weighs(result.fitted.steps)
-  claim if planner.search(goal, start, dyes, supply, kept) returns usual {
-    identical(result.usual, usual)
-  }
+fn search(brief: Brief, kept: Plan?) -> Search {
+  proved require can_keep(kept, brief)
+  claim is_rationed(Plans { usual: result.usual.best, fitted: result.fitted }, brief, kept)
+  claim if planner.search(brief, kept) returns usual { identical(result.usual, usual) }
 
-  claim if supply.stock.is_blank() { result.fitted == result.usual.best }
-  claim result.usual.best == kept or calls_only_for(result.usual.best.steps, dyes)
-  claim result.fitted == kept or calls_only_for(result.fitted.steps, dyes)
-  claim holds_on_to(kept, result.fitted, supply.stock)
-
-  if dyes.is_empty() {
-    usual = planner.search(goal, start, dyes, supply, kept)
-    fitted = if supply.stock.fits(usual.best.steps) {
-      usual.best
-    } else {
-      planner.without_dyes(goal, start).best
-    }
-
+  if brief.dyes.is_empty() {
+    usual = planner.search(brief, kept)
+    fits = brief.supply.stock.fits(usual.best.steps)
+    fitted = if fits { usual.best } else { brief.plan_without_baths() }
     return Search { reach: usual.reach, fitted, usual }
   }
 
-  with_last_dye(search(goal, start, dyes[..dyes.size - 1], supply, kept), dyes, supply)
+  with_last_dye(search(brief.without_last_dye(), kept), brief)
 }
 
-fn with_last_dye(take earlier: Search, dyes: [Dye], supply: Supply) -> Search {
-  proved require earlier.usual.best.goal == earlier.fitted.goal
+fn with_last_dye(take earlier: Search, brief: Brief) -> Search {
+  proved require brief.is_answered_by(earlier.usual.best) and brief.is_answered_by(earlier.fitted)
 
   Search { usual: before, reach: reached, fitted } = take earlier
-  usual = planner.with_last_dye(before, dyes, supply)
-  if supply.stock.fits(usual.best.steps) and ranking.does_no_harm(usual.best, fitted) {
+  stock = brief.supply.stock
+  usual = planner.with_last_dye(before, brief)
+  if stock.fits(usual.best.steps) and ranking.does_no_harm(usual.best, fitted) {
     return Search { reach: reached, fitted: usual.best, usual }
   }
 
   var reach = reached
-  refit.extend_reach(edit reach, dyes, supply)
-  options = refit.each_of([usual.best, fitted], fitted.goal, fitted.start, reach, dyes, supply)
-  Search { usual, reach, fitted: best_that_fits(options, fitted, supply.stock) }
+  refit.extend_reach(edit reach, brief)
+  options = refit.each_of(brief, reach, [usual.best, fitted])
+  Search { usual, reach, fitted: best_that_fits(options, fitted, stock) }
 }
 
 // The refitting only proposes plans, so no mistake in it can overdraw a jar or lose a color.
 fn best_that_fits(options: [Plan], so_far: Plan, stock: Stock) -> Plan {
   proved require every one in options { one.goal == so_far.goal }
   claim result == so_far or (options.has(result) and stock.can_supply(result.steps))
-  claim ranking.is_no_worse(result, so_far)
+  claim is_no_worse(result, so_far)
 
   for one in options.sorted_by(ranking.rank) {
     if stock.fits(one.steps) and ranking.improves(one, so_far) { return one }

@@ -1,14 +1,17 @@
 import colors { Color }
 import ./amounts
-import ./cloth { Step }
+import ./cloth { Cloth, Step }
 import ./color { Tolerance, from_hex }
+import ./dye { Dye }
+import ./plan { Goal }
 import ./samples {
   Pick, blue, can_reach_within, dip, distinct_dyes, dyed, green, is_workable, measured, mixed,
-  spread, white, within_jars, yellow,
+  on_white, spread, white, within_jars, yellow,
 }
+import ./stock { Supply }
 
 fn plans_for(targets: [Color], dyes: [Dye], holds: [Int], tolerance: Tolerance = :strict) -> Plans {
-  find(Goal { targets, tolerance }, Cloth(white, targets.size), dyes, measured(dyes, holds))
+  find(on_white(Goal { targets, tolerance }, dyes, measured(dyes, holds)))
 }
 
 test "a short jar gives a weaker bath, and an empty one gives none" {
@@ -47,11 +50,10 @@ test "with blank jars, the plan is the planner's own, whatever the weight" (
   weight: amounts.Weight,
 ) {
   dyes = distinct_dyes(dye_seeds)
-  (goal, start) =
-    (Goal { targets: mixes.map(mix => mixed(mix, dyes)), tolerance: :close }, Cloth(white, 5))
-  steps = find(goal, start, dyes[..3], Supply { weight }).fitted.steps
+  goal = Goal { targets: mixes.map(mix => mixed(mix, dyes)), tolerance: :close }
+  steps = find(on_white(goal, dyes[..3], Supply { weight })).fitted.steps
   expect steps.map(step => if step is :dip(bath) { dip(bath.dye, bath.strength) } else { step })
-    == planner.find(goal, start, dyes[..3]).steps
+    == planner.find(on_white(goal, dyes[..3])).steps
 }
 
 test "a plan fits the jars, and can be followed" (

@@ -1,60 +1,49 @@
 // Alters a plan until it's within the jars. It keeps the baths that there's dye for, and then gives
 // each region in turn the best doses that it can have without changing any other's.
+import ./brief { Brief, calls_only_for }
 import ./cloth { Cloth }
 import ./color { Lab }
 import ./dye { Dye, Shade }
 import ./needs { Need }
 import ./plan { Goal, Plan }
-import ./planner
 import ./ranking
 import ./recipe { Reach, Recipe, most_dose, unnoticed_gap }
 import ./schedule
 import ./sharing { Sharing }
-import ./stock { Limit, Supply }
+import ./stock { Limit }
 
 // The second time round, a region can share the baths of those that came after it.
 const passes = 2
 
 // Adds the dyes that a reach hasn't had yet, each in the doses that its jar allows.
-pub fn extend_reach(edit reach: Reach, dyes: [Dye], supply: Supply) {
-  for one in dyes[reach.dye_count()..] {
-    limit = supply.limit(one)
+pub fn extend_reach(edit reach: Reach, brief: Brief) {
+  for dye in brief.dyes[reach.dye_count()..] {
+    limit = brief.supply.limit(dye)
     var dose = most_dose
     while not limit.allows(schedule.strengths_for(dose)) { dose -= 1 }
-    reach.add(one, up_to: dose)
+    reach.add(dye, up_to: dose)
   }
 }
 
 // Returns each plan as altered, and one made afresh if they all miss a color that needn't be
 // missed. The reach is one that `extend_reach` has given these dyes.
-pub fn each_of(
-  known: [Plan],
-  goal: Goal,
-  start: Cloth,
-  reach: Reach,
-  dyes: [Dye],
-  supply: Supply,
-) -> List<Plan> {
+pub fn each_of(brief: Brief, reach: Reach, known: [Plan]) -> List<Plan> {
   claim every one in result {
-    one.goal == goal
-      and one.start == start
-      and start.is_finished_by(one.steps)
-      and supply.weighs(one.steps)
-      and planner.calls_only_for(one.steps, dyes)
+    brief.is_answered_by(one) and calls_only_for(one.steps, brief.dyes)
   }
 
-  all_needs = needs_within_jars(known, goal, start, reach, dyes)
-  limits = dyes.map(one => supply.limit(one))
+  all_needs = needs_within_jars(brief, reach, known)
+  limits = brief.dyes.map(dye => brief.supply.limit(dye))
   var altered = List<Plan>()
   for one in known {
-    altered.push(reshared(on_target(one, dyes, limits), all_needs, goal, start, dyes, supply))
+    altered.push(reshared(on_target(one, brief.dyes, limits), all_needs, brief))
   }
 
-  sure = sure_doses(reach, limits, goal)
+  sure = sure_doses(reach, limits, brief.goal)
   if altered.all(one => one.flagged.any(region => sure.has(region))) {
-    var shared = Sharing(Plan(goal, start, []), dyes, limits)
+    var shared = Sharing(Plan(brief.goal, brief.start, []), brief.dyes, limits)
     for region, doses in sure { shared = shared.with_doses(region, doses) }
-    altered.push(reshared(shared, all_needs, goal, start, dyes, supply))
+    altered.push(reshared(shared, all_needs, brief))
   }
 
   altered
@@ -84,16 +73,10 @@ fn can_share(doses: [Int], limits: [Limit]) -> Bool {
 }
 
 // Splitting a bath can use up the last of a jar, so the regions that can be met go first.
-fn needs_within_jars(
-  known: [Plan],
-  goal: Goal,
-  start: Cloth,
-  reach: Reach,
-  dyes: [Dye],
-) -> List<Need> {
-  var found = needs.of_regions(goal, start, reach, dyes, [])
+fn needs_within_jars(brief: Brief, reach: Reach, known: [Plan]) -> List<Need> {
+  var found = needs.of_regions(brief, reach, [])
   for edit need in found {
-    need.candidates += known.filter_map(one => needs.as_planned(one, need.region, dyes))
+    need.candidates += known.filter_map(one => needs.as_planned(one, need.region, brief.dyes))
   }
 
   found.sorted_by(need => reach.regions[need.region].candidates[0].gap > need.widest_gap)
@@ -106,24 +89,15 @@ fn on_target(base: Plan, dyes: [Dye], limits: [Limit]) -> Sharing {
   shared
 }
 
-fn reshared(
-  take shared: Sharing,
-  all_needs: [Need],
-  goal: Goal,
-  start: Cloth,
-  dyes: [Dye],
-  supply: Supply,
-) -> Plan {
-  claim result.goal == goal and result.start == start
-  claim start.is_finished_by(result.steps) and supply.weighs(result.steps)
-  claim planner.calls_only_for(result.steps, dyes)
+fn reshared(take shared: Sharing, all_needs: [Need], brief: Brief) -> Plan {
+  claim brief.is_answered_by(result) and calls_only_for(result.steps, brief.dyes)
 
-  quarters = dyes.map(recipe.quarter_of)
+  quarters = brief.dyes.map(recipe.quarter_of)
   for _ in 0..passes {
-    for need in all_needs { shared = place(need, shared, start, quarters) }
+    for need in all_needs { shared = place(need, shared, brief.start, quarters) }
   }
 
-  Plan(goal, start, planner.steps_for(shared.schedule(start), start, dyes, supply))
+  brief.plan_from(shared.schedule(brief.start))
 }
 
 data Option { shared: Sharing, gap: Int }

@@ -1,4 +1,5 @@
 // What can be made of a cloth on which some waxing was missed, or whose dye has run short.
+import ./brief { Brief }
 import ./cloth { Cloth, Step }
 import ./dye { Dye }
 import ./job { Job, Miss }
@@ -55,7 +56,8 @@ pub fn offer(current: Job, misses: [Miss], dyes: [Dye], stock: Stock = Stock {})
   mending = Step.wax(now.regions().filter(region => intended.patches[region].is_waxed))
   mended = Plan(current.goal, now, sequence.tidy(now, [mending] + remaining))
   supply = Supply { weight: current.weight, stock }
-  afresh = ration.find_keeping(current.goal, now, dyes, supply, [carry_on, mended])
+  brief = Brief { goal: current.goal, start: now, dyes, supply }
+  afresh = ration.find_keeping(brief, [carry_on, mended])
 
   // A tie goes to the mended plan, since it's the one that she knows.
   revised = best_revision([mended] + afresh, carry_on, stock)

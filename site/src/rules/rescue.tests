@@ -1,10 +1,11 @@
 import json
 import ./color { from_hex }
 import ./plan { Goal }
+import ./planner
 import ./sample_jobs { job_at, picked_misses, weighed_job }
 import ./samples {
-  Pick, blue, can_reach, dip, distinct_dyes, green, hexes, is_workable, measured, mixed, scattered,
-  scattered_dye, spread, white, within_jars, yellow,
+  Pick, blue, can_reach, dip, distinct_dyes, green, hexes, is_workable, measured, mixed, on_white,
+  scattered, scattered_dye, spread, unweighed, white, within_jars, yellow,
 }
 import ./stock { total }
 import ./planner
@@ -70,11 +71,8 @@ test "after any misses, the revised job can be followed, and ends as its preview
 ) {
   dyes = dye_seeds.map(scattered_dye)
   targets = mixes.map(mix => mixed(mix.map(pick => some(pick)), dyes))
-  var current = job_at(
-    targets,
-    planner.find(Goal { targets, tolerance: :strict }, Cloth(white, 5), dyes).steps,
-    0,
-  )
+  var current =
+    job_at(targets, planner.find(on_white(Goal { targets, tolerance: :strict }, dyes)).steps, 0)
 
   // Carrying on can leave a boil-out with no wax to remove.
   var has_carried_on = false
@@ -102,7 +100,8 @@ test "a stain is put right even though another region still needs more than thre
   wanted: List<u32> = [0x111433, 0x7a6cd3, 0x96889e, 0x7268a9, 0x466256, 0xa198be]
   dyes = shelf.map(rgb => Dye { name: "Dye {rgb}", color: from_hex(rgb) })
   (targets, cream) = (wanted.map(from_hex), from_hex(0xfaf5e8))
-  steps = planner.find(Goal { targets, tolerance: :strict }, Cloth(cream, 6), dyes).steps
+  goal = Goal { targets, tolerance: :strict }
+  steps = planner.find(Brief { goal, start: Cloth(cream, 6), dyes, supply: unweighed }).steps
   found = offer(job_at(targets, steps, 13, undyed: cream), [Miss { step: 8, region: 3 }], dyes)
   expect found.carry_on.preview.flagged == [3] and found.carry_on.preview.baths_on(0).size > 3
   expect found.favors_revision() and found.revised.preview.flagged.is_empty()

@@ -6,7 +6,7 @@ import ./dye { Dye }
 import ./job { Job, Miss }
 import ./plan { Goal }
 import ./planner
-import ./samples { measured, white }
+import ./samples { measured, on_white, white }
 
 pub fn job_at(
   targets: [Color],
@@ -23,7 +23,7 @@ pub fn job_at(
 
 pub fn weighed_job(targets: [Color], dyes: [Dye], done: Int) -> Job {
   goal = Goal { targets, tolerance: :strict }
-  steps = planner.find(goal, Cloth(white, targets.size), dyes, measured([], [])).steps
+  steps = planner.find(on_white(goal, dyes, measured([], []))).steps
   job_at(targets, steps, done, weight: 700)
 }
 

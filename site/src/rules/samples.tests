@@ -1,5 +1,6 @@
 // Dyes whose mixes are easy to work out by hand, for the tests of the rules to share.
 import colors { Color }
+import ./brief { Brief }
 import ./cloth { Cloth, Step }
 import ./color { from_hex, to_hex }
 import ./dye { Bath, Dye, Strength }
@@ -35,6 +36,13 @@ pub fn measured(dyes: [Dye], holds: [Int]) -> Supply {
   var stock = Stock {}
   for at, tenths in holds { stock.set_holds(dyes[at], tenths) }
   Supply { weight: 700, stock }
+}
+
+// With no weight, baths get no amounts, and so the jars don't matter.
+pub const unweighed = Supply {}
+
+pub fn on_white(goal: Goal, dyes: [Dye], supply: Supply = unweighed) -> Brief {
+  Brief { goal, start: Cloth(white, goal.targets.size), dyes, supply }
 }
 
 pub fn hexes(dyed: Cloth) -> List<Text> { dyed.colors().map(to_hex) }

@@ -1,7 +1,7 @@
 import ./amounts { Percent, Weight }
+import ./brief { Brief }
 import ./dye { Strength }
 import ./plan { Goal }
-import ./planner
 import ./samples { blue, dip, is_workable, measured, white, yellow }
 import ./stock { Supply }
 
@@ -67,7 +67,8 @@ test "after any changes, the steps fit the jars, and give each region just its d
   }
 
   start = Cloth(white, 4).after(:wax([0, 1, 2, 3].filter(region => waxed[region])))
-  planned = plan_from(start, planner.steps_for(shared.schedule(start), start, dyes, supply))
+  goal = Goal { targets: start.colors(), tolerance: :close }
+  planned = Brief { goal, start, dyes, supply }.plan_from(shared.schedule(start))
   expect is_workable(start, planned.steps) and supply.stock.fits(planned.steps)
   for region in 0..4 {
     baths = planned.baths_on(region)
