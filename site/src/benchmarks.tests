@@ -49,7 +49,7 @@ fn before_and_after(targets: [u32], added: u32) -> (Plan, Plan) {
   (start, dyes) = (Cloth(example().cloth_color, targets.size), example().dyes)
   more = dyes + [Dye { name: "New", color: from_hex(added) }]
   brief = Brief { goal, start, dyes, supply: unweighed }
-  (planner.find(brief), planner.find(Brief { ..brief, dyes: more }))
+  (planner.usual_plan(brief), planner.usual_plan(Brief { ..brief, dyes: more }))
 }
 
 test "a dye that's nearly one of the targets doesn't lead the search astray" {

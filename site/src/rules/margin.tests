@@ -60,7 +60,7 @@ test "no revision flags a color, if each could be met with a gram to spare" {
   batch = each(0..10)
   for seed in 30 * batch..30 * (batch + 1) {
     Case { goal, dyes, supply } = with_a_gram_to_spare(seed)
-    steps = planner.find(on_white(goal, dyes, supply)).steps
+    steps = planner.usual_plan(on_white(goal, dyes, supply)).steps
     var started = Job.start(goal, white, steps, [], supply.weight) else panic("it was refused")
     if seed % 2 == 0 and steps.first() is some(:wax(_)) { started.finish_step(0) }
     found = rescue.offer(started, [], dyes, supply.stock)

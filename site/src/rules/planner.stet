@@ -3,7 +3,10 @@
 // search may make a sequence longer, but never puts a target out of reach.
 //
 // More dyes can crowd a good schedule out of the beam. So the search takes up the dyes one at a
-// time, and holds on to the plan that it has until a dye improves on it.
+// time, and holds on to the plan that it has until a dye improves on it. If the motif has a
+// `kept` sequence, that's the plan that it begins with.
+//
+// The supply only weighs out the baths here, and has no say in which they are.
 import ./beam { Beam, Draft }
 import ./brief { Brief, calls_only_for }
 import ./dye { Dye, Shade }
@@ -15,9 +18,9 @@ import ./schedule { Schedule }
 
 const beam_width = 30
 
-// The supply only weighs out the baths, and has no say in which they are. If there's a `kept` plan,
-// the search holds on to that one until it has a better.
-pub fn find(brief: Brief, kept: Plan? = none) -> Plan {
+// The page never calls this. It's what the claims and the tests mean by the usual plan, and
+// `ration.find`, which the page does call, is proved to give the same one.
+pub fn usual_plan(brief: Brief, kept: Plan? = none) -> Plan {
   proved require can_keep(kept, brief)
   claim brief.is_answered_by(result)
 
@@ -29,8 +32,8 @@ pub spec fn can_keep(kept: Plan?, brief: Brief) -> Bool {
 }
 
 // Plans afresh for a cloth that already has plans. If that would lose a target that one of them
-// meets, it plans again, and lets that region keep its baths.
-pub fn find_keeping(brief: Brief, known: [Plan]) -> Plan {
+// meets, it plans again, and lets that region have the baths that it had.
+pub fn usual_revision(brief: Brief, known: [Plan]) -> Plan {
   claim brief.is_answered_by(result)
 
   found = search(brief, none)
@@ -43,11 +46,12 @@ pub fn find_keeping(brief: Brief, known: [Plan]) -> Plan {
 
 pub proof fn another_dye_does_no_harm(brief: Brief, kept: Plan?) {
   require brief.dyes.size > 0 and can_keep(kept, brief)
-  claim if find(brief.without_last_dye(), kept) returns before {
-    if find(brief, kept) returns after { is_no_worse(after, before) }
+  claim if usual_plan(brief.without_last_dye(), kept) returns before {
+    if usual_plan(brief, kept) returns after { is_no_worse(after, before) }
   }
 }
 
+// What the dyes so far can reach, and the best plan that they have given.
 pub data Search { reach: Reach, best: Plan }
 
 pub fn search(brief: Brief, kept: Plan?) -> Search {
@@ -96,38 +100,42 @@ fn cheapest_schedule(all_needs: [Need], dyes: [Dye]) -> Schedule {
 
 // Returns the cheapest drafts that include this region, the best of them first.
 fn place(need: Need, drafts: [Draft], quarters: [Shade], width: Size) -> List<Draft> {
-  var kept = Beam(width)
+  var cheapest = Beam(width)
   for draft in drafts {
-    if not kept.would_keep(draft.cost) { break }
+    if not cheapest.would_keep(draft.cost) { break }
     for candidate in needs.free_rides(need, draft.schedule, quarters) {
-      if kept.would_keep(draft.cost + candidate.gap) { extend(draft, need, candidate, edit kept) }
+      if cheapest.would_keep(draft.cost + candidate.gap) {
+        extend(draft, need, candidate, edit cheapest)
+      }
     }
 
-    supply = draft.schedule.doses(quarters.size)
+    on_offer = draft.schedule.doses(quarters.size)
     for candidate in need.candidates {
-      least_added = candidate.gap + recipe.baths_beyond(candidate.doses, supply) * bath_cost
-      if kept.would_keep(draft.cost + least_added) { extend(draft, need, candidate, edit kept) }
+      least_added = candidate.gap + recipe.baths_beyond(candidate.doses, on_offer) * bath_cost
+      if cheapest.would_keep(draft.cost + least_added) {
+        extend(draft, need, candidate, edit cheapest)
+      }
     }
   }
 
-  kept.drafts
+  cheapest.drafts
 }
 
 // Offers the beam every way to give a region these doses, starting from this draft.
-fn extend(draft: Draft, need: Need, candidate: Candidate, edit kept: Beam) {
+fn extend(draft: Draft, need: Need, candidate: Candidate, edit cheapest: Beam) {
   so_far = draft.schedule
   (gap, is_waxed) = (draft.gap + candidate.gap, need.patch.is_waxed)
   for route in so_far.routes(candidate.doses, is_waxed) {
     baths = so_far.bath_count() + recipe.baths_for(route.lacking)
-    if not kept.would_keep(gap + work(baths, so_far.rounds.size)) { continue }
+    if not cheapest.would_keep(gap + work(baths, so_far.rounds.size)) { continue }
 
     // A complete route adds no baths, so any round will do.
     open: List<Int> = if route.is_complete() { [0] } else { so_far.open_rounds(route, is_waxed) }
     for round in open {
       total = gap + work(baths, max(so_far.rounds.size, round + 1))
-      if not kept.would_keep(total) { continue }
+      if not cheapest.would_keep(total) { continue }
       for next in take so_far.placements(need.region, route, round) {
-        kept.add(Draft { schedule: next, gap, cost: total })
+        cheapest.add(Draft { schedule: next, gap, cost: total })
       }
     }
   }

@@ -8,7 +8,7 @@ import ./samples {
 }
 
 fn plan_for(targets: [Color], dyes: [Dye]) -> Plan {
-  find(on_white(Goal { targets, tolerance: :strict }, dyes))
+  usual_plan(on_white(Goal { targets, tolerance: :strict }, dyes))
 }
 
 test "colors that build on each other need only the last boil-out" {
@@ -40,7 +40,7 @@ test "a color that no dye makes is flagged, and the others are still met" {
 test "wax that's on the cloth is used before it's boiled out, even for the darker dye" {
   goal = Goal { targets: [yellow.color, blue.color], tolerance: :strict }
   start = Cloth(white, 2).after(:wax([0]))
-  expect find(Brief { goal, start, dyes: [yellow, blue], supply: unweighed }).steps
+  expect usual_plan(Brief { goal, start, dyes: [yellow, blue], supply: unweighed }).steps
     == [dip(blue), :dry, :boil_out, :dry, :wax([1]), dip(yellow), :dry, :boil_out, :dry]
 }
 
@@ -50,7 +50,7 @@ test "any plan can be followed, and flags only what no three baths reach" (
   tolerance: Tolerance,
 ) {
   (targets, dyes) = (target_seeds.map(scattered), dye_seeds.map(scattered_dye))
-  found = find(on_white(Goal { targets, tolerance }, dyes))
+  found = usual_plan(on_white(Goal { targets, tolerance }, dyes))
   expect is_workable(found.start, found.steps)
   for region, target in targets {
     if can_reach(Cloth(white, 1), Goal { targets: [target], tolerance }, dyes, 3) {
@@ -91,7 +91,7 @@ test "a plan from a tinted, dyed, waxed or wet cloth flags only what no three ba
     List.filled_by(5, at => scraps[at].after_all(dips(stories[at].future, all_dyes)).color_of(0))
 
   (start, dyes) = (half_finished(undyed, stories, all_dyes, is_wet), all_dyes[..3])
-  found = find(Brief { goal: Goal { targets, tolerance }, start, dyes, supply: unweighed })
+  found = usual_plan(Brief { goal: Goal { targets, tolerance }, start, dyes, supply: unweighed })
   expect is_workable(start, found.steps)
   for region, target in targets {
     if can_reach(scraps[region], Goal { targets: [target], tolerance }, dyes, 3) {
@@ -113,7 +113,7 @@ test "every small cloth is finished as well as it can be" {
   for pair in 0..16 {
     picks = [pair / 4, pair % 4]
     goal = Goal { targets: picks.map(pick => wanted[pick]), tolerance: :strict }
-    found = find(Brief { goal, start, dyes: [yellow, blue], supply: unweighed })
+    found = usual_plan(Brief { goal, start, dyes: [yellow, blue], supply: unweighed })
     expect is_workable(start, found.steps)
     expect found.flagged
       == [0, 1].filter(region => picks[region] < 2 and not kept_white.has(region))
@@ -136,8 +136,8 @@ test "another dye never costs a color, and takes more work only for a nearer one
 ) {
   dyes = dye_seeds.map(scattered_dye)
   targets = mixes.map(mix => mixed(mix, dyes[..3]))
-  before = find(on_white(Goal { targets, tolerance }, dyes[..3]))
-  after = find(on_white(Goal { targets, tolerance }, dyes))
+  before = usual_plan(on_white(Goal { targets, tolerance }, dyes[..3]))
+  after = usual_plan(on_white(Goal { targets, tolerance }, dyes))
   expect after.flagged.all(region => before.flagged.has(region))
   if not [0, 1, 2, 3, 4, 5].any(region => after.gap_at(region) < before.gap_at(region)) {
     expect 2 * after.bath_count() + 3 * after.boil_out_count()

@@ -1,5 +1,9 @@
-// Plans with the dye that's in the jars. It follows the planner as that takes up each dye, and
-// beside the usual plan it keeps one that fits. They're the same for as long as the dye lasts.
+// The page's way in to the search. `find` plans a design, and `revisions` a half-finished cloth.
+//
+// The planner makes the usual plan, as if there were plenty of every dye. This follows it as it
+// takes up each dye, and beside the usual plan it holds one that fits the jars. They're the same
+// for as long as the dye lasts. Once it doesn't, refit proposes others, and this chooses among
+// them.
 import ./brief { Brief, calls_only_for }
 import ./plan { Plan }
 import ./planner { can_keep }
@@ -8,15 +12,15 @@ import ./recipe { Reach }
 import ./refit
 import ./stock { Stock }
 
-// The usual plan is the one that plenty of every dye would give.
 pub data Plans { usual: Plan, fitted: Plan }
 
+// A `kept` plan is a motif's kept sequence, which the search starts from.
 pub fn find(brief: Brief, kept: Plan? = none) -> Plans {
   proved require can_keep(kept, brief)
   claim is_rationed(result, brief, kept)
-  claim if planner.find(brief, kept) returns usual { result.usual == usual }
+  claim if planner.usual_plan(brief, kept) returns usual { result.usual == usual }
 
-  found = search(brief, kept)
+  found = ration_dyes(brief, kept)
   Plans { usual: found.usual.best, fitted: found.fitted }
 }
 
@@ -38,19 +42,19 @@ spec fn is_rationed(plans: Plans, brief: Brief, kept: Plan?) -> Bool {
 
 // New plans for a cloth that already has some. That's the usual one if it fits, and otherwise it
 // and the known ones as they can be made to fit.
-pub fn find_keeping(brief: Brief, known: [Plan]) -> List<Plan> {
+pub fn revisions(brief: Brief, known: [Plan]) -> List<Plan> {
   claim not result.is_empty()
   claim every one in result {
     brief.is_answered_by(one) and brief.supply.stock.can_supply(one.steps)
   }
 
   stock = brief.supply.stock
-  usual = planner.find_keeping(brief, known)
+  usual = planner.usual_revision(brief, known)
   if stock.fits(usual.steps) { return [usual] }
 
   var reach = brief.reach_without_dyes()
   refit.extend_reach(edit reach, brief)
-  fitting = refit.each_of(brief, reach, [usual] + known).filter(one => stock.fits(one.steps))
+  fitting = refit.proposals(brief, reach, [usual] + known).filter(one => stock.fits(one.steps))
   if fitting.is_empty() { [brief.plan_without_baths()] } else { fitting }
 }
 
@@ -68,10 +72,11 @@ pub proof fn another_dye_does_no_harm(brief: Brief, kept: Plan?) {
   }
 }
 
-// This reach goes by the jars. It's extended only once one is short, so plenty costs no more time.
-data Search { usual: planner.Search, reach: Reach, fitted: Plan }
+// How far the rationing has come. Its reach goes by the jars. It's extended only once one is short,
+// so plenty costs no more time.
+data Rationing { usual: planner.Search, reach: Reach, fitted: Plan }
 
-fn search(brief: Brief, kept: Plan?) -> Search {
+fn ration_dyes(brief: Brief, kept: Plan?) -> Rationing {
   proved require can_keep(kept, brief)
   claim is_rationed(Plans { usual: result.usual.best, fitted: result.fitted }, brief, kept)
   claim if planner.search(brief, kept) returns usual { identical(result.usual, usual) }
@@ -80,26 +85,26 @@ fn search(brief: Brief, kept: Plan?) -> Search {
     usual = planner.search(brief, kept)
     fits = brief.supply.stock.fits(usual.best.steps)
     fitted = if fits { usual.best } else { brief.plan_without_baths() }
-    return Search { reach: usual.reach, fitted, usual }
+    return Rationing { reach: usual.reach, fitted, usual }
   }
 
-  with_last_dye(search(brief.without_last_dye(), kept), brief)
+  ration_last_dye(ration_dyes(brief.without_last_dye(), kept), brief)
 }
 
-fn with_last_dye(take earlier: Search, brief: Brief) -> Search {
+fn ration_last_dye(take earlier: Rationing, brief: Brief) -> Rationing {
   proved require brief.is_answered_by(earlier.usual.best) and brief.is_answered_by(earlier.fitted)
 
-  Search { usual: before, reach: reached, fitted } = take earlier
+  Rationing { usual: before, reach: reached, fitted } = take earlier
   stock = brief.supply.stock
   usual = planner.with_last_dye(before, brief)
   if stock.fits(usual.best.steps) and ranking.does_no_harm(usual.best, fitted) {
-    return Search { reach: reached, fitted: usual.best, usual }
+    return Rationing { reach: reached, fitted: usual.best, usual }
   }
 
   var reach = reached
   refit.extend_reach(edit reach, brief)
-  options = refit.each_of(brief, reach, [usual.best, fitted])
-  Search { usual, reach, fitted: best_that_fits(options, fitted, stock) }
+  options = refit.proposals(brief, reach, [usual.best, fitted])
+  Rationing { usual, reach, fitted: best_that_fits(options, fitted, stock) }
 }
 
 // The refitting only proposes plans, so no mistake in it can overdraw a jar or lose a color.

@@ -53,7 +53,7 @@ test "with blank jars, the plan is the planner's own, whatever the weight" (
   goal = Goal { targets: mixes.map(mix => mixed(mix, dyes)), tolerance: :close }
   steps = find(on_white(goal, dyes[..3], Supply { weight })).fitted.steps
   expect steps.map(step => if step is :dip(bath) { dip(bath.dye, bath.strength) } else { step })
-    == planner.find(on_white(goal, dyes[..3])).steps
+    == planner.usual_plan(on_white(goal, dyes[..3])).steps
 }
 
 test "a plan fits the jars, and can be followed" (

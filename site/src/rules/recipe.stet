@@ -17,11 +17,11 @@ pub data Recipe { doses: List<Int>, layer: Shade }
 
 pub fn baths_for(doses: [Int]) -> Int { doses.sum(dose => dose.ceil_div(full_strength)) }
 
-// The baths that these doses would still need, after taking all that they could of a supply.
-pub fn baths_beyond(doses: [Int], supply: [Int]) -> Int {
+// The baths that these doses would still need, after taking all that they could of those on offer.
+pub fn baths_beyond(doses: [Int], on_offer: [Int]) -> Int {
   var baths = 0
   for at, dose in doses {
-    if dose > supply[at] { baths += (dose - supply[at]).ceil_div(full_strength) }
+    if dose > on_offer[at] { baths += (dose - on_offer[at]).ceil_div(full_strength) }
   }
 
   baths

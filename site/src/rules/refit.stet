@@ -1,5 +1,6 @@
-// Alters a plan until it's within the jars. It keeps the baths that there's dye for, and then gives
-// each region in turn the best doses that it can have without changing any other's.
+// Proposes plans that are within the jars. Each starts from some baths that there's dye for, and
+// shares them out again. Those are a known plan's baths, or if that would miss a color that needn't
+// be missed, baths for doses that can always be shared.
 import ./brief { Brief, calls_only_for }
 import ./cloth { Cloth }
 import ./color { Lab }
@@ -25,28 +26,37 @@ pub fn extend_reach(edit reach: Reach, brief: Brief) {
   }
 }
 
-// Returns each plan as altered, and one made afresh if they all miss a color that needn't be
-// missed. The reach is one that `extend_reach` has given these dyes.
-pub fn each_of(brief: Brief, reach: Reach, known: [Plan]) -> List<Plan> {
+// Plans that may fit the jars: each known one as altered, and if need be one that's made afresh.
+// The reach is one that `extend_reach` has given the brief's dyes.
+pub fn proposals(brief: Brief, reach: Reach, known: [Plan]) -> List<Plan> {
   claim every one in result {
     brief.is_answered_by(one) and calls_only_for(one.steps, brief.dyes)
   }
 
   all_needs = needs_within_jars(brief, reach, known)
   limits = brief.dyes.map(dye => brief.supply.limit(dye))
-  var altered = List<Plan>()
-  for one in known {
-    altered.push(reshared(on_target(one, brief.dyes, limits), all_needs, brief))
-  }
-
+  altered = known.map(one => reshared(baths_on_target(one, brief.dyes, limits), all_needs, brief))
   sure = sure_doses(reach, limits, brief.goal)
-  if altered.all(one => one.flagged.any(region => sure.has(region))) {
-    var shared = Sharing(Plan(brief.goal, brief.start, []), brief.dyes, limits)
-    for region, doses in sure { shared = shared.with_doses(region, doses) }
-    altered.push(reshared(shared, all_needs, brief))
-  }
+  if altered.any(one => meets_all(one, sure)) { return altered }
+  altered + [reshared(baths_for_doses(sure, brief, limits), all_needs, brief)]
+}
 
-  altered
+// A plan's baths, for just the regions whose targets it meets.
+fn baths_on_target(base: Plan, dyes: [Dye], limits: [Limit]) -> Sharing {
+  var shared = Sharing(base, dyes, limits)
+  for region in base.flagged { shared = shared.without(region) }
+  shared
+}
+
+// A fresh start, with just the baths that give these regions these doses.
+fn baths_for_doses(doses_of: Map<Int, List<Int>>, brief: Brief, limits: [Limit]) -> Sharing {
+  var shared = Sharing(Plan(brief.goal, brief.start, []), brief.dyes, limits)
+  for region, doses in doses_of { shared = shared.with_doses(region, doses) }
+  shared
+}
+
+fn meets_all(planned: Plan, sure: Map<Int, List<Int>>) -> Bool {
+  not planned.flagged.any(region => sure.has(region))
 }
 
 // A region that uses up a jar can leave too little to split its bath for another. These doses
@@ -82,19 +92,13 @@ fn needs_within_jars(brief: Brief, reach: Reach, known: [Plan]) -> List<Need> {
   found.sorted_by(need => reach.regions[need.region].candidates[0].gap > need.widest_gap)
 }
 
-// A plan's baths, for just the regions whose targets it meets.
-fn on_target(base: Plan, dyes: [Dye], limits: [Limit]) -> Sharing {
-  var shared = Sharing(base, dyes, limits)
-  for region in base.flagged { shared = shared.without(region) }
-  shared
-}
-
+// Gives each region in turn the best doses that it can have without changing any other's.
 fn reshared(take shared: Sharing, all_needs: [Need], brief: Brief) -> Plan {
   claim brief.is_answered_by(result) and calls_only_for(result.steps, brief.dyes)
 
   quarters = brief.dyes.map(recipe.quarter_of)
   for _ in 0..passes {
-    for need in all_needs { shared = place(need, shared, brief.start, quarters) }
+    for need in all_needs { shared = reshare_region(need, shared, brief.start, quarters) }
   }
 
   brief.plan_from(shared.schedule(brief.start))
@@ -103,7 +107,7 @@ fn reshared(take shared: Sharing, all_needs: [Need], brief: Brief) -> Plan {
 data Option { shared: Sharing, gap: Int }
 
 // Leaving the region as it is comes first, so a color that's on target is never lost.
-fn place(need: Need, take so_far: Sharing, start: Cloth, quarters: [Shade]) -> Sharing {
+fn reshare_region(need: Need, take so_far: Sharing, start: Cloth, quarters: [Shade]) -> Sharing {
   others = so_far.without(need.region)
   candidates = need.candidates + needs.free_rides(need, others.schedule(start), quarters)
   tried = [so_far] + candidates.map(one => others.with_doses(need.region, one.doses))

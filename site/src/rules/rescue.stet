@@ -57,7 +57,7 @@ pub fn offer(current: Job, misses: [Miss], dyes: [Dye], stock: Stock = Stock {})
   mended = Plan(current.goal, now, sequence.tidy(now, [mending] + remaining))
   supply = Supply { weight: current.weight, stock }
   brief = Brief { goal: current.goal, start: now, dyes, supply }
-  afresh = ration.find_keeping(brief, [carry_on, mended])
+  afresh = ration.revisions(brief, [carry_on, mended])
 
   // A tie goes to the mended plan, since it's the one that she knows.
   revised = best_revision([mended] + afresh, carry_on, stock)

@@ -71,8 +71,11 @@ test "after any misses, the revised job can be followed, and ends as its preview
 ) {
   dyes = dye_seeds.map(scattered_dye)
   targets = mixes.map(mix => mixed(mix.map(pick => some(pick)), dyes))
-  var current =
-    job_at(targets, planner.find(on_white(Goal { targets, tolerance: :strict }, dyes)).steps, 0)
+  var current = job_at(
+    targets,
+    planner.usual_plan(on_white(Goal { targets, tolerance: :strict }, dyes)).steps,
+    0,
+  )
 
   // Carrying on can leave a boil-out with no wax to remove.
   var has_carried_on = false
@@ -101,7 +104,7 @@ test "a stain is put right even though another region still needs more than thre
   dyes = shelf.map(rgb => Dye { name: "Dye {rgb}", color: from_hex(rgb) })
   (targets, cream) = (wanted.map(from_hex), from_hex(0xfaf5e8))
   goal = Goal { targets, tolerance: :strict }
-  steps = planner.find(Brief { goal, start: Cloth(cream, 6), dyes, supply: unweighed }).steps
+  steps = planner.usual_plan(Brief { goal, start: Cloth(cream, 6), dyes, supply: unweighed }).steps
   found = offer(job_at(targets, steps, 13, undyed: cream), [Miss { step: 8, region: 3 }], dyes)
   expect found.carry_on.preview.flagged == [3] and found.carry_on.preview.baths_on(0).size > 3
   expect found.favors_revision() and found.revised.preview.flagged.is_empty()

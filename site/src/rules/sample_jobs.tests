@@ -23,7 +23,7 @@ pub fn job_at(
 
 pub fn weighed_job(targets: [Color], dyes: [Dye], done: Int) -> Job {
   goal = Goal { targets, tolerance: :strict }
-  steps = planner.find(on_white(goal, dyes, measured([], []))).steps
+  steps = planner.usual_plan(on_white(goal, dyes, measured([], []))).steps
   job_at(targets, steps, done, weight: 700)
 }
 

@@ -58,7 +58,7 @@ test "every choice of the eight colors that three dyes make gets the shortest se
   chosen = each(1..256)
   wanted = [0, 1, 2, 3, 4, 5, 6, 7].filter(mix => has(chosen, mix))
   goal = Goal { targets: wanted.map(color_of), tolerance: :strict }
-  found = planner.find(on_white(goal, dyes))
+  found = planner.usual_plan(on_white(goal, dyes))
   expect found.flagged.is_empty()
   expect work(found.bath_count(), found.boil_out_count()) == least_work(wanted)
 }
