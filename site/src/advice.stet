@@ -7,10 +7,10 @@ import ./rules/dye { Bath, Dye, Shade, full_strength }
 
 // A new dye that would give a region its target in one full bath. There's none for a target that's
 // too light for the cloth. Its name isn't one that the shelf or the cloth on the bench uses.
-pub fn dye_for(current: Design, region: Region, on_bench: [Dye] = []) -> Dye? {
+pub fn dye_for(current: Design, region: Region, on_bench: [Dye]) -> Dye? {
   nearest = nearest_on(current.cloth_color, region.target)
   layer = Shade(current.cloth_color).layer_toward(Shade(nearest))
-  dye = Dye { name: unused_name(current, "{region.name} dye", on_bench), color: layer.color() }
+  dye = Dye { name: current.shelf().free_name("{region.name} dye", on_bench), color: layer.color() }
   outcome = current.sample([Bath { dye, strength: full_strength }])
   if color.gap(region.target, outcome) <= current.tolerance.widest_gap { dye } else { none }
 }
@@ -42,28 +42,19 @@ fn shifted(from: Color, shift: (Int, Int, Int), lightest: Color) -> Color {
   )
 }
 
-fn unused_name(current: Design, wanted: Str, on_bench: [Dye]) -> Text {
-  var name: Text = wanted, number = 1
-  while current.name_problem(name) is not none or on_bench.any(one => design.is_called(one, name)) {
-    number += 1
-    name = "{wanted} {number}"
-  }
-
-  name
-}
-
 pub data Mix { baths: List<Bath>, color: Color }
 
 // Up to `count` colors that two baths or fewer can make. They include the cloth's
 // own color and each dye's, and the rest are as unlike one another as they can be.
 pub fn palette(current: Design, count: Size) -> List<Mix> {
-  mixes = short_recipes(current.dyes).map(baths => Mix { baths, color: current.sample(baths) })
+  dyes = current.dyes()
+  mixes = short_recipes(dyes).map(baths => Mix { baths, color: current.sample(baths) })
   labs = mixes.map(mix => Lab(mix.color))
 
   // How far each mix is from the nearest one that has been chosen.
   var distances = mixes.map(_ => Int.max_value()), chosen = List<Mix>()
   while chosen.size < count {
-    at = if chosen.size <= current.dyes.size { chosen.size } else { farthest(distances) else break }
+    at = if chosen.size <= dyes.size { chosen.size } else { farthest(distances) else break }
     chosen.push(mixes[at])
     for other, lab in labs {
       distances[other] = min(distances[other], labs[at].gap_to(lab))

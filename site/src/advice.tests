@@ -5,9 +5,10 @@ import ./sample_designs { stocked }
 test "a suggested dye allows for the color of the cloth, and takes a free name" {
   var tinted = stocked([Dye { ..blue, name: "Sun dye" }])
   tinted.cloth_color = from_hex(0xffff80)
-  dye = dye_for(tinted, Region { name: "Sun", target: from_hex(0xcc3380) }) else panic("no dye")
+  dye = dye_for(tinted, Region { name: "Sun", target: from_hex(0xcc3380) }, on_bench: [])
+    else panic("no dye")
   expect (dye.name, to_hex(dye.color)) == ("Sun dye 2", "#cc33ff")
-  expect dye_for(tinted, Region { name: "Sun", target: white }) is none
+  expect dye_for(tinted, Region { name: "Sun", target: white }, on_bench: []) is none
 }
 
 test "the palette has the cloth and the dyes, and no color twice" {
@@ -32,8 +33,8 @@ test "a sky blue isn't too light for cream cloth, since a grayer one is close en
   var current = design.example()
   current.set_target(0, from_hex(0x9fd3fe))
   expect current.plan().flagged == [0]
-  dye = dye_for(current, current.motif().regions[0]) else panic("no dye")
-  current.add_dye(dye.name, dye.color)
+  dye = dye_for(current, current.motif().regions[0], on_bench: []) else panic("no dye")
+  current.add_or_put_back_dye(dye.name, dye.color, on_bench: [])
   expect current.plan().flagged.is_empty()
 }
 
@@ -62,8 +63,8 @@ test "a target is called too light only if no dye meets it, and a suggested dye 
   var current = stocked([], tolerance)
   current.cloth_color = cloth_color
   current.set_target(0, target)
-  if dye_for(current, current.motif().regions[0]) is some(dye) {
-    current.add_dye(dye.name, dye.color)
+  if dye_for(current, current.motif().regions[0], on_bench: []) is some(dye) {
+    current.add_or_put_back_dye(dye.name, dye.color, on_bench: [])
     expect not current.plan().flagged.has(0)
   } else {
     expect not some_dye_meets(current, target)

@@ -1,6 +1,6 @@
 // How good the search's sequences are, and how soon it ends, on designs like the page's own.
 import random
-import ./design { example, most_dyes }
+import ./design { example }
 import ./rules/brief { Brief }
 import ./rules/cloth { Cloth }
 import ./rules/color { from_hex }
@@ -9,6 +9,7 @@ import ./rules/plan { Goal, Plan }
 import ./rules/planner
 import ./rules/samples { scattered, unweighed }
 import ./sample_designs { example_of, hibiscus, sankofa, stocked }
+import ./shelf { most_dyes }
 
 // Each motif's colors were mixed by hand from a sequence with this many baths and boil-outs.
 test "the ready-made motifs are met, by sequences as short as those they were designed with" {
@@ -21,9 +22,12 @@ test "the ready-made motifs are met, by sequences as short as those they were de
 
 fn work_with(chosen: Int, added: [u32]) -> (Int, Int) {
   var current = example_of(chosen)
-  for rgb in added { current.add_dye("Dye {rgb}", from_hex(rgb)) }
+  for rgb in added {
+    current.add_or_put_back_dye("Dye {rgb}", from_hex(rgb), on_bench: [])
+  }
+
   found = current.plan()
-  expect found.flagged.is_empty() and current.dyes.size == 4 + added.size
+  expect found.flagged.is_empty() and current.dyes().size == 4 + added.size
   (found.bath_count(), found.boil_out_count())
 }
 
@@ -37,7 +41,7 @@ test "dyes that a motif doesn't need don't lengthen its sequence" {
 
 test "a dark dye that comes first on the shelf doesn't lengthen a sequence" {
   dark = Dye { name: "Dark", color: from_hex(each(0x000000, 0x7a4a26, 0x222226)) }
-  var dark_first = stocked([dark] + example().dyes)
+  var dark_first = stocked([dark] + example().dyes())
   dark_first.chosen = each(sankofa, hibiscus)
   found = dark_first.plan()
   expect (found.flagged.size, found.bath_count(), found.boil_out_count()) == (0, 5, 2)
@@ -46,7 +50,7 @@ test "a dark dye that comes first on the shelf doesn't lengthen a sequence" {
 // A dye is added to the example's, for targets that each take one more bath than the last.
 fn before_and_after(targets: [u32], added: u32) -> (Plan, Plan) {
   goal = Goal { targets: targets.map(from_hex), tolerance: :strict }
-  (start, dyes) = (Cloth(example().cloth_color, targets.size), example().dyes)
+  (start, dyes) = (Cloth(example().cloth_color, targets.size), example().dyes())
   more = dyes + [Dye { name: "New", color: from_hex(added) }]
   brief = Brief { goal, start, dyes, supply: unweighed }
   (planner.usual_plan(brief), planner.usual_plan(Brief { ..brief, dyes: more }))
@@ -73,11 +77,14 @@ test "keeping a color that takes more than three baths doesn't stop a new dye fr
 // improved, with 2 for a bath and 3 for a boil-out. Lower it if the search gets better.
 test "twelve designs of eight regions, with a full shelf, take no more work than they did" {
   var current = example(), rng = random.new(5), work = 0
-  for number in 0..6 { current.add_dye("Dye {number}", scattered(u32(number))) }
+  for number in 0..6 {
+    current.add_or_put_back_dye("Dye {number}", scattered(u32(number)), on_bench: [])
+  }
+
   for _ in 0..12 {
     for region in 0..8 {
       baths = List.filled_by(2, _ => Bath {
-        dye: current.dyes[rng.below(10)],
+        dye: current.dyes()[rng.below(10)],
         strength: rng.below(4) + 1,
       })
 
@@ -101,7 +108,10 @@ test "two blacks are planned from a shelf of pale dyes, without the search hangi
     0xaaa9b6,
   ]
   var pale = stocked([])
-  for rgb in shelf { pale.add_dye("Dye {rgb}", from_hex(rgb)) }
+  for rgb in shelf {
+    pale.add_or_put_back_dye("Dye {rgb}", from_hex(rgb), on_bench: [])
+  }
+
   for region, rgb in targets { pale.set_target(region, from_hex(rgb)) }
   expect pale.plan().flagged.is_empty()
 }
@@ -113,10 +123,14 @@ test "the search ends on pale shelves, however many baths its colors take" {
   for _ in 0..12 {
     var pale = stocked([])
     for number in 0..most_dyes {
-      pale.add_dye("Dye {number}", from_hex(u32(rng.below(0x1000000)) | 0x808080))
+      pale.add_or_put_back_dye(
+        "Dye {number}",
+        from_hex(u32(rng.below(0x1000000)) | 0x808080),
+        on_bench: [],
+      )
     }
 
-    baths = pale.dyes.map(dye => Bath { dye, strength: 4 })
+    baths = pale.dyes().map(dye => Bath { dye, strength: 4 })
     for region in 0..8 {
       mix = if region < 5 { baths[2 * region..2 * region + 2] } else { baths[..region + 3] }
       pale.set_target(region, pale.sample(mix))
@@ -140,11 +154,15 @@ test "a full shelf of short jars is planned in good time, at the lightest and he
     var short = stocked([], :strict)
     short.weight = weight
     for number in 0..most_dyes {
-      short.add_dye("Dye {number}", from_hex(u32(rng.below(0x1000000) | palest)))
-      short.stock.set_holds(short.dyes[number], rng.below(most_held))
+      short.add_or_put_back_dye(
+        "Dye {number}",
+        from_hex(u32(rng.below(0x1000000) | palest)),
+        on_bench: [],
+      )
+      short.stock.set_holds(short.dyes()[number], rng.below(most_held))
     }
 
-    baths = short.dyes.map(dye => Bath { dye, strength: 4 })
+    baths = short.dyes().map(dye => Bath { dye, strength: 4 })
     for region in 0..8 {
       short.set_target(region, short.sample(baths[region..region + 3]))
     }

@@ -1,7 +1,7 @@
 // Everything that the designer decides before she begins.
 import colors { Color }
+import format { Flat }
 import json { Json }
-import unicode
 import ./art/motif { Motif }
 import ./rules/amounts { Weight }
 import ./rules/brief { Brief, calls_only_for }
@@ -12,57 +12,50 @@ import ./rules/plan { Goal, Plan }
 import ./rules/planner
 import ./rules/ration { Plans }
 import ./rules/stock { Jar, Ledger, Stock, Supply }
+import ./shelf { Shelf, are_distinct }
 
-// The search grows with the cube of this, and it runs after every change.
-pub const most_dyes = 10
-
-pub const longest_name = 30
-
-// A cloth may still call for a dye that has left the shelf. So `removed` has each as it last left,
-// and `undone_ids` has those whose adding was undone.
+// The shelf's fields are saved as the design's own, which is why it's a Flat.
 pub type Design {
   pub motifs: List<Motif>,
   pub chosen: Int,
   pub cloth_color: Color,
-  pub readonly dyes: List<Dye>,
+  flat_shelf: Flat<Shelf>,
   pub tolerance: Tolerance,
   pub weight: Weight = 700,
   pub stock: Stock = Stock {},
-  pub readonly removed: List<Dye> = [],
-  undone_ids: List<Text> = [],
-} where 0 <= chosen < motifs.size and dyes.size <= most_dyes
-  // Only these methods can change the shelf, and none of them gives two dyes one name or one jar.
+} where 0 <= chosen < motifs.size
+  // No change to the design gives two dyes one name or one jar.
   claim every method {
-    if are_distinct(old @dyes) { are_distinct(@dyes) }
+    if are_distinct((old @flat_shelf).value.dyes) { are_distinct(@flat_shelf.value.dyes) }
   }
 
 pub Design is Json
 
-spec fn are_distinct(dyes: [Dye]) -> Bool {
-  every at, one in dyes {
-    every other in dyes[..at] {
-      unicode.name_key(one.name) != unicode.name_key(other.name) and one.id() != other.id()
-    }
+// The ready-made motifs on cream cloth, with a shelf that has never had a dye.
+pub fn Design.new() -> Design {
+  Design {
+    motifs: motif.ready_made(),
+    chosen: 0,
+    cloth_color: from_hex(0xfaf5e8),
+    flat_shelf: Flat(Shelf()),
+    tolerance: :close,
   }
 }
 
 pub fn example() -> Design {
-  claim are_distinct(result.dyes)
+  claim are_distinct(result.dyes())
 
-  var made = Design {
-    motifs: motif.ready_made(),
-    chosen: 0,
-    cloth_color: from_hex(0xfaf5e8),
-    dyes: [],
-    tolerance: :close,
-  }
-
-  made.add_dye("Gold", from_hex(0xf5bc1f))
-  made.add_dye("Camwood red", from_hex(0xcc2f36))
-  made.add_dye("Turquoise", from_hex(0x25aebb))
-  made.add_dye("Indigo", from_hex(0x2a3f8f))
+  var made = Design()
+  made.add_or_put_back_dye("Gold", from_hex(0xf5bc1f), on_bench: [])
+  made.add_or_put_back_dye("Camwood red", from_hex(0xcc2f36), on_bench: [])
+  made.add_or_put_back_dye("Turquoise", from_hex(0x25aebb), on_bench: [])
+  made.add_or_put_back_dye("Indigo", from_hex(0x2a3f8f), on_bench: [])
   made
 }
+
+pub fn Design.shelf(self) -> read Shelf { @flat_shelf.value }
+
+pub fn Design.dyes(self) -> [Dye] { @flat_shelf.value.dyes }
 
 pub fn Design.motif(self) -> Motif { @motifs[@chosen] }
 
@@ -84,7 +77,7 @@ pub fn Design.plans(self) -> Plans {
   claim weighed_by.weighs(planned.steps) and @stock.can_supply(planned.steps)
 
   // No bath calls for a dye that she no longer has, or has recolored.
-  claim calls_only_for(planned.steps, @dyes)
+  claim calls_only_for(planned.steps, @dyes())
 
   // While the kept steps can be followed as they are, no target that they meet is missed.
   spec kept_steps = @motifs[@chosen].kept_steps
@@ -94,7 +87,7 @@ pub fn Design.plans(self) -> Plans {
 
   // The proof about a new dye holds only if the search gets the whole shelf, in order.
   claim if @kept_plan() returns kept {
-    asked = Brief { goal: planned.goal, start: planned.start, dyes: @dyes, supply: weighed_by }
+    asked = Brief { goal: planned.goal, start: planned.start, dyes: @dyes(), supply: weighed_by }
     if ration.find(asked, kept) returns found { result == found }
   }
 
@@ -102,7 +95,7 @@ pub fn Design.plans(self) -> Plans {
 }
 
 fn Design.brief(self) -> Brief {
-  Brief { goal: @goal(), start: @blank_cloth(), dyes: @dyes, supply: @supply() }
+  Brief { goal: @goal(), start: @blank_cloth(), dyes: @dyes(), supply: @supply() }
 }
 
 fn Design.supply(self) -> Supply { Supply { weight: @weight, stock: @stock } }
@@ -110,7 +103,7 @@ fn Design.supply(self) -> Supply { Supply { weight: @weight, stock: @stock } }
 // The motif's kept steps, with the dyes and the amounts as they are today.
 fn Design.kept_plan(self) -> Plan? {
   claim planner.can_keep(result, @brief())
-  claim if result is some(kept) { calls_only_for(kept.steps, @dyes) }
+  claim if result is some(kept) { calls_only_for(kept.steps, @dyes()) }
   spec saved = @motifs[@chosen].kept_steps
   claim if @can_follow(saved) { result is some(kept) and kept.steps == saved }
 
@@ -126,8 +119,8 @@ fn Design.kept_plan(self) -> Plan? {
 
 // The steps have today's dyes and amounts, fit the jars and finish the cloth.
 spec fn Design.can_follow(self, steps: [Step]) -> Bool {
-  are_distinct(@dyes)
-    and calls_only_for(steps, @dyes)
+  are_distinct(@dyes())
+    and calls_only_for(steps, @dyes())
     and @supply().weighs(steps)
     and @stock.can_supply(steps)
     and Cloth(@cloth_color, @motifs[@chosen].regions.size).is_finished_by(steps)
@@ -142,28 +135,26 @@ spec fn Design.is_missed_by(self, steps: [Step], region: Int) -> Bool {
 
 fn Design.as_today(self, step: Step) -> Step? {
   :dip(bath) = step else return step
-  now = try @dyes.first_where(one => one.id() == bath.dye.id())
+  now = try @dyes().first_where(one => one.id() == bath.dye.id())
   Step.dip(@supply().bath(now, bath.strength))
 }
 
 pub fn Design.plan(self) -> Plan { @plans().fitted }
 
 pub fn Design.caught_up(take self, later: Ledger) -> Design {
-  claim result.dyes == old @dyes
+  claim result.dyes() == old @dyes()
 
   Design { ..self, stock: @stock.caught_up(later) }
 }
 
 // What Undo or Redo makes of this design. Any bath that has been finished since then still counts.
 pub fn Design.restored(self, earlier: Design) -> Design {
-  claim result.dyes == earlier.dyes
-  claim every id: Text {
-    if @has_used(id) { result.has_used(id) }
-  }
+  claim result.dyes() == earlier.dyes() and result.shelf().frees_no_id(@shelf())
 
-  ids = @undone_ids + @known_dyes().map(one => one.id())
-  undone_ids = ids.filter(id => not has_id(earlier.known_dyes(), id))
-  Design { ..earlier.caught_up(@stock.ledger), undone_ids }
+  Design {
+    ..earlier.caught_up(@stock.ledger),
+    flat_shelf: Flat(@shelf().restored(earlier.shelf())),
+  }
 }
 
 pub fn Design.set_target(edit self, region: Int, target: Color) {
@@ -187,7 +178,7 @@ pub fn Design.accept_color(edit self, shown: Plan, region: Int) {
   }
 
   // That region is then on target, and no other has gone off. The prover can't work out a gap.
-  claim if are_distinct(before.dyes)
+  claim if are_distinct(before.dyes())
       and color.gap(dyed, dyed) == 0
       and before.plan() returns planned
       and planned == shown {
@@ -199,7 +190,7 @@ pub fn Design.accept_color(edit self, shown: Plan, region: Int) {
   @set_target(region, shown.finished.color_of(region))
 
   // The steps that she saw can still be followed, and now miss only the other flagged regions.
-  prove if are_distinct(before.dyes) and before.plan() returns planned and planned == shown {
+  prove if are_distinct(before.dyes()) and before.plan() returns planned and planned == shown {
     @can_follow(shown.steps)
   }
 
@@ -228,149 +219,46 @@ fn Design.hold_on_to(edit self, steps: [Step]) {
   }
 }
 
-// Why a name can't be given to another dye, if it can't. The steps call for a dye by its name, so
-// two mustn't share one.
-pub fn Design.name_problem(self, name: Str) -> Text? { problem_beside(@dyes, name) }
-
-// Why the dye of this name can't have the new one, if it can't. Here and below, `on_bench` has the
-// dyes that the cloth on the bench calls for, under the names that its steps show.
-pub fn Design.rename_problem(self, name: Str, new_name: Str, on_bench: [Dye] = []) -> Text? {
-  spec trimmed = unicode.trim(new_name)
-  claim (result is none)
-    == (not trimmed.is_empty()
-      and trimmed.char_count() <= 30
-      and (every one in @dyes {
-        one.name == name or unicode.name_key(one.name) != unicode.name_key(trimmed)
-      })
-      and every one in on_bench {
-        has_id(@dyes, one.id()) or unicode.name_key(one.name) != unicode.name_key(trimmed)
-      })
-
-  if unicode.trim(new_name).char_count() > longest_name {
-    return "A dye's name has at most {longest_name} characters."
-  }
-
-  if problem_beside(@dyes.filter(one => one.name != name), new_name) is some(reason) {
-    return reason
-  }
-
-  wanted = try @off_shelf(on_bench, new_name)
-  "The cloth on the bench calls for {wanted.name}, and adding a dye with that name puts it back."
-}
-
-// The last of these dyes that has this name and isn't on the shelf.
-fn Design.off_shelf(self, among: [Dye], typed: Str) -> Dye? {
-  among.last_where(one => is_called(one, unicode.trim(typed)) and not has_id(@dyes, one.id()))
-}
-
-fn has_id(dyes: [Dye], id: Str) -> Bool { dyes.any(one => one.id() == id) }
-
-fn problem_beside(others: [Dye], typed: Str) -> Text? {
-  name = unicode.trim(typed)
-  if name.is_empty() { return "Give the dye a name." }
-  taken = try others.first_where(one => is_called(one, name))
-  "You already have a dye called {taken.name}."
-}
-
-pub fn is_called(one: Dye, name: Str) -> Bool {
-  unicode.name_key(one.name) == unicode.name_key(name)
-}
-
-pub fn Design.has_room_for_dye(self) -> Bool { @dyes.size < most_dyes }
-
-// Puts back a dye that was removed under this name, and otherwise adds a new one.
-pub fn Design.add_dye(edit self, name: Str, full_color: Color, on_bench: [Dye] = []) {
-  claim @adds_to(old self, name, full_color)
-
-  // It takes over a cloth's baths only if it has the name of a dye that was removed.
-  claim if @dyes != old @dyes and @dyes.last() is some(added) and has_id(on_bench, added.id()) {
-    (any one in on_bench { one.id() == added.id() and is_called(one, added.name) })
-      or any one in @removed { one.id() == added.id() and is_called(one, added.name) }
-  }
-
-  put_back = @off_shelf(on_bench, name) else @off_shelf(@removed, name)
-  @shelve(put_back?.id() else @new_id(name, on_bench), name, full_color)
-}
-
-// Adds a dye that's a new one, whatever it's called.
-pub fn Design.add_new_dye(edit self, name: Str, full_color: Color, on_bench: [Dye]) {
-  claim @adds_to(old self, name, full_color)
-  claim if @dyes != old @dyes and @dyes.last() is some(added) {
-    not (old self).has_used(added.id()) and not has_id(on_bench, added.id())
-  }
-
-  @shelve(@new_id(name, on_bench), name, full_color)
-}
-
-// A dye goes last, which is where the planner is proved to take no harm from it.
-spec fn Design.adds_to(self, before: Design, name: Str, full_color: Color) -> Bool {
-  identical(self, Design { ..before, dyes: @dyes })
-    and (@dyes == before.dyes or (@dyes.size > 0 and @dyes[..@dyes.size - 1] == before.dyes))
-    and (@dyes == before.dyes)
-      == (before.dyes.size >= most_dyes or before.name_problem(name) is not none)
-    and (@dyes == before.dyes or @dyes.last()?.color == full_color)
-}
-
-fn Design.shelve(edit self, id: Text, name: Str, full_color: Color) {
-  proved require every one in @dyes { one.id() != id }
-
-  if @has_room_for_dye() and @name_problem(name) is none {
-    @dyes.push(dye.with_id(id, unicode.trim(name), full_color))
-  }
-}
-
-// The key of the name may be taken, as by a dye that has been renamed since.
-fn Design.new_id(self, name: Str, on_bench: [Dye]) -> Text {
-  claim not @has_used(result) and not has_id(on_bench, result)
-
-  // A key has no capitals, so this can't become another name's.
-  var id = unicode.name_key(name)
-  while @has_used(id) or has_id(on_bench, id) { id += " AGAIN" }
-  id
-}
-
-fn Design.has_used(self, id: Text) -> Bool { has_id(@known_dyes(), id) or @undone_ids.has(id) }
-
-// The shelf comes first, since a removed dye may have been put back.
-pub fn Design.known_dyes(self) -> List<Dye> { @dyes + @removed }
-
-pub fn Design.rename_dye(edit self, name: Str, new_name: Str, on_bench: [Dye] = []) {
-  // Only that dye's name changes, and it does unless there's a reason to refuse it.
+pub fn Design.add_or_put_back_dye(edit self, name: Str, full_color: Color, on_bench: [Dye]) {
   spec before = old self
-  claim identical(self, Design { ..before, dyes: @dyes }) and @dyes.size == before.dyes.size
-  claim every at, was in before.dyes {
-    if was.name == name and before.rename_problem(name, new_name, on_bench) is none {
-      @dyes[at].name == unicode.trim(new_name)
-    } else {
-      @dyes[at] == was
-    }
-  }
+  claim @differs_only_in_shelf(before) and @shelf().adds_to(before.shelf(), name, full_color)
+  claim @shelf().inherits_only_by_name(before.shelf(), on_bench)
 
-  // No dye loses its color, its place, its percentage, its jar or its baths.
-  claim every at, was in before.dyes {
-    @dyes[at].color == was.color
-      and @dyes[at].id() == was.id()
-      and @stock.jar(@dyes[at]) == before.stock.jar(was)
-  }
+  @flat_shelf.value.add_or_put_back(name, full_color, on_bench)
+}
 
-  if @rename_problem(name, new_name, on_bench) is not none { return }
-  @dyes = @dyes.map(one => if one.name == name { one.renamed(unicode.trim(new_name)) } else { one })
+pub fn Design.take_suggested_dye(edit self, name: Str, full_color: Color, on_bench: [Dye]) {
+  spec before = old self
+  claim @differs_only_in_shelf(before) and @shelf().adds_to(before.shelf(), name, full_color)
+  claim @shelf().inherits_nothing(before.shelf(), on_bench)
+
+  @flat_shelf.value.take_suggestion(name, full_color, on_bench)
+}
+
+pub fn Design.rename_dye(edit self, name: Str, new_name: Str, on_bench: [Dye]) {
+  spec before = old self
+  claim @differs_only_in_shelf(before)
+    and @shelf().renames(before.shelf(), name, new_name, on_bench)
+
+  // No dye loses its percentage or its jar.
+  claim every at, was in before.dyes() { @stock.jar(@dyes()[at]) == before.stock.jar(was) }
+
+  @flat_shelf.value.rename(name, new_name, on_bench)
+}
+
+spec fn Design.differs_only_in_shelf(self, before: Design) -> Bool {
+  identical(self, Design { ..before, flat_shelf: @flat_shelf })
 }
 
 pub fn Design.recolor_dye(edit self, name: Str, full_color: Color) {
-  if edit @dyes.first_where(one => one.name == name) is some(found) { found.color = full_color }
+  @flat_shelf.value.recolor(name, full_color)
 }
 
 pub fn Design.remove_dye(edit self, name: Str) {
-  // Its id is never given to a new dye.
-  claim every id: Text {
-    if (old self).has_used(id) { @has_used(id) }
-  }
+  claim @shelf().frees_no_id((old self).shelf())
 
-  at = @dyes.find_where(one => one.name == name) else return
-  unwanted = @dyes.remove(at)
+  unwanted = @flat_shelf.value.remove(name) else return
   @stock.put(unwanted, Jar {})
-  @removed = @removed.filter(one => one.id() != unwanted.id()) + [unwanted]
 
   // Otherwise putting the dye back would revive these steps, and adding a dye could then do harm.
   for edit one in @motifs {
@@ -378,44 +266,6 @@ pub fn Design.remove_dye(edit self, name: Str) {
       one.kept_steps = []
     }
   }
-}
-
-// A dye that a cloth's steps call for, and that's no longer on the shelf as it was.
-pub data ChangedDye { dye: Dye, is_removed: Bool }
-
-// Each is listed once, in the order of its first bath. One that isn't removed has been recolored.
-pub fn Design.changed_dyes(self, steps: [Step]) -> List<ChangedDye> {
-  // No bath calls for a dye that she lacks without its being listed.
-  claim every step in steps {
-    if step is :dip(bath) {
-      result.any(one => one.dye == bath.dye) or @colors_of(bath.dye).has(bath.dye.color)
-    }
-  }
-
-  claim every one in result {
-    (any step in steps { step is :dip(bath) and bath.dye == one.dye })
-      and not @colors_of(one.dye).has(one.dye.color)
-      and one.is_removed == @colors_of(one.dye).is_empty()
-  }
-
-  var changed = List<ChangedDye>()
-  for step in steps {
-    :dip(bath) = step else continue
-    on_shelf = @colors_of(bath.dye)
-    found = ChangedDye { dye: bath.dye, is_removed: on_shelf.is_empty() }
-    if not on_shelf.has(bath.dye.color) and not changed.has(found) { changed.push(found) }
-  }
-
-  changed
-}
-
-// The color that this dye has on the shelf, if it's still there.
-fn Design.colors_of(self, used: Dye) -> List<Color> {
-  claim every shown: Color {
-    result.has(shown) == any one in @dyes { one.color == shown and one.id() == used.id() }
-  }
-
-  @dyes.filter(one => one.id() == used.id()).map(one => one.color)
 }
 
 // The color that a scrap of the cloth would be after these baths.

@@ -16,9 +16,8 @@ pub fn example_of(chosen: Int, tolerance: Tolerance = :close) -> Design {
 
 // The example, with these dyes in place of its own.
 pub fn stocked(dyes: [Dye], tolerance: Tolerance = :close) -> Design {
-  var made = design.example()
-  for one in design.example().dyes { made.remove_dye(one.name) }
-  for one in dyes { made.add_dye(one.name, one.color) }
+  var made = Design()
+  for one in dyes { made.add_or_put_back_dye(one.name, one.color, on_bench: []) }
   made.tolerance = tolerance
   made
 }

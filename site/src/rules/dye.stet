@@ -71,8 +71,8 @@ pub proof fn order_does_not_matter(cloth: Shade, first: Shade, second: Shade) {
 // A dye's color is what one bath at full strength gives on white cloth.
 pub data Dye is Json { name: Text, color: Color, other_id: Text? = none }
 
-// What a dye's jar and its baths know it by, whatever its name or its color has become. It's the
-// key of the name unless a rename has parted them, so older saves need no converting.
+// shelf.stet says what an id is for, and how it's given. It's stored only if it isn't the key of
+// the name, so a dye that was saved without one needs no converting.
 pub fn Dye.id(self) -> Text { @other_id else unicode.name_key(@name) }
 
 pub fn with_id(id: Str, name: Str, color: Color) -> Dye {

@@ -20,7 +20,7 @@ Bench is Json
 live saved = storage.slot("bench", Bench {}, area: :unsent)
 
 // Names are looked up as the cloth is read, so a rename and its Undo save nothing here.
-live known_dyes = studio.current.known_dyes()
+live known_dyes = studio.current.shelf().known_dyes()
 
 pub live work = if @saved.value.work is some(kept) {
   some(Work { ..kept, job: kept.job.with_names_of(@known_dyes) })

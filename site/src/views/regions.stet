@@ -79,13 +79,13 @@ view Remedies(at: Int, region: Region) {
     >
       "Accept the dyed color"
     </button>
-    if @missing is some(dye) and studio.current.has_room_for_dye() {
+    if @missing is some(dye) and studio.current.shelf().has_room() {
       <button
         class="small"
         aria-label="Add a dye for {region.name}"
         on.click={
           on_bench = workshop.dyes
-          studio.change(it => it.add_new_dye(dye.name, dye.color, on_bench))
+          studio.change(it => it.take_suggested_dye(dye.name, dye.color, on_bench))
         }
       >
         "Add a dye"

@@ -96,7 +96,10 @@ fn long_design() -> Design {
     0x36fdf6,
   ]
   var long = stocked([], :strict)
-  for at, rgb in shelf { long.add_dye("Procion {at}", from_hex(rgb)) }
+  for at, rgb in shelf {
+    long.add_or_put_back_dye("Procion {at}", from_hex(rgb), on_bench: [])
+  }
+
   for region, rgb in targets { long.set_target(region, from_hex(rgb)) }
   long
 }
@@ -117,9 +120,9 @@ test "the printed sheet fits with the longest names, and with few baths or many"
   (dyed, bath_count) = each((1, 3), (2, 5), (8, 19))
   var wide = stocked([], :strict)
   for region, rgb in shelf {
-    wide.add_dye("{region}".pad_end(30, fill: 'W'), from_hex(rgb))
+    wide.add_or_put_back_dye("{region}".pad_end(30, fill: 'W'), from_hex(rgb), on_bench: [])
     baths =
-      List.filled(if region < dyed { 3 } else { 0 }, Bath { dye: wide.dyes[region], strength: 4 })
+      List.filled(if region < dyed { 3 } else { 0 }, Bath { dye: wide.dyes()[region], strength: 4 })
     wide.set_target(region, wide.sample(baths))
     wide.motifs[0].regions[region].name = "{region}".pad_end(24, fill: 'W')
   }

@@ -1,9 +1,9 @@
 // The dyes that the designer has, and the cloth that she starts from.
 import icons { Icon }
 import widgets/toasts
-import ../design
 import ../rules/color { Tolerance }
 import ../rules/dye { Bath, Dye, full_strength }
+import ../shelf { longest_name, most_dyes }
 import ../state/studio
 import ../state/workshop
 import ../wording
@@ -13,16 +13,16 @@ pub view Shelf() {
   <section class="panel" aria-labelledby="dyes-title">
     <header><h2 id="dyes-title">"Your dyes"</h2></header>
     <p class="muted">"Enter each as it looks on white cloth after one full-strength bath."</p>
-    if studio.current.dyes.is_empty() {
+    if studio.current.dyes().is_empty() {
       <p class="alert">"Add a dye, or the cloth will stay as it is."</p>
     }
     <ul class="dyes" tabindex="-1">
-      for at, dye in studio.current.dyes key (at, dye.id()) { <DyeRow at={at} dye={dye}/> }
+      for at, dye in studio.current.dyes() key (at, dye.id()) { <DyeRow at={at} dye={dye}/> }
     </ul>
-    if studio.current.has_room_for_dye() {
+    if studio.current.shelf().has_room() {
       <NewDye/>
     } else {
-      <p class="muted">"The shelf holds {design.most_dyes} dyes. Remove one to add another."</p>
+      <p class="muted">"The shelf holds {most_dyes} dyes. Remove one to add another."</p>
     }
   </section>
 }
@@ -60,7 +60,7 @@ view DyeName(id: HtmlName, name: Text) {
   fn keep() {
     typed = @draft.take() else return
     (before, on_bench) = (copy name, workshop.dyes)
-    if studio.current.rename_problem(before, typed, on_bench) is some(reason) {
+    if studio.current.shelf().why_not_rename(before, typed, on_bench) is some(reason) {
       toasts.show("{reason} {before} keeps its name.", kind: :error, duration: 8s)
     } else {
       studio.change(it => it.rename_dye(before, typed, on_bench))
@@ -70,7 +70,7 @@ view DyeName(id: HtmlName, name: Text) {
   <div class="name">
     <input
       aria-label="Name of {name}"
-      maxlength={design.longest_name}
+      maxlength={longest_name}
       autocomplete="off"
       enterkeyhint="done"
       value={@draft else name}
@@ -95,9 +95,9 @@ view NewDye() {
 
   fn add() {
     (typed, chosen, on_bench) = (@name, @full_color, workshop.dyes)
-    @problem = studio.current.name_problem(typed)
+    @problem = studio.current.shelf().why_not_add(typed)
     if @problem is not none { return }
-    studio.change(it => it.add_dye(typed, chosen, on_bench))
+    studio.change(it => it.add_or_put_back_dye(typed, chosen, on_bench))
     @name = ""
   }
 
@@ -106,7 +106,7 @@ view NewDye() {
     <input
       aria-label="Name of the new dye"
       placeholder="Name a new dye"
-      maxlength={design.longest_name}
+      maxlength={longest_name}
       value={edit @name}
     />
     <button aria-label="Add dye">"Add"</button>
