@@ -1,4 +1,4 @@
-// Everything that the designer decides before she begins.
+// Everything that the designer decides before she begins, and the plan that follows from it.
 import colors { Color }
 import format { Flat }
 import json { Json }
@@ -13,6 +13,8 @@ import ./rules/planner
 import ./rules/ration { Plans }
 import ./rules/stock { Jar, Ledger, Stock, Supply }
 import ./shelf { Shelf, are_distinct }
+
+part kept_sequence
 
 // The shelf's fields are saved as the design's own, which is why it's a Flat.
 pub type Design {
@@ -79,11 +81,8 @@ pub fn Design.plans(self) -> Plans {
   // No bath calls for a dye that she no longer has, or has recolored.
   claim calls_only_for(planned.steps, @dyes())
 
-  // While the kept steps can be followed as they are, no target that they meet is missed.
-  spec kept_steps = @motifs[@chosen].kept_steps
-  claim if @can_follow(kept_steps) {
-    every region in planned.flagged { @is_missed_by(kept_steps, region) }
-  }
+  // A kept sequence that can still be followed loses none of its colors.
+  claim @does_as_well_as(@motifs[@chosen].kept_steps, planned)
 
   // The proof about a new dye holds only if the search gets the whole shelf, in order.
   claim if @kept_plan() returns kept {
@@ -99,45 +98,6 @@ fn Design.brief(self) -> Brief {
 }
 
 fn Design.supply(self) -> Supply { Supply { weight: @weight, stock: @stock } }
-
-// The motif's kept steps, with the dyes and the amounts as they are today.
-fn Design.kept_plan(self) -> Plan? {
-  claim planner.can_keep(result, @brief())
-  claim if result is some(kept) { calls_only_for(kept.steps, @dyes()) }
-  spec saved = @motifs[@chosen].kept_steps
-  claim if @can_follow(saved) { result is some(kept) and kept.steps == saved }
-
-  var steps = List<Step>()
-  for at, step in @motifs[@chosen].kept_steps {
-    invariant if @can_follow(saved) { steps == saved[..at] }
-
-    steps.push(try @as_today(step))
-  }
-
-  if @blank_cloth().check_steps(steps) { Plan(@goal(), @blank_cloth(), steps) } else { none }
-}
-
-// The steps have today's dyes and amounts, fit the jars and finish the cloth.
-spec fn Design.can_follow(self, steps: [Step]) -> Bool {
-  are_distinct(@dyes())
-    and calls_only_for(steps, @dyes())
-    and @supply().weighs(steps)
-    and @stock.can_supply(steps)
-    and Cloth(@cloth_color, @motifs[@chosen].regions.size).is_finished_by(steps)
-}
-
-spec fn Design.is_missed_by(self, steps: [Step], region: Int) -> Bool {
-  regions = @motifs[@chosen].regions
-  dyed = Cloth(@cloth_color, regions.size).after_all(steps)
-  0 <= region < regions.size
-    and color.gap(regions[region].target, dyed.color_of(region)) > @tolerance.widest_gap
-}
-
-fn Design.as_today(self, step: Step) -> Step? {
-  :dip(bath) = step else return step
-  now = try @dyes().first_where(one => one.id() == bath.dye.id())
-  Step.dip(@supply().bath(now, bath.strength))
-}
 
 pub fn Design.plan(self) -> Plan { @plans().fitted }
 
@@ -166,57 +126,6 @@ pub fn Design.set_target(edit self, region: Int, target: Color) {
   }
 
   @motifs[@chosen].regions[region].target = target
-}
-
-// A region's target becomes the color that `shown` gives it. That's this design's plan.
-pub fn Design.accept_color(edit self, shown: Plan, region: Int) {
-  spec before = old self
-  spec dyed = shown.finished.color_of(region)
-  claim @goal().targets[region] == dyed and @tolerance == before.tolerance
-  claim every at, one in @motifs[@chosen].regions {
-    at == region or one.target == before.motifs[@chosen].regions[at].target
-  }
-
-  // That region is then on target, and no other has gone off. The prover can't work out a gap.
-  claim if are_distinct(before.dyes())
-      and color.gap(dyed, dyed) == 0
-      and before.plan() returns planned
-      and planned == shown {
-    if @plan() returns after {
-      every other in after.flagged { other != region and shown.flagged.has(other) }
-    }
-  }
-
-  @set_target(region, shown.finished.color_of(region))
-
-  // The steps that she saw can still be followed, and now miss only the other flagged regions.
-  prove if are_distinct(before.dyes()) and before.plan() returns planned and planned == shown {
-    @can_follow(shown.steps)
-  }
-
-  prove if color.gap(dyed, dyed) == 0 and before.plan() returns planned and planned == shown {
-    every other: Int {
-      if @is_missed_by(shown.steps, other) { other != region and shown.flagged.has(other) }
-    }
-  }
-
-  @hold_on_to(shown.steps)
-}
-
-// Keeps these steps, if the search would otherwise miss a target that they meet.
-fn Design.hold_on_to(edit self, steps: [Step]) {
-  spec before = old self
-  claim identical(self, Design { ..before, motifs: @motifs })
-  claim @motifs[@chosen].regions == before.motifs[@chosen].regions
-  claim if before.can_follow(steps) and @plan() returns after {
-    every region in after.flagged { before.is_missed_by(steps, region) }
-  }
-
-  found = @plan()
-  dyed = found.start.after_all(steps)
-  if found.flagged.any(region => found.goal.is_met_at(dyed, region)) {
-    @motifs[@chosen].kept_steps = steps
-  }
 }
 
 pub fn Design.add_or_put_back_dye(edit self, name: Str, full_color: Color, on_bench: [Dye]) {
@@ -259,13 +168,7 @@ pub fn Design.remove_dye(edit self, name: Str) {
 
   unwanted = @flat_shelf.value.remove(name) else return
   @stock.put(unwanted, Jar {})
-
-  // Otherwise putting the dye back would revive these steps, and adding a dye could then do harm.
-  for edit one in @motifs {
-    if one.kept_steps.any(step => step is :dip(bath) and bath.dye.id() == unwanted.id()) {
-      one.kept_steps = []
-    }
-  }
+  for edit one in @motifs { drop_sequence_that_uses(unwanted, edit one) }
 }
 
 // The color that a scrap of the cloth would be after these baths.
@@ -274,13 +177,12 @@ pub fn Design.sample(self, baths: [Bath]) -> Color {
 }
 
 // Puts a motif in the place of the one that it was made from, or else at the end, and chooses it.
-pub fn Design.keep_motif(edit self, kept: Motif, original: Motif?) {
+pub fn Design.save_motif(edit self, drawn: Motif, original: Motif?) {
   if @motifs.find_where(one => one == original) is some(at) {
-    kept_steps = replace(edit @motifs[at].kept_steps, [])
-    @motifs[at] = Motif { ..kept, kept_steps }
+    @motifs[at] = with_sequence_of(@motifs[at], drawn)
     @chosen = at
   } else {
-    @motifs.push(kept)
+    @motifs.push(drawn)
     @chosen = @motifs.size - 1
   }
 }

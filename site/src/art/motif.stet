@@ -36,8 +36,7 @@ fn Art.region_count(self) -> Int {
   }
 }
 
-// `kept_steps` is the sequence that she accepted a color from, if the search wouldn't do as well by
-// itself.
+// `kept_steps` is usually empty. kept_sequence.stet says what it's for.
 pub data Motif { name: Text, art: Art, regions: List<Region>, kept_steps: List<Step> = [] }
   where regions.size == art.region_count()
 

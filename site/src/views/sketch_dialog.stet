@@ -62,7 +62,7 @@ pub view SketchDialog(original: Motif?, on.close) {
 
   fn save() {
     (drawn, replaced) = (Motif.drawn(@name.trim(), @regions, @strokes), original)
-    studio.change(it => it.keep_motif(drawn, replaced))
+    studio.change(it => it.save_motif(drawn, replaced))
     on.close()
   }
 
