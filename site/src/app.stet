@@ -5,6 +5,7 @@ import widgets/shortcuts
 import widgets/tabs
 import widgets/toasts
 import widgets/tooltips
+import ./state/bench
 import ./state/studio
 import ./state/workshop
 import ./views/design_screen { DesignScreen }
@@ -70,7 +71,7 @@ view Page() {
           if studio.is_example { "the example." } else { "the last one that this tab had." }
         </p>
       }
-      if workshop.is_unreadable {
+      if bench.is_unreadable {
         <p class="alert warning" role="alert">"The saved steps for your cloth couldn't be read."</p>
       }
       <tabs.Panel id="screens">

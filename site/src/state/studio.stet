@@ -2,16 +2,16 @@
 // it.
 import extra/undo
 import ../design { Design }
+import ./bench
 import ./design_slot
-import ./workshop
 
 var history = undo.History<Design>.new(max_steps: 100)
 
 // Undo would erase another tab's work, so it starts over when one saves.
 live saved = design_slot.open(on.outside_change: @history.clear())
 
-// The bench saves a finished bath and its dye in one write, and the jars here follow that.
-pub live current = @saved.value.caught_up(workshop.ledger)
+// The jars allow for every bath that's been finished since they were saved, as bench.stet explains.
+pub live current = @saved.value.caught_up(bench.ledger)
 pub live is_unreadable = @saved.is_unreadable
 pub live is_example = @saved.is_example
 pub live motif = @current.motif()
@@ -28,7 +28,7 @@ pub live layers = @art.layers()
 
 // Makes a change as one step that can be undone.
 pub fn change(make_change: pure fn(edit Design)) {
-  ledger = workshop.ledger
+  ledger = bench.ledger
   replaced = @saved.change(it => {
     it = it.caught_up(ledger)
     make_change(edit it)
@@ -50,9 +50,9 @@ pub fn redo_change() {
 
 fn restore(earlier: Design) { @saved.set(@current.restored(earlier)) }
 
-// This keeps the jars right even if the bench's save is damaged later. It isn't a step to undo.
+// Saves the jars as `current` shows them, if baths have changed them. It isn't a step to undo.
 pub fn save_jars() {
-  if @current.stock.jars != @saved.value.stock.jars {
-    change(_ => {})
-  }
+  if @current.stock.jars == @saved.value.stock.jars { return }
+  ledger = bench.ledger
+  _ = @saved.change(it => it = it.caught_up(ledger))
 }

@@ -4,8 +4,9 @@ import ../art/motif { Motif }
 import ../art/shape { Layer }
 import ../rules/cloth { Cloth, Step }
 import ../rules/plan { Plan }
+import ../state/bench { Work }
 import ../state/studio
-import ../state/workshop { Work }
+import ../state/workshop
 import ../wording
 import ./changed_dyes { ChangedDyes }
 import ./revision_dialog { RevisionDialog }
@@ -77,7 +78,7 @@ pub view Instructions(work: Work, layers: List<Layer>, planned: Plan) {
           <Icon name={icons.check}/>"Done"
         </button>
       } else {
-        <button class="primary" on.click={if event.click_count < 2 { workshop.clear_bench() }}>
+        <button class="primary" on.click={if event.click_count < 2 { bench.clear() }}>
           "Clear the bench"
         </button>
       }

@@ -8,8 +8,9 @@ import ../rules/job { Job, Miss }
 import ../rules/plan { Plan }
 import ../rules/rescue { Choice, Rescue }
 import ../rules/stock { Shortage }
+import ../state/bench { Work }
 import ../state/studio
-import ../state/workshop { Work }
+import ../state/workshop
 import ../wording
 import ./changed_dyes { ChangedDyes }
 import ./picture { Picture, Stage, Stencil }

@@ -2,8 +2,9 @@
 import icons { Icon }
 import widgets/dialog
 import ../rules/job { Job }
+import ../state/bench { Work }
 import ../state/studio
-import ../state/workshop { Work }
+import ../state/workshop
 import ./picture { Picture }
 import ./verdict { Shortfalls }
 
@@ -20,7 +21,7 @@ pub view StartButton(on.start) {
     (current, planned) = (studio.current, studio.plan)
     started = Job.start(planned.goal, current.cloth_color, planned.steps, accepted, current.weight)
     @is_asking = started is none
-    workshop.put_on_bench(Work { motif: studio.motif, job: started else return })
+    bench.start(Work { motif: studio.motif, job: started else return })
     on.start()
   }
 

@@ -1,8 +1,9 @@
 // The screen that leads the designer through a cloth, one step at a time.
 import icons { Icon }
 import extra/zoomable { Zoomable }
+import ../state/bench { Work }
 import ../state/studio
-import ../state/workshop { Work }
+import ../state/workshop
 import ../wording
 import ./instructions { Instructions }
 import ./picture { Picture, Stage, WaxKey }
