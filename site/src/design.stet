@@ -82,7 +82,10 @@ pub fn Design.plans(self) -> Plans {
   claim calls_only_for(planned.steps, @dyes())
 
   // A kept sequence that can still be followed loses none of its colors.
-  claim @does_as_well_as(@motifs[@chosen].kept_steps, planned)
+  spec kept_steps = @motifs[@chosen].kept_steps
+  claim if @can_follow(kept_steps) {
+    every region in planned.flagged { @is_missed_by(kept_steps, region) }
+  }
 
   // The proof about a new dye holds only if the search gets the whole shelf, in order.
   claim if @kept_plan() returns kept {
@@ -109,7 +112,10 @@ pub fn Design.caught_up(take self, later: Ledger) -> Design {
 
 // What Undo or Redo makes of this design. Any bath that has been finished since then still counts.
 pub fn Design.restored(self, earlier: Design) -> Design {
-  claim result.dyes() == earlier.dyes() and result.shelf().frees_no_id(@shelf())
+  claim result.dyes() == earlier.dyes()
+  claim every id: Text {
+    if @shelf().has_used(id) { result.shelf().has_used(id) }
+  }
 
   Design {
     ..earlier.caught_up(@stock.ledger),
@@ -164,7 +170,9 @@ pub fn Design.recolor_dye(edit self, name: Str, full_color: Color) {
 }
 
 pub fn Design.remove_dye(edit self, name: Str) {
-  claim @shelf().frees_no_id((old self).shelf())
+  claim every id: Text {
+    if (old self).shelf().has_used(id) { @shelf().has_used(id) }
+  }
 
   unwanted = @flat_shelf.value.remove(name) else return
   @stock.put(unwanted, Jar {})

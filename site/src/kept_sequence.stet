@@ -46,7 +46,9 @@ fn Design.hold_on_to(edit self, steps: [Step]) {
   spec before = old self
   claim identical(self, Design { ..before, motifs: @motifs })
   claim @motifs[@chosen].regions == before.motifs[@chosen].regions
-  claim if @plan() returns after { before.does_as_well_as(steps, after) }
+  claim if before.can_follow(steps) and @plan() returns after {
+    every region in after.flagged { before.is_missed_by(steps, region) }
+  }
 
   found = @plan()
   dyed = found.start.after_all(steps)
@@ -88,13 +90,6 @@ fn drop_sequence_that_uses(unwanted: Dye, edit one: Motif) {
 // If the steps don't suit the new regions, `kept_plan` passes them over.
 fn with_sequence_of(original: Motif, redrawn: Motif) -> Motif {
   Motif { ..redrawn, kept_steps: original.kept_steps }
-}
-
-// While the steps can be followed as they are, the plan misses no target that they meet.
-spec fn Design.does_as_well_as(self, steps: [Step], planned: Plan) -> Bool {
-  if @can_follow(steps) {
-    every region in planned.flagged { @is_missed_by(steps, region) }
-  }
 }
 
 // The steps have today's dyes and amounts, fit the jars and finish the cloth.

@@ -196,7 +196,10 @@ pub fn Shelf.recolor(edit self, name: Str, full_color: Color) {
 
 // Returns the dye, if there was one of this name.
 pub fn Shelf.remove(edit self, name: Str) -> Dye? {
-  claim @frees_no_id(old self)
+  // Its id is never given to a new dye.
+  claim every id: Text {
+    if (old self).has_used(id) { @has_used(id) }
+  }
 
   unwanted = @dyes.remove(try @dyes.find_where(dye => dye.name == name))
   @removed = @removed.filter(dye => dye.id() != unwanted.id()) + [unwanted]
@@ -205,16 +208,13 @@ pub fn Shelf.remove(edit self, name: Str) -> Dye? {
 
 // What Undo or Redo makes of this shelf.
 pub fn Shelf.restored(self, earlier: Shelf) -> Shelf {
-  claim result.dyes == earlier.dyes and result.frees_no_id(self)
+  claim result.dyes == earlier.dyes
+  claim every id: Text {
+    if @has_used(id) { result.has_used(id) }
+  }
 
   ids = @undone_ids + @known_dyes().map(dye => dye.id())
   Shelf { ..earlier, undone_ids: ids.filter(id => not has_id(earlier.known_dyes(), id)) }
-}
-
-pub spec fn Shelf.frees_no_id(self, before: Shelf) -> Bool {
-  every id: Text {
-    if before.has_used(id) { @has_used(id) }
-  }
 }
 
 // A dye that a cloth's steps call for, and that's no longer on the shelf as it was.

@@ -93,6 +93,12 @@ fn ration_dyes(brief: Brief, kept: Plan?) -> Rationing {
 
 fn ration_last_dye(take earlier: Rationing, brief: Brief) -> Rationing {
   proved require brief.is_answered_by(earlier.usual.best) and brief.is_answered_by(earlier.fitted)
+  spec so_far = (old earlier).fitted
+  claim is_no_worse(result.fitted, so_far)
+  claim if brief.supply.stock.can_supply(result.usual.best.steps)
+      and is_no_worse(result.usual.best, so_far) {
+    result.fitted == result.usual.best
+  }
 
   Rationing { usual: before, reach: reached, fitted } = take earlier
   stock = brief.supply.stock
