@@ -29,6 +29,13 @@ pub spec fn calls_only_for(steps: [Step], dyes: [Dye]) -> Bool {
 // A new dye goes at the end of the shelf, so this is the brief as it was before the last was added.
 pub fn Brief.without_last_dye(self) -> Brief { Brief { ..self, dyes: @dyes[..@dyes.size - 1] } }
 
+// The lemmas on another dye are worded by that function, so this says that it means what they need.
+pub proof fn adding_a_dye_is_undone(before: Brief, after: Brief, added: Dye) {
+  require identical(after, Brief { ..before, dyes: after.dyes })
+  require after.dyes == before.dyes + [added]
+  claim identical(after.without_last_dye(), before)
+}
+
 pub fn Brief.reach_without_dyes(self) -> Reach {
   Reach(@start.regions().map(at => (@start.patches[at].shade, @goal.targets[at])), @goal.tolerance)
 }

@@ -70,6 +70,11 @@ pub proof fn another_dye_does_no_harm(brief: Brief, kept: Plan?) {
             }
     }
   }
+
+  // The whole search is the search without the last dye, and then one more turn.
+  prove if ration_dyes(brief.without_last_dye(), kept) returns before {
+    if ration_dyes(brief, kept) returns after { identical(after, ration_last_dye(before, brief)) }
+  }
 }
 
 // How far the rationing has come. Its reach goes by the jars. It's extended only once one is short,
@@ -93,6 +98,10 @@ fn ration_dyes(brief: Brief, kept: Plan?) -> Rationing {
 
 fn ration_last_dye(take earlier: Rationing, brief: Brief) -> Rationing {
   proved require brief.is_answered_by(earlier.usual.best) and brief.is_answered_by(earlier.fitted)
+  claim if planner.with_last_dye((old earlier).usual, brief) returns usual {
+    identical(result.usual, usual)
+  }
+
   spec so_far = (old earlier).fitted
   claim is_no_worse(result.fitted, so_far)
   claim if brief.supply.stock.can_supply(result.usual.best.steps)
