@@ -10,7 +10,7 @@ import ./rules/dye { Bath, Dye, Shade, full_strength }
 pub fn dye_for(current: Design, region: Region, on_bench: [Dye]) -> Dye? {
   nearest = nearest_on(current.cloth_color, region.target)
   layer = Shade(current.cloth_color).layer_toward(Shade(nearest))
-  dye = Dye { name: current.shelf().free_name("{region.name} dye", on_bench), color: layer.color() }
+  dye = Dye { name: current.shelf.free_name("{region.name} dye", on_bench), color: layer.color() }
   outcome = current.sample([Bath { dye, strength: full_strength }])
   if color.gap(region.target, outcome) <= current.tolerance.widest_gap { dye } else { none }
 }
@@ -47,7 +47,7 @@ pub data Mix { baths: List<Bath>, color: Color }
 // Up to `count` colors that two baths or fewer can make. They include the cloth's
 // own color and each dye's, and the rest are as unlike one another as they can be.
 pub fn palette(current: Design, count: Size) -> List<Mix> {
-  dyes = current.dyes()
+  dyes = current.shelf.dyes
   mixes = short_recipes(dyes).map(baths => Mix { baths, color: current.sample(baths) })
   labs = mixes.map(mix => Lab(mix.color))
 

@@ -27,7 +27,7 @@ fn work_with(chosen: Int, added: [u32]) -> (Int, Int) {
   }
 
   found = current.plan()
-  expect found.flagged.is_empty() and current.dyes().size == 4 + added.size
+  expect found.flagged.is_empty() and current.shelf.dyes.size == 4 + added.size
   (found.bath_count(), found.boil_out_count())
 }
 
@@ -41,7 +41,7 @@ test "dyes that a motif doesn't need don't lengthen its sequence" {
 
 test "a dark dye that comes first on the shelf doesn't lengthen a sequence" {
   dark = Dye { name: "Dark", color: from_hex(each(0x000000, 0x7a4a26, 0x222226)) }
-  var dark_first = stocked([dark] + example().dyes())
+  var dark_first = stocked([dark] + example().shelf.dyes)
   dark_first.chosen = each(sankofa, hibiscus)
   found = dark_first.plan()
   expect (found.flagged.size, found.bath_count(), found.boil_out_count()) == (0, 5, 2)
@@ -50,7 +50,7 @@ test "a dark dye that comes first on the shelf doesn't lengthen a sequence" {
 // A dye is added to the example's, for targets that each take one more bath than the last.
 fn before_and_after(targets: [u32], added: u32) -> (Plan, Plan) {
   goal = Goal { targets: targets.map(from_hex), tolerance: :strict }
-  (start, dyes) = (Cloth(example().cloth_color, targets.size), example().dyes())
+  (start, dyes) = (Cloth(example().cloth_color, targets.size), example().shelf.dyes)
   more = dyes + [Dye { name: "New", color: from_hex(added) }]
   brief = Brief { goal, start, dyes, supply: unweighed }
   (planner.usual_plan(brief), planner.usual_plan(Brief { ..brief, dyes: more }))
@@ -84,7 +84,7 @@ test "twelve designs of eight regions, with a full shelf, take no more work than
   for _ in 0..12 {
     for region in 0..8 {
       baths = List.filled_by(2, _ => Bath {
-        dye: current.dyes()[rng.below(10)],
+        dye: current.shelf.dyes[rng.below(10)],
         strength: rng.below(4) + 1,
       })
 
@@ -130,7 +130,7 @@ test "the search ends on pale shelves, however many baths its colors take" {
       )
     }
 
-    baths = pale.dyes().map(dye => Bath { dye, strength: 4 })
+    baths = pale.shelf.dyes.map(dye => Bath { dye, strength: 4 })
     for region in 0..8 {
       mix = if region < 5 { baths[2 * region..2 * region + 2] } else { baths[..region + 3] }
       pale.set_target(region, pale.sample(mix))
@@ -159,10 +159,10 @@ test "a full shelf of short jars is planned in good time, at the lightest and he
         from_hex(u32(rng.below(0x1000000) | palest)),
         on_bench: [],
       )
-      short.stock.set_holds(short.dyes()[number], rng.below(most_held))
+      short.stock.set_holds(short.shelf.dyes[number], rng.below(most_held))
     }
 
-    baths = short.dyes().map(dye => Bath { dye, strength: 4 })
+    baths = short.shelf.dyes.map(dye => Bath { dye, strength: 4 })
     for region in 0..8 {
       short.set_target(region, short.sample(baths[region..region + 3]))
     }

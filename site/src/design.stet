@@ -1,6 +1,5 @@
 // Everything that the designer decides before she begins, and the plan that follows from it.
 import colors { Color }
-import format { Flat }
 import json { Json }
 import ./art/motif { Motif }
 import ./rules/amounts { Weight }
@@ -12,26 +11,24 @@ import ./rules/plan { Goal, Plan }
 import ./rules/planner
 import ./rules/ration { Plans }
 import ./rules/stock { Jar, Ledger, Stock, Supply }
-import ./shelf { Shelf, are_distinct }
+import ./shelf { Shelf, are_distinct, most_dyes }
 
-part kept_sequence
+part kept_sequence, saved_design
 
-// The shelf's fields are saved as the design's own, which is why it's a Flat.
+// A new field has to go in SavedDesign too.
 pub type Design {
   pub motifs: List<Motif>,
   pub chosen: Int,
   pub cloth_color: Color,
-  flat_shelf: Flat<Shelf>,
+  pub readonly shelf: Shelf,
   pub tolerance: Tolerance,
   pub weight: Weight = 700,
   pub stock: Stock = Stock {},
 } where 0 <= chosen < motifs.size
   // No change to the design gives two dyes one name or one jar.
   claim every method {
-    if are_distinct((old @flat_shelf).value.dyes) { are_distinct(@flat_shelf.value.dyes) }
+    if are_distinct(old @shelf.dyes) { are_distinct(@shelf.dyes) }
   }
-
-pub Design is Json
 
 // The ready-made motifs on cream cloth, with a shelf that has never had a dye.
 pub fn Design.new() -> Design {
@@ -39,13 +36,13 @@ pub fn Design.new() -> Design {
     motifs: motif.ready_made(),
     chosen: 0,
     cloth_color: from_hex(0xfaf5e8),
-    flat_shelf: Flat(Shelf()),
+    shelf: Shelf(),
     tolerance: :close,
   }
 }
 
 pub fn example() -> Design {
-  claim are_distinct(result.dyes())
+  claim are_distinct(result.shelf.dyes)
 
   var made = Design()
   made.add_or_put_back_dye("Gold", from_hex(0xf5bc1f), on_bench: [])
@@ -54,10 +51,6 @@ pub fn example() -> Design {
   made.add_or_put_back_dye("Indigo", from_hex(0x2a3f8f), on_bench: [])
   made
 }
-
-pub fn Design.shelf(self) -> read Shelf { @flat_shelf.value }
-
-pub fn Design.dyes(self) -> [Dye] { @flat_shelf.value.dyes }
 
 pub fn Design.motif(self) -> Motif { @motifs[@chosen] }
 
@@ -79,7 +72,7 @@ pub fn Design.plans(self) -> Plans {
   claim weighed_by.weighs(planned.steps) and @stock.can_supply(planned.steps)
 
   // No bath calls for a dye that she no longer has, or has recolored.
-  claim calls_only_for(planned.steps, @dyes())
+  claim calls_only_for(planned.steps, @shelf.dyes)
 
   // A kept sequence that can still be followed loses none of its colors.
   spec kept_steps = @motifs[@chosen].kept_steps
@@ -89,7 +82,8 @@ pub fn Design.plans(self) -> Plans {
 
   // The proof about a new dye holds only if the search gets the whole shelf, in order.
   claim if @kept_plan() returns kept {
-    asked = Brief { goal: planned.goal, start: planned.start, dyes: @dyes(), supply: weighed_by }
+    (goal, start) = (planned.goal, planned.start)
+    asked = Brief { goal, start, dyes: @shelf.dyes, supply: weighed_by }
     if ration.find(asked, kept) returns found { result == found }
   }
 
@@ -97,7 +91,7 @@ pub fn Design.plans(self) -> Plans {
 }
 
 fn Design.brief(self) -> Brief {
-  Brief { goal: @goal(), start: @blank_cloth(), dyes: @dyes(), supply: @supply() }
+  Brief { goal: @goal(), start: @blank_cloth(), dyes: @shelf.dyes, supply: @supply() }
 }
 
 fn Design.supply(self) -> Supply { Supply { weight: @weight, stock: @stock } }
@@ -105,22 +99,19 @@ fn Design.supply(self) -> Supply { Supply { weight: @weight, stock: @stock } }
 pub fn Design.plan(self) -> Plan { @plans().fitted }
 
 pub fn Design.caught_up(take self, later: Ledger) -> Design {
-  claim result.dyes() == old @dyes()
+  claim result.shelf.dyes == old @shelf.dyes
 
   Design { ..self, stock: @stock.caught_up(later) }
 }
 
 // What Undo or Redo makes of this design. Any bath that has been finished since then still counts.
 pub fn Design.restored(self, earlier: Design) -> Design {
-  claim result.dyes() == earlier.dyes()
+  claim result.shelf.dyes == earlier.shelf.dyes
   claim every id: Text {
-    if @shelf().has_used(id) { result.shelf().has_used(id) }
+    if @shelf.has_used(id) { result.shelf.has_used(id) }
   }
 
-  Design {
-    ..earlier.caught_up(@stock.ledger),
-    flat_shelf: Flat(@shelf().restored(earlier.shelf())),
-  }
+  Design { ..earlier.caught_up(@stock.ledger), shelf: @shelf.restored(earlier.shelf) }
 }
 
 pub fn Design.set_target(edit self, region: Int, target: Color) {
@@ -136,45 +127,44 @@ pub fn Design.set_target(edit self, region: Int, target: Color) {
 
 pub fn Design.add_or_put_back_dye(edit self, name: Str, full_color: Color, on_bench: [Dye]) {
   spec before = old self
-  claim @differs_only_in_shelf(before) and @shelf().adds_to(before.shelf(), name, full_color)
-  claim @shelf().inherits_only_by_name(before.shelf(), on_bench)
+  claim @differs_only_in_shelf(before) and @shelf.adds_to(before.shelf, name, full_color)
+  claim @shelf.inherits_only_by_name(before.shelf, on_bench)
 
-  @flat_shelf.value.add_or_put_back(name, full_color, on_bench)
+  @shelf.add_or_put_back(name, full_color, on_bench)
 }
 
 pub fn Design.take_suggested_dye(edit self, name: Str, full_color: Color, on_bench: [Dye]) {
   spec before = old self
-  claim @differs_only_in_shelf(before) and @shelf().adds_to(before.shelf(), name, full_color)
-  claim @shelf().inherits_nothing(before.shelf(), on_bench)
+  claim @differs_only_in_shelf(before) and @shelf.adds_to(before.shelf, name, full_color)
+  claim @shelf.inherits_nothing(before.shelf, on_bench)
 
-  @flat_shelf.value.take_suggestion(name, full_color, on_bench)
+  @shelf.take_suggestion(name, full_color, on_bench)
 }
 
 pub fn Design.rename_dye(edit self, name: Str, new_name: Str, on_bench: [Dye]) {
   spec before = old self
-  claim @differs_only_in_shelf(before)
-    and @shelf().renames(before.shelf(), name, new_name, on_bench)
+  claim @differs_only_in_shelf(before) and @shelf.renames(before.shelf, name, new_name, on_bench)
 
   // No dye loses its percentage or its jar.
-  claim every at, was in before.dyes() { @stock.jar(@dyes()[at]) == before.stock.jar(was) }
+  claim every at, was in before.shelf.dyes { @stock.jar(@shelf.dyes[at]) == before.stock.jar(was) }
 
-  @flat_shelf.value.rename(name, new_name, on_bench)
+  @shelf.rename(name, new_name, on_bench)
 }
 
 spec fn Design.differs_only_in_shelf(self, before: Design) -> Bool {
-  identical(self, Design { ..before, flat_shelf: @flat_shelf })
+  identical(self, Design { ..before, shelf: @shelf })
 }
 
 pub fn Design.recolor_dye(edit self, name: Str, full_color: Color) {
-  @flat_shelf.value.recolor(name, full_color)
+  @shelf.recolor(name, full_color)
 }
 
 pub fn Design.remove_dye(edit self, name: Str) {
   claim every id: Text {
-    if (old self).shelf().has_used(id) { @shelf().has_used(id) }
+    if (old self).shelf.has_used(id) { @shelf.has_used(id) }
   }
 
-  unwanted = @flat_shelf.value.remove(name) else return
+  unwanted = @shelf.remove(name) else return
   @stock.put(unwanted, Jar {})
   for edit one in @motifs { drop_sequence_that_uses(unwanted, edit one) }
 }

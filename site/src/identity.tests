@@ -40,7 +40,7 @@ data Studio { real: Design, shelf: List<Known> = [], removed: List<Known> = [] }
 data Cloth { steps: List<Step> = [], baths: List<Known> = [] }
 
 fn Studio.steps_shown(self, on_bench: Cloth) -> List<Step> {
-  on_bench.steps.map(step => step.with_names_of(@real.shelf().known_dyes()))
+  on_bench.steps.map(step => step.with_names_of(@real.shelf.known_dyes()))
 }
 
 fn Studio.dyes_shown(self, on_bench: Cloth) -> List<Dye> {
@@ -65,14 +65,14 @@ fn Studio.called_for(self, on_bench: Cloth, name: Str) -> Known? {
 fn Studio.change(edit self, next: Move, on_bench: Cloth, number: Int) {
   (color, shown) = (scattered(u32(number)), @dyes_shown(on_bench))
   match next {
-    :suggest if @real.shelf().has_room() => {
+    :suggest if @real.shelf.has_room() => {
       dye = advice.dye_for(@real, Region { name: "Sun", target: from_hex(0x804020) }, shown)
         else panic("no dye")
       expect @is_free(dye.name) and @called_for(on_bench, dye.name) is none
       @real.take_suggested_dye(dye.name, color, shown)
       @shelf.push(Known { number, name: dye.name, color })
     }
-    :add(pick) if @real.shelf().has_room() => {
+    :add(pick) if @real.shelf.has_room() => {
       name = names[pick]
       @real.add_or_put_back_dye(name, color, shown)
       last_seen = @removed.map(one => Known { ..one, name: @name_shown(one) })
@@ -101,17 +101,18 @@ fn Studio.change(edit self, next: Move, on_bench: Cloth, number: Int) {
 }
 
 fn Studio.check(self, on_bench: Cloth) {
-  expect @real.dyes().map(one => (one.name, one.color)) == @shelf.map(one => (one.name, one.color))
+  expect @real.shelf.dyes.map(one => (one.name, one.color))
+    == @shelf.map(one => (one.name, one.color))
 
   // Each jar holds its dye's number, which tells whose jar a bath would draw on.
   var stock = copy @real.stock
-  for at, one in @real.dyes() { stock.set_holds(one, @shelf[at].number) }
+  for at, one in @real.shelf.dyes { stock.set_holds(one, @shelf[at].number) }
   for at, step in @steps_shown(on_bench) {
     :dip(bath) = step else panic("it isn't a bath")
     meant = on_bench.baths[at]
     now = @shelf.first_where(one => one.number == meant.number)
     expect bath.dye.name == @name_shown(meant) and stock.jar(bath.dye).holds() == now?.number
-    expect @real.shelf().changed_dyes([step]).map(changed => changed.is_removed)
+    expect @real.shelf.changed_dyes([step]).map(changed => changed.is_removed)
       == if now?.color == meant.color { List<Bool>() } else { [now is none] }
   }
 }
@@ -125,7 +126,7 @@ fn play(moves: [Move]) {
       :undo => if history.undo(edit now) { now.real = before.real.restored(now.real) }
       :redo => if history.redo(edit now) { now.real = before.real.restored(now.real) }
       :start => {
-        on_bench = Cloth { steps: now.real.dyes().map(one => dip(one)), baths: now.shelf }
+        on_bench = Cloth { steps: now.real.shelf.dyes.map(one => dip(one)), baths: now.shelf }
         replaced = on_bench
       }
       :revise => on_bench = Cloth {}

@@ -16,7 +16,7 @@ pub fn Design.accept_color(edit self, shown: Plan, region: Int) {
   }
 
   // That region is then on target, and no other has gone off. The prover can't work out a gap.
-  claim if are_distinct(before.dyes())
+  claim if are_distinct(before.shelf.dyes)
       and color.gap(dyed, dyed) == 0
       and before.plan() returns planned
       and planned == shown {
@@ -28,7 +28,7 @@ pub fn Design.accept_color(edit self, shown: Plan, region: Int) {
   @set_target(region, shown.finished.color_of(region))
 
   // The steps that she saw can still be followed, and now miss only the other flagged regions.
-  prove if are_distinct(before.dyes()) and before.plan() returns planned and planned == shown {
+  prove if are_distinct(before.shelf.dyes) and before.plan() returns planned and planned == shown {
     @can_follow(shown.steps)
   }
 
@@ -60,7 +60,7 @@ fn Design.hold_on_to(edit self, steps: [Step]) {
 // The motif's kept steps, with the dyes and the amounts as they are today.
 fn Design.kept_plan(self) -> Plan? {
   claim planner.can_keep(result, @brief())
-  claim if result is some(kept) { calls_only_for(kept.steps, @dyes()) }
+  claim if result is some(kept) { calls_only_for(kept.steps, @shelf.dyes) }
   spec saved = @motifs[@chosen].kept_steps
   claim if @can_follow(saved) { result is some(kept) and kept.steps == saved }
 
@@ -76,7 +76,7 @@ fn Design.kept_plan(self) -> Plan? {
 
 fn Design.as_today(self, step: Step) -> Step? {
   :dip(bath) = step else return step
-  now = try @dyes().first_where(one => one.id() == bath.dye.id())
+  now = try @shelf.dyes.first_where(one => one.id() == bath.dye.id())
   Step.dip(@supply().bath(now, bath.strength))
 }
 
@@ -94,8 +94,8 @@ fn with_sequence_of(original: Motif, redrawn: Motif) -> Motif {
 
 // The steps have today's dyes and amounts, fit the jars and finish the cloth.
 spec fn Design.can_follow(self, steps: [Step]) -> Bool {
-  are_distinct(@dyes())
-    and calls_only_for(steps, @dyes())
+  are_distinct(@shelf.dyes)
+    and calls_only_for(steps, @shelf.dyes)
     and @supply().weighs(steps)
     and @stock.can_supply(steps)
     and Cloth(@cloth_color, @motifs[@chosen].regions.size).is_finished_by(steps)

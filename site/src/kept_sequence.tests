@@ -6,7 +6,7 @@ fn hard_design(seed: Int) -> Design {
   var rng = random.new(u64(seed))
   var made = Design { ..example(), tolerance: [Tolerance.strict, :strict, :close][rng.below(3)] }
   made.set_target(rng.below(6), from_hex(u32(rng.below(0x1000000))))
-  for one in copy made.dyes() {
+  for one in copy made.shelf.dyes {
     if seed % 4 > 0 and rng.below(2) == 0 { made.stock.set_holds(one, rng.below(420)) }
   }
 
@@ -64,21 +64,21 @@ test "a kept sequence follows a dye's name and the weights, and outlasts other c
     }
   }
 
-  later.set_target(7, later.sample([Bath { dye: later.dyes()[1], strength: 1 }]))
+  later.set_target(7, later.sample([Bath { dye: later.shelf.dyes[1], strength: 1 }]))
   expect later.plan().flagged == []
 }
 
 test "a kept sequence gives way to a shorter one, and to the jars" {
   var later = after_accepting()
-  later.stock.set_holds(later.dyes()[0], 0)
-  expect stock.total(later.plan().steps, later.dyes()[0]) == 0
+  later.stock.set_holds(later.shelf.dyes[0], 0)
+  expect stock.total(later.plan().steps, later.shelf.dyes[0]) == 0
   for region in 0..8 { later.set_target(region, later.cloth_color) }
   expect later.plans().usual.steps == [] and later.plan().steps == []
 }
 
 test "a kept sequence isn't changed by adding a dye, even one that's put back" {
   var later = after_accepting()
-  gone = example().dyes().get(each(0..5))
+  gone = example().shelf.dyes.get(each(0..5))
   if gone is some(one) { later.remove_dye(one.name) }
   before = later.kept_plan()
   later.add_or_put_back_dye(

@@ -14,7 +14,6 @@
 // Wherever it's passed, `on_bench` has the dyes that the cloth on the bench calls for, under the
 // names that its steps show. It's empty only if there's no cloth, or it has no baths.
 import colors { Color }
-import json { Json }
 import unicode
 import ./rules/cloth { Step }
 import ./rules/dye { Dye }
@@ -27,15 +26,13 @@ pub const longest_name = 30
 // `removed` has each dye as it last left, for the steps to show its name, and to put it back by.
 pub type Shelf {
   pub readonly dyes: List<Dye>,
-  removed: List<Dye> = [],
-  undone_ids: List<Text> = [],
+  pub readonly removed: List<Dye>,
+  pub readonly undone_ids: List<Text>,
 } where dyes.size <= most_dyes
   // Only these methods can change the shelf, and none of them gives two dyes one name or one jar.
   claim every method {
     if are_distinct(old @dyes) { are_distinct(@dyes) }
   }
-
-pub Shelf is Json
 
 pub spec fn are_distinct(dyes: [Dye]) -> Bool {
   every at, one in dyes {
@@ -45,7 +42,18 @@ pub spec fn are_distinct(dyes: [Dye]) -> Bool {
   }
 }
 
-pub fn Shelf.new() -> Shelf { Shelf { dyes: [] } }
+pub fn Shelf.new() -> Shelf { Shelf { dyes: [], removed: [], undone_ids: [] } }
+
+// A saved shelf isn't checked for two dyes with one name.
+pub fn Shelf.from_saved(
+  take dyes: List<Dye>,
+  take removed: List<Dye>,
+  take undone_ids: List<Text>,
+) -> Shelf {
+  require dyes.size <= most_dyes
+
+  Shelf { dyes, removed, undone_ids }
+}
 
 pub fn Shelf.has_room(self) -> Bool { @dyes.size < most_dyes }
 

@@ -9,15 +9,14 @@ import ./sample_designs { example_of, stocked }
 
 test "a dye that's put back as it was isn't called changed, however its name is written" {
   var changed = example()
-  indigo = changed.dyes()[3]
+  indigo = changed.shelf.dyes[3]
   steps: List<Step> = [:dip(Bath { dye: indigo, strength: 1 }), :dry]
   changed.remove_dye("Indigo")
-  expect changed.shelf().changed_dyes(steps + steps)
-    == [ChangedDye { dye: indigo, is_removed: true }]
+  expect changed.shelf.changed_dyes(steps + steps) == [ChangedDye { dye: indigo, is_removed: true }]
   changed.add_or_put_back_dye("INDIGO", indigo.color, on_bench: [])
-  expect changed.shelf().changed_dyes(steps).is_empty()
+  expect changed.shelf.changed_dyes(steps).is_empty()
   changed.recolor_dye("INDIGO", from_hex(0x803090))
-  expect changed.shelf().changed_dyes(steps) == [ChangedDye { dye: indigo, is_removed: false }]
+  expect changed.shelf.changed_dyes(steps) == [ChangedDye { dye: indigo, is_removed: false }]
 }
 
 test "a new name is trimmed, and refused if it's blank, too long or another dye's" {
@@ -27,14 +26,14 @@ test "a new name is trimmed, and refused if it's blank, too long or another dye'
     (" indigo", "You already have a dye called Indigo."),
     ("é".repeat(31), "A dye's name has at most 30 characters."),
   ] {
-    expect current.shelf().why_not_rename("Gold", typed, on_bench: []) == reason
+    expect current.shelf.why_not_rename("Gold", typed, on_bench: []) == reason
     current.rename_dye("Gold", typed, on_bench: [])
     expect current == example()
   }
 
   for name in ["GOLD", "é".repeat(30), "Gold"] {
-    current.rename_dye(current.dyes()[0].name, " {name} ", on_bench: [])
-    expect current.dyes()[0].name == name
+    current.rename_dye(current.shelf.dyes[0].name, " {name} ", on_bench: [])
+    expect current.shelf.dyes[0].name == name
   }
 
   expect current == example()
@@ -42,19 +41,19 @@ test "a new name is trimmed, and refused if it's blank, too long or another dye'
 
 test "a removed dye is put back by its last name, and not by an earlier one or by a rename" {
   var current = example()
-  indigo = current.dyes()[3]
+  indigo = current.shelf.dyes[3]
   steps: List<Step> = [:dip(Bath { dye: indigo, strength: 1 }), :dry]
   current.rename_dye("Indigo", "Vat blue", on_bench: [])
-  expect current.shelf().changed_dyes(steps).is_empty()
+  expect current.shelf.changed_dyes(steps).is_empty()
 
   current.remove_dye("Vat blue")
   current.add_or_put_back_dye("Indigo", indigo.color, on_bench: [])
   current.rename_dye("Indigo", "Vat blue", on_bench: [])
-  expect current.shelf().changed_dyes(steps) == [ChangedDye { dye: indigo, is_removed: true }]
+  expect current.shelf.changed_dyes(steps) == [ChangedDye { dye: indigo, is_removed: true }]
 
   current.rename_dye("Vat blue", "Navy", on_bench: [])
   current.add_or_put_back_dye("VAT BLUE", indigo.color, on_bench: [])
-  expect current.shelf().changed_dyes(steps).is_empty()
+  expect current.shelf.changed_dyes(steps).is_empty()
 }
 
 // There are few names, so that they often clash or are used again.
@@ -84,23 +83,26 @@ test "each dye keeps its color, place and jar through any series of edits" (edit
       }
       :remove(at) if at < rows.size => current.remove_dye(rows.remove(at).name)
       :fill(at, grams) if at < rows.size => {
-        current.stock.set_holds(current.dyes()[at], grams)
+        current.stock.set_holds(current.shelf.dyes[at], grams)
         rows[at].holds = grams
       }
       else => {}
     }
 
-    expect rows == current.dyes()
-      .map(one => Row { name: one.name, color: one.color, holds: current.stock.jar(one).holds() })
+    expect rows == current.shelf.dyes.map(one => Row {
+      name: one.name,
+      color: one.color,
+      holds: current.stock.jar(one).holds(),
+    })
   }
 }
 
 // The jars are short, and the two dyes are alike, so a tie that went by name would show.
 test "renaming a dye changes nothing in the sequence but that name" {
   var before = example_of(each(0..4))
-  before.add_or_put_back_dye("Navy", before.dyes()[3].color, on_bench: [])
-  for one in before.dyes()[3..].list() { before.stock.set_holds(one, 60) }
-  before.stock.set_percent(before.dyes()[3], 25)
+  before.add_or_put_back_dye("Navy", before.shelf.dyes[3].color, on_bench: [])
+  for one in before.shelf.dyes[3..].list() { before.stock.set_holds(one, 60) }
+  before.stock.set_percent(before.shelf.dyes[3], 25)
 
   var after = copy before
   after.rename_dye("Indigo", "Vat blue", on_bench: [])
@@ -108,7 +110,7 @@ test "renaming a dye changes nothing in the sequence but that name" {
   expected = before.plan().steps.map(step => match step {
     :dip(bath) => Step.dip(Bath {
       ..bath,
-      dye: after.dyes()[before.dyes().find(bath.dye) else panic("it's on the shelf")],
+      dye: after.shelf.dyes[before.shelf.dyes.find(bath.dye) else panic("it's on the shelf")],
     })
     else => step
   })
@@ -125,6 +127,6 @@ test "a jar that was saved under its dye's name stays with the dye, through a re
   var opened = json.decode<Design>(old_save)
   opened.rename_dye("Indigo", "Vat blue", on_bench: [])
   again = json.decode<Design>(json.encode(opened))
-  expect again.dyes()[0].name == "Vat blue"
-  expect again.stock.jar(again.dyes()[0]) == Jar { percent: 50, balance: 400 }
+  expect again.shelf.dyes[0].name == "Vat blue"
+  expect again.stock.jar(again.shelf.dyes[0]) == Jar { percent: 50, balance: 400 }
 }

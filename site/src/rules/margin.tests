@@ -72,7 +72,7 @@ test "no revision flags a color, if each could be met with a gram to spare" {
 test "Hibiscus is met without Indigo, however much more Turquoise there is than it needs" {
   var short = example_of(hibiscus)
   for (at, holds) in [(0, 200), (3, 0), (2, each(160, 209, 210, 211, 315))] {
-    short.stock.set_holds(short.dyes()[at], holds)
+    short.stock.set_holds(short.shelf.dyes[at], holds)
   }
 
   expect short.plan().flagged == []

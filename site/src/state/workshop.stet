@@ -5,7 +5,7 @@ import ./bench { Work }
 import ./studio
 
 // Names are looked up as the cloth is read, so a rename and its Undo save nothing on the bench.
-live known_dyes = studio.current.shelf().known_dyes()
+live known_dyes = studio.current.shelf.known_dyes()
 
 pub live work = if bench.saved_work is some(saved) {
   some(Work { ..saved, job: saved.job.with_names_of(@known_dyes) })

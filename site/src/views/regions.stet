@@ -79,7 +79,7 @@ view Remedies(at: Int, region: Region) {
     >
       "Accept the dyed color"
     </button>
-    if @missing is some(dye) and studio.current.shelf().has_room() {
+    if @missing is some(dye) and studio.current.shelf.has_room() {
       <button
         class="small"
         aria-label="Add a dye for {region.name}"

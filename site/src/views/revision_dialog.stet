@@ -33,7 +33,7 @@ pub view RevisionDialog(work: Work, layers: List<Layer>, is_replanning: Bool, on
 
   // It plans with the dyes that she has now, since she may have bought one for the purpose.
   live offer = if @has_new_ticks or is_replanning {
-    some(rescue.offer(@actual, @misses, studio.current.dyes(), @stock))
+    some(rescue.offer(@actual, @misses, studio.current.shelf.dyes, @stock))
   } else {
     none
   }

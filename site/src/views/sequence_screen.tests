@@ -121,8 +121,11 @@ test "the printed sheet fits with the longest names, and with few baths or many"
   var wide = stocked([], :strict)
   for region, rgb in shelf {
     wide.add_or_put_back_dye("{region}".pad_end(30, fill: 'W'), from_hex(rgb), on_bench: [])
-    baths =
-      List.filled(if region < dyed { 3 } else { 0 }, Bath { dye: wide.dyes()[region], strength: 4 })
+    baths = List.filled(if region < dyed { 3 } else { 0 }, Bath {
+      dye: wide.shelf.dyes[region],
+      strength: 4,
+    })
+
     wide.set_target(region, wide.sample(baths))
     wide.motifs[0].regions[region].name = "{region}".pad_end(24, fill: 'W')
   }

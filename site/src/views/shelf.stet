@@ -13,13 +13,13 @@ pub view Shelf() {
   <section class="panel" aria-labelledby="dyes-title">
     <header><h2 id="dyes-title">"Your dyes"</h2></header>
     <p class="muted">"Enter each as it looks on white cloth after one full-strength bath."</p>
-    if studio.current.dyes().is_empty() {
+    if studio.current.shelf.dyes.is_empty() {
       <p class="alert">"Add a dye, or the cloth will stay as it is."</p>
     }
     <ul class="dyes" tabindex="-1">
-      for at, dye in studio.current.dyes() key (at, dye.id()) { <DyeRow at={at} dye={dye}/> }
+      for at, dye in studio.current.shelf.dyes key (at, dye.id()) { <DyeRow at={at} dye={dye}/> }
     </ul>
-    if studio.current.shelf().has_room() {
+    if studio.current.shelf.has_room() {
       <NewDye/>
     } else {
       <p class="muted">"The shelf holds {most_dyes} dyes. Remove one to add another."</p>
@@ -60,7 +60,7 @@ view DyeName(id: HtmlName, name: Text) {
   fn keep() {
     typed = @draft.take() else return
     (before, on_bench) = (copy name, workshop.dyes)
-    if studio.current.shelf().why_not_rename(before, typed, on_bench) is some(reason) {
+    if studio.current.shelf.why_not_rename(before, typed, on_bench) is some(reason) {
       toasts.show("{reason} {before} keeps its name.", kind: :error, duration: 8s)
     } else {
       studio.change(it => it.rename_dye(before, typed, on_bench))
@@ -95,7 +95,7 @@ view NewDye() {
 
   fn add() {
     (typed, chosen, on_bench) = (@name, @full_color, workshop.dyes)
-    @problem = studio.current.shelf().why_not_add(typed)
+    @problem = studio.current.shelf.why_not_add(typed)
     if @problem is not none { return }
     studio.change(it => it.add_or_put_back_dye(typed, chosen, on_bench))
     @name = ""

@@ -7,7 +7,7 @@ import ./swatch { Swatch }
 
 pub view Totals(planned: Plan) {
   <ul class="totals">
-    for at, one in studio.current.dyes() key at {
+    for at, one in studio.current.shelf.dyes key at {
       total = stock.total(planned.steps, one)
       <li>
         <Swatch shown={one.color}/>

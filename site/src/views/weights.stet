@@ -29,13 +29,13 @@ view Fields() {
       on.enter={enter_weight(value)}
     />
   </div>
-  if not studio.current.dyes().is_empty() {
+  if not studio.current.shelf.dyes.is_empty() {
     <div class="fields muted" aria-hidden="true">
       <span></span>
       <small>"Full bath"</small>
       <small>"In the jar"</small>
     </div>
-    for at, one in studio.current.dyes() key (at, one.id()) { <DyeFields dye={one}/> }
+    for at, one in studio.current.shelf.dyes key (at, one.id()) { <DyeFields dye={one}/> }
     <small class="muted">
       "A full bath is a percentage of the cloth's weight. A blank jar has plenty."
     </small>

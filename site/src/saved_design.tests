@@ -1,5 +1,5 @@
 // It has a renamed dye, a removed one, one whose adding was undone, a jar and a kept sequence.
-test "a saved design keeps its field names, so that this page and an earlier one both read it" {
+test "a design that an earlier page saved is written back just as it was" {
   ochre = `{"name":"Ochre","color":"#f5bc1f","other_id":"gold"}`
   saved = `{"motifs":[{"name":"Plain","art":{"drawn":[]},`
     + `"regions":[{"name":"Ground","target":"#f0b51c"}],"kept_steps":[{"dip":{"dye":`
@@ -10,5 +10,5 @@ test "a saved design keeps its field names, so that this page and an earlier one
     + `],"tolerance":"close","weight":700,"stock":{"jars":{"gold":{"percent":30,"holds":-160}},`
     + `"ledger":{"version":1,"drawn":{"gold":210}}},`
     + `"removed":[{"name":"Indigo","color":"#2a3f8f"}],"undone_ids":["violet"]}`
-  expect json.normalize(json.encode(json.decode<Design>(saved))) == json.normalize(saved)
+  expect json.encode(json.decode<Design>(saved)) == saved
 }
