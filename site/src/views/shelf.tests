@@ -22,6 +22,8 @@ test "a dye needs a name of its own" {
   add_dye(tab, "INDIGO ", "#112233")
   expect tab.is_visible("You already have a dye called Indigo.")
   expect texts(tab, ".dyes strong").size == 4
+  add_dye(tab, "W".repeat(31), "#112233")
+  expect texts(tab, ".dyes strong")[4] == "W".repeat(30)
 }
 
 test "the shelf says when it's empty, and when it's full" {
